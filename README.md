@@ -1,0 +1,3 @@
+# cascade
+
+A Stet package that assigns properties to the nodes of any tree through selectors, specificity, layers and inheritance.
