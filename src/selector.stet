@@ -1,0 +1,37 @@
+// A selector, once it has been parsed, and how specific it is.
+
+import ./node { Condition }
+
+// What the node that comes before a combinator is to the node that comes after it.
+pub type Relation = ancestor | parent | earlier_sibling | previous_sibling
+
+// A node that the selector has to find on the way to its subject.
+pub data Lead { conditions: List<Condition>, relation: Relation }
+
+// In `list > item.done label`, the leads are `list >` and `item.done`, and the subject is `label`.
+pub data Selector { leads: List<Lead> = [], subject: List<Condition> }
+
+// How many tests of each sort a selector has. A test of an attribute counts as a tag.
+pub data Specificity { identifiers: Size, tags: Size, kinds: Size }
+
+Specificity is Ordered
+
+pub Specificity is Shown {
+  fn text(self) -> Text { "({@identifiers}, {@tags}, {@kinds})" }
+}
+
+pub fn Selector.specificity(self) -> Specificity {
+  conditions = @leads.flat_map(lead => lead.conditions) + @subject
+  Specificity {
+    identifiers: conditions.count(condition => condition.test is :id(_)),
+    tags: conditions.count(condition => condition.test is :tag(_) | :attribute(_, _)),
+    kinds: conditions.count(condition => condition.test is :kind(_)),
+  }
+}
+
+// No count carries over into the next part, however large it gets.
+pub proof fn parts_never_carry(a: Specificity, b: Specificity) {
+  claim if a.identifiers > b.identifiers { a > b }
+  claim if a.identifiers == b.identifiers and a.tags > b.tags { a > b }
+  claim if a.identifiers == b.identifiers and a.tags == b.tags { (a > b) == (a.kinds > b.kinds) }
+}
