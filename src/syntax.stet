@@ -1,0 +1,129 @@
+// Reads selectors from text. README.md lists the syntax.
+
+import scan { ParseError, Scanner }
+import ./node { Condition, Pattern, Test }
+import ./selector { Lead, Relation, Selector }
+
+const spaces = ascii_set(" \t\r\n")
+const quoted_stops = ascii_set("\"\\")
+
+// Parses one selector, or several with commas between them.
+pub fn parse(text: Str) -> List<Selector> fails ParseError {
+  var input = scan.new(text)
+  var selectors: List<Selector> = [parse_selector(edit input)]
+  while input.eat(",") { selectors.push(parse_selector(edit input)) }
+  selectors
+}
+
+// Returns a name or a value as a selector can hold it, whatever characters it has.
+pub fn quote(name: Str) -> Text {
+  "\"" + name.replace("\\", "\\\\").replace("\"", "\\\"") + "\""
+}
+
+// Stops only at a comma or at the end of the text.
+fn parse_selector(edit input: Scanner) -> Selector fails ParseError {
+  claim input.remaining() <= old input.remaining()
+
+  var leads = List<Lead>()
+  loop {
+    decreases input.remaining()
+
+    input.skip_while(spaces)
+    conditions = parse_conditions(edit input)
+    has_space = not input.eat_while(spaces).is_empty()
+    if input.is_at_end() or input.peek() == ',' { return Selector { leads, subject: conditions } }
+    leads.push(Lead { conditions, relation: parse_relation(edit input, has_space) })
+  }
+}
+
+fn parse_relation(edit input: Scanner, has_space: Bool) -> Relation fails ParseError {
+  if input.eat(">") { return :parent }
+  if input.eat("+") { return :previous_sibling }
+  if input.eat("~") { return :earlier_sibling }
+  if not has_space { fail input.error("expected a space, >, +, ~ or a comma") }
+  :ancestor
+}
+
+// Parses all that's asked of one node, such as `button.primary:not([disabled])`.
+fn parse_conditions(edit input: Scanner) -> List<Condition> fails ParseError {
+  claim if succeeds { input.remaining() < old input.remaining() }
+
+  var conditions = List<Condition>()
+  if not input.eat("*") { conditions.push(parse_condition(edit input)) }
+  while input.peek() is some('#' | '.' | '[' | ':') { conditions.push(parse_condition(edit input)) }
+  conditions
+}
+
+fn parse_condition(edit input: Scanner) -> Condition fails ParseError {
+  claim if succeeds { input.remaining() < old input.remaining() }
+
+  if input.peek() != ':' { return Condition { test: parse_test(edit input) } }
+  if not input.eat(":not(") { fail input.error("expected :not(, the only pseudo-class") }
+  input.skip_while(spaces)
+  negated = parse_test(edit input)
+  if not input.eat_token(")") { fail input.error("expected ), since :not takes one test") }
+  Condition { test: negated, is_negated: true }
+}
+
+fn parse_test(edit input: Scanner) -> Test fails ParseError {
+  claim if succeeds { input.remaining() < old input.remaining() }
+
+  if input.eat("#") { return :id(parse_name(edit input, "an identifier")) }
+  if input.eat(".") { return :tag(parse_name(edit input, "a tag")) }
+  if not input.eat("[") { return :kind(parse_name(edit input, "a selector")) }
+
+  input.skip_while(spaces)
+  name = parse_name(edit input, "an attribute's name")
+  pattern = parse_pattern(edit input)
+  input.expect_token("]")
+  :attribute(name, pattern)
+}
+
+fn parse_pattern(edit input: Scanner) -> Pattern fails ParseError {
+  if input.eat_token("=") { return :equal(parse_value(edit input)) }
+  if input.eat_token("^=") { return :prefix(parse_value(edit input)) }
+  if input.eat_token("$=") { return :suffix(parse_value(edit input)) }
+  if input.eat_token("*=") { return :substring(parse_value(edit input)) }
+  :anything
+}
+
+fn parse_value(edit input: Scanner) -> Text fails ParseError {
+  input.skip_while(spaces)
+  parse_name(edit input, "a value")
+}
+
+fn parse_name(edit input: Scanner, wanted: Str) -> Text fails ParseError {
+  claim if succeeds { input.remaining() < old input.remaining() }
+
+  if input.eat("\"") { return parse_quoted(edit input) }
+  name = input.eat_chars_while(is_name_char)
+  if name.is_empty() { fail input.error("expected {wanted}") }
+  name
+}
+
+fn is_name_char(char: Char) -> Bool {
+  char is 'a'..='z' | 'A'..='Z' | '0'..='9' | '_' | '-' or Int(char) >= 128
+}
+
+// Parses what follows an opening quote.
+fn parse_quoted(edit input: Scanner) -> Text fails ParseError {
+  claim input.remaining() <= old input.remaining()
+
+  var name = ""
+  loop {
+    decreases input.remaining()
+
+    name.add(input.eat_until_one_of(quoted_stops))
+    if input.eat("\"") { return name }
+    if input.eat("\\\"") {
+      name.push('"')
+    } else if input.eat("\\\\") {
+      name.push('\\')
+    } else if input.is_at_end() {
+      fail input.error("expected a closing quote")
+    } else {
+      // CSS gives other escapes a meaning, so taking them as they stand would mislead.
+      fail input.error("expected a quote or a backslash after the backslash")
+    }
+  }
+}

@@ -1,0 +1,92 @@
+fn just(wanted: Test) -> List<Condition> { [Condition { test: wanted }] }
+
+fn one_test(wanted: Test) -> List<Selector> { [Selector { subject: just(wanted) }] }
+
+fn refusal(text: Str) -> Text {
+  _ = parse(text) catch e { return "{e.column}: {e.message}" }
+  "accepted"
+}
+
+test "each sort of test is read" {
+  expect parse("*") == [Selector { subject: [] }]
+  expect parse("text-box_2") == one_test(:kind("text-box_2"))
+  expect parse("#7") == one_test(:id("7"))
+  expect parse("*.größe") == one_test(:tag("größe"))
+  expect parse("[to]") == one_test(:attribute("to", :anything))
+  expect parse("[ to = a ]") == one_test(:attribute("to", :equal("a")))
+  expect parse("[to^=a]") == one_test(:attribute("to", :prefix("a")))
+  expect parse(`[to$=".png"]`) == one_test(:attribute("to", :suffix(".png")))
+  expect parse(`[to*=""]`) == one_test(:attribute("to", :substring("")))
+}
+
+test "tests with no space between them are about one node" {
+  subject: List<Condition> = [
+    Condition { test: :kind("a") },
+    Condition { test: :tag("b") },
+    Condition { test: :kind("c"), is_negated: true },
+    Condition { test: :id("d") },
+  ]
+
+  expect parse("a.b:not( c )#d") == [Selector { subject }]
+}
+
+test "combinators are read with or without spaces" {
+  leads: List<Lead> = [
+    Lead { conditions: just(:kind("a")), relation: :ancestor },
+    Lead { conditions: just(:tag("b")), relation: :parent },
+    Lead { conditions: [], relation: :previous_sibling },
+    Lead { conditions: just(:kind("d")), relation: :earlier_sibling },
+  ]
+
+  text = each("a .b>*+d~e", " a\n\t.b  >  * + d ~ e ")
+  expect parse(text) == [Selector { leads, subject: just(:kind("e")) }]
+}
+
+test "commas separate selectors, except in quotes" {
+  expect parse("a , .b,c") == one_test(:kind("a")) + one_test(:tag("b")) + one_test(:kind("c"))
+  expect parse(`."a, \"b\" \\"`) == one_test(:tag(`a, "b" \`))
+}
+
+test "a mistake is refused, with where it is" {
+  (text, column, message) = each(
+    ("", 1, "expected a selector"),
+    ("a,", 3, "expected a selector"),
+    ("> a", 1, "expected a selector"),
+    ("a > > b", 5, "expected a selector"),
+    ("a +", 4, "expected a selector"),
+    ("a. b", 3, "expected a tag"),
+    ("#", 2, "expected an identifier"),
+    ("[]", 2, "expected an attribute's name"),
+    ("[a=]", 4, "expected a value"),
+    ("[a]b", 4, "expected a space, >, +, ~ or a comma"),
+    ("a*", 2, "expected a space, >, +, ~ or a comma"),
+    ("a:hover", 2, "expected :not(, the only pseudo-class"),
+    (":not(a.b)", 7, "expected ), since :not takes one test"),
+    (`."a`, 4, "expected a closing quote"),
+    (`."\31"`, 3, "expected a quote or a backslash after the backslash"),
+  )
+
+  expect refusal(text) == "{column}: {message}"
+}
+
+test "an attribute's test has to be closed" {
+  expect parse(each("[a", "[a=b", "[a~=b]", "[a=b c]")) fails ParseError { .. }
+}
+
+test "any name can be quoted" (name: Text) {
+  expect parse(quote(name)) == one_test(:kind(name))
+  expect parse("[a={quote(name)}]") == one_test(:attribute("a", :equal(name)))
+}
+
+test "any text is either read or refused" (picks: List<u8>) {
+  pieces = [
+    "a", "é", " ", "*", ".", "#", "[", "]", "=", "^", ",", ">", "~", ":not(", ")", "\"", "\\",
+  ]
+  text = picks.map(pick => pieces[Int(pick) % pieces.size]).join("")
+  selectors = parse(text) catch e {
+    expect e.offset <= text.size
+    return
+  }
+
+  expect not selectors.is_empty()
+}
