@@ -1,0 +1,115 @@
+// Which declaration gives each of a node's properties its value.
+//
+// This module knows properties and declarations only by their numbers. The sheet has their names
+// and values.
+
+import ./selector { Specificity }
+
+pub type PropertyId = distinct Int
+pub type RuleId = distinct Int
+pub type DeclarationId = distinct Int
+
+// The greater rank wins, and the fields are compared in this order. Rules and declarations are
+// numbered as they're added, so the last two are the order.
+pub data Rank { layer: Size, specificity: Specificity, rule: RuleId, declaration: DeclarationId }
+
+Rank is Ordered
+
+// A declaration whose rule matches the node.
+pub data Candidate { property: PropertyId, rank: Rank }
+
+pub data Setting { property: PropertyId, declaration: DeclarationId }
+
+pub type Values { pub readonly settings: List<Setting> = [] }
+  // Keeping them in order lets `==` tell whether two nodes have the same values.
+  claim every j in 0..@settings.size {
+    every i in 0..j { @settings[i].property < @settings[j].property }
+  }
+
+// Returns a node's values, given the declarations that match it and what its parent passes down.
+pub fn settle(candidates: [Candidate], inherited: Values) -> Values {
+  claim every property: PropertyId {
+    if candidates.any(each => each.property == property) {
+      any winner in candidates {
+        winner.property == property
+          and result.get(property) == winner.rank.declaration
+          and is_unbeaten(winner, candidates)
+      }
+    } else {
+      result.get(property) == inherited.get(property)
+    }
+  }
+
+  var values = inherited
+  ranked = candidates.sorted_by(each => each.rank)
+  for at, candidate in ranked {
+    invariant every property: PropertyId {
+      if ranked[..at].find_last_where(each => each.property == property) is some(last) {
+        values.get(property) == ranked[last].rank.declaration
+      } else {
+        values.get(property) == inherited.get(property)
+      }
+    }
+
+    values.set(Setting { property: candidate.property, declaration: candidate.rank.declaration })
+  }
+
+  values
+}
+
+pub fn Values.get(self, property: PropertyId) -> DeclarationId? {
+  claim if result is some(declaration) {
+    @settings.has(Setting { property, declaration })
+  } else {
+    every setting in @settings { setting.property != property }
+  }
+
+  setting = try @settings.get(@position(property))
+  if setting.property == property { setting.declaration } else { none }
+}
+
+// Returns the values that a node passes down. The properties below `limit` are the inheritable
+// ones.
+pub fn Values.inheritable(self, limit: PropertyId) -> Values {
+  claim every property: PropertyId {
+    result.get(property) == if property < limit { @get(property) } else { none }
+  }
+
+  Values { settings: @settings[..@position(limit)] }
+}
+
+fn Values.set(edit self, setting: Setting) {
+  claim @get(setting.property) == setting.declaration
+  claim every other: PropertyId {
+    other == setting.property or @get(other) == (old self).get(other)
+  }
+
+  at = @position(setting.property)
+  if at < @settings.size and @settings[at].property == setting.property {
+    @settings[at] = setting
+  } else {
+    @settings.insert(at, setting)
+  }
+}
+
+// Returns where a property is, or where it would go.
+fn Values.position(self, property: PropertyId) -> Size {
+  claim result <= @settings.size
+  claim every at, setting in @settings { (at < result) == (setting.property < property) }
+
+  @settings.partition_point(setting => setting.property < property)
+}
+
+spec fn is_unbeaten(winner: Candidate, candidates: [Candidate]) -> Bool {
+  every other in candidates {
+    other.property != winner.property or not beats(other.rank, winner.rank)
+  }
+}
+
+// The order of the cascade, spelled out so that it doesn't depend on the order of Rank's fields.
+spec fn beats(a: Rank, b: Rank) -> Bool {
+  if a.layer != b.layer { return a.layer > b.layer }
+  if a.specificity != b.specificity { return a.specificity > b.specificity }
+  if a.rule != b.rule { return a.rule > b.rule }
+  a.declaration > b.declaration
+}
