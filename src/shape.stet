@@ -1,0 +1,139 @@
+// Which node is where in the tree.
+//
+// Siblings are doubly linked, so adding or removing one costs the same however many there are.
+// Nothing here recurses, so a tree may be as deep as it likes.
+
+pub type NodeId = distinct Int
+
+pub const root = NodeId(0)
+
+pub type Place = first_in(NodeId) | last_in(NodeId) | before(NodeId) | after(NodeId)
+
+pub type NodeError = unknown_node(NodeId) | beside_root | inside_itself | removing_root
+
+pub NodeError is Shown {
+  fn text(self) -> Text {
+    match self {
+      :unknown_node(id) => "node {id} isn't in the tree"
+      :beside_root => "the root can't have siblings"
+      :inside_itself => "a node can't be moved inside itself"
+      :removing_root => "the root can't be removed"
+    }
+  }
+}
+
+pub data Links {
+  parent: NodeId? = none,
+  previous: NodeId? = none,
+  next: NodeId? = none,
+  first_child: NodeId? = none,
+  last_child: NodeId? = none,
+}
+
+// A place between two of a parent's children, or at an end of them.
+data Gap { parent: NodeId, previous: NodeId?, next: NodeId? }
+
+pub type Shape { links: Map<NodeId, Links>, next_id: Int }
+
+pub fn Shape.new() -> Shape {
+  Shape { links: Map.of_pairs([(root, Links {})]), next_id: 1 }
+}
+
+pub fn Shape.has(self, id: NodeId) -> Bool { @links.has(id) }
+
+pub fn Shape.links_of(self, id: NodeId) -> Links fails NodeError {
+  @links.get(id) else fail :unknown_node(id)
+}
+
+// Like links_of, for an id that the tree itself gave, or that has been checked.
+pub fn Shape.at(self, id: NodeId) -> Links { @links[id] }
+
+pub fn Shape.children(self, id: NodeId) -> List<NodeId> fails NodeError {
+  var children = List<NodeId>(), next = @links_of(id).first_child
+  while next is some(child) {
+    children.push(child)
+    next = @at(child).next
+  }
+
+  children
+}
+
+// Returns a node and its descendants, with each after its parent and its earlier siblings.
+pub fn Shape.subtree(self, top: NodeId) -> List<NodeId> {
+  var found = List<NodeId>(), pending: List<NodeId> = [top]
+  while pending.pop() is some(id) {
+    found.push(id)
+    links = @at(id)
+    if id != top and links.next is some(next) { pending.push(next) }
+    if links.first_child is some(child) { pending.push(child) }
+  }
+
+  found
+}
+
+// Adds a node, with an id that has never been used.
+pub fn Shape.add(edit self, place: Place) -> NodeId fails NodeError {
+  gap = @gap_at(place)
+  id = NodeId(@next_id)
+  @next_id += 1
+  @links[id] = Links {}
+  @attach(id, gap)
+  id
+}
+
+// Moves a node, along with its descendants.
+pub fn Shape.move(edit self, id: NodeId, place: Place) fails NodeError {
+  _ = @links_of(id)
+  gap = @gap_at(place)
+  if @is_within(gap.parent, id) { fail :inside_itself }
+  if gap.previous == id or gap.next == id { return }  // It's already there.
+  @detach(id)
+  @attach(id, gap)
+}
+
+// Removes a node and its descendants, and returns them.
+pub fn Shape.remove(edit self, id: NodeId) -> List<NodeId> fails NodeError {
+  if @links_of(id).parent is none { fail :removing_root }
+  removed = @subtree(id)
+  @detach(id)
+  for gone in removed { @links.swap_remove(gone) }
+  removed
+}
+
+fn Shape.gap_at(self, place: Place) -> Gap fails NodeError {
+  match place {
+    :first_in(parent) => Gap { parent, previous: none, next: @links_of(parent).first_child }
+    :last_in(parent) => Gap { parent, previous: @links_of(parent).last_child, next: none }
+    :before(id) => Gap { parent: @parent_of(id), previous: @at(id).previous, next: id }
+    :after(id) => Gap { parent: @parent_of(id), previous: id, next: @at(id).next }
+  }
+}
+
+fn Shape.parent_of(self, id: NodeId) -> NodeId fails NodeError {
+  @links_of(id).parent else fail :beside_root
+}
+
+fn Shape.is_within(self, id: NodeId, top: NodeId) -> Bool {
+  var at = id
+  while at != top { at = @at(at).parent else return false }
+  true
+}
+
+fn Shape.attach(edit self, id: NodeId, gap: Gap) {
+  @links[id] = Links { ..@at(id), parent: gap.parent, previous: gap.previous, next: gap.next }
+  join(edit @links, gap.parent, gap.previous, id)
+  join(edit @links, gap.parent, id, gap.next)
+}
+
+fn Shape.detach(edit self, id: NodeId) {
+  links = @at(id)
+  parent = links.parent else return
+  join(edit @links, parent, links.previous, links.next)
+  @links[id] = Links { ..links, parent: none, previous: none, next: none }
+}
+
+// Makes two children neighbors. Either may be none, for that end of the parent's children.
+fn join(edit links: Map<NodeId, Links>, parent: NodeId, left: NodeId?, right: NodeId?) {
+  if left is some(id) { links[id].next = right } else { links[parent].first_child = right }
+  if right is some(id) { links[id].previous = left } else { links[parent].last_child = left }
+}
