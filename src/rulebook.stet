@@ -1,0 +1,96 @@
+// The steps of all the rules' selectors, and the declarations that matching each one brings.
+//
+// Selectors that begin in the same way share those steps, so a thousand rules that begin with
+// `.dark` add one step to a context.
+
+import ./selector { Selector }
+import ./steps { Index, Link, Step, StepId }
+import ./values { Candidate, DeclarationId, PropertyId }
+
+// `users` counts the selectors that have this step.
+type Entry { step: Step, users: Int = 0, candidates: List<Candidate> = [] }
+
+pub type Rulebook {
+  pub readonly inheritable_below: PropertyId,
+  pub readonly index: Index = Index.new(),
+  ids: Map<Step, StepId> = Map(),
+  entries: Map<StepId, Entry> = Map(),
+  next_id: Int = 0,
+}
+
+// The steps that a change of rules added, removed or gave other declarations. The change can only
+// start at a node that matches one of them.
+pub type Touched = Map<StepId, Step>
+
+pub fn Rulebook.new(inheritable_below: PropertyId) -> Rulebook { Rulebook { inheritable_below } }
+
+// Returns the declarations for a node that matches these steps.
+pub fn Rulebook.candidates(self, subjects: [StepId]) -> List<Candidate> {
+  var candidates = List<Candidate>()
+  for subject in subjects { candidates.extend(@entries[subject].candidates) }
+  candidates
+}
+
+// Adds a selector, and returns its last step.
+pub fn Rulebook.add(
+  edit self,
+  selector: Selector,
+  candidates: [Candidate],
+  edit touched: Touched,
+) -> StepId {
+  var after: Link? = none
+  for lead in selector.leads {
+    step = Step { after, conditions: lead.conditions, then: lead.relation }
+    after = Link { step: @use_step(step, edit touched), relation: lead.relation }
+  }
+
+  subject = @use_step(Step { after, conditions: selector.subject, then: none }, edit touched)
+  @entries[subject].candidates.extend(candidates)
+  touched[subject] = @entries[subject].step
+  subject
+}
+
+// Undoes one call of `add`, given what that returned and the declarations that it added.
+pub fn Rulebook.remove(
+  edit self,
+  subject: StepId,
+  declarations: Set<DeclarationId>,
+  edit touched: Touched,
+) {
+  @entries[subject].candidates.retain(each => not declarations.has(each.rank.declaration))
+  touched[subject] = @entries[subject].step
+
+  var next = some(subject)
+  while next is some(id) {
+    next = @entries[id].step.after?.step
+    @release_step(id, edit touched)
+  }
+}
+
+fn Rulebook.use_step(edit self, step: Step, edit touched: Touched) -> StepId {
+  id = @ids.get(step) else { @add_step(step, edit touched) }
+  @entries[id].users += 1
+  id
+}
+
+// An id is never used again, since nodes still hold a removed step's until they're restyled.
+fn Rulebook.add_step(edit self, step: Step, edit touched: Touched) -> StepId {
+  id = StepId(@next_id)
+  @next_id += 1
+  @ids[step] = id
+  @entries[id] = Entry { step }
+  @index.add(id, step)
+  touched[id] = step
+  id
+}
+
+fn Rulebook.release_step(edit self, id: StepId, edit touched: Touched) {
+  @entries[id].users -= 1
+  if @entries[id].users > 0 { return }
+
+  step = @entries[id].step
+  @ids.swap_remove(step)
+  @entries.swap_remove(id)
+  @index.remove(id, step)
+  touched[id] = step
+}
