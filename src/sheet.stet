@@ -1,0 +1,107 @@
+// The user's layers, rules, property names and values. The rest of the package works with the
+// numbers that they get here.
+
+import scan { ParseError }
+import ./rulebook { Rulebook, Touched }
+import ./selector { Selector }
+import ./steps { StepId }
+import ./syntax
+import ./values { Candidate, DeclarationId, PropertyId, Rank, RuleId }
+
+// Each declaration is a property and its value.
+pub data Rule<V: Owned> { layer: Text, selector: Text, declarations: List<(Text, V)> }
+
+pub fn Rule.new(layer: Str, selector: Str, take declarations: List<(Text, V)>) -> Rule<V> {
+  Rule { layer, selector, declarations }
+}
+
+pub type RuleError = repeated_layer(Text) | unknown_layer(Text) | bad_selector(Text, ParseError)
+
+pub RuleError is Shown {
+  fn text(self) -> Text {
+    match self {
+      :repeated_layer(name) => "the layer {syntax.quote(name)} is listed twice"
+      :unknown_layer(name) => "there's no layer {syntax.quote(name)}"
+      :bad_selector(text, problem) => "can't read the selector {syntax.quote(text)}: {problem}"
+    }
+  }
+}
+
+pub data Declaration<V: Owned> { property: Text, value: V }
+
+// A rule that's sure to be accepted. Checking comes first so that a refusal changes nothing.
+pub type Checked<V: Owned> { rule: Rule<V>, layer: Size, selectors: List<Selector> }
+
+type Filed { selector: Text, subjects: List<StepId>, declarations: Set<DeclarationId> }
+
+pub type Sheet<V: Owned + Copy> {
+  pub readonly book: Rulebook,
+  layers: Set<Text>,
+  // A property's id is its position here, and the inheritable ones come first.
+  properties: Set<Text>,
+  rules: Map<RuleId, Filed> = Map(),
+  declarations: Map<DeclarationId, Declaration<V>> = Map(),
+  next_rule: Int = 0,
+  next_declaration: Int = 0,
+}
+
+pub fn Sheet.new(layers: [Str], inheritable: [Str]) -> Sheet<V> fails RuleError {
+  var layer_names = Set<Text>(), properties = Set<Text>()
+  for name in layers {
+    if not layer_names.add(name) { fail :repeated_layer(name) }
+  }
+
+  for name in inheritable { properties.add(name) }
+  Sheet { book: Rulebook.new(PropertyId(properties.size)), layers: layer_names, properties }
+}
+
+pub fn Sheet.property_id(self, name: Str) -> PropertyId? {
+  PropertyId(try @properties.position(name))
+}
+
+pub fn Sheet.declaration(self, id: DeclarationId) -> read Declaration<V> { @declarations[id] }
+
+pub fn Sheet.check_rule(self, take rule: Rule<V>) -> Checked<V> fails RuleError {
+  layer = @layers.position(rule.layer) else fail :unknown_layer(rule.layer)
+  selectors = syntax.parse(rule.selector) catch e { fail RuleError.bad_selector(rule.selector, e) }
+  Checked { rule, layer, selectors }
+}
+
+// Adds a rule after all the others.
+pub fn Sheet.add(edit self, take checked: Checked<V>, edit touched: Touched) -> RuleId {
+  id = RuleId(@next_rule)
+  @next_rule += 1
+  @rules[id] = @file(id, checked, edit touched)
+  id
+}
+
+fn Sheet.file(edit self, rule: RuleId, checked: Checked<V>, edit touched: Touched) -> Filed {
+  var settings = List<(PropertyId, DeclarationId)>()
+  for (property, value) in checked.rule.declarations {
+    settings.push(@declare(Declaration { property, value }))
+  }
+
+  // Each selector of a list has a specificity of its own.
+  var subjects = List<StepId>()
+  for selector in checked.selectors {
+    specificity = selector.specificity()
+    candidates = settings.map(((property, declaration)) => Candidate {
+      property,
+      rank: Rank { layer: checked.layer, specificity, rule, declaration },
+    })
+
+    subjects.push(@book.add(selector, candidates, edit touched))
+  }
+
+  declarations = Set.of(settings.map(setting => setting.1))
+  Filed { selector: checked.rule.selector, subjects, declarations }
+}
+
+fn Sheet.declare(edit self, take declaration: Declaration<V>) -> (PropertyId, DeclarationId) {
+  @properties.add(declaration.property)
+  property = @property_id(declaration.property) else panic("it was just added")
+  id = DeclarationId(@next_declaration)
+  @next_declaration += 1
+  @declarations[id] = declaration
+  (property, id)
+}

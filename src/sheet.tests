@@ -1,0 +1,30 @@
+fn sheet() -> Sheet<Int> { Sheet<Int>.new(["base", "theme"], ["size"]) }
+
+test "a rule's declarations are ranked for each of its selectors" {
+  var rules = sheet(), touched: Touched = Map()
+  id = rules.add(rules.check_rule(Rule("theme", "a, #b", [("gap", 4), ("size", 9)])), edit touched)
+  lines = rules.book.candidates(rules.rules[id].subjects).map(each => {
+    declared = rules.declaration(each.rank.declaration)
+    "{each.rank.layer} {each.rank.specificity} {declared.property}={declared.value}"
+  })
+
+  expect lines.join("; ")
+    == "1 (0, 0, 1) gap=4; 1 (0, 0, 1) size=9; 1 (1, 0, 0) gap=4; 1 (1, 0, 0) size=9"
+
+  expect rules.property_id("size") == PropertyId(0) and rules.property_id("gap") == PropertyId(1)
+  expect rules.book.inheritable_below == PropertyId(1)
+}
+
+test "a rule needs a known layer and a selector that can be read" {
+  expect sheet().check_rule(Rule("user", "a", [("gap", 1)])) fails :unknown_layer("user")
+  _ = sheet().check_rule(Rule("base", "a >", [("gap", 1)])) catch e {
+    expect "{e}" == `can't read the selector "a >": expected a selector, on line 1, column 4`
+    return
+  }
+
+  panic("the selector was accepted")
+}
+
+test "a layer can't be listed twice, since it would have two ranks" {
+  expect Sheet<Int>.new(["a", "b", "a"], []) fails :repeated_layer("a")
+}
