@@ -1,3 +1,102 @@
 // Assigns properties to the nodes of a tree through selectors, specificity, layers and inheritance.
+//
+//     var tree = Tree<Text>.new(Node { kind: "window" }, ["base", "theme"], inherited: ["color"])
+//     button = tree.add(:last_in(cascade.root), Node { kind: "button" })
+//     tree.add_rule(Rule("base", "window", [("color", "black")]))
+//     expect tree.value(button, "color") == "black"
+//
+// Every edit restyles what it affects before it returns, so no value is ever out of date. An edit
+// that fails changes nothing.
 
 pub module
+
+import ./src/node as nodes
+import ./src/rulebook { Touched }
+import ./src/selector as selectors
+import ./src/shape
+import ./src/sheet { Sheet }
+import ./src/styled { Styled }
+import ./src/syntax
+import ./src/values as ranking
+
+// What selectors can see of a node: its `kind`, and optionally an `id`, `tags` and `attributes`.
+pub type Node = nodes.Node
+
+// A tree never gives out an id twice. Use one only with the tree that it came from.
+pub type NodeId = shape.NodeId
+pub type RuleId = ranking.RuleId
+
+// Where a node goes: `:first_in(parent)`, `:last_in(parent)`, `:before(node)` or `:after(node)`.
+pub type Place = shape.Place
+
+// Make one with `Rule(layer, selector, [(property, value), …])`.
+pub type Rule<V: Owned> = sheet.Rule<V>
+
+pub type Specificity = selectors.Specificity
+pub type NodeError = shape.NodeError
+pub type RuleError = sheet.RuleError
+
+// The node that a tree starts with.
+pub const root: NodeId = shape.root
+
+// Returns a name or a value as a selector can hold it, whatever characters it has.
+pub fn quote(name: Str) -> Text { syntax.quote(name) }
+
+// A tree of nodes, and the rules that give their properties values of type V.
+pub type Tree<V: Owned + Copy + Equal> { sheet: Sheet<V>, styled: Styled }
+
+// Returns a tree that has only its root. Each layer beats the ones that are listed before it, and
+// only the properties in `inherited` are passed down.
+pub fn Tree.new(take root_node: Node, layers: [Str], inherited: [Str] = []) -> Tree<V>
+    fails RuleError {
+  Tree { sheet: Sheet<V>.new(layers, inherited), styled: Styled.new(root_node) }
+}
+
+// Returns a property's value, or none if the node neither has a declaration nor inherits one.
+pub fn Tree.value(self, id: NodeId, property: Str) -> read V? fails NodeError {
+  from self
+
+  values = @styled.entry(id).style.values
+  @sheet.declaration(try values.get(try @sheet.property_id(property))).value
+}
+
+// Returns all of a node's values, in order of their properties' names.
+pub fn Tree.values(self, id: NodeId) -> Map<Text, V> fails NodeError {
+  settings = @styled.entry(id).style.values.settings
+  declarations = settings.map(setting => @sheet.declaration(setting.declaration))
+  Map.of(declarations.sorted_by(each => each.property[..]), each => (each.property, each.value))
+}
+
+// Returns how many nodes there are.
+pub fn Tree.size(self) -> Size { @styled.size() }
+
+pub fn Tree.has(self, id: NodeId) -> Bool { @styled.shape.has(id) }
+
+pub fn Tree.node(self, id: NodeId) -> read Node fails NodeError { @styled.entry(id).node }
+
+// Returns none for the root.
+pub fn Tree.parent(self, id: NodeId) -> NodeId? fails NodeError {
+  @styled.shape.links_of(id).parent
+}
+
+pub fn Tree.children(self, id: NodeId) -> List<NodeId> fails NodeError {
+  @styled.shape.children(id)
+}
+
+pub fn Tree.add(edit self, place: Place, take node: Node) -> ignorable NodeId fails NodeError {
+  @styled.add(@sheet.book, place, node)
+}
+
+// Adds a rule after all the others.
+pub fn Tree.add_rule(edit self, take rule: Rule<V>) -> ignorable RuleId fails RuleError {
+  @add_rules([rule])[0]
+}
+
+// Adds all of these rules or none. That takes one pass over the tree, and not one for each rule.
+pub fn Tree.add_rules(edit self, rules: [Rule<V>]) -> ignorable List<RuleId> fails RuleError {
+  checked = rules.map(rule => @sheet.check_rule(rule))
+  var ids = List<RuleId>(), touched: Touched = Map()
+  for rule in take checked { ids.push(@sheet.add(rule, edit touched)) }
+  @styled.apply_rules(@sheet.book, touched)
+  ids
+}

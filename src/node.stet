@@ -14,7 +14,7 @@ pub type Test = kind(Text) | id(Text) | tag(Text) | attribute(Text, Pattern)
 
 pub data Condition { test: Test, is_negated: Bool = false }
 
-pub fn Node.meets(self, conditions: [Condition]) -> Bool {
+internal fn Node.meets(self, conditions: [Condition]) -> Bool {
   conditions.all(condition => @passes(condition.test) != condition.is_negated)
 }
 

@@ -26,6 +26,8 @@ pub type Values { pub readonly settings: List<Setting> = [] }
     every i in 0..j { @settings[i].property < @settings[j].property }
   }
 
+pub fn Values.new() -> Values { Values {} }
+
 // Returns a node's values, given the declarations that match it and what its parent passes down.
 pub fn settle(candidates: [Candidate], inherited: Values) -> Values {
   claim every property: PropertyId {

@@ -1,0 +1,75 @@
+// One node's style, worked out from the node and from what it's handed.
+//
+// A first child is handed its Input by its parent, and any other node by its previous sibling. So
+// an edit spreads along just those two links, and stops where a node hands on what it did before.
+
+import ./node { Node }
+import ./rulebook { Rulebook }
+import ./steps { Context, StepId }
+import ./values { Values, settle }
+
+pub data Input { context: Context, inherited: Frozen<Values> }
+
+// Returns the root's input.
+pub fn Input.new() -> Input {
+  Input { context: Context.new(), inherited: Frozen.of(Values.new()) }
+}
+
+// `subjects` has the last step of each selector that matches the node.
+pub data Style {
+  subjects: List<StepId>,
+  values: Values,
+  for_first_child: Input,
+  for_next_sibling: Input,
+}
+
+// Returns the style of a node that no rule matches and that inherits nothing.
+pub fn Style.new() -> Style {
+  empty = Input.new()
+  Style { subjects: [], values: Values.new(), for_first_child: empty, for_next_sibling: empty }
+}
+
+pub data Outcome {
+  // What the values were, if they had to be settled again.
+  old_values: Values?,
+  affects_first_child: Bool,
+  affects_next_sibling: Bool,
+}
+
+// Brings a style up to date. The values are only settled again if other selectors match, if the
+// node inherits something else, or if `has_new_rules` says that a matching selector's rules
+// changed.
+pub fn Style.update(
+  edit self,
+  book: Rulebook,
+  node: Node,
+  input: Input,
+  has_new_rules: Bool,
+) -> Outcome {
+  matches = book.index.matches(node, input.context)
+  subjects = matches.filter(found => found.then is none).map(found => found.step)
+
+  var old_values: Values? = none, passed_down = @for_first_child.inherited
+  if has_new_rules or subjects != @subjects or input.inherited != @for_next_sibling.inherited {
+    old_values = replace(edit @values, settle(book.candidates(subjects), input.inherited))
+    passed_down = shared_if_equal(@values.inheritable(book.inheritable_below), input.inherited)
+    @subjects = subjects
+  }
+
+  below = Input { context: input.context.for_first_child(matches), inherited: passed_down }
+  beside = Input { context: input.context.for_next_sibling(matches), inherited: input.inherited }
+  outcome = Outcome {
+    old_values,
+    affects_first_child: below != @for_first_child,
+    affects_next_sibling: beside != @for_next_sibling,
+  }
+
+  @for_first_child = below
+  @for_next_sibling = beside
+  outcome
+}
+
+// Most nodes pass down just what they inherited, and sharing that saves a copy for each.
+fn shared_if_equal(take values: Values, other: Frozen<Values>) -> Frozen<Values> {
+  if values == other.value { other } else { Frozen.of(values) }
+}

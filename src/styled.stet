@@ -1,0 +1,76 @@
+// A tree whose nodes' styles are kept up to date as it's edited.
+
+import ./node { Node }
+import ./rulebook { Rulebook, Touched }
+import ./shape { NodeError, NodeId, Place, Shape, root }
+import ./steps { Index }
+import ./style { Input, Style }
+
+pub data Entry { node: Node, style: Style }
+
+pub type Styled { pub readonly shape: Shape, entries: Map<NodeId, Entry> }
+
+// Returns a tree of one node, for a rulebook that has no rules yet.
+pub fn Styled.new(take node: Node) -> Styled {
+  Styled { shape: Shape.new(), entries: Map.of_pairs([(root, Entry { node, style: Style.new() })]) }
+}
+
+pub fn Styled.size(self) -> Size { @entries.size }
+
+pub fn Styled.entry(self, id: NodeId) -> read Entry fails NodeError {
+  @entries.get(id) else fail :unknown_node(id)
+}
+
+pub fn Styled.add(edit self, book: Rulebook, place: Place, take node: Node) -> NodeId
+    fails NodeError {
+  id = @shape.add(place)
+  @entries[id] = Entry { node, style: Style.new() }
+  @spread(book, [id, @shape.at(id).next])
+  id
+}
+
+// Restyles the nodes that a change of rules could affect. Finding where it starts takes a look at
+// each node, but only tries the touched steps on it.
+pub fn Styled.apply_rules(edit self, book: Rulebook, touched: Touched) {
+  var index = Index.new()
+  for id, step in touched { index.add(id, step) }
+
+  var due = Set<NodeId>(), affected = List<NodeId>()
+  for id in @shape.subtree(root) {
+    matches = index.matches(@entries[id].node, @input_of(id).context)
+    if due.swap_remove(id) or not matches.is_empty() {
+      @restyle(book, id, matches.any(found => found.then is none), edit affected)
+      due.extend(affected)
+      affected.clear()
+    }
+  }
+}
+
+// Restyles each of these nodes in turn, along with all that it affects.
+fn Styled.spread(edit self, book: Rulebook, starts: [NodeId?]) {
+  var pending = starts.reversed().filter_map(start => start)
+  while pending.pop() is some(id) { @restyle(book, id, false, edit pending) }
+}
+
+// Restyles one node, and adds to `affected` the nodes that it now hands something else.
+fn Styled.restyle(
+  edit self,
+  book: Rulebook,
+  id: NodeId,
+  has_new_rules: Bool,
+  edit affected: List<NodeId>,
+) {
+  input = @input_of(id)
+  links = @shape.at(id)
+  edit entry = @entries[id]
+  outcome = entry.style.update(book, entry.node, input, has_new_rules)
+  if outcome.affects_next_sibling and links.next is some(next) { affected.push(next) }
+  if outcome.affects_first_child and links.first_child is some(child) { affected.push(child) }
+}
+
+fn Styled.input_of(self, id: NodeId) -> Input {
+  links = @shape.at(id)
+  if links.previous is some(previous) { return @entries[previous].style.for_next_sibling }
+  if links.parent is some(parent) { return @entries[parent].style.for_first_child }
+  Input.new()
+}
