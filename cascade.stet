@@ -15,7 +15,7 @@ import ./src/rulebook { Touched }
 import ./src/selector as selectors
 import ./src/shape
 import ./src/sheet { Sheet }
-import ./src/styled { Styled }
+import ./src/styled as styling { Styled }
 import ./src/syntax
 import ./src/values as ranking
 
@@ -31,6 +31,10 @@ pub type Place = shape.Place
 
 // Make one with `Rule(layer, selector, [(property, value), …])`.
 pub type Rule<V: Owned> = sheet.Rule<V>
+
+// How many times a node has been `matched` against the selectors, and how many of those times its
+// values had to be `settled` again.
+pub type Work = styling.Work
 
 pub type Specificity = selectors.Specificity
 pub type NodeError = shape.NodeError
@@ -83,8 +87,39 @@ pub fn Tree.children(self, id: NodeId) -> List<NodeId> fails NodeError {
   @styled.shape.children(id)
 }
 
+// Returns the work that all the edits so far have taken.
+pub fn Tree.work(self) -> Work { @styled.work }
+
 pub fn Tree.add(edit self, place: Place, take node: Node) -> ignorable NodeId fails NodeError {
   @styled.add(@sheet.book, place, node)
+}
+
+// Moves a node, along with its descendants.
+pub fn Tree.move(edit self, id: NodeId, place: Place) fails NodeError {
+  @styled.move(@sheet.book, id, place)
+}
+
+// Removes a node and its descendants, and returns their ids.
+pub fn Tree.remove(edit self, id: NodeId) -> ignorable List<NodeId> fails NodeError {
+  @styled.remove(@sheet.book, id)
+}
+
+// Replaces a node's kind, identifier, tags and attributes.
+pub fn Tree.describe(edit self, id: NodeId, take node: Node) fails NodeError {
+  @styled.describe(@sheet.book, id, node)
+}
+
+pub fn Tree.set_tag(edit self, id: NodeId, tag: Str, is_on: Bool) fails NodeError {
+  var node = copy @node(id)
+  if is_on { node.tags.push_unique(tag) } else { node.tags.retain(each => each != tag) }
+  @describe(id, node)
+}
+
+// Sets an attribute, or removes it if `value` is none.
+pub fn Tree.set_attribute(edit self, id: NodeId, name: Str, value: Str?) fails NodeError {
+  var node = copy @node(id)
+  if value is some(text) { node.attributes[name] = text } else { node.attributes.swap_remove(name) }
+  @describe(id, node)
 }
 
 // Adds a rule after all the others.

@@ -8,7 +8,15 @@ import ./style { Input, Style }
 
 pub data Entry { node: Node, style: Style }
 
-pub type Styled { pub readonly shape: Shape, entries: Map<NodeId, Entry> }
+// `matched` counts the times that a node was matched against the selectors, and `settled` the times
+// that its values then had to be worked out again.
+pub data Work { matched: Int = 0, settled: Int = 0 }
+
+pub type Styled {
+  pub readonly shape: Shape,
+  pub readonly work: Work = Work {},
+  entries: Map<NodeId, Entry>,
+}
 
 // Returns a tree of one node, for a rulebook that has no rules yet.
 pub fn Styled.new(take node: Node) -> Styled {
@@ -27,6 +35,34 @@ pub fn Styled.add(edit self, book: Rulebook, place: Place, take node: Node) -> N
   @entries[id] = Entry { node, style: Style.new() }
   @spread(book, [id, @shape.at(id).next])
   id
+}
+
+pub fn Styled.describe(edit self, book: Rulebook, id: NodeId, take node: Node) fails NodeError {
+  edit entry = @entries.get(id) else fail :unknown_node(id)
+  entry.node = node
+  @spread(book, [id])
+}
+
+pub fn Styled.move(edit self, book: Rulebook, id: NodeId, place: Place) fails NodeError {
+  old_next = @shape.links_of(id).next
+  @shape.move(id, place)
+  new_next = @shape.at(id).next
+
+  // Either order gives the same values. But a node that's restyled too early is handed what's about
+  // to change, and could spread that over much of the tree, only for it to be undone.
+  if old_next is some(left) and @shape.is_upstream(left, id) {
+    @spread(book, [old_next, id, new_next])
+  } else {
+    @spread(book, [id, new_next, old_next])
+  }
+}
+
+pub fn Styled.remove(edit self, book: Rulebook, id: NodeId) -> List<NodeId> fails NodeError {
+  next = @shape.links_of(id).next
+  removed = @shape.remove(id)
+  for gone in removed { @entries.swap_remove(gone) }
+  @spread(book, [next])
+  removed
 }
 
 // Restyles the nodes that a change of rules could affect. Finding where it starts takes a look at
@@ -64,6 +100,8 @@ fn Styled.restyle(
   links = @shape.at(id)
   edit entry = @entries[id]
   outcome = entry.style.update(book, entry.node, input, has_new_rules)
+  @work.matched += 1
+  if outcome.old_values is not none { @work.settled += 1 }
   if outcome.affects_next_sibling and links.next is some(next) { affected.push(next) }
   if outcome.affects_first_child and links.first_child is some(child) { affected.push(child) }
 }

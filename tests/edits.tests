@@ -1,0 +1,109 @@
+import cascade { Node, NodeId, Tree, Work, root }
+import ./sample { listing, named, rule, sample }
+
+test "a tag or an attribute restyles the descendants and later siblings that test it" {
+  var tree = sample()
+  tree.add_rules([rule(".dark label", "color", "white"), rule("[due] ~ item", "color", "red")])
+  expect listing(tree, "color") == "text=white d=red"
+
+  tree.set_tag(named(tree, "menu"), "dark", false)
+  tree.set_attribute(named(tree, "b"), "due", none)
+  expect listing(tree, "color") == ""
+
+  tree.set_tag(root, "dark", true)
+  tree.set_attribute(named(tree, "a"), "due", "")
+  expect listing(tree, "color") == "b=red text=white d=red"
+}
+
+test "a tag that's listed twice is still removed" {
+  var tree = sample()
+  tree.add_rule(rule(".x", "gap", "1"))
+  tree.describe(root, Node { kind: "window", tags: ["x", "x"] })
+  expect tree.value(root, "gap") == "1"
+  tree.set_tag(root, "x", false)
+  expect tree.value(root, "gap") is none
+}
+
+test "a move restyles the node, and the siblings at both of its places" {
+  var tree = sample()
+  tree.add_rules([rule(".dark", "color", "white"), rule(".done + *", "gap", "1")])
+  tree.move(named(tree, "b"), :before(named(tree, "stray")))
+  expect listing(tree, "color") == "menu=white a=white c=white d=white"
+  expect listing(tree, "gap") == "stray=1"
+}
+
+test "a removal restyles the siblings that followed" {
+  var tree = sample()
+  tree.add_rules([rule(".done ~ *", "color", "red"), rule("#a + *", "gap", "1")])
+  gone = [named(tree, "b"), named(tree, "text")]
+  expect tree.remove(gone[0]) == gone
+  expect listing(tree, "color") == "" and listing(tree, "gap") == "c=1"
+  expect tree.size() == 6 and not tree.has(gone[1])
+}
+
+test "a removed node's id is refused everywhere" {
+  var tree = sample()
+  gone = named(tree, "text")
+  tree.remove(named(tree, "b"))
+  tree.add(:last_in(root), Node { kind: "item" })
+  expect tree.value(gone, "color") fails :unknown_node(_)
+  expect tree.values(gone) fails :unknown_node(_)
+  expect tree.children(gone) fails :unknown_node(_)
+  expect tree.set_tag(gone, "x", true) fails :unknown_node(_)
+  expect tree.describe(gone, Node { kind: "item" }) fails :unknown_node(_)
+  expect tree.add(:after(gone), Node { kind: "item" }) fails :unknown_node(_)
+  expect tree.move(gone, :last_in(root)) fails :unknown_node(_)
+  expect tree.remove(gone) fails :unknown_node(_)
+}
+
+// Returns a list of 1,000 rows that each have a label, and the rows' ids.
+fn long_list() -> (Tree<Text>, List<NodeId>) {
+  var tree = Tree<Text>.new(Node { kind: "list" }, ["base"], ["color"]), rows = List<NodeId>()
+  tree.add_rules([
+    rule(".hot", "color", "red"),
+    rule(".boxed", "border", "1"),
+    rule(".open + row", "gap", "1"),
+    rule(".heading ~ row", "indent", "1"),
+    rule(".dark #last", "color", "white"),
+  ])
+
+  for _ in 0..1000 {
+    row = tree.add(:last_in(root), Node { kind: "row" })
+    tree.add(:last_in(row), Node { kind: "label" })
+    rows.push(row)
+  }
+
+  (tree, rows)
+}
+
+fn work_of(edit tree: Tree<Text>, change: fn(edit Tree<Text>) fails cascade.NodeError) -> Work {
+  before = tree.work()
+  change(edit tree)
+  Work {
+    matched: tree.work().matched - before.matched,
+    settled: tree.work().settled - before.settled,
+  }
+}
+
+test "an edit recomputes only the nodes that it could affect" {
+  (tag, matched, settled) = each(
+    ("unused", 1, 0),
+    ("boxed", 1, 1),
+    ("hot", 2, 2),
+    ("open", 2, 1),
+    ("heading", 10, 9),
+    ("dark", 2, 0),
+  )
+
+  var (tree, rows) = long_list()
+  expect work_of(edit tree, (edit it) => it.set_tag(rows[990], tag, true))
+    == Work { matched, settled }
+}
+
+test "moving a heading by one row leaves the other rows alone" {
+  var (tree, rows) = long_list()
+  tree.set_tag(rows[5], "heading", true)
+  place = each(cascade.Place.before(rows[4]), :after(rows[6]))
+  work = work_of(edit tree, (edit it) => it.move(rows[5], place))
+  expect work.matched <= 5 and work.settled == 1
+}
