@@ -135,3 +135,19 @@ pub fn Tree.add_rules(edit self, rules: [Rule<V>]) -> ignorable List<RuleId> fai
   @styled.apply_rules(@sheet.book, touched)
   ids
 }
+
+// Gives a rule another layer, selector or declarations, and leaves it where it is in the order.
+pub fn Tree.replace_rule(edit self, id: RuleId, take rule: Rule<V>) fails RuleError {
+  var touched: Touched = Map()
+  @sheet.replace(id, @sheet.check_rule(rule), edit touched)
+  @styled.apply_rules(@sheet.book, touched)
+}
+
+pub fn Tree.remove_rule(edit self, id: RuleId) fails RuleError { @remove_rules([id]) }
+
+// Removes all of these rules or none, with one pass over the tree.
+pub fn Tree.remove_rules(edit self, ids: [RuleId]) fails RuleError {
+  var touched: Touched = Map()
+  @sheet.remove(ids, edit touched)
+  @styled.apply_rules(@sheet.book, touched)
+}

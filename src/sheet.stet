@@ -15,7 +15,11 @@ pub fn Rule.new(layer: Str, selector: Str, take declarations: List<(Text, V)>) -
   Rule { layer, selector, declarations }
 }
 
-pub type RuleError = repeated_layer(Text) | unknown_layer(Text) | bad_selector(Text, ParseError)
+pub type RuleError =
+  | repeated_layer(Text)
+  | unknown_layer(Text)
+  | bad_selector(Text, ParseError)
+  | unknown_rule(RuleId)
 
 pub RuleError is Shown {
   fn text(self) -> Text {
@@ -23,6 +27,7 @@ pub RuleError is Shown {
       :repeated_layer(name) => "the layer {syntax.quote(name)} is listed twice"
       :unknown_layer(name) => "there's no layer {syntax.quote(name)}"
       :bad_selector(text, problem) => "can't read the selector {syntax.quote(text)}: {problem}"
+      :unknown_rule(id) => "rule {id} isn't in the tree"
     }
   }
 }
@@ -75,6 +80,25 @@ pub fn Sheet.add(edit self, take checked: Checked<V>, edit touched: Touched) -> 
   id
 }
 
+// Gives a rule other contents, and leaves it where it is in the order.
+pub fn Sheet.replace(edit self, id: RuleId, checked: Checked<V>, edit touched: Touched)
+    fails RuleError {
+  previous = @rules.swap_remove(id) else fail :unknown_rule(id)
+
+  // Filing comes first so that the steps that both versions have keep their ids. Otherwise a new
+  // value for `.dark label` would change the context of everything under `.dark`.
+  @rules[id] = @file(id, checked, edit touched)
+  @unfile(previous, edit touched)
+}
+
+pub fn Sheet.remove(edit self, ids: [RuleId], edit touched: Touched) fails RuleError {
+  if ids.first_where(id => not @rules.has(id)) is some(unknown) { fail :unknown_rule(unknown) }
+  for id in ids {
+    // A rule that's listed twice is already gone the second time.
+    if @rules.swap_remove(id) is some(filed) { @unfile(filed, edit touched) }
+  }
+}
+
 fn Sheet.file(edit self, rule: RuleId, checked: Checked<V>, edit touched: Touched) -> Filed {
   var settings = List<(PropertyId, DeclarationId)>()
   for (property, value) in checked.rule.declarations {
@@ -95,6 +119,11 @@ fn Sheet.file(edit self, rule: RuleId, checked: Checked<V>, edit touched: Touche
 
   declarations = Set.of(settings.map(setting => setting.1))
   Filed { selector: checked.rule.selector, subjects, declarations }
+}
+
+fn Sheet.unfile(edit self, filed: Filed, edit touched: Touched) {
+  for subject in filed.subjects { @book.remove(subject, filed.declarations, edit touched) }
+  for id in filed.declarations { @declarations.swap_remove(id) }
 }
 
 fn Sheet.declare(edit self, take declaration: Declaration<V>) -> (PropertyId, DeclarationId) {

@@ -107,3 +107,46 @@ test "moving a heading by one row leaves the other rows alone" {
   work = work_of(edit tree, (edit it) => it.move(rows[5], place))
   expect work.matched <= 5 and work.settled == 1
 }
+
+test "removing a rule brings back what it had beaten" {
+  var tree = sample()
+  tree.add_rules([rule("window", "color", "black"), rule("item", "color", "gray")])
+  theme = tree.add_rules([rule(".dark, .dark item", "color", "white"), rule("gap", "color", "red")])
+  expect listing(tree, "color")
+    == "top=black menu=white a=white b=white text=white c=red d=white stray=gray"
+  tree.remove_rules(theme + theme)
+  expect listing(tree, "color")
+    == "top=black menu=black a=gray b=gray text=gray c=black d=gray stray=gray"
+}
+
+test "a rule that's replaced keeps its place in the order" {
+  var tree = sample()
+  first = tree.add_rule(rule("gap", "gap", "1"))
+  second = tree.add_rule(rule("item", "gap", "2"))
+  tree.replace_rule(first, rule("item, label", "gap", "3"))
+  expect listing(tree, "gap") == "a=2 b=2 text=3 d=2 stray=2"
+  tree.remove_rule(second)
+  expect listing(tree, "gap") == "a=3 b=3 text=3 d=3 stray=3"
+}
+
+test "a change of rules that's refused changes nothing" {
+  var tree = sample()
+  kept = tree.add_rule(rule("gap", "gap", "1"))
+  gone = tree.add_rule(rule("item", "gap", "2"))
+  tree.remove_rule(gone)
+  expect tree.remove_rules([kept, gone]) fails :unknown_rule(_)
+  expect tree.replace_rule(gone, rule("item", "gap", "2")) fails :unknown_rule(_)
+  expect tree.replace_rule(kept, rule("item[", "gap", "2")) fails :bad_selector(_, _)
+  tree.add(:last_in(root), Node { kind: "gap", id: "new" })
+  expect listing(tree, "gap") == "c=1 new=1"
+}
+
+test "a new value for a rule recomputes only the nodes that it matches" {
+  var (tree, rows) = long_list()
+  id = tree.add_rule(rule("list .boxed", "border", "2"))
+  tree.set_tag(rows[500], "boxed", true)
+  before = tree.work()
+  tree.replace_rule(id, rule("list .boxed", "border", "3"))
+  expect tree.value(rows[500], "border") == "3"
+  expect tree.work() == Work { matched: before.matched + 1, settled: before.settled + 1 }
+}
