@@ -11,6 +11,7 @@
 pub module
 
 import ./src/node as nodes
+import ./src/report
 import ./src/rulebook { Touched }
 import ./src/selector as selectors
 import ./src/shape
@@ -31,6 +32,9 @@ pub type Place = shape.Place
 
 // Make one with `Rule(layer, selector, [(property, value), …])`.
 pub type Rule<V: Owned> = sheet.Rule<V>
+
+// A `node`'s `property`, with its value `before` and `after`, either of which may be none.
+pub type Change<V: Owned> = report.Change<V>
 
 // How many times a node has been `matched` against the selectors, and how many of those times its
 // values had to be `settled` again.
@@ -61,7 +65,7 @@ pub fn Tree.value(self, id: NodeId, property: Str) -> read V? fails NodeError {
   from self
 
   values = @styled.entry(id).style.values
-  @sheet.declaration(try values.get(try @sheet.property_id(property))).value
+  @sheet.value_in(values, try @sheet.property_id(property))
 }
 
 // Returns all of a node's values, in order of their properties' names.
@@ -69,6 +73,19 @@ pub fn Tree.values(self, id: NodeId) -> Map<Text, V> fails NodeError {
   settings = @styled.entry(id).style.values.settings
   declarations = settings.map(setting => @sheet.declaration(setting.declaration))
   Map.of(declarations.sorted_by(each => each.property[..]), each => (each.property, each.value))
+}
+
+// Returns every value that differs from what it was at the last call, and starts afresh. A new node
+// counts as having had no values, and a removed one isn't listed. The changes are in the order that
+// their nodes were added, and then in order of their properties' names.
+pub fn Tree.take_changes(edit self) -> ignorable List<Change<V>> {
+  var changes = List<Change<V>>()
+  for (id, before) in @styled.take_reported() {
+    changes.append(report.changes(@sheet, id, before, @styled.at(id).style.values))
+  }
+
+  @sheet.mark_reported()
+  changes
 }
 
 // Returns how many nodes there are.

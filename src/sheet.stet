@@ -6,7 +6,7 @@ import ./rulebook { Rulebook, Touched }
 import ./selector { Selector }
 import ./steps { StepId }
 import ./syntax
-import ./values { Candidate, DeclarationId, PropertyId, Rank, RuleId }
+import ./values { Candidate, DeclarationId, PropertyId, Rank, RuleId, Values }
 
 // Each declaration is a property and its value.
 pub data Rule<V: Owned> { layer: Text, selector: Text, declarations: List<(Text, V)> }
@@ -48,6 +48,10 @@ pub type Sheet<V: Owned + Copy> {
   declarations: Map<DeclarationId, Declaration<V>> = Map(),
   next_rule: Int = 0,
   next_declaration: Int = 0,
+  // The next report may need the old value of a declaration that has been removed, but only if the
+  // declaration is older than the last report. So these can't pile up, even if nobody asks for one.
+  retired: List<DeclarationId> = [],
+  first_unreported: DeclarationId = DeclarationId(0),
 }
 
 pub fn Sheet.new(layers: [Str], inheritable: [Str]) -> Sheet<V> fails RuleError {
@@ -65,6 +69,14 @@ pub fn Sheet.property_id(self, name: Str) -> PropertyId? {
 }
 
 pub fn Sheet.declaration(self, id: DeclarationId) -> read Declaration<V> { @declarations[id] }
+
+pub fn Sheet.property_name(self, id: PropertyId) -> Str { @properties.key_at(Int(id)) }
+
+pub fn Sheet.value_in(self, values: Values, property: PropertyId) -> read V? {
+  from self
+
+  @declarations[try values.get(property)].value
+}
 
 pub fn Sheet.check_rule(self, take rule: Rule<V>) -> Checked<V> fails RuleError {
   layer = @layers.position(rule.layer) else fail :unknown_layer(rule.layer)
@@ -99,6 +111,12 @@ pub fn Sheet.remove(edit self, ids: [RuleId], edit touched: Touched) fails RuleE
   }
 }
 
+// Drops the declarations that were only kept for the report that has just been made.
+pub fn Sheet.mark_reported(edit self) {
+  while @retired.pop() is some(id) { @declarations.swap_remove(id) }
+  @first_unreported = DeclarationId(@next_declaration)
+}
+
 fn Sheet.file(edit self, rule: RuleId, checked: Checked<V>, edit touched: Touched) -> Filed {
   var settings = List<(PropertyId, DeclarationId)>()
   for (property, value) in checked.rule.declarations {
@@ -123,7 +141,9 @@ fn Sheet.file(edit self, rule: RuleId, checked: Checked<V>, edit touched: Touche
 
 fn Sheet.unfile(edit self, filed: Filed, edit touched: Touched) {
   for subject in filed.subjects { @book.remove(subject, filed.declarations, edit touched) }
-  for id in filed.declarations { @declarations.swap_remove(id) }
+  for id in filed.declarations {
+    if id < @first_unreported { @retired.push(id) } else { @declarations.swap_remove(id) }
+  }
 }
 
 fn Sheet.declare(edit self, take declaration: Declaration<V>) -> (PropertyId, DeclarationId) {

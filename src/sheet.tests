@@ -28,3 +28,16 @@ test "a rule needs a known layer and a selector that can be read" {
 test "a layer can't be listed twice, since it would have two ranks" {
   expect Sheet<Int>.new(["a", "b", "a"], []) fails :repeated_layer("a")
 }
+
+test "a rule that keeps being replaced takes no more room, with or without reports" {
+  var rules = sheet(), touched: Touched = Map()
+  id = rules.add(rules.check_rule(Rule("base", "a", [("gap", 0)])), edit touched)
+  rules.mark_reported()
+  for gap in 1..100 {
+    rules.replace(id, rules.check_rule(Rule("base", "a", [("gap", gap)])), edit touched)
+  }
+
+  expect rules.declarations.map((_, declared) => declared.value).sorted() == [0, 99]
+  rules.mark_reported()
+  expect rules.declarations.size == 1
+}

@@ -5,6 +5,7 @@ import ./rulebook { Rulebook, Touched }
 import ./shape { NodeError, NodeId, Place, Shape, root }
 import ./steps { Index }
 import ./style { Input, Style }
+import ./values { Values }
 
 pub data Entry { node: Node, style: Style }
 
@@ -16,6 +17,8 @@ pub type Styled {
   pub readonly shape: Shape,
   pub readonly work: Work = Work {},
   entries: Map<NodeId, Entry>,
+  // What each node's values were at the last report, if they've been settled again since.
+  reported: Map<NodeId, Values> = Map(),
 }
 
 // Returns a tree of one node, for a rulebook that has no rules yet.
@@ -27,6 +30,17 @@ pub fn Styled.size(self) -> Size { @entries.size }
 
 pub fn Styled.entry(self, id: NodeId) -> read Entry fails NodeError {
   @entries.get(id) else fail :unknown_node(id)
+}
+
+// Like entry, for an id that the tree itself gave, or that has been checked.
+pub fn Styled.at(self, id: NodeId) -> read Entry { @entries[id] }
+
+// Returns each node that has been settled again since the last call, with the values that it had
+// then. The nodes are in the order they were added.
+pub fn Styled.take_reported(edit self) -> List<(NodeId, Values)> {
+  var reported = replace(edit @reported, Map()).into_list()
+  reported.sort_by_int(entry => Int(entry.0))
+  reported
 }
 
 pub fn Styled.add(edit self, book: Rulebook, place: Place, take node: Node) -> NodeId
@@ -60,7 +74,11 @@ pub fn Styled.move(edit self, book: Rulebook, id: NodeId, place: Place) fails No
 pub fn Styled.remove(edit self, book: Rulebook, id: NodeId) -> List<NodeId> fails NodeError {
   next = @shape.links_of(id).next
   removed = @shape.remove(id)
-  for gone in removed { @entries.swap_remove(gone) }
+  for gone in removed {
+    @entries.swap_remove(gone)
+    @reported.swap_remove(gone)
+  }
+
   @spread(book, [next])
   removed
 }
@@ -101,7 +119,11 @@ fn Styled.restyle(
   edit entry = @entries[id]
   outcome = entry.style.update(book, entry.node, input, has_new_rules)
   @work.matched += 1
-  if outcome.old_values is not none { @work.settled += 1 }
+  if outcome.old_values is some(values) {
+    @work.settled += 1
+    if not @reported.has(id) { @reported[id] = values }
+  }
+
   if outcome.affects_next_sibling and links.next is some(next) { affected.push(next) }
   if outcome.affects_first_child and links.first_child is some(child) { affected.push(child) }
 }

@@ -80,6 +80,24 @@ pub fn Values.inheritable(self, limit: PropertyId) -> Values {
   Values { settings: @settings[..@position(limit)] }
 }
 
+// Returns the properties that the two don't get from the same declaration.
+pub fn Values.differences(self, other: Values) -> List<PropertyId> {
+  claim every property: PropertyId {
+    result.has(property) == (@get(property) != other.get(property))
+  }
+
+  var properties = List<PropertyId>()
+  for setting in @settings {
+    if other.get(setting.property) != setting.declaration { properties.push(setting.property) }
+  }
+
+  for setting in other.settings {
+    if @get(setting.property) is none { properties.push(setting.property) }
+  }
+
+  properties
+}
+
 fn Values.set(edit self, setting: Setting) {
   claim @get(setting.property) == setting.declaration
   claim every other: PropertyId {
