@@ -10,6 +10,7 @@
 
 pub module
 
+import ./src/explain as explaining
 import ./src/node as nodes
 import ./src/report
 import ./src/rulebook { Touched }
@@ -35,6 +36,19 @@ pub type Rule<V: Owned> = sheet.Rule<V>
 
 // A `node`'s `property`, with its value `before` and `after`, either of which may be none.
 pub type Change<V: Owned> = report.Change<V>
+
+// A `property`, the `winner` that gives it its value, and the `losers`, best first.
+pub type Explanation<V: Owned> = explaining.Explanation<V>
+
+// A declaration's `value`, its `rule`, `layer`, `selector` and `specificity`, and the `node` that
+// the rule matched, which is an ancestor if the value is inherited.
+pub type Source<V: Owned> = explaining.Source<V>
+
+// A `source`, and the `reason` that it lost.
+pub type Loser<V: Owned> = explaining.Loser<V>
+
+// One of `:earlier_layer`, `:less_specific`, `:earlier_in_order` and `:inherited`.
+pub type Reason = explaining.Reason
 
 // How many times a node has been `matched` against the selectors, and how many of those times its
 // values had to be `settled` again.
@@ -73,6 +87,12 @@ pub fn Tree.values(self, id: NodeId) -> Map<Text, V> fails NodeError {
   settings = @styled.entry(id).style.values.settings
   declarations = settings.map(setting => @sheet.declaration(setting.declaration))
   Map.of(declarations.sorted_by(each => each.property[..]), each => (each.property, each.value))
+}
+
+// Returns the winning and losing declarations for each of a node's values, in order of their
+// properties' names.
+pub fn Tree.explain(self, id: NodeId) -> List<Explanation<V>> fails NodeError {
+  explaining.explain(@sheet, @styled, id)
 }
 
 // Returns every value that differs from what it was at the last call, and starts afresh. A new node

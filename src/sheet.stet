@@ -72,6 +72,10 @@ pub fn Sheet.declaration(self, id: DeclarationId) -> read Declaration<V> { @decl
 
 pub fn Sheet.property_name(self, id: PropertyId) -> Str { @properties.key_at(Int(id)) }
 
+pub fn Sheet.layer_name(self, layer: Size) -> Str { @layers.key_at(layer) }
+
+pub fn Sheet.selector_of(self, rule: RuleId) -> Str { @rules[rule].selector }
+
 pub fn Sheet.value_in(self, values: Values, property: PropertyId) -> read V? {
   from self
 

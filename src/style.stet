@@ -29,6 +29,8 @@ pub fn Style.new() -> Style {
   Style { subjects: [], values: Values.new(), for_first_child: empty, for_next_sibling: empty }
 }
 
+pub fn Style.inherited(self) -> read Values { @for_next_sibling.inherited.value }
+
 pub data Outcome {
   // What the values were, if they had to be settled again.
   old_values: Values?,
