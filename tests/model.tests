@@ -1,0 +1,175 @@
+// A slow, plain cascade, written from the spec. It remembers nothing between questions, so each
+// answer is a fresh pass. It uses only the package's ids and records, and calls none of its code.
+
+import cascade { Node, NodeId, Place, RuleId }
+
+pub const layers: List<Text> = ["base", "theme", "user"]
+pub const inheritable: List<Text> = ["font", "color"]
+pub const properties: List<Text> = ["border", "color", "font", "gap"]
+
+pub type Check = kind(Text) | id(Text) | tag(Text) | attribute(Text) | equals(Text, Text)
+
+// The combinator joins this part to the one before, and is ignored in the first.
+pub data Part { combinator: Text, checks: List<Check>, negated: List<Check> }
+
+// Each edit that adds or replaces a rule gives it a new version.
+pub data PlainRule {
+  version: Int,
+  layer: Int,
+  selectors: List<List<Part>>,
+  declarations: List<(Text, Int)>,
+}
+
+pub data Placed { node: Node, parent: NodeId?, children: List<NodeId> = [] }
+pub data Model { nodes: Map<NodeId, Placed>, rules: List<(RuleId, PlainRule)> = [] }
+
+pub data Entrant {
+  node: NodeId,
+  rule: RuleId,
+  version: Int,
+  value: Int,
+  layer: Int,
+  specificity: (Int, Int, Int),
+  order: (Int, Int),
+}
+
+// Returns the declarations that compete for a node's property. The first is the winner.
+pub fn Model.entrants(self, id: NodeId, property: Str) -> List<Entrant> {
+  var own = List<Entrant>()
+  for rule_order, (rule_id, rule) in @rules {
+    for position, (name, value) in rule.declarations {
+      if name != property { continue }
+      matching = rule.selectors.filter(parts => @selects(parts, id))
+      specificity = matching.map(parts => specificity_of(parts)).max() else continue
+      own.push(Entrant {
+        node: id,
+        rule: rule_id,
+        version: rule.version,
+        value,
+        layer: rule.layer,
+        specificity,
+        order: (rule_order, position),
+      })
+    }
+  }
+
+  own.sort_by(each => (each.layer, each.specificity, each.order))
+  own.reverse()
+  if @inherited(id, property) is some(entrant) { own.push(entrant) }
+  own
+}
+
+pub fn Model.inherited(self, id: NodeId, property: Str) -> Entrant? {
+  if not inheritable.has(property) { return none }
+  @entrants(try @nodes[id].parent, property).first()
+}
+
+pub fn Model.selects(self, parts: [Part], id: NodeId) -> Bool {
+  last = parts[parts.size - 1]
+  node = @nodes[id].node
+  if not last.checks.all(each => holds(each, node)) { return false }
+  if last.negated.any(each => holds(each, node)) { return false }
+  if parts.size == 1 { return true }
+
+  relatives = match last.combinator {
+    " " => @ancestors(id)
+    ">" => copy @ancestors(id).first_items(1)
+    "~" => @earlier_siblings(id)
+    else => copy @earlier_siblings(id).last_items(1)
+  }
+
+  relatives.any(relative => @selects(parts[..parts.size - 1], relative))
+}
+
+// Nearest first.
+pub fn Model.ancestors(self, id: NodeId) -> List<NodeId> {
+  parent = @nodes[id].parent else return []
+  [parent] + @ancestors(parent)
+}
+
+fn Model.earlier_siblings(self, id: NodeId) -> List<NodeId> {
+  parent = @nodes[id].parent else return []
+  copy @nodes[parent].children[..@position(parent, id)]
+}
+
+// Returns none for a place that's beside the root.
+pub fn Model.parent_at(self, place: Place) -> NodeId? {
+  match place {
+    :first_in(parent) | :last_in(parent) => parent
+    :before(sibling) | :after(sibling) => @nodes[sibling].parent
+  }
+}
+
+// Puts a node at a place, and takes it from where it was, if it was anywhere.
+pub fn Model.put(edit self, id: NodeId, place: Place) {
+  if place == :before(id) or place == :after(id) { return }
+  parent = @parent_at(place) else panic("the place is beside the root")
+  @unlink(id)
+  at = match place {
+    :first_in(_) => 0
+    :last_in(_) => @nodes[parent].children.size
+    :before(sibling) => @position(parent, sibling)
+    :after(sibling) => @position(parent, sibling) + 1
+  }
+
+  @nodes[parent].children.insert(at, id)
+  @nodes[id].parent = parent
+}
+
+pub fn Model.remove(edit self, id: NodeId) {
+  for child in copy @nodes[id].children { @remove(child) }
+  @unlink(id)
+  @nodes.swap_remove(id)
+}
+
+fn Model.unlink(edit self, id: NodeId) {
+  parent = @nodes[id].parent else return
+  @nodes[parent].children.retain(child => child != id)
+}
+
+fn Model.position(self, parent: NodeId, child: NodeId) -> Int {
+  @nodes[parent].children.find(child) else panic("a node is one of its parent's children")
+}
+
+fn holds(wanted: Check, node: Node) -> Bool {
+  match wanted {
+    :kind(kind) => node.kind == kind
+    :id(id) => node.id == id
+    :tag(tag) => node.tags.has(tag)
+    :attribute(name) => node.attributes.has(name)
+    :equals(name, value) => node.attributes.get(name) == value
+  }
+}
+
+fn specificity_of(parts: [Part]) -> (Int, Int, Int) {
+  checks = parts.flat_map(part => part.checks + part.negated)
+  identifiers = checks.count(each => each is :id(_))
+  kinds = checks.count(each => each is :kind(_))
+  (identifiers, checks.size - identifiers - kinds, kinds)
+}
+
+pub fn PlainRule.selector_text(self) -> Text {
+  @selectors.map(parts => parts_text(parts)).join(", ")
+}
+
+fn parts_text(parts: [Part]) -> Text {
+  var text = ""
+  for at, part in parts {
+    if at > 0 { text.add(part.combinator) }
+    if part.checks.first() is not some(:kind(_)) { text.add("*") }
+    for each in part.checks { text.add(check_text(each)) }
+    for each in part.negated { text.add(":not({check_text(each)})") }
+  }
+
+  text
+}
+
+fn check_text(wanted: Check) -> Text {
+  match wanted {
+    :kind(kind) => kind
+    :id(id) => "#{id}"
+    :tag(tag) => ".{tag}"
+    :attribute(name) => "[{name}]"
+    :equals(name, value) => "[{name}={value}]"
+  }
+}
