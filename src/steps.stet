@@ -51,12 +51,24 @@ pub fn Context.for_next_sibling(self, matches: [Match]) -> Context {
   }
 }
 
-fn Context.has(self, link: Link) -> Bool {
-  match link.relation {
-    :ancestor => @ancestors.has(link.step)
-    :parent => @parent.has(link.step)
-    :earlier_sibling => @earlier_siblings.has(link.step)
-    :previous_sibling => @previous_sibling.has(link.step)
+fn Context.has(self, link: Link) -> Bool { @matched_by(link.relation).has(link.step) }
+
+fn Context.size(self) -> Int {
+  Relation.all.sum(relation => @matched_by(relation).list().size)
+}
+
+fn Context.links(self) -> List<Link> {
+  Relation.all.flat_map(relation => @matched_by(relation)
+    .list()
+    .map(step => Link { step, relation }))
+}
+
+fn Context.matched_by(self, relation: Relation) -> read StepSet {
+  match relation {
+    :ancestor => @ancestors
+    :parent => @parent
+    :earlier_sibling => @earlier_siblings
+    :previous_sibling => @previous_sibling
   }
 }
 
@@ -67,16 +79,23 @@ fn StepSet.extended(self, matches: [Match], relation: Relation) -> StepSet {
   }
 
   if steps.is_empty() { return self }
-  if @steps is some(earlier) { steps.extend(earlier.value) }
+  steps.extend(@list())
   steps.sort()
   StepSet { steps: Frozen.of(steps) }
 }
 
 fn StepSet.has(self, step: StepId) -> Bool {
-  @steps is some(steps) and steps.get(steps.partition_point(each => each < step)) == step
+  @list().get(@list().partition_point(each => each < step)) == step
 }
 
-type Bucket = Map<StepId, Step>
+fn StepSet.list(self) -> [StepId] {
+  if @steps is some(steps) { steps.value[..] } else { [] }
+}
+
+type Group = Map<StepId, Step>
+
+// The steps that are filed under one name, grouped by the step that they go on from.
+type Bucket = Map<Link?, Group>
 
 // Each step is filed under one name that its node has to have, so a node is only tried against
 // the steps that are filed under its own names.
@@ -91,11 +110,14 @@ pub type Index {
 pub fn Index.new() -> Index { Index {} }
 
 pub fn Index.add(edit self, id: StepId, step: Step) {
-  @change_bucket(step, (edit bucket) => { bucket[id] = step })
+  @change_bucket(step, (edit bucket) => { bucket.get_or_insert(step.after, Map())[id] = step })
 }
 
 pub fn Index.remove(edit self, id: StepId, step: Step) {
-  @change_bucket(step, (edit bucket) => { bucket.swap_remove(id) })
+  @change_bucket(step, (edit bucket) => {
+    bucket[step.after].swap_remove(id)
+    if bucket[step.after].is_empty() { bucket.swap_remove(step.after) }
+  })
 }
 
 // Returns the steps that a node matches, in order.
@@ -115,9 +137,24 @@ pub fn Index.matches(self, node: Node, context: Context) -> List<Match> {
 }
 
 fn try_bucket(bucket: read Bucket?, node: Node, context: Context, edit found: List<Match>) {
-  steps = bucket else return
+  groups = bucket else return
+
+  // A sheet may have thousands of selectors that end in `label`, and a context may be as large, so
+  // this goes through whichever is smaller.
+  if context.size() < groups.size {
+    try_group(groups.get(none), node, edit found)
+    for link in context.links() { try_group(groups.get(link), node, edit found) }
+  } else {
+    for after, group in groups {
+      if after is some(link) and not context.has(link) { continue }
+      try_group(group, node, edit found)
+    }
+  }
+}
+
+fn try_group(group: read Group?, node: Node, edit found: List<Match>) {
+  steps = group else return
   for id, step in steps {
-    if step.after is some(link) and not context.has(link) { continue }
     if node.meets(step.conditions) { found.push(Match { step: id, then: step.then }) }
   }
 }

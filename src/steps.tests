@@ -51,3 +51,9 @@ test "a step that's removed leaves nothing behind" {
   index.remove(StepId(0), removed)
   expect index == Index.new()
 }
+
+test "a step is found among many that differ only in the step before" {
+  steps = List.filled_by(9, at => step("b", Link { step: StepId(100 + at), relation: :parent }))
+  context = Context.new().for_first_child([Match { step: StepId(104), then: :parent }])
+  expect index_of(steps + [step("b")]).numbers(Node { kind: "b" }, context) == [4, 9]
+}
