@@ -66,6 +66,15 @@ pub fn quote(name: Str) -> Text { syntax.quote(name) }
 
 // A tree of nodes, and the rules that give their properties values of type V.
 pub type Tree<V: Owned + Copy + Equal> { sheet: Sheet<V>, styled: Styled }
+  claim every pub method {
+    if fails { identical(self, old self) }
+  }
+  claim every pub method except [add_rule, add_rules, replace_rule, remove_rule, remove_rules] {
+    if (old self).is_fresh() { @is_fresh() }
+  }
+
+// Whether every node has the style that a fresh pass would give it.
+spec fn Tree.is_fresh(self) -> Bool { @styled.is_fresh(@sheet.book) }
 
 // Returns a tree that has only its root. Each layer beats the ones that are listed before it, and
 // only the properties in `inherited` are passed down.

@@ -5,7 +5,7 @@
 
 import ./node { Node }
 import ./rulebook { Rulebook }
-import ./steps { Context, StepId }
+import ./steps { Context, Match, StepId }
 import ./values { Values, settle }
 
 pub data Input { context: Context, inherited: Frozen<Values> }
@@ -23,7 +23,7 @@ pub data Style {
   for_next_sibling: Input,
 }
 
-// Returns the style of a node that no rule matches and that inherits nothing.
+// Returns what a node has until it's first updated, which is no values.
 pub fn Style.new() -> Style {
   empty = Input.new()
   Style { subjects: [], values: Values.new(), for_first_child: empty, for_next_sibling: empty }
@@ -38,21 +38,25 @@ pub data Outcome {
   affects_next_sibling: Bool,
 }
 
-// Brings a style up to date. The values are only settled again if other selectors match, if the
-// node inherits something else, or if `has_new_rules` says that a matching selector's rules
-// changed.
+// Brings a style up to date. The values are only settled again if other selectors match, or if the
+// node inherits something else. So pass `must_settle` for a new node, or if a matching selector's
+// rules have changed.
 pub fn Style.update(
   edit self,
   book: Rulebook,
   node: Node,
   input: Input,
-  has_new_rules: Bool,
+  must_settle: Bool,
 ) -> Outcome {
+  claim if must_settle or (old self).is_settled(book) { @is_fresh(book, node, input) }
+  claim result.affects_first_child == (@for_first_child != old @for_first_child)
+  claim result.affects_next_sibling == (@for_next_sibling != old @for_next_sibling)
+
   matches = book.index.matches(node, input.context)
-  subjects = matches.filter(found => found.then is none).map(found => found.step)
+  subjects = subjects_of(matches)
 
   var old_values: Values? = none, passed_down = @for_first_child.inherited
-  if has_new_rules or subjects != @subjects or input.inherited != @for_next_sibling.inherited {
+  if must_settle or subjects != @subjects or input.inherited != @for_next_sibling.inherited {
     old_values = replace(edit @values, settle(book.candidates(subjects), input.inherited))
     passed_down = shared_if_equal(@values.inheritable(book.inheritable_below), input.inherited)
     @subjects = subjects
@@ -71,7 +75,27 @@ pub fn Style.update(
   outcome
 }
 
+fn subjects_of(matches: [Match]) -> List<StepId> {
+  matches.filter(found => found.then is none).map(found => found.step)
+}
+
 // Most nodes pass down just what they inherited, and sharing that saves a copy for each.
 fn shared_if_equal(take values: Values, other: Frozen<Values>) -> Frozen<Values> {
   if values == other.value { other } else { Frozen.of(values) }
+}
+
+// Whether this is the style that working everything out from the node and its input gives.
+pub spec fn Style.is_fresh(self, book: Rulebook, node: Node, input: Input) -> Bool {
+  matches = book.index.matches(node, input.context)
+  @subjects == subjects_of(matches)
+    and @for_first_child.context == input.context.for_first_child(matches)
+    and @for_next_sibling.context == input.context.for_next_sibling(matches)
+    and @for_next_sibling.inherited == input.inherited
+    and @is_settled(book)
+}
+
+// Whether the values follow from the selectors that last matched and from what was last inherited.
+pub spec fn Style.is_settled(self, book: Rulebook) -> Bool {
+  @values == settle(book.candidates(@subjects), @for_next_sibling.inherited.value)
+    and @for_first_child.inherited.value == @values.inheritable(book.inheritable_below)
 }

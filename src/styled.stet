@@ -20,6 +20,7 @@ pub type Styled {
   // What each node's values were at the last report, if they've been settled again since.
   reported: Map<NodeId, Values> = Map(),
 }
+  claim every id: NodeId { @entries.has(id) == @shape.has(id) }
 
 // Returns a tree of one node, for a rulebook that has no rules yet.
 pub fn Styled.new(take node: Node) -> Styled {
@@ -45,19 +46,30 @@ pub fn Styled.take_reported(edit self) -> List<(NodeId, Values)> {
 
 pub fn Styled.add(edit self, book: Rulebook, place: Place, take node: Node) -> NodeId
     fails NodeError {
+  claim if (old self).is_fresh(book) { @is_fresh(book) }
+  claim if fails { identical(self, old self) }
+
   id = @shape.add(place)
   @entries[id] = Entry { node, style: Style.new() }
-  @spread(book, [id, @shape.at(id).next])
+  var pending = stack_of([@shape.at(id).next])
+  @restyle(book, id, true, edit pending)
+  @spread(book, pending)
   id
 }
 
 pub fn Styled.describe(edit self, book: Rulebook, id: NodeId, take node: Node) fails NodeError {
+  claim if (old self).is_fresh(book) { @is_fresh(book) }
+  claim if fails { identical(self, old self) }
+
   edit entry = @entries.get(id) else fail :unknown_node(id)
   entry.node = node
-  @spread(book, [id])
+  @spread(book, stack_of([id]))
 }
 
 pub fn Styled.move(edit self, book: Rulebook, id: NodeId, place: Place) fails NodeError {
+  claim if (old self).is_fresh(book) { @is_fresh(book) }
+  claim if fails { identical(self, old self) }
+
   old_next = @shape.links_of(id).next
   @shape.move(id, place)
   new_next = @shape.at(id).next
@@ -65,21 +77,32 @@ pub fn Styled.move(edit self, book: Rulebook, id: NodeId, place: Place) fails No
   // Either order gives the same values. But a node that's restyled too early is handed what's about
   // to change, and could spread that over much of the tree, only for it to be undone.
   if old_next is some(left) and @shape.is_upstream(left, id) {
-    @spread(book, [old_next, id, new_next])
+    @spread(book, stack_of([old_next, id, new_next]))
   } else {
-    @spread(book, [id, new_next, old_next])
+    @spread(book, stack_of([id, new_next, old_next]))
   }
 }
 
 pub fn Styled.remove(edit self, book: Rulebook, id: NodeId) -> List<NodeId> fails NodeError {
+  claim if (old self).is_fresh(book) { @is_fresh(book) }
+  claim if fails { identical(self, old self) }
+
   next = @shape.links_of(id).next
   removed = @shape.remove(id)
-  for gone in removed {
+  for at, gone in removed {
+    invariant every other: NodeId {
+      identical(
+        @entries.get(other),
+        if removed[..at].has(other) { none } else { (old self).entries.get(other) },
+      )
+    }
+
     @entries.swap_remove(gone)
     @reported.swap_remove(gone)
   }
 
-  @spread(book, [next])
+  prove if (old self).is_fresh(book) { @is_fresh_except(book, stack_of([next]), none) }
+  @spread(book, stack_of([next]))
   removed
 }
 
@@ -100,10 +123,25 @@ pub fn Styled.apply_rules(edit self, book: Rulebook, touched: Touched) {
   }
 }
 
-// Restyles each of these nodes in turn, along with all that it affects.
-fn Styled.spread(edit self, book: Rulebook, starts: [NodeId?]) {
-  var pending = starts.reversed().filter_map(start => start)
-  while pending.pop() is some(id) { @restyle(book, id, false, edit pending) }
+// Restyles each node on a stack, along with all that it affects before going on to the next.
+fn Styled.spread(edit self, book: Rulebook, take starts: List<NodeId>) {
+  spec was_ready = (old self).is_fresh_except(book, old starts, none)
+
+  claim if was_ready { @is_fresh(book) }
+
+  var pending = starts
+  while pending.pop() is some(id) {
+    invariant if was_ready { @is_fresh_except(book, pending, none) }
+
+    @restyle(book, id, false, edit pending)
+  }
+}
+
+// Returns a stack of the nodes that are there, with the first on top.
+fn stack_of(nodes: [NodeId?]) -> List<NodeId> {
+  claim every id: NodeId { result.has(id) == nodes.has(some(id)) }
+
+  nodes.reversed().filter_map(node => node)
 }
 
 // Restyles one node, and adds to `affected` the nodes that it now hands something else.
@@ -111,13 +149,21 @@ fn Styled.restyle(
   edit self,
   book: Rulebook,
   id: NodeId,
-  has_new_rules: Bool,
+  must_settle: Bool,
   edit affected: List<NodeId>,
 ) {
+  claim if (old self).is_fresh_except(
+    book,
+    old affected + [id],
+    if must_settle { id } else { none },
+  ) {
+    @is_fresh_except(book, affected, none)
+  }
+
   input = @input_of(id)
   links = @shape.at(id)
   edit entry = @entries[id]
-  outcome = entry.style.update(book, entry.node, input, has_new_rules)
+  outcome = entry.style.update(book, entry.node, input, must_settle)
   @work.matched += 1
   if outcome.old_values is some(values) {
     @work.settled += 1
@@ -126,6 +172,11 @@ fn Styled.restyle(
 
   if outcome.affects_next_sibling and links.next is some(next) { affected.push(next) }
   if outcome.affects_first_child and links.first_child is some(child) { affected.push(child) }
+
+  // Only those two nodes get their input from this one.
+  prove every other, _ in @entries {
+    affected.has(other) or @input_of(other) == (old self).input_of(other)
+  }
 }
 
 fn Styled.input_of(self, id: NodeId) -> Input {
@@ -133,4 +184,22 @@ fn Styled.input_of(self, id: NodeId) -> Input {
   if links.previous is some(previous) { return @entries[previous].style.for_next_sibling }
   if links.parent is some(parent) { return @entries[parent].style.for_first_child }
   Input.new()
+}
+
+// Whether every node has the style that its parent or its previous sibling leads to. A fresh pass
+// is just that calculation, from the root down.
+pub spec fn Styled.is_fresh(self, book: Rulebook) -> Bool { @is_fresh_except(book, [], none) }
+
+// A pending node may have been handed something else since it was styled. An unsettled one has
+// never been styled, or was styled under other rules.
+spec fn Styled.is_fresh_except(
+  self,
+  book: Rulebook,
+  pending: [NodeId],
+  unsettled: NodeId?,
+) -> Bool {
+  every id, entry in @entries {
+    (unsettled == id or entry.style.is_settled(book))
+      and (pending.has(id) or entry.style.is_fresh(book, entry.node, @input_of(id)))
+  }
 }

@@ -25,14 +25,14 @@ test "after any edits, the values, explanations and reports are those of a fresh
   }
 }
 
-test "an edit settles a node again only if it matches or inherits something else" (seed: u64) {
+test "an edit settles a node only if it's new, or matches or inherits something else" (seed: u64) {
   var world = World.new(seed)
   var before = world.causes()
   for _ in 0..40 {
     settled = world.tree.work().settled
     world.random_edit()
     after = world.causes()
-    affected = after.count((id, causes) => causes != (before.get(id) else Causes {}))
+    affected = after.count((id, causes) => before.get(id) != causes)
     expect world.tree.work().settled - settled == affected
     before = after
   }
