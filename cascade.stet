@@ -78,7 +78,7 @@ spec fn Tree.is_fresh(self) -> Bool { @styled.is_fresh(@sheet.book) }
 
 // Returns a tree that has only its root. Each layer beats the ones that are listed before it, and
 // only the properties in `inherited` are passed down.
-pub fn Tree.new(take root_node: Node, layers: [Str], inherited: [Str] = []) -> Tree<V>
+pub fn Tree.new(take root_node: Node, layers: [Text], inherited: [Text] = []) -> Tree<V>
     fails RuleError {
   Tree { sheet: Sheet<V>.new(layers, inherited), styled: Styled.new(root_node) }
 }

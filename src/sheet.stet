@@ -54,7 +54,7 @@ pub type Sheet<V: Owned + Copy> {
   first_unreported: DeclarationId = DeclarationId(0),
 }
 
-pub fn Sheet.new(layers: [Str], inheritable: [Str]) -> Sheet<V> fails RuleError {
+pub fn Sheet.new(layers: [Text], inheritable: [Text]) -> Sheet<V> fails RuleError {
   var layer_names = Set<Text>(), properties = Set<Text>()
   for name in layers {
     if not layer_names.add(name) { fail :repeated_layer(name) }

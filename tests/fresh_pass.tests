@@ -41,7 +41,7 @@ test "an edit settles a node only if it's new, or matches or inherits something 
 fn World.new(seed: u64) -> World {
   var rng = random.new(seed)
   node = random_node(edit rng)
-  tree = Tree<Int>.new(node, layers.map(name => name[..]), inheritable.map(name => name[..]))
+  tree = Tree<Int>.new(node, layers, inheritable)
   model = Model { nodes: Map.of_pairs([(root, Placed { node, parent: none })]) }
   var world = World { tree, model, rng }
   for _ in 0..3 { world.add_rules() }
