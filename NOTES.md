@@ -13,3 +13,16 @@
 5. After any edit, every node has exactly the values that a fresh pass would give it. An edit that's refused changes nothing.
 6. I'm told of every value that changed, and of none that didn't.
 7. An edit recomputes only the nodes that it could affect.
+
+## Other rules that a user would notice
+- A tree has one root, which can't be removed, moved or given siblings.
+- The layers and the inheritable properties are fixed when the tree is made. Listing a layer twice is refused.
+- A property has no default. With no declaration and nothing inherited, it has no value.
+- Order is the order that rules were added in, and a replaced rule keeps its place. If a rule declares a property twice, the later one wins.
+- Identifiers needn't be unique, and `#name` matches every node that has it.
+- `[a^=""]`, `[a$=""]` and `[a*=""]` match any node that has the attribute, though in CSS they match nothing.
+- A report has the net change since the last one. A new node counts as having had no values, and a removed node isn't listed, since `remove` returns its id.
+- Values are compared with `==`, so a new winner with an equal value isn't reported.
+- An explanation lists the declarations that match the node, and the one value that it would inherit. It doesn't list what lost on an ancestor.
+- The id of a removed node or rule is refused from then on. An id from another tree isn't detected.
+- Moving a node to where it already is, or to just before or after itself, does nothing.
