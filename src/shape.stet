@@ -232,11 +232,7 @@ fn Shape.is_within(self, id: NodeId, top: NodeId) -> Bool {
   claim if id == top { result }
 
   var at = id
-  while at != top {
-    invariant id != top or at == top
-
-    at = @at(at).parent else return false
-  }
+  while at != top { at = @at(at).parent else return false }
 
   true
 }
