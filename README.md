@@ -82,7 +82,7 @@ With 100,000 nodes and 1,000 rules (test/large.stet), tagging a row takes about 
 - If every node's style was what working it out again from its parent and earlier siblings would give, that's still so after a node is added, moved, removed or changed. That a new tree starts that way, and that a change of rules keeps it so, is only tested.
 - An edit that's refused changes nothing.
 
-The last two are checked for the types of value that the tests and the demo use, and not for every type. The proofs cover the calls that return. They don't rule out a panic or an endless loop in the package's own bookkeeping.
+The last two are checked for trees whose values are Ints, and not for every type of value. The proofs cover the calls that return. They don't rule out a panic or an endless loop in the package's own bookkeeping.
 
 ## What's only tested
 
