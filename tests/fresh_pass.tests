@@ -1,10 +1,17 @@
 // Makes the same random edits to a Tree and to the model, and compares them after each.
 
-import cascade { Change, Node, NodeId, Place, Reason, Rule, Source, Tree, root }
+import cascade { Change, Node, NodeId, Place, Reason, Rule, RuleId, Source, Tree, root }
 import random { Rng }
 import ./model { Check, Entrant, Model, Part, Placed, PlainRule, inheritable, layers, properties }
 
-type World { tree: Tree<Int>, model: Model, rng: Rng, versions: Int = 0 }
+type World {
+  tree: Tree<Int>,
+  model: Model,
+  rng: Rng,
+  versions: Int = 0,
+  removed_nodes: List<NodeId> = [],
+  removed_rules: List<RuleId> = [],
+}
 
 // The model's values, by node and property.
 type Snapshot = Map<(NodeId, Text), Int>
@@ -15,7 +22,7 @@ data Causes { selectors: Set<(Int, Int)> = Set(), inherited: Set<(Int, Int)> = S
 
 test "after any edits, the values, explanations and reports are those of a fresh pass" (seed: u64) {
   var world = World.new(seed), reported: Snapshot = Map()
-  for _ in 0..40 {
+  for _ in 0..60 {
     world.random_edit()
     values = world.compare_nodes()
     if world.rng.below(3) == 0 {
@@ -28,7 +35,7 @@ test "after any edits, the values, explanations and reports are those of a fresh
 test "an edit settles a node only if it's new, or matches or inherits something else" (seed: u64) {
   var world = World.new(seed)
   var before = world.causes()
-  for _ in 0..40 {
+  for _ in 0..60 {
     settled = world.tree.work().settled
     world.random_edit()
     after = world.causes()
@@ -50,14 +57,19 @@ fn World.new(seed: u64) -> World {
 }
 
 fn World.random_edit(edit self) {
-  match @rng.below(14) {
+  match @rng.below(21) {
     0..=2 => @add_node()
     3..=5 => @move_node()
     6 => @remove_node()
     7..=10 => @describe_node()
     11 => @add_rules()
     12 => @replace_rule()
-    else => @remove_rules()
+    13 => @remove_rules()
+    14..=15 => @set_tag()
+    16..=17 => @set_attribute()
+    18 => @use_removed_node()
+    19 => @use_removed_rule()
+    else => @offer_bad_rule()
   }
 }
 
@@ -70,6 +82,7 @@ fn World.add_node(edit self) {
   }
 
   id = @tree.add(place, node)
+  expect not @model.nodes.has(id) and not @removed_nodes.has(id)
   @model.nodes[id] = Placed { node, parent: none }
   @model.put(id, place)
 }
@@ -95,8 +108,9 @@ fn World.remove_node(edit self) {
   if id == root {
     expect @tree.remove(id) fails :removing_root
   } else {
-    @tree.remove(id)
-    @model.remove(id)
+    removed = @model.remove(id)
+    expect @tree.remove(id) == removed
+    @removed_nodes.append(removed)
   }
 }
 
@@ -107,9 +121,83 @@ fn World.describe_node(edit self) {
   @model.nodes[id].node = node
 }
 
+fn World.set_tag(edit self) {
+  id = @random_id()
+  tag = random_name(edit @rng)
+  is_on = @rng.below(2) == 0
+  @tree.set_tag(id, tag, is_on)
+  edit tags = @model.nodes[id].node.tags
+  if not is_on { tags = tags.filter(each => each != tag) }
+  if is_on and not tags.has(tag) { tags.push(tag) }
+}
+
+fn World.set_attribute(edit self) {
+  id = @random_id()
+  name = random_name(edit @rng)
+  if @rng.below(3) == 0 {
+    @tree.set_attribute(id, name, none)
+    @model.nodes[id].node.attributes.retain((each, _) => each != name)
+  } else {
+    value = random_value(edit @rng)
+    @tree.set_attribute(id, name, value)
+    @model.nodes[id].node.attributes[name] = value
+  }
+}
+
+// The model is left alone by each refusal, so the next comparison shows that the tree was too.
+fn World.use_removed_node(edit self) {
+  gone = @rng.choice(@removed_nodes) else return
+  node = random_node(edit @rng)
+  place = @place_at(gone)
+  expect not @tree.has(gone)
+  expect @tree.node(gone) fails :unknown_node(gone)
+  expect @tree.parent(gone) fails :unknown_node(gone)
+  expect @tree.children(gone) fails :unknown_node(gone)
+  expect @tree.value(gone, "never declared") fails :unknown_node(gone)
+  expect @tree.values(gone) fails :unknown_node(gone)
+  expect @tree.explain(gone) fails :unknown_node(gone)
+  expect @tree.add(place, node) fails :unknown_node(gone)
+  expect @tree.move(@random_id(), place) fails :unknown_node(gone)
+  expect @tree.move(gone, @random_place()) fails :unknown_node(gone)
+  expect @tree.remove(gone) fails :unknown_node(gone)
+  expect @tree.describe(gone, node) fails :unknown_node(gone)
+  expect @tree.set_tag(gone, "a", true) fails :unknown_node(gone)
+  expect @tree.set_attribute(gone, "a", "a") fails :unknown_node(gone)
+}
+
+fn World.use_removed_rule(edit self) {
+  gone = @rng.choice(@removed_rules) else return
+  var ids = @model.rules.map(entry => entry.0)
+  ids.insert(@rng.below(ids.size + 1), gone)
+  expect @tree.remove_rules(ids) fails :unknown_rule(gone)
+  expect @tree.remove_rule(gone) fails :unknown_rule(gone)
+  expect @tree.replace_rule(gone, real_rule(@random_rule())) fails :unknown_rule(gone)
+}
+
+// Offers a bad rule among good ones, and in place of one.
+fn World.offer_bad_rule(edit self) {
+  var rules = List.filled_by(3, _ => real_rule(@random_rule()))
+  at = @rng.below(rules.size)
+  replaced = @rng.choice(@model.rules.map(entry => entry.0))
+  if @rng.below(2) == 0 {
+    rules[at].layer = "other"
+    expect @tree.add_rules(rules) fails :unknown_layer("other")
+    if replaced is some(id) {
+      expect @tree.replace_rule(id, rules[at]) fails :unknown_layer("other")
+    }
+  } else {
+    rules[at].selector.add(", a >")
+    expect @tree.add_rules(rules) fails :bad_selector(_, _)
+    if replaced is some(id) {
+      expect @tree.replace_rule(id, rules[at]) fails :bad_selector(_, _)
+    }
+  }
+}
+
 fn World.add_rules(edit self) {
   rules = List.filled_by(1 + @rng.below(3), _ => @random_rule())
   ids = @tree.add_rules(rules.map(rule => real_rule(rule)))
+  expect not ids.any(id => @removed_rules.has(id))
   for at, id in ids { @model.rules.push((id, rules[at])) }
 }
 
@@ -126,6 +214,7 @@ fn World.remove_rules(edit self) {
   ids = @model.rules.map(entry => entry.0).filter(_ => @rng.below(4) == 0)
   @tree.remove_rules(ids)
   @model.rules.retain(entry => not ids.has(entry.0))
+  @removed_rules.append(ids)
 }
 
 fn World.compare_nodes(self) -> Snapshot {
@@ -133,6 +222,7 @@ fn World.compare_nodes(self) -> Snapshot {
   expect @tree.size() == @model.nodes.size
   for id, placed in @model.nodes {
     expect @tree.parent(id) == placed.parent and @tree.children(id) == placed.children
+    expect @tree.node(id) == placed.node
     var values = Map<Text, Int>()
     explanations = @tree.explain(id)
     for property in properties {
@@ -162,6 +252,7 @@ fn is_same(source: Source<Int>, entrant: Entrant) -> Bool {
   counts = source.specificity
   (source.node, source.rule, source.value) == (entrant.node, entrant.rule, entrant.value)
     and source.layer == layers[entrant.layer]
+    and source.selector == entrant.selector
     and (Int(counts.identifiers), Int(counts.tags), Int(counts.kinds)) == entrant.specificity
 }
 
@@ -208,8 +299,9 @@ fn World.causes(self) -> Map<NodeId, Causes> {
 
 fn World.random_id(edit self) -> NodeId { @model.nodes.key_at(@rng.below(@model.nodes.size)) }
 
-fn World.random_place(edit self) -> Place {
-  id = @random_id()
+fn World.random_place(edit self) -> Place { @place_at(@random_id()) }
+
+fn World.place_at(edit self, id: NodeId) -> Place {
   match @rng.below(4) {
     0 => :first_in(id)
     1 => :last_in(id)
@@ -244,7 +336,7 @@ fn random_node(edit rng: Rng) -> Node {
   if rng.below(2) == 0 { node.id = random_name(edit rng) }
   for _ in 0..rng.below(3) { node.tags.push(random_name(edit rng)) }
   for _ in 0..rng.below(3) {
-    node.attributes[random_name(edit rng)] = random_name(edit rng)
+    node.attributes[random_name(edit rng)] = random_value(edit rng)
   }
 
   node
@@ -261,10 +353,13 @@ fn random_part(edit rng: Rng) -> Part {
 
 fn random_check(edit rng: Rng) -> Check {
   name = random_name(edit rng)
-  match rng.below(5) {
-    0 => :id(name)
-    1 => :attribute(name)
-    2 => :equals(name, random_name(edit rng))
+  match rng.below(10) {
+    0..=1 => :id(name)
+    2 => :attribute(name)
+    3 => :equals(name, random_value(edit rng))
+    4 => :starts(name, random_value(edit rng))
+    5 => :ends(name, random_value(edit rng))
+    6 => :contains(name, random_value(edit rng))
     else => :tag(name)
   }
 }
@@ -272,3 +367,6 @@ fn random_check(edit rng: Rng) -> Check {
 fn random_name(edit rng: Rng) -> Text {
   if rng.below(2) == 0 { "a" } else { "b" }
 }
+
+// Each of =, ^=, $= and *= accepts another set of these.
+fn random_value(edit rng: Rng) -> Text { ["", "a", "a", "b", "ab", "ba", "bab"][rng.below(7)] }

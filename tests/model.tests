@@ -7,7 +7,15 @@ pub const layers: List<Text> = ["base", "theme", "user"]
 pub const inheritable: List<Text> = ["font", "color"]
 pub const properties: List<Text> = ["border", "color", "font", "gap"]
 
-pub type Check = kind(Text) | id(Text) | tag(Text) | attribute(Text) | equals(Text, Text)
+pub type Check =
+  | kind(Text)
+  | id(Text)
+  | tag(Text)
+  | attribute(Text)
+  | equals(Text, Text)
+  | starts(Text, Text)
+  | ends(Text, Text)
+  | contains(Text, Text)
 
 // The combinator joins this part to the one before, and is ignored in the first.
 pub data Part { combinator: Text, checks: List<Check>, negated: List<Check> }
@@ -29,6 +37,7 @@ pub data Entrant {
   version: Int,
   value: Int,
   layer: Int,
+  selector: Text,
   specificity: (Int, Int, Int),
   order: (Int, Int),
 }
@@ -47,6 +56,7 @@ pub fn Model.entrants(self, id: NodeId, property: Str) -> List<Entrant> {
         version: rule.version,
         value,
         layer: rule.layer,
+        selector: rule.selector_text(),
         specificity,
         order: (rule_order, position),
       })
@@ -116,10 +126,13 @@ pub fn Model.put(edit self, id: NodeId, place: Place) {
   @nodes[id].parent = parent
 }
 
-pub fn Model.remove(edit self, id: NodeId) {
-  for child in copy @nodes[id].children { @remove(child) }
+// Removes a node and its descendants, and returns them.
+pub fn Model.remove(edit self, id: NodeId) -> List<NodeId> {
+  var removed: List<NodeId> = [id]
+  for child in copy @nodes[id].children { removed.append(@remove(child)) }
   @unlink(id)
   @nodes.swap_remove(id)
+  removed
 }
 
 fn Model.unlink(edit self, id: NodeId) {
@@ -138,6 +151,9 @@ fn holds(wanted: Check, node: Node) -> Bool {
     :tag(tag) => node.tags.has(tag)
     :attribute(name) => node.attributes.has(name)
     :equals(name, value) => node.attributes.get(name) == value
+    :starts(name, part) => node.attributes.get(name) is some(value) and value.starts_with(part)
+    :ends(name, part) => node.attributes.get(name) is some(value) and value.ends_with(part)
+    :contains(name, part) => node.attributes.get(name) is some(value) and value.contains(part)
   }
 }
 
@@ -170,6 +186,9 @@ fn check_text(wanted: Check) -> Text {
     :id(id) => "#{id}"
     :tag(tag) => ".{tag}"
     :attribute(name) => "[{name}]"
-    :equals(name, value) => "[{name}={value}]"
+    :equals(name, value) => "[{name}=\"{value}\"]"
+    :starts(name, part) => "[{name}^=\"{part}\"]"
+    :ends(name, part) => "[{name}$=\"{part}\"]"
+    :contains(name, part) => "[{name}*=\"{part}\"]"
   }
 }
