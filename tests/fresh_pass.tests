@@ -2,7 +2,9 @@
 
 import cascade { Change, Node, NodeId, Place, Reason, Rule, RuleId, Source, Tree, root }
 import random { Rng }
-import ./model { Check, Entrant, Model, Part, Placed, PlainRule, inheritable, layers, properties }
+import ./model {
+  Check, Entrant, Model, Part, Placed, PlainRule, inheritable, layers, parts_text, properties,
+}
 
 type World {
   tree: Tree<Int>,
@@ -11,6 +13,8 @@ type World {
   versions: Int = 0,
   removed_nodes: List<NodeId> = [],
   removed_rules: List<RuleId> = [],
+  // The last edit's own node, and those that it gave another parent or previous sibling.
+  disturbed: List<NodeId> = [],
 }
 
 // The model's values, by node and property.
@@ -19,6 +23,10 @@ type Snapshot = Map<(NodeId, Text), Int>
 // All that a node's values are worked out from: the selectors that match it, as a rule's version
 // and a position in its list, and the declarations that it inherits, as a version and a position.
 data Causes { selectors: Set<(Int, Int)> = Set(), inherited: Set<(Int, Int)> = Set() }
+
+// All that could make a node worth matching again. A beginning is a selector up to one of its
+// combinators. `open` has those that the node's relatives match, and `begun` those that it does.
+data Standing { causes: Causes, open: Set<Text> = Set(), begun: Set<Text> = Set() }
 
 test "after any edits, the values, explanations and reports are those of a fresh pass" (seed: u64) {
   var world = World.new(seed), reported: Snapshot = Map()
@@ -45,6 +53,24 @@ test "an edit settles a node only if it's new, or matches or inherits something 
   }
 }
 
+test "an edit matches a node again only if it's at the edit, or stands in some other way" (
+  seed: u64,
+) {
+  var world = World.new(seed)
+  var before = world.standings()
+  for _ in 0..60 {
+    matched = world.tree.work().matched
+    world.random_edit()
+    after = world.standings()
+    affected = after.count((id, standing) => before.get(id) != standing or world.disturbed.has(id))
+
+    // An edit starts at each node that it disturbs, and one start may spread to those after it.
+    repeats = max(world.disturbed.size - 1, 0)
+    expect world.tree.work().matched - matched <= affected + repeats
+    before = after
+  }
+}
+
 fn World.new(seed: u64) -> World {
   var rng = random.new(seed)
   node = random_node(edit rng)
@@ -57,6 +83,7 @@ fn World.new(seed: u64) -> World {
 }
 
 fn World.random_edit(edit self) {
+  @disturbed.clear()
   match @rng.below(21) {
     0..=2 => @add_node()
     3..=5 => @move_node()
@@ -85,6 +112,7 @@ fn World.add_node(edit self) {
   expect not @model.nodes.has(id) and not @removed_nodes.has(id)
   @model.nodes[id] = Placed { node, parent: none }
   @model.put(id, place)
+  @disturb([id, @model.next_sibling(id)])
 }
 
 fn World.move_node(edit self) {
@@ -99,7 +127,9 @@ fn World.move_node(edit self) {
     expect @tree.move(id, place) fails :inside_itself
   } else {
     @tree.move(id, place)
+    old_next = @model.next_sibling(id)
     @model.put(id, place)
+    @disturb([id, old_next, @model.next_sibling(id)])
   }
 }
 
@@ -108,6 +138,7 @@ fn World.remove_node(edit self) {
   if id == root {
     expect @tree.remove(id) fails :removing_root
   } else {
+    @disturb([@model.next_sibling(id)])
     removed = @model.remove(id)
     expect @tree.remove(id) == removed
     @removed_nodes.append(removed)
@@ -118,6 +149,7 @@ fn World.describe_node(edit self) {
   id = @random_id()
   node = random_node(edit @rng)
   @tree.describe(id, node)
+  @disturb([id])
   @model.nodes[id].node = node
 }
 
@@ -126,6 +158,7 @@ fn World.set_tag(edit self) {
   tag = random_name(edit @rng)
   is_on = @rng.below(2) == 0
   @tree.set_tag(id, tag, is_on)
+  @disturb([id])
   edit tags = @model.nodes[id].node.tags
   if not is_on { tags = tags.filter(each => each != tag) }
   if is_on and not tags.has(tag) { tags.push(tag) }
@@ -134,6 +167,7 @@ fn World.set_tag(edit self) {
 fn World.set_attribute(edit self) {
   id = @random_id()
   name = random_name(edit @rng)
+  @disturb([id])
   if @rng.below(3) == 0 {
     @tree.set_attribute(id, name, none)
     @model.nodes[id].node.attributes.retain((each, _) => each != name)
@@ -217,6 +251,8 @@ fn World.remove_rules(edit self) {
   @removed_rules.append(ids)
 }
 
+fn World.disturb(edit self, ids: [NodeId?]) { @disturbed = ids.filter_map(id => id) }
+
 fn World.compare_nodes(self) -> Snapshot {
   var snapshot: Snapshot = Map()
   expect @tree.size() == @model.nodes.size
@@ -290,6 +326,26 @@ fn World.causes(self) -> Map<NodeId, Causes> {
     }
 
     all[id] = causes
+  }
+
+  all
+}
+
+fn World.standings(self) -> Map<NodeId, Standing> {
+  var all = Map<NodeId, Standing>()
+  selectors = @model.rules.flat_map(entry => entry.1.selectors)
+  for id, causes in @causes() {
+    var standing = Standing { causes }
+    for parts in selectors {
+      for at in 1..parts.size {
+        combinator = parts[at].combinator
+        beginning = parts_text(parts[..at]) + combinator
+        if @model.selects(parts[..at], id) { standing.begun.add(beginning) }
+        if @model.has_relative(combinator, parts[..at], id) { standing.open.add(beginning) }
+      }
+    }
+
+    all[id] = standing
   }
 
   all

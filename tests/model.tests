@@ -80,21 +80,30 @@ pub fn Model.selects(self, parts: [Part], id: NodeId) -> Bool {
   if not last.checks.all(each => holds(each, node)) { return false }
   if last.negated.any(each => holds(each, node)) { return false }
   if parts.size == 1 { return true }
+  @has_relative(last.combinator, parts[..parts.size - 1], id)
+}
 
-  relatives = match last.combinator {
+// Whether these parts select a node that the combinator leads back to.
+pub fn Model.has_relative(self, combinator: Str, parts: [Part], id: NodeId) -> Bool {
+  relatives = match combinator {
     " " => @ancestors(id)
     ">" => copy @ancestors(id).first_items(1)
     "~" => @earlier_siblings(id)
     else => copy @earlier_siblings(id).last_items(1)
   }
 
-  relatives.any(relative => @selects(parts[..parts.size - 1], relative))
+  relatives.any(relative => @selects(parts, relative))
 }
 
 // Nearest first.
 pub fn Model.ancestors(self, id: NodeId) -> List<NodeId> {
   parent = @nodes[id].parent else return []
   [parent] + @ancestors(parent)
+}
+
+pub fn Model.next_sibling(self, id: NodeId) -> NodeId? {
+  parent = try @nodes[id].parent
+  @nodes[parent].children.get(@position(parent, id) + 1)
 }
 
 fn Model.earlier_siblings(self, id: NodeId) -> List<NodeId> {
@@ -168,7 +177,7 @@ pub fn PlainRule.selector_text(self) -> Text {
   @selectors.map(parts => parts_text(parts)).join(", ")
 }
 
-fn parts_text(parts: [Part]) -> Text {
+pub fn parts_text(parts: [Part]) -> Text {
   var text = ""
   for at, part in parts {
     if at > 0 { text.add(part.combinator) }
