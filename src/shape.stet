@@ -33,7 +33,7 @@ pub data Links {
 // A place between two of a parent's children, or at an end of them.
 data Gap { parent: NodeId, previous: NodeId?, next: NodeId? }
 
-pub type Shape { links: Map<NodeId, Links>, next_id: Int }
+pub type Shape { links: Map<NodeId, Links>, next_id: Int, levels: ProofOnly<Levels> }
   // Each of a node's links leads to another node, which links back to it.
   claim every id, links in @links { links.parent != id }
   claim every id, links in @links {
@@ -64,10 +64,25 @@ pub type Shape { links: Map<NodeId, Links>, next_id: Int }
       links.previous is none and links.next is none
     }
   }
-  claim every id, _ in @links { Int(id) < @next_id }
+  claim every id, _ in @links { 0 <= Int(id) < @next_id }
+  claim @links.get(root) is some(links) and links.parent is none
+  // The links have no cycle, since a node's level is above its parent's and its previous sibling's.
+  claim every id, links in @links {
+    if links.parent is some(parent) { @links.has(parent) and @levels.of(parent) < @levels.of(id) }
+  }
+  claim every id, links in @links {
+    if links.previous is some(previous) { @levels.of(previous) < @levels.of(id) }
+  }
+  claim every pub method {
+    if (old self).is_one_tree() { @is_one_tree() }
+  }
 
 pub fn Shape.new() -> Shape {
-  Shape { links: Map.of_pairs([(root, Links {})]), next_id: 1 }
+  claim result.is_one_tree()
+  claim every id: NodeId { result.has(id) == (id == root) }
+
+  levels: ProofOnly<Levels> = proof_only(Levels { by_id: [], limit: 1 })
+  Shape { links: Map.of_pairs([(root, Links {})]), next_id: 1, levels }
 }
 
 pub fn Shape.has(self, id: NodeId) -> Bool { @links.has(id) }
@@ -141,12 +156,14 @@ pub fn Shape.add(edit self, place: Place) -> NodeId fails NodeError {
   id = NodeId(@next_id)
   @next_id += 1
   @links[id] = Links {}
+  proof new_leaf_holds_nothing(self, gap.parent, id)
   @attach(id, gap)
   id
 }
 
 // Moves a node, along with its descendants.
 pub fn Shape.move(edit self, id: NodeId, place: Place) fails NodeError {
+  proved require @is_one_tree()
   claim if fails { identical(self, old self) }
   claim every other: NodeId { @has(other) == (old self).has(other) }
   claim if succeeds {
@@ -160,9 +177,11 @@ pub fn Shape.move(edit self, id: NodeId, place: Place) fails NodeError {
 
   _ = @links_of(id)
   gap = @gap_at(place)
+  proof root_holds_all(self, gap.parent)
   if @is_within(gap.parent, id) { fail :inside_itself }
   if gap.previous == id or gap.next == id { return }  // It's already there.
   @detach(id)
+  proof same_parents_same_inside(old self, self, gap.parent, id)
   @attach(id, gap)
 }
 
@@ -198,6 +217,10 @@ pub fn Shape.remove(edit self, id: NodeId) -> List<NodeId> fails NodeError {
         or @feeder(other) == (old self).feeder(other)
     }
 
+    invariant every other: NodeId {
+      not @has(other) or other == id or @above(other) == (old self).above(other)
+    }
+
     @remove_last_leaf(gone)
   }
 
@@ -205,11 +228,13 @@ pub fn Shape.remove(edit self, id: NodeId) -> List<NodeId> fails NodeError {
 }
 
 fn Shape.remove_last_leaf(edit self, id: NodeId) {
-  require @has(id), @at(id).first_child is none, @at(id).next is none
+  require id != root, @has(id), @at(id).first_child is none, @at(id).next is none
+  claim every other: NodeId { other == id or @above(other) == (old self).above(other) }
   claim every other: NodeId { @has(other) == (other != id and (old self).has(other)) }
   claim every other: NodeId { other == id or @feeder(other) == (old self).feeder(other) }
 
   @detach(id)
+  prove every other: NodeId { @above(other) != id } by { parent_has_child(self, other) }
   @links.swap_remove(id)
 }
 
@@ -229,33 +254,54 @@ fn Shape.parent_of(self, id: NodeId) -> NodeId fails NodeError {
 }
 
 fn Shape.is_within(self, id: NodeId, top: NodeId) -> Bool {
-  claim if id == top { result }
+  proved require @has(id)
+  claim result == @is_inside(id, top)
 
   var at = id
-  while at != top { at = @at(at).parent else return false }
+  while at != top {
+    invariant @has(at) and @is_inside(at, top) == @is_inside(id, top)
+    decreases @level(at)
+
+    at = @at(at).parent else return false
+  }
 
   true
 }
 
 fn Shape.attach(edit self, id: NodeId, gap: Gap) {
   proved require @has(id) and @at(id).parent is none and @has_gap(gap)
-  proved require gap.parent != id
+  proved require id != root and not @is_inside(gap.parent, id)
+  claim every other: NodeId {
+    @above(other) == if other == id { gap.parent } else { (old self).above(other) }
+  }
+
   claim every other: NodeId { @has(other) == (old self).has(other) }
   claim @at(id).next == gap.next
   claim every other: NodeId {
     other == id or gap.next == other or @feeder(other) == (old self).feeder(other)
   }
 
+  levels: ProofOnly<Levels> = proof_only(@levels_with(id, gap.previous else gap.parent))
+  proof levels_still_rise(self, id, gap, levels)
   @links[id] = Links { ..@at(id), parent: gap.parent, previous: gap.previous, next: gap.next }
   join(edit @links, gap.parent, gap.previous, id)
   join(edit @links, gap.parent, id, gap.next)
+  @levels = levels
 }
 
 fn Shape.detach(edit self, id: NodeId) {
   proved require @has(id)
+  claim every other: NodeId {
+    @above(other) == if other == id { none } else { (old self).above(other) }
+  }
+
   claim every other: NodeId { @has(other) == (old self).has(other) }
   claim every other: NodeId {
     other == id or (old self).at(id).next == other or @feeder(other) == (old self).feeder(other)
+  }
+
+  claim every gap: Gap {
+    if (old self).has_gap(gap) and gap.previous != id and gap.next != id { @has_gap(gap) }
   }
 
   links = @at(id)
@@ -311,4 +357,105 @@ spec fn Shape.has_gap(self, gap: Gap) -> Bool {
   }
 
   has_left and has_right
+}
+
+// Returns a node's parent, or none if it has none or isn't there.
+pub spec fn Shape.above(self, id: NodeId) -> NodeId? { @links.get(id)?.parent }
+
+// A node has no parent while it's being moved or removed, but between edits only the root lacks
+// one.
+pub spec fn Shape.is_one_tree(self) -> Bool {
+  every id: NodeId { not @has(id) or id == root or @above(id) is not none }
+}
+
+// Whether a node is `top` or one of its descendants.
+pub spec fn Shape.is_inside(self, id: NodeId, top: NodeId) -> Bool {
+  decreases @level(id)
+  claim if result { @level(top) <= @level(id) }
+
+  id == top or @above(id) is some(parent) and @is_inside(parent, top)
+}
+
+pub spec fn Shape.level(self, id: NodeId) -> Int { @levels.of(id) }
+
+// A number for each node, which only proofs have.
+spec type Levels { by_id: List<Int>, limit: Int }
+  claim @limit > 0 and every level in @by_id { 0 <= level < @limit }
+
+spec fn Levels.of(self, id: NodeId) -> Int {
+  claim 0 <= result < @limit
+
+  @by_id.get(Int(id)) else 0
+}
+
+// Returns the levels after making room just above `feeder` for `top` and its descendants.
+spec fn Shape.levels_with(self, top: NodeId, feeder: NodeId) -> Levels {
+  opaque
+
+  claim every id: NodeId {
+    not @has(id) or result.of(id) == @raised_level(id, top, feeder)
+  }
+
+  by_id = range_list(0, @next_id).map(number => @raised_level(NodeId(number), top, feeder))
+  Levels { by_id, limit: 2 * @levels.limit }
+}
+
+proof fn levels_still_rise(shape: Shape, top: NodeId, gap: Gap, levels: Levels) {
+  require shape.has(top), shape.above(top) is none, shape.has_gap(gap)
+  require not shape.is_inside(gap.parent, top)
+  require levels == shape.levels_with(top, gap.previous else gap.parent)
+  claim every id, links in shape.links {
+    if links.parent is some(parent) { levels.of(parent) < levels.of(id) }
+  }
+
+  claim every id, links in shape.links {
+    if links.previous is some(previous) { levels.of(previous) < levels.of(id) }
+  }
+
+  claim levels.of(gap.parent) < levels.of(top)
+  claim if gap.previous is some(previous) { levels.of(previous) < levels.of(top) }
+  claim if gap.next is some(next) { levels.of(top) < levels.of(next) }
+
+  prove every id, links in shape.links {
+    if links.parent is some(parent) { shape.is_inside(id, top) == shape.is_inside(parent, top) }
+  }
+}
+
+spec fn Shape.raised_level(self, id: NodeId, top: NodeId, feeder: NodeId) -> Int {
+  claim 0 <= result < 2 * @levels.limit
+
+  if @is_inside(id, top) { return @level(feeder) + 1 + @level(id) }
+  if @level(id) > @level(feeder) { @level(id) + @levels.limit } else { @level(id) }
+}
+
+proof fn new_leaf_holds_nothing(shape: Shape, id: NodeId, leaf: NodeId) {
+  require id != leaf, every other: NodeId { shape.above(other) != leaf }
+  decreases shape.level(id)
+  claim not shape.is_inside(id, leaf)
+
+  if shape.above(id) is some(parent) { new_leaf_holds_nothing(shape, parent, leaf) }
+}
+
+proof fn same_parents_same_inside(a: Shape, b: Shape, id: NodeId, top: NodeId) {
+  require every other: NodeId { other == top or a.above(other) == b.above(other) }
+  decreases a.level(id)
+  claim a.is_inside(id, top) == b.is_inside(id, top)
+
+  if a.above(id) is some(parent) { same_parents_same_inside(a, b, parent, top) }
+}
+
+proof fn parent_has_child(shape: Shape, id: NodeId) {
+  decreases shape.level(id)
+  claim if shape.above(id) is some(parent) { shape.at(parent).first_child is not none }
+
+  if shape.links.get(id)?.previous is some(previous) { parent_has_child(shape, previous) }
+}
+
+// Following parents from any node leads to the root.
+pub proof fn root_holds_all(shape: Shape, id: NodeId) {
+  require shape.is_one_tree(), shape.has(id)
+  decreases shape.level(id)
+  claim shape.is_inside(id, root)
+
+  if shape.above(id) is some(parent) { root_holds_all(shape, parent) }
 }

@@ -65,7 +65,7 @@ test "an edit that wouldn't leave a tree is refused, and changes nothing" {
   expect shape.move(NodeId(2), :after(NodeId(6))) fails :inside_itself
   expect shape.move(root, :last_in(NodeId(1))) fails :inside_itself
   expect shape.remove(root) fails :removing_root
-  expect shape == sample()
+  expect shape.links == sample().links and shape.next_id == sample().next_id
 }
 
 test "a node is upstream of its later siblings, and of its own and their descendants" {

@@ -21,6 +21,7 @@ pub type Styled {
   reported: Map<NodeId, Values> = Map(),
 }
   claim every id: NodeId { @entries.has(id) == @shape.has(id) }
+  claim @shape.is_one_tree()
 
 // Returns a tree of one node, for a rulebook that has no rules yet.
 pub fn Styled.new(take node: Node) -> Styled {
