@@ -3,6 +3,8 @@
 // Siblings are doubly linked, so adding or removing one costs the same however many there are.
 // Nothing here recurses, so a tree may be as deep as it likes.
 
+must only panic explicitly
+
 pub type NodeId = distinct Int
 
 pub const root = NodeId(0)
@@ -92,11 +94,18 @@ pub fn Shape.links_of(self, id: NodeId) -> Links fails NodeError {
 }
 
 // Like links_of, for an id that the tree itself gave, or that has been checked.
-pub fn Shape.at(self, id: NodeId) -> Links { @links[id] }
+pub fn Shape.at(self, id: NodeId) -> Links {
+  proved require @has(id)
+
+  @links[id]
+}
 
 pub fn Shape.children(self, id: NodeId) -> List<NodeId> fails NodeError {
   var children = List<NodeId>(), next = @links_of(id).first_child
   while next is some(child) {
+    invariant if next is some(due) { @has(due) }
+    decreases @reach(next)
+
     children.push(child)
     next = @at(child).next
   }
@@ -106,16 +115,45 @@ pub fn Shape.children(self, id: NodeId) -> List<NodeId> fails NodeError {
 
 // Returns a node and its descendants, with each after its parent and its earlier siblings.
 pub fn Shape.subtree(self, top: NodeId) -> List<NodeId> {
-  claim result.has(top)
+  proved require @has(top)
+  claim every id: NodeId { result.has(id) == (@has(id) and @is_inside(id, top)) }
+  claim has_no_repeats(result)
+  claim every at, id in result {
+    every fed: NodeId {
+      if @feeds(id, fed) and (id != top or @above(fed) == top) { result[at + 1..].has(fed) }
+    }
+  }
 
   var found = List<NodeId>(), pending: List<NodeId> = [top]
   while pending.pop() is some(id) {
     invariant found.has(top) or pending.has(top)
+    invariant every each in found { @has(each) and @is_inside(each, top) }
+    invariant every each in pending { @has(each) and @is_inside(each, top) and not found.has(each) }
+    invariant has_no_repeats(found) and has_no_repeats(pending)
+    invariant every fed: NodeId {
+      if fed != top and (found.has(fed) or pending.has(fed)) {
+        @source(fed) is some(source) and found.has(source)
+      }
+    }
+
+    invariant every at, each in found {
+      every fed: NodeId {
+        if @feeds(each, fed) and (each != top or @above(fed) == top) {
+          found[at + 1..].has(fed) or pending.has(fed)
+        }
+      }
+    }
+
+    decreases pending.sum(each => @reach(each))
 
     found.push(id)
     links = @at(id)
     if id != top and links.next is some(next) { pending.push(next) }
     if links.first_child is some(child) { pending.push(child) }
+  }
+
+  prove every id: NodeId { not @is_inside(id, top) or found.has(id) } by {
+    walk_finds_all(self, found, top, id)
   }
 
   found
@@ -124,12 +162,22 @@ pub fn Shape.subtree(self, top: NodeId) -> List<NodeId> {
 // Whether `first` is `second`, one of its ancestors, or an earlier sibling of one of those. No
 // other node can affect the style of `second`.
 pub fn Shape.is_upstream(self, first: NodeId, second: NodeId) -> Bool {
+  proved require @has(first), @has(second)
+
   var sibling = second
-  while @at(sibling).parent != @at(first).parent { sibling = @at(sibling).parent else return false }
+  while @at(sibling).parent != @at(first).parent {
+    invariant @has(sibling)
+    decreases @level(sibling)
+
+    sibling = @at(sibling).parent else return false
+  }
 
   // Walking on from both costs no more than the distance between them, whichever comes first.
   var from_first = first, from_sibling = sibling
   while from_first != sibling {
+    invariant @has(from_first) and @has(from_sibling)
+    decreases @reach(from_first)
+
     from_first = @at(from_first).next else return false
     from_sibling = @at(from_sibling).next else return true
     if from_sibling == first { return false }
@@ -187,7 +235,14 @@ pub fn Shape.move(edit self, id: NodeId, place: Place) fails NodeError {
 
 // Removes a node and its descendants, and returns them.
 pub fn Shape.remove(edit self, id: NodeId) -> List<NodeId> fails NodeError {
+  proved require @is_one_tree()
   claim if fails { identical(self, old self) }
+  claim fails == (id == root or not (old self).has(id))
+  claim if succeeds {
+    every other: NodeId { result.has(other) == (old self).is_inside(other, id) }
+  }
+
+  claim if succeeds and (old self).at(id).next is some(next) { @has(next) }
   claim if succeeds {
     every other: NodeId {
       @has(other) == ((old self).has(other) and not result.has(other))
@@ -221,6 +276,19 @@ pub fn Shape.remove(edit self, id: NodeId) -> List<NodeId> fails NodeError {
       not @has(other) or other == id or @above(other) == (old self).above(other)
     }
 
+    invariant not @has(id) or @above(id) is none
+    invariant every source: NodeId {
+      every fed: NodeId {
+        if removed.has(source) and @feeds(source, fed) {
+          (old self).feeds(source, fed) and (source != id or (old self).above(fed) == id)
+        }
+      }
+    }
+
+    prove every fed: NodeId { not @feeds(gone, fed) } by {
+      prove if @feeds(gone, fed) { removed[at + 1..].has(fed) }
+    }
+
     @remove_last_leaf(gone)
   }
 
@@ -228,11 +296,17 @@ pub fn Shape.remove(edit self, id: NodeId) -> List<NodeId> fails NodeError {
 }
 
 fn Shape.remove_last_leaf(edit self, id: NodeId) {
-  require id != root, @has(id), @at(id).first_child is none, @at(id).next is none
+  proved require id != root, @has(id), every fed: NodeId { not @feeds(id, fed) }
+  claim every source: NodeId {
+    every fed: NodeId { not @feeds(source, fed) or (old self).feeds(source, fed) }
+  }
+
   claim every other: NodeId { other == id or @above(other) == (old self).above(other) }
   claim every other: NodeId { @has(other) == (other != id and (old self).has(other)) }
   claim every other: NodeId { other == id or @feeder(other) == (old self).feeder(other) }
 
+  prove if @at(id).first_child is some(child) { @feeds(id, child) }
+  prove if @at(id).next is some(next) { @feeds(id, next) }
   @detach(id)
   prove every other: NodeId { @above(other) != id } by { parent_has_child(self, other) }
   @links.swap_remove(id)
@@ -300,6 +374,15 @@ fn Shape.detach(edit self, id: NodeId) {
     other == id or (old self).at(id).next == other or @feeder(other) == (old self).feeder(other)
   }
 
+  claim every source: NodeId {
+    every fed: NodeId {
+      if @feeds(source, fed) {
+        (old self).feeds(source, fed)
+          or ((old self).feeds(source, id) and (old self).feeds(id, fed))
+      }
+    }
+  }
+
   claim every gap: Gap {
     if (old self).has_gap(gap) and gap.previous != id and gap.next != id { @has_gap(gap) }
   }
@@ -312,6 +395,7 @@ fn Shape.detach(edit self, id: NodeId) {
 
 // Makes two children neighbors. Either may be none, for that end of the parent's children.
 fn join(edit links: Map<NodeId, Links>, parent: NodeId, left: NodeId?, right: NodeId?) {
+  proved require links.has(left else parent), links.has(right else parent)
   claim every id: NodeId { links.has(id) == (old links).has(id) }
   claim every id: NodeId {
     if (old links).get(id) is some(was) {
@@ -340,6 +424,33 @@ pub fn Shape.feeder(self, id: NodeId) -> Feeder? {
     :previous_sibling(previous)
   } else {
     :parent(try links.parent)
+  }
+}
+
+pub spec fn Shape.source(self, id: NodeId) -> NodeId? {
+  match try @feeder(id) {
+    :previous_sibling(source) | :parent(source) => source
+  }
+}
+
+// Whether `fed` is a node's first child or its next sibling.
+pub spec fn Shape.feeds(self, id: NodeId, fed: NodeId) -> Bool {
+  @links.get(id) is some(links) and (links.first_child == fed or links.next == fed)
+}
+
+// How many nodes can be reached from this one by going to first children and next siblings.
+pub spec fn Shape.reach(self, start: NodeId?) -> Int {
+  decreases if start is some(id) { @levels.limit - @level(id) } else { 0 }
+  claim result >= 0
+
+  first = start else return 0
+  links = @links.get(first) else return 0
+  1 + @reach(links.first_child) + @reach(links.next)
+}
+
+pub spec fn has_no_repeats(ids: [NodeId]) -> Bool {
+  every j in 0..ids.size {
+    every i in 0..j { ids[i] != ids[j] }
   }
 }
 
@@ -458,4 +569,21 @@ pub proof fn root_holds_all(shape: Shape, id: NodeId) {
   claim shape.is_inside(id, root)
 
   if shape.above(id) is some(parent) { root_holds_all(shape, parent) }
+}
+
+proof fn walk_finds_all(shape: Shape, found: [NodeId], top: NodeId, id: NodeId) {
+  require found.has(top)
+  require every source in found {
+    every fed: NodeId {
+      if shape.feeds(source, fed) and (source != top or shape.above(fed) == top) { found.has(fed) }
+    }
+  }
+
+  decreases shape.level(id)
+  claim if shape.is_inside(id, top) { found.has(id) }
+
+  if id != top and shape.is_inside(id, top) and shape.source(id) is some(source) {
+    prove shape.feeds(source, id) and shape.is_inside(source, top)
+    walk_finds_all(shape, found, top, source)
+  }
 }

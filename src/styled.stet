@@ -128,11 +128,15 @@ pub fn Styled.apply_rules(edit self, book: Rulebook, touched: Touched) {
 fn Styled.spread(edit self, book: Rulebook, take starts: List<NodeId>) {
   spec was_ready = (old self).is_fresh_except(book, old starts, none)
 
+  proved require every id in starts { @shape.has(id) }
   claim if was_ready { @is_fresh(book) }
 
   var pending = starts
   while pending.pop() is some(id) {
     invariant if was_ready { @is_fresh_except(book, pending, none) }
+    invariant every each in pending { @shape.has(each) }
+    invariant identical(@shape, old @shape)
+    decreases pending.sum(each => (old self).shape.reach(each))
 
     @restyle(book, id, false, edit pending)
   }
@@ -153,6 +157,11 @@ fn Styled.restyle(
   must_settle: Bool,
   edit affected: List<NodeId>,
 ) {
+  proved require @shape.has(id)
+  claim identical(@shape, old @shape)
+  claim every each in affected { (old affected).has(each) or @shape.feeds(id, each) }
+  claim affected.sum(each => (old self).shape.reach(each))
+    < (old affected).sum(each => (old self).shape.reach(each)) + @shape.reach(id)
   claim if (old self).is_fresh_except(
     book,
     old affected + [id],
@@ -181,6 +190,8 @@ fn Styled.restyle(
 }
 
 fn Styled.input_of(self, id: NodeId) -> Input {
+  proved require @shape.has(id)
+
   links = @shape.at(id)
   if links.previous is some(previous) { return @entries[previous].style.for_next_sibling }
   if links.parent is some(parent) { return @entries[parent].style.for_first_child }
