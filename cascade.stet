@@ -21,6 +21,12 @@ import ./src/styled as styling { Styled }
 import ./src/syntax
 import ./src/values as ranking
 
+pub type Condition = nodes.Condition
+
+pub type Pattern = nodes.Pattern
+
+pub type Test = nodes.Test
+
 // What selectors can see of a node: its `kind`, and optionally an `id`, `tags` and `attributes`.
 pub type Node = nodes.Node
 

@@ -15,6 +15,8 @@ pub type Test = kind(Text) | id(Text) | tag(Text) | attribute(Text, Pattern)
 pub data Condition { test: Test, is_negated: Bool = false }
 
 internal fn Node.meets(self, conditions: [Condition]) -> Bool {
+  claim result == @satisfies(conditions)
+
   conditions.all(condition => @passes(condition.test) != condition.is_negated)
 }
 
@@ -34,5 +36,27 @@ fn Pattern.accepts(self, value: Str) -> Bool {
     :prefix(text) => value.starts_with(text)
     :suffix(text) => value.ends_with(text)
     :substring(text) => value.contains(text)
+  }
+}
+
+// What the conditions mean, as README.md's table of selectors has it. This is never compiled.
+pub spec fn Node.satisfies(self, conditions: [Condition]) -> Bool {
+  opaque
+  every condition in conditions { @is_described_by(condition.test) != condition.is_negated }
+}
+
+pub spec fn Node.is_described_by(self, wanted: Test) -> Bool {
+  match wanted {
+    :kind(kind) => @kind == kind
+    :id(id) => @id == id
+    :tag(tag) => any each in @tags { each == tag }
+    :attribute(name, :anything) => @attributes.has(name)
+    :attribute(name, :equal(text)) => @attributes.get(name) == text
+    :attribute(name, :prefix(text)) =>
+      @attributes.get(name) is some(value) and value.starts_with(text)
+    :attribute(name, :suffix(text)) =>
+      @attributes.get(name) is some(value) and value.ends_with(text)
+    :attribute(name, :substring(text)) =>
+      @attributes.get(name) is some(value) and value.contains(text)
   }
 }

@@ -21,6 +21,7 @@ pub data Match { step: StepId, then: Relation? }
 // A node shares a set with its relatives unless it adds to it. The steps are in order, and an empty
 // set is none, so that it allocates nothing.
 type StepSet { steps: Frozen<List<StepId>>? = none }
+  claim if @steps is some(steps) { steps.value.is_sorted() }
 
 // The steps that a node's relatives matched, and that a later step can go on from.
 pub type Context {
@@ -31,10 +32,18 @@ pub type Context {
 }
 
 // Returns the root's context.
-pub fn Context.new() -> Context { Context {} }
+pub fn Context.new() -> Context {
+  claim every link: Link { not result.holds(link) }
+
+  Context {}
+}
 
 // Returns the context of the first child of a node that has this one.
 pub fn Context.for_first_child(self, matches: [Match]) -> Context {
+  claim every link: Link {
+    result.holds(link) == @hands_down(link, matches.has(link.source()))
+  }
+
   Context {
     ancestors: @ancestors.extended(matches, :ancestor),
     parent: StepSet {}.extended(matches, :parent),
@@ -43,6 +52,10 @@ pub fn Context.for_first_child(self, matches: [Match]) -> Context {
 
 // Returns the context of the next sibling of a node that has this one.
 pub fn Context.for_next_sibling(self, matches: [Match]) -> Context {
+  claim every link: Link {
+    result.holds(link) == @hands_on(link, matches.has(link.source()))
+  }
+
   Context {
     ancestors: @ancestors,
     parent: @parent,
@@ -51,13 +64,19 @@ pub fn Context.for_next_sibling(self, matches: [Match]) -> Context {
   }
 }
 
-fn Context.has(self, link: Link) -> Bool { @matched_by(link.relation).has(link.step) }
+fn Context.has(self, link: Link) -> Bool {
+  claim result == @holds(link)
+
+  @matched_by(link.relation).has(link.step)
+}
 
 fn Context.size(self) -> Int {
   Relation.all.sum(relation => @matched_by(relation).list().size)
 }
 
 fn Context.links(self) -> List<Link> {
+  claim every link: Link { result.has(link) == @holds(link) }
+
   Relation.all.flat_map(relation => @matched_by(relation)
     .list()
     .map(step => Link { step, relation }))
@@ -73,8 +92,17 @@ fn Context.matched_by(self, relation: Relation) -> read StepSet {
 }
 
 fn StepSet.extended(self, matches: [Match], relation: Relation) -> StepSet {
+  claim every step: StepId {
+    result.list().has(step) == (@list().has(step) or matches.has(Match { step, then: relation }))
+  }
+
   var steps = List<StepId>()
-  for found in matches {
+  for at, found in matches {
+    invariant every step: StepId {
+      steps.has(step)
+        == (not @list().has(step) and matches[..at].has(Match { step, then: relation }))
+    }
+
     if found.then == relation and not @has(found.step) { steps.push(found.step) }
   }
 
@@ -85,6 +113,8 @@ fn StepSet.extended(self, matches: [Match], relation: Relation) -> StepSet {
 }
 
 fn StepSet.has(self, step: StepId) -> Bool {
+  claim result == @list().has(step)
+
   @list().get(@list().partition_point(each => each < step)) == step
 }
 
@@ -181,4 +211,32 @@ table rarity(wanted: Test) -> Int {
   :tag(_)          => 2
   :attribute(_, _) => 1
   :kind(_)         => 0
+}
+
+// The claims are written in terms of these definitions, which are never compiled.
+
+// Whether the right relative has matched the link's step.
+pub spec fn Context.holds(self, link: Link) -> Bool {
+  @matched_by(link.relation).list().has(link.step)
+}
+
+// The match that a relative needs, for a node to have this link.
+pub spec fn Link.source(self) -> Match { Match { step: @step, then: @relation } }
+
+// Whether a node's first child has a link, given whether the node itself matched its step.
+pub spec fn Context.hands_down(self, link: Link, is_matched: Bool) -> Bool {
+  match link.relation {
+    :ancestor => is_matched or @holds(link)
+    :parent => is_matched
+    :earlier_sibling | :previous_sibling => false
+  }
+}
+
+// The same, for its next sibling.
+pub spec fn Context.hands_on(self, link: Link, is_matched: Bool) -> Bool {
+  match link.relation {
+    :ancestor | :parent => @holds(link)
+    :earlier_sibling => is_matched or @holds(link)
+    :previous_sibling => is_matched
+  }
 }
