@@ -17,6 +17,11 @@ pub type Rulebook {
   entries: Map<StepId, Entry> = Map(),
   next_id: Int = 0,
 }
+  // The index and the two maps have the same steps.
+  claim every id: StepId { @index.steps.get(id) == @entries.get(id)?.step }
+  claim every step, id in @ids { @entries.get(id)?.step == step }
+  claim every id, entry in @entries { @ids.get(entry.step) == id and 0 <= Int(id) < @next_id }
+  claim @next_id >= 0
 
 // The steps that a change of rules added, removed or gave other declarations. The change can only
 // start at a node that matches one of them.
@@ -75,6 +80,8 @@ fn Rulebook.use_step(edit self, step: Step, edit touched: Touched) -> StepId {
 
 // An id is never used again, since nodes still hold a removed step's until they're restyled.
 fn Rulebook.add_step(edit self, step: Step, edit touched: Touched) -> StepId {
+  proved require not @ids.has(step)
+
   id = StepId(@next_id)
   @next_id += 1
   @ids[step] = id

@@ -127,9 +127,10 @@ type Group = Map<StepId, Step>
 // The steps that are filed under one name, grouped by the step that they go on from.
 type Bucket = Map<Link?, Group>
 
-// Each step is filed under one name that its node has to have, so a node is only tried against
-// the steps that are filed under its own names.
-pub type Index {
+// The one name that a step is filed under, which its node has to have.
+type Heading = id(Text) | tag(Text) | attribute(Text) | kind(Text) | unfiled
+
+type Buckets {
   by_id: Map<Text, Bucket> = Map(),
   by_tag: Map<Text, Bucket> = Map(),
   by_attribute: Map<Text, Bucket> = Map(),
@@ -137,28 +138,58 @@ pub type Index {
   unfiled: Bucket = Map(),
 }
 
-pub fn Index.new() -> Index { Index {} }
+// A node is only tried against the steps that are filed under its own names.
+pub type Index { buckets: Buckets, pub readonly steps: ProofOnly<SpecMap<StepId, Step>> }
+  // Each step is filed where it will be looked for, and nothing else is filed.
+  claim every id, step in @steps { @buckets.filed(step.heading(), step.after, id) == step }
+  claim every heading: Heading {
+    every after: Link? {
+      every id: StepId {
+        if @buckets.filed(heading, after, id) is some(step) {
+          @steps.get(id) == step and step.heading() == heading and step.after == after
+        }
+      }
+    }
+  }
+
+pub fn Index.new() -> Index {
+  claim result.steps.is_empty()
+
+  Index { buckets: Buckets {}, steps: proof_only(SpecMap<StepId, Step>()) }
+}
+
+pub fn Index.is_empty(self) -> Bool { @buckets == Buckets {} }
 
 pub fn Index.add(edit self, id: StepId, step: Step) {
-  @change_bucket(step, (edit bucket) => { bucket.get_or_insert(step.after, Map())[id] = step })
+  proved require not @steps.has(id)
+  claim every other: StepId {
+    @steps.get(other) == if other == id { step } else { (old self).steps.get(other) }
+  }
+
+  @buckets.add(step.heading(), id, step)
+  @steps = proof_only(@steps.with_entry(id, step))
 }
 
 pub fn Index.remove(edit self, id: StepId, step: Step) {
-  @change_bucket(step, (edit bucket) => {
-    bucket[step.after].swap_remove(id)
-    if bucket[step.after].is_empty() { bucket.swap_remove(step.after) }
-  })
+  proved require @steps.get(id) == step
+  claim every other: StepId {
+    @steps.get(other) == if other == id { none } else { (old self).steps.get(other) }
+  }
+
+  @buckets.remove(step.heading(), step.after, id)
+  @steps = proof_only(@steps.without(id))
 }
 
 // Returns the steps that a node matches, in order.
 pub fn Index.matches(self, node: Node, context: Context) -> List<Match> {
-  var found = List<Match>()
-  try_bucket(@unfiled, node, context, edit found)
-  try_bucket(@by_kind.get(node.kind), node, context, edit found)
-  if node.id is some(id) { try_bucket(@by_id.get(id), node, context, edit found) }
-  for tag in node.tags { try_bucket(@by_tag.get(tag), node, context, edit found) }
-  for name, _ in node.attributes {
-    try_bucket(@by_attribute.get(name), node, context, edit found)
+  claim every each: Match { result.has(each) == @gives(each, node, context) }
+
+  var found = @buckets.search(node, context)
+  prove every each: Match {
+    @buckets.leads_to(each, node, context) == @gives(each, node, context)
+  } by {
+    index_misses_nothing(self, each, node, context)
+    index_adds_nothing(self, each, node, context)
   }
 
   found.sort_by(each => each.step)
@@ -166,7 +197,45 @@ pub fn Index.matches(self, node: Node, context: Context) -> List<Match> {
   found
 }
 
+fn Buckets.search(self, node: Node, context: Context) -> List<Match> {
+  claim every each: Match { result.has(each) == @leads_to(each, node, context) }
+
+  var found = List<Match>()
+  try_bucket(@unfiled, node, context, edit found)
+  try_bucket(@by_kind.get(node.kind), node, context, edit found)
+  if node.id is some(id) { try_bucket(@by_id.get(id), node, context, edit found) }
+
+  spec untagged = found
+  for at, tag in node.tags {
+    invariant every each: Match {
+      found.has(each)
+        == (untagged.has(each)
+          or any done in node.tags[..at] { offers(@by_tag.get(done), each, node, context) })
+    }
+
+    try_bucket(@by_tag.get(tag), node, context, edit found)
+  }
+
+  spec tagged = found
+  for name, _ in node.attributes {
+    invariant every each: Match {
+      found.has(each)
+        == (tagged.has(each) or any done, _ in node.attributes {
+          not _rest.has(done) and offers(@by_attribute.get(done), each, node, context)
+        })
+    }
+
+    try_bucket(@by_attribute.get(name), node, context, edit found)
+  }
+
+  found
+}
+
 fn try_bucket(bucket: read Bucket?, node: Node, context: Context, edit found: List<Match>) {
+  claim every each: Match {
+    found.has(each) == ((old found).has(each) or offers(bucket, each, node, context))
+  }
+
   groups = bucket else return
 
   // A sheet may have thousands of selectors that end in `label`, and a context may be as large, so
@@ -176,6 +245,17 @@ fn try_bucket(bucket: read Bucket?, node: Node, context: Context, edit found: Li
     for link in context.links() { try_group(groups.get(link), node, edit found) }
   } else {
     for after, group in groups {
+      invariant every each in found { (old found).has(each) or offers(bucket, each, node, context) }
+      invariant every each in old found { found.has(each) }
+      invariant every done: Link? {
+        every each: Match {
+          if not _rest.has(done) and context.allows(done) and takes(groups.get(done), each, node) {
+            found.has(each)
+          }
+        }
+      }
+
+      prove identical(groups.get(after), some(group))
       if after is some(link) and not context.has(link) { continue }
       try_group(group, node, edit found)
     }
@@ -183,26 +263,66 @@ fn try_bucket(bucket: read Bucket?, node: Node, context: Context, edit found: Li
 }
 
 fn try_group(group: read Group?, node: Node, edit found: List<Match>) {
+  claim every each: Match {
+    found.has(each) == ((old found).has(each) or takes(group, each, node))
+  }
+
   steps = group else return
   for id, step in steps {
+    invariant every each: Match {
+      found.has(each)
+        == ((old found).has(each) or (takes(group, each, node) and not _rest.has(each.step)))
+    }
+
     if node.meets(step.conditions) { found.push(Match { step: id, then: step.then }) }
   }
 }
 
-fn Index.change_bucket(edit self, step: Step, change: fn(edit Bucket)) {
-  required = step.conditions.filter(condition => not condition.is_negated)
-  rarest = required.max_by(condition => rarity(condition.test)) else return change(edit @unfiled)
-  match rarest.test {
+fn Buckets.add(edit self, heading: Heading, id: StepId, step: Step) {
+  claim @differs_only_at(old self, heading, step.after, id)
+  claim @filed(heading, step.after, id) == step
+
+  @change(heading, (edit bucket) => { bucket.get_or_insert(step.after, Map())[id] = step })
+}
+
+fn Buckets.remove(edit self, heading: Heading, after: Link?, id: StepId) {
+  proved require @filed(heading, after, id) is not none
+  claim @differs_only_at(old self, heading, after, id)
+  claim @filed(heading, after, id) is none
+
+  @change(heading, (edit bucket) => {
+    bucket[after].swap_remove(id)
+    if bucket[after].is_empty() { bucket.swap_remove(after) }
+  })
+}
+
+inline fn Buckets.change(edit self, heading: Heading, change: fn(edit Bucket)) {
+  match heading {
     :id(name) => change_named(edit @by_id, name, change)
     :tag(name) => change_named(edit @by_tag, name, change)
-    :attribute(name, _) => change_named(edit @by_attribute, name, change)
+    :attribute(name) => change_named(edit @by_attribute, name, change)
     :kind(name) => change_named(edit @by_kind, name, change)
+    :unfiled => change(edit @unfiled)
   }
 }
 
-fn change_named(edit buckets: Map<Text, Bucket>, name: Str, change: fn(edit Bucket)) {
+inline fn change_named(edit buckets: Map<Text, Bucket>, name: Str, change: fn(edit Bucket)) {
   change(edit buckets.get_or_insert(name, Map()))
   if buckets[name].is_empty() { buckets.swap_remove(name) }
+}
+
+fn Step.heading(self) -> Heading {
+  claim never panics
+  claim every node: Node { not node.satisfies(@conditions) or is_under(node, result) }
+
+  rarest = @conditions.max_by(each => (not each.is_negated, rarity(each.test))) else return :unfiled
+  if rarest.is_negated { return :unfiled }
+  match rarest.test {
+    :id(name) => :id(name)
+    :tag(name) => :tag(name)
+    :attribute(name, _) => :attribute(name)
+    :kind(name) => :kind(name)
+  }
 }
 
 // A guess at which test the fewest nodes pass. It only affects speed.
@@ -238,5 +358,119 @@ pub spec fn Context.hands_on(self, link: Link, is_matched: Bool) -> Bool {
     :ancestor | :parent => @holds(link)
     :earlier_sibling => is_matched or @holds(link)
     :previous_sibling => is_matched
+  }
+}
+
+// Whether a node matches a step, given what its relatives matched.
+pub spec fn Step.accepts(self, node: Node, context: Context) -> Bool {
+  node.satisfies(@conditions) and context.allows(@after)
+}
+
+spec fn Context.allows(self, after: Link?) -> Bool {
+  if after is some(link) { @holds(link) } else { true }
+}
+
+// Whether trying every step on a node, with no index, would give this match.
+pub spec fn Index.gives(self, found: Match, node: Node, context: Context) -> Bool {
+  @steps.get(found.step) is some(step) and step.then == found.then and step.accepts(node, context)
+}
+
+spec fn is_under(node: Node, heading: Heading) -> Bool {
+  match heading {
+    :id(name) => node.id == name
+    :tag(name) => node.tags.has(name)
+    :attribute(name) => node.attributes.has(name)
+    :kind(name) => node.kind == name
+    :unfiled => true
+  }
+}
+
+spec fn Buckets.at(self, heading: Heading) -> Bucket? {
+  match heading {
+    :id(name) => @by_id.get(name)
+    :tag(name) => @by_tag.get(name)
+    :attribute(name) => @by_attribute.get(name)
+    :kind(name) => @by_kind.get(name)
+    :unfiled => @unfiled
+  }
+}
+
+spec fn Buckets.filed(self, heading: Heading, after: Link?, id: StepId) -> Step? {
+  @at(heading)?.get(after)?.get(id)
+}
+
+spec fn Buckets.differs_only_at(
+  self,
+  other: Buckets,
+  heading: Heading,
+  after: Link?,
+  id: StepId,
+) -> Bool {
+  every each_heading: Heading {
+    every each_after: Link? {
+      every each_id: StepId {
+        (each_heading == heading and each_after == after and each_id == id)
+          or @filed(each_heading, each_after, each_id)
+            == other.filed(each_heading, each_after, each_id)
+      }
+    }
+  }
+}
+
+spec fn takes(group: Group?, found: Match, node: Node) -> Bool {
+  group?.get(found.step) is some(step)
+    and step.then == found.then
+    and node.satisfies(step.conditions)
+}
+
+spec fn offers(bucket: Bucket?, found: Match, node: Node, context: Context) -> Bool {
+  opaque
+  any after: Link? {
+    context.allows(after) and takes(bucket?.get(after), found, node)
+  }
+}
+
+spec fn Buckets.leads_to(self, found: Match, node: Node, context: Context) -> Bool {
+  offers(@unfiled, found, node, context)
+    or offers(@by_kind.get(node.kind), found, node, context)
+    or (node.id is some(id) and offers(@by_id.get(id), found, node, context))
+    or (any tag in node.tags { offers(@by_tag.get(tag), found, node, context) })
+    or (any name, _ in node.attributes { offers(@by_attribute.get(name), found, node, context) })
+}
+
+proof fn index_misses_nothing(index: Index, found: Match, node: Node, context: Context) {
+  claim if index.gives(found, node, context) { index.buckets.leads_to(found, node, context) }
+
+  if index.gives(found, node, context) and index.steps.get(found.step) is some(step) {
+    prove is_under(node, step.heading())
+    prove takes(index.buckets.at(step.heading())?.get(step.after), found, node)
+    prove offers(index.buckets.at(step.heading()), found, node, context)
+    cases step.heading()
+  }
+}
+
+proof fn index_adds_nothing(index: Index, found: Match, node: Node, context: Context) {
+  claim if index.buckets.leads_to(found, node, context) { index.gives(found, node, context) }
+
+  prove every heading: Heading {
+    if offers(index.buckets.at(heading), found, node, context) { index.gives(found, node, context) }
+  } by {
+    prove every after: Link? {
+      if context.allows(after) and takes(index.buckets.at(heading)?.get(after), found, node) {
+        index.gives(found, node, context)
+      }
+    } by {
+      prove index.buckets.filed(heading, after, found.step) is not none
+    }
+  }
+
+  prove not offers(index.buckets.at(:unfiled), found, node, context)
+    or index.gives(found, node, context)
+  prove every name: Text {
+    index.gives(found, node, context)
+      or not (offers(index.buckets.at(:kind(name)), found, node, context)
+        or offers(index.buckets.at(:id(name)), found, node, context)
+        or offers(index.buckets.at(:tag(name)), found, node, context)
+        or offers(index.buckets.at(:attribute(name)), found, node, context))
   }
 }

@@ -49,7 +49,7 @@ test "a step that's removed leaves nothing behind" {
   removed = step(each("*", "a", "#a", ".a", "[a]"))
   var index = index_of([removed])
   index.remove(StepId(0), removed)
-  expect index == Index.new()
+  expect index.is_empty()
 }
 
 test "a step is found among many that differ only in the step before" {

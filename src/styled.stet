@@ -3,7 +3,7 @@
 import ./node { Node }
 import ./rulebook { Rulebook, Touched }
 import ./shape { NodeError, NodeId, Place, Shape, root }
-import ./steps { Index }
+import ./steps { Index, StepId }
 import ./style { Input, Style }
 import ./values { Values }
 
@@ -111,7 +111,13 @@ pub fn Styled.remove(edit self, book: Rulebook, id: NodeId) -> List<NodeId> fail
 // each node, but only tries the touched steps on it.
 pub fn Styled.apply_rules(edit self, book: Rulebook, touched: Touched) {
   var index = Index.new()
-  for id, step in touched { index.add(id, step) }
+  for id, step in touched {
+    invariant every each: StepId {
+      index.steps.get(each) == if _rest.has(each) { none } else { touched.get(each) }
+    }
+
+    index.add(id, step)
+  }
 
   var due = Set<NodeId>(), affected = List<NodeId>()
   for id in @shape.subtree(root) {
