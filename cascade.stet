@@ -86,6 +86,8 @@ spec fn Tree.is_fresh(self) -> Bool { @styled.is_fresh(@sheet.book) }
 // only the properties in `inherited` are passed down.
 pub fn Tree.new(take root_node: Node, layers: [Text], inherited: [Text] = []) -> Tree<V>
     fails RuleError {
+  claim if succeeds { result.is_fresh() }
+
   Tree { sheet: Sheet<V>.new(layers, inherited), styled: Styled.new(root_node) }
 }
 

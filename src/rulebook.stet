@@ -31,6 +31,8 @@ pub fn Rulebook.new(inheritable_below: PropertyId) -> Rulebook { Rulebook { inhe
 
 // Returns the declarations for a node that matches these steps.
 pub fn Rulebook.candidates(self, subjects: [StepId]) -> List<Candidate> {
+  claim result == @brought_by_all(subjects)
+
   var candidates = List<Candidate>()
   for subject in subjects { candidates.extend(@entries[subject].candidates) }
   candidates
@@ -100,4 +102,15 @@ fn Rulebook.release_step(edit self, id: StepId, edit touched: Touched) {
   @entries.swap_remove(id)
   @index.remove(id, step)
   touched[id] = step
+}
+
+// The claims are written in terms of these definitions, which are never compiled.
+
+// The declarations of the selectors that end at this step.
+pub spec fn Rulebook.brought_by(self, subject: StepId) -> [Candidate] {
+  if @entries.get(subject) is some(entry) { entry.candidates } else { [] }
+}
+
+pub spec fn Rulebook.brought_by_all(self, subjects: [StepId]) -> [Candidate] {
+  subjects.flat_map(subject => @brought_by(subject))
 }

@@ -55,6 +55,8 @@ pub type Sheet<V: Owned + Copy> {
 }
 
 pub fn Sheet.new(layers: [Text], inheritable: [Text]) -> Sheet<V> fails RuleError {
+  claim if succeeds { result.book.index.steps.is_empty() }
+
   var layer_names = Set<Text>(), properties = Set<Text>()
   for name in layers {
     if not layer_names.add(name) { fail :repeated_layer(name) }

@@ -5,8 +5,8 @@
 
 import ./node { Node }
 import ./rulebook { Rulebook }
-import ./steps { Context, Match, StepId }
-import ./values { Values, settle }
+import ./steps { Context, Index, Link, Match, StepId }
+import ./values { PropertyId, Values, settle }
 
 pub data Input { context: Context, inherited: Frozen<Values> }
 
@@ -48,7 +48,10 @@ pub fn Style.update(
   input: Input,
   must_settle: Bool,
 ) -> Outcome {
-  claim if must_settle or (old self).is_settled(book) { @is_fresh(book, node, input) }
+  claim if must_settle or (old self).can_be_updated(book, node, input) {
+    @is_fresh(book, node, input)
+  }
+
   claim result.affects_first_child == (@for_first_child != old @for_first_child)
   claim result.affects_next_sibling == (@for_next_sibling != old @for_next_sibling)
 
@@ -72,10 +75,13 @@ pub fn Style.update(
 
   @for_first_child = below
   @for_next_sibling = beside
+  prove @is_matched(book.index, node, input.context)
   outcome
 }
 
 fn subjects_of(matches: [Match]) -> List<StepId> {
+  claim every step: StepId { result.has(step) == matches.has(Match { step, then: none }) }
+
   matches.filter(found => found.then is none).map(found => found.step)
 }
 
@@ -86,16 +92,41 @@ fn shared_if_equal(take values: Values, other: Frozen<Values>) -> Frozen<Values>
 
 // Whether this is the style that working everything out from the node and its input gives.
 pub spec fn Style.is_fresh(self, book: Rulebook, node: Node, input: Input) -> Bool {
-  matches = book.index.matches(node, input.context)
-  @subjects == subjects_of(matches)
-    and @for_first_child.context == input.context.for_first_child(matches)
-    and @for_next_sibling.context == input.context.for_next_sibling(matches)
+  @is_matched(book.index, node, input.context)
     and @for_next_sibling.inherited == input.inherited
     and @is_settled(book)
 }
 
+// Whether the style records just the steps that the node matches, and hands on just the right ones.
+pub spec fn Style.is_matched(self, index: Index, node: Node, context: Context) -> Bool {
+  opaque
+  has_subjects = every step: StepId {
+    @subjects.has(step) == index.gives(Match { step, then: none }, node, context)
+  }
+
+  has_links = every link: Link {
+    is_source = index.gives(link.source(), node, context)
+    @for_first_child.context.holds(link) == context.hands_down(link, is_source)
+      and @for_next_sibling.context.holds(link) == context.hands_on(link, is_source)
+  }
+
+  has_subjects and has_links
+}
+
 // Whether the values follow from the selectors that last matched and from what was last inherited.
 pub spec fn Style.is_settled(self, book: Rulebook) -> Bool {
-  @values == settle(book.candidates(@subjects), @for_next_sibling.inherited.value)
-    and @for_first_child.inherited.value == @values.inheritable(book.inheritable_below)
+  opaque
+  passes_down = every property: PropertyId {
+    @for_first_child.inherited.get(property)
+      == if property < book.inheritable_below { @values.get(property) } else { none }
+  }
+
+  passes_down and @values.is_settled_from(book.brought_by_all(@subjects), @inherited())
+}
+
+// Whether the values can be kept, or else `update` will see for itself that they can't.
+pub spec fn Style.can_be_updated(self, book: Rulebook, node: Node, input: Input) -> Bool {
+  @is_settled(book) or any step in @subjects {
+    not book.index.gives(Match { step, then: none }, node, input.context)
+  }
 }

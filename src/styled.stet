@@ -25,6 +25,8 @@ pub type Styled {
 
 // Returns a tree of one node, for a rulebook that has no rules yet.
 pub fn Styled.new(take node: Node) -> Styled {
+  claim every book: Rulebook { not book.index.steps.is_empty() or result.is_fresh(book) }
+
   Styled { shape: Shape.new(), entries: Map.of_pairs([(root, Entry { node, style: Style.new() })]) }
 }
 

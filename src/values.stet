@@ -30,17 +30,7 @@ pub fn Values.new() -> Values { Values {} }
 
 // Returns a node's values, given the declarations that match it and what its parent passes down.
 pub fn settle(candidates: [Candidate], inherited: Values) -> Values {
-  claim every property: PropertyId {
-    if candidates.any(each => each.property == property) {
-      any winner in candidates {
-        winner.property == property
-          and result.get(property) == winner.rank.declaration
-          and is_unbeaten(winner, candidates)
-      }
-    } else {
-      result.get(property) == inherited.get(property)
-    }
-  }
+  claim result.is_settled_from(candidates, inherited)
 
   var values = inherited
   ranked = candidates.sorted_by(each => each.rank)
@@ -120,14 +110,30 @@ fn Values.position(self, property: PropertyId) -> Size {
   @settings.partition_point(setting => setting.property < property)
 }
 
-spec fn is_unbeaten(winner: Candidate, candidates: [Candidate]) -> Bool {
+// Whether each property comes from a candidate that no other beats, or is inherited if it has none.
+pub spec fn Values.is_settled_from(self, candidates: [Candidate], inherited: Values) -> Bool {
+  opaque
+  every property: PropertyId {
+    if candidates.any(each => each.property == property) {
+      any winner in candidates {
+        winner.property == property
+          and @get(property) == winner.rank.declaration
+          and is_unbeaten(winner, candidates)
+      }
+    } else {
+      @get(property) == inherited.get(property)
+    }
+  }
+}
+
+pub spec fn is_unbeaten(winner: Candidate, candidates: [Candidate]) -> Bool {
   every other in candidates {
     other.property != winner.property or not beats(other.rank, winner.rank)
   }
 }
 
 // The order of the cascade, spelled out so that it doesn't depend on the order of Rank's fields.
-spec fn beats(a: Rank, b: Rank) -> Bool {
+pub spec fn beats(a: Rank, b: Rank) -> Bool {
   if a.layer != b.layer { return a.layer > b.layer }
   if a.specificity != b.specificity { return a.specificity > b.specificity }
   if a.rule != b.rule { return a.rule > b.rule }
