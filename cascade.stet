@@ -75,19 +75,13 @@ pub type Tree<V: Owned + Copy + Equal> { sheet: Sheet<V>, styled: Styled }
   claim every pub method {
     if fails { identical(self, old self) }
   }
-  claim every pub method except [add_rule, add_rules, replace_rule, remove_rule, remove_rules] {
-    if (old self).is_fresh() { @is_fresh() }
-  }
-
-// Whether every node has the style that a fresh pass would give it.
-spec fn Tree.is_fresh(self) -> Bool { @styled.is_fresh(@sheet.book) }
+  // Every node has the style that a fresh pass would give it.
+  claim @styled.is_fresh(@sheet.book)
 
 // Returns a tree that has only its root. Each layer beats the ones that are listed before it, and
 // only the properties in `inherited` are passed down.
 pub fn Tree.new(take root_node: Node, layers: [Text], inherited: [Text] = []) -> Tree<V>
     fails RuleError {
-  claim if succeeds { result.is_fresh() }
-
   Tree { sheet: Sheet<V>.new(layers, inherited), styled: Styled.new(root_node) }
 }
 
@@ -185,8 +179,13 @@ pub fn Tree.add_rule(edit self, take rule: Rule<V>) -> ignorable RuleId fails Ru
 pub fn Tree.add_rules(edit self, rules: [Rule<V>]) -> ignorable List<RuleId> fails RuleError {
   checked = rules.map(rule => @sheet.check_rule(rule))
   var ids = List<RuleId>(), touched: Touched = Map()
-  for rule in take checked { ids.push(@sheet.add(rule, edit touched)) }
-  @styled.apply_rules(@sheet.book, touched)
+  for rule in take checked {
+    invariant @sheet.book.differs_by(old @sheet.book, touched)
+
+    ids.push(@sheet.add(rule, edit touched))
+  }
+
+  @styled.apply_rules(@sheet.book, touched, earlier: proof_only(old @sheet.book))
   ids
 }
 
@@ -194,7 +193,7 @@ pub fn Tree.add_rules(edit self, rules: [Rule<V>]) -> ignorable List<RuleId> fai
 pub fn Tree.replace_rule(edit self, id: RuleId, take rule: Rule<V>) fails RuleError {
   var touched: Touched = Map()
   @sheet.replace(id, @sheet.check_rule(rule), edit touched)
-  @styled.apply_rules(@sheet.book, touched)
+  @styled.apply_rules(@sheet.book, touched, earlier: proof_only(old @sheet.book))
 }
 
 pub fn Tree.remove_rule(edit self, id: RuleId) fails RuleError { @remove_rules([id]) }
@@ -203,5 +202,5 @@ pub fn Tree.remove_rule(edit self, id: RuleId) fails RuleError { @remove_rules([
 pub fn Tree.remove_rules(edit self, ids: [RuleId]) fails RuleError {
   var touched: Touched = Map()
   @sheet.remove(ids, edit touched)
-  @styled.apply_rules(@sheet.book, touched)
+  @styled.apply_rules(@sheet.book, touched, earlier: proof_only(old @sheet.book))
 }

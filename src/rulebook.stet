@@ -45,8 +45,12 @@ pub fn Rulebook.add(
   candidates: [Candidate],
   edit touched: Touched,
 ) -> StepId {
+  claim @follows(old self, old touched, touched)
+
   var after: Link? = none
   for lead in selector.leads {
+    invariant @follows(old self, old touched, touched)
+
     step = Step { after, conditions: lead.conditions, then: lead.relation }
     after = Link { step: @use_step(step, edit touched), relation: lead.relation }
   }
@@ -64,17 +68,23 @@ pub fn Rulebook.remove(
   declarations: Set<DeclarationId>,
   edit touched: Touched,
 ) {
+  claim @follows(old self, old touched, touched)
+
   @entries[subject].candidates.retain(each => not declarations.has(each.rank.declaration))
   touched[subject] = @entries[subject].step
 
   var next = some(subject)
   while next is some(id) {
+    invariant @follows(old self, old touched, touched)
+
     next = @entries[id].step.after?.step
     @release_step(id, edit touched)
   }
 }
 
 fn Rulebook.use_step(edit self, step: Step, edit touched: Touched) -> StepId {
+  claim @follows(old self, old touched, touched)
+
   id = @ids.get(step) else { @add_step(step, edit touched) }
   @entries[id].users += 1
   id
@@ -83,6 +93,7 @@ fn Rulebook.use_step(edit self, step: Step, edit touched: Touched) -> StepId {
 // An id is never used again, since nodes still hold a removed step's until they're restyled.
 fn Rulebook.add_step(edit self, step: Step, edit touched: Touched) -> StepId {
   proved require not @ids.has(step)
+  claim @follows(old self, old touched, touched)
 
   id = StepId(@next_id)
   @next_id += 1
@@ -94,6 +105,8 @@ fn Rulebook.add_step(edit self, step: Step, edit touched: Touched) -> StepId {
 }
 
 fn Rulebook.release_step(edit self, id: StepId, edit touched: Touched) {
+  claim @follows(old self, old touched, touched)
+
   @entries[id].users -= 1
   if @entries[id].users > 0 { return }
 
@@ -113,4 +126,31 @@ pub spec fn Rulebook.brought_by(self, subject: StepId) -> [Candidate] {
 
 pub spec fn Rulebook.brought_by_all(self, subjects: [StepId]) -> [Candidate] {
   subjects.flat_map(subject => @brought_by(subject))
+}
+
+// Whether `touched` has every step that differs between the two books.
+pub spec fn Rulebook.differs_by(self, earlier: Rulebook, touched: Touched) -> Bool {
+  is_recorded = every id: StepId {
+    was = earlier.index.steps.get(id)
+    now = @index.steps.get(id)
+    if touched.get(id) is some(step) {
+      Int(id) < @next_id and (was is none or was == step) and (now is none or now == step)
+    } else {
+      now == was and @brought_by(id) == earlier.brought_by(id)
+    }
+  }
+
+  is_recorded and @inheritable_below == earlier.inheritable_below and @next_id >= earlier.next_id
+}
+
+// Whether an edit kept `touched` complete, whichever book the change of rules began from.
+pub spec fn Rulebook.follows(
+  self,
+  before: Rulebook,
+  was_touched: Touched,
+  touched: Touched,
+) -> Bool {
+  every earlier: Rulebook {
+    not before.differs_by(earlier, was_touched) or @differs_by(earlier, touched)
+  }
 }

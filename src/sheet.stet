@@ -92,6 +92,8 @@ pub fn Sheet.check_rule(self, take rule: Rule<V>) -> Checked<V> fails RuleError 
 
 // Adds a rule after all the others.
 pub fn Sheet.add(edit self, take checked: Checked<V>, edit touched: Touched) -> RuleId {
+  claim @book.follows(old @book, old touched, touched)
+
   id = RuleId(@next_rule)
   @next_rule += 1
   @rules[id] = @file(id, checked, edit touched)
@@ -101,6 +103,8 @@ pub fn Sheet.add(edit self, take checked: Checked<V>, edit touched: Touched) -> 
 // Gives a rule other contents, and leaves it where it is in the order.
 pub fn Sheet.replace(edit self, id: RuleId, checked: Checked<V>, edit touched: Touched)
     fails RuleError {
+  claim @book.follows(old @book, old touched, touched)
+
   previous = @rules.swap_remove(id) else fail :unknown_rule(id)
 
   // Filing comes first so that the steps that both versions have keep their ids. Otherwise a new
@@ -110,8 +114,12 @@ pub fn Sheet.replace(edit self, id: RuleId, checked: Checked<V>, edit touched: T
 }
 
 pub fn Sheet.remove(edit self, ids: [RuleId], edit touched: Touched) fails RuleError {
+  claim @book.follows(old @book, old touched, touched)
+
   if ids.first_where(id => not @rules.has(id)) is some(unknown) { fail :unknown_rule(unknown) }
   for id in ids {
+    invariant @book.follows(old @book, old touched, touched)
+
     // A rule that's listed twice is already gone the second time.
     if @rules.swap_remove(id) is some(filed) { @unfile(filed, edit touched) }
   }
@@ -124,6 +132,8 @@ pub fn Sheet.mark_reported(edit self) {
 }
 
 fn Sheet.file(edit self, rule: RuleId, checked: Checked<V>, edit touched: Touched) -> Filed {
+  claim @book.follows(old @book, old touched, touched)
+
   var settings = List<(PropertyId, DeclarationId)>()
   for (property, value) in checked.rule.declarations {
     settings.push(@declare(Declaration { property, value }))
@@ -132,6 +142,8 @@ fn Sheet.file(edit self, rule: RuleId, checked: Checked<V>, edit touched: Touche
   // Each selector of a list has a specificity of its own.
   var subjects = List<StepId>()
   for selector in checked.selectors {
+    invariant @book.follows(old @book, old touched, touched)
+
     specificity = selector.specificity()
     candidates = settings.map(((property, declaration)) => Candidate {
       property,
@@ -146,7 +158,14 @@ fn Sheet.file(edit self, rule: RuleId, checked: Checked<V>, edit touched: Touche
 }
 
 fn Sheet.unfile(edit self, filed: Filed, edit touched: Touched) {
-  for subject in filed.subjects { @book.remove(subject, filed.declarations, edit touched) }
+  claim @book.follows(old @book, old touched, touched)
+
+  for subject in filed.subjects {
+    invariant @book.follows(old @book, old touched, touched)
+
+    @book.remove(subject, filed.declarations, edit touched)
+  }
+
   for id in filed.declarations {
     if id < @first_unreported { @retired.push(id) } else { @declarations.swap_remove(id) }
   }

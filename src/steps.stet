@@ -158,6 +158,21 @@ pub fn Index.new() -> Index {
   Index { buckets: Buckets {}, steps: proof_only(SpecMap<StepId, Step>()) }
 }
 
+pub fn Index.of(steps: Map<StepId, Step>) -> Index {
+  claim every id: StepId { result.steps.get(id) == steps.get(id) }
+
+  var index = Index.new()
+  for id, step in steps {
+    invariant every each: StepId {
+      index.steps.get(each) == if _rest.has(each) { none } else { steps.get(each) }
+    }
+
+    index.add(id, step)
+  }
+
+  index
+}
+
 pub fn Index.is_empty(self) -> Bool { @buckets == Buckets {} }
 
 pub fn Index.add(edit self, id: StepId, step: Step) {

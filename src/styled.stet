@@ -2,9 +2,9 @@
 
 import ./node { Node }
 import ./rulebook { Rulebook, Touched }
-import ./shape { NodeError, NodeId, Place, Shape, root }
+import ./shape { NodeError, NodeId, Place, Shape, root, root_holds_all }
 import ./steps { Index, StepId }
-import ./style { Input, Style }
+import ./style { Input, Style, survives_change }
 import ./values { Values }
 
 pub data Entry { node: Node, style: Style }
@@ -111,19 +111,48 @@ pub fn Styled.remove(edit self, book: Rulebook, id: NodeId) -> List<NodeId> fail
 
 // Restyles the nodes that a change of rules could affect. Finding where it starts takes a look at
 // each node, but only tries the touched steps on it.
-pub fn Styled.apply_rules(edit self, book: Rulebook, touched: Touched) {
-  var index = Index.new()
-  for id, step in touched {
-    invariant every each: StepId {
-      index.steps.get(each) == if _rest.has(each) { none } else { touched.get(each) }
+pub fn Styled.apply_rules(
+  edit self,
+  book: Rulebook,
+  touched: Touched,
+  earlier: ProofOnly<Rulebook>,
+) {
+  proved require @is_fresh(earlier), book.differs_by(earlier, touched)
+  claim @is_fresh(book)
+
+  index = Index.of(touched)
+  var due = Set<NodeId>(), affected = List<NodeId>()
+  order = @shape.subtree(root)
+  prove every id, _ in @entries { order.has(id) } by { root_holds_all(@shape, id) }
+  for at, id in order {
+    invariant identical(@shape, old @shape) and affected.is_empty()
+    invariant every other, entry in @entries {
+      if order[..at].has(other) {
+        entry.style.is_fresh(book, entry.node, @input_of(other))
+      } else {
+        entry.style.is_settled(earlier)
+          and (due.has(other) or entry.style.is_fresh(earlier, entry.node, @input_of(other)))
+      }
     }
 
-    index.add(id, step)
-  }
+    prove not order[..at].has(id)
+    prove every fed: NodeId {
+      not @shape.feeds(id, fed) or (fed != id and not order[..at].has(fed))
+    } by {
+      prove if @shape.feeds(id, fed) { order[at + 1..].has(fed) }
+    }
 
-  var due = Set<NodeId>(), affected = List<NodeId>()
-  for id in @shape.subtree(root) {
     matches = index.matches(@entries[id].node, @input_of(id).context)
+    proof survives_change(
+      @entries[id].style,
+      @entries[id].node,
+      @input_of(id),
+      earlier,
+      book,
+      touched,
+      index,
+      matches,
+    )
     if due.swap_remove(id) or not matches.is_empty() {
       @restyle(book, id, matches.any(found => found.then is none), edit affected)
       due.extend(affected)
@@ -167,6 +196,21 @@ fn Styled.restyle(
 ) {
   proved require @shape.has(id)
   claim identical(@shape, old @shape)
+  claim every other: NodeId {
+    other == id or identical(@entries.get(other), (old self).entries.get(other))
+  }
+
+  claim identical(@at(id).node, (old self).at(id).node)
+  claim if must_settle
+      or (old self).at(id).style.can_be_updated(book, @at(id).node, (old self).input_of(id)) {
+    @at(id).style.is_fresh(book, @at(id).node, @input_of(id))
+  }
+
+  // Only the two nodes that this one feeds can be handed something else.
+  claim every other, _ in @entries {
+    affected.has(other) or @input_of(other) == (old self).input_of(other)
+  }
+
   claim every each in affected { (old affected).has(each) or @shape.feeds(id, each) }
   claim affected.sum(each => (old self).shape.reach(each))
     < (old affected).sum(each => (old self).shape.reach(each)) + @shape.reach(id)
@@ -190,11 +234,6 @@ fn Styled.restyle(
 
   if outcome.affects_next_sibling and links.next is some(next) { affected.push(next) }
   if outcome.affects_first_child and links.first_child is some(child) { affected.push(child) }
-
-  // Only those two nodes get their input from this one.
-  prove every other, _ in @entries {
-    affected.has(other) or @input_of(other) == (old self).input_of(other)
-  }
 }
 
 fn Styled.input_of(self, id: NodeId) -> Input {
