@@ -3,7 +3,7 @@
 // Selectors that begin in the same way share those steps, so a thousand rules that begin with
 // `.dark` add one step to a context.
 
-import ./selector { Selector }
+import ./selector { Lead, Selector }
 import ./steps { Index, Link, Step, StepId }
 import ./values { Candidate, DeclarationId, PropertyId }
 
@@ -16,18 +16,30 @@ pub type Rulebook {
   ids: Map<Step, StepId> = Map(),
   entries: Map<StepId, Entry> = Map(),
   next_id: Int = 0,
+  uses_made: ProofOnly<List<Use>> = proof_only([]),
 }
   // The index and the two maps have the same steps.
   claim every id: StepId { @index.steps.get(id) == @entries.get(id)?.step }
   claim every step, id in @ids { @entries.get(id)?.step == step }
   claim every id, entry in @entries { @ids.get(entry.step) == id and 0 <= Int(id) < @next_id }
   claim @next_id >= 0
+  // A step only goes on from an older one, and is kept for as long as a selector has it.
+  claim every id, entry in @entries {
+    if entry.step.after is some(link) { link.step < id }
+  }
+  claim every id, entry in @entries { entry.users >= users_of(@uses_made, id) }
+  claim every use in @uses_made { use.steps.has(use.subject) and is_closed(use.steps, @index) }
 
 // The steps that a change of rules added, removed or gave other declarations. The change can only
 // start at a node that matches one of them.
 pub type Touched = Map<StepId, Step>
 
-pub fn Rulebook.new(inheritable_below: PropertyId) -> Rulebook { Rulebook { inheritable_below } }
+pub fn Rulebook.new(inheritable_below: PropertyId) -> Rulebook {
+  claim result.inheritable_below == inheritable_below and result.index.steps.is_empty()
+  claim every id: StepId { result.endings(id) == 0 and result.brought_by(id).is_empty() }
+
+  Rulebook { inheritable_below }
+}
 
 // Returns the declarations for a node that matches these steps.
 pub fn Rulebook.candidates(self, subjects: [StepId]) -> List<Candidate> {
@@ -46,18 +58,39 @@ pub fn Rulebook.add(
   edit touched: Touched,
 ) -> StepId {
   claim @follows(old self, old touched, touched)
-
-  var after: Link? = none
-  for lead in selector.leads {
-    invariant @follows(old self, old touched, touched)
-
-    step = Step { after, conditions: lead.conditions, then: lead.relation }
-    after = Link { step: @use_step(step, edit touched), relation: lead.relation }
+  claim @spells(result, selector) and @keeps_spellings(old self)
+  claim every id: StepId {
+    @endings(id) == (old self).endings(id) + if id == result { 1 } else { 0 }
   }
 
+  claim every id: StepId {
+    @brought_by(id) == (old self).brought_by(id) + if id == result { candidates } else { [] }
+  }
+
+  var after: Link? = none
+  spec var path: List<StepId> = []
+  for at, lead in selector.leads {
+    invariant @follows(old self, old touched, touched) and @only_adds_to(old self)
+    invariant is_closed(path, @index) and every id in path { @is_held(id) }
+    invariant if after is some(link) { path.has(link.step) }
+    invariant leads_to(@index, after, selector.leads[..at])
+
+    spec before = @index
+    step = Step { after, conditions: lead.conditions, then: lead.relation }
+    id = @use_step(step, edit touched)
+    proof more_steps_lead_alike(before, @index, after, selector.leads[..at])
+    spec path = path + [id]
+    after = Link { step: id, relation: lead.relation }
+  }
+
+  spec before = @index
   subject = @use_step(Step { after, conditions: selector.subject, then: none }, edit touched)
+  proof more_steps_lead_alike(before, @index, after, selector.leads)
+  prove is_closed(path + [subject], @index)
+  @uses_made = proof_only(@uses_made + [Use { subject, steps: path + [subject] }])
   @entries[subject].candidates.extend(candidates)
   touched[subject] = @entries[subject].step
+  proof more_steps_spell_alike(old self, self)
   subject
 }
 
@@ -68,22 +101,51 @@ pub fn Rulebook.remove(
   declarations: Set<DeclarationId>,
   edit touched: Touched,
 ) {
+  proved require @endings(subject) > 0
   claim @follows(old self, old touched, touched)
+  claim @keeps_spellings(old self)
+  claim every id: StepId {
+    @endings(id) == (old self).endings(id) - if id == subject { 1 } else { 0 }
+  }
 
+  claim every id: StepId {
+    every each: Candidate {
+      is_kept = (old self).brought_by(id).has(each)
+        and not (id == subject and declarations.has(each.rank.declaration))
+      if @brought_by(id).has(each) { is_kept } else { not is_kept or @endings(id) == 0 }
+    }
+  }
+
+  spec at = @uses_made.find_where(use => use.subject == subject) else 0
+  spec path = @uses_made[at].steps
+  @uses_made = proof_only(@uses_made.without(at))
   @entries[subject].candidates.retain(each => not declarations.has(each.rank.declaration))
   touched[subject] = @entries[subject].step
 
+  spec start = self
   var next = some(subject)
   while next is some(id) {
-    invariant @follows(old self, old touched, touched)
+    invariant @follows(old self, old touched, touched) and @only_takes_from(start)
+    invariant if next is some(due) {
+      path.has(due) and every each in path { each > due or @is_held(each) }
+    }
+
+    decreases if next is some(due) { Int(due) + 1 } else { 0 }
 
     next = @entries[id].step.after?.step
     @release_step(id, edit touched)
   }
+
+  proof used_steps_spell_alike(old self, self)
+  prove every id: StepId { @endings(id) == 0 or @entries.has(id) } by {
+    used_step_is_kept(self, id)
+  }
 }
 
 fn Rulebook.use_step(edit self, step: Step, edit touched: Touched) -> StepId {
-  claim @follows(old self, old touched, touched)
+  proved require if step.after is some(link) { @index.steps.has(link.step) }
+  claim @follows(old self, old touched, touched) and @only_adds_to(old self)
+  claim @index.steps.get(result) == step and @is_held(result)
 
   id = @ids.get(step) else { @add_step(step, edit touched) }
   @entries[id].users += 1
@@ -93,9 +155,12 @@ fn Rulebook.use_step(edit self, step: Step, edit touched: Touched) -> StepId {
 // An id is never used again, since nodes still hold a removed step's until they're restyled.
 fn Rulebook.add_step(edit self, step: Step, edit touched: Touched) -> StepId {
   proved require not @ids.has(step)
+  proved require if step.after is some(link) { @index.steps.has(link.step) }
+  claim @index.steps.get(result) == step and @only_adds_to(old self)
   claim @follows(old self, old touched, touched)
 
   id = StepId(@next_id)
+  prove every use in @uses_made { not use.steps.has(id) }
   @next_id += 1
   @ids[step] = id
   @entries[id] = Entry { step }
@@ -105,11 +170,14 @@ fn Rulebook.add_step(edit self, step: Step, edit touched: Touched) -> StepId {
 }
 
 fn Rulebook.release_step(edit self, id: StepId, edit touched: Touched) {
-  claim @follows(old self, old touched, touched)
+  proved require @is_held(id)
+  claim @follows(old self, old touched, touched) and @only_takes_from(old self)
+  claim every other: StepId { other == id or @is_held(other) == (old self).is_held(other) }
 
   @entries[id].users -= 1
   if @entries[id].users > 0 { return }
 
+  prove every use in @uses_made { not use.steps.has(id) }
   step = @entries[id].step
   @ids.swap_remove(step)
   @entries.swap_remove(id)
@@ -152,5 +220,142 @@ pub spec fn Rulebook.follows(
 ) -> Bool {
   every earlier: Rulebook {
     not before.differs_by(earlier, was_touched) or @differs_by(earlier, touched)
+  }
+}
+
+// A call of `add` that hasn't been undone, and the steps that it counts as a user of.
+spec data Use { subject: StepId, steps: List<StepId> }
+
+spec fn users_of(made: [Use], id: StepId) -> Int { made.count(use => use.steps.has(id)) }
+
+// How many of the selectors end at this step.
+pub spec fn Rulebook.endings(self, subject: StepId) -> Int {
+  claim result >= 0
+
+  @uses_made.count(use => use.subject == subject)
+}
+
+// Whether a step also counts the selector that's being added or removed.
+spec fn Rulebook.is_held(self, id: StepId) -> Bool {
+  @entries.get(id) is some(entry) and entry.users > users_of(@uses_made, id)
+}
+
+// Whether these steps are all there, and only go on from each other.
+spec fn is_closed(path: [StepId], index: Index) -> Bool {
+  every id in path {
+    index.steps.get(id) is some(step)
+      and if step.after is some(link) { path.has(link.step) } else { true }
+  }
+}
+
+// Whether the steps that end at `subject` are those of this selector.
+pub spec fn Rulebook.spells(self, subject: StepId, selector: Selector) -> Bool {
+  opaque
+  @index.steps.get(subject) is some(step)
+    and step.conditions == selector.subject
+    and step.then is none
+    and leads_to(@index, step.after, selector.leads)
+}
+
+// Whether the steps that end at a link are those of these leads.
+pub spec fn leads_to(index: Index, after: Link?, leads: [Lead]) -> Bool {
+  decreases leads.size
+
+  lead = leads.last() else return after is none
+  after is some(link)
+    and link.relation == lead.relation
+    and index.steps.get(link.step) is some(step)
+    and step.conditions == lead.conditions
+    and step.then == lead.relation
+    and leads_to(index, step.after, leads[..leads.size - 1])
+}
+
+// Whether each selector that's still in the book has the steps that it had.
+pub spec fn Rulebook.keeps_spellings(self, before: Rulebook) -> Bool {
+  every subject: StepId {
+    every selector: Selector {
+      if before.spells(subject, selector) and @endings(subject) > 0 { @spells(subject, selector) }
+    }
+  }
+}
+
+spec fn Rulebook.only_adds_to(self, before: Rulebook) -> Bool {
+  @uses_made == before.uses_made and every id: StepId {
+    @brought_by(id) == before.brought_by(id)
+      and (not before.index.steps.has(id) or @index.steps.get(id) == before.index.steps.get(id))
+      and (not before.is_held(id) or @is_held(id))
+  }
+}
+
+spec fn Rulebook.only_takes_from(self, before: Rulebook) -> Bool {
+  @uses_made == before.uses_made and every id: StepId {
+    not @entries.has(id)
+      or (@brought_by(id) == before.brought_by(id)
+        and @index.steps.get(id) == before.index.steps.get(id))
+  }
+}
+
+proof fn used_step_is_kept(book: Rulebook, id: StepId) {
+  claim book.endings(id) == 0 or book.entries.has(id)
+}
+
+proof fn more_steps_lead_alike(a: Index, b: Index, after: Link?, leads: [Lead]) {
+  require every id: StepId { not a.steps.has(id) or b.steps.get(id) == a.steps.get(id) }
+  decreases leads.size
+  claim if leads_to(a, after, leads) { leads_to(b, after, leads) }
+
+  if leads.size > 0 and after is some(link) and a.steps.get(link.step) is some(step) {
+    more_steps_lead_alike(a, b, step.after, leads[..leads.size - 1])
+  }
+}
+
+proof fn more_steps_spell_alike(a: Rulebook, b: Rulebook) {
+  require every id: StepId {
+    not a.index.steps.has(id) or b.index.steps.get(id) == a.index.steps.get(id)
+  }
+
+  claim b.keeps_spellings(a)
+
+  prove every subject: StepId {
+    every selector: Selector {
+      not a.spells(subject, selector) or b.spells(subject, selector)
+    }
+  } by {
+    more_steps_lead_alike(a.index, b.index, a.index.steps.get(subject)?.after, selector.leads)
+  }
+}
+
+proof fn used_steps_lead_alike(a: Index, b: Index, path: [StepId], after: Link?, leads: [Lead]) {
+  require every id: StepId { not b.steps.has(id) or b.steps.get(id) == a.steps.get(id) }
+  require is_closed(path, b), if after is some(link) { path.has(link.step) }
+  decreases leads.size
+  claim if leads_to(a, after, leads) { leads_to(b, after, leads) }
+
+  if leads.size > 0 and after is some(link) and a.steps.get(link.step) is some(step) {
+    used_steps_lead_alike(a, b, path, step.after, leads[..leads.size - 1])
+  }
+}
+
+proof fn used_steps_spell_alike(a: Rulebook, b: Rulebook) {
+  require every id: StepId {
+    not b.index.steps.has(id) or b.index.steps.get(id) == a.index.steps.get(id)
+  }
+
+  claim b.keeps_spellings(a)
+
+  prove every subject: StepId {
+    every selector: Selector {
+      not a.spells(subject, selector) or b.endings(subject) == 0 or b.spells(subject, selector)
+    }
+  } by {
+    if b.uses_made.first_where(use => use.subject == subject) is some(use) {
+      used_steps_lead_alike(
+        a.index,
+        b.index,
+        use.steps,
+        a.index.steps.get(subject)?.after,
+        selector.leads,
+      )
+    }
   }
 }

@@ -53,6 +53,9 @@ pub type Sheet<V: Owned + Copy> {
   retired: List<DeclarationId> = [],
   first_unreported: DeclarationId = DeclarationId(0),
 }
+  // The book counts each rule's selectors, so it keeps their steps.
+  claim every step: StepId { @book.endings(step) >= endings_in(@rules, step) }
+  claim every id, _ in @rules { Int(id) < @next_rule }
 
 pub fn Sheet.new(layers: [Text], inheritable: [Text]) -> Sheet<V> fails RuleError {
   claim if succeeds { result.book.index.steps.is_empty() }
@@ -132,6 +135,11 @@ pub fn Sheet.mark_reported(edit self) {
 }
 
 fn Sheet.file(edit self, rule: RuleId, checked: Checked<V>, edit touched: Touched) -> Filed {
+  claim identical(@rules, old @rules) and @next_rule == old @next_rule
+  claim every step: StepId {
+    @book.endings(step) == (old @book).endings(step) + result.subjects.count_of(step)
+  }
+
   claim @book.follows(old @book, old touched, touched)
 
   var settings = List<(PropertyId, DeclarationId)>()
@@ -142,6 +150,10 @@ fn Sheet.file(edit self, rule: RuleId, checked: Checked<V>, edit touched: Touche
   // Each selector of a list has a specificity of its own.
   var subjects = List<StepId>()
   for selector in checked.selectors {
+    invariant every step: StepId {
+      @book.endings(step) == (old @book).endings(step) + subjects.count_of(step)
+    }
+
     invariant @book.follows(old @book, old touched, touched)
 
     specificity = selector.specificity()
@@ -158,9 +170,17 @@ fn Sheet.file(edit self, rule: RuleId, checked: Checked<V>, edit touched: Touche
 }
 
 fn Sheet.unfile(edit self, filed: Filed, edit touched: Touched) {
+  proved require every step: StepId {
+    @book.endings(step) >= endings_in(@rules, step) + filed.subjects.count_of(step)
+  }
+
   claim @book.follows(old @book, old touched, touched)
 
-  for subject in filed.subjects {
+  for at, subject in filed.subjects {
+    invariant every step: StepId {
+      @book.endings(step) >= endings_in(@rules, step) + filed.subjects[at..].count_of(step)
+    }
+
     invariant @book.follows(old @book, old touched, touched)
 
     @book.remove(subject, filed.declarations, edit touched)
@@ -178,4 +198,10 @@ fn Sheet.declare(edit self, take declaration: Declaration<V>) -> (PropertyId, De
   @next_declaration += 1
   @declarations[id] = declaration
   (property, id)
+}
+
+// The claims are written in terms of these definitions, which are never compiled.
+
+spec fn endings_in(rules: Map<RuleId, Filed>, step: StepId) -> Int {
+  rules.values().sum(filed => filed.subjects.count_of(step))
 }
