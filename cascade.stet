@@ -77,6 +77,7 @@ pub type Tree<V: Owned + Copy + Equal> { sheet: Sheet<V>, styled: Styled }
   }
   // Every node has the style that a fresh pass would give it.
   claim @styled.is_fresh(@sheet.book)
+  claim @sheet.is_tidy()
 
 // Returns a tree that has only its root. Each layer beats the ones that are listed before it, and
 // only the properties in `inherited` are passed down.
@@ -180,7 +181,7 @@ pub fn Tree.add_rules(edit self, rules: [Rule<V>]) -> ignorable List<RuleId> fai
   checked = rules.map(rule => @sheet.check_rule(rule))
   var ids = List<RuleId>(), touched: Touched = Map()
   for rule in take checked {
-    invariant @sheet.book.differs_by(old @sheet.book, touched)
+    invariant @sheet.book.differs_by(old @sheet.book, touched) and @sheet.is_tidy()
 
     ids.push(@sheet.add(rule, edit touched))
   }

@@ -1,6 +1,6 @@
 // A selector, once it has been parsed, and how specific it is.
 
-import ./node { Condition }
+import ./node { Condition, Test }
 
 // What the node that comes before a combinator is to the node that comes after it.
 pub type Relation = ancestor | parent | earlier_sibling | previous_sibling
@@ -21,6 +21,8 @@ pub Specificity is Shown {
 }
 
 pub fn Selector.specificity(self) -> Specificity {
+  claim @weighs(result)
+
   conditions = @leads.flat_map(lead => lead.conditions) + @subject
   Specificity {
     identifiers: conditions.count(condition => condition.test is :id(_)),
@@ -34,4 +36,27 @@ pub proof fn parts_never_carry(a: Specificity, b: Specificity) {
   claim if a.identifiers > b.identifiers { a > b }
   claim if a.identifiers == b.identifiers and a.tags > b.tags { a > b }
   claim if a.identifiers == b.identifiers and a.tags == b.tags { (a > b) == (a.kinds > b.kinds) }
+}
+
+// Whether this is the selector's specificity, as README.md's table has it.
+pub spec fn Selector.weighs(self, counts: Specificity) -> Bool {
+  opaque
+  counts.identifiers == @count_of(:identifier)
+    and counts.tags == @count_of(:tag)
+    and counts.kinds == @count_of(:kind)
+}
+
+spec type Part = identifier | tag | kind
+
+spec fn Selector.count_of(self, part: Part) -> Int {
+  @leads.flat_map(lead => lead.conditions).count(each => part_of(each.test) == part)
+    + @subject.count(each => part_of(each.test) == part)
+}
+
+spec fn part_of(wanted: Test) -> Part {
+  match wanted {
+    :id(_) => :identifier
+    :tag(_) | :attribute(_, _) => :tag
+    :kind(_) => :kind
+  }
 }

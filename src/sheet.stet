@@ -35,16 +35,29 @@ pub RuleError is Shown {
 pub data Declaration<V: Owned> { property: Text, value: V }
 
 // A rule that's sure to be accepted. Checking comes first so that a refusal changes nothing.
-pub type Checked<V: Owned> { rule: Rule<V>, layer: Size, selectors: List<Selector> }
+pub type Checked<V: Owned> {
+  pub readonly rule: Rule<V>,
+  pub readonly layer: Size,
+  pub readonly selectors: List<Selector>,
+}
 
-type Filed { selector: Text, subjects: List<StepId>, declarations: Set<DeclarationId> }
+type Filed<V: Owned> {
+  selector: Text,
+  subjects: List<StepId>,
+  declarations: Set<DeclarationId>,
+  // What the rule was filed from, the number of its first declaration, and each selector's
+  // candidates. Only proofs have these.
+  source: ProofOnly<Checked<V>>,
+  first: ProofOnly<DeclarationId>,
+  candidates: ProofOnly<List<List<Candidate>>>,
+}
 
 pub type Sheet<V: Owned + Copy> {
   pub readonly book: Rulebook,
   layers: Set<Text>,
   // A property's id is its position here, and the inheritable ones come first.
   properties: Set<Text>,
-  rules: Map<RuleId, Filed> = Map(),
+  rules: Map<RuleId, Filed<V>> = Map(),
   declarations: Map<DeclarationId, Declaration<V>> = Map(),
   next_rule: Int = 0,
   next_declaration: Int = 0,
@@ -56,9 +69,27 @@ pub type Sheet<V: Owned + Copy> {
   // The book counts each rule's selectors, so it keeps their steps.
   claim every step: StepId { @book.endings(step) >= endings_in(@rules, step) }
   claim every id, _ in @rules { Int(id) < @next_rule }
+  // Each rule's selectors and declarations are where they'll be looked for.
+  claim every id, filed in @rules { filed.is_ranked(id, @properties.keys()) }
+  claim every _, filed in @rules { filed.is_booked(@book) }
+  claim every _, filed in @rules { filed.is_declared(@declarations) }
+  // A declaration has one rule at most, and a retired one has none.
+  claim every id, filed in @rules {
+    every other_id, other in @rules { id == other_id or filed.is_apart_from(other) }
+  }
+  claim every _, filed in @rules {
+    every id in @retired { not filed.owns(id) }
+  }
+  claim every _, filed in @rules { filed.end() <= @next_declaration }
+  claim every id in @retired { id < @first_unreported }
+  claim Int(@first_unreported) <= @next_declaration
+  claim every method except [mark_reported] { @keeps(old self) }
+  claim every pub method {
+    if (old self).is_tidy() { @is_tidy() }
+  }
 
 pub fn Sheet.new(layers: [Text], inheritable: [Text]) -> Sheet<V> fails RuleError {
-  claim if succeeds { result.book.index.steps.is_empty() }
+  claim if succeeds { result.book.index.steps.is_empty() and result.is_tidy() }
 
   var layer_names = Set<Text>(), properties = Set<Text>()
   for name in layers {
@@ -113,6 +144,10 @@ pub fn Sheet.replace(edit self, id: RuleId, checked: Checked<V>, edit touched: T
   // Filing comes first so that the steps that both versions have keep their ids. Otherwise a new
   // value for `.dark label` would change the context of everything under `.dark`.
   @rules[id] = @file(id, checked, edit touched)
+  prove if (old self).is_tidy() { @is_tidy_but_for(previous) } by {
+    brings_its_own(previous, id, (old @properties).keys())
+  }
+
   @unfile(previous, edit touched)
 }
 
@@ -121,40 +156,78 @@ pub fn Sheet.remove(edit self, ids: [RuleId], edit touched: Touched) fails RuleE
 
   if ids.first_where(id => not @rules.has(id)) is some(unknown) { fail :unknown_rule(unknown) }
   for id in ids {
+    invariant @keeps(old self) and (not (old self).is_tidy() or @is_tidy())
     invariant @book.follows(old @book, old touched, touched)
 
     // A rule that's listed twice is already gone the second time.
-    if @rules.swap_remove(id) is some(filed) { @unfile(filed, edit touched) }
+    if @rules.swap_remove(id) is some(filed) {
+      proof brings_its_own(filed, id, @properties.keys())
+      prove if (old self).is_tidy() { @is_tidy_but_for(filed) }
+      @unfile(filed, edit touched)
+    }
   }
 }
 
 // Drops the declarations that were only kept for the report that has just been made.
 pub fn Sheet.mark_reported(edit self) {
-  while @retired.pop() is some(id) { @declarations.swap_remove(id) }
+  while @retired.pop() is some(id) {
+    invariant every _, filed in @rules { filed.is_declared(@declarations) }
+    invariant every each in @retired { (old @retired).has(each) }
+
+    @declarations.swap_remove(id)
+  }
+
   @first_unreported = DeclarationId(@next_declaration)
 }
 
-fn Sheet.file(edit self, rule: RuleId, checked: Checked<V>, edit touched: Touched) -> Filed {
-  claim identical(@rules, old @rules) and @next_rule == old @next_rule
+fn Sheet.file(edit self, rule: RuleId, checked: Checked<V>, edit touched: Touched) -> Filed<V> {
+  claim identical(@rules, old @rules) and @next_rule == old @next_rule and @retired == old @retired
+  claim @book.follows(old @book, old touched, touched)
   claim every step: StepId {
     @book.endings(step) == (old @book).endings(step) + result.subjects.count_of(step)
   }
 
-  claim @book.follows(old @book, old touched, touched)
-
-  var settings = List<(PropertyId, DeclarationId)>()
-  for (property, value) in checked.rule.declarations {
-    settings.push(@declare(Declaration { property, value }))
+  claim identical(result.source, checked)
+  claim Int(result.first) == old @next_declaration and result.end() == @next_declaration
+  claim result.is_ranked(rule, @properties.keys())
+  claim result.is_booked(@book) and result.is_declared(@declarations)
+  claim every step: StepId {
+    every each in @book.brought_by(step) {
+      (old @book).brought_by(step).has(each)
+        or (each.rank.rule == rule and result.brings(step, each))
+    }
   }
+
+  first: ProofOnly<DeclarationId> = proof_only(DeclarationId(@next_declaration))
+  settings = @declare_all(checked.rule.declarations)
 
   // Each selector of a list has a specificity of its own.
   var subjects = List<StepId>()
-  for selector in checked.selectors {
+  spec var brought: List<List<Candidate>> = []
+  for at, selector in checked.selectors {
+    invariant subjects.size == at and brought.size == at
+    invariant @book.inheritable_below == old @book.inheritable_below
+    invariant @book.follows(old @book, old touched, touched)
     invariant every step: StepId {
       @book.endings(step) == (old @book).endings(step) + subjects.count_of(step)
     }
 
-    invariant @book.follows(old @book, old touched, touched)
+    invariant every _, filed in @rules { filed.is_booked(@book) }
+    invariant every done in 0..at {
+      is_booked(@book, subjects[done], checked.selectors[done], brought[done])
+    }
+
+    invariant every done in 0..at {
+      are_ranked(brought[done], checked, done, rule, first, @properties.keys())
+    }
+
+    invariant every step: StepId {
+      every each in @book.brought_by(step) {
+        (old @book).brought_by(step).has(each)
+          or (each.rank.rule == rule
+            and any done in 0..at { subjects[done] == step and brought[done].has(each) })
+      }
+    }
 
     specificity = selector.specificity()
     candidates = settings.map(((property, declaration)) => Candidate {
@@ -162,38 +235,113 @@ fn Sheet.file(edit self, rule: RuleId, checked: Checked<V>, edit touched: Touche
       rank: Rank { layer: checked.layer, specificity, rule, declaration },
     })
 
+    prove are_ranked(candidates, checked, at, rule, first, @properties.keys())
     subjects.push(@book.add(selector, candidates, edit touched))
+    spec brought = brought + [candidates]
   }
 
   declarations = Set.of(settings.map(setting => setting.1))
-  Filed { selector: checked.rule.selector, subjects, declarations }
+  prove every id: DeclarationId {
+    declarations.has(id) == (first <= id and Int(id) < @next_declaration)
+  } by {
+    prove if first <= id and Int(id) < @next_declaration { settings[Int(id) - Int(first)].1 == id }
+  }
+
+  Filed {
+    selector: checked.rule.selector,
+    subjects,
+    declarations,
+    source: proof_only(checked),
+    first,
+    candidates: proof_only(brought),
+  }
 }
 
-fn Sheet.unfile(edit self, filed: Filed, edit touched: Touched) {
+fn Sheet.unfile(edit self, filed: Filed<V>, edit touched: Touched) {
   proved require every step: StepId {
     @book.endings(step) >= endings_in(@rules, step) + filed.subjects.count_of(step)
   }
 
+  proved require every id: DeclarationId { filed.declarations.has(id) == filed.owns(id) }
+  proved require every _, other in @rules { filed.is_apart_from(other) }
+  claim identical(@rules, old @rules)
   claim @book.follows(old @book, old touched, touched)
+  claim if (old self).is_tidy_but_for(filed) { @is_tidy() }
 
   for at, subject in filed.subjects {
+    invariant @book.inheritable_below == old @book.inheritable_below
+    invariant @book.follows(old @book, old touched, touched)
     invariant every step: StepId {
       @book.endings(step) >= endings_in(@rules, step) + filed.subjects[at..].count_of(step)
     }
 
-    invariant @book.follows(old @book, old touched, touched)
+    invariant every _, other in @rules { other.is_booked(@book) }
+    invariant every step: StepId {
+      every each in @book.brought_by(step) {
+        (old @book).brought_by(step).has(each)
+          and not (filed.subjects[..at].has(step) and filed.owns(each.rank.declaration))
+      }
+    }
 
+    spec before = @book
     @book.remove(subject, filed.declarations, edit touched)
+    prove every id, other in @rules { other.is_booked(@book) } by {
+      stays_booked(@rules, id, @properties.keys(), before, @book, filed)
+    }
   }
 
   for id in filed.declarations {
+    invariant every each: DeclarationId {
+      (filed.owns(each) and each >= @first_unreported)
+        or identical(@declarations.get(each), (old @declarations).get(each))
+    }
+
+    invariant every each in @retired {
+      (old @retired).has(each) or (filed.owns(each) and each < @first_unreported)
+    }
+
     if id < @first_unreported { @retired.push(id) } else { @declarations.swap_remove(id) }
   }
 }
 
+// Gives each of a rule's declarations a number, and each of their properties that has none yet.
+fn Sheet.declare_all(edit self, declarations: [(Text, V)]) -> List<(PropertyId, DeclarationId)> {
+  claim result.size == declarations.size
+    and @next_declaration == old @next_declaration + result.size
+  claim every at, (property, id) in result {
+    Int(id) == old @next_declaration + at
+      and @properties.keys().get(Int(property)) == declarations[at].0
+      and is_stored(@declarations, id, declarations[at])
+  }
+
+  var settings = List<(PropertyId, DeclarationId)>()
+  for done, (name, value) in declarations {
+    invariant @keeps(old self)
+    invariant settings.size == done and @next_declaration == old @next_declaration + done
+    invariant every at, (property, id) in settings {
+      Int(id) == old @next_declaration + at
+        and @properties.keys().get(Int(property)) == declarations[at].0
+        and is_stored(@declarations, id, declarations[at])
+    }
+
+    settings.push(@declare(Declaration { property: name, value }))
+  }
+
+  settings
+}
+
 fn Sheet.declare(edit self, take declaration: Declaration<V>) -> (PropertyId, DeclarationId) {
+  claim Int(result.1) == old @next_declaration and @next_declaration == old @next_declaration + 1
+  claim @properties.keys().get(Int(result.0)) == declaration.property
+  claim every id: DeclarationId {
+    identical(
+      @declarations.get(id),
+      if id == result.1 { declaration } else { (old @declarations).get(id) },
+    )
+  }
+
   @properties.add(declaration.property)
-  property = @property_id(declaration.property) else panic("it was just added")
+  property = PropertyId(@properties.position(declaration.property) else never)
   id = DeclarationId(@next_declaration)
   @next_declaration += 1
   @declarations[id] = declaration
@@ -202,6 +350,150 @@ fn Sheet.declare(edit self, take declaration: Declaration<V>) -> (PropertyId, De
 
 // The claims are written in terms of these definitions, which are never compiled.
 
-spec fn endings_in(rules: Map<RuleId, Filed>, step: StepId) -> Int {
+spec fn endings_in<V: Owned>(rules: Map<RuleId, Filed<V>>, step: StepId) -> Int {
   rules.values().sum(filed => filed.subjects.count_of(step))
+}
+
+// Whether an edit kept the layers, the properties' numbers and what the next report may need.
+pub spec fn Sheet.keeps(self, before: Sheet<V>) -> Bool {
+  has_values = every id: DeclarationId {
+    id >= @first_unreported or identical(@declarations.get(id), before.declarations.get(id))
+  }
+
+  has_values
+    and @first_unreported == before.first_unreported
+    and identical(@layers, before.layers)
+    and before.properties.keys().is_prefix_of(@properties.keys())
+    and @book.inheritable_below == before.book.inheritable_below
+}
+
+// Whether the book has nothing left of a rule that was removed or replaced.
+pub spec fn Sheet.is_tidy(self) -> Bool {
+  every step: StepId {
+    every each in @book.brought_by(step) {
+      @rules.get(each.rank.rule) is some(filed) and filed.brings(step, each)
+    }
+  }
+}
+
+spec fn Sheet.is_tidy_but_for(self, gone: Filed<V>) -> Bool {
+  every step: StepId {
+    every each in @book.brought_by(step) {
+      (@rules.get(each.rank.rule) is some(filed) and filed.brings(step, each))
+        or (gone.subjects.has(step) and gone.owns(each.rank.declaration))
+    }
+  }
+}
+
+spec fn Filed.end(self) -> Int { Int(@first) + @source.rule.declarations.size }
+
+spec fn Filed.owns(self, id: DeclarationId) -> Bool { Int(@first) <= Int(id) < @end() }
+
+spec fn Filed.is_apart_from(self, other: Filed<V>) -> Bool {
+  @end() <= Int(other.first) or other.end() <= Int(@first)
+}
+
+spec fn Filed.brings(self, step: StepId, candidate: Candidate) -> Bool {
+  opaque
+  any at, subject in @subjects {
+    subject == step and @candidates.get(at) is some(all) and all.has(candidate)
+  }
+}
+
+spec fn Filed.is_ranked(self, rule: RuleId, properties: [Text]) -> Bool {
+  @selector == @source.rule.selector
+    and @candidates.size == @source.selectors.size
+    and (every id: DeclarationId { @declarations.has(id) == @owns(id) })
+    and every at, all in @candidates { are_ranked(all, @source, at, rule, @first, properties) }
+}
+
+// Whether these are a rule's declarations, in order, with the ranks that one selector gives them.
+spec fn are_ranked<V: Owned>(
+  candidates: [Candidate],
+  source: Checked<V>,
+  selector: Int,
+  rule: RuleId,
+  first: DeclarationId,
+  properties: [Text],
+) -> Bool {
+  candidates.size == source.rule.declarations.size and every at, each in candidates {
+    properties.get(Int(each.property)) == source.rule.declarations[at].0
+      and each.rank.layer == source.layer
+      and (source.selectors.get(selector) is some(matched)
+        and matched.weighs(each.rank.specificity))
+      and each.rank.rule == rule
+      and Int(each.rank.declaration) == Int(first) + at
+  }
+}
+
+spec fn Filed.is_booked(self, book: Rulebook) -> Bool {
+  @subjects.size == @source.selectors.size
+    and @subjects.size == @candidates.size
+    and every at, subject in @subjects {
+      is_booked(book, subject, @source.selectors[at], @candidates[at])
+    }
+}
+
+spec fn is_booked(
+  book: Rulebook,
+  subject: StepId,
+  selector: Selector,
+  candidates: [Candidate],
+) -> Bool {
+  book.spells(subject, selector)
+    and book.endings(subject) > 0
+    and every each in candidates { book.brought_by(subject).has(each) }
+}
+
+spec fn Filed.is_declared(self, declarations: Map<DeclarationId, Declaration<V>>) -> Bool {
+  every id: DeclarationId {
+    not @owns(id) or is_stored(declarations, id, @source.rule.declarations[Int(id) - Int(@first)])
+  }
+}
+
+spec fn is_stored<V: Owned>(
+  declarations: Map<DeclarationId, Declaration<V>>,
+  id: DeclarationId,
+  given: (Text, V),
+) -> Bool {
+  declarations.get(id) is some(stored)
+    and stored.property == given.0
+    and identical(stored.value, given.1)
+}
+
+// Taking one rule's selector out of the book leaves another rule in it.
+proof fn stays_booked<V: Owned>(
+  rules: Map<RuleId, Filed<V>>,
+  id: RuleId,
+  properties: [Text],
+  before: Rulebook,
+  book: Rulebook,
+  gone: Filed<V>,
+) {
+  require rules.get(id) is some(filed)
+    and filed.is_booked(before)
+    and filed.is_ranked(id, properties)
+    and gone.is_apart_from(filed)
+  require book.keeps_spellings(before)
+  require every step: StepId { book.endings(step) >= endings_in(rules, step) }
+  require every step: StepId {
+    every each in before.brought_by(step) {
+      book.brought_by(step).has(each) or gone.owns(each.rank.declaration) or book.endings(step) == 0
+    }
+  }
+
+  claim rules[id].is_booked(book)
+
+  prove every subject in rules[id].subjects { endings_in(rules, subject) > 0 }
+}
+
+proof fn brings_its_own<V: Owned>(filed: Filed<V>, id: RuleId, properties: [Text]) {
+  require filed.is_ranked(id, properties)
+  claim every step: StepId {
+    every each: Candidate {
+      if filed.brings(step, each) {
+        filed.subjects.has(step) and filed.owns(each.rank.declaration)
+      }
+    }
+  }
 }
