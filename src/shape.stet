@@ -473,6 +473,9 @@ spec fn Shape.has_gap(self, gap: Gap) -> Bool {
 // Returns a node's parent, or none if it has none or isn't there.
 pub spec fn Shape.above(self, id: NodeId) -> NodeId? { @links.get(id)?.parent }
 
+// The same, for its previous sibling.
+pub spec fn Shape.before(self, id: NodeId) -> NodeId? { @links.get(id)?.previous }
+
 // A node has no parent while it's being moved or removed, but between edits only the root lacks
 // one.
 pub spec fn Shape.is_one_tree(self) -> Bool {

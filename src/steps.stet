@@ -381,7 +381,7 @@ pub spec fn Step.accepts(self, node: Node, context: Context) -> Bool {
   node.satisfies(@conditions) and context.allows(@after)
 }
 
-spec fn Context.allows(self, after: Link?) -> Bool {
+pub spec fn Context.allows(self, after: Link?) -> Bool {
   if after is some(link) { @holds(link) } else { true }
 }
 

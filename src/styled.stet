@@ -236,13 +236,23 @@ fn Styled.restyle(
   if outcome.affects_first_child and links.first_child is some(child) { affected.push(child) }
 }
 
-fn Styled.input_of(self, id: NodeId) -> Input {
+pub fn Styled.input_of(self, id: NodeId) -> Input {
   proved require @shape.has(id)
 
   links = @shape.at(id)
   if links.previous is some(previous) { return @entries[previous].style.for_next_sibling }
   if links.parent is some(parent) { return @entries[parent].style.for_first_child }
   Input.new()
+}
+
+// The claims are written in terms of these definitions, which are never compiled.
+
+pub spec fn Styled.node_of(self, id: NodeId) -> Node? { @entries.get(id)?.node }
+
+pub spec fn Styled.style_of(self, id: NodeId) -> Style {
+  require @shape.has(id)
+
+  @entries[id].style
 }
 
 // Whether every node has the style that its parent or its previous sibling leads to. A fresh pass
