@@ -11,6 +11,7 @@
 pub module
 
 import ./src/explain as explaining
+import ./src/meaning { is_cascaded, values_are_cascaded }
 import ./src/node as nodes
 import ./src/report
 import ./src/rulebook { Touched }
@@ -89,8 +90,11 @@ pub fn Tree.new(take root_node: Node, layers: [Text], inherited: [Text] = []) ->
 // Returns a property's value, or none if the node neither has a declaration nor inherits one.
 pub fn Tree.value(self, id: NodeId, property: Str) -> read V? fails NodeError {
   from self
+  claim fails == not @has(id)
+  claim if succeeds { is_cascaded(@sheet, @styled, id, property, result) }
 
   values = @styled.entry(id).style.values
+  proof values_are_cascaded(@sheet, @styled, id, property)
   @sheet.value_in(values, try @sheet.property_id(property))
 }
 

@@ -46,9 +46,10 @@ pub spec fn Selector.weighs(self, counts: Specificity) -> Bool {
     and counts.kinds == @count_of(:kind)
 }
 
-spec type Part = identifier | tag | kind
+pub spec type Part = identifier | tag | kind
 
-spec fn Selector.count_of(self, part: Part) -> Int {
+pub spec fn Selector.count_of(self, part: Part) -> Int {
+  opaque
   @leads.flat_map(lead => lead.conditions).count(each => part_of(each.test) == part)
     + @subject.count(each => part_of(each.test) == part)
 }

@@ -1,6 +1,8 @@
 // The user's layers, rules, property names and values. The rest of the package works with the
 // numbers that they get here.
 
+part proofs/sheet
+
 import scan { ParseError }
 import ./rulebook { Rulebook, Touched }
 import ./selector { Selector }
@@ -350,8 +352,30 @@ fn Sheet.declare(edit self, take declaration: Declaration<V>) -> (PropertyId, De
 
 // The claims are written in terms of these definitions, which are never compiled.
 
-spec fn endings_in<V: Owned>(rules: Map<RuleId, Filed<V>>, step: StepId) -> Int {
-  rules.values().sum(filed => filed.subjects.count_of(step))
+pub spec fn Sheet.rule(self, id: RuleId) -> Checked<V>? { @rules.get(id)?.source }
+
+// One of a rule's declarations, taken with one of its selectors. Both are positions in the rule.
+pub spec data Entrant { rule: RuleId, selector: Int, position: Int }
+
+pub spec fn Sheet.selector(self, entrant: Entrant) -> Selector? {
+  @rule(entrant.rule)?.selectors.get(entrant.selector)
+}
+
+pub spec fn Sheet.value_of(self, entrant: Entrant) -> V? {
+  @rule(entrant.rule)?.rule.declarations.get(entrant.position)?.1
+}
+
+pub spec fn Sheet.is_inheritable(self, name: Str) -> Bool {
+  @property_id(name) is some(property) and property < @book.inheritable_below
+}
+
+pub spec fn Sheet.stored(self, id: DeclarationId) -> Declaration<V>? { @declarations.get(id) }
+
+// The value that a node's settings give the property of this name.
+pub spec fn Sheet.lookup(self, values: Values, name: Str) -> V? {
+  property = @property_id(name) else return none
+  id = values.get(property) else return none
+  @stored(id)?.value
 }
 
 // Whether an edit kept the layers, the properties' numbers and what the next report may need.
@@ -372,128 +396,6 @@ pub spec fn Sheet.is_tidy(self) -> Bool {
   every step: StepId {
     every each in @book.brought_by(step) {
       @rules.get(each.rank.rule) is some(filed) and filed.brings(step, each)
-    }
-  }
-}
-
-spec fn Sheet.is_tidy_but_for(self, gone: Filed<V>) -> Bool {
-  every step: StepId {
-    every each in @book.brought_by(step) {
-      (@rules.get(each.rank.rule) is some(filed) and filed.brings(step, each))
-        or (gone.subjects.has(step) and gone.owns(each.rank.declaration))
-    }
-  }
-}
-
-spec fn Filed.end(self) -> Int { Int(@first) + @source.rule.declarations.size }
-
-spec fn Filed.owns(self, id: DeclarationId) -> Bool { Int(@first) <= Int(id) < @end() }
-
-spec fn Filed.is_apart_from(self, other: Filed<V>) -> Bool {
-  @end() <= Int(other.first) or other.end() <= Int(@first)
-}
-
-spec fn Filed.brings(self, step: StepId, candidate: Candidate) -> Bool {
-  opaque
-  any at, subject in @subjects {
-    subject == step and @candidates.get(at) is some(all) and all.has(candidate)
-  }
-}
-
-spec fn Filed.is_ranked(self, rule: RuleId, properties: [Text]) -> Bool {
-  @selector == @source.rule.selector
-    and @candidates.size == @source.selectors.size
-    and (every id: DeclarationId { @declarations.has(id) == @owns(id) })
-    and every at, all in @candidates { are_ranked(all, @source, at, rule, @first, properties) }
-}
-
-// Whether these are a rule's declarations, in order, with the ranks that one selector gives them.
-spec fn are_ranked<V: Owned>(
-  candidates: [Candidate],
-  source: Checked<V>,
-  selector: Int,
-  rule: RuleId,
-  first: DeclarationId,
-  properties: [Text],
-) -> Bool {
-  candidates.size == source.rule.declarations.size and every at, each in candidates {
-    properties.get(Int(each.property)) == source.rule.declarations[at].0
-      and each.rank.layer == source.layer
-      and (source.selectors.get(selector) is some(matched)
-        and matched.weighs(each.rank.specificity))
-      and each.rank.rule == rule
-      and Int(each.rank.declaration) == Int(first) + at
-  }
-}
-
-spec fn Filed.is_booked(self, book: Rulebook) -> Bool {
-  @subjects.size == @source.selectors.size
-    and @subjects.size == @candidates.size
-    and every at, subject in @subjects {
-      is_booked(book, subject, @source.selectors[at], @candidates[at])
-    }
-}
-
-spec fn is_booked(
-  book: Rulebook,
-  subject: StepId,
-  selector: Selector,
-  candidates: [Candidate],
-) -> Bool {
-  book.spells(subject, selector)
-    and book.endings(subject) > 0
-    and every each in candidates { book.brought_by(subject).has(each) }
-}
-
-spec fn Filed.is_declared(self, declarations: Map<DeclarationId, Declaration<V>>) -> Bool {
-  every id: DeclarationId {
-    not @owns(id) or is_stored(declarations, id, @source.rule.declarations[Int(id) - Int(@first)])
-  }
-}
-
-spec fn is_stored<V: Owned>(
-  declarations: Map<DeclarationId, Declaration<V>>,
-  id: DeclarationId,
-  given: (Text, V),
-) -> Bool {
-  declarations.get(id) is some(stored)
-    and stored.property == given.0
-    and identical(stored.value, given.1)
-}
-
-// Taking one rule's selector out of the book leaves another rule in it.
-proof fn stays_booked<V: Owned>(
-  rules: Map<RuleId, Filed<V>>,
-  id: RuleId,
-  properties: [Text],
-  before: Rulebook,
-  book: Rulebook,
-  gone: Filed<V>,
-) {
-  require rules.get(id) is some(filed)
-    and filed.is_booked(before)
-    and filed.is_ranked(id, properties)
-    and gone.is_apart_from(filed)
-  require book.keeps_spellings(before)
-  require every step: StepId { book.endings(step) >= endings_in(rules, step) }
-  require every step: StepId {
-    every each in before.brought_by(step) {
-      book.brought_by(step).has(each) or gone.owns(each.rank.declaration) or book.endings(step) == 0
-    }
-  }
-
-  claim rules[id].is_booked(book)
-
-  prove every subject in rules[id].subjects { endings_in(rules, subject) > 0 }
-}
-
-proof fn brings_its_own<V: Owned>(filed: Filed<V>, id: RuleId, properties: [Text]) {
-  require filed.is_ranked(id, properties)
-  claim every step: StepId {
-    every each: Candidate {
-      if filed.brings(step, each) {
-        filed.subjects.has(step) and filed.owns(each.rank.declaration)
-      }
     }
   }
 }

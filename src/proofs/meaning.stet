@@ -2,6 +2,167 @@
 
 part of meaning
 
+// What a fresh style holds is what the cascade gives.
+pub proof fn values_are_cascaded<V: Owned + Copy>(
+  sheet: Sheet<V>,
+  tree: Styled,
+  id: NodeId,
+  name: Str,
+) {
+  require tree.is_fresh(sheet.book), sheet.is_tidy(), tree.shape.has(id)
+  decreases tree.shape.level(id)
+  claim is_cascaded(sheet, tree, id, name, sheet.lookup(tree.style_of(id).values, name))
+
+  style = tree.style_of(id)
+  if tree.shape.above(id) is some(parent) { values_are_cascaded(sheet, tree, parent, name) }
+  prove every entrant: Entrant {
+    if applies(sheet, tree, id, name, entrant) {
+      sheet.candidate(entrant) is some(each)
+        and candidates_of(sheet.book, tree, id).has(each)
+        and sheet.property_id(name) == each.property
+    }
+  } by {
+    entrant_is_candidate(sheet, tree, id, name, entrant)
+  }
+
+  if sheet.property_id(name) is some(property) {
+    candidates = candidates_of(sheet.book, tree, id)
+    prove style.values.is_settled_from(candidates, style.inherited())
+    if candidates.any(each => each.property == property) {
+      prove every winner in candidates {
+        if winner.property == property
+            and style.values.get(property) == winner.rank.declaration
+            and is_unbeaten(winner, candidates) {
+          is_cascaded(sheet, tree, id, name, sheet.lookup(style.values, name))
+        }
+      } by {
+        unbeaten_wins(sheet, tree, id, name, winner)
+      }
+    } else {
+      inherits_from_parent(sheet.book, tree, id, property)
+      prove style.values.get(property) == style.inherited().get(property)
+    }
+  }
+}
+
+pub spec fn candidates_of(book: Rulebook, tree: Styled, id: NodeId) -> [Candidate] {
+  require tree.shape.has(id)
+
+  book.brought_by_all(tree.style_of(id).subjects)
+}
+
+proof fn unbeaten_wins<V: Owned + Copy>(
+  sheet: Sheet<V>,
+  tree: Styled,
+  id: NodeId,
+  name: Str,
+  winner: Candidate,
+) {
+  require tree.is_fresh(sheet.book), sheet.is_tidy(), tree.shape.has(id)
+  require sheet.property_id(name) == winner.property
+  require candidates_of(sheet.book, tree, id).has(winner),
+    is_unbeaten(winner, candidates_of(sheet.book, tree, id))
+  claim any entrant: Entrant {
+    wins(sheet, tree, id, name, entrant)
+      and identical(sheet.value_of(entrant), sheet.stored(winner.rank.declaration)?.value)
+  }
+
+  candidate_is_entrant(sheet, tree, id, name, winner)
+  prove every entrant: Entrant {
+    if applies(sheet, tree, id, name, entrant) and sheet.candidate(entrant) == winner {
+      wins(sheet, tree, id, name, entrant)
+        and identical(sheet.value_of(entrant), sheet.stored(winner.rank.declaration)?.value)
+    }
+  } by {
+    entrant_is_filed(sheet, entrant)
+    prove every other: Entrant {
+      not (applies(sheet, tree, id, name, other) and outranks(sheet, other, entrant))
+    } by {
+      entrant_is_candidate(sheet, tree, id, name, other)
+      outranking_beats(sheet, other, entrant)
+    }
+  }
+}
+
+proof fn outranking_beats<V: Owned + Copy>(sheet: Sheet<V>, a: Entrant, b: Entrant) {
+  claim if sheet.candidate(a) is some(first)
+      and sheet.candidate(b) is some(second)
+      and outranks(sheet, a, b) {
+    beats(first.rank, second.rank)
+  }
+
+  entrant_is_filed(sheet, a)
+  entrant_is_filed(sheet, b)
+}
+
+proof fn entrant_is_candidate<V: Owned + Copy>(
+  sheet: Sheet<V>,
+  tree: Styled,
+  id: NodeId,
+  name: Str,
+  entrant: Entrant,
+) {
+  require tree.is_fresh(sheet.book), tree.shape.has(id)
+  claim if applies(sheet, tree, id, name, entrant) {
+    sheet.candidate(entrant) is some(each)
+      and candidates_of(sheet.book, tree, id).has(each)
+      and sheet.property_id(name) == each.property
+  }
+
+  entrant_is_filed(sheet, entrant)
+  if applies(sheet, tree, id, name, entrant)
+      and sheet.subject(entrant) is some(subject)
+      and sheet.selector(entrant) is some(selector) {
+    subjects_are_described(sheet.book, tree, id, subject, selector)
+  }
+}
+
+proof fn candidate_is_entrant<V: Owned + Copy>(
+  sheet: Sheet<V>,
+  tree: Styled,
+  id: NodeId,
+  name: Str,
+  candidate: Candidate,
+) {
+  require tree.is_fresh(sheet.book), sheet.is_tidy(), tree.shape.has(id)
+  require sheet.property_id(name) == candidate.property,
+    candidates_of(sheet.book, tree, id).has(candidate)
+  claim any entrant: Entrant {
+    applies(sheet, tree, id, name, entrant) and sheet.candidate(entrant) == candidate
+  }
+
+  if tree.style_of(id).subjects.first_where(step => sheet.book.brought_by(step).has(candidate))
+      is some(subject) {
+    candidate_has_entrant(sheet, subject, candidate)
+    prove every entrant: Entrant {
+      if sheet.candidate(entrant) == candidate and sheet.subject(entrant) == subject {
+        applies(sheet, tree, id, name, entrant)
+      }
+    } by {
+      entrant_is_filed(sheet, entrant)
+      if sheet.selector(entrant) is some(selector) {
+        subjects_are_described(sheet.book, tree, id, subject, selector)
+      }
+    }
+  }
+}
+
+// What a node is handed, even by way of its earlier siblings, is what its parent passes down.
+pub proof fn inherits_from_parent(book: Rulebook, tree: Styled, id: NodeId, property: PropertyId) {
+  require tree.is_fresh(book), tree.shape.has(id)
+  decreases tree.shape.level(id)
+  claim tree.style_of(id).inherited().get(property)
+    == if property < book.inheritable_below and tree.shape.above(id) is some(parent) {
+      tree.style_of(parent).values.get(property)
+    } else {
+      none
+    }
+
+  if tree.shape.before(id) is some(previous) {
+    inherits_from_parent(book, tree, previous, property)
+  }
+}
+
 // A node has a selector's last step among its subjects exactly when the selector describes it.
 pub proof fn subjects_are_described(
   book: Rulebook,

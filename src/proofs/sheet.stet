@@ -1,0 +1,210 @@
+// What it takes for the sheet's rules to be filed rightly, and why they stay so.
+
+part of sheet
+
+spec fn endings_in<V: Owned>(rules: Map<RuleId, Filed<V>>, step: StepId) -> Int {
+  rules.values().sum(filed => filed.subjects.count_of(step))
+}
+
+spec fn Sheet.is_tidy_but_for(self, gone: Filed<V>) -> Bool {
+  every step: StepId {
+    every each in @book.brought_by(step) {
+      (@rules.get(each.rank.rule) is some(filed) and filed.brings(step, each))
+        or (gone.subjects.has(step) and gone.owns(each.rank.declaration))
+    }
+  }
+}
+
+spec fn Filed.end(self) -> Int { Int(@first) + @source.rule.declarations.size }
+
+spec fn Filed.owns(self, id: DeclarationId) -> Bool { Int(@first) <= Int(id) < @end() }
+
+spec fn Filed.is_apart_from(self, other: Filed<V>) -> Bool {
+  @end() <= Int(other.first) or other.end() <= Int(@first)
+}
+
+spec fn Filed.brings(self, step: StepId, candidate: Candidate) -> Bool {
+  opaque
+  any at, subject in @subjects {
+    subject == step and @candidates.get(at) is some(all) and all.has(candidate)
+  }
+}
+
+spec fn Filed.is_ranked(self, rule: RuleId, properties: [Text]) -> Bool {
+  @selector == @source.rule.selector
+    and @candidates.size == @source.selectors.size
+    and (every id: DeclarationId { @declarations.has(id) == @owns(id) })
+    and every at, all in @candidates { are_ranked(all, @source, at, rule, @first, properties) }
+}
+
+// Whether these are a rule's declarations, in order, with the ranks that one selector gives them.
+spec fn are_ranked<V: Owned>(
+  candidates: [Candidate],
+  source: Checked<V>,
+  selector: Int,
+  rule: RuleId,
+  first: DeclarationId,
+  properties: [Text],
+) -> Bool {
+  candidates.size == source.rule.declarations.size and every at, each in candidates {
+    properties.get(Int(each.property)) == source.rule.declarations[at].0
+      and each.rank.layer == source.layer
+      and (source.selectors.get(selector) is some(matched)
+        and matched.weighs(each.rank.specificity))
+      and each.rank.rule == rule
+      and Int(each.rank.declaration) == Int(first) + at
+  }
+}
+
+spec fn Filed.is_booked(self, book: Rulebook) -> Bool {
+  @subjects.size == @source.selectors.size
+    and @subjects.size == @candidates.size
+    and every at, subject in @subjects {
+      is_booked(book, subject, @source.selectors[at], @candidates[at])
+    }
+}
+
+spec fn is_booked(
+  book: Rulebook,
+  subject: StepId,
+  selector: Selector,
+  candidates: [Candidate],
+) -> Bool {
+  book.spells(subject, selector)
+    and book.endings(subject) > 0
+    and every each in candidates { book.brought_by(subject).has(each) }
+}
+
+spec fn Filed.is_declared(self, declarations: Map<DeclarationId, Declaration<V>>) -> Bool {
+  every id: DeclarationId {
+    not @owns(id) or is_stored(declarations, id, @source.rule.declarations[Int(id) - Int(@first)])
+  }
+}
+
+spec fn is_stored<V: Owned>(
+  declarations: Map<DeclarationId, Declaration<V>>,
+  id: DeclarationId,
+  given: (Text, V),
+) -> Bool {
+  declarations.get(id) is some(stored)
+    and stored.property == given.0
+    and identical(stored.value, given.1)
+}
+
+// Taking one rule's selector out of the book leaves another rule in it.
+proof fn stays_booked<V: Owned>(
+  rules: Map<RuleId, Filed<V>>,
+  id: RuleId,
+  properties: [Text],
+  before: Rulebook,
+  book: Rulebook,
+  gone: Filed<V>,
+) {
+  require rules.get(id) is some(filed)
+    and filed.is_booked(before)
+    and filed.is_ranked(id, properties)
+    and gone.is_apart_from(filed)
+  require book.keeps_spellings(before)
+  require every step: StepId { book.endings(step) >= endings_in(rules, step) }
+  require every step: StepId {
+    every each in before.brought_by(step) {
+      book.brought_by(step).has(each) or gone.owns(each.rank.declaration) or book.endings(step) == 0
+    }
+  }
+
+  claim rules[id].is_booked(book)
+
+  prove every subject in rules[id].subjects { endings_in(rules, subject) > 0 }
+}
+
+proof fn brings_its_own<V: Owned>(filed: Filed<V>, id: RuleId, properties: [Text]) {
+  require filed.is_ranked(id, properties)
+  claim every step: StepId {
+    every each: Candidate {
+      if filed.brings(step, each) {
+        filed.subjects.has(step) and filed.owns(each.rank.declaration)
+      }
+    }
+  }
+}
+
+pub spec fn Sheet.subject(self, entrant: Entrant) -> StepId? {
+  opaque
+  @rules.get(entrant.rule)?.subjects.get(entrant.selector)
+}
+
+pub spec fn Sheet.candidate(self, entrant: Entrant) -> Candidate? {
+  opaque
+  @rules.get(entrant.rule)?.candidates.get(entrant.selector)?.get(entrant.position)
+}
+
+pub spec fn Sheet.first_of(self, rule: RuleId) -> Int {
+  if @rules.get(rule) is some(filed) { Int(filed.first) } else { 0 }
+}
+
+// Each declaration of each rule is in the book, under each of the rule's selectors.
+pub proof fn entrant_is_filed<V: Owned + Copy>(sheet: Sheet<V>, entrant: Entrant) {
+  claim (sheet.candidate(entrant) is not none)
+    == (sheet.selector(entrant) is not none and sheet.value_of(entrant) is not none)
+  claim if sheet.candidate(entrant) is some(candidate) {
+    sheet.subject(entrant) is some(subject)
+      and sheet.selector(entrant) is some(selector)
+      and sheet.book.spells(subject, selector)
+      and sheet.book.brought_by(subject).has(candidate)
+      and selector.weighs(candidate.rank.specificity)
+  }
+
+  claim if sheet.candidate(entrant) is some(candidate) {
+    sheet.rule(entrant.rule) is some(checked)
+      and checked.rule.declarations.get(entrant.position) is some((name, value))
+      and sheet.property_id(name) == candidate.property
+      and candidate.rank.layer == checked.layer
+      and candidate.rank.rule == entrant.rule
+      and Int(candidate.rank.declaration) == sheet.first_of(entrant.rule) + entrant.position
+      and sheet.stored(candidate.rank.declaration) is some(stored)
+      and stored.property == name
+      and identical(stored.value, value)
+  }
+
+  if sheet.rules.get(entrant.rule) is some(filed) and sheet.candidate(entrant) is some(candidate) {
+    prove are_ranked(
+      filed.candidates[entrant.selector],
+      filed.source,
+      entrant.selector,
+      entrant.rule,
+      filed.first,
+      sheet.properties.keys(),
+    )
+    prove filed.owns(candidate.rank.declaration)
+  }
+}
+
+// Whatever the book has comes from one of the rules.
+pub proof fn candidate_has_entrant<V: Owned + Copy>(
+  sheet: Sheet<V>,
+  subject: StepId,
+  candidate: Candidate,
+) {
+  require sheet.is_tidy(), sheet.book.brought_by(subject).has(candidate)
+  claim any entrant: Entrant {
+    sheet.candidate(entrant) == candidate and sheet.subject(entrant) == subject
+  }
+
+  filed = sheet.rules[candidate.rank.rule]
+  prove filed.brings(subject, candidate)
+  prove every at, all in filed.candidates {
+    if filed.subjects[at] == subject and all.has(candidate) {
+      any entrant: Entrant {
+        sheet.candidate(entrant) == candidate and sheet.subject(entrant) == subject
+      }
+    }
+  } by {
+    entrant = Entrant {
+      rule: candidate.rank.rule,
+      selector: at,
+      position: all.find(candidate) else 0,
+    }
+
+    prove sheet.candidate(entrant) == candidate and sheet.subject(entrant) == subject
+  }
+}
