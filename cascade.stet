@@ -11,7 +11,7 @@
 pub module
 
 import ./src/explain as explaining
-import ./src/meaning { is_cascaded, values_are_cascaded }
+import ./src/meaning { is_cascaded, values_are_cascaded, values_are_current }
 import ./src/node as nodes
 import ./src/report
 import ./src/rulebook { Touched }
@@ -100,9 +100,22 @@ pub fn Tree.value(self, id: NodeId, property: Str) -> read V? fails NodeError {
 
 // Returns all of a node's values, in order of their properties' names.
 pub fn Tree.values(self, id: NodeId) -> Map<Text, V> fails NodeError {
-  settings = @styled.entry(id).style.values.settings
-  declarations = settings.map(setting => @sheet.declaration(setting.declaration))
-  Map.of(declarations.sorted_by(each => each.property[..]), each => (each.property, each.value))
+  claim fails == not @has(id)
+  claim if succeeds {
+    every property: Text {
+      is_cascaded(@sheet, @styled, id, property, result.get(property))
+    }
+  }
+
+  values = @styled.entry(id).style.values
+  proof values_are_current(@sheet, @styled, id)
+  prove every property: Text {
+    is_cascaded(@sheet, @styled, id, property, @sheet.lookup(values, property))
+  } by {
+    values_are_cascaded(@sheet, @styled, id, property)
+  }
+
+  @sheet.by_name(values)
 }
 
 // Returns the winning and losing declarations for each of a node's values, in order of their

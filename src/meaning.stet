@@ -6,7 +6,7 @@ part proofs/meaning
 import ./rulebook { Rulebook, leads_to }
 import ./selector { Lead, Relation, Selector }
 import ./shape { NodeId, Shape }
-import ./sheet { Entrant, Sheet, entrant_is_filed, candidate_has_entrant }
+import ./sheet { Entrant, Sheet, entrant_is_filed, candidate_has_entrant, candidates_are_current }
 import ./steps { Link, Match, StepId }
 import ./styled { Styled }
 import ./values { Candidate, PropertyId, beats, is_unbeaten }

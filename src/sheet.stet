@@ -120,6 +120,21 @@ pub fn Sheet.value_in(self, values: Values, property: PropertyId) -> read V? {
   @declarations[try values.get(property)].value
 }
 
+// Returns each property's value, in order of their names.
+pub fn Sheet.by_name(self, values: Values) -> Map<Text, V> {
+  proved require @are_current(values)
+  claim every name: Text { identical(result.get(name), @lookup(values, name)) }
+
+  prove every setting in values.settings { values.get(setting.property) == setting.declaration }
+  declarations = values.settings.map(setting => @declarations[setting.declaration])
+  prove every each in declarations { identical(@lookup(values, each.property), some(each.value)) }
+  prove every name: Text {
+    @lookup(values, name) is none or declarations.any(each => each.property == name)
+  }
+
+  Map.of(declarations.sorted_by(each => each.property[..]), each => (each.property, each.value))
+}
+
 pub fn Sheet.check_rule(self, take rule: Rule<V>) -> Checked<V> fails RuleError {
   layer = @layers.position(rule.layer) else fail :unknown_layer(rule.layer)
   selectors = syntax.parse(rule.selector) catch e { fail RuleError.bad_selector(rule.selector, e) }
@@ -370,6 +385,20 @@ pub spec fn Sheet.is_inheritable(self, name: Str) -> Bool {
 }
 
 pub spec fn Sheet.stored(self, id: DeclarationId) -> Declaration<V>? { @declarations.get(id) }
+
+// Whether this is a declaration of that property, in a rule that the sheet has now.
+pub spec fn Sheet.is_current(self, property: PropertyId, id: DeclarationId) -> Bool {
+  @stored(id) is some(declaration)
+    and @property_id(declaration.property) == property
+    and Int(id) < @next_declaration
+    and not @retired.has(id)
+}
+
+pub spec fn Sheet.are_current(self, values: Values) -> Bool {
+  every property: PropertyId {
+    if values.get(property) is some(id) { @is_current(property, id) }
+  }
+}
 
 // The value that a node's settings give the property of this name.
 pub spec fn Sheet.lookup(self, values: Values, name: Str) -> V? {

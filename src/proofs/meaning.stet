@@ -147,6 +147,23 @@ proof fn candidate_is_entrant<V: Owned + Copy>(
   }
 }
 
+// No node has a value from a rule that's gone.
+pub proof fn values_are_current<V: Owned + Copy>(sheet: Sheet<V>, tree: Styled, id: NodeId) {
+  require tree.is_fresh(sheet.book), sheet.is_tidy(), tree.shape.has(id)
+  decreases tree.shape.level(id)
+  claim sheet.are_current(tree.style_of(id).values)
+
+  style = tree.style_of(id)
+  if tree.shape.above(id) is some(parent) { values_are_current(sheet, tree, parent) }
+  candidates_are_current(sheet, style.subjects)
+  prove style.values.is_settled_from(candidates_of(sheet.book, tree, id), style.inherited())
+  prove every property: PropertyId {
+    if style.values.get(property) is some(declaration) { sheet.is_current(property, declaration) }
+  } by {
+    inherits_from_parent(sheet.book, tree, id, property)
+  }
+}
+
 // What a node is handed, even by way of its earlier siblings, is what its parent passes down.
 pub proof fn inherits_from_parent(book: Rulebook, tree: Styled, id: NodeId, property: PropertyId) {
   require tree.is_fresh(book), tree.shape.has(id)

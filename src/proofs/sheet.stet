@@ -166,6 +166,10 @@ pub proof fn entrant_is_filed<V: Owned + Copy>(sheet: Sheet<V>, entrant: Entrant
       and identical(stored.value, value)
   }
 
+  claim if sheet.candidate(entrant) is some(candidate) {
+    sheet.is_current(candidate.property, candidate.rank.declaration)
+  }
+
   if sheet.rules.get(entrant.rule) is some(filed) and sheet.candidate(entrant) is some(candidate) {
     prove are_ranked(
       filed.candidates[entrant.selector],
@@ -206,5 +210,25 @@ pub proof fn candidate_has_entrant<V: Owned + Copy>(
     }
 
     prove sheet.candidate(entrant) == candidate and sheet.subject(entrant) == subject
+  }
+}
+
+pub proof fn candidates_are_current<V: Owned + Copy>(sheet: Sheet<V>, subjects: [StepId]) {
+  require sheet.is_tidy()
+  claim every each in sheet.book.brought_by_all(subjects) {
+    sheet.is_current(each.property, each.rank.declaration)
+  }
+
+  prove every subject: StepId {
+    every each in sheet.book.brought_by(subject) {
+      sheet.is_current(each.property, each.rank.declaration)
+    }
+  } by {
+    candidate_has_entrant(sheet, subject, each)
+    prove every entrant: Entrant {
+      sheet.candidate(entrant) != each or sheet.is_current(each.property, each.rank.declaration)
+    } by {
+      entrant_is_filed(sheet, entrant)
+    }
   }
 }
