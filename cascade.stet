@@ -13,11 +13,11 @@ pub module
 import ./src/explain as explaining
 import ./src/meaning { is_cascaded, values_are_cascaded, values_are_current }
 import ./src/node as nodes
-import ./src/report
+import ./src/report { differs }
 import ./src/rulebook { Touched }
 import ./src/selector as selectors
 import ./src/shape
-import ./src/sheet { Sheet }
+import ./src/sheet { Sheet, reports_are_kept }
 import ./src/styled as styling { Styled }
 import ./src/syntax
 import ./src/values as ranking
@@ -79,11 +79,39 @@ pub type Tree<V: Owned + Copy + Equal> { sheet: Sheet<V>, styled: Styled }
   // Every node has the style that a fresh pass would give it.
   claim @styled.is_fresh(@sheet.book)
   claim @sheet.is_tidy()
+  // Only a report changes what the next report will be compared with.
+  claim every id: NodeId {
+    not @styled.shape.has(id) or @sheet.can_report(@styled.baseline(id))
+  }
+  claim every pub method except [take_changes] {
+    every id: NodeId {
+      every property: Text {
+        not @has(id)
+          or identical(@last_reported(id, property), (old self).last_reported(id, property))
+      }
+    }
+  }
+
+// What `value` would return, or none if the node isn't there.
+spec fn Tree.current(self, id: NodeId, property: Str) -> V? {
+  if @has(id) { @sheet.lookup(@styled.style_of(id).values, property) } else { none }
+}
+
+// What `value` would have returned at the last report, or none if the node wasn't there.
+spec fn Tree.last_reported(self, id: NodeId, property: Str) -> V? {
+  if @has(id) { @sheet.lookup(@styled.baseline(id), property) } else { none }
+}
 
 // Returns a tree that has only its root. Each layer beats the ones that are listed before it, and
 // only the properties in `inherited` are passed down.
 pub fn Tree.new(take root_node: Node, layers: [Text], inherited: [Text] = []) -> Tree<V>
     fails RuleError {
+  claim if succeeds {
+    every id: NodeId {
+      every property: Text { result.last_reported(id, property) is none }
+    }
+  }
+
   Tree { sheet: Sheet<V>.new(layers, inherited), styled: Styled.new(root_node) }
 }
 
@@ -92,9 +120,11 @@ pub fn Tree.value(self, id: NodeId, property: Str) -> read V? fails NodeError {
   from self
   claim fails == not @has(id)
   claim if succeeds { is_cascaded(@sheet, @styled, id, property, result) }
+  claim if succeeds { identical(result, @current(id, property)) }
 
   values = @styled.entry(id).style.values
   proof values_are_cascaded(@sheet, @styled, id, property)
+  proof values_are_current(@sheet, @styled, id)
   @sheet.value_in(values, try @sheet.property_id(property))
 }
 
@@ -128,8 +158,56 @@ pub fn Tree.explain(self, id: NodeId) -> List<Explanation<V>> fails NodeError {
 // counts as having had no values, and a removed one isn't listed. The changes are in the order that
 // their nodes were added, and then in order of their properties' names.
 pub fn Tree.take_changes(edit self) -> ignorable List<Change<V>> {
+  // Each change is real.
+  claim every change in result {
+    @has(change.node)
+      and identical(change.before, (old self).last_reported(change.node, change.property))
+      and identical(change.after, @current(change.node, change.property))
+      and change.before != change.after
+  }
+
+  // None is missed.
+  claim every id: NodeId {
+    every property: Text {
+      not differs((old self).last_reported(id, property), @current(id, property))
+        or result.any(change => change.node == id and change.property == property)
+    }
+  }
+
+  // No value is changed by asking, and the next report starts from here.
+  claim every id: NodeId {
+    every property: Text {
+      identical(@current(id, property), (old self).current(id, property))
+        and identical(@last_reported(id, property), @current(id, property))
+    }
+  }
+
+  prove every id: NodeId {
+    not @has(id) or @sheet.are_current(@styled.style_of(id).values)
+  } by {
+    if @has(id) { values_are_current(@sheet, @styled, id) }
+  }
+
   var changes = List<Change<V>>()
-  for (id, before) in @styled.take_reported() {
+  settled = @styled.take_reported()
+  for at, (id, before) in settled {
+    invariant every change in changes {
+      (old self).has(change.node)
+        and report.is_real(
+          change,
+          @sheet,
+          (old self).styled.baseline(change.node),
+          @styled.style_of(change.node).values,
+        )
+    }
+
+    invariant every (done, _) in settled[..at] {
+      every property: Text {
+        not differs((old self).last_reported(done, property), (old self).current(done, property))
+          or changes.any(change => change.node == done and change.property == property)
+      }
+    }
+
     changes.append(report.changes(@sheet, id, before, @styled.at(id).style.values))
   }
 
@@ -199,10 +277,12 @@ pub fn Tree.add_rules(edit self, rules: [Rule<V>]) -> ignorable List<RuleId> fai
   var ids = List<RuleId>(), touched: Touched = Map()
   for rule in take checked {
     invariant @sheet.book.differs_by(old @sheet.book, touched) and @sheet.is_tidy()
+    invariant @sheet.keeps(old @sheet)
 
     ids.push(@sheet.add(rule, edit touched))
   }
 
+  proof reports_are_kept(old @sheet, @sheet)
   @styled.apply_rules(@sheet.book, touched, earlier: proof_only(old @sheet.book))
   ids
 }
@@ -211,6 +291,7 @@ pub fn Tree.add_rules(edit self, rules: [Rule<V>]) -> ignorable List<RuleId> fai
 pub fn Tree.replace_rule(edit self, id: RuleId, take rule: Rule<V>) fails RuleError {
   var touched: Touched = Map()
   @sheet.replace(id, @sheet.check_rule(rule), edit touched)
+  proof reports_are_kept(old @sheet, @sheet)
   @styled.apply_rules(@sheet.book, touched, earlier: proof_only(old @sheet.book))
 }
 
@@ -220,5 +301,6 @@ pub fn Tree.remove_rule(edit self, id: RuleId) fails RuleError { @remove_rules([
 pub fn Tree.remove_rules(edit self, ids: [RuleId]) fails RuleError {
   var touched: Touched = Map()
   @sheet.remove(ids, edit touched)
+  proof reports_are_kept(old @sheet, @sheet)
   @styled.apply_rules(@sheet.book, touched, earlier: proof_only(old @sheet.book))
 }

@@ -108,7 +108,11 @@ pub fn Sheet.property_id(self, name: Str) -> PropertyId? {
 
 pub fn Sheet.declaration(self, id: DeclarationId) -> read Declaration<V> { @declarations[id] }
 
-pub fn Sheet.property_name(self, id: PropertyId) -> Str { @properties.key_at(Int(id)) }
+pub fn Sheet.property_name(self, id: PropertyId) -> Str {
+  claim @property_id(result) == id
+
+  @properties.key_at(Int(id))
+}
 
 pub fn Sheet.layer_name(self, layer: Size) -> Str { @layers.key_at(layer) }
 
@@ -116,6 +120,7 @@ pub fn Sheet.selector_of(self, rule: RuleId) -> Str { @rules[rule].selector }
 
 pub fn Sheet.value_in(self, values: Values, property: PropertyId) -> read V? {
   from self
+  proved require @can_read(values)
 
   @declarations[try values.get(property)].value
 }
@@ -187,9 +192,16 @@ pub fn Sheet.remove(edit self, ids: [RuleId], edit touched: Touched) fails RuleE
 
 // Drops the declarations that were only kept for the report that has just been made.
 pub fn Sheet.mark_reported(edit self) {
+  claim every values: Values {
+    if (old self).are_current(values) { @can_report(values) and @reads_alike(old self, values) }
+  }
+
   while @retired.pop() is some(id) {
     invariant every _, filed in @rules { filed.is_declared(@declarations) }
     invariant every each in @retired { (old @retired).has(each) }
+    invariant every each: DeclarationId {
+      (old @retired).has(each) or identical(@declarations.get(each), (old @declarations).get(each))
+    }
 
     @declarations.swap_remove(id)
   }
@@ -398,6 +410,26 @@ pub spec fn Sheet.are_current(self, values: Values) -> Bool {
   every property: PropertyId {
     if values.get(property) is some(id) { @is_current(property, id) }
   }
+}
+
+// Whether the sheet can still give these properties' names and values.
+pub spec fn Sheet.can_read(self, values: Values) -> Bool {
+  every property: PropertyId {
+    if values.get(property) is some(id) { @stored(id) is not none and @has_property(property) }
+  }
+}
+
+// Whether it can, and will be able to until the next report.
+pub spec fn Sheet.can_report(self, values: Values) -> Bool {
+  @can_read(values) and every property: PropertyId {
+    if values.get(property) is some(id) { id < @first_unreported }
+  }
+}
+
+pub spec fn Sheet.has_property(self, id: PropertyId) -> Bool { 0 <= Int(id) < @properties.size }
+
+pub spec fn Sheet.reads_alike(self, other: Sheet<V>, values: Values) -> Bool {
+  every name: Text { identical(@lookup(values, name), other.lookup(values, name)) }
 }
 
 // The value that a node's settings give the property of this name.

@@ -22,9 +22,12 @@ pub type Styled {
 }
   claim every id: NodeId { @entries.has(id) == @shape.has(id) }
   claim @shape.is_one_tree()
+  claim every id, _ in @reported { @shape.has(id) }
+  claim every method except [take_reported] { @keeps_baselines(old self) }
 
 // Returns a tree of one node, for a rulebook that has no rules yet.
 pub fn Styled.new(take node: Node) -> Styled {
+  claim every id: NodeId { result.baseline(id).settings.is_empty() }
   claim every book: Rulebook { not book.index.steps.is_empty() or result.is_fresh(book) }
 
   Styled { shape: Shape.new(), entries: Map.of_pairs([(root, Entry { node, style: Style.new() })]) }
@@ -42,6 +45,13 @@ pub fn Styled.at(self, id: NodeId) -> read Entry { @entries[id] }
 // Returns each node that has been settled again since the last call, with the values that it had
 // then. The nodes are in the order they were added.
 pub fn Styled.take_reported(edit self) -> List<(NodeId, Values)> {
+  claim identical(@entries, old @entries) and identical(@shape, old @shape)
+  claim every id, _ in @entries { @baseline(id) == @style_of(id).values }
+  claim every (id, values) in result { @shape.has(id) and values == (old self).baseline(id) }
+  claim every id, _ in @entries {
+    @baseline(id) == (old self).baseline(id) or result.any(entry => entry.0 == id)
+  }
+
   var reported = replace(edit @reported, Map()).into_list()
   reported.sort_by_int(entry => Int(entry.0))
   reported
@@ -100,6 +110,11 @@ pub fn Styled.remove(edit self, book: Rulebook, id: NodeId) -> List<NodeId> fail
       )
     }
 
+    invariant every other: NodeId {
+      @reported.get(other)
+        == if removed[..at].has(other) { none } else { (old self).reported.get(other) }
+    }
+
     @entries.swap_remove(gone)
     @reported.swap_remove(gone)
   }
@@ -125,7 +140,7 @@ pub fn Styled.apply_rules(
   order = @shape.subtree(root)
   prove every id, _ in @entries { order.has(id) } by { root_holds_all(@shape, id) }
   for at, id in order {
-    invariant identical(@shape, old @shape) and affected.is_empty()
+    invariant identical(@shape, old @shape) and affected.is_empty() and @keeps_baselines(old self)
     invariant every other, entry in @entries {
       if order[..at].has(other) {
         entry.style.is_fresh(book, entry.node, @input_of(other))
@@ -172,7 +187,7 @@ fn Styled.spread(edit self, book: Rulebook, take starts: List<NodeId>) {
   while pending.pop() is some(id) {
     invariant if was_ready { @is_fresh_except(book, pending, none) }
     invariant every each in pending { @shape.has(each) }
-    invariant identical(@shape, old @shape)
+    invariant identical(@shape, old @shape) and @keeps_baselines(old self)
     decreases pending.sum(each => (old self).shape.reach(each))
 
     @restyle(book, id, false, edit pending)
@@ -253,6 +268,15 @@ pub spec fn Styled.style_of(self, id: NodeId) -> Style {
   require @shape.has(id)
 
   @entries[id].style
+}
+
+// The values that a node had at the last report. One that wasn't there then had none.
+pub spec fn Styled.baseline(self, id: NodeId) -> Values {
+  @reported.get(id) else (@entries.get(id)?.style.values else Values.new())
+}
+
+pub spec fn Styled.keeps_baselines(self, before: Styled) -> Bool {
+  every id: NodeId { not @shape.has(id) or @baseline(id) == before.baseline(id) }
 }
 
 // Whether every node has the style that its parent or its previous sibling leads to. A fresh pass
