@@ -151,6 +151,21 @@ pub fn Tree.values(self, id: NodeId) -> Map<Text, V> fails NodeError {
 // Returns the winning and losing declarations for each of a node's values, in order of their
 // properties' names.
 pub fn Tree.explain(self, id: NodeId) -> List<Explanation<V>> fails NodeError {
+  claim fails == not @has(id)
+
+  // Each winner is the node's value, and each value has a winner.
+  claim if succeeds {
+    every each in result {
+      identical(some(each.winner.value), @current(id, each.property))
+    }
+  }
+
+  claim if succeeds {
+    every property: Text {
+      @current(id, property) is none or result.any(each => each.property == property)
+    }
+  }
+
   explaining.explain(@sheet, @styled, id)
 }
 
@@ -274,6 +289,7 @@ pub fn Tree.add_rule(edit self, take rule: Rule<V>) -> ignorable RuleId fails Ru
 // Adds all of these rules or none. That takes one pass over the tree, and not one for each rule.
 pub fn Tree.add_rules(edit self, rules: [Rule<V>]) -> ignorable List<RuleId> fails RuleError {
   checked = rules.map(rule => @sheet.check_rule(rule))
+  prove every each in checked { @sheet.has_layer_of(each) }
   var ids = List<RuleId>(), touched: Touched = Map()
   for rule in take checked {
     invariant @sheet.book.differs_by(old @sheet.book, touched) and @sheet.is_tidy()

@@ -1,8 +1,9 @@
 // Says why a node has the values that it has.
 
+import ./meaning { inherits_from_parent, values_are_current }
 import ./selector { Specificity }
 import ./shape { NodeError, NodeId }
-import ./sheet { Sheet }
+import ./sheet { Sheet, candidates_are_current }
 import ./styled { Styled }
 import ./values { Candidate, DeclarationId, PropertyId, Rank, RuleId }
 
@@ -30,15 +31,43 @@ data Contender { node: NodeId, rank: Rank }
 // Returns an explanation for each property that has a value, in order of their names.
 pub fn explain<V: Owned + Copy>(sheet: Sheet<V>, styled: Styled, id: NodeId) -> List<Explanation<V>>
     fails NodeError {
+  proved require styled.is_fresh(sheet.book), sheet.is_tidy()
+  claim fails == not styled.shape.has(id)
+  claim if succeeds {
+    every each in result {
+      identical(some(each.winner.value), sheet.lookup(styled.style_of(id).values, each.property))
+    }
+  }
+
+  claim if succeeds {
+    every name: Text {
+      sheet.lookup(styled.style_of(id).values, name) is none
+        or result.any(each => each.property == name)
+    }
+  }
+
   _ = styled.entry(id)
-  var explanations = contenders(sheet, styled, id).map((property, ranked) => Explanation {
-    property: sheet.property_name(property),
-    winner: source_of(sheet, ranked[0]),
-    losers: ranked[1..].map(loser => Loser {
-      source: source_of(sheet, loser),
-      reason: reason(ranked[0], loser),
-    }),
-  })
+  proof values_are_current(sheet, styled, id)
+  var explanations = List<Explanation<V>>()
+  found = contenders(sheet, styled, id)
+  for property, ranked in found {
+    invariant every each in explanations {
+      identical(some(each.winner.value), sheet.lookup(styled.style_of(id).values, each.property))
+    }
+
+    invariant every name: Text {
+      if sheet.property_id(name) is some(done) and found.has(done) and not _rest.has(done) {
+        explanations.any(each => each.property == name)
+      }
+    }
+
+    prove leader(found, property) == ranked[0].rank.declaration
+    explanations.push(Explanation {
+      property: sheet.property_name(property),
+      winner: source_of(sheet, ranked[0]),
+      losers: losers_of(sheet, ranked),
+    })
+  }
 
   explanations.sort_by(each => each.property[..])
   explanations
@@ -50,31 +79,161 @@ fn contenders<V: Owned + Copy>(
   styled: Styled,
   id: NodeId,
 ) -> Map<PropertyId, List<Contender>> {
-  var found = Map<PropertyId, List<Contender>>(), seen = Set<DeclarationId>()
-  for candidate in best_first(sheet, styled, id) {
-    // If several selectors of one rule match, only the most specific counts.
-    if seen.add(candidate.rank.declaration) {
-      found.get_or_insert(candidate.property, []).push(Contender { node: id, rank: candidate.rank })
-    }
-  }
+  proved require styled.is_fresh(sheet.book), sheet.is_tidy(), styled.shape.has(id)
+  spec style = styled.style_of(id)
+  claim are_citable(result, sheet)
+  claim every property: PropertyId { leader(result, property) == style.values.get(property) }
 
-  var untraced = Set.of(styled.at(id).style.inherited().settings.map(setting => setting.property))
+  var found = declared_on(sheet, styled, id)
+  spec declared = found
+  var untraced = styled.at(id).style.inherited().properties()
   var ancestor = id
   while not untraced.is_empty() {
-    ancestor = styled.shape.at(ancestor).parent else panic("an inherited value has a source")
-    for candidate in best_first(sheet, styled, ancestor) {
-      if untraced.swap_remove(candidate.property) {
-        found.get_or_insert(candidate.property, [])
-          .push(Contender { node: ancestor, rank: candidate.rank })
+    invariant styled.shape.has(ancestor) and are_citable(found, sheet)
+    invariant every property: PropertyId {
+      if untraced.has(property) {
+        style.inherited().get(property) is not none
+          and styled.style_of(ancestor).inherited().get(property) == style.inherited().get(property)
+          and leader(found, property) == leader(declared, property)
+      } else {
+        leader(found, property) == style.values.get(property)
       }
+    }
+
+    decreases styled.shape.level(ancestor)
+
+    proof inherits_from_parent(sheet.book, styled, ancestor, untraced.key_at(0))
+    spec child = ancestor
+    ancestor = styled.shape.at(ancestor).parent else never
+    prove every property: PropertyId {
+      not untraced.has(property)
+        or styled.style_of(ancestor).values.get(property) == style.inherited().get(property)
+    } by {
+      inherits_from_parent(sheet.book, styled, child, property)
+    }
+
+    spec sought = untraced
+    ranked = best_first(sheet, styled, ancestor)
+    for at, candidate in ranked {
+      invariant are_citable(found, sheet)
+      invariant every property: PropertyId {
+        untraced.has(property) == (sought.has(property) and not declares(ranked[..at], property))
+      }
+
+      invariant every property: PropertyId {
+        leader(found, property)
+          == if untraced.has(property) {
+            leader(declared, property)
+          } else {
+            style.values.get(property)
+          }
+      }
+
+      if untraced.swap_remove(candidate.property) { enter(edit found, candidate, ancestor) }
     }
   }
 
   found
 }
 
+// Returns each property's declarations on a node itself, best first.
+fn declared_on<V: Owned + Copy>(
+  sheet: Sheet<V>,
+  styled: Styled,
+  id: NodeId,
+) -> Map<PropertyId, List<Contender>> {
+  proved require styled.is_fresh(sheet.book), sheet.is_tidy(), styled.shape.has(id)
+  spec style = styled.style_of(id)
+  claim are_citable(result, sheet)
+  claim every property: PropertyId {
+    style.values.get(property)
+      == if leader(result, property) is some(best) { best } else { style.inherited().get(property) }
+  }
+
+  var found = Map<PropertyId, List<Contender>>(), seen = Set<DeclarationId>()
+  ranked = best_first(sheet, styled, id)
+  for at, candidate in ranked {
+    invariant are_citable(found, sheet)
+    invariant every declaration in seen {
+      ranked[..at].any(each => each.rank.declaration == declaration)
+    }
+
+    invariant every property: PropertyId {
+      leader(found, property)
+        == if declares(ranked[..at], property) { style.values.get(property) } else { none }
+    }
+
+    // If several selectors of one rule match, only the most specific counts.
+    if seen.add(candidate.rank.declaration) { enter(edit found, candidate, id) }
+  }
+
+  found
+}
+
+fn enter(edit found: Map<PropertyId, List<Contender>>, candidate: Candidate, node: NodeId) {
+  claim every property: PropertyId {
+    leader(found, property)
+      == if leader(old found, property) is none and property == candidate.property {
+        candidate.rank.declaration
+      } else {
+        leader(old found, property)
+      }
+  }
+
+  claim every property, ranked in found {
+    if property == candidate.property {
+      ranked == ((old found).get(property) else []) + [Contender { node, rank: candidate.rank }]
+    } else {
+      (old found).get(property) == ranked
+    }
+  }
+
+  found.get_or_insert(candidate.property, []).push(Contender { node, rank: candidate.rank })
+}
+
 fn best_first<V: Owned + Copy>(sheet: Sheet<V>, styled: Styled, id: NodeId) -> List<Candidate> {
-  sheet.book.candidates(styled.at(id).style.subjects).sorted_by(each => each.rank).reversed()
+  proved require styled.is_fresh(sheet.book), sheet.is_tidy(), styled.shape.has(id)
+  spec style = styled.style_of(id)
+  claim every each in result {
+    sheet.is_current(each.property, each.rank.declaration) and sheet.can_cite(each.rank)
+  }
+
+  claim every at, each in result {
+    declares(result[..at], each.property)
+      or style.values.get(each.property) == each.rank.declaration
+  }
+
+  claim every property: PropertyId {
+    if declares(result, property) {
+      style.values.get(property) is not none
+    } else {
+      style.values.get(property) == style.inherited().get(property)
+    }
+  }
+
+  proof candidates_are_current(sheet, style.subjects)
+  prove every step in style.subjects { sheet.book.index.steps.has(step) }
+  candidates = sheet.book.candidates(styled.at(id).style.subjects)
+  prove style.values.is_settled_from(candidates, style.inherited())
+  ranked = candidates.sorted_by(each => each.rank).reversed()
+  prove every each: Candidate {
+    ranked.has(each) == sheet.book.brought_by_all(style.subjects).has(each)
+  }
+
+  prove every j in 0..ranked.size {
+    every i in 0..j { ranked[i].rank >= ranked[j].rank }
+  }
+
+  ranked
+}
+
+fn losers_of<V: Owned + Copy>(sheet: Sheet<V>, ranked: [Contender]) -> List<Loser<V>> {
+  proved require ranked.size > 0, every each in ranked { sheet.can_cite(each.rank) }
+
+  ranked[1..].map(loser => Loser {
+    source: source_of(sheet, loser),
+    reason: reason(ranked[0], loser),
+  })
 }
 
 fn reason(winner: Contender, loser: Contender) -> Reason {
@@ -85,6 +244,9 @@ fn reason(winner: Contender, loser: Contender) -> Reason {
 }
 
 fn source_of<V: Owned + Copy>(sheet: Sheet<V>, contender: Contender) -> Source<V> {
+  proved require sheet.can_cite(contender.rank)
+  claim identical(some(result.value), sheet.stored(contender.rank.declaration)?.value)
+
   rank = contender.rank
   Source {
     value: sheet.declaration(rank.declaration).value,
@@ -93,5 +255,26 @@ fn source_of<V: Owned + Copy>(sheet: Sheet<V>, contender: Contender) -> Source<V
     layer: sheet.layer_name(rank.layer),
     selector: sheet.selector_of(rank.rule),
     specificity: rank.specificity,
+  }
+}
+
+// The claims are written in terms of these definitions, which are never compiled.
+
+spec fn leader(found: Map<PropertyId, List<Contender>>, property: PropertyId) -> DeclarationId? {
+  found.get(property)?.first()?.rank.declaration
+}
+
+spec fn declares(candidates: [Candidate], property: PropertyId) -> Bool {
+  candidates.any(each => each.property == property)
+}
+
+spec fn are_citable<V: Owned + Copy>(
+  found: Map<PropertyId, List<Contender>>,
+  sheet: Sheet<V>,
+) -> Bool {
+  every property, ranked in found {
+    sheet.has_property(property)
+      and ranked.size > 0
+      and every each in ranked { sheet.can_cite(each.rank) }
   }
 }

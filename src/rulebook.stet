@@ -43,6 +43,7 @@ pub fn Rulebook.new(inheritable_below: PropertyId) -> Rulebook {
 
 // Returns the declarations for a node that matches these steps.
 pub fn Rulebook.candidates(self, subjects: [StepId]) -> List<Candidate> {
+  proved require every subject in subjects { @index.steps.has(subject) }
   claim result == @brought_by_all(subjects)
 
   var candidates = List<Candidate>()

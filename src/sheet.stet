@@ -73,6 +73,9 @@ pub type Sheet<V: Owned + Copy> {
   claim every id, _ in @rules { Int(id) < @next_rule }
   // Each rule's selectors and declarations are where they'll be looked for.
   claim every id, filed in @rules { filed.is_ranked(id, @properties.keys()) }
+  claim every _, filed in @rules {
+    @layers.keys().get(filed.source.layer) == filed.source.rule.layer
+  }
   claim every _, filed in @rules { filed.is_booked(@book) }
   claim every _, filed in @rules { filed.is_declared(@declarations) }
   // A declaration has one rule at most, and a retired one has none.
@@ -86,6 +89,9 @@ pub type Sheet<V: Owned + Copy> {
   claim every id in @retired { id < @first_unreported }
   claim Int(@first_unreported) <= @next_declaration
   claim every method except [mark_reported] { @keeps(old self) }
+  claim every pub method {
+    if fails { identical(self, old self) }
+  }
   claim every pub method {
     if (old self).is_tidy() { @is_tidy() }
   }
@@ -106,17 +112,30 @@ pub fn Sheet.property_id(self, name: Str) -> PropertyId? {
   PropertyId(try @properties.position(name))
 }
 
-pub fn Sheet.declaration(self, id: DeclarationId) -> read Declaration<V> { @declarations[id] }
+pub fn Sheet.declaration(self, id: DeclarationId) -> read Declaration<V> {
+  proved require @stored(id) is not none
+
+  @declarations[id]
+}
 
 pub fn Sheet.property_name(self, id: PropertyId) -> Str {
+  proved require @has_property(id)
   claim @property_id(result) == id
 
   @properties.key_at(Int(id))
 }
 
-pub fn Sheet.layer_name(self, layer: Size) -> Str { @layers.key_at(layer) }
+pub fn Sheet.layer_name(self, layer: Size) -> Str {
+  proved require @layer_at(layer) is not none
 
-pub fn Sheet.selector_of(self, rule: RuleId) -> Str { @rules[rule].selector }
+  @layers.key_at(layer)
+}
+
+pub fn Sheet.selector_of(self, rule: RuleId) -> Str {
+  proved require @rule(rule) is not none
+
+  @rules[rule].selector
+}
 
 pub fn Sheet.value_in(self, values: Values, property: PropertyId) -> read V? {
   from self
@@ -141,6 +160,8 @@ pub fn Sheet.by_name(self, values: Values) -> Map<Text, V> {
 }
 
 pub fn Sheet.check_rule(self, take rule: Rule<V>) -> Checked<V> fails RuleError {
+  claim if succeeds { identical(result.rule, rule) and @has_layer_of(result) }
+
   layer = @layers.position(rule.layer) else fail :unknown_layer(rule.layer)
   selectors = syntax.parse(rule.selector) catch e { fail RuleError.bad_selector(rule.selector, e) }
   Checked { rule, layer, selectors }
@@ -148,6 +169,7 @@ pub fn Sheet.check_rule(self, take rule: Rule<V>) -> Checked<V> fails RuleError 
 
 // Adds a rule after all the others.
 pub fn Sheet.add(edit self, take checked: Checked<V>, edit touched: Touched) -> RuleId {
+  proved require @has_layer_of(checked)
   claim @book.follows(old @book, old touched, touched)
 
   id = RuleId(@next_rule)
@@ -159,6 +181,7 @@ pub fn Sheet.add(edit self, take checked: Checked<V>, edit touched: Touched) -> 
 // Gives a rule other contents, and leaves it where it is in the order.
 pub fn Sheet.replace(edit self, id: RuleId, checked: Checked<V>, edit touched: Touched)
     fails RuleError {
+  proved require @has_layer_of(checked)
   claim @book.follows(old @book, old touched, touched)
 
   previous = @rules.swap_remove(id) else fail :unknown_rule(id)
@@ -424,6 +447,19 @@ pub spec fn Sheet.can_report(self, values: Values) -> Bool {
   @can_read(values) and every property: PropertyId {
     if values.get(property) is some(id) { id < @first_unreported }
   }
+}
+
+pub spec fn Sheet.layer_at(self, layer: Int) -> Text? { @layers.keys().get(layer) }
+
+pub spec fn Sheet.has_layer_of(self, checked: Checked<V>) -> Bool {
+  @layer_at(checked.layer) == checked.rule.layer
+}
+
+// Whether the sheet can say where a declaration of this rank comes from.
+pub spec fn Sheet.can_cite(self, rank: Rank) -> Bool {
+  @stored(rank.declaration) is not none
+    and @layer_at(rank.layer) is not none
+    and @rule(rank.rule) is not none
 }
 
 pub spec fn Sheet.has_property(self, id: PropertyId) -> Bool { 0 <= Int(id) < @properties.size }

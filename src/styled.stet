@@ -40,7 +40,11 @@ pub fn Styled.entry(self, id: NodeId) -> read Entry fails NodeError {
 }
 
 // Like entry, for an id that the tree itself gave, or that has been checked.
-pub fn Styled.at(self, id: NodeId) -> read Entry { @entries[id] }
+pub fn Styled.at(self, id: NodeId) -> read Entry {
+  proved require @shape.has(id)
+
+  @entries[id]
+}
 
 // Returns each node that has been settled again since the last call, with the values that it had
 // then. The nodes are in the order they were added.
@@ -65,6 +69,8 @@ pub fn Styled.add(edit self, book: Rulebook, place: Place, take node: Node) -> N
   id = @shape.add(place)
   @entries[id] = Entry { node, style: Style.new() }
   var pending = stack_of([@shape.at(id).next])
+  proof same_feeders_same_inputs(old self, self)
+  prove if (old self).is_fresh(book) { @is_fresh_except(book, pending + [id], id) }
   @restyle(book, id, true, edit pending)
   @spread(book, pending)
   id
@@ -76,6 +82,7 @@ pub fn Styled.describe(edit self, book: Rulebook, id: NodeId, take node: Node) f
 
   edit entry = @entries.get(id) else fail :unknown_node(id)
   entry.node = node
+  proof same_feeders_same_inputs(old self, self)
   @spread(book, stack_of([id]))
 }
 
@@ -86,6 +93,7 @@ pub fn Styled.move(edit self, book: Rulebook, id: NodeId, place: Place) fails No
   old_next = @shape.links_of(id).next
   @shape.move(id, place)
   new_next = @shape.at(id).next
+  proof same_feeders_same_inputs(old self, self)
 
   // Either order gives the same values. But a node that's restyled too early is handed what's about
   // to change, and could spread that over much of the tree, only for it to be undone.
@@ -119,6 +127,7 @@ pub fn Styled.remove(edit self, book: Rulebook, id: NodeId) -> List<NodeId> fail
     @reported.swap_remove(gone)
   }
 
+  proof same_feeders_same_inputs(old self, self)
   prove if (old self).is_fresh(book) { @is_fresh_except(book, stack_of([next]), none) }
   @spread(book, stack_of([next]))
   removed
@@ -294,5 +303,14 @@ spec fn Styled.is_fresh_except(
   every id, entry in @entries {
     (unsettled == id or entry.style.is_settled(book))
       and (pending.has(id) or entry.style.is_fresh(book, entry.node, @input_of(id)))
+  }
+}
+
+proof fn same_feeders_same_inputs(a: Styled, b: Styled) {
+  require every id, entry in b.entries { not a.shape.has(id) or a.style_of(id) == entry.style }
+  claim every id, _ in b.entries {
+    if a.shape.has(id) and a.shape.feeder(id) == b.shape.feeder(id) {
+      a.input_of(id) == b.input_of(id)
+    }
   }
 }

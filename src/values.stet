@@ -60,6 +60,12 @@ pub fn Values.get(self, property: PropertyId) -> DeclarationId? {
   if setting.property == property { setting.declaration } else { none }
 }
 
+pub fn Values.properties(self) -> Set<PropertyId> {
+  claim every property: PropertyId { result.has(property) == (@get(property) is not none) }
+
+  Set.of(@settings.map(setting => setting.property))
+}
+
 // Returns the values that a node passes down. The properties below `limit` are the inheritable
 // ones.
 pub fn Values.inheritable(self, limit: PropertyId) -> Values {

@@ -216,17 +216,18 @@ pub proof fn candidate_has_entrant<V: Owned + Copy>(
 pub proof fn candidates_are_current<V: Owned + Copy>(sheet: Sheet<V>, subjects: [StepId]) {
   require sheet.is_tidy()
   claim every each in sheet.book.brought_by_all(subjects) {
-    sheet.is_current(each.property, each.rank.declaration)
+    sheet.is_current(each.property, each.rank.declaration) and sheet.can_cite(each.rank)
   }
 
   prove every subject: StepId {
     every each in sheet.book.brought_by(subject) {
-      sheet.is_current(each.property, each.rank.declaration)
+      sheet.is_current(each.property, each.rank.declaration) and sheet.can_cite(each.rank)
     }
   } by {
     candidate_has_entrant(sheet, subject, each)
     prove every entrant: Entrant {
-      sheet.candidate(entrant) != each or sheet.is_current(each.property, each.rank.declaration)
+      sheet.candidate(entrant) != each
+        or (sheet.is_current(each.property, each.rank.declaration) and sheet.can_cite(each.rank))
     } by {
       entrant_is_filed(sheet, entrant)
     }
