@@ -79,6 +79,8 @@ pub type Tree<V: Owned + Copy + Equal> { sheet: Sheet<V>, styled: Styled }
   // Every node has the style that a fresh pass would give it.
   claim @styled.is_fresh(@sheet.book)
   claim @sheet.is_tidy()
+  // The layers and the inheritable properties are fixed.
+  claim every pub method { @sheet.has_terms_of(old @sheet) }
   // Only a report changes what the next report will be compared with.
   claim every id: NodeId {
     not @styled.shape.has(id) or @sheet.can_report(@styled.baseline(id))
@@ -102,10 +104,25 @@ spec fn Tree.last_reported(self, id: NodeId, property: Str) -> V? {
   if @has(id) { @sheet.lookup(@styled.baseline(id), property) } else { none }
 }
 
+spec fn Tree.has_nodes_of(self, before: Tree<V>) -> Bool {
+  identical(@styled.shape, before.styled.shape) and @styled.has_nodes_of(before.styled)
+}
+
 // Returns a tree that has only its root. Each layer beats the ones that are listed before it, and
 // only the properties in `inherited` are passed down.
 pub fn Tree.new(take root_node: Node, layers: [Text], inherited: [Text] = []) -> Tree<V>
     fails RuleError {
+  claim if succeeds { result.sheet.has_layers(layers) }
+  claim if succeeds {
+    every property: Text {
+      result.sheet.is_inheritable(property) == inherited.has(property)
+    }
+  }
+
+  claim if succeeds {
+    every id: RuleId { result.sheet.rule(id) is none }
+  }
+
   claim if succeeds {
     every id: NodeId {
       every property: Text { result.last_reported(id, property) is none }
@@ -283,15 +300,24 @@ pub fn Tree.set_attribute(edit self, id: NodeId, name: Str, value: Str?) fails N
 
 // Adds a rule after all the others.
 pub fn Tree.add_rule(edit self, take rule: Rule<V>) -> ignorable RuleId fails RuleError {
+  claim if succeeds { identical(@sheet.rule(result)?.rule, some(rule)) }
+
   @add_rules([rule])[0]
 }
 
 // Adds all of these rules or none. That takes one pass over the tree, and not one for each rule.
 pub fn Tree.add_rules(edit self, rules: [Rule<V>]) -> ignorable List<RuleId> fails RuleError {
+  claim @has_nodes_of(old self)
+  claim if succeeds {
+    result.size == rules.size and @sheet.has_added(rules, result, old @sheet)
+  }
+
   checked = rules.map(rule => @sheet.check_rule(rule))
   prove every each in checked { @sheet.has_layer_of(each) }
   var ids = List<RuleId>(), touched: Touched = Map()
-  for rule in take checked {
+  prove checked.size == rules.size and every at, each in checked { identical(each.rule, rules[at]) }
+  for at, rule in take checked {
+    invariant ids.size == at and @sheet.has_added(rules[..at], ids, old @sheet)
     invariant @sheet.book.differs_by(old @sheet.book, touched) and @sheet.is_tidy()
     invariant @sheet.keeps(old @sheet)
 
@@ -305,16 +331,30 @@ pub fn Tree.add_rules(edit self, rules: [Rule<V>]) -> ignorable List<RuleId> fai
 
 // Gives a rule another layer, selector or declarations, and leaves it where it is in the order.
 pub fn Tree.replace_rule(edit self, id: RuleId, take rule: Rule<V>) fails RuleError {
+  claim @has_nodes_of(old self)
+  claim if succeeds { identical(@sheet.rule(id)?.rule, some(rule)) }
+  claim every other: RuleId {
+    other == id or identical(@sheet.rule(other), (old @sheet).rule(other))
+  }
+
   var touched: Touched = Map()
   @sheet.replace(id, @sheet.check_rule(rule), edit touched)
   proof reports_are_kept(old @sheet, @sheet)
   @styled.apply_rules(@sheet.book, touched, earlier: proof_only(old @sheet.book))
 }
 
-pub fn Tree.remove_rule(edit self, id: RuleId) fails RuleError { @remove_rules([id]) }
+pub fn Tree.remove_rule(edit self, id: RuleId) fails RuleError {
+  claim if succeeds { @sheet.has_dropped([id], old @sheet) }
+
+  @remove_rules([id])
+}
 
 // Removes all of these rules or none, with one pass over the tree.
 pub fn Tree.remove_rules(edit self, ids: [RuleId]) fails RuleError {
+  claim @has_nodes_of(old self)
+  claim fails == ids.any(id => (old @sheet).rule(id) is none)
+  claim if succeeds { @sheet.has_dropped(ids, old @sheet) }
+
   var touched: Touched = Map()
   @sheet.remove(ids, edit touched)
   proof reports_are_kept(old @sheet, @sheet)

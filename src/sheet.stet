@@ -87,6 +87,7 @@ pub type Sheet<V: Owned + Copy> {
   }
   claim every _, filed in @rules { filed.end() <= @next_declaration }
   claim every id in @retired { id < @first_unreported }
+  claim Int(@book.inheritable_below) <= @properties.size
   claim Int(@first_unreported) <= @next_declaration
   claim every method except [mark_reported] { @keeps(old self) }
   claim every pub method {
@@ -98,9 +99,19 @@ pub type Sheet<V: Owned + Copy> {
 
 pub fn Sheet.new(layers: [Text], inheritable: [Text]) -> Sheet<V> fails RuleError {
   claim if succeeds { result.book.index.steps.is_empty() and result.is_tidy() }
+  claim if succeeds { result.has_layers(layers) }
+  claim if succeeds {
+    every name: Text { result.is_inheritable(name) == inheritable.has(name) }
+  }
+
+  claim if succeeds {
+    every id: RuleId { result.rule(id) is none }
+  }
 
   var layer_names = Set<Text>(), properties = Set<Text>()
-  for name in layers {
+  for at, name in layers {
+    invariant layer_names.keys() == layers[..at]
+
     if not layer_names.add(name) { fail :repeated_layer(name) }
   }
 
@@ -170,6 +181,8 @@ pub fn Sheet.check_rule(self, take rule: Rule<V>) -> Checked<V> fails RuleError 
 // Adds a rule after all the others.
 pub fn Sheet.add(edit self, take checked: Checked<V>, edit touched: Touched) -> RuleId {
   proved require @has_layer_of(checked)
+  claim every id: RuleId { (old self).rule(id) is none or id < result }
+  claim @has_put(checked, result, old self)
   claim @book.follows(old @book, old touched, touched)
 
   id = RuleId(@next_rule)
@@ -182,6 +195,8 @@ pub fn Sheet.add(edit self, take checked: Checked<V>, edit touched: Touched) -> 
 pub fn Sheet.replace(edit self, id: RuleId, checked: Checked<V>, edit touched: Touched)
     fails RuleError {
   proved require @has_layer_of(checked)
+  claim fails == ((old self).rule(id) is none)
+  claim if succeeds { @has_put(checked, id, old self) }
   claim @book.follows(old @book, old touched, touched)
 
   previous = @rules.swap_remove(id) else fail :unknown_rule(id)
@@ -197,10 +212,13 @@ pub fn Sheet.replace(edit self, id: RuleId, checked: Checked<V>, edit touched: T
 }
 
 pub fn Sheet.remove(edit self, ids: [RuleId], edit touched: Touched) fails RuleError {
+  claim fails == ids.any(id => (old self).rule(id) is none)
+  claim if succeeds { @has_dropped(ids, old self) }
   claim @book.follows(old @book, old touched, touched)
 
   if ids.first_where(id => not @rules.has(id)) is some(unknown) { fail :unknown_rule(unknown) }
-  for id in ids {
+  for at, id in ids {
+    invariant @has_dropped(ids[..at], old self)
     invariant @keeps(old self) and (not (old self).is_tidy() or @is_tidy())
     invariant @book.follows(old @book, old touched, touched)
 
@@ -403,6 +421,47 @@ fn Sheet.declare(edit self, take declaration: Declaration<V>) -> (PropertyId, De
 // The claims are written in terms of these definitions, which are never compiled.
 
 pub spec fn Sheet.rule(self, id: RuleId) -> Checked<V>? { @rules.get(id)?.source }
+
+// Whether the rules are those of `before`, but for this one.
+pub spec fn Sheet.has_put(self, checked: Checked<V>, id: RuleId, before: Sheet<V>) -> Bool {
+  every each: RuleId {
+    identical(@rule(each), if each == id { checked } else { before.rule(each) })
+  }
+}
+
+// Whether the rules are those of `before`, and then these, in order.
+pub spec fn Sheet.has_added(self, rules: [Rule<V>], ids: [RuleId], before: Sheet<V>) -> Bool {
+  are_there = every at, id in ids {
+    @rule(id) is some(checked) and identical(some(checked.rule), rules.get(at))
+  }
+
+  are_in_order = every j in 0..ids.size {
+    every i in 0..j { ids[i] < ids[j] }
+  }
+
+  are_last = every id in ids {
+    every other: RuleId { before.rule(other) is none or other < id }
+  }
+
+  are_there and are_in_order and are_last and every other: RuleId {
+    ids.has(other) or identical(@rule(other), before.rule(other))
+  }
+}
+
+// Whether the rules are those of `before`, without these.
+pub spec fn Sheet.has_dropped(self, ids: [RuleId], before: Sheet<V>) -> Bool {
+  every each: RuleId {
+    identical(@rule(each), if ids.has(each) { none } else { before.rule(each) })
+  }
+}
+
+pub spec fn Sheet.has_layers(self, names: [Text]) -> Bool { @layers.keys() == names }
+
+// Whether the two have the same layers and the same inheritable properties.
+pub spec fn Sheet.has_terms_of(self, other: Sheet<V>) -> Bool {
+  @has_layers(other.layers.keys())
+    and every name: Text { @is_inheritable(name) == other.is_inheritable(name) }
+}
 
 // One of a rule's declarations, taken with one of its selectors. Both are positions in the rule.
 pub spec data Entrant { rule: RuleId, selector: Int, position: Int }

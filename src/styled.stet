@@ -23,6 +23,7 @@ pub type Styled {
   claim every id: NodeId { @entries.has(id) == @shape.has(id) }
   claim @shape.is_one_tree()
   claim every id, _ in @reported { @shape.has(id) }
+  claim every method except [add, describe, remove] { @has_nodes_of(old self) }
   claim every method except [take_reported] { @keeps_baselines(old self) }
 
 // Returns a tree of one node, for a rulebook that has no rules yet.
@@ -142,7 +143,7 @@ pub fn Styled.apply_rules(
   earlier: ProofOnly<Rulebook>,
 ) {
   proved require @is_fresh(earlier), book.differs_by(earlier, touched)
-  claim @is_fresh(book)
+  claim @is_fresh(book) and identical(@shape, old @shape)
 
   index = Index.of(touched)
   var due = Set<NodeId>(), affected = List<NodeId>()
@@ -150,6 +151,7 @@ pub fn Styled.apply_rules(
   prove every id, _ in @entries { order.has(id) } by { root_holds_all(@shape, id) }
   for at, id in order {
     invariant identical(@shape, old @shape) and affected.is_empty() and @keeps_baselines(old self)
+    invariant @has_nodes_of(old self)
     invariant every other, entry in @entries {
       if order[..at].has(other) {
         entry.style.is_fresh(book, entry.node, @input_of(other))
@@ -197,6 +199,7 @@ fn Styled.spread(edit self, book: Rulebook, take starts: List<NodeId>) {
     invariant if was_ready { @is_fresh_except(book, pending, none) }
     invariant every each in pending { @shape.has(each) }
     invariant identical(@shape, old @shape) and @keeps_baselines(old self)
+    invariant @has_nodes_of(old self)
     decreases pending.sum(each => (old self).shape.reach(each))
 
     @restyle(book, id, false, edit pending)
@@ -272,6 +275,10 @@ pub fn Styled.input_of(self, id: NodeId) -> Input {
 // The claims are written in terms of these definitions, which are never compiled.
 
 pub spec fn Styled.node_of(self, id: NodeId) -> Node? { @entries.get(id)?.node }
+
+pub spec fn Styled.has_nodes_of(self, before: Styled) -> Bool {
+  every id: NodeId { identical(@node_of(id), before.node_of(id)) }
+}
 
 pub spec fn Styled.style_of(self, id: NodeId) -> Style {
   require @shape.has(id)

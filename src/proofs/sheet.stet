@@ -234,9 +234,10 @@ pub proof fn candidates_are_current<V: Owned + Copy>(sheet: Sheet<V>, subjects: 
   }
 }
 
-// A change of rules doesn't alter what was last reported.
+// A change of rules doesn't alter the layers, what's inheritable or what was last reported.
 pub proof fn reports_are_kept<V: Owned + Copy>(before: Sheet<V>, sheet: Sheet<V>) {
   require sheet.keeps(before)
+  claim sheet.has_terms_of(before)
   claim every values: Values {
     if before.can_report(values) {
       sheet.can_report(values) and sheet.reads_alike(before, values)
