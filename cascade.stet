@@ -79,6 +79,9 @@ pub type Tree<V: Owned + Copy + Equal> { sheet: Sheet<V>, styled: Styled }
   // Every node has the style that a fresh pass would give it.
   claim @styled.is_fresh(@sheet.book)
   claim @sheet.is_tidy()
+  claim every pub method except [add_rule, add_rules, replace_rule, remove_rule, remove_rules] {
+    every id: RuleId { identical(@sheet.rule(id), (old @sheet).rule(id)) }
+  }
   // The layers and the inheritable properties are fixed.
   claim every pub method { @sheet.has_terms_of(old @sheet) }
   // Only a report changes what the next report will be compared with.
@@ -112,6 +115,7 @@ spec fn Tree.has_nodes_of(self, before: Tree<V>) -> Bool {
 // only the properties in `inherited` are passed down.
 pub fn Tree.new(take root_node: Node, layers: [Text], inherited: [Text] = []) -> Tree<V>
     fails RuleError {
+  claim if succeeds { identical(result.styled.node_of(root), some(root_node)) }
   claim if succeeds { result.sheet.has_layers(layers) }
   claim if succeeds {
     every property: Text {
@@ -267,21 +271,39 @@ pub fn Tree.children(self, id: NodeId) -> List<NodeId> fails NodeError {
 pub fn Tree.work(self) -> Work { @styled.work }
 
 pub fn Tree.add(edit self, place: Place, take node: Node) -> ignorable NodeId fails NodeError {
+  claim fails == ((old @styled.shape).parent_at(place) is none)
+  claim if succeeds {
+    not (old self).has(result) and @styled.has_put(node, result, old @styled)
+  }
+
+  claim if succeeds { @styled.shape.has_placed(result, place, old @styled.shape) }
+
   @styled.add(@sheet.book, place, node)
 }
 
 // Moves a node, along with its descendants.
 pub fn Tree.move(edit self, id: NodeId, place: Place) fails NodeError {
+  claim succeeds == (old @styled.shape).can_move(id, place)
+  claim if succeeds { @styled.shape.has_placed(id, place, old @styled.shape) }
+  claim @styled.has_nodes_of(old @styled)
+
   @styled.move(@sheet.book, id, place)
 }
 
 // Removes a node and its descendants, and returns their ids.
 pub fn Tree.remove(edit self, id: NodeId) -> ignorable List<NodeId> fails NodeError {
+  claim fails == (id == root or not (old self).has(id))
+  claim if succeeds { @styled.has_cut(id, result, old @styled) }
+
   @styled.remove(@sheet.book, id)
 }
 
 // Replaces a node's kind, identifier, tags and attributes.
 pub fn Tree.describe(edit self, id: NodeId, take node: Node) fails NodeError {
+  claim succeeds == @has(id)
+  claim if succeeds { @styled.has_put(node, id, old @styled) }
+  claim identical(@styled.shape, old @styled.shape)
+
   @styled.describe(@sheet.book, id, node)
 }
 

@@ -189,7 +189,11 @@ pub fn Shape.is_upstream(self, first: NodeId, second: NodeId) -> Bool {
 // Adds a node, with an id that has never been used.
 pub fn Shape.add(edit self, place: Place) -> NodeId fails NodeError {
   claim if fails { identical(self, old self) }
-  claim if succeeds { not (old self).has(result) }
+  claim fails == ((old self).parent_at(place) is none)
+  claim if succeeds {
+    not (old self).has(result) and @has_placed(result, place, old self)
+  }
+
   claim if succeeds {
     every id: NodeId { @has(id) == (id == result or (old self).has(id)) }
   }
@@ -213,6 +217,8 @@ pub fn Shape.add(edit self, place: Place) -> NodeId fails NodeError {
 pub fn Shape.move(edit self, id: NodeId, place: Place) fails NodeError {
   proved require @is_one_tree()
   claim if fails { identical(self, old self) }
+  claim succeeds == (old self).can_move(id, place)
+  claim if succeeds { @has_placed(id, place, old self) }
   claim every other: NodeId { @has(other) == (old self).has(other) }
   claim if succeeds {
     every other: NodeId {
@@ -313,7 +319,8 @@ fn Shape.remove_last_leaf(edit self, id: NodeId) {
 }
 
 fn Shape.gap_at(self, place: Place) -> Gap fails NodeError {
-  claim if succeeds { @has_gap(result) }
+  claim fails == (@parent_at(place) is none)
+  claim if succeeds { @has_gap(result) and @parent_at(place) == result.parent }
 
   match place {
     :first_in(parent) => Gap { parent, previous: none, next: @links_of(parent).first_child }
@@ -350,7 +357,7 @@ fn Shape.attach(edit self, id: NodeId, gap: Gap) {
   }
 
   claim every other: NodeId { @has(other) == (old self).has(other) }
-  claim @at(id).next == gap.next
+  claim @at(id).next == gap.next and @at(id).previous == gap.previous
   claim every other: NodeId {
     other == id or gap.next == other or @feeder(other) == (old self).feeder(other)
   }
@@ -475,6 +482,33 @@ pub spec fn Shape.above(self, id: NodeId) -> NodeId? { @links.get(id)?.parent }
 
 // The same, for its previous sibling.
 pub spec fn Shape.before(self, id: NodeId) -> NodeId? { @links.get(id)?.previous }
+
+// Returns the parent that a node at this place would have, or none if there's no such place.
+pub spec fn Shape.parent_at(self, place: Place) -> NodeId? {
+  match place {
+    :first_in(parent) | :last_in(parent) => if @has(parent) { parent } else { none }
+    :before(sibling) | :after(sibling) => @above(sibling)
+  }
+}
+
+pub spec fn Shape.can_move(self, id: NodeId, place: Place) -> Bool {
+  @has(id) and @parent_at(place) is some(parent) and not @is_inside(parent, id)
+}
+
+// Whether a node is now at that place, and no other has a new parent.
+pub spec fn Shape.has_placed(self, id: NodeId, place: Place, earlier: Shape) -> Bool {
+  links = @links.get(id) else return false
+  is_in_order = match place {
+    :first_in(_) => links.previous is none
+    :last_in(_) => links.next is none
+    :before(sibling) => sibling == id or links.next == sibling
+    :after(sibling) => sibling == id or links.previous == sibling
+  }
+
+  is_in_order and every each: NodeId {
+    @above(each) == if each == id { earlier.parent_at(place) } else { earlier.above(each) }
+  }
+}
 
 // A node has no parent while it's being moved or removed, but between edits only the root lacks
 // one.

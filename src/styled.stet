@@ -28,6 +28,10 @@ pub type Styled {
 
 // Returns a tree of one node, for a rulebook that has no rules yet.
 pub fn Styled.new(take node: Node) -> Styled {
+  claim every id: NodeId {
+    identical(result.node_of(id), if id == root { node } else { none })
+  }
+
   claim every id: NodeId { result.baseline(id).settings.is_empty() }
   claim every book: Rulebook { not book.index.steps.is_empty() or result.is_fresh(book) }
 
@@ -66,6 +70,12 @@ pub fn Styled.add(edit self, book: Rulebook, place: Place, take node: Node) -> N
     fails NodeError {
   claim if (old self).is_fresh(book) { @is_fresh(book) }
   claim if fails { identical(self, old self) }
+  claim fails == ((old @shape).parent_at(place) is none)
+  claim if succeeds {
+    not (old @shape).has(result) and @shape.has_placed(result, place, old @shape)
+  }
+
+  claim if succeeds { @has_put(node, result, old self) }
 
   id = @shape.add(place)
   @entries[id] = Entry { node, style: Style.new() }
@@ -80,6 +90,9 @@ pub fn Styled.add(edit self, book: Rulebook, place: Place, take node: Node) -> N
 pub fn Styled.describe(edit self, book: Rulebook, id: NodeId, take node: Node) fails NodeError {
   claim if (old self).is_fresh(book) { @is_fresh(book) }
   claim if fails { identical(self, old self) }
+  claim succeeds == @shape.has(id)
+  claim identical(@shape, old @shape)
+  claim if succeeds { @has_put(node, id, old self) }
 
   edit entry = @entries.get(id) else fail :unknown_node(id)
   entry.node = node
@@ -90,6 +103,8 @@ pub fn Styled.describe(edit self, book: Rulebook, id: NodeId, take node: Node) f
 pub fn Styled.move(edit self, book: Rulebook, id: NodeId, place: Place) fails NodeError {
   claim if (old self).is_fresh(book) { @is_fresh(book) }
   claim if fails { identical(self, old self) }
+  claim succeeds == (old @shape).can_move(id, place)
+  claim if succeeds { @shape.has_placed(id, place, old @shape) }
 
   old_next = @shape.links_of(id).next
   @shape.move(id, place)
@@ -108,6 +123,8 @@ pub fn Styled.move(edit self, book: Rulebook, id: NodeId, place: Place) fails No
 pub fn Styled.remove(edit self, book: Rulebook, id: NodeId) -> List<NodeId> fails NodeError {
   claim if (old self).is_fresh(book) { @is_fresh(book) }
   claim if fails { identical(self, old self) }
+  claim fails == (id == root or not (old @shape).has(id))
+  claim if succeeds { @has_cut(id, result, old self) }
 
   next = @shape.links_of(id).next
   removed = @shape.remove(id)
@@ -193,6 +210,7 @@ fn Styled.spread(edit self, book: Rulebook, take starts: List<NodeId>) {
 
   proved require every id in starts { @shape.has(id) }
   claim if was_ready { @is_fresh(book) }
+  claim identical(@shape, old @shape)
 
   var pending = starts
   while pending.pop() is some(id) {
@@ -278,6 +296,21 @@ pub spec fn Styled.node_of(self, id: NodeId) -> Node? { @entries.get(id)?.node }
 
 pub spec fn Styled.has_nodes_of(self, before: Styled) -> Bool {
   every id: NodeId { identical(@node_of(id), before.node_of(id)) }
+}
+
+// Whether the nodes are those of `before`, but for this one.
+pub spec fn Styled.has_put(self, node: Node, id: NodeId, before: Styled) -> Bool {
+  every each: NodeId {
+    identical(@node_of(each), if each == id { node } else { before.node_of(each) })
+  }
+}
+
+// Whether the nodes are those of `before`, without `top` and its descendants, which are `removed`.
+pub spec fn Styled.has_cut(self, top: NodeId, removed: [NodeId], before: Styled) -> Bool {
+  every id: NodeId {
+    removed.has(id) == before.shape.is_inside(id, top)
+      and identical(@node_of(id), if removed.has(id) { none } else { before.node_of(id) })
+  }
 }
 
 pub spec fn Styled.style_of(self, id: NodeId) -> Style {
