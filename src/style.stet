@@ -3,6 +3,8 @@
 // A first child is handed its Input by its parent, and any other node by its previous sibling. So
 // an edit spreads along just those two links, and stops where a node hands on what it did before.
 
+part proofs/style
+
 import ./node { Node }
 import ./rulebook { Rulebook, Touched }
 import ./steps { Context, Index, Link, Match, StepId }
@@ -129,50 +131,5 @@ pub spec fn Style.is_settled(self, book: Rulebook) -> Bool {
 pub spec fn Style.can_be_updated(self, book: Rulebook, node: Node, input: Input) -> Bool {
   @is_settled(book) or any step in @subjects {
     not book.index.gives(Match { step, then: none }, node, input.context)
-  }
-}
-
-// A change of rules can only start at a node that matches one of the touched steps.
-pub proof fn survives_change(
-  style: Style,
-  node: Node,
-  input: Input,
-  earlier: Rulebook,
-  book: Rulebook,
-  touched: Touched,
-  index: Index,
-  matches: [Match],
-) {
-  require book.differs_by(earlier, touched), style.is_settled(earlier)
-  require every id: StepId { index.steps.get(id) == touched.get(id) }
-  require every each: Match { matches.has(each) == index.gives(each, node, input.context) }
-  claim if not matches.any(found => found.then is none) { style.can_be_updated(book, node, input) }
-  claim if matches.is_empty() and style.is_fresh(earlier, node, input) {
-    style.is_fresh(book, node, input)
-  }
-
-  if every step in style.subjects { not touched.has(step) } {
-    flat_map_same(
-      style.subjects,
-      step => book.brought_by(step),
-      style.subjects,
-      step => earlier.brought_by(step),
-    )
-    prove style.is_settled(book)
-  }
-
-  prove every step in style.subjects {
-    not touched.has(step)
-      or matches.has(Match { step, then: none })
-      or not (book.index.gives(Match { step, then: none }, node, input.context)
-        or earlier.index.gives(Match { step, then: none }, node, input.context))
-  }
-
-  if matches.is_empty() {
-    prove every each: Match {
-      book.index.gives(each, node, input.context) == earlier.index.gives(each, node, input.context)
-    } by {
-      prove not matches.has(each)
-    }
   }
 }

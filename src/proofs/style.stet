@@ -1,0 +1,48 @@
+// Why a change of rules leaves most styles fresh.
+
+part of style
+
+// A change of rules can only start at a node that matches one of the touched steps.
+pub proof fn survives_change(
+  style: Style,
+  node: Node,
+  input: Input,
+  earlier: Rulebook,
+  book: Rulebook,
+  touched: Touched,
+  index: Index,
+  matches: [Match],
+) {
+  require book.differs_by(earlier, touched), style.is_settled(earlier)
+  require every id: StepId { index.steps.get(id) == touched.get(id) }
+  require every each: Match { matches.has(each) == index.gives(each, node, input.context) }
+  claim if not matches.any(found => found.then is none) { style.can_be_updated(book, node, input) }
+  claim if matches.is_empty() and style.is_fresh(earlier, node, input) {
+    style.is_fresh(book, node, input)
+  }
+
+  if every step in style.subjects { not touched.has(step) } {
+    flat_map_same(
+      style.subjects,
+      step => book.brought_by(step),
+      style.subjects,
+      step => earlier.brought_by(step),
+    )
+    prove style.is_settled(book)
+  }
+
+  prove every step in style.subjects {
+    not touched.has(step)
+      or matches.has(Match { step, then: none })
+      or not (book.index.gives(Match { step, then: none }, node, input.context)
+        or earlier.index.gives(Match { step, then: none }, node, input.context))
+  }
+
+  if matches.is_empty() {
+    prove every each: Match {
+      book.index.gives(each, node, input.context) == earlier.index.gives(each, node, input.context)
+    } by {
+      prove not matches.has(each)
+    }
+  }
+}
