@@ -5,7 +5,7 @@ import ./selector { Specificity }
 import ./shape { NodeError, NodeId }
 import ./sheet { Sheet, candidates_are_current }
 import ./styled { Styled }
-import ./values { Candidate, DeclarationId, PropertyId, Rank, RuleId }
+import ./values { Candidate, DeclarationId, PropertyId, Rank, RuleId, declares, first_ones_win }
 
 // A declaration, and where it comes from. `node` is the one that its rule matched, which is an
 // ancestor if the value is inherited.
@@ -220,9 +220,12 @@ fn best_first<V: Owned + Copy>(sheet: Sheet<V>, styled: Styled, id: NodeId) -> L
     ranked.has(each) == sheet.book.brought_by_all(style.subjects).has(each)
   }
 
-  prove every j in 0..ranked.size {
-    every i in 0..j { ranked[i].rank >= ranked[j].rank }
-  }
+  proof first_ones_win(
+    style.values,
+    sheet.book.brought_by_all(style.subjects),
+    style.inherited(),
+    ranked,
+  )
 
   ranked
 }
@@ -262,10 +265,6 @@ fn source_of<V: Owned + Copy>(sheet: Sheet<V>, contender: Contender) -> Source<V
 
 spec fn leader(found: Map<PropertyId, List<Contender>>, property: PropertyId) -> DeclarationId? {
   found.get(property)?.first()?.rank.declaration
-}
-
-spec fn declares(candidates: [Candidate], property: PropertyId) -> Bool {
-  candidates.any(each => each.property == property)
 }
 
 spec fn are_citable<V: Owned + Copy>(

@@ -111,13 +111,7 @@ pub fn Rulebook.remove(
     @endings(id) == (old self).endings(id) - if id == subject { 1 } else { 0 }
   }
 
-  claim every id: StepId {
-    every each: Candidate {
-      is_kept = (old self).brought_by(id).has(each)
-        and not (id == subject and declarations.has(each.rank.declaration))
-      if @brought_by(id).has(each) { is_kept } else { not is_kept or @endings(id) == 0 }
-    }
-  }
+  claim @has_lost(declarations, subject, old self)
 
   spec at = @uses_made.find_where(use => use.subject == subject) else 0
   spec path = @uses_made[at].steps
@@ -201,6 +195,7 @@ pub spec fn Rulebook.brought_by_all(self, subjects: [StepId]) -> [Candidate] {
 
 // Whether `touched` has every step that differs between the two books.
 pub spec fn Rulebook.differs_by(self, earlier: Rulebook, touched: Touched) -> Bool {
+  opaque
   is_recorded = every id: StepId {
     was = earlier.index.steps.get(id)
     now = @index.steps.get(id)
@@ -257,9 +252,27 @@ pub spec fn leads_to(index: Index, after: Link?, leads: [Lead]) -> Bool {
 
 // Whether each selector that's still in the book has the steps that it had.
 pub spec fn Rulebook.keeps_spellings(self, before: Rulebook) -> Bool {
+  opaque
   every subject: StepId {
     every selector: Selector {
       if before.spells(subject, selector) and @endings(subject) > 0 { @spells(subject, selector) }
+    }
+  }
+}
+
+// Whether just these declarations have gone from one step, and any from a step that's unused.
+pub spec fn Rulebook.has_lost(
+  self,
+  declarations: Set<DeclarationId>,
+  subject: StepId,
+  before: Rulebook,
+) -> Bool {
+  opaque
+  every id: StepId {
+    every each: Candidate {
+      is_kept = before.brought_by(id).has(each)
+        and not (id == subject and declarations.has(each.rank.declaration))
+      if @brought_by(id).has(each) { is_kept } else { not is_kept or @endings(id) == 0 }
     }
   }
 }

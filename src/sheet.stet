@@ -115,7 +115,12 @@ pub fn Sheet.new(layers: [Text], inheritable: [Text]) -> Sheet<V> fails RuleErro
     if not layer_names.add(name) { fail :repeated_layer(name) }
   }
 
-  for name in inheritable { properties.add(name) }
+  for at, name in inheritable {
+    invariant every each: Text { properties.has(each) == inheritable[..at].has(each) }
+
+    properties.add(name)
+  }
+
   Sheet { book: Rulebook.new(PropertyId(properties.size)), layers: layer_names, properties }
 }
 
@@ -203,10 +208,12 @@ pub fn Sheet.replace(edit self, id: RuleId, checked: Checked<V>, edit touched: T
 
   // Filing comes first so that the steps that both versions have keep their ids. Otherwise a new
   // value for `.dark label` would change the context of everything under `.dark`.
+  proof brings_its_own(previous, id, @properties.keys())
+  prove if (old self).is_tidy() { @is_tidy_but_for(previous) }
+  spec unfiled = self
   @rules[id] = @file(id, checked, edit touched)
-  prove if (old self).is_tidy() { @is_tidy_but_for(previous) } by {
-    brings_its_own(previous, id, (old @properties).keys())
-  }
+  prove if unfiled.is_tidy_but_for(previous) { @is_tidy_but_for(previous) }
+  prove @has_put(checked, id, old self)
 
   @unfile(previous, edit touched)
 }
@@ -355,9 +362,8 @@ fn Sheet.unfile(edit self, filed: Filed<V>, edit touched: Touched) {
 
     spec before = @book
     @book.remove(subject, filed.declarations, edit touched)
-    prove every id, other in @rules { other.is_booked(@book) } by {
-      stays_booked(@rules, id, @properties.keys(), before, @book, filed)
-    }
+    prove every step: StepId { @book.endings(step) >= endings_in(@rules, step) }
+    proof stay_booked(@rules, @properties.keys(), before, @book, filed, subject)
   }
 
   for id in filed.declarations {

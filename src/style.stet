@@ -95,6 +95,10 @@ fn shared_if_equal(take values: Values, other: Frozen<Values>) -> Frozen<Values>
 
 // Whether this is the style that working everything out from the node and its input gives.
 pub spec fn Style.is_fresh(self, book: Rulebook, node: Node, input: Input) -> Bool {
+  opaque
+
+  claim if result { @is_settled(book) }
+
   @is_matched(book.index, node, input.context)
     and @for_next_sibling.inherited == input.inherited
     and @is_settled(book)

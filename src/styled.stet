@@ -82,6 +82,7 @@ pub fn Styled.add(edit self, book: Rulebook, place: Place, take node: Node) -> N
   var pending = stack_of([@shape.at(id).next])
   proof same_feeders_same_inputs(old self, self)
   prove if (old self).is_fresh(book) { @is_fresh_except(book, pending + [id], id) }
+  prove @has_put(old node, id, old self) and @keeps_baselines(old self)
   @restyle(book, id, true, edit pending)
   @spread(book, pending)
   id
@@ -147,6 +148,7 @@ pub fn Styled.remove(edit self, book: Rulebook, id: NodeId) -> List<NodeId> fail
 
   proof same_feeders_same_inputs(old self, self)
   prove if (old self).is_fresh(book) { @is_fresh_except(book, stack_of([next]), none) }
+  prove @has_cut(id, removed, old self) and @keeps_baselines(old self)
   @spread(book, stack_of([next]))
   removed
 }

@@ -26,6 +26,7 @@ fn parse_selector(edit input: Scanner) -> Selector fails ParseError {
 
   var leads = List<Lead>()
   loop {
+    invariant input.remaining() <= old input.remaining()
     decreases input.remaining()
 
     input.skip_while(spaces)

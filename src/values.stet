@@ -145,3 +145,51 @@ pub spec fn beats(a: Rank, b: Rank) -> Bool {
   if a.rule != b.rule { return a.rule > b.rule }
   a.declaration > b.declaration
 }
+
+pub spec fn declares(candidates: [Candidate], property: PropertyId) -> Bool {
+  candidates.any(each => each.property == property)
+}
+
+// If the candidates are put best first, each property's first is the one that gives its value.
+pub proof fn first_ones_win(
+  values: Values,
+  candidates: [Candidate],
+  inherited: Values,
+  ranked: [Candidate],
+) {
+  require values.is_settled_from(candidates, inherited)
+  require every each: Candidate { ranked.has(each) == candidates.has(each) }
+  require every j in 0..ranked.size {
+    every i in 0..j { ranked[i].rank >= ranked[j].rank }
+  }
+
+  claim every at, each in ranked {
+    declares(ranked[..at], each.property) or values.get(each.property) == each.rank.declaration
+  }
+
+  claim every property: PropertyId {
+    if declares(ranked, property) {
+      values.get(property) is not none
+    } else {
+      values.get(property) == inherited.get(property)
+    }
+  }
+
+  prove every at, each in ranked {
+    declares(ranked[..at], each.property) or values.get(each.property) == each.rank.declaration
+  } by {
+    prove declares(candidates, each.property)
+    prove every winner in candidates {
+      if winner.property == each.property
+          and is_unbeaten(winner, candidates)
+          and not declares(ranked[..at], each.property) {
+        winner.rank.declaration == each.rank.declaration
+      }
+    } by {
+      prove not beats(each.rank, winner.rank)
+      prove ranked.find(winner) is some(later)
+        and later >= at
+        and ranked[at].rank >= ranked[later].rank
+    }
+  }
+}

@@ -57,6 +57,7 @@ spec fn are_ranked<V: Owned>(
 }
 
 spec fn Filed.is_booked(self, book: Rulebook) -> Bool {
+  opaque
   @subjects.size == @source.selectors.size
     and @subjects.size == @candidates.size
     and every at, subject in @subjects {
@@ -91,30 +92,48 @@ spec fn is_stored<V: Owned>(
     and identical(stored.value, given.1)
 }
 
-// Taking one rule's selector out of the book leaves another rule in it.
-proof fn stays_booked<V: Owned>(
+// Taking one rule's selector out of the book leaves the other rules in it.
+proof fn stay_booked<V: Owned>(
   rules: Map<RuleId, Filed<V>>,
-  id: RuleId,
   properties: [Text],
   before: Rulebook,
   book: Rulebook,
   gone: Filed<V>,
+  subject: StepId,
 ) {
-  require rules.get(id) is some(filed)
-    and filed.is_booked(before)
-    and filed.is_ranked(id, properties)
-    and gone.is_apart_from(filed)
-  require book.keeps_spellings(before)
-  require every step: StepId { book.endings(step) >= endings_in(rules, step) }
-  require every step: StepId {
-    every each in before.brought_by(step) {
-      book.brought_by(step).has(each) or gone.owns(each.rank.declaration) or book.endings(step) == 0
-    }
+  require every id, filed in rules {
+    filed.is_booked(before) and filed.is_ranked(id, properties) and gone.is_apart_from(filed)
   }
 
-  claim rules[id].is_booked(book)
+  require every id: DeclarationId { gone.declarations.has(id) == gone.owns(id) }
+  require book.keeps_spellings(before), book.has_lost(gone.declarations, subject, before)
+  require every step: StepId { book.endings(step) >= endings_in(rules, step) }
+  claim every _, filed in rules { filed.is_booked(book) }
 
-  prove every subject in rules[id].subjects { endings_in(rules, subject) > 0 }
+  prove every _, filed in rules { filed.is_booked(book) } by {
+    prove every step in filed.subjects { endings_in(rules, step) > 0 }
+    prove every all in filed.candidates {
+      every each in all { not gone.declarations.has(each.rank.declaration) }
+    }
+
+    stays_booked(filed, before, book, gone.declarations, subject)
+  }
+}
+
+proof fn stays_booked<V: Owned>(
+  filed: Filed<V>,
+  before: Rulebook,
+  book: Rulebook,
+  lost: Set<DeclarationId>,
+  subject: StepId,
+) {
+  require filed.is_booked(before), every step in filed.subjects { book.endings(step) > 0 }
+  require every all in filed.candidates {
+    every each in all { not lost.has(each.rank.declaration) }
+  }
+
+  require book.keeps_spellings(before), book.has_lost(lost, subject, before)
+  claim filed.is_booked(book)
 }
 
 proof fn brings_its_own<V: Owned>(filed: Filed<V>, id: RuleId, properties: [Text]) {
