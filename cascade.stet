@@ -10,6 +10,9 @@
 
 pub module
 
+must only panic explicitly
+must terminate
+
 import ./src/explain as explaining
 import ./src/meaning { is_cascaded, values_are_cascaded, values_are_current }
 import ./src/node as nodes
@@ -247,7 +250,23 @@ pub fn Tree.take_changes(edit self) -> ignorable List<Change<V>> {
     changes.append(report.changes(@sheet, id, before, @styled.at(id).style.values))
   }
 
+  prove every id: NodeId {
+    every property: Text {
+      not differs((old self).last_reported(id, property), (old self).current(id, property))
+        or changes.any(change => change.node == id and change.property == property)
+    }
+  }
+
   @sheet.mark_reported()
+  prove every id: NodeId {
+    if @styled.shape.has(id) {
+      @sheet.can_report(@styled.baseline(id))
+        and @sheet.reads_alike(old @sheet, @styled.baseline(id))
+    }
+  } by {
+    prove if @styled.shape.has(id) { (old @sheet).are_current(@styled.baseline(id)) }
+  }
+
   changes
 }
 

@@ -1,6 +1,9 @@
 // Says why a node has the values that it has.
 
-import ./meaning { inherits_from_parent, values_are_current }
+part proofs/explain
+
+import ./meaning { candidates_of, inherits_from_parent, values_are_current, values_are_settled }
+import ./rulebook { Rulebook }
 import ./selector { Specificity }
 import ./shape { NodeError, NodeId }
 import ./sheet { Sheet, candidates_are_current }
@@ -112,28 +115,58 @@ fn contenders<V: Owned + Copy>(
       inherits_from_parent(sheet.book, styled, child, property)
     }
 
-    spec sought = untraced
-    ranked = best_first(sheet, styled, ancestor)
-    for at, candidate in ranked {
-      invariant are_citable(found, sheet)
-      invariant every property: PropertyId {
-        untraced.has(property) == (sought.has(property) and not declares(ranked[..at], property))
-      }
-
-      invariant every property: PropertyId {
-        leader(found, property)
-          == if untraced.has(property) {
-            leader(declared, property)
-          } else {
-            style.values.get(property)
-          }
-      }
-
-      if untraced.swap_remove(candidate.property) { enter(edit found, candidate, ancestor) }
-    }
+    trace_to(sheet, styled, ancestor, edit untraced, edit found)
   }
 
   found
+}
+
+// Adds an ancestor's best declaration of each untraced property that it declares.
+fn trace_to<V: Owned + Copy>(
+  sheet: Sheet<V>,
+  styled: Styled,
+  ancestor: NodeId,
+  edit untraced: Set<PropertyId>,
+  edit found: Map<PropertyId, List<Contender>>,
+) {
+  spec style = styled.style_of(ancestor)
+
+  proved require styled.is_fresh(sheet.book), sheet.is_tidy(), styled.shape.has(ancestor)
+  proved require are_citable(found, sheet)
+  claim are_citable(found, sheet)
+  claim every property in untraced {
+    (old untraced).has(property) and style.inherited().get(property) == style.values.get(property)
+  }
+
+  claim every property: PropertyId {
+    was = leader(old found, property)
+    is_traced = (old untraced).has(property) and not untraced.has(property)
+    leader(found, property)
+      == if is_traced and was is none { style.values.get(property) } else { was }
+  }
+
+  ranked = best_first(sheet.book, styled, ancestor)
+  proof all_are_usable(sheet, styled, ancestor, ranked)
+  for at, candidate in ranked {
+    invariant are_citable(found, sheet)
+    invariant every property: PropertyId {
+      untraced.has(property)
+        == ((old untraced).has(property) and not declares(ranked[..at], property))
+    }
+
+    invariant every property: PropertyId {
+      was = leader(old found, property)
+      is_traced = (old untraced).has(property) and not untraced.has(property)
+      leader(found, property)
+        == if is_traced and was is none { style.values.get(property) } else { was }
+    }
+
+    spec before = found
+    if untraced.swap_remove(candidate.property) {
+      enter(edit found, candidate, ancestor)
+      proof stay_citable(before, found, sheet, candidate, ancestor)
+    }
+  }
 }
 
 // Returns each property's declarations on a node itself, best first.
@@ -151,7 +184,8 @@ fn declared_on<V: Owned + Copy>(
   }
 
   var found = Map<PropertyId, List<Contender>>(), seen = Set<DeclarationId>()
-  ranked = best_first(sheet, styled, id)
+  ranked = best_first(sheet.book, styled, id)
+  proof all_are_usable(sheet, styled, id, ranked)
   for at, candidate in ranked {
     invariant are_citable(found, sheet)
     invariant every declaration in seen {
@@ -164,7 +198,13 @@ fn declared_on<V: Owned + Copy>(
     }
 
     // If several selectors of one rule match, only the most specific counts.
-    if seen.add(candidate.rank.declaration) { enter(edit found, candidate, id) }
+    spec before = found
+    if seen.add(candidate.rank.declaration) {
+      enter(edit found, candidate, id)
+      proof stay_citable(before, found, sheet, candidate, id)
+    } else {
+      prove declares(ranked[..at], candidate.property)
+    }
   }
 
   found
@@ -180,22 +220,17 @@ fn enter(edit found: Map<PropertyId, List<Contender>>, candidate: Candidate, nod
       }
   }
 
-  claim every property, ranked in found {
-    if property == candidate.property {
-      ranked == ((old found).get(property) else []) + [Contender { node, rank: candidate.rank }]
-    } else {
-      (old found).get(property) == ranked
-    }
-  }
+  claim has_entered(old found, found, candidate, node)
 
   found.get_or_insert(candidate.property, []).push(Contender { node, rank: candidate.rank })
 }
 
-fn best_first<V: Owned + Copy>(sheet: Sheet<V>, styled: Styled, id: NodeId) -> List<Candidate> {
-  proved require styled.is_fresh(sheet.book), sheet.is_tidy(), styled.shape.has(id)
+fn best_first(book: Rulebook, styled: Styled, id: NodeId) -> List<Candidate> {
   spec style = styled.style_of(id)
-  claim every each in result {
-    sheet.is_current(each.property, each.rank.declaration) and sheet.can_cite(each.rank)
+
+  proved require styled.is_fresh(book), styled.shape.has(id)
+  claim every each: Candidate {
+    result.has(each) == candidates_of(book, styled, id).has(each)
   }
 
   claim every at, each in result {
@@ -211,23 +246,19 @@ fn best_first<V: Owned + Copy>(sheet: Sheet<V>, styled: Styled, id: NodeId) -> L
     }
   }
 
-  proof candidates_are_current(sheet, style.subjects)
-  prove every step in style.subjects { sheet.book.index.steps.has(step) }
-  candidates = sheet.book.candidates(styled.at(id).style.subjects)
-  prove style.values.is_settled_from(candidates, style.inherited())
-  ranked = candidates.sorted_by(each => each.rank).reversed()
-  prove every each: Candidate {
-    ranked.has(each) == sheet.book.brought_by_all(style.subjects).has(each)
+  proof values_are_settled(book, styled, id)
+  ranked = by_rank(book.candidates(styled.at(id).style.subjects))
+  proof first_ones_win(style.values, candidates_of(book, styled, id), style.inherited(), ranked)
+  ranked
+}
+
+fn by_rank(take candidates: List<Candidate>) -> List<Candidate> {
+  claim every each: Candidate { result.has(each) == candidates.has(each) }
+  claim every j in 0..result.size {
+    every i in 0..j { result[i].rank >= result[j].rank }
   }
 
-  proof first_ones_win(
-    style.values,
-    sheet.book.brought_by_all(style.subjects),
-    style.inherited(),
-    ranked,
-  )
-
-  ranked
+  candidates.sorted_by(each => each.rank).reversed()
 }
 
 fn losers_of<V: Owned + Copy>(sheet: Sheet<V>, ranked: [Contender]) -> List<Loser<V>> {
@@ -258,22 +289,5 @@ fn source_of<V: Owned + Copy>(sheet: Sheet<V>, contender: Contender) -> Source<V
     layer: sheet.layer_name(rank.layer),
     selector: sheet.selector_of(rank.rule),
     specificity: rank.specificity,
-  }
-}
-
-// The claims are written in terms of these definitions, which are never compiled.
-
-spec fn leader(found: Map<PropertyId, List<Contender>>, property: PropertyId) -> DeclarationId? {
-  found.get(property)?.first()?.rank.declaration
-}
-
-spec fn are_citable<V: Owned + Copy>(
-  found: Map<PropertyId, List<Contender>>,
-  sheet: Sheet<V>,
-) -> Bool {
-  every property, ranked in found {
-    sheet.has_property(property)
-      and ranked.size > 0
-      and every each in ranked { sheet.can_cite(each.rank) }
   }
 }

@@ -5,8 +5,6 @@
 
 part proofs/shape
 
-must only panic explicitly
-
 pub type NodeId = distinct Int
 
 pub const root = NodeId(0)

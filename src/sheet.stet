@@ -208,11 +208,16 @@ pub fn Sheet.replace(edit self, id: RuleId, checked: Checked<V>, edit touched: T
 
   // Filing comes first so that the steps that both versions have keep their ids. Otherwise a new
   // value for `.dark label` would change the context of everything under `.dark`.
-  proof brings_its_own(previous, id, @properties.keys())
-  prove if (old self).is_tidy() { @is_tidy_but_for(previous) }
+  proof loses_one_rule(old self, self, id, previous)
   spec unfiled = self
   @rules[id] = @file(id, checked, edit touched)
-  prove if unfiled.is_tidy_but_for(previous) { @is_tidy_but_for(previous) }
+  proof stays_tidy_but_for(unfiled, self, id, previous)
+  prove every _, other in @rules { previous.is_apart_from(other) }
+  prove every step: StepId {
+    @book.endings(step) >= endings_in(@rules, step) + previous.subjects.count_of(step)
+  }
+
+  prove @keeps(old self) and @book.follows(old @book, old touched, touched)
   prove @has_put(checked, id, old self)
 
   @unfile(previous, edit touched)
@@ -229,10 +234,11 @@ pub fn Sheet.remove(edit self, ids: [RuleId], edit touched: Touched) fails RuleE
     invariant @keeps(old self) and (not (old self).is_tidy() or @is_tidy())
     invariant @book.follows(old @book, old touched, touched)
 
+    spec before = self
+
     // A rule that's listed twice is already gone the second time.
     if @rules.swap_remove(id) is some(filed) {
-      proof brings_its_own(filed, id, @properties.keys())
-      prove if (old self).is_tidy() { @is_tidy_but_for(filed) }
+      proof loses_one_rule(before, self, id, filed)
       @unfile(filed, edit touched)
     }
   }
@@ -251,7 +257,9 @@ pub fn Sheet.mark_reported(edit self) {
       (old @retired).has(each) or identical(@declarations.get(each), (old @declarations).get(each))
     }
 
+    spec stored = @declarations
     @declarations.swap_remove(id)
+    proof stay_declared(@rules, stored, @declarations, id)
   }
 
   @first_unreported = DeclarationId(@next_declaration)
@@ -367,6 +375,7 @@ fn Sheet.unfile(edit self, filed: Filed<V>, edit touched: Touched) {
   }
 
   for id in filed.declarations {
+    invariant every _, other in @rules { other.is_declared(@declarations) }
     invariant every each: DeclarationId {
       (filed.owns(each) and each >= @first_unreported)
         or identical(@declarations.get(each), (old @declarations).get(each))
@@ -376,7 +385,10 @@ fn Sheet.unfile(edit self, filed: Filed<V>, edit touched: Touched) {
       (old @retired).has(each) or (filed.owns(each) and each < @first_unreported)
     }
 
+    spec stored = @declarations
+    prove every _, other in @rules { not other.owns(id) }
     if id < @first_unreported { @retired.push(id) } else { @declarations.swap_remove(id) }
+    proof stay_declared(@rules, stored, @declarations, id)
   }
 }
 
@@ -421,6 +433,8 @@ fn Sheet.declare(edit self, take declaration: Declaration<V>) -> (PropertyId, De
   id = DeclarationId(@next_declaration)
   @next_declaration += 1
   @declarations[id] = declaration
+  proof stay_declared(@rules, old @declarations, @declarations, id)
+  proof stay_ranked(@rules, (old @properties).keys(), @properties.keys())
   (property, id)
 }
 
@@ -509,6 +523,7 @@ pub spec fn Sheet.can_read(self, values: Values) -> Bool {
 
 // Whether it can, and will be able to until the next report.
 pub spec fn Sheet.can_report(self, values: Values) -> Bool {
+  opaque
   @can_read(values) and every property: PropertyId {
     if values.get(property) is some(id) { id < @first_unreported }
   }
@@ -522,6 +537,7 @@ pub spec fn Sheet.has_layer_of(self, checked: Checked<V>) -> Bool {
 
 // Whether the sheet can say where a declaration of this rank comes from.
 pub spec fn Sheet.can_cite(self, rank: Rank) -> Bool {
+  opaque
   @stored(rank.declaration) is not none
     and @layer_at(rank.layer) is not none
     and @rule(rank.rule) is not none
@@ -535,6 +551,7 @@ pub spec fn Sheet.reads_alike(self, other: Sheet<V>, values: Values) -> Bool {
 
 // The value that a node's settings give the property of this name.
 pub spec fn Sheet.lookup(self, values: Values, name: Str) -> V? {
+  opaque
   property = @property_id(name) else return none
   id = values.get(property) else return none
   @stored(id)?.value
@@ -555,6 +572,7 @@ pub spec fn Sheet.keeps(self, before: Sheet<V>) -> Bool {
 
 // Whether the book has nothing left of a rule that was removed or replaced.
 pub spec fn Sheet.is_tidy(self) -> Bool {
+  opaque
   every step: StepId {
     every each in @book.brought_by(step) {
       @rules.get(each.rank.rule) is some(filed) and filed.brings(step, each)

@@ -80,8 +80,7 @@ pub fn Styled.add(edit self, book: Rulebook, place: Place, take node: Node) -> N
   id = @shape.add(place)
   @entries[id] = Entry { node, style: Style.new() }
   var pending = stack_of([@shape.at(id).next])
-  proof same_feeders_same_inputs(old self, self)
-  prove if (old self).is_fresh(book) { @is_fresh_except(book, pending + [id], id) }
+  proof others_stay_fresh(old self, self, book, pending + [id], id)
   prove @has_put(old node, id, old self) and @keeps_baselines(old self)
   @restyle(book, id, true, edit pending)
   @spread(book, pending)
@@ -97,7 +96,7 @@ pub fn Styled.describe(edit self, book: Rulebook, id: NodeId, take node: Node) f
 
   edit entry = @entries.get(id) else fail :unknown_node(id)
   entry.node = node
-  proof same_feeders_same_inputs(old self, self)
+  proof others_stay_fresh(old self, self, book, stack_of([id]), none)
   @spread(book, stack_of([id]))
 }
 
@@ -110,13 +109,14 @@ pub fn Styled.move(edit self, book: Rulebook, id: NodeId, place: Place) fails No
   old_next = @shape.links_of(id).next
   @shape.move(id, place)
   new_next = @shape.at(id).next
-  proof same_feeders_same_inputs(old self, self)
 
   // Either order gives the same values. But a node that's restyled too early is handed what's about
   // to change, and could spread that over much of the tree, only for it to be undone.
   if old_next is some(left) and @shape.is_upstream(left, id) {
+    proof others_stay_fresh(old self, self, book, stack_of([old_next, id, new_next]), none)
     @spread(book, stack_of([old_next, id, new_next]))
   } else {
+    proof others_stay_fresh(old self, self, book, stack_of([id, new_next, old_next]), none)
     @spread(book, stack_of([id, new_next, old_next]))
   }
 }
@@ -146,8 +146,7 @@ pub fn Styled.remove(edit self, book: Rulebook, id: NodeId) -> List<NodeId> fail
     @reported.swap_remove(gone)
   }
 
-  proof same_feeders_same_inputs(old self, self)
-  prove if (old self).is_fresh(book) { @is_fresh_except(book, stack_of([next]), none) }
+  proof others_stay_fresh(old self, self, book, stack_of([next]), none)
   prove @has_cut(id, removed, old self) and @keeps_baselines(old self)
   @spread(book, stack_of([next]))
   removed
@@ -342,17 +341,32 @@ spec fn Styled.is_fresh_except(
   pending: [NodeId],
   unsettled: NodeId?,
 ) -> Bool {
+  opaque
   every id, entry in @entries {
     (unsettled == id or entry.style.is_settled(book))
       and (pending.has(id) or entry.style.is_fresh(book, entry.node, @input_of(id)))
   }
 }
 
-proof fn same_feeders_same_inputs(a: Styled, b: Styled) {
-  require every id, entry in b.entries { not a.shape.has(id) or a.style_of(id) == entry.style }
-  claim every id, _ in b.entries {
-    if a.shape.has(id) and a.shape.feeder(id) == b.shape.feeder(id) {
-      a.input_of(id) == b.input_of(id)
-    }
+// A style stays fresh as long as its node and the one that feeds it are the same.
+proof fn others_stay_fresh(
+  before: Styled,
+  tree: Styled,
+  book: Rulebook,
+  pending: [NodeId],
+  added: NodeId?,
+) {
+  require every id, entry in tree.entries {
+    if before.shape.has(id) { before.style_of(id) == entry.style } else { added == id }
   }
+
+  require every id, entry in tree.entries {
+    pending.has(id)
+      or (identical(before.node_of(id), some(entry.node))
+        and before.shape.feeder(id) == tree.shape.feeder(id))
+  }
+
+  claim if before.is_fresh(book) { tree.is_fresh_except(book, pending, added) }
+
+  prove every id, _ in tree.entries { pending.has(id) or before.input_of(id) == tree.input_of(id) }
 }

@@ -27,7 +27,7 @@ pub proof fn values_are_cascaded<V: Owned + Copy>(
 
   if sheet.property_id(name) is some(property) {
     candidates = candidates_of(sheet.book, tree, id)
-    prove style.values.is_settled_from(candidates, style.inherited())
+    values_are_settled(sheet.book, tree, id)
     if candidates.any(each => each.property == property) {
       prove every winner in candidates {
         if winner.property == property
@@ -49,6 +49,18 @@ pub spec fn candidates_of(book: Rulebook, tree: Styled, id: NodeId) -> [Candidat
   require tree.shape.has(id)
 
   book.brought_by_all(tree.style_of(id).subjects)
+}
+
+pub proof fn values_are_settled(book: Rulebook, tree: Styled, id: NodeId) {
+  require tree.is_fresh(book), tree.shape.has(id)
+  claim every step in tree.style_of(id).subjects { book.index.steps.has(step) }
+  claim tree.style_of(id).values
+    .is_settled_from(candidates_of(book, tree, id), tree.style_of(id).inherited())
+
+  if tree.node_of(id) is some(node) {
+    prove tree.style_of(id).is_fresh(book, node, tree.input_of(id))
+    prove tree.style_of(id).is_matched(book.index, node, tree.input_of(id).context)
+  }
 }
 
 proof fn unbeaten_wins<V: Owned + Copy>(
@@ -156,7 +168,7 @@ pub proof fn values_are_current<V: Owned + Copy>(sheet: Sheet<V>, tree: Styled, 
   style = tree.style_of(id)
   if tree.shape.above(id) is some(parent) { values_are_current(sheet, tree, parent) }
   candidates_are_current(sheet, style.subjects)
-  prove style.values.is_settled_from(candidates_of(sheet.book, tree, id), style.inherited())
+  values_are_settled(sheet.book, tree, id)
   prove every property: PropertyId {
     if style.values.get(property) is some(declaration) { sheet.is_current(property, declaration) }
   } by {

@@ -7,6 +7,7 @@ spec fn endings_in<V: Owned>(rules: Map<RuleId, Filed<V>>, step: StepId) -> Int 
 }
 
 spec fn Sheet.is_tidy_but_for(self, gone: Filed<V>) -> Bool {
+  opaque
   every step: StepId {
     every each in @book.brought_by(step) {
       (@rules.get(each.rank.rule) is some(filed) and filed.brings(step, each))
@@ -31,6 +32,7 @@ spec fn Filed.brings(self, step: StepId, candidate: Candidate) -> Bool {
 }
 
 spec fn Filed.is_ranked(self, rule: RuleId, properties: [Text]) -> Bool {
+  opaque
   @selector == @source.rule.selector
     and @candidates.size == @source.selectors.size
     and (every id: DeclarationId { @declarations.has(id) == @owns(id) })
@@ -77,6 +79,7 @@ spec fn is_booked(
 }
 
 spec fn Filed.is_declared(self, declarations: Map<DeclarationId, Declaration<V>>) -> Bool {
+  opaque
   every id: DeclarationId {
     not @owns(id) or is_stored(declarations, id, @source.rule.declarations[Int(id) - Int(@first)])
   }
@@ -262,4 +265,58 @@ pub proof fn reports_are_kept<V: Owned + Copy>(before: Sheet<V>, sheet: Sheet<V>
       sheet.can_report(values) and sheet.reads_alike(before, values)
     }
   }
+}
+
+proof fn loses_one_rule<V: Owned + Copy>(
+  before: Sheet<V>,
+  sheet: Sheet<V>,
+  id: RuleId,
+  gone: Filed<V>,
+) {
+  require identical(before.rules.get(id), some(gone)), identical(before.book, sheet.book)
+  require every other: RuleId {
+    other == id or identical(sheet.rules.get(other), before.rules.get(other))
+  }
+
+  claim if before.is_tidy() { sheet.is_tidy_but_for(gone) }
+  claim every each: DeclarationId { gone.declarations.has(each) == gone.owns(each) }
+
+  brings_its_own(gone, id, before.properties.keys())
+}
+
+proof fn stays_tidy_but_for<V: Owned + Copy>(
+  before: Sheet<V>,
+  sheet: Sheet<V>,
+  id: RuleId,
+  gone: Filed<V>,
+) {
+  require not before.rules.has(id), sheet.rules.has(id)
+  require every other: RuleId {
+    other == id or identical(sheet.rules.get(other), before.rules.get(other))
+  }
+
+  require every step: StepId {
+    every each in sheet.book.brought_by(step) {
+      before.book.brought_by(step).has(each)
+        or (each.rank.rule == id and sheet.rules[id].brings(step, each))
+    }
+  }
+
+  claim if before.is_tidy_but_for(gone) { sheet.is_tidy_but_for(gone) }
+}
+
+proof fn stay_declared<V: Owned>(
+  rules: Map<RuleId, Filed<V>>,
+  before: Map<DeclarationId, Declaration<V>>,
+  after: Map<DeclarationId, Declaration<V>>,
+  changed: DeclarationId,
+) {
+  require every _, filed in rules { filed.is_declared(before) and not filed.owns(changed) }
+  require every id: DeclarationId { id == changed or identical(after.get(id), before.get(id)) }
+  claim every _, filed in rules { filed.is_declared(after) }
+}
+
+proof fn stay_ranked<V: Owned>(rules: Map<RuleId, Filed<V>>, before: [Text], after: [Text]) {
+  require before.is_prefix_of(after), every id, filed in rules { filed.is_ranked(id, before) }
+  claim every id, filed in rules { filed.is_ranked(id, after) }
 }
