@@ -275,14 +275,25 @@ pub fn Tree.size(self) -> Size { @styled.size() }
 
 pub fn Tree.has(self, id: NodeId) -> Bool { @styled.shape.has(id) }
 
-pub fn Tree.node(self, id: NodeId) -> read Node fails NodeError { @styled.entry(id).node }
+pub fn Tree.node(self, id: NodeId) -> read Node fails NodeError {
+  claim fails == not @has(id)
+  claim if succeeds { identical(some(result), @styled.node_of(id)) }
+
+  @styled.entry(id).node
+}
 
 // Returns none for the root.
 pub fn Tree.parent(self, id: NodeId) -> NodeId? fails NodeError {
+  claim fails == not @has(id)
+  claim if succeeds { result == @styled.shape.above(id) }
+
   @styled.shape.links_of(id).parent
 }
 
 pub fn Tree.children(self, id: NodeId) -> List<NodeId> fails NodeError {
+  claim fails == not @has(id)
+  claim if succeeds { @styled.shape.has_children(id, result) }
+
   @styled.shape.children(id)
 }
 

@@ -101,13 +101,26 @@ pub fn Shape.at(self, id: NodeId) -> Links {
 }
 
 pub fn Shape.children(self, id: NodeId) -> List<NodeId> fails NodeError {
+  claim fails == not @has(id)
+  claim if succeeds { @has_children(id, result) }
+
   var children = List<NodeId>(), next = @links_of(id).first_child
   while next is some(child) {
-    invariant if next is some(due) { @has(due) }
+    invariant if next is some(due) { @above(due) == id and @before(due) == children.last() }
+    invariant next
+      == if children.last() is some(last) { @links.get(last)?.next } else { @at(id).first_child }
+    invariant every at, each in children {
+      @above(each) == id and @before(each) == children.get(at - 1)
+    }
+
     decreases @reach(next)
 
     children.push(child)
     next = @at(child).next
+  }
+
+  prove every each: NodeId { @above(each) != id or children.has(each) } by {
+    row_has_all(self, id, children, each)
   }
 
   children
@@ -473,6 +486,12 @@ pub spec fn Shape.parent_at(self, place: Place) -> NodeId? {
     :first_in(parent) | :last_in(parent) => if @has(parent) { parent } else { none }
     :before(sibling) | :after(sibling) => @above(sibling)
   }
+}
+
+// Whether these are all of a node's children, in order.
+pub spec fn Shape.has_children(self, id: NodeId, children: [NodeId]) -> Bool {
+  is_in_order = every at, child in children { @before(child) == children.get(at - 1) }
+  is_in_order and every each: NodeId { children.has(each) == (@above(each) == id) }
 }
 
 pub spec fn Shape.can_move(self, id: NodeId, place: Place) -> Bool {

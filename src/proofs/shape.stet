@@ -116,3 +116,29 @@ proof fn walk_finds_all(shape: Shape, found: [NodeId], top: NodeId, id: NodeId) 
     walk_finds_all(shape, found, top, source)
   }
 }
+
+proof fn row_has_all(shape: Shape, parent: NodeId, row: [NodeId], id: NodeId) {
+  require shape.has(parent),
+    every at, each in row {
+      shape.above(each) == parent and shape.before(each) == row.get(at - 1)
+    }
+
+  require if row.last() is some(last) {
+    shape.at(last).next is none
+  } else {
+    shape.at(parent).first_child is none
+  }
+
+  decreases shape.level(id)
+  claim shape.above(id) != parent or row.has(id)
+
+  if shape.above(id) == parent {
+    parent_has_child(shape, id)
+    if shape.before(id) is some(previous) {
+      row_has_all(shape, parent, row, previous)
+      prove row.find(previous) is some(at) and row.get(at + 1) == id
+    } else {
+      prove row[0] == id
+    }
+  }
+}
