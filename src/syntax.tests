@@ -90,3 +90,57 @@ test "any text is either read or refused" (picks: List<u8>) {
 
   expect not selectors.is_empty()
 }
+
+// The proofs of a tree's values begin where parsing ends, so this tries selectors of every shape.
+test "any selectors read back as they were written" (first: Selector, others: List<Selector>) {
+  selectors = ([first] + others).map(selector => Selector {
+    leads: selector.leads.map(lead => Lead { ..lead, conditions: writable(lead.conditions) }),
+    subject: writable(selector.subject),
+  })
+
+  expect parse(selectors.map(selector => selector_text(selector)).join(", ")) == selectors
+}
+
+fn selector_text(selector: Selector) -> Text {
+  leads = selector.leads.map(lead => conditions_text(lead.conditions) + combinator(lead.relation))
+  leads.join("") + conditions_text(selector.subject)
+}
+
+table combinator(relation: Relation) -> Str {
+  :ancestor         => " "
+  :parent           => ">"
+  :earlier_sibling  => " ~ "
+  :previous_sibling => "+ "
+}
+
+// The syntax only has a kind first or in a :not, so any other is negated.
+fn writable(conditions: [Condition]) -> List<Condition> {
+  List.filled_by(conditions.size, at => Condition {
+    test: conditions[at].test,
+    is_negated: conditions[at].is_negated or (at > 0 and conditions[at].test is :kind(_)),
+  })
+}
+
+fn conditions_text(conditions: [Condition]) -> Text {
+  if conditions.is_empty() { return "*" }
+  texts = conditions.map(each => if each.is_negated {
+    ":not({test_text(each.test)})"
+  } else {
+    test_text(each.test)
+  })
+
+  texts.join("")
+}
+
+fn test_text(wanted: Test) -> Text {
+  match wanted {
+    :kind(name) => quote(name)
+    :id(name) => "#{quote(name)}"
+    :tag(name) => ".{quote(name)}"
+    :attribute(name, :anything) => "[{quote(name)}]"
+    :attribute(name, :equal(text)) => "[{quote(name)}={quote(text)}]"
+    :attribute(name, :prefix(text)) => "[{quote(name)}^={quote(text)}]"
+    :attribute(name, :suffix(text)) => "[{quote(name)}$={quote(text)}]"
+    :attribute(name, :substring(text)) => "[{quote(name)}*={quote(text)}]"
+  }
+}
