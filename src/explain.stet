@@ -187,7 +187,6 @@ fn declared_on<V: Owned + Copy>(
   ranked = best_first(sheet.book, styled, id)
   proof all_are_usable(sheet, styled, id, ranked)
   for at, candidate in ranked {
-    invariant are_citable(found, sheet)
     invariant every declaration in seen {
       ranked[..at].any(each => each.rank.declaration == declaration)
     }

@@ -251,7 +251,6 @@ pub fn Sheet.mark_reported(edit self) {
   }
 
   while @retired.pop() is some(id) {
-    invariant every _, filed in @rules { filed.is_declared(@declarations) }
     invariant every each in @retired { (old @retired).has(each) }
     invariant every each: DeclarationId {
       (old @retired).has(each) or identical(@declarations.get(each), (old @declarations).get(each))
@@ -404,8 +403,9 @@ fn Sheet.declare_all(edit self, declarations: [(Text, V)]) -> List<(PropertyId, 
 
   var settings = List<(PropertyId, DeclarationId)>()
   for done, (name, value) in declarations {
-    invariant @keeps(old self)
     invariant settings.size == done and @next_declaration == old @next_declaration + done
+
+    // The ids go up in the order written, which is why the later of two declarations wins.
     invariant every at, (property, id) in settings {
       Int(id) == old @next_declaration + at
         and @properties.keys().get(Int(property)) == declarations[at].0
@@ -433,7 +433,6 @@ fn Sheet.declare(edit self, take declaration: Declaration<V>) -> (PropertyId, De
   id = DeclarationId(@next_declaration)
   @next_declaration += 1
   @declarations[id] = declaration
-  proof stay_declared(@rules, old @declarations, @declarations, id)
   proof stay_ranked(@rules, (old @properties).keys(), @properties.keys())
   (property, id)
 }

@@ -164,13 +164,7 @@ pub fn Index.of(steps: Map<StepId, Step>) -> Index {
   claim every id: StepId { result.steps.get(id) == steps.get(id) }
 
   var index = Index.new()
-  for id, step in steps {
-    invariant every each: StepId {
-      index.steps.get(each) == if _rest.has(each) { none } else { steps.get(each) }
-    }
-
-    index.add(id, step)
-  }
+  for id, step in steps { index.add(id, step) }
 
   index
 }

@@ -175,6 +175,7 @@ pub proof fn first_ones_win(
     }
   }
 
+  // The first for a property ranks as high as its winner, and doesn't beat it, so they're the same.
   prove every at, each in ranked {
     declares(ranked[..at], each.property) or values.get(each.property) == each.rank.declaration
   } by {

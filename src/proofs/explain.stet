@@ -66,7 +66,4 @@ proof fn all_are_usable<V: Owned + Copy>(
   claim every each in ranked { is_usable(each, sheet) }
 
   candidates_are_current(sheet, styled.style_of(id).subjects)
-  prove every each in ranked { is_usable(each, sheet) } by {
-    prove candidates_of(sheet.book, styled, id).has(each)
-  }
 }

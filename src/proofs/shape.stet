@@ -112,7 +112,6 @@ proof fn walk_finds_all(shape: Shape, found: [NodeId], top: NodeId, id: NodeId) 
   claim if shape.is_inside(id, top) { found.has(id) }
 
   if id != top and shape.is_inside(id, top) and shape.source(id) is some(source) {
-    prove shape.feeds(source, id) and shape.is_inside(source, top)
     walk_finds_all(shape, found, top, source)
   }
 }
@@ -133,10 +132,8 @@ proof fn row_has_all(shape: Shape, parent: NodeId, row: [NodeId], id: NodeId) {
   claim shape.above(id) != parent or row.has(id)
 
   if shape.above(id) == parent {
-    parent_has_child(shape, id)
     if shape.before(id) is some(previous) {
       row_has_all(shape, parent, row, previous)
-      prove row.find(previous) is some(at) and row.get(at + 1) == id
     } else {
       prove row[0] == id
     }

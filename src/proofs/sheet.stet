@@ -115,9 +115,6 @@ proof fn stay_booked<V: Owned>(
 
   prove every _, filed in rules { filed.is_booked(book) } by {
     prove every step in filed.subjects { endings_in(rules, step) > 0 }
-    prove every all in filed.candidates {
-      every each in all { not gone.declarations.has(each.rank.declaration) }
-    }
 
     stays_booked(filed, before, book, gone.declarations, subject)
   }

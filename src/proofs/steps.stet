@@ -70,9 +70,12 @@ proof fn index_misses_nothing(index: Index, found: Match, node: Node, context: C
 
   if index.gives(found, node, context) and index.steps.get(found.step) is some(step) {
     prove is_under(node, step.heading())
+
+    // The step is filed under that heading and the step before it, and the search looks there.
     prove takes(index.buckets.at(step.heading())?.get(step.after), found, node)
+
+    // So its bucket offers it, whichever sort of heading it has.
     prove offers(index.buckets.at(step.heading()), found, node, context)
-    cases step.heading()
   }
 }
 
@@ -81,14 +84,6 @@ proof fn index_adds_nothing(index: Index, found: Match, node: Node, context: Con
 
   prove every heading: Heading {
     if offers(index.buckets.at(heading), found, node, context) { index.gives(found, node, context) }
-  } by {
-    prove every after: Link? {
-      if context.allows(after) and takes(index.buckets.at(heading)?.get(after), found, node) {
-        index.gives(found, node, context)
-      }
-    } by {
-      prove index.buckets.filed(heading, after, found.step) is not none
-    }
   }
 
   prove not offers(index.buckets.at(:unfiled), found, node, context)

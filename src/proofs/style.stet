@@ -28,21 +28,11 @@ pub proof fn survives_change(
       style.subjects,
       step => earlier.brought_by(step),
     )
-    prove style.is_settled(book)
-  }
-
-  prove every step in style.subjects {
-    not touched.has(step)
-      or matches.has(Match { step, then: none })
-      or not (book.index.gives(Match { step, then: none }, node, input.context)
-        or earlier.index.gives(Match { step, then: none }, node, input.context))
   }
 
   if matches.is_empty() {
     prove every each: Match {
       book.index.gives(each, node, input.context) == earlier.index.gives(each, node, input.context)
-    } by {
-      prove not matches.has(each)
     }
   }
 }
