@@ -77,13 +77,38 @@ With 100,000 nodes and 1,000 rules (test/large.stet), tagging a row takes about 
 
 ## What's proved
 
-- No number of tags outweighs one identifier, and no number of kinds outweighs one tag, when two specificities are compared. Counting a selector's parts is only tested.
-- Of the declarations that match a node, one that nothing beats by layer, then specificity, then order gives the value. An inherited value is used exactly when none of them is for that property. Finding the declarations that match, and giving them their ranks, is only tested.
-- If every node's style was what working it out again from its parent and earlier siblings would give, that's still so after a node is added, moved, removed or changed. That a new tree starts that way, and that a change of rules keeps it so, is only tested.
-- An edit that's refused changes nothing.
+These hold for a new tree, and after any sequence of edits to its nodes and rules.
 
-The last two are checked for trees whose values are Ints, and not for every type of value. The proofs cover the calls that return. They don't rule out a panic or an endless loop in the package's own bookkeeping.
+- **Values.** `value` and `values` return what the cascade gives from the nodes and the parsed rules alone. src/meaning.stet says what that is, without the package's index or its stored styles:
+  - A rule applies to exactly the nodes that its selector describes, as in the table above.
+  - The later layer wins, then the more specific selector, then the later declaration.
+  - No number of tags outweighs one identifier, and no number of kinds outweighs one tag.
+  - A node takes its parent's value exactly when the property is inheritable and no declaration of it applies.
+- **Reports.** `take_changes` lists every value that differs from the last report, and none that doesn't, with the right `before` and `after`.
+- **Explanations.** `explain` has a winner for each of a node's values, and the winner's value is that value.
+- **The tree.** Every node is under the root, and the links have no cycle. `node`, `parent` and `children` show the tree that selectors are matched against.
+- **Edits to nodes.** `add` and `move` put a node at the place that you name, `remove` takes out just that subtree, and `describe` stores the node that you give. No other node gets another parent or description. They're refused only for an unknown id, for removing the root or giving it a sibling, and for moving a node into itself.
+- **Edits to rules.** Just the rules that you name are added, replaced or removed, and new ones go last. A removal is refused only for an unknown id. The layers and the inheritable properties never change.
+- **An edit that's refused changes nothing.**
+- **No panic, and no endless loop.** In the package's own code, no index or lookup fails and every loop ends.
+
+### Where the proofs stop
+
+- They start from a selector once it's parsed. Parsing is proved to end without a panic, but that it reads the text rightly is only tested.
+- They're checked for values that are Ints, Texts, F64s, a variant and a record (proved.stet), and not for every type at once. `stet prove` in your program proves those that it needs for your own type, which takes about 20 seconds the first time.
+- Eight additions to 64-bit counters, such as the next id, are checked for overflow at run time.
+- They don't cover running out of memory, or a panic or endless loop in the standard library or in your type's `==`.
+
+`stet add` takes about a minute, and counts those eight as unproved guards. It also counts 11 loops that may not end, since it doesn't use the claims that show that they do.
 
 ## What's only tested
 
-Selector parsing and matching, which properties are inheritable, explanations, reports of changes, and how much an edit recomputes. tests/fresh_pass.tests makes random edits to nodes and rules, and compares each value, explanation and report with those of a plain cascade that starts afresh each time. It also checks that an edit settles a node's values again only if the node is new, or matches or inherits something else.
+- How a selector's text is read, and `quote`. Selectors of any shape are written out and read back.
+- Which rules and lists of layers are refused.
+- The description that `set_tag` and `set_attribute` pass to `describe`, and that an edit leaves the other siblings in their order.
+- An explanation's losers and their reasons, and the rule, layer, selector and node that it names.
+- The order of reports, values and explanations, and that none lists an item twice.
+- `size`, and that a removed rule's memory is freed.
+- How much an edit recomputes. It settles a node's values again only if the node is new, or matches or inherits something else. It matches a node again only if the node is at the edit, or the edit changed how it stands to some selector.
+
+tests/fresh_pass.tests makes random edits of every kind, some of which are refused. It compares each value, explanation and report with those of a plain cascade that starts afresh each time, and checks both counts of work.
