@@ -4,27 +4,36 @@
 // Each edit is compared with tagging a row, so the machine's speed doesn't matter. One that goes
 // through all the rows takes a hundred times as long as that.
 
-import cascade { Node, NodeId, Rule, Tree, root }
+import cascade { Node, NodeId, Place, Rule, Tree, root }
 import random
 
 const row_count = 40_000
 const edit_count = 1000
 const most_times_as_long = 20
 
+type Edit = describe | set_tag | set_attribute | add(Side) | move(Side) | remove | read
+
+// "Any" is another row each time, and "one" is always the same.
+type Side = first | last | before_any | after_any | inside_any | before_one | after_one
+
+// `rows` is in a random order.
 type Table { tree: Tree<Int>, rows: List<NodeId> }
 
 fn main() -> u8 {
+  var edits: List<Edit> = [:describe, :set_attribute, :remove, :read]
+  for side in Side.all { edits.extend([:add(side), :move(side)]) }
+
   plain = Table.new()
-  limit = plain.time((edit tree, row) => tree.set_tag(row, "hot", true)) * most_times_as_long
-  taken = plain.time((edit tree, row) => tree.move(row, :first_in(root)))
-  if report("sort the rows", taken, limit) { 0 } else { 1 }
+  limit = plain.time(:set_tag) * most_times_as_long
+  slow = edits.count(each => is_slow("{each}", plain.time(each), limit))
+  if slow == 0 { 0 } else { 1 }
 }
 
-// Returns a table whose `rows` are listed in a random order.
 fn Table.new() -> Table {
   var tree = Tree<Int>.new(Node { kind: "table" }, ["base"]), rows = List<NodeId>()
   tree.add_rule(Rule("base", "row + row", [("gap", 1)]))
   for _ in 0..row_count { rows.push(tree.add(:last_in(root), Node { kind: "row" })) }
+  tree.take_changes()
 
   var rng = random.new(1)
   rng.shuffle(edit rows)
@@ -32,20 +41,48 @@ fn Table.new() -> Table {
 }
 
 // Returns how long the edits take. It's the best of several runs, since the machine may be busy.
-fn Table.time<E>(self, change: fn(edit Tree<Int>, NodeId) fails E) -> Duration {
-  var best = 1h
-  for _ in 0..5 {
-    var tree = copy @tree
+fn Table.time(self, change: Edit) -> Duration {
+  var best = 1h, edited = copy self
+  for run in 0..5 {
     start = Clock.monotonic()
-    for row in @rows[..edit_count] { change(edit tree, row) }
+    for at in run * edit_count..(run + 1) * edit_count { edited.make(change, at) }
     best = min(best, Clock.monotonic() - start)
   }
 
   best
 }
 
-// Returns whether the edit was quick enough.
-fn report(name: Str, taken: Duration, limit: Duration) -> Bool {
+fn Table.make(edit self, change: Edit, at: Int) {
+  row = @rows[at]
+  match change {
+    :describe => @tree.describe(row, Node { ..@tree.node(row), kind: "heading" })
+    :set_tag => @tree.set_tag(row, "hot", true)
+    :set_attribute => @tree.set_attribute(row, "due", "monday")
+    :add(side) => _ = @tree.add(@place(side, at), @tree.node(row))
+    :move(side) => @tree.move(row, @place(side, at))
+    :remove => _ = @tree.remove(row)
+    :read => _ = (@tree.value(row, "gap"), @tree.values(row), @tree.explain(row))
+  }
+
+  @tree.take_changes()
+}
+
+// The rows that are edited come from the start of the list, and these from its end.
+fn Table.place(self, side: Side, at: Int) -> Place {
+  one = @rows[@rows.size - 1]
+  other = @rows[@rows.size - 1 - at]
+  match side {
+    :first => :first_in(root)
+    :last => :last_in(root)
+    :before_any => :before(other)
+    :after_any => :after(other)
+    :inside_any => :first_in(other)
+    :before_one => :before(one)
+    :after_one => :after(one)
+  }
+}
+
+fn is_slow(name: Str, taken: Duration, limit: Duration) -> Bool {
   Console.print("{name}: {taken}{if taken > limit { ", but the limit is {limit}" } else { "" }}")
-  taken <= limit
+  taken > limit
 }
