@@ -172,33 +172,6 @@ pub fn Shape.subtree(self, top: NodeId) -> List<NodeId> {
   found
 }
 
-// Whether `first` is `second`, one of its ancestors, or an earlier sibling of one of those. No
-// other node can affect the style of `second`.
-pub fn Shape.is_upstream(self, first: NodeId, second: NodeId) -> Bool {
-  proved require @has(first), @has(second)
-
-  var sibling = second
-  while @at(sibling).parent != @at(first).parent {
-    invariant @has(sibling)
-    decreases @level(sibling)
-
-    sibling = @at(sibling).parent else return false
-  }
-
-  // Walking on from both costs no more than the distance between them, whichever comes first.
-  var from_first = first, from_sibling = sibling
-  while from_first != sibling {
-    invariant @has(from_first) and @has(from_sibling)
-    decreases @reach(from_first)
-
-    from_first = @at(from_first).next else return false
-    from_sibling = @at(from_sibling).next else return true
-    if from_sibling == first { return false }
-  }
-
-  true
-}
-
 // Adds a node, with an id that has never been used.
 pub fn Shape.add(edit self, place: Place) -> NodeId fails NodeError {
   claim if fails { identical(self, old self) }

@@ -67,15 +67,3 @@ test "an edit that wouldn't leave a tree is refused, and changes nothing" {
   expect shape.remove(root) fails :removing_root
   expect shape.links == sample().links and shape.next_id == sample().next_id
 }
-
-test "a node is upstream of its later siblings, and of its own and their descendants" {
-  shape = sample()
-  downstream = List.filled_by(7, first => {
-    shape.subtree(root)
-      .filter(id => shape.is_upstream(NodeId(first), id))
-      .map(id => "{id}")
-      .join("")
-  })
-
-  expect downstream == ["0124653", "124653", "24653", "3", "465", "5", "6"]
-}

@@ -1,6 +1,7 @@
 // A tree whose nodes' styles are kept up to date as it's edited.
 
 import ./node { Node }
+import ./order { Order }
 import ./rulebook { Rulebook, Touched }
 import ./shape { NodeError, NodeId, Place, Shape, root, root_holds_all }
 import ./steps { Index, StepId }
@@ -17,10 +18,12 @@ pub type Styled {
   pub readonly shape: Shape,
   pub readonly work: Work = Work {},
   entries: Map<NodeId, Entry>,
+  order: Order = Order.new(),
   // What each node's values were at the last report, if they've been settled again since.
   reported: Map<NodeId, Values> = Map(),
 }
   claim every id: NodeId { @entries.has(id) == @shape.has(id) }
+  claim every id: NodeId { @order.has(id) == @shape.has(id) }
   claim @shape.is_one_tree()
   claim every id, _ in @reported { @shape.has(id) }
   claim every method except [add, describe, remove] { @has_nodes_of(old self) }
@@ -78,6 +81,7 @@ pub fn Styled.add(edit self, book: Rulebook, place: Place, take node: Node) -> N
   claim if succeeds { @has_put(node, result, old self) }
 
   id = @shape.add(place)
+  @order.place(@shape, id)
   @entries[id] = Entry { node, style: Style.new() }
   var pending = stack_of([@shape.at(id).next])
   proof others_stay_fresh(old self, self, book, pending + [id], id)
@@ -108,11 +112,12 @@ pub fn Styled.move(edit self, book: Rulebook, id: NodeId, place: Place) fails No
 
   old_next = @shape.links_of(id).next
   @shape.move(id, place)
+  @order.place(@shape, id)
   new_next = @shape.at(id).next
 
   // Either order gives the same values. But a node that's restyled too early is handed what's about
   // to change, and could spread that over much of the tree, only for it to be undone.
-  if old_next is some(left) and @shape.is_upstream(left, id) {
+  if old_next is some(left) and @order.is_upstream(@shape, left, id) {
     proof others_stay_fresh(old self, self, book, stack_of([old_next, id, new_next]), none)
     @spread(book, stack_of([old_next, id, new_next]))
   } else {
@@ -142,7 +147,12 @@ pub fn Styled.remove(edit self, book: Rulebook, id: NodeId) -> List<NodeId> fail
         == if removed[..at].has(other) { none } else { (old self).reported.get(other) }
     }
 
+    invariant every other: NodeId {
+      @order.has(other) == ((old @shape).has(other) and not removed[..at].has(other))
+    }
+
     @entries.swap_remove(gone)
+    @order.remove(gone)
     @reported.swap_remove(gone)
   }
 
