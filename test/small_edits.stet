@@ -8,6 +8,7 @@ import cascade { Node, NodeId, Place, Rule, Tree, root }
 import random
 
 const row_count = 40_000
+const rule_count = 5000
 const edit_count = 1000
 const most_times_as_long = 20
 
@@ -25,19 +26,31 @@ fn main() -> u8 {
 
   plain = Table.new()
   limit = plain.time(:set_tag) * most_times_as_long
-  slow = edits.count(each => is_slow("{each}", plain.time(each), limit))
+  var slow = edits.count(each => is_slow("{each}", plain.time(each), limit))
+  if is_slow("[key=N]", Table.new("[key=N]").time(:set_tag), limit) { slow += 1 }
   if slow == 0 { 0 } else { 1 }
 }
 
-fn Table.new() -> Table {
+// Given a selector, there's a rule for each of many numbers, with the number in place of its N.
+fn Table.new(selector: Str? = none) -> Table {
   var tree = Tree<Int>.new(Node { kind: "table" }, ["base"]), rows = List<NodeId>()
   tree.add_rule(Rule("base", "row + row", [("gap", 1)]))
-  for _ in 0..row_count { rows.push(tree.add(:last_in(root), Node { kind: "row" })) }
+  if selector is some(text) {
+    tree.add_rules(List.filled_by(rule_count, n => Rule("base", text.replace("N", "{n}"), [
+      ("gap", n),
+    ])))
+  }
+
+  for n in 0..row_count { rows.push(tree.add(:last_in(root), numbered_row(n))) }
   tree.take_changes()
 
   var rng = random.new(1)
   rng.shuffle(edit rows)
   Table { tree, rows }
+}
+
+fn numbered_row(n: Int) -> Node {
+  Node { kind: "row", attributes: Map.of_pairs([("key", "{n}")]) }
 }
 
 // Returns how long the edits take. It's the best of several runs, since the machine may be busy.
