@@ -1,8 +1,8 @@
-// Checks that an edit which affects few nodes is quick, however many others there are. `work()`
-// can't show that, since it doesn't count the search for what to restyle.
+// Checks that an edit which affects few nodes is quick, however many other nodes and rules there
+// are. `work()` can't show that, since it doesn't count the search for either.
 //
 // Each edit is compared with tagging a row, so the machine's speed doesn't matter. One that goes
-// through all the rows takes a hundred times as long as that.
+// through all the rows or all the rules takes about a hundred times as long as that.
 
 import cascade { Node, NodeId, Place, Rule, Tree, root }
 import random
@@ -27,8 +27,20 @@ fn main() -> u8 {
   plain = Table.new()
   limit = plain.time(:set_tag) * most_times_as_long
   var slow = edits.count(each => is_slow("{each}", plain.time(each), limit))
-  if is_slow("[key=N]", Table.new("[key=N]").time(:set_tag), limit) { slow += 1 }
+  slow += selectors().count(each => is_slow(each, Table.new(each).time(:set_tag), limit))
   if slow == 0 { 0 } else { 1 }
+}
+
+// Returns selectors that have one test of their own, of each sort, among tests that every row
+// passes.
+fn selectors() -> List<Text> {
+  common = "#item.item[role][role=item]"
+  var all: List<Text> = ["nN{common}"]
+  for own in ["#nN", ".nN", "[nN]", "[key=N]"] {
+    all.extend(["row{own}", "row{own}{common}", "row{common}{own}", "{common}{own} > *"])
+  }
+
+  all
 }
 
 // Given a selector, there's a rule for each of many numbers, with the number in place of its N.
@@ -50,7 +62,8 @@ fn Table.new(selector: Str? = none) -> Table {
 }
 
 fn numbered_row(n: Int) -> Node {
-  Node { kind: "row", attributes: Map.of_pairs([("key", "{n}")]) }
+  attributes = Map<Text, Text>.of_pairs([("role", "item"), ("key", "{n}")])
+  Node { kind: "row", id: "item", tags: ["item", "n{n}"], attributes }
 }
 
 // Returns how long the edits take. It's the best of several runs, since the machine may be busy.
