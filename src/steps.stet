@@ -129,26 +129,36 @@ type Group = Map<StepId, Step>
 // The steps that are filed under one name, grouped by the step that they go on from.
 type Bucket = Map<Link?, Group>
 
-// The one name that a step is filed under, which its node has to have.
-type Heading = id(Text) | tag(Text) | attribute(Text) | kind(Text) | unfiled
+// The one name that a step is filed under, which its node has to have. A `value` is an attribute's
+// name along with its value.
+type Heading = id(Text) | tag(Text) | value(Text, Text) | attribute(Text) | kind(Text) | unfiled
 
 type Buckets {
   by_id: Map<Text, Bucket> = Map(),
   by_tag: Map<Text, Bucket> = Map(),
+  by_value: Map<Text, Map<Text, Bucket>> = Map(),
   by_attribute: Map<Text, Bucket> = Map(),
   by_kind: Map<Text, Bucket> = Map(),
   unfiled: Bucket = Map(),
 }
 
 // A node is only tried against the steps that are filed under its own names.
-pub type Index { buckets: Buckets, pub readonly steps: ProofOnly<SpecMap<StepId, Step>> }
+pub type Index {
+  buckets: Buckets,
+  headings: Map<StepId, Heading> = Map(),
+  pub readonly steps: ProofOnly<SpecMap<StepId, Step>>,
+}
   // Each step is filed where it will be looked for, and nothing else is filed.
-  claim every id, step in @steps { @buckets.filed(step.heading(), step.after, id) == step }
+  claim every id, step in @steps {
+    @headings.get(id) is some(heading)
+      and step.needs(heading)
+      and @buckets.filed(heading, step.after, id) == step
+  }
   claim every heading: Heading {
     every after: Link? {
       every id: StepId {
         if @buckets.filed(heading, after, id) is some(step) {
-          @steps.get(id) == step and step.heading() == heading and step.after == after
+          @steps.get(id) == step and @headings.get(id) == heading and step.after == after
         }
       }
     }
@@ -169,7 +179,7 @@ pub fn Index.of(steps: Map<StepId, Step>) -> Index {
   index
 }
 
-pub fn Index.is_empty(self) -> Bool { @buckets == Buckets {} }
+pub fn Index.is_empty(self) -> Bool { @buckets == Buckets {} and @headings.is_empty() }
 
 pub fn Index.add(edit self, id: StepId, step: Step) {
   proved require not @steps.has(id)
@@ -177,7 +187,9 @@ pub fn Index.add(edit self, id: StepId, step: Step) {
     @steps.get(other) == if other == id { step } else { (old self).steps.get(other) }
   }
 
-  @buckets.add(step.heading(), id, step)
+  heading = @buckets.heading_for(step)
+  @buckets.add(heading, id, step)
+  @headings[id] = heading
   @steps = proof_only(@steps.with_entry(id, step))
 }
 
@@ -187,7 +199,8 @@ pub fn Index.remove(edit self, id: StepId, step: Step) {
     @steps.get(other) == if other == id { none } else { (old self).steps.get(other) }
   }
 
-  @buckets.remove(step.heading(), step.after, id)
+  @buckets.remove(@headings[id], step.after, id)
+  @headings.swap_remove(id)
   @steps = proof_only(@steps.without(id))
 }
 
@@ -228,15 +241,16 @@ fn Buckets.search(self, node: Node, context: Context) -> List<Match> {
   }
 
   spec tagged = found
-  for name, _ in node.attributes {
+  for name, value in node.attributes {
     invariant every each: Match {
       found.has(each)
-        == (tagged.has(each) or any done, _ in node.attributes {
-          not _rest.has(done) and offers(@by_attribute.get(done), each, node, context)
+        == (tagged.has(each) or any done, text in node.attributes {
+          not _rest.has(done) and @attribute_offers(done, text, each, node, context)
         })
     }
 
     try_bucket(@by_attribute.get(name), node, context, edit found)
+    try_bucket(@by_value.get(name)?.get(value), node, context, edit found)
   }
 
   found
@@ -311,6 +325,10 @@ inline fn Buckets.change(edit self, heading: Heading, change: fn(edit Bucket)) {
   match heading {
     :id(name) => change_named(edit @by_id, name, change)
     :tag(name) => change_named(edit @by_tag, name, change)
+    :value(name, value) => {
+      change_named(edit @by_value.get_or_insert(name, Map()), value, change)
+      if @by_value[name].is_empty() { @by_value.swap_remove(name) }
+    }
     :attribute(name) => change_named(edit @by_attribute, name, change)
     :kind(name) => change_named(edit @by_kind, name, change)
     :unfiled => change(edit @unfiled)
@@ -322,15 +340,26 @@ inline fn change_named(edit buckets: Map<Text, Bucket>, name: Str, change: fn(ed
   if buckets[name].is_empty() { buckets.swap_remove(name) }
 }
 
-fn Step.heading(self) -> Heading {
-  claim never panics
-  claim every node: Node { not node.satisfies(@conditions) or is_under(node, result) }
+// Returns whichever of a step's names has the fewest steps so far. So a thousand rules like
+// `.row.n17` aren't all filed under `row`, where every row would have to try them.
+fn Buckets.heading_for(self, step: Step) -> Heading {
+  claim step.needs(result)
 
-  rarest = @conditions.max_by(each => (not each.is_negated, rarity(each.test))) else return :unfiled
-  if rarest.is_negated { return :unfiled }
-  match rarest.test {
+  best = step.conditions.min_by(
+    each => (
+      each.is_negated,
+      @at(heading_of(each.test))?.get(step.after)?.size else 0,
+      -rarity(each.test),
+    )
+  ) else return :unfiled
+  if best.is_negated { :unfiled } else { heading_of(best.test) }
+}
+
+fn heading_of(wanted: Test) -> Heading {
+  match wanted {
     :id(name) => :id(name)
     :tag(name) => :tag(name)
+    :attribute(name, :equal(value)) => :value(name, value)
     :attribute(name, _) => :attribute(name)
     :kind(name) => :kind(name)
   }
@@ -342,6 +371,19 @@ table rarity(wanted: Test) -> Int {
   :tag(_)          => 2
   :attribute(_, _) => 1
   :kind(_)         => 0
+}
+
+fn Buckets.at(self, heading: Heading) -> read Bucket? {
+  from self
+
+  match heading {
+    :id(name) => @by_id.get(name)
+    :tag(name) => @by_tag.get(name)
+    :value(name, value) => @by_value.get(name)?.get(value)
+    :attribute(name) => @by_attribute.get(name)
+    :kind(name) => @by_kind.get(name)
+    :unfiled => @unfiled
+  }
 }
 
 // The claims are written in terms of these definitions, which are never compiled.

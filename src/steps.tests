@@ -46,7 +46,7 @@ test "a step goes on only from the relative that it names" {
 }
 
 test "a step that's removed leaves nothing behind" {
-  removed = step(each("*", "a", "#a", ".a", "[a]"))
+  removed = step(each("*", "a", "#a", ".a", "[a]", "[a=b]"))
   var index = index_of([removed])
   index.remove(StepId(0), removed)
   expect index.is_empty()
@@ -56,4 +56,17 @@ test "a step is found among many that differ only in the step before" {
   steps = List.filled_by(9, at => step("b", Link { step: StepId(100 + at), relation: :parent }))
   context = Context.new().for_first_child([Match { step: StepId(104), then: :parent }])
   expect index_of(steps + [step("b")]).numbers(Node { kind: "b" }, context) == [4, 9]
+}
+
+test "steps that share a name are filed under their others, and are still found and removed" {
+  texts = [".a.b[w=1]", ".a.b[w=1]:not(c)", "[w=1].b.a", ".a[w=2]", ".a"]
+  steps = texts.map(text => step(text))
+  var index = index_of(steps)
+  expect index.headings.values()
+    == [:tag("a"), :tag("b"), :value("w", "1"), :value("w", "2"), :tag("a")]
+
+  node = Node { kind: "box", tags: ["a", "b"], attributes: Map.of_pairs([("w", "1")]) }
+  expect index.numbers(node, Context.new()) == [0, 1, 2, 4]
+  for at, each in steps { index.remove(StepId(at), each) }
+  expect index.is_empty()
 }

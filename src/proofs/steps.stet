@@ -6,20 +6,17 @@ spec fn is_under(node: Node, heading: Heading) -> Bool {
   match heading {
     :id(name) => node.id == name
     :tag(name) => node.tags.has(name)
+    :value(name, value) => node.attributes.get(name) == value
     :attribute(name) => node.attributes.has(name)
     :kind(name) => node.kind == name
     :unfiled => true
   }
 }
 
-spec fn Buckets.at(self, heading: Heading) -> Bucket? {
-  match heading {
-    :id(name) => @by_id.get(name)
-    :tag(name) => @by_tag.get(name)
-    :attribute(name) => @by_attribute.get(name)
-    :kind(name) => @by_kind.get(name)
-    :unfiled => @unfiled
-  }
+// Whether every node that meets the step's conditions is under this heading.
+spec fn Step.needs(self, heading: Heading) -> Bool {
+  opaque
+  every node: Node { not node.satisfies(@conditions) or is_under(node, heading) }
 }
 
 spec fn Buckets.filed(self, heading: Heading, after: Link?, id: StepId) -> Step? {
@@ -62,20 +59,34 @@ spec fn Buckets.leads_to(self, found: Match, node: Node, context: Context) -> Bo
     or offers(@by_kind.get(node.kind), found, node, context)
     or (node.id is some(id) and offers(@by_id.get(id), found, node, context))
     or (any tag in node.tags { offers(@by_tag.get(tag), found, node, context) })
-    or (any name, _ in node.attributes { offers(@by_attribute.get(name), found, node, context) })
+    or (any name, value in node.attributes { @attribute_offers(name, value, found, node, context) })
+}
+
+spec fn Buckets.attribute_offers(
+  self,
+  name: Text,
+  value: Text,
+  found: Match,
+  node: Node,
+  context: Context,
+) -> Bool {
+  offers(@by_attribute.get(name), found, node, context)
+    or offers(@by_value.get(name)?.get(value), found, node, context)
 }
 
 proof fn index_misses_nothing(index: Index, found: Match, node: Node, context: Context) {
   claim if index.gives(found, node, context) { index.buckets.leads_to(found, node, context) }
 
-  if index.gives(found, node, context) and index.steps.get(found.step) is some(step) {
-    prove is_under(node, step.heading())
+  if index.gives(found, node, context)
+      and index.steps.get(found.step) is some(step)
+      and index.headings.get(found.step) is some(heading) {
+    prove is_under(node, heading)
 
     // The step is filed under that heading and the step before it, and the search looks there.
-    prove takes(index.buckets.at(step.heading())?.get(step.after), found, node)
+    prove takes(index.buckets.at(heading)?.get(step.after), found, node)
 
     // So its bucket offers it, whichever sort of heading it has.
-    prove offers(index.buckets.at(step.heading()), found, node, context)
+    prove offers(index.buckets.at(heading), found, node, context)
   }
 }
 
@@ -94,5 +105,12 @@ proof fn index_adds_nothing(index: Index, found: Match, node: Node, context: Con
         or offers(index.buckets.at(:id(name)), found, node, context)
         or offers(index.buckets.at(:tag(name)), found, node, context)
         or offers(index.buckets.at(:attribute(name)), found, node, context))
+  }
+
+  prove every name: Text {
+    every value: Text {
+      index.gives(found, node, context)
+        or not offers(index.buckets.at(:value(name, value)), found, node, context)
+    }
   }
 }
