@@ -150,3 +150,10 @@ test "a new value for a rule recomputes only the nodes that it matches" {
   expect tree.value(rows[500], "border") == "3"
   expect tree.work() == Work { matched: before.matched + 1, settled: before.settled + 1 }
 }
+
+test "removing an attribute leaves the others in their order" {
+  var tree = sample()
+  for name in ["x", "y", "width", "height"] { tree.set_attribute(root, name, "1") }
+  tree.set_attribute(root, "x", none)
+  expect tree.node(root).attributes.keys() == ["y", "width", "height"]
+}
