@@ -346,7 +346,12 @@ pub fn Tree.set_tag(edit self, id: NodeId, tag: Str, is_on: Bool) fails NodeErro
 // Sets an attribute, or removes it if `value` is none.
 pub fn Tree.set_attribute(edit self, id: NodeId, name: Str, value: Str?) fails NodeError {
   var node = copy @node(id)
-  if value is some(text) { node.attributes[name] = text } else { node.attributes.swap_remove(name) }
+  if value is some(text) {
+    node.attributes[name] = text
+  } else {
+    node.attributes.retain((each, _) => each != name)
+  }
+
   @describe(id, node)
 }
 
