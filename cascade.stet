@@ -324,6 +324,7 @@ pub fn Tree.move(edit self, id: NodeId, place: Place) fails NodeError {
 pub fn Tree.remove(edit self, id: NodeId) -> ignorable List<NodeId> fails NodeError {
   claim fails == (id == root or not (old self).has(id))
   claim if succeeds { @styled.has_cut(id, result, old @styled) }
+  claim if succeeds { @styled.shape.keeps_others(id, old @styled.shape) }
 
   @styled.remove(@sheet.book, id)
 }

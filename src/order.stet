@@ -24,8 +24,9 @@ pub fn Order.place(edit self, shape: Shape, id: NodeId) {
   claim every each: NodeId { @has(each) == shape.has(each) }
 
   links = shape.at(id)
+  @numbers[id] = 0
   previous = links.previous else {
-    @numbers[id] = if links.next is some(next) { @numbers[next] -% spacing } else { 0 }
+    if links.next is some(next) { @numbers[id] = @numbers[next] -% spacing }
     return
   }
 
@@ -34,8 +35,8 @@ pub fn Order.place(edit self, shape: Shape, id: NodeId) {
   var number = @numbers[previous], step = spacing
   var run: List<NodeId> = [id], next = links.next
   while next is some(sibling) {
-    invariant run.has(id) and every each in run { shape.has(each) }
-    invariant if next is some(due) { shape.has(due) and shape.level(id) < shape.level(due) }
+    invariant every each in run { shape.has(each) }
+    invariant if next is some(due) { shape.has(due) }
     decreases shape.reach(next)
 
     room = (@numbers[sibling] -% number) / (run.size + 1)
@@ -49,6 +50,8 @@ pub fn Order.place(edit self, shape: Shape, id: NodeId) {
   }
 
   for each in run {
+    invariant every other: NodeId { @has(other) == shape.has(other) }
+
     number = number +% step
     @numbers[each] = number
   }

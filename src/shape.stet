@@ -196,6 +196,7 @@ pub fn Shape.add(edit self, place: Place) -> NodeId fails NodeError {
   @links[id] = Links {}
   proof new_leaf_holds_nothing(self, gap.parent, id)
   @attach(id, gap)
+  prove @keeps_others(id, old self)
   id
 }
 
@@ -223,6 +224,7 @@ pub fn Shape.move(edit self, id: NodeId, place: Place) fails NodeError {
   @detach(id)
   proof same_parents_same_inside(old self, self, gap.parent, id)
   @attach(id, gap)
+  prove @keeps_others(id, old self)
 }
 
 // Removes a node and its descendants, and returns them.
@@ -234,6 +236,7 @@ pub fn Shape.remove(edit self, id: NodeId) -> List<NodeId> fails NodeError {
     every other: NodeId { result.has(other) == (old self).is_inside(other, id) }
   }
 
+  claim if succeeds { @keeps_others(id, old self) }
   claim if succeeds and (old self).at(id).next is some(next) { @has(next) }
   claim if succeeds {
     every other: NodeId {
@@ -266,6 +269,10 @@ pub fn Shape.remove(edit self, id: NodeId) -> List<NodeId> fails NodeError {
 
     invariant every other: NodeId {
       not @has(other) or other == id or @above(other) == (old self).above(other)
+    }
+
+    invariant every other: NodeId {
+      not @has(other) or other == id or @before(other) == (old self).before_ignoring(other, id)
     }
 
     invariant not @has(id) or @above(id) is none
@@ -343,6 +350,10 @@ fn Shape.attach(edit self, id: NodeId, gap: Gap) {
   }
 
   claim every other: NodeId { @has(other) == (old self).has(other) }
+  claim every other: NodeId {
+    other == id or @before_ignoring(other, id) == (old self).before(other)
+  }
+
   claim @at(id).next == gap.next and @at(id).previous == gap.previous
   claim every other: NodeId {
     other == id or gap.next == other or @feeder(other) == (old self).feeder(other)
@@ -360,6 +371,10 @@ fn Shape.detach(edit self, id: NodeId) {
   proved require @has(id)
   claim every other: NodeId {
     @above(other) == if other == id { none } else { (old self).above(other) }
+  }
+
+  claim every other: NodeId {
+    @before(other) == if other == id { none } else { (old self).before_ignoring(other, id) }
   }
 
   claim every other: NodeId { @has(other) == (old self).has(other) }
@@ -471,19 +486,34 @@ pub spec fn Shape.can_move(self, id: NodeId, place: Place) -> Bool {
   @has(id) and @parent_at(place) is some(parent) and not @is_inside(parent, id)
 }
 
-// Whether a node is now at that place, and no other has a new parent.
+// Whether a node is now at that place, and no other has moved.
 pub spec fn Shape.has_placed(self, id: NodeId, place: Place, earlier: Shape) -> Bool {
   links = @links.get(id) else return false
   is_in_order = match place {
     :first_in(_) => links.previous is none
     :last_in(_) => links.next is none
-    :before(sibling) => sibling == id or links.next == sibling
-    :after(sibling) => sibling == id or links.previous == sibling
+    :before(sibling) | :after(sibling) if sibling == id => links.previous == earlier.before(id)
+    :before(sibling) => links.next == sibling
+    :after(sibling) => links.previous == sibling
   }
 
-  is_in_order and every each: NodeId {
-    @above(each) == if each == id { earlier.parent_at(place) } else { earlier.above(each) }
+  is_in_order and links.parent == earlier.parent_at(place) and @keeps_others(id, earlier)
+}
+
+// Whether every node that's still here, but for this one, has the parent that it had, and is in the
+// same order among its siblings.
+pub spec fn Shape.keeps_others(self, id: NodeId, earlier: Shape) -> Bool {
+  opaque
+  every other: NodeId {
+    if other != id and @has(other) {
+      @above(other) == earlier.above(other)
+        and @before_ignoring(other, id) == earlier.before_ignoring(other, id)
+    }
   }
+}
+
+spec fn Shape.before_ignoring(self, id: NodeId, ignored: NodeId) -> NodeId? {
+  if @before(id) == ignored { @before(ignored) } else { @before(id) }
 }
 
 // A node has no parent while it's being moved or removed, but between edits only the root lacks

@@ -130,7 +130,9 @@ pub fn Styled.remove(edit self, book: Rulebook, id: NodeId) -> List<NodeId> fail
   claim if (old self).is_fresh(book) { @is_fresh(book) }
   claim if fails { identical(self, old self) }
   claim fails == (id == root or not (old @shape).has(id))
-  claim if succeeds { @has_cut(id, result, old self) }
+  claim if succeeds {
+    @has_cut(id, result, old self) and @shape.keeps_others(id, old @shape)
+  }
 
   next = @shape.links_of(id).next
   removed = @shape.remove(id)
