@@ -339,6 +339,16 @@ pub fn Tree.describe(edit self, id: NodeId, take node: Node) fails NodeError {
 }
 
 pub fn Tree.set_tag(edit self, id: NodeId, tag: Str, is_on: Bool) fails NodeError {
+  claim succeeds == @has(id)
+  claim if succeeds {
+    @styled.node_of(id) is some(now)
+      and (old @styled).node_of(id) is some(was)
+      and now.has_set_tag(tag, is_on, was)
+      and @styled.has_put(now, id, old @styled)
+  }
+
+  claim identical(@styled.shape, old @styled.shape)
+
   var node = copy @node(id)
   if is_on { node.tags.push_unique(tag) } else { node.tags.retain(each => each != tag) }
   @describe(id, node)
@@ -346,6 +356,16 @@ pub fn Tree.set_tag(edit self, id: NodeId, tag: Str, is_on: Bool) fails NodeErro
 
 // Sets an attribute, or removes it if `value` is none.
 pub fn Tree.set_attribute(edit self, id: NodeId, name: Str, value: Str?) fails NodeError {
+  claim succeeds == @has(id)
+  claim if succeeds {
+    @styled.node_of(id) is some(now)
+      and (old @styled).node_of(id) is some(was)
+      and now.has_set_attribute(name, value, was)
+      and @styled.has_put(now, id, old @styled)
+  }
+
+  claim identical(@styled.shape, old @styled.shape)
+
   var node = copy @node(id)
   if value is some(text) {
     node.attributes[name] = text

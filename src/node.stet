@@ -60,3 +60,17 @@ pub spec fn Node.is_described_by(self, wanted: Test) -> Bool {
       @attributes.get(name) is some(value) and value.contains(text)
   }
 }
+
+// Whether this is `before`, but for whether it has one tag.
+pub spec fn Node.has_set_tag(self, tag: Str, is_on: Bool, before: Node) -> Bool {
+  identical(self, Node { ..before, tags: @tags }) and every each: Text {
+    @tags.has(each) == if each == tag { is_on } else { before.tags.has(each) }
+  }
+}
+
+// Whether this is `before`, but for one attribute.
+pub spec fn Node.has_set_attribute(self, name: Str, value: Str?, before: Node) -> Bool {
+  identical(self, Node { ..before, attributes: @attributes }) and every each: Text {
+    @attributes.get(each) == if each == name { value } else { before.attributes.get(each) }
+  }
+}
