@@ -20,7 +20,7 @@ import ./src/report { differs }
 import ./src/rulebook { Touched }
 import ./src/selector as selectors
 import ./src/shape
-import ./src/sheet { Sheet, reports_are_kept }
+import ./src/sheet { Sheet, are_distinct, reports_are_kept }
 import ./src/styled as styling { Styled }
 import ./src/syntax
 import ./src/values as ranking
@@ -85,6 +85,9 @@ pub type Tree<V: Owned + Copy + Equal> { sheet: Sheet<V>, styled: Styled }
   claim every pub method except [add_rule, add_rules, replace_rule, remove_rule, remove_rules] {
     every id: RuleId { identical(@sheet.rule(id), (old @sheet).rule(id)) }
   }
+  claim every pub method except [add, move, remove, describe, set_tag, set_attribute] {
+    @has_nodes_of(old self)
+  }
   // The layers and the inheritable properties are fixed.
   claim every pub method { @sheet.has_terms_of(old @sheet) }
   // Only a report changes what the next report will be compared with.
@@ -118,7 +121,13 @@ spec fn Tree.has_nodes_of(self, before: Tree<V>) -> Bool {
 // only the properties in `inherited` are passed down.
 pub fn Tree.new(take root_node: Node, layers: [Text], inherited: [Text] = []) -> Tree<V>
     fails RuleError {
-  claim if succeeds { identical(result.styled.node_of(root), some(root_node)) }
+  claim succeeds == are_distinct(layers)
+  claim if succeeds {
+    every id: NodeId {
+      identical(result.styled.node_of(id), if id == root { root_node } else { none })
+    }
+  }
+
   claim if succeeds { result.sheet.has_layers(layers) }
   claim if succeeds {
     every property: Text {
@@ -378,22 +387,21 @@ pub fn Tree.set_attribute(edit self, id: NodeId, name: Str, value: Str?) fails N
 
 // Adds a rule after all the others.
 pub fn Tree.add_rule(edit self, take rule: Rule<V>) -> ignorable RuleId fails RuleError {
-  claim if succeeds { identical(@sheet.rule(result)?.rule, some(rule)) }
+  claim succeeds == (old @sheet).accepts(rule)
+  claim if succeeds { @sheet.has_added([rule], [result], old @sheet) }
 
   @add_rules([rule])[0]
 }
 
 // Adds all of these rules or none. That takes one pass over the tree, and not one for each rule.
 pub fn Tree.add_rules(edit self, rules: [Rule<V>]) -> ignorable List<RuleId> fails RuleError {
-  claim @has_nodes_of(old self)
+  claim succeeds == every rule in rules { (old @sheet).accepts(rule) }
   claim if succeeds {
     result.size == rules.size and @sheet.has_added(rules, result, old @sheet)
   }
 
-  checked = rules.map(rule => @sheet.check_rule(rule))
-  prove every each in checked { @sheet.has_layer_of(each) }
+  checked = @sheet.check_rules(rules)
   var ids = List<RuleId>(), touched: Touched = Map()
-  prove checked.size == rules.size and every at, each in checked { identical(each.rule, rules[at]) }
   for at, rule in take checked {
     invariant ids.size == at and @sheet.has_added(rules[..at], ids, old @sheet)
     invariant @sheet.book.differs_by(old @sheet.book, touched) and @sheet.is_tidy()
@@ -409,7 +417,7 @@ pub fn Tree.add_rules(edit self, rules: [Rule<V>]) -> ignorable List<RuleId> fai
 
 // Gives a rule another layer, selector or declarations, and leaves it where it is in the order.
 pub fn Tree.replace_rule(edit self, id: RuleId, take rule: Rule<V>) fails RuleError {
-  claim @has_nodes_of(old self)
+  claim succeeds == ((old @sheet).rule(id) is not none and (old @sheet).accepts(rule))
   claim if succeeds { identical(@sheet.rule(id)?.rule, some(rule)) }
   claim every other: RuleId {
     other == id or identical(@sheet.rule(other), (old @sheet).rule(other))
@@ -422,6 +430,7 @@ pub fn Tree.replace_rule(edit self, id: RuleId, take rule: Rule<V>) fails RuleEr
 }
 
 pub fn Tree.remove_rule(edit self, id: RuleId) fails RuleError {
+  claim fails == ((old @sheet).rule(id) is none)
   claim if succeeds { @sheet.has_dropped([id], old @sheet) }
 
   @remove_rules([id])
@@ -429,7 +438,6 @@ pub fn Tree.remove_rule(edit self, id: RuleId) fails RuleError {
 
 // Removes all of these rules or none, with one pass over the tree.
 pub fn Tree.remove_rules(edit self, ids: [RuleId]) fails RuleError {
-  claim @has_nodes_of(old self)
   claim fails == ids.any(id => (old @sheet).rule(id) is none)
   claim if succeeds { @sheet.has_dropped(ids, old @sheet) }
 

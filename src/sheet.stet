@@ -98,6 +98,7 @@ pub type Sheet<V: Owned + Copy> {
   }
 
 pub fn Sheet.new(layers: [Text], inheritable: [Text]) -> Sheet<V> fails RuleError {
+  claim succeeds == are_distinct(layers)
   claim if succeeds { result.book.index.steps.is_empty() and result.is_tidy() }
   claim if succeeds { result.has_layers(layers) }
   claim if succeeds {
@@ -176,11 +177,31 @@ pub fn Sheet.by_name(self, values: Values) -> Map<Text, V> {
 }
 
 pub fn Sheet.check_rule(self, take rule: Rule<V>) -> Checked<V> fails RuleError {
+  claim succeeds == @accepts(rule)
+  claim if succeeds { reads_as(rule.selector, result.selectors) }
   claim if succeeds { identical(result.rule, rule) and @has_layer_of(result) }
 
   layer = @layers.position(rule.layer) else fail :unknown_layer(rule.layer)
   selectors = syntax.parse(rule.selector) catch e { fail RuleError.bad_selector(rule.selector, e) }
   Checked { rule, layer, selectors }
+}
+
+pub fn Sheet.check_rules(self, rules: [Rule<V>]) -> List<Checked<V>> fails RuleError {
+  claim succeeds == every rule in rules { @accepts(rule) }
+  claim if succeeds {
+    result.size == rules.size
+      and every at, each in result { identical(each.rule, rules[at]) and @has_layer_of(each) }
+  }
+
+  var checked = List<Checked<V>>()
+  for done, rule in rules {
+    invariant checked.size == done and every each in rules[..done] { @accepts(each) }
+    invariant every at, each in checked { identical(each.rule, rules[at]) and @has_layer_of(each) }
+
+    checked.push(@check_rule(rule))
+  }
+
+  checked
 }
 
 // Adds a rule after all the others.
@@ -440,6 +461,23 @@ fn Sheet.declare(edit self, take declaration: Declaration<V>) -> (PropertyId, De
 // The claims are written in terms of these definitions, which are never compiled.
 
 pub spec fn Sheet.rule(self, id: RuleId) -> Checked<V>? { @rules.get(id)?.source }
+
+pub spec fn Sheet.accepts(self, rule: Rule<V>) -> Bool {
+  opaque
+  @layers.has(rule.layer) and syntax.parse(rule.selector) succeeds
+}
+
+spec fn reads_as(text: Text, selectors: [Selector]) -> Bool {
+  opaque
+  parsed = syntax.parse(text) catch _ { return false }
+  parsed == selectors
+}
+
+pub spec fn are_distinct(names: [Text]) -> Bool {
+  every j in 0..names.size {
+    every i in 0..j { names[i] != names[j] }
+  }
+}
 
 // Whether the rules are those of `before`, but for this one.
 pub spec fn Sheet.has_put(self, checked: Checked<V>, id: RuleId, before: Sheet<V>) -> Bool {

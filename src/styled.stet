@@ -233,7 +233,12 @@ fn Styled.spread(edit self, book: Rulebook, take starts: List<NodeId>) {
     invariant @has_nodes_of(old self)
     decreases pending.sum(each => (old self).shape.reach(each))
 
+    spec rest = pending
     @restyle(book, id, false, edit pending)
+
+    // What it pushed can reach fewer nodes than it could, so the loop ends.
+    prove pending.sum(each => (old self).shape.reach(each))
+      < rest.sum(each => (old self).shape.reach(each)) + (old self).shape.reach(id)
   }
 }
 
