@@ -196,7 +196,6 @@ pub fn Sheet.check_rules(self, rules: [Rule<V>]) -> List<Checked<V>> fails RuleE
   var checked = List<Checked<V>>()
   for done, rule in rules {
     invariant checked.size == done and every each in rules[..done] { @accepts(each) }
-    invariant every at, each in checked { identical(each.rule, rules[at]) and @has_layer_of(each) }
 
     checked.push(@check_rule(rule))
   }

@@ -175,11 +175,11 @@ pub proof fn first_ones_win(
     }
   }
 
-  // The first for a property ranks as high as its winner, and doesn't beat it, so they're the same.
+  // Each property that's declared has a winner, which comes somewhere in the order.
   prove every at, each in ranked {
     declares(ranked[..at], each.property) or values.get(each.property) == each.rank.declaration
   } by {
-    prove declares(candidates, each.property)
+    // The first for a property ranks as high as its winner and doesn't beat it, so it's the winner.
     prove every winner in candidates {
       if winner.property == each.property
           and is_unbeaten(winner, candidates)
