@@ -73,7 +73,19 @@ Specificities are compared from the left. Names are case-sensitive, and may have
 
 An edit to a node spreads to its descendants and later siblings, and stops wherever nothing that they depend on has changed. A change of rules takes a quick look at every node, so pass many rules in one call. Nothing recurses, so a tree can be as deep as you like.
 
-With 100,000 nodes and 1,000 rules (test/large.stet), tagging a row takes about 2 µs, adding a rule that matches nothing 15 ms, and changing a value that every node inherits 50 ms.
+With 100,000 nodes and 1,000 rules (test/large.stet), tagging a row takes about 2 µs, adding a rule that matches nothing 15 ms, and changing a value that every node inherits 50 ms. Moving a row takes about 5 µs however many siblings it has, and a rule with a kind, id, tag, attribute or `[name=value]` of its own doesn't slow down the nodes that lack it.
+
+These cost more than you might expect:
+
+| What | Why | For example |
+|-|-|-|
+| Adding rules one at a time | Each call looks at every node | 10,000 nodes, each added with its own rule: 5 s |
+| Many inherited properties | Each node has its own list of values | 300 on 100,000 nodes: 500 MB |
+| Rules that differ only in a `:not`, `^=`, `$=` or `*=` | A node tries them all | 10,000 on 10,000 nodes: 3 s |
+| `move` or `explain`, far from the root | It walks up the ancestors | At a depth of 10,000: 0.2 ms |
+| Many different `A` in `A B` or `A ~ B`, matched along one branch or row | Each node that matches one keeps a list of all so far | 10,000: 400 MB |
+| Removing many rules that have the same selector | Each removal goes through the rest | 100,000: 25 s |
+| One rule with many selectors and many declarations | It's kept once for each pair | 2,000 of each: 200 MB |
 
 ## What's proved
 
@@ -84,31 +96,31 @@ These hold for a new tree, and after any sequence of edits to its nodes and rule
   - The later layer wins, then the more specific selector, then the later declaration.
   - No number of tags outweighs one identifier, and no number of kinds outweighs one tag.
   - A node takes its parent's value exactly when the property is inheritable and no declaration of it applies.
-- **Reports.** `take_changes` lists every value that differs from the last report, and none that doesn't, with the right `before` and `after`.
+- **Reports.** `take_changes` lists every value that differs from the last report, and none that doesn't, with the right `before` and `after`. Values are compared with `==`, so a NaN may be listed as changing to a NaN.
 - **Explanations.** `explain` has a winner for each of a node's values, and the winner's value is that value.
 - **The tree.** Every node is under the root, and the links have no cycle. `node`, `parent` and `children` show the tree that selectors are matched against.
-- **Edits to nodes.** `add` and `move` put a node at the place that you name, `remove` takes out just that subtree, and `describe` stores the node that you give. No other node gets another parent or description. They're refused only for an unknown id, for removing the root or giving it a sibling, and for moving a node into itself.
-- **Edits to rules.** Just the rules that you name are added, replaced or removed, and new ones go last. A removal is refused only for an unknown id. The layers and the inheritable properties never change.
+- **Edits to nodes.** `add` and `move` put a node at the place that you name, `remove` takes out just that subtree, `describe` stores the node that you give, and `set_tag` and `set_attribute` change just that tag or attribute. No other node gets another parent, description or order among its siblings, and no other call changes a node. They're refused only for an unknown id, for removing the root or giving it a sibling, and for moving a node into itself.
+- **Edits to rules.** Just the rules that you name are added, replaced or removed, and new ones go last. They're refused only for an unknown id, an unknown layer or a selector that the parser refuses. A list of layers is refused only if it has one twice. The layers and the inheritable properties never change.
 - **An edit that's refused changes nothing.**
 - **No panic, and no endless loop.** In the package's own code, no index or lookup fails and every loop ends.
 
 ### Where the proofs stop
 
 - They start from a selector once it's parsed. Parsing is proved to end without a panic, but that it reads the text rightly is only tested.
-- They're checked for values that are Ints, Texts, F64s, a variant and a record (proved.stet), and not for every type at once. `stet prove` in your program proves those that it needs for your own type, which takes about 20 seconds the first time.
+- They're checked for values that are Ints, Texts, F64s, a variant and a record (proved.stet), and not for every type at once. `stet prove` in your program proves those that it needs for your own type, which takes up to a minute the first time.
 - Eight additions to 64-bit counters, such as the next id, are checked for overflow at run time.
 - They don't cover running out of memory, or a panic or endless loop in the standard library or in your type's `==`.
 
-`stet add` takes about a minute, and counts those eight as unproved guards. It also counts 11 loops that may not end, since it doesn't use the claims that show that they do.
+`stet add` takes a minute or two, and counts those eight as unproved guards. It also counts 11 loops that may not end, since it doesn't use the claims that show that they do.
 
 ## What's only tested
 
 - How a selector's text is read, and `quote`. Selectors of any shape are written out and read back.
-- Which rules and lists of layers are refused.
-- The description that `set_tag` and `set_attribute` pass to `describe`, and that an edit leaves the other siblings in their order.
+- Which error a refusal gives, and its message.
+- That `set_tag` and `set_attribute` leave a node's other tags and attributes in their order.
 - An explanation's losers and their reasons, and the rule, layer, selector and node that it names.
 - The order of reports, values and explanations, and that none lists an item twice.
-- `size`, and that a removed rule's memory is freed.
-- How much an edit recomputes. It settles a node's values again only if the node is new, or matches or inherits something else. It matches a node again only if the node is at the edit, or the edit changed how it stands to some selector.
+- `size`, and that a removed rule's selectors and values are freed. Its properties' names never are.
+- How much an edit recomputes. It settles a node's values again only if the node is new, or matches or inherits something else, and a replaced rule's declarations all count as new. It matches a node again only if the node is at the edit, or the edit changed how it stands to some selector.
 
-tests/fresh_pass.tests makes random edits of every kind, some of which are refused. It compares each value, explanation and report with those of a plain cascade that starts afresh each time, and checks both counts of work.
+tests/fresh_pass.tests makes random edits of every kind, some of which are refused. It compares each value, explanation and report with those of a plain cascade that starts afresh each time, and checks both counts of work. test/small_edits.stet checks that a small edit stays quick among many siblings and many rules.

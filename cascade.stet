@@ -25,10 +25,9 @@ import ./src/styled as styling { Styled }
 import ./src/syntax
 import ./src/values as ranking
 
+// No call takes these three. They're only public because the claims about a Node name them.
 pub type Condition = nodes.Condition
-
 pub type Pattern = nodes.Pattern
-
 pub type Test = nodes.Test
 
 // What selectors can see of a node: its `kind`, and optionally an `id`, `tags` and `attributes`.
@@ -61,7 +60,8 @@ pub type Loser<V: Owned> = explaining.Loser<V>
 pub type Reason = explaining.Reason
 
 // How many times a node has been `matched` against the selectors, and how many of those times its
-// values had to be `settled` again.
+// values had to be `settled` again. The quick look at every node that a change of rules takes isn't
+// counted.
 pub type Work = styling.Work
 
 pub type Specificity = selectors.Specificity
