@@ -1,32 +1,49 @@
 # Notes
 
 ## Open questions about the spec
-- **What is a node's identifier?** The spec ranks identifiers, but describes a node only by kind, tags and attributes. Here a node also has an optional `id`, which `#name` tests. An attribute called "id" is an ordinary attribute.
-- **What is "a declaration on the node itself"?** Here it's one from a rule whose selector matches the node. Nodes carry no declarations of their own, since the spec gives those no layer or specificity.
-- **Where do attribute tests count in specificity?** With the tags, as in CSS.
-- **May a change of rules look at every node?** The spec says that only the nodes that could be affected are recomputed. Here the others are still tried against the changed selectors, and replacing a rule settles every node that inherits from it, even if that declaration is as it was. Avoiding the look takes an index of nodes by name, which every edit to a node would pay for.
-- **Do an ancestor's losers count among a node's losing declarations?** Here they don't. An explanation lists the declarations that match the node, and the one value that it would inherit. For the rest, explain the `node` that it names.
-- **Should an id from another tree be refused?** Here it's taken for this tree's node or rule of the same number, so an edit silently goes to the wrong one. Refusing it needs a mark for each tree, which the caller would have to supply.
-- **Should `[a^=""]`, `[a$=""]` and `[a*=""]` match?** Here they match any node that has the attribute. In CSS they match nothing.
-- **Is a NaN that stays a NaN a change?** Here it's reported whenever it comes from another declaration, as after its rule is replaced, since `==` is all that the package has to compare values with. For the same reason, a change from 0.0 to -0.0 isn't reported.
+None.
 
 ## Rules that must always hold
 1. A rule applies to exactly the nodes that its selector describes.
-2. The later layer wins, then the more specific selector, then the later declaration.
+2. The later layer wins, then a node's own declaration, then the more specific selector, then the later declaration. So a node's own declaration beats every rule of its layer and earlier ones, and none of a later layer.
 3. No number of tags outweighs one identifier, and no number of kinds outweighs one tag.
-4. An inherited value never beats a declaration on the node itself, and only inheritable properties are passed down.
+4. An inherited value never beats a declaration on the node itself, whether that's the node's own or a matching rule's. Only inheritable properties are passed down.
 5. After any edit, every node has exactly the values that a fresh pass would give it. An edit that's refused changes nothing.
-6. I'm told of every value that changed, and of none that didn't.
-7. An edit recomputes only the nodes that it could affect.
+6. I'm told of every value that changed, also through references, and of none that didn't.
+7. An edit recomputes only the nodes that it could affect. Setting or clearing a node's own declaration recomputes none outside its subtree.
+8. A winning reference outside a circle always gives what its named property has on that node now, or else its fallback, whatever edits came before.
 
 ## Other rules that a user would notice
 - A tree has one root, which can't be removed, moved or given siblings.
 - The layers and the inheritable properties are fixed when the tree is made. Listing a layer twice is refused.
 - A property has no default. With no declaration and nothing inherited, it has no value.
-- Order is the order that rules were added in, and a replaced rule keeps its place. If a rule declares a property twice, the later one wins.
+- Order is the order that rules were added in, and a replaced rule keeps its place. If a rule declares a property twice, the later one wins. A rule's references come after its plain values.
+- A node's identifier is its optional `id`, which `#name` tests. An attribute called "id" is an ordinary attribute.
 - Identifiers needn't be unique, and `#name` matches every node that has it.
+- In specificity, a test of an attribute counts as a tag.
+- `[a^=""]`, `[a$=""]` and `[a*=""]` match any node that has the attribute.
 - Setting or removing a tag or an attribute leaves the node's others in their order.
+- A change of rules may try the changed selectors on every node. Replacing a rule, or setting an own declaration again, settles every node that inherits from it, even if the value is as it was.
 - A report has the net change since the last one. A new node counts as having had no values, and a removed node isn't listed, since `remove` returns its id.
-- Values are compared with `==`, so a new winner with an equal value isn't reported.
-- The id of a removed node or rule is refused from then on.
+- Values are compared with `==`, so a new winner with an equal value isn't reported, and nor is a change from 0.0 to -0.0. A NaN that stays a NaN is reported whenever it comes from another declaration.
+- The id of a removed node or rule is refused from then on. An id from another tree is taken for this tree's node or rule of the same number.
 - Moving a node to where it already is, or to just before or after itself, does nothing.
+
+### A node's own declarations
+- A node has at most one for each layer and property. Setting it again replaces it, and clearing one that isn't there does nothing.
+- Setting or clearing one is refused for an unknown node, and otherwise for an unknown layer.
+- They stay when the node is moved or described anew, and go when it's removed. Selectors can't see them.
+- They're listed in order of layer, and then of property name.
+
+### References
+- Any declaration may name another property in place of a value, with an optional fallback. It ranks like any other, and has no effect if it loses. Chains may be of any length.
+- Descendants inherit the value that was found, and don't look the reference up again.
+- If the named property has no value and there's no fallback, the property has no value on that node and passes none down. Neither a losing declaration nor the parent's value steps in.
+- No property in a circle of winning references, even a circle of one, has a value, whatever its fallback. A reference that only leads into a circle uses its fallback. No edit is refused for making a circle.
+- Values and reports show only the values that were found.
+
+### Explanations
+- An explanation lists the declarations on the node itself, and the one that it would inherit a value from. It leaves out what lost on an ancestor.
+- It shows which declarations are a node's own, and each reference's property and fallback. A rule that loses to an own declaration of the same layer has a reason of its own.
+- For a reference that won on its node, it says what came of it there: the named value, the fallback, nothing, or a circle.
+- A property whose winner gives no value is explained on that node, but isn't listed as inherited below it.
