@@ -49,14 +49,18 @@ pub type Change<V: Owned> = report.Change<V>
 // A `property`, the `winner` that gives it its value, and the `losers`, best first.
 pub type Explanation<V: Owned> = explaining.Explanation<V>
 
-// A declaration's `value`, its `rule`, `layer`, `selector` and `specificity`, and the `node` that
-// the rule matched, which is an ancestor if the value is inherited.
+// A declaration's `value`, `layer` and `origin`, and the `node` that it's on, which is an ancestor
+// if the value is inherited.
 pub type Source<V: Owned> = explaining.Source<V>
+
+// Either `:own`, for a node's own declaration, or `:rule(id, selector, specificity)`.
+pub type Origin = explaining.Origin
 
 // A `source`, and the `reason` that it lost.
 pub type Loser<V: Owned> = explaining.Loser<V>
 
-// One of `:earlier_layer`, `:less_specific`, `:earlier_in_order` and `:inherited`.
+// One of `:earlier_layer`, `:beaten_by_own`, `:less_specific`, `:earlier_in_order` and
+// `:inherited`.
 pub type Reason = explaining.Reason
 
 // How many times a node has been `matched` against the selectors, and how many of those times its
@@ -329,13 +333,15 @@ pub fn Tree.move(edit self, id: NodeId, place: Place) fails NodeError {
   @styled.move(@sheet.book, id, place)
 }
 
-// Removes a node and its descendants, and returns their ids.
+// Removes a node and its descendants, with their own declarations, and returns their ids.
 pub fn Tree.remove(edit self, id: NodeId) -> ignorable List<NodeId> fails NodeError {
   claim fails == (id == root or not (old self).has(id))
   claim if succeeds { @styled.has_cut(id, result, old @styled) }
   claim if succeeds { @styled.shape.keeps_others(id, old @styled.shape) }
 
-  @styled.remove(@sheet.book, id)
+  removed = @styled.remove(@sheet.book, id)
+  @sheet.forget(removed)
+  removed
 }
 
 // Replaces a node's kind, identifier, tags and attributes.
@@ -383,6 +389,24 @@ pub fn Tree.set_attribute(edit self, id: NodeId, name: Str, value: Str?) fails N
   }
 
   @describe(id, node)
+}
+
+// Gives a node a declaration of its own, in place of any that it has for that layer and property.
+// It beats every rule of its layer, and loses to a later layer.
+pub fn Tree.set_own(edit self, id: NodeId, layer: Str, property: Str, take value: V)
+    fails NodeError | RuleError {
+  _ = @styled.entry(id)
+  @sheet.set_own(id, @sheet.slot(layer, property), value)
+  @styled.set_own(@sheet.book, id, @sheet.own_candidates(id))
+}
+
+// Does nothing if the node has no declaration of its own for that layer and property.
+pub fn Tree.clear_own(edit self, id: NodeId, layer: Str, property: Str)
+    fails NodeError | RuleError {
+  _ = @styled.entry(id)
+  if @sheet.clear_own(id, @sheet.slot(layer, property)) {
+    @styled.set_own(@sheet.book, id, @sheet.own_candidates(id))
+  }
 }
 
 // Adds a rule after all the others.

@@ -18,6 +18,8 @@ pub type Call<V: Owned> =
   | describe(NodeId, Node)
   | set_tag(NodeId, Text, Bool)
   | set_attribute(NodeId, Text, Text?)
+  | set_own(NodeId, Text, Text, V)
+  | clear_own(NodeId, Text, Text)
   | add_rule(Rule<V>)
   | add_rules(List<Rule<V>>)
   | replace_rule(RuleId, Rule<V>)
@@ -55,6 +57,8 @@ fn make<V: Owned + Copy + Equal>(edit tree: Tree<V>, call: Call<V>) {
     :describe(id, node) => tree.describe(id, node)
     :set_tag(id, tag, is_on) => tree.set_tag(id, tag, is_on)
     :set_attribute(id, name, value) => tree.set_attribute(id, name, value)
+    :set_own(id, layer, property, value) => tree.set_own(id, layer, property, value)
+    :clear_own(id, layer, property) => tree.clear_own(id, layer, property)
     :add_rule(rule) => _ = tree.add_rule(rule)
     :add_rules(rules) => _ = tree.add_rules(rules)
     :replace_rule(id, rule) => tree.replace_rule(id, rule)

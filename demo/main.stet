@@ -1,6 +1,6 @@
 // Styles a settings dialog, makes some edits to it, and prints what each one changed.
 
-import cascade { Node, NodeId, Rule, Tree, root }
+import cascade { Node, NodeId, Rule, Source, Tree, root }
 
 fn main() {
   var tree = Tree<Text>.new(Node { kind: "dialog" }, ["base", "theme"], inherited: ["color"])
@@ -40,10 +40,17 @@ fn print_changes(edit tree: Tree<Text>, heading: Str) {
 fn print_reasons(tree: Tree<Text>, id: NodeId) {
   Console.print("Why {name_of(tree, id)} looks as it does:")
   for each in tree.explain(id) {
-    Console.print("  {each.property} is {each.winner.value}, from {each.winner.selector}")
+    Console.print("  {each.property} is {each.winner.value}, from {origin_of(each.winner)}")
     for loser in each.losers {
-      Console.print("    not {loser.source.value}, from {loser.source.selector} ({loser.reason})")
+      Console.print("    not {loser.source.value}, from {origin_of(loser.source)} ({loser.reason})")
     }
+  }
+}
+
+fn origin_of(source: Source<Text>) -> Text {
+  match source.origin {
+    :own => "its own declaration"
+    :rule(_, selector, _) => selector
   }
 }
 

@@ -10,19 +10,15 @@ import ./sheet { Sheet, candidates_are_current }
 import ./styled { Styled }
 import ./values { Candidate, DeclarationId, PropertyId, Rank, RuleId, declares, first_ones_win }
 
-// A declaration, and where it comes from. `node` is the one that its rule matched, which is an
-// ancestor if the value is inherited.
-pub data Source<V: Owned> {
-  value: V,
-  node: NodeId,
-  rule: RuleId,
-  layer: Text,
-  selector: Text,
-  specificity: Specificity,
-}
+// A declaration, and where it comes from. `node` is the one that it's on, which is an ancestor if
+// the value is inherited.
+pub data Source<V: Owned> { value: V, node: NodeId, layer: Text, origin: Origin }
+
+// The Text is the rule's selector.
+pub type Origin = own | rule(RuleId, Text, Specificity)
 
 // Why a declaration lost to the winner.
-pub type Reason = earlier_layer | less_specific | earlier_in_order | inherited
+pub type Reason = earlier_layer | beaten_by_own | less_specific | earlier_in_order | inherited
 
 pub data Loser<V: Owned> { source: Source<V>, reason: Reason }
 
@@ -246,7 +242,7 @@ fn best_first(book: Rulebook, styled: Styled, id: NodeId) -> List<Candidate> {
   }
 
   proof values_are_settled(book, styled, id)
-  ranked = by_rank(book.candidates(styled.at(id).style.subjects))
+  ranked = by_rank(book.candidates(styled.at(id).style.subjects) + styled.at(id).style.own)
   proof first_ones_win(style.values, candidates_of(book, styled, id), style.inherited(), ranked)
   ranked
 }
@@ -272,6 +268,7 @@ fn losers_of<V: Owned + Copy>(sheet: Sheet<V>, ranked: [Contender]) -> List<Lose
 fn reason(winner: Contender, loser: Contender) -> Reason {
   if loser.node != winner.node { return :inherited }
   if loser.rank.layer != winner.rank.layer { return :earlier_layer }
+  if winner.rank.is_own { return :beaten_by_own }
   if loser.rank.specificity != winner.rank.specificity { return :less_specific }
   :earlier_in_order
 }
@@ -284,9 +281,11 @@ fn source_of<V: Owned + Copy>(sheet: Sheet<V>, contender: Contender) -> Source<V
   Source {
     value: sheet.declaration(rank.declaration).value,
     node: contender.node,
-    rule: rank.rule,
     layer: sheet.layer_name(rank.layer),
-    selector: sheet.selector_of(rank.rule),
-    specificity: rank.specificity,
+    origin: if rank.is_own {
+      :own
+    } else {
+      :rule(rank.rule, sheet.selector_of(rank.rule), rank.specificity)
+    },
   }
 }

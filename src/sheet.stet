@@ -1,11 +1,12 @@
 // The user's layers, rules, property names and values. The rest of the package works with the
 // numbers that they get here.
 
-part proofs/sheet
+part own, proofs/sheet
 
 import scan { ParseError }
 import ./rulebook { Rulebook, Touched }
 import ./selector { Selector }
+import ./shape { NodeId }
 import ./steps { StepId }
 import ./syntax
 import ./values { Candidate, DeclarationId, PropertyId, Rank, RuleId, Values }
@@ -60,6 +61,7 @@ pub type Sheet<V: Owned + Copy> {
   // A property's id is its position here, and the inheritable ones come first.
   properties: Set<Text>,
   rules: Map<RuleId, Filed<V>> = Map(),
+  own: Map<NodeId, Map<Slot, Own<V>>> = Map(),
   declarations: Map<DeclarationId, Declaration<V>> = Map(),
   next_rule: Int = 0,
   next_declaration: Int = 0,
@@ -406,9 +408,14 @@ fn Sheet.unfile(edit self, filed: Filed<V>, edit touched: Touched) {
 
     spec stored = @declarations
     prove every _, other in @rules { not other.owns(id) }
-    if id < @first_unreported { @retired.push(id) } else { @declarations.swap_remove(id) }
+    @retire(id)
     proof stay_declared(@rules, stored, @declarations, id)
   }
+}
+
+// Drops a declaration, or keeps it for the next report if that may need its value.
+fn Sheet.retire(edit self, id: DeclarationId) {
+  if id < @first_unreported { @retired.push(id) } else { @declarations.swap_remove(id) }
 }
 
 // Gives each of a rule's declarations a number, and each of their properties that has none yet.
@@ -576,7 +583,7 @@ pub spec fn Sheet.can_cite(self, rank: Rank) -> Bool {
   opaque
   @stored(rank.declaration) is not none
     and @layer_at(rank.layer) is not none
-    and @rule(rank.rule) is not none
+    and (rank.is_own or @rule(rank.rule) is not none)
 }
 
 pub spec fn Sheet.has_property(self, id: PropertyId) -> Bool { 0 <= Int(id) < @properties.size }

@@ -41,3 +41,20 @@ test "a rule that keeps being replaced takes no more room, with or without repor
   rules.mark_reported()
   expect rules.declarations.size == 1
 }
+
+test "an own declaration's value is freed once it's replaced, cleared or its node is removed" {
+  var rules = sheet()
+  (first, second) = (NodeId(1), NodeId(2))
+  rules.set_own(first, rules.slot("base", "gap"), 0)
+  rules.mark_reported()
+  for gap in 1..100 { rules.set_own(first, rules.slot("base", "gap"), gap) }
+  expect rules.declarations.map((_, declared) => declared.value).sorted() == [0, 99]
+
+  rules.set_own(second, rules.slot("base", "gap"), 1)
+  rules.set_own(second, rules.slot("theme", "gap"), 2)
+  rules.mark_reported()
+  expect rules.clear_own(first, rules.slot("base", "gap"))
+  rules.forget([second])
+  rules.mark_reported()
+  expect rules.declarations.is_empty() and rules.own.is_empty()
+}

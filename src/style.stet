@@ -8,7 +8,7 @@ part proofs/style
 import ./node { Node }
 import ./rulebook { Rulebook, Touched }
 import ./steps { Context, Index, Link, Match, StepId }
-import ./values { PropertyId, Values, settle }
+import ./values { Candidate, PropertyId, Values, settle }
 
 pub data Input { context: Context, inherited: Frozen<Values> }
 
@@ -17,9 +17,11 @@ pub fn Input.new() -> Input {
   Input { context: Context.new(), inherited: Frozen.of(Values.new()) }
 }
 
-// `subjects` has the last step of each selector that matches the node.
+// `subjects` has the last step of each selector that matches the node, and `own` has the node's own
+// declarations.
 pub data Style {
   subjects: List<StepId>,
+  own: List<Candidate> = [],
   values: Values,
   for_first_child: Input,
   for_next_sibling: Input,
@@ -41,8 +43,8 @@ pub data Outcome {
 }
 
 // Brings a style up to date. The values are only settled again if other selectors match, or if the
-// node inherits something else. So pass `must_settle` for a new node, or if a matching selector's
-// rules have changed.
+// node inherits something else. So pass `must_settle` for a new node, or if its own declarations or
+// a matching selector's rules have changed.
 pub fn Style.update(
   edit self,
   book: Rulebook,
@@ -63,7 +65,7 @@ pub fn Style.update(
 
   var old_values: Values? = none, passed_down = @for_first_child.inherited
   if must_settle or subjects != @subjects or input.inherited != @for_next_sibling.inherited {
-    old_values = replace(edit @values, settle(book.candidates(subjects), input.inherited))
+    old_values = replace(edit @values, settle(book.candidates(subjects) + @own, input.inherited))
     passed_down = shared_if_equal(@values.inheritable(book.inheritable_below), input.inherited)
     @subjects = subjects
   }
@@ -128,7 +130,7 @@ pub spec fn Style.is_settled(self, book: Rulebook) -> Bool {
       == if property < book.inheritable_below { @values.get(property) } else { none }
   }
 
-  passes_down and @values.is_settled_from(book.brought_by_all(@subjects), @inherited())
+  passes_down and @values.is_settled_from(book.brought_by_all(@subjects) + @own, @inherited())
 }
 
 // Whether the values can be kept, or else `update` will see for itself that they can't.

@@ -6,7 +6,7 @@ import ./rulebook { Rulebook, Touched }
 import ./shape { NodeError, NodeId, Place, Shape, root, root_holds_all }
 import ./steps { Index, StepId }
 import ./style { Input, Style, survives_change }
-import ./values { Values }
+import ./values { Candidate, Values }
 
 pub data Entry { node: Node, style: Style }
 
@@ -102,6 +102,19 @@ pub fn Styled.describe(edit self, book: Rulebook, id: NodeId, take node: Node) f
   entry.node = node
   proof others_stay_fresh(old self, self, book, stack_of([id]), none)
   @spread(book, stack_of([id]))
+}
+
+// Replaces all of a node's own declarations. Selectors can't see them, so the change only spreads
+// to the descendants that inherit something else.
+pub fn Styled.set_own(edit self, book: Rulebook, id: NodeId, take own: List<Candidate>) {
+  proved require @shape.has(id)
+  claim if (old self).is_fresh(book) { @is_fresh(book) }
+  claim identical(@shape, old @shape)
+
+  @entries[id].style.own = own
+  var pending = List<NodeId>()
+  @restyle(book, id, true, edit pending)
+  @spread(book, pending)
 }
 
 pub fn Styled.move(edit self, book: Rulebook, id: NodeId, place: Place) fails NodeError {

@@ -11,11 +11,24 @@ pub type DeclarationId = distinct Int
 
 // The greater rank wins, and the fields are compared in this order. Rules and declarations are
 // numbered as they're added, so the last two are the order.
-pub data Rank { layer: Size, specificity: Specificity, rule: RuleId, declaration: DeclarationId }
+pub data Rank {
+  layer: Size,
+  is_own: Bool = false,
+  specificity: Specificity,
+  rule: RuleId,
+  declaration: DeclarationId,
+}
 
 Rank is Ordered
 
-// A declaration whose rule matches the node.
+// A node's own declaration has no selector or rule. It's the only one of its layer and property, so
+// those fields never decide anything.
+pub fn Rank.own(layer: Size, declaration: DeclarationId) -> Rank {
+  specificity = Specificity { identifiers: 0, tags: 0, kinds: 0 }
+  Rank { layer, is_own: true, specificity, rule: RuleId(0), declaration }
+}
+
+// A declaration on a node: its own, or that of a rule that matches it.
 pub data Candidate { property: PropertyId, rank: Rank }
 
 pub data Setting { property: PropertyId, declaration: DeclarationId }
@@ -141,6 +154,7 @@ pub spec fn is_unbeaten(winner: Candidate, candidates: [Candidate]) -> Bool {
 // The order of the cascade, spelled out so that it doesn't depend on the order of Rank's fields.
 pub spec fn beats(a: Rank, b: Rank) -> Bool {
   if a.layer != b.layer { return a.layer > b.layer }
+  if a.is_own != b.is_own { return a.is_own }
   if a.specificity != b.specificity { return a.specificity > b.specificity }
   if a.rule != b.rule { return a.rule > b.rule }
   a.declaration > b.declaration

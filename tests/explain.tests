@@ -38,10 +38,8 @@ test "a rule is listed once, with the most specific of its selectors that match"
   expect only.winner == Source {
     value: "red",
     node: named(tree, "b"),
-    rule: id,
     layer: "theme",
-    selector,
-    specificity: Specificity { identifiers: 0, tags: 1, kinds: 1 },
+    origin: :rule(id, selector, Specificity { identifiers: 0, tags: 1, kinds: 1 }),
   }
 }
 

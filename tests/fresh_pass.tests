@@ -285,10 +285,10 @@ fn World.compare_nodes(self) -> Snapshot {
 }
 
 fn is_same(source: Source<Int>, entrant: Entrant) -> Bool {
-  counts = source.specificity
-  (source.node, source.rule, source.value) == (entrant.node, entrant.rule, entrant.value)
+  :rule(rule, selector, counts) = source.origin else return false
+  (source.node, rule, source.value) == (entrant.node, entrant.rule, entrant.value)
     and source.layer == layers[entrant.layer]
-    and source.selector == entrant.selector
+    and selector == entrant.selector
     and (Int(counts.identifiers), Int(counts.tags), Int(counts.kinds)) == entrant.specificity
 }
 

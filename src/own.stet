@@ -1,0 +1,43 @@
+// The declarations that nodes have of their own. They're numbered and stored along with the rules'.
+
+part of sheet
+
+// A node has one declaration at most for each slot.
+pub data Slot { layer: Size, property: Text }
+
+// Only proofs have `source`, which is what the declaration was made from.
+type Own<V: Owned> { candidate: Candidate, source: ProofOnly<V> }
+
+pub fn Sheet.slot(self, layer: Str, property: Str) -> Slot fails RuleError {
+  Slot { layer: @layers.position(layer) else fail :unknown_layer(layer), property }
+}
+
+pub fn Sheet.own_candidates(self, node: NodeId) -> List<Candidate> {
+  slots = @own.get(node) else return []
+  slots.map((_, own) => own.candidate)
+}
+
+pub fn Sheet.set_own(edit self, node: NodeId, slot: Slot, take value: V) {
+  _ = @clear_own(node, slot)
+  source: ProofOnly<V> = proof_only(value)
+  (property, id) = @declare(Declaration { property: slot.property, value })
+  candidate = Candidate { property, rank: Rank.own(slot.layer, id) }
+  @own.get_or_insert(node, Map())[slot] = Own { candidate, source }
+}
+
+// Returns whether there was one to clear.
+pub fn Sheet.clear_own(edit self, node: NodeId, slot: Slot) -> Bool {
+  edit slots = @own.get(node) else return false
+  own = slots.swap_remove(slot) else return false
+  if slots.is_empty() { @own.swap_remove(node) }
+  @retire(own.candidate.rank.declaration)
+  true
+}
+
+// Clears all the own declarations of nodes that have been removed.
+pub fn Sheet.forget(edit self, nodes: [NodeId]) {
+  for node in nodes {
+    slots = @own.swap_remove(node) else continue
+    for _, own in slots { @retire(own.candidate.rank.declaration) }
+  }
+}

@@ -1,0 +1,79 @@
+import cascade { Change, Node, NodeId, Rule, Tree, root }
+import ./sample { listing, named, rule, sample }
+
+// A window holds a button, which holds a label. A theme rule makes the button red.
+fn window() -> (Tree<Text>, NodeId, NodeId) {
+  var tree = Tree<Text>.new(Node { kind: "window" }, ["base", "theme", "user"], ["color", "accent"])
+  button = tree.add(:last_in(root), Node { kind: "button", id: "save", tags: ["big"] })
+  label = tree.add(:last_in(button), Node { kind: "label" })
+  tree.add_rule(rule("window > button#save.big", "color", "red", "theme"))
+  tree.take_changes()
+  (tree, button, label)
+}
+
+test "an own declaration beats the rules of its layer, and loses to a later layer" {
+  (start, button, label) = window()
+  var tree = start
+  tree.set_own(button, "base", "color", "blue")
+  expect tree.take_changes().is_empty()
+
+  tree.set_own(button, "theme", "color", "green")
+  expect tree.value(button, "color") == "green" and tree.value(label, "color") == "green"
+  [color] = tree.explain(button) else panic("expected one property")
+  expect color.winner.value == "green" and color.winner.origin == :own
+  expect color.losers.map(each => (each.source.value, each.source.origin == :own, each.reason))
+    == [("red", false, :beaten_by_own), ("blue", true, :earlier_layer)]
+
+  gray = tree.add_rule(rule("button", "color", "gray", "user"))
+  expect tree.value(button, "color") == "gray" and tree.value(label, "color") == "gray"
+
+  tree.remove_rule(gray)
+  tree.clear_own(button, "theme", "color")
+  expect tree.value(button, "color") == "red" and tree.value(label, "color") == "red"
+}
+
+test "own declarations stay when the node is described anew and moved" {
+  (start, button, label) = window()
+  var tree = start
+  tree.set_own(button, "base", "color", "blue")
+  tree.set_own(button, "user", "gap", "4")
+  tree.set_own(button, "user", "gap", "6")
+  tree.describe(button, Node { kind: "link" })
+  tree.move(button, :last_in(tree.add(:last_in(root), Node { kind: "panel" })))
+  expect tree.values(button).into_list() == [("color", "blue"), ("gap", "6")]
+  expect tree.values(label).into_list() == [("color", "blue")]
+
+  tree.take_changes()
+  work = tree.work()
+  expect tree.set_own(button, "nope", "color", "pink") fails :unknown_layer("nope")
+  expect tree.clear_own(button, "nope", "color") fails :unknown_layer("nope")
+  tree.clear_own(button, "user", "fill")
+  expect tree.take_changes().is_empty() and tree.work() == work
+}
+
+test "a node's old value is reported even though the ancestor that owned it is gone" {
+  (start, button, label) = window()
+  var tree = start
+  tree.set_own(button, "user", "color", "blue")
+  tree.take_changes()
+  tree.move(label, :last_in(root))
+  tree.remove(button)
+  expect tree.take_changes()
+    == [Change { node: label, property: "color", before: "blue", after: none }]
+  expect tree.set_own(button, "nope", "color", "blue") fails :unknown_node(button)
+  expect tree.clear_own(button, "user", "color") fails :unknown_node(button)
+}
+
+test "setting or clearing one looks only at the node and those that inherit from it" {
+  var tree = sample()
+  tree.add_rule(rule("item ~ *, item + *, [color]", "gap", "1"))
+  b = named(tree, "b")
+  matched = tree.work().matched
+  tree.set_own(b, "base", "fill", "red")
+  expect tree.work().matched == matched + 1
+
+  tree.set_own(b, "base", "color", "red")
+  expect listing(tree, "color") == "b=red text=red" and tree.work().matched == matched + 3
+  tree.clear_own(b, "base", "color")
+  expect listing(tree, "color") == "" and tree.work().matched == matched + 5
+}
