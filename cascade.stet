@@ -43,6 +43,9 @@ pub type Place = shape.Place
 // Make one with `Rule(layer, selector, [(property, value), …])`.
 pub type Rule<V: Owned> = sheet.Rule<V>
 
+// The `layer`, `property` and `value` of a declaration that a node has of its own.
+pub type OwnDeclaration<V: Owned> = sheet.OwnDeclaration<V>
+
 // A `node`'s `property`, with its value `before` and `after`, either of which may be none.
 pub type Change<V: Owned> = report.Change<V>
 
@@ -293,6 +296,14 @@ pub fn Tree.node(self, id: NodeId) -> read Node fails NodeError {
   claim if succeeds { identical(some(result), @styled.node_of(id)) }
 
   @styled.entry(id).node
+}
+
+// Returns a node's own declarations, in order of layer and then of property name.
+pub fn Tree.own_declarations(self, id: NodeId) -> List<OwnDeclaration<V>> fails NodeError {
+  claim fails == not @has(id)
+
+  _ = @styled.entry(id)
+  @sheet.own_declarations(id)
 }
 
 // Returns none for the root.

@@ -43,6 +43,7 @@ fn make<V: Owned + Copy + Equal>(edit tree: Tree<V>, call: Call<V>) {
       _ = (tree.value(id, property), tree.values(id), tree.explain(id))
       _ = (
         tree.node(id),
+        tree.own_declarations(id),
         tree.parent(id),
         tree.children(id),
         tree.has(id),

@@ -2,8 +2,12 @@
 
 part of sheet
 
+pub data OwnDeclaration<V: Owned> { layer: Text, property: Text, value: V }
+
 // A node has one declaration at most for each slot.
 pub data Slot { layer: Size, property: Text }
+
+Slot is Ordered
 
 // Only proofs have `source`, which is what the declaration was made from.
 type Own<V: Owned> { candidate: Candidate, source: ProofOnly<V> }
@@ -15,6 +19,16 @@ pub fn Sheet.slot(self, layer: Str, property: Str) -> Slot fails RuleError {
 pub fn Sheet.own_candidates(self, node: NodeId) -> List<Candidate> {
   slots = @own.get(node) else return []
   slots.map((_, own) => own.candidate)
+}
+
+// Returns a node's own declarations, in order of layer and then of property name.
+pub fn Sheet.own_declarations(self, node: NodeId) -> List<OwnDeclaration<V>> {
+  slots = @own.get(node) else return []
+  slots.keys().sorted().map(slot => OwnDeclaration {
+    layer: @layer_name(slot.layer),
+    property: slot.property,
+    value: @declaration(slots[slot].candidate.rank.declaration).value,
+  })
 }
 
 pub fn Sheet.set_own(edit self, node: NodeId, slot: Slot, take value: V) {

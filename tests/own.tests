@@ -11,6 +11,10 @@ fn window() -> (Tree<Text>, NodeId, NodeId) {
   (tree, button, label)
 }
 
+fn own_of(tree: Tree<Text>, id: NodeId) -> Text {
+  tree.own_declarations(id).map(each => "{each.layer} {each.property} {each.value}").join(", ")
+}
+
 test "an own declaration beats the rules of its layer, and loses to a later layer" {
   (start, button, label) = window()
   var tree = start
@@ -43,12 +47,24 @@ test "own declarations stay when the node is described anew and moved" {
   expect tree.values(button).into_list() == [("color", "blue"), ("gap", "6")]
   expect tree.values(label).into_list() == [("color", "blue")]
 
+  expect own_of(tree, button) == "base color blue, user gap 6"
+
   tree.take_changes()
   work = tree.work()
   expect tree.set_own(button, "nope", "color", "pink") fails :unknown_layer("nope")
   expect tree.clear_own(button, "nope", "color") fails :unknown_layer("nope")
   tree.clear_own(button, "user", "fill")
   expect tree.take_changes().is_empty() and tree.work() == work
+  expect own_of(tree, button) == "base color blue, user gap 6"
+}
+
+test "own declarations are listed by the order of the layers, and then by name" {
+  var tree = Tree<Text>.new(Node { kind: "box" }, ["low", "high"], ["width"])
+  expect own_of(tree, root) == ""
+  tree.set_own(root, "high", "width", "1")
+  tree.set_own(root, "low", "width", "2")
+  tree.set_own(root, "high", "gap", "3")
+  expect own_of(tree, root) == "low width 2, high gap 3, high width 1"
 }
 
 test "a node's old value is reported even though the ancestor that owned it is gone" {
