@@ -1,9 +1,12 @@
 // Makes the same random edits to a Tree and to the model, and compares them after each.
 
-import cascade { Change, Node, NodeId, Place, Reason, Rule, RuleId, Source, Tree, root }
+import cascade {
+  Change, Node, NodeId, OwnDeclaration, Place, Reason, Rule, RuleId, Source, Tree, root,
+}
 import random { Rng }
 import ./model {
-  Check, Entrant, Model, Part, Placed, PlainRule, inheritable, layers, parts_text, properties,
+  Check, Entrant, Model, Part, Placed, PlainOwn, PlainRule, inheritable, layers, parts_text,
+  properties,
 }
 
 type World {
@@ -21,8 +24,13 @@ type World {
 type Snapshot = Map<(NodeId, Text), Int>
 
 // All that a node's values are worked out from: the selectors that match it, as a rule's version
-// and a position in its list, and the declarations that it inherits, as a version and a position.
-data Causes { selectors: Set<(Int, Int)> = Set(), inherited: Set<(Int, Int)> = Set() }
+// and a position in its list, the versions of its own declarations, and the declarations that it
+// inherits, as a version and a position.
+data Causes {
+  selectors: Set<(Int, Int)> = Set(),
+  own: Set<Int>,
+  inherited: Set<(Int, Int)> = Set(),
+}
 
 // All that could make a node worth matching again. A beginning is a selector up to one of its
 // combinators. `open` has those that the node's relatives match, and `begun` those that it does.
@@ -40,7 +48,9 @@ test "after any edits, the values, explanations and reports are those of a fresh
   }
 }
 
-test "an edit settles a node only if it's new, or matches or inherits something else" (seed: u64) {
+test "an edit settles a node only if it's new, or matches, owns or inherits something else" (
+  seed: u64,
+) {
   var world = World.new(seed)
   var before = world.causes()
   for _ in 0..60 {
@@ -84,7 +94,7 @@ fn World.new(seed: u64) -> World {
 
 fn World.random_edit(edit self) {
   @disturbed.clear()
-  match @rng.below(21) {
+  match @rng.below(27) {
     0..=2 => @add_node()
     3..=5 => @move_node()
     6 => @remove_node()
@@ -96,6 +106,8 @@ fn World.random_edit(edit self) {
     16..=17 => @set_attribute()
     18 => @use_removed_node()
     19 => @use_removed_rule()
+    20..=23 => @set_own()
+    24..=25 => @clear_own()
     else => @offer_bad_rule()
   }
 }
@@ -178,6 +190,33 @@ fn World.set_attribute(edit self) {
   }
 }
 
+fn World.set_own(edit self) {
+  id = @random_id()
+  layer = @rng.below(layers.size)
+  property = random_property(edit @rng)
+  value = @rng.below(3)
+  expect @tree.set_own(id, "other", property, value) fails :unknown_layer("other")
+  @tree.set_own(id, layers[layer], property, value)
+  @versions += 1
+  edit own = @model.nodes[id].own
+  own.retain(each => (each.layer, each.property) != (layer, property))
+  own.push(PlainOwn { version: @versions, layer, property, value })
+}
+
+// It mostly picks a declaration that's there.
+fn World.clear_own(edit self) {
+  var slots = List<(NodeId, Int, Text)>()
+  slots.push((@random_id(), @rng.below(layers.size), random_property(edit @rng)))
+  for id, placed in @model.nodes {
+    slots.append(placed.own.map(each => (id, each.layer, each.property)))
+  }
+
+  (id, layer, property) = slots[@rng.below(slots.size)]
+  expect @tree.clear_own(id, "other", property) fails :unknown_layer("other")
+  @tree.clear_own(id, layers[layer], property)
+  @model.nodes[id].own.retain(each => (each.layer, each.property) != (layer, property))
+}
+
 // The model is left alone by each refusal, so the next comparison shows that the tree was too.
 fn World.use_removed_node(edit self) {
   gone = @rng.choice(@removed_nodes) else return
@@ -197,6 +236,9 @@ fn World.use_removed_node(edit self) {
   expect @tree.describe(gone, node) fails :unknown_node(gone)
   expect @tree.set_tag(gone, "a", true) fails :unknown_node(gone)
   expect @tree.set_attribute(gone, "a", "a") fails :unknown_node(gone)
+  expect @tree.own_declarations(gone) fails :unknown_node(gone)
+  expect @tree.set_own(gone, "base", "gap", 1) fails :unknown_node(gone)
+  expect @tree.clear_own(gone, "base", "gap") fails :unknown_node(gone)
 }
 
 fn World.use_removed_rule(edit self) {
@@ -258,7 +300,7 @@ fn World.compare_nodes(self) -> Snapshot {
   expect @tree.size() == @model.nodes.size
   for id, placed in @model.nodes {
     expect @tree.parent(id) == placed.parent and @tree.children(id) == placed.children
-    expect @tree.node(id) == placed.node
+    expect @tree.node(id) == placed.node and @tree.own_declarations(id) == listed(placed.own)
     var values = Map<Text, Int>()
     explanations = @tree.explain(id)
     for property in properties {
@@ -284,17 +326,31 @@ fn World.compare_nodes(self) -> Snapshot {
   snapshot
 }
 
+fn listed(own: [PlainOwn]) -> List<OwnDeclaration<Int>> {
+  own.sorted_by(each => (each.layer, each.property[..])).map(each => OwnDeclaration {
+    layer: layers[each.layer],
+    property: each.property,
+    value: each.value,
+  })
+}
+
 fn is_same(source: Source<Int>, entrant: Entrant) -> Bool {
-  :rule(rule, selector, counts) = source.origin else return false
-  (source.node, rule, source.value) == (entrant.node, entrant.rule, entrant.value)
+  has_origin = match source.origin {
+    :own => entrant.rule is none
+    :rule(rule, selector, counts) => entrant.rule == rule
+      and selector == entrant.selector
+      and (Int(counts.identifiers), Int(counts.tags), Int(counts.kinds)) == entrant.specificity
+  }
+
+  has_origin
+    and (source.node, source.value) == (entrant.node, entrant.value)
     and source.layer == layers[entrant.layer]
-    and selector == entrant.selector
-    and (Int(counts.identifiers), Int(counts.tags), Int(counts.kinds)) == entrant.specificity
 }
 
 fn reason_for(winner: Entrant, loser: Entrant) -> Reason {
   if loser.node != winner.node { return :inherited }
   if loser.layer < winner.layer { return :earlier_layer }
+  if winner.rule is none { return :beaten_by_own }
   if loser.specificity < winner.specificity { :less_specific } else { :earlier_in_order }
 }
 
@@ -313,8 +369,8 @@ fn World.changes_between(self, earlier: Snapshot, later: Snapshot) -> List<Chang
 
 fn World.causes(self) -> Map<NodeId, Causes> {
   var all = Map<NodeId, Causes>()
-  for id, _ in @model.nodes {
-    var causes = Causes {}
+  for id, placed in @model.nodes {
+    var causes = Causes { own: Set.of(placed.own.map(each => each.version)) }
     for (_, rule) in @model.rules {
       for at, parts in rule.selectors {
         if @model.selects(parts, id) { causes.selectors.add((rule.version, at)) }
@@ -376,10 +432,7 @@ fn World.random_rule(edit self) -> PlainRule {
       1 + rng.below(2),
       _ => List.filled_by(1 + rng.below(4), _ => random_part(edit rng)),
     ),
-    declarations: List.filled_by(
-      rng.below(4),
-      _ => (properties[rng.below(properties.size)], rng.below(3)),
-    ),
+    declarations: List.filled_by(rng.below(4), _ => (random_property(edit rng), rng.below(3))),
   }
 }
 
@@ -419,6 +472,8 @@ fn random_check(edit rng: Rng) -> Check {
     else => :tag(name)
   }
 }
+
+fn random_property(edit rng: Rng) -> Text { properties[rng.below(properties.size)] }
 
 fn random_name(edit rng: Rng) -> Text {
   if rng.below(2) == 0 { "a" } else { "b" }

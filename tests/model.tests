@@ -28,29 +28,39 @@ pub data PlainRule {
   declarations: List<(Text, Int)>,
 }
 
-pub data Placed { node: Node, parent: NodeId?, children: List<NodeId> = [] }
+// So does each edit that sets a node's own declaration.
+pub data PlainOwn { version: Int, layer: Int, property: Text, value: Int }
+
+pub data Placed {
+  node: Node,
+  parent: NodeId?,
+  children: List<NodeId> = [],
+  own: List<PlainOwn> = [],
+}
+
 pub data Model { nodes: Map<NodeId, Placed>, rules: List<(RuleId, PlainRule)> = [] }
 
+// A node's own declaration has no rule.
 pub data Entrant {
   node: NodeId,
-  rule: RuleId,
+  rule: RuleId? = none,
   version: Int,
   value: Int,
   layer: Int,
-  selector: Text,
-  specificity: (Int, Int, Int),
-  order: (Int, Int),
+  selector: Text = "",
+  specificity: (Int, Int, Int) = (0, 0, 0),
+  order: (Int, Int) = (0, 0),
 }
 
 // Returns the declarations that compete for a node's property. The first is the winner.
 pub fn Model.entrants(self, id: NodeId, property: Str) -> List<Entrant> {
-  var own = List<Entrant>()
+  var found = List<Entrant>()
   for rule_order, (rule_id, rule) in @rules {
     for position, (name, value) in rule.declarations {
       if name != property { continue }
       matching = rule.selectors.filter(parts => @selects(parts, id))
       specificity = matching.map(parts => specificity_of(parts)).max() else continue
-      own.push(Entrant {
+      found.push(Entrant {
         node: id,
         rule: rule_id,
         version: rule.version,
@@ -63,10 +73,17 @@ pub fn Model.entrants(self, id: NodeId, property: Str) -> List<Entrant> {
     }
   }
 
-  own.sort_by(each => (each.layer, each.specificity, each.order))
-  own.reverse()
-  if @inherited(id, property) is some(entrant) { own.push(entrant) }
-  own
+  found.sort_by(each => (each.layer, each.specificity, each.order))
+  found.reverse()
+
+  // An own declaration goes ahead of everything but the later layers.
+  for own in @nodes[id].own.filter(each => each.property == property) {
+    entrant = Entrant { node: id, version: own.version, value: own.value, layer: own.layer }
+    found.insert(found.count(each => each.layer > own.layer), entrant)
+  }
+
+  if @inherited(id, property) is some(entrant) { found.push(entrant) }
+  found
 }
 
 pub fn Model.inherited(self, id: NodeId, property: Str) -> Entrant? {
