@@ -40,21 +40,34 @@ pub type RuleId = ranking.RuleId
 // Where a node goes: `:first_in(parent)`, `:last_in(parent)`, `:before(node)` or `:after(node)`.
 pub type Place = shape.Place
 
-// Make one with `Rule(layer, selector, [(property, value), …])`.
+// Make one with `Rule(layer, selector, [(property, value), …])`. To have properties refer to
+// others, add `references: [(property, reference), …]`, which count as coming after the plain
+// values.
 pub type Rule<V: Owned> = sheet.Rule<V>
 
-// The `layer`, `property` and `value` of a declaration that a node has of its own.
+// Stands for the value that another `property` has on the same node, or else for the `fallback`.
+// Make one with `Reference(property)` or `Reference(property, fallback: value)`.
+pub type Reference<V: Owned> = sheet.Reference<V>
+
+// Either `:value(value)` or `:reference(reference)`.
+pub type Declared<V: Owned> = sheet.Declared<V>
+
+// A declaration that a node has of its own: its `layer`, its `property` and what's `declared`.
 pub type OwnDeclaration<V: Owned> = sheet.OwnDeclaration<V>
 
 // A `node`'s `property`, with its value `before` and `after`, either of which may be none.
 pub type Change<V: Owned> = report.Change<V>
 
-// A `property`, the `winner` that gives it its value, and the `losers`, best first.
+// A `property`, the `winner` that decides its value, and the `losers`, best first.
 pub type Explanation<V: Owned> = explaining.Explanation<V>
 
 // A declaration's `value`, `layer` and `origin`, and the `node` that it's on, which is an ancestor
-// if the value is inherited.
+// if the value is inherited. A reference also has its `reference`. If it won on that node, it has
+// an `outcome`, and `value` is whatever it found. If it lost there, both are none.
 pub type Source<V: Owned> = explaining.Source<V>
+
+// What came of a winning reference: `:named_value`, `:fallback`, `:nothing` or `:circle`.
+pub type Outcome = explaining.Outcome
 
 // Either `:own`, for a node's own declaration, or `:rule(id, selector, specificity)`.
 pub type Origin = explaining.Origin
@@ -155,7 +168,8 @@ pub fn Tree.new(take root_node: Node, layers: [Text], inherited: [Text] = []) ->
   Tree { sheet: Sheet<V>.new(layers, inherited), styled: Styled.new(root_node) }
 }
 
-// Returns a property's value, or none if the node neither has a declaration nor inherits one.
+// Returns a property's value. That's none if the node neither has a declaration nor inherits one,
+// or if a reference wins and finds nothing.
 pub fn Tree.value(self, id: NodeId, property: Str) -> read V? fails NodeError {
   from self
   claim fails == not @has(id)
@@ -188,16 +202,14 @@ pub fn Tree.values(self, id: NodeId) -> Map<Text, V> fails NodeError {
   @sheet.by_name(values)
 }
 
-// Returns the winning and losing declarations for each of a node's values, in order of their
-// properties' names.
+// Returns the winning and losing declarations for each property that's declared on a node or
+// inherited by it, in order of their names.
 pub fn Tree.explain(self, id: NodeId) -> List<Explanation<V>> fails NodeError {
   claim fails == not @has(id)
 
   // Each winner is the node's value, and each value has a winner.
   claim if succeeds {
-    every each in result {
-      identical(some(each.winner.value), @current(id, each.property))
-    }
+    every each in result { identical(each.winner.value, @current(id, each.property)) }
   }
 
   claim if succeeds {
@@ -406,8 +418,24 @@ pub fn Tree.set_attribute(edit self, id: NodeId, name: Str, value: Str?) fails N
 // It beats every rule of its layer, and loses to a later layer.
 pub fn Tree.set_own(edit self, id: NodeId, layer: Str, property: Str, take value: V)
     fails NodeError | RuleError {
+  @declare_own(id, layer, property, :value(value))
+}
+
+// Like set_own, with a reference in place of a value.
+pub fn Tree.set_own_reference(
+  edit self,
+  id: NodeId,
+  layer: Str,
+  property: Str,
+  take reference: Reference<V>,
+) fails NodeError | RuleError {
+  @declare_own(id, layer, property, :reference(reference))
+}
+
+fn Tree.declare_own(edit self, id: NodeId, layer: Str, property: Str, take declared: Declared<V>)
+    fails NodeError | RuleError {
   _ = @styled.entry(id)
-  @sheet.set_own(id, @sheet.slot(layer, property), value)
+  @sheet.set_own(id, @sheet.slot(layer, property), declared)
   @styled.set_own(@sheet.book, id, @sheet.own_candidates(id))
 }
 

@@ -1,7 +1,7 @@
 // A generic function is only proved for the types that something calls it with. So this file, which
 // users can't import, makes each of a tree's calls with several kinds of value.
 
-import ./cascade { Node, NodeId, Place, Rule, RuleId, Tree }
+import ./cascade { Node, NodeId, Place, Reference, Rule, RuleId, Tree }
 
 pub type Paint = clear | solid(u32) | image(Text) | gradient(List<u32>)
 
@@ -19,6 +19,7 @@ pub type Call<V: Owned> =
   | set_tag(NodeId, Text, Bool)
   | set_attribute(NodeId, Text, Text?)
   | set_own(NodeId, Text, Text, V)
+  | set_own_reference(NodeId, Text, Text, Reference<V>)
   | clear_own(NodeId, Text, Text)
   | add_rule(Rule<V>)
   | add_rules(List<Rule<V>>)
@@ -59,6 +60,8 @@ fn make<V: Owned + Copy + Equal>(edit tree: Tree<V>, call: Call<V>) {
     :set_tag(id, tag, is_on) => tree.set_tag(id, tag, is_on)
     :set_attribute(id, name, value) => tree.set_attribute(id, name, value)
     :set_own(id, layer, property, value) => tree.set_own(id, layer, property, value)
+    :set_own_reference(id, layer, property, reference) =>
+      tree.set_own_reference(id, layer, property, reference)
     :clear_own(id, layer, property) => tree.clear_own(id, layer, property)
     :add_rule(rule) => _ = tree.add_rule(rule)
     :add_rules(rules) => _ = tree.add_rules(rules)

@@ -40,9 +40,13 @@ fn print_changes(edit tree: Tree<Text>, heading: Str) {
 fn print_reasons(tree: Tree<Text>, id: NodeId) {
   Console.print("Why {name_of(tree, id)} looks as it does:")
   for each in tree.explain(id) {
-    Console.print("  {each.property} is {each.winner.value}, from {origin_of(each.winner)}")
+    Console.print(
+      "  {each.property} is {each.winner.value else "none"}, from {origin_of(each.winner)}"
+    )
     for loser in each.losers {
-      Console.print("    not {loser.source.value}, from {origin_of(loser.source)} ({loser.reason})")
+      Console.print(
+        "    not {loser.source.value else "none"}, from {origin_of(loser.source)} ({loser.reason})"
+      )
     }
   }
 }

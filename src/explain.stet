@@ -3,16 +3,29 @@
 part proofs/explain
 
 import ./meaning { candidates_of, inherits_from_parent, values_are_current, values_are_settled }
+import ./references { Pointer, References, outside_circles }
 import ./rulebook { Rulebook }
 import ./selector { Specificity }
 import ./shape { NodeError, NodeId }
-import ./sheet { Sheet, candidates_are_current }
+import ./sheet { Reference, Sheet, candidates_are_current }
 import ./styled { Styled }
-import ./values { Candidate, DeclarationId, PropertyId, Rank, RuleId, declares, first_ones_win }
+import ./values { Candidate, DeclarationId, PropertyId, RuleId, Values, declares, first_ones_win }
 
 // A declaration, and where it comes from. `node` is the one that it's on, which is an ancestor if
 // the value is inherited.
-pub data Source<V: Owned> { value: V, node: NodeId, layer: Text, origin: Origin }
+// A reference is only looked up if it wins on `node`, so one that loses there has no `outcome` or
+// `value`.
+pub data Source<V: Owned> {
+  value: V?,
+  node: NodeId,
+  layer: Text,
+  origin: Origin,
+  reference: Reference<V>? = none,
+  outcome: Outcome? = none,
+}
+
+// What came of a winning reference.
+pub type Outcome = named_value | fallback | nothing | circle
 
 // The Text is the rule's selector.
 pub type Origin = own | rule(RuleId, Text, Specificity)
@@ -25,16 +38,16 @@ pub data Loser<V: Owned> { source: Source<V>, reason: Reason }
 // The losers are in the order that they'd take over in.
 pub data Explanation<V: Owned> { property: Text, winner: Source<V>, losers: List<Loser<V>> }
 
-data Contender { node: NodeId, rank: Rank }
+data Contender { node: NodeId, candidate: Candidate }
 
-// Returns an explanation for each property that has a value, in order of their names.
+// Returns an explanation for each property that's declared or inherited, in order of their names.
 pub fn explain<V: Owned + Copy>(sheet: Sheet<V>, styled: Styled, id: NodeId) -> List<Explanation<V>>
     fails NodeError {
   proved require styled.is_fresh(sheet.book), sheet.is_tidy()
   claim fails == not styled.shape.has(id)
   claim if succeeds {
     every each in result {
-      identical(some(each.winner.value), sheet.lookup(styled.style_of(id).values, each.property))
+      identical(each.winner.value, sheet.lookup(styled.style_of(id).values, each.property))
     }
   }
 
@@ -49,9 +62,10 @@ pub fn explain<V: Owned + Copy>(sheet: Sheet<V>, styled: Styled, id: NodeId) -> 
   proof values_are_current(sheet, styled, id)
   var explanations = List<Explanation<V>>()
   found = contenders(sheet, styled, id)
+  circled = in_circles(found, id)
   for property, ranked in found {
     invariant every each in explanations {
-      identical(some(each.winner.value), sheet.lookup(styled.style_of(id).values, each.property))
+      identical(each.winner.value, sheet.lookup(styled.style_of(id).values, each.property))
     }
 
     invariant every name: Text {
@@ -60,16 +74,30 @@ pub fn explain<V: Owned + Copy>(sheet: Sheet<V>, styled: Styled, id: NodeId) -> 
       }
     }
 
-    prove leader(found, property) == ranked[0].rank.declaration
+    prove leader(found, property) == ranked[0].candidate.rank.declaration
     explanations.push(Explanation {
       property: sheet.property_name(property),
-      winner: source_of(sheet, ranked[0]),
-      losers: losers_of(sheet, ranked),
+      winner: winning_source(sheet, styled, ranked[0], is_in_circle: circled.has(property)),
+      losers: losers_of(sheet, styled, ranked),
     })
   }
 
   explanations.sort_by(each => each.property[..])
   explanations
+}
+
+// Returns the properties whose winners are references in a circle on this node.
+fn in_circles(found: Map<PropertyId, List<Contender>>, id: NodeId) -> Set<PropertyId> {
+  var references: References = Map()
+  for property, ranked in found {
+    if ranked.first() is some(winner)
+        and winner.node == id
+        and winner.candidate.pointer is some(pointer) {
+      references[property] = pointer
+    }
+  }
+
+  Set.of(references.keys()).difference(outside_circles(references))
 }
 
 // Returns each property's declarations on a node, best first, and then the one that it inherits.
@@ -217,7 +245,7 @@ fn enter(edit found: Map<PropertyId, List<Contender>>, candidate: Candidate, nod
 
   claim has_entered(old found, found, candidate, node)
 
-  found.get_or_insert(candidate.property, []).push(Contender { node, rank: candidate.rank })
+  found.get_or_insert(candidate.property, []).push(Contender { node, candidate })
 }
 
 fn best_first(book: Rulebook, styled: Styled, id: NodeId) -> List<Candidate> {
@@ -256,36 +284,83 @@ fn by_rank(take candidates: List<Candidate>) -> List<Candidate> {
   candidates.sorted_by(each => each.rank).reversed()
 }
 
-fn losers_of<V: Owned + Copy>(sheet: Sheet<V>, ranked: [Contender]) -> List<Loser<V>> {
-  proved require ranked.size > 0, every each in ranked { sheet.can_cite(each.rank) }
+fn losers_of<V: Owned + Copy>(
+  sheet: Sheet<V>,
+  styled: Styled,
+  ranked: [Contender],
+) -> List<Loser<V>> {
+  proved require ranked.size > 0, every each in ranked { sheet.can_cite(each.candidate.rank) }
 
-  ranked[1..].map(loser => Loser {
-    source: source_of(sheet, loser),
-    reason: reason(ranked[0], loser),
-  })
+  var losers = List<Loser<V>>()
+  for loser in ranked[1..] {
+    why = reason(ranked[0], loser)
+
+    // What would be inherited won on its own node, and gave a value there.
+    source = if why is :inherited {
+      winning_source(sheet, styled, loser, is_in_circle: false)
+    } else {
+      source_of(sheet, loser)
+    }
+
+    losers.push(Loser { source, reason: why })
+  }
+
+  losers
 }
 
 fn reason(winner: Contender, loser: Contender) -> Reason {
+  (won, lost) = (winner.candidate.rank, loser.candidate.rank)
   if loser.node != winner.node { return :inherited }
-  if loser.rank.layer != winner.rank.layer { return :earlier_layer }
-  if winner.rank.is_own { return :beaten_by_own }
-  if loser.rank.specificity != winner.rank.specificity { return :less_specific }
+  if lost.layer != won.layer { return :earlier_layer }
+  if won.is_own { return :beaten_by_own }
+  if lost.specificity != won.specificity { return :less_specific }
   :earlier_in_order
 }
 
-fn source_of<V: Owned + Copy>(sheet: Sheet<V>, contender: Contender) -> Source<V> {
-  proved require sheet.can_cite(contender.rank)
-  claim identical(some(result.value), sheet.stored(contender.rank.declaration)?.value)
+// Like source_of, for a declaration that won on its node. If it's a reference, this adds what it
+// found.
+fn winning_source<V: Owned + Copy>(
+  sheet: Sheet<V>,
+  styled: Styled,
+  contender: Contender,
+  is_in_circle: Bool,
+) -> Source<V> {
+  var source = source_of(sheet, contender)
+  if contender.candidate.pointer is some(pointer) {
+    values = styled.at(contender.node).style.values
+    source.value = sheet.value_in(values, contender.candidate.property)
+    source.outcome = if is_in_circle { :circle } else { outcome_of(pointer, values) }
+  }
 
-  rank = contender.rank
-  Source {
-    value: sheet.declaration(rank.declaration).value,
+  source
+}
+
+fn outcome_of(pointer: Pointer, values: Values) -> Outcome {
+  if values.get(pointer.target) is not none { return :named_value }
+  if pointer.has_fallback { :fallback } else { :nothing }
+}
+
+fn source_of<V: Owned + Copy>(sheet: Sheet<V>, contender: Contender) -> Source<V> {
+  proved require sheet.can_cite(contender.candidate.rank)
+
+  rank = contender.candidate.rank
+  origin: Origin = if rank.is_own {
+    :own
+  } else {
+    :rule(rank.rule, sheet.selector_of(rank.rule), rank.specificity)
+  }
+
+  var source = Source<V> {
+    value: none,
     node: contender.node,
     layer: sheet.layer_name(rank.layer),
-    origin: if rank.is_own {
-      :own
-    } else {
-      :rule(rank.rule, sheet.selector_of(rank.rule), rank.specificity)
-    },
+    origin,
   }
+
+  match sheet.declaration(rank.declaration).declared {
+    :value(value) => source.value = value
+    :reference(reference) => source.reference = reference
+  }
+
+  source
 }

@@ -23,7 +23,9 @@ pub spec fn is_cascaded<V: Owned + Copy>(
 
   if any entrant: Entrant { applies(sheet, tree, id, property, entrant) } {
     any entrant: Entrant {
-      wins(sheet, tree, id, property, entrant) and identical(value, sheet.value_of(entrant))
+      wins(sheet, tree, id, property, entrant)
+        and sheet.declared_by(entrant) is some(:value(given))
+        and identical(value, some(given))
     }
   } else if sheet.is_inheritable(property) and tree.shape.above(id) is some(parent) {
     is_cascaded(sheet, tree, parent, property, value)
@@ -42,8 +44,7 @@ pub spec fn applies<V: Owned + Copy>(
 ) -> Bool {
   opaque
   sheet.rule(entrant.rule) is some(checked)
-    and checked.rule.declarations.get(entrant.position) is some((name, _))
-    and name == property
+    and checked.declarations.get(entrant.position)?.property == property
     and checked.selectors.get(entrant.selector) is some(selector)
     and describes(selector, tree, id)
 }

@@ -2,7 +2,7 @@
 
 part of sheet
 
-pub data OwnDeclaration<V: Owned> { layer: Text, property: Text, value: V }
+pub data OwnDeclaration<V: Owned> { layer: Text, property: Text, declared: Declared<V> }
 
 // A node has one declaration at most for each slot.
 pub data Slot { layer: Size, property: Text }
@@ -10,7 +10,7 @@ pub data Slot { layer: Size, property: Text }
 Slot is Ordered
 
 // Only proofs have `source`, which is what the declaration was made from.
-type Own<V: Owned> { candidate: Candidate, source: ProofOnly<V> }
+type Own<V: Owned> { candidate: Candidate, source: ProofOnly<Declared<V>> }
 
 pub fn Sheet.slot(self, layer: Str, property: Str) -> Slot fails RuleError {
   Slot { layer: @layers.position(layer) else fail :unknown_layer(layer), property }
@@ -27,15 +27,16 @@ pub fn Sheet.own_declarations(self, node: NodeId) -> List<OwnDeclaration<V>> {
   slots.keys().sorted().map(slot => OwnDeclaration {
     layer: @layer_name(slot.layer),
     property: slot.property,
-    value: @declaration(slots[slot].candidate.rank.declaration).value,
+    declared: @declaration(slots[slot].candidate.rank.declaration).declared,
   })
 }
 
-pub fn Sheet.set_own(edit self, node: NodeId, slot: Slot, take value: V) {
+pub fn Sheet.set_own(edit self, node: NodeId, slot: Slot, take declared: Declared<V>) {
   _ = @clear_own(node, slot)
-  source: ProofOnly<V> = proof_only(value)
-  (property, id) = @declare(Declaration { property: slot.property, value })
-  candidate = Candidate { property, rank: Rank.own(slot.layer, id) }
+  source: ProofOnly<Declared<V>> = proof_only(declared)
+  numbered = @declare(Declaration { property: slot.property, declared })
+  rank = Rank.own(slot.layer, numbered.id)
+  candidate = Candidate { property: numbered.property, rank, pointer: numbered.pointer }
   @own.get_or_insert(node, Map())[slot] = Own { candidate, source }
 }
 

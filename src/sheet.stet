@@ -4,6 +4,7 @@
 part own, proofs/sheet
 
 import scan { ParseError }
+import ./references { Pointer }
 import ./rulebook { Rulebook, Touched }
 import ./selector { Selector }
 import ./shape { NodeId }
@@ -11,12 +12,31 @@ import ./steps { StepId }
 import ./syntax
 import ./values { Candidate, DeclarationId, PropertyId, Rank, RuleId, Values }
 
-// Each declaration is a property and its value.
-pub data Rule<V: Owned> { layer: Text, selector: Text, declarations: List<(Text, V)> }
-
-pub fn Rule.new(layer: Str, selector: Str, take declarations: List<(Text, V)>) -> Rule<V> {
-  Rule { layer, selector, declarations }
+// Each declaration is a property and its value. The references count as coming after them.
+pub data Rule<V: Owned> {
+  layer: Text,
+  selector: Text,
+  declarations: List<(Text, V)>,
+  references: List<(Text, Reference<V>)> = [],
 }
+
+pub fn Rule.new(
+  layer: Str,
+  selector: Str,
+  take declarations: List<(Text, V)> = [],
+  take references: List<(Text, Reference<V>)> = [],
+) -> Rule<V> {
+  Rule { layer, selector, declarations, references }
+}
+
+// Stands for the value that `property` has on the same node.
+pub data Reference<V: Owned> { property: Text, fallback: V? = none }
+
+pub fn Reference.new(property: Str, take fallback: V? = none) -> Reference<V> {
+  Reference { property, fallback }
+}
+
+pub type Declared<V: Owned> = value(V) | reference(Reference<V>)
 
 pub type RuleError =
   | repeated_layer(Text)
@@ -35,13 +55,26 @@ pub RuleError is Shown {
   }
 }
 
-pub data Declaration<V: Owned> { property: Text, value: V }
+pub data Declaration<V: Owned> { property: Text, declared: Declared<V> }
+
+// Returns a plain declaration's value, or a reference's fallback.
+pub fn Declaration.held(self) -> read V? {
+  match @declared {
+    :value(value) => value
+    :reference(reference) => reference.fallback
+  }
+}
+
+// A declaration that has been stored, as the rest of the package knows it.
+data Numbered { id: DeclarationId, property: PropertyId, pointer: Pointer? }
 
 // A rule that's sure to be accepted. Checking comes first so that a refusal changes nothing.
 pub type Checked<V: Owned> {
   pub readonly rule: Rule<V>,
   pub readonly layer: Size,
   pub readonly selectors: List<Selector>,
+  // The rule's plain values, and then its references.
+  pub readonly declarations: List<Declaration<V>>,
 }
 
 type Filed<V: Owned> {
@@ -160,7 +193,7 @@ pub fn Sheet.value_in(self, values: Values, property: PropertyId) -> read V? {
   from self
   proved require @can_read(values)
 
-  @declarations[try values.get(property)].value
+  @declarations[try values.get(property)].held()
 }
 
 // Returns each property's value, in order of their names.
@@ -168,14 +201,14 @@ pub fn Sheet.by_name(self, values: Values) -> Map<Text, V> {
   proved require @are_current(values)
   claim every name: Text { identical(result.get(name), @lookup(values, name)) }
 
-  prove every setting in values.settings { values.get(setting.property) == setting.declaration }
-  declarations = values.settings.map(setting => @declarations[setting.declaration])
-  prove every each in declarations { identical(@lookup(values, each.property), some(each.value)) }
-  prove every name: Text {
-    @lookup(values, name) is none or declarations.any(each => each.property == name)
+  var pairs = List<(Text, V)>()
+  for setting in values.settings {
+    value = @declarations[setting.declaration].held() else never
+    pairs.push((@property_name(setting.property), value))
   }
 
-  Map.of(declarations.sorted_by(each => each.property[..]), each => (each.property, each.value))
+  pairs.sort_by(pair => pair.0[..])
+  Map.of_pairs(pairs)
 }
 
 pub fn Sheet.check_rule(self, take rule: Rule<V>) -> Checked<V> fails RuleError {
@@ -185,7 +218,16 @@ pub fn Sheet.check_rule(self, take rule: Rule<V>) -> Checked<V> fails RuleError 
 
   layer = @layers.position(rule.layer) else fail :unknown_layer(rule.layer)
   selectors = syntax.parse(rule.selector) catch e { fail RuleError.bad_selector(rule.selector, e) }
-  Checked { rule, layer, selectors }
+  declarations = declarations_of(rule)
+  Checked { rule, layer, selectors, declarations }
+}
+
+fn declarations_of<V: Owned + Copy>(rule: Rule<V>) -> List<Declaration<V>> {
+  rule.declarations.map(((property, value)) => Declaration { property, declared: :value(value) })
+    + rule.references.map(((property, reference)) => Declaration {
+      property,
+      declared: :reference(reference),
+    })
 }
 
 pub fn Sheet.check_rules(self, rules: [Rule<V>]) -> List<Checked<V>> fails RuleError {
@@ -305,7 +347,7 @@ fn Sheet.file(edit self, rule: RuleId, checked: Checked<V>, edit touched: Touche
   }
 
   first: ProofOnly<DeclarationId> = proof_only(DeclarationId(@next_declaration))
-  settings = @declare_all(checked.rule.declarations)
+  numbered = @declare_all(checked.declarations)
 
   // Each selector of a list has a specificity of its own.
   var subjects = List<StepId>()
@@ -336,9 +378,10 @@ fn Sheet.file(edit self, rule: RuleId, checked: Checked<V>, edit touched: Touche
     }
 
     specificity = selector.specificity()
-    candidates = settings.map(((property, declaration)) => Candidate {
-      property,
-      rank: Rank { layer: checked.layer, specificity, rule, declaration },
+    candidates = numbered.map(each => Candidate {
+      property: each.property,
+      rank: Rank { layer: checked.layer, specificity, rule, declaration: each.id },
+      pointer: each.pointer,
     })
 
     prove are_ranked(candidates, checked, at, rule, first, @properties.keys())
@@ -346,11 +389,11 @@ fn Sheet.file(edit self, rule: RuleId, checked: Checked<V>, edit touched: Touche
     spec brought = brought + [candidates]
   }
 
-  declarations = Set.of(settings.map(setting => setting.1))
+  declarations = Set.of(numbered.map(each => each.id))
   prove every id: DeclarationId {
     declarations.has(id) == (first <= id and Int(id) < @next_declaration)
   } by {
-    prove if first <= id and Int(id) < @next_declaration { settings[Int(id) - Int(first)].1 == id }
+    prove if first <= id and Int(id) < @next_declaration { numbered[Int(id) - Int(first)].id == id }
   }
 
   Filed {
@@ -419,49 +462,65 @@ fn Sheet.retire(edit self, id: DeclarationId) {
 }
 
 // Gives each of a rule's declarations a number, and each of their properties that has none yet.
-fn Sheet.declare_all(edit self, declarations: [(Text, V)]) -> List<(PropertyId, DeclarationId)> {
+fn Sheet.declare_all(edit self, declarations: [Declaration<V>]) -> List<Numbered> {
   claim result.size == declarations.size
     and @next_declaration == old @next_declaration + result.size
-  claim every at, (property, id) in result {
-    Int(id) == old @next_declaration + at
-      and @properties.keys().get(Int(property)) == declarations[at].0
-      and is_stored(@declarations, id, declarations[at])
+  claim every at, each in result {
+    Int(each.id) == old @next_declaration + at
+      and is_numbered(declarations[at], each.property, each.pointer, @properties.keys())
+      and is_stored(@declarations, each.id, declarations[at])
   }
 
-  var settings = List<(PropertyId, DeclarationId)>()
-  for done, (name, value) in declarations {
-    invariant settings.size == done and @next_declaration == old @next_declaration + done
+  var numbered = List<Numbered>()
+  for done, declaration in declarations {
+    invariant numbered.size == done and @next_declaration == old @next_declaration + done
 
     // The ids go up in the order written, which is why the later of two declarations wins.
-    invariant every at, (property, id) in settings {
-      Int(id) == old @next_declaration + at
-        and @properties.keys().get(Int(property)) == declarations[at].0
-        and is_stored(@declarations, id, declarations[at])
+    invariant every at, each in numbered {
+      Int(each.id) == old @next_declaration + at
+        and is_numbered(declarations[at], each.property, each.pointer, @properties.keys())
+        and is_stored(@declarations, each.id, declarations[at])
     }
 
-    settings.push(@declare(Declaration { property: name, value }))
+    numbered.push(@declare(declaration))
   }
 
-  settings
+  numbered
 }
 
-fn Sheet.declare(edit self, take declaration: Declaration<V>) -> (PropertyId, DeclarationId) {
-  claim Int(result.1) == old @next_declaration and @next_declaration == old @next_declaration + 1
-  claim @properties.keys().get(Int(result.0)) == declaration.property
+fn Sheet.declare(edit self, take declaration: Declaration<V>) -> Numbered {
+  claim Int(result.id) == old @next_declaration and @next_declaration == old @next_declaration + 1
+  claim is_numbered(declaration, result.property, result.pointer, @properties.keys())
   claim every id: DeclarationId {
     identical(
       @declarations.get(id),
-      if id == result.1 { declaration } else { (old @declarations).get(id) },
+      if id == result.id { declaration } else { (old @declarations).get(id) },
     )
   }
 
-  @properties.add(declaration.property)
-  property = PropertyId(@properties.position(declaration.property) else never)
+  property = number_of(edit @properties, declaration.property)
+  pointer: Pointer? = match declaration.declared {
+    :value(_) => none
+    :reference(reference) => Pointer {
+      target: number_of(edit @properties, reference.property),
+      has_fallback: reference.fallback is not none,
+    }
+  }
+
   id = DeclarationId(@next_declaration)
   @next_declaration += 1
   @declarations[id] = declaration
   proof stay_ranked(@rules, (old @properties).keys(), @properties.keys())
-  (property, id)
+  Numbered { id, property, pointer }
+}
+
+// Returns a property's number, and gives it one if it has none yet.
+fn number_of(edit properties: Set<Text>, name: Str) -> PropertyId {
+  claim (old properties).keys().is_prefix_of(properties.keys())
+  claim properties.keys().get(Int(result)) == name
+
+  properties.add(name)
+  PropertyId(properties.position(name) else never)
 }
 
 // The claims are written in terms of these definitions, which are never compiled.
@@ -533,8 +592,8 @@ pub spec fn Sheet.selector(self, entrant: Entrant) -> Selector? {
   @rule(entrant.rule)?.selectors.get(entrant.selector)
 }
 
-pub spec fn Sheet.value_of(self, entrant: Entrant) -> V? {
-  @rule(entrant.rule)?.rule.declarations.get(entrant.position)?.1
+pub spec fn Sheet.declared_by(self, entrant: Entrant) -> Declared<V>? {
+  @rule(entrant.rule)?.declarations.get(entrant.position)?.declared
 }
 
 pub spec fn Sheet.is_inheritable(self, name: Str) -> Bool {
@@ -597,7 +656,7 @@ pub spec fn Sheet.lookup(self, values: Values, name: Str) -> V? {
   opaque
   property = @property_id(name) else return none
   id = values.get(property) else return none
-  @stored(id)?.value
+  @stored(id)?.held()
 }
 
 // Whether an edit kept the layers, the properties' numbers and what the next report may need.

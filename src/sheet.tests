@@ -5,7 +5,7 @@ test "a rule's declarations are ranked for each of its selectors" {
   id = rules.add(rules.check_rule(Rule("theme", "a, #b", [("gap", 4), ("size", 9)])), edit touched)
   lines = rules.book.candidates(rules.rules[id].subjects).map(each => {
     declared = rules.declaration(each.rank.declaration)
-    "{each.rank.layer} {each.rank.specificity} {declared.property}={declared.value}"
+    "{each.rank.layer} {each.rank.specificity} {declared.property}={declared.held() else -1}"
   })
 
   expect lines.join("; ")
@@ -37,7 +37,7 @@ test "a rule that keeps being replaced takes no more room, with or without repor
     rules.replace(id, rules.check_rule(Rule("base", "a", [("gap", gap)])), edit touched)
   }
 
-  expect rules.declarations.map((_, declared) => declared.value).sorted() == [0, 99]
+  expect rules.declarations.map((_, declared) => declared.held() else -1).sorted() == [0, 99]
   rules.mark_reported()
   expect rules.declarations.size == 1
 }
@@ -45,13 +45,13 @@ test "a rule that keeps being replaced takes no more room, with or without repor
 test "an own declaration's value is freed once it's replaced, cleared or its node is removed" {
   var rules = sheet()
   (first, second) = (NodeId(1), NodeId(2))
-  rules.set_own(first, rules.slot("base", "gap"), 0)
+  rules.set_own(first, rules.slot("base", "gap"), :value(0))
   rules.mark_reported()
-  for gap in 1..100 { rules.set_own(first, rules.slot("base", "gap"), gap) }
-  expect rules.declarations.map((_, declared) => declared.value).sorted() == [0, 99]
+  for gap in 1..100 { rules.set_own(first, rules.slot("base", "gap"), :value(gap)) }
+  expect rules.declarations.map((_, declared) => declared.held() else -1).sorted() == [0, 99]
 
-  rules.set_own(second, rules.slot("base", "gap"), 1)
-  rules.set_own(second, rules.slot("theme", "gap"), 2)
+  rules.set_own(second, rules.slot("base", "gap"), :value(1))
+  rules.set_own(second, rules.slot("theme", "gap"), :value(2))
   rules.mark_reported()
   expect rules.clear_own(first, rules.slot("base", "gap"))
   rules.forget([second])

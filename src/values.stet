@@ -3,6 +3,7 @@
 // This module knows properties and declarations only by their numbers. The sheet has their names
 // and values.
 
+import ./references { Pointer, References, outside_circles }
 import ./selector { Specificity }
 
 pub type PropertyId = distinct Int
@@ -29,8 +30,11 @@ pub fn Rank.own(layer: Size, declaration: DeclarationId) -> Rank {
 }
 
 // A declaration on a node: its own, or that of a rule that matches it.
-pub data Candidate { property: PropertyId, rank: Rank }
+// `pointer` is none unless it's a reference.
+pub data Candidate { property: PropertyId, rank: Rank, pointer: Pointer? = none }
 
+// The declaration is the one that holds the value. If that was found through references, it may be
+// for another property, or be a reference whose fallback is the value.
 pub data Setting { property: PropertyId, declaration: DeclarationId }
 
 pub type Values { pub readonly settings: List<Setting> = [] }
@@ -45,7 +49,7 @@ pub fn Values.new() -> Values { Values {} }
 pub fn settle(candidates: [Candidate], inherited: Values) -> Values {
   claim result.is_settled_from(candidates, inherited)
 
-  var values = inherited
+  var values = inherited, references: References = Map()
   ranked = candidates.sorted_by(each => each.rank)
   for at, candidate in ranked {
     invariant every property: PropertyId {
@@ -57,9 +61,41 @@ pub fn settle(candidates: [Candidate], inherited: Values) -> Values {
     }
 
     values.set(Setting { property: candidate.property, declaration: candidate.rank.declaration })
+    if candidate.pointer is some(pointer) {
+      references[candidate.property] = pointer
+    } else {
+      references.swap_remove(candidate.property)
+    }
   }
 
-  values
+  if references.is_empty() { values } else { values.looked_up(references) }
+}
+
+// Given each property's winner, returns them with each reference replaced by what it finds.
+fn Values.looked_up(self, references: References) -> Values {
+  var found = Map<PropertyId, DeclarationId>()
+  for property in outside_circles(references) {
+    pointer = references[property]
+    named = if references.has(pointer.target) {
+      found.get(pointer.target)
+    } else {
+      @get(pointer.target)
+    }
+
+    fallback = if pointer.has_fallback { @get(property) } else { none }
+    if (named else fallback) is some(declaration) { found[property] = declaration }
+  }
+
+  var settings = List<Setting>()
+  for setting in @settings {
+    if not references.has(setting.property) {
+      settings.push(setting)
+    } else if found.get(setting.property) is some(declaration) {
+      settings.push(Setting { ..setting, declaration })
+    }
+  }
+
+  Values { settings }
 }
 
 pub fn Values.get(self, property: PropertyId) -> DeclarationId? {

@@ -3,8 +3,8 @@ import ./sample { name_of, named, rule, sample }
 
 fn summary(tree: Tree<Text>, name: Str) -> Text {
   lines = tree.explain(named(tree, name)).map(each => {
-    losers = each.losers.map(loser => ", {loser.source.value} {loser.reason}")
-    "{each.property} {each.winner.value} on {name_of(tree, each.winner.node)}{losers.join("")}"
+    losers = each.losers.map(loser => ", {loser.source.value else "-"} {loser.reason}")
+    "{each.property} {each.winner.value else "-"} on {name_of(tree, each.winner.node)}{losers.join("")}"
   })
 
   lines.join("; ")

@@ -330,7 +330,7 @@ fn listed(own: [PlainOwn]) -> List<OwnDeclaration<Int>> {
   own.sorted_by(each => (each.layer, each.property[..])).map(each => OwnDeclaration {
     layer: layers[each.layer],
     property: each.property,
-    value: each.value,
+    declared: :value(each.value),
   })
 }
 
@@ -343,7 +343,8 @@ fn is_same(source: Source<Int>, entrant: Entrant) -> Bool {
   }
 
   has_origin
-    and (source.node, source.value) == (entrant.node, entrant.value)
+    and source.node == entrant.node
+    and source.value == entrant.value
     and source.layer == layers[entrant.layer]
 }
 

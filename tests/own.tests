@@ -1,4 +1,4 @@
-import cascade { Change, Node, NodeId, Rule, Tree, root }
+import cascade { Change, Node, NodeId, Reference, Tree, root }
 import ./sample { listing, named, rule, sample }
 
 // A window holds a button, which holds a label. A theme rule makes the button red.
@@ -12,7 +12,12 @@ fn window() -> (Tree<Text>, NodeId, NodeId) {
 }
 
 fn own_of(tree: Tree<Text>, id: NodeId) -> Text {
-  tree.own_declarations(id).map(each => "{each.layer} {each.property} {each.value}").join(", ")
+  lines = tree.own_declarations(id).map(each => match each.declared {
+    :value(value) => "{each.layer} {each.property} {value}"
+    :reference(reference) => "{each.layer} {each.property} -> {reference.property}"
+  })
+
+  lines.join(", ")
 }
 
 test "an own declaration beats the rules of its layer, and loses to a later layer" {
@@ -25,8 +30,9 @@ test "an own declaration beats the rules of its layer, and loses to a later laye
   expect tree.value(button, "color") == "green" and tree.value(label, "color") == "green"
   [color] = tree.explain(button) else panic("expected one property")
   expect color.winner.value == "green" and color.winner.origin == :own
-  expect color.losers.map(each => (each.source.value, each.source.origin == :own, each.reason))
-    == [("red", false, :beaten_by_own), ("blue", true, :earlier_layer)]
+  expect color.losers.map(
+    each => (each.source.value else "-", each.source.origin == :own, each.reason)
+  ) == [("red", false, :beaten_by_own), ("blue", true, :earlier_layer)]
 
   gray = tree.add_rule(rule("button", "color", "gray", "user"))
   expect tree.value(button, "color") == "gray" and tree.value(label, "color") == "gray"
@@ -63,8 +69,8 @@ test "own declarations are listed by the order of the layers, and then by name" 
   expect own_of(tree, root) == ""
   tree.set_own(root, "high", "width", "1")
   tree.set_own(root, "low", "width", "2")
-  tree.set_own(root, "high", "gap", "3")
-  expect own_of(tree, root) == "low width 2, high gap 3, high width 1"
+  tree.set_own_reference(root, "high", "gap", Reference("width"))
+  expect own_of(tree, root) == "low width 2, high gap -> width, high width 1"
 }
 
 test "a node's old value is reported even though the ancestor that owned it is gone" {

@@ -3,7 +3,7 @@
 part of explain
 
 spec fn leader(found: Map<PropertyId, List<Contender>>, property: PropertyId) -> DeclarationId? {
-  found.get(property)?.first()?.rank.declaration
+  found.get(property)?.first()?.candidate.rank.declaration
 }
 
 spec fn are_citable<V: Owned + Copy>(
@@ -14,7 +14,7 @@ spec fn are_citable<V: Owned + Copy>(
   every property, ranked in found {
     sheet.has_property(property)
       and ranked.size > 0
-      and every each in ranked { sheet.can_cite(each.rank) }
+      and every each in ranked { sheet.can_cite(each.candidate.rank) }
   }
 }
 
@@ -32,7 +32,7 @@ spec fn has_entered(
   opaque
   every property, ranked in found {
     if property == candidate.property {
-      ranked == (before.get(property) else []) + [Contender { node, rank: candidate.rank }]
+      ranked == (before.get(property) else []) + [Contender { node, candidate }]
     } else {
       before.get(property) == ranked
     }

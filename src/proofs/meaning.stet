@@ -76,14 +76,14 @@ proof fn unbeaten_wins<V: Owned + Copy>(
     is_unbeaten(winner, candidates_of(sheet.book, tree, id))
   claim any entrant: Entrant {
     wins(sheet, tree, id, name, entrant)
-      and identical(sheet.value_of(entrant), sheet.stored(winner.rank.declaration)?.value)
+      and identical(sheet.declared_by(entrant), sheet.stored(winner.rank.declaration)?.declared)
   }
 
   candidate_is_entrant(sheet, tree, id, name, winner)
   prove every entrant: Entrant {
     if applies(sheet, tree, id, name, entrant) and sheet.candidate(entrant) == winner {
       wins(sheet, tree, id, name, entrant)
-        and identical(sheet.value_of(entrant), sheet.stored(winner.rank.declaration)?.value)
+        and identical(sheet.declared_by(entrant), sheet.stored(winner.rank.declaration)?.declared)
     }
   } by {
     entrant_is_filed(sheet, entrant)

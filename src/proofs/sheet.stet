@@ -16,7 +16,7 @@ spec fn Sheet.is_tidy_but_for(self, gone: Filed<V>) -> Bool {
   }
 }
 
-spec fn Filed.end(self) -> Int { Int(@first) + @source.rule.declarations.size }
+spec fn Filed.end(self) -> Int { Int(@first) + @source.declarations.size }
 
 spec fn Filed.owns(self, id: DeclarationId) -> Bool { Int(@first) <= Int(id) < @end() }
 
@@ -48,8 +48,8 @@ spec fn are_ranked<V: Owned>(
   first: DeclarationId,
   properties: [Text],
 ) -> Bool {
-  candidates.size == source.rule.declarations.size and every at, each in candidates {
-    properties.get(Int(each.property)) == source.rule.declarations[at].0
+  candidates.size == source.declarations.size and every at, each in candidates {
+    is_numbered(source.declarations[at], each.property, each.pointer, properties)
       and each.rank.layer == source.layer
       and (source.selectors.get(selector) is some(matched)
         and matched.weighs(each.rank.specificity))
@@ -81,18 +81,31 @@ spec fn is_booked(
 spec fn Filed.is_declared(self, declarations: Map<DeclarationId, Declaration<V>>) -> Bool {
   opaque
   every id: DeclarationId {
-    not @owns(id) or is_stored(declarations, id, @source.rule.declarations[Int(id) - Int(@first)])
+    not @owns(id) or is_stored(declarations, id, @source.declarations[Int(id) - Int(@first)])
   }
 }
 
 spec fn is_stored<V: Owned>(
   declarations: Map<DeclarationId, Declaration<V>>,
   id: DeclarationId,
-  given: (Text, V),
+  given: Declaration<V>,
 ) -> Bool {
-  declarations.get(id) is some(stored)
-    and stored.property == given.0
-    and identical(stored.value, given.1)
+  declarations.get(id) is some(stored) and identical(stored, given)
+}
+
+// Whether these are the numbers of a declaration's property, and of any that it names.
+spec fn is_numbered<V: Owned>(
+  declaration: Declaration<V>,
+  property: PropertyId,
+  pointer: Pointer?,
+  properties: [Text],
+) -> Bool {
+  properties.get(Int(property)) == declaration.property and match declaration.declared {
+    :value(_) => pointer is none
+    :reference(reference) => pointer is some(to)
+      and properties.get(Int(to.target)) == reference.property
+      and to.has_fallback == (reference.fallback is not none)
+  }
 }
 
 // Taking one rule's selector out of the book leaves the other rules in it.
@@ -164,7 +177,7 @@ pub spec fn Sheet.first_of(self, rule: RuleId) -> Int {
 // Each declaration of each rule is in the book, under each of the rule's selectors.
 pub proof fn entrant_is_filed<V: Owned + Copy>(sheet: Sheet<V>, entrant: Entrant) {
   claim (sheet.candidate(entrant) is not none)
-    == (sheet.selector(entrant) is not none and sheet.value_of(entrant) is not none)
+    == (sheet.selector(entrant) is not none and sheet.declared_by(entrant) is not none)
   claim if sheet.candidate(entrant) is some(candidate) {
     sheet.subject(entrant) is some(subject)
       and sheet.selector(entrant) is some(selector)
@@ -175,14 +188,13 @@ pub proof fn entrant_is_filed<V: Owned + Copy>(sheet: Sheet<V>, entrant: Entrant
 
   claim if sheet.candidate(entrant) is some(candidate) {
     sheet.rule(entrant.rule) is some(checked)
-      and checked.rule.declarations.get(entrant.position) is some((name, value))
-      and sheet.property_id(name) == candidate.property
+      and checked.declarations.get(entrant.position) is some(declaration)
+      and sheet.property_id(declaration.property) == candidate.property
       and candidate.rank.layer == checked.layer
       and candidate.rank.rule == entrant.rule
       and Int(candidate.rank.declaration) == sheet.first_of(entrant.rule) + entrant.position
       and sheet.stored(candidate.rank.declaration) is some(stored)
-      and stored.property == name
-      and identical(stored.value, value)
+      and identical(stored, declaration)
   }
 
   claim if sheet.candidate(entrant) is some(candidate) {
