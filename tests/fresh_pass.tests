@@ -1,7 +1,8 @@
 // Makes the same random edits to a Tree and to the model, and compares them after each.
 
 import cascade {
-  Change, Node, NodeId, OwnDeclaration, Place, Reason, Rule, RuleId, Source, Tree, root,
+  Change, Declared, Node, NodeId, OwnDeclaration, Place, Reason, Reference, Rule, RuleId, Source,
+  Tree, root,
 }
 import random { Rng }
 import ./model {
@@ -24,12 +25,12 @@ type World {
 type Snapshot = Map<(NodeId, Text), Int>
 
 // All that a node's values are worked out from: the selectors that match it, as a rule's version
-// and a position in its list, the versions of its own declarations, and the declarations that it
-// inherits, as a version and a position.
+// and a position in its list, the versions of its own declarations, and where each value that it
+// inherits is written, as a version and a position.
 data Causes {
   selectors: Set<(Int, Int)> = Set(),
   own: Set<Int>,
-  inherited: Set<(Int, Int)> = Set(),
+  inherited: Map<Text, (Int, Int)> = Map(),
 }
 
 // All that could make a node worth matching again. A beginning is a selector up to one of its
@@ -194,13 +195,22 @@ fn World.set_own(edit self) {
   id = @random_id()
   layer = @rng.below(layers.size)
   property = random_property(edit @rng)
-  value = @rng.below(3)
-  expect @tree.set_own(id, "other", property, value) fails :unknown_layer("other")
-  @tree.set_own(id, layers[layer], property, value)
+  declared = random_declared(edit @rng)
+  match declared {
+    :value(value) => {
+      expect @tree.set_own(id, "other", property, value) fails :unknown_layer("other")
+      @tree.set_own(id, layers[layer], property, value)
+    }
+    :reference(reference) => {
+      expect @tree.set_own_reference(id, "other", property, reference) fails :unknown_layer("other")
+      @tree.set_own_reference(id, layers[layer], property, reference)
+    }
+  }
+
   @versions += 1
   edit own = @model.nodes[id].own
   own.retain(each => (each.layer, each.property) != (layer, property))
-  own.push(PlainOwn { version: @versions, layer, property, value })
+  own.push(PlainOwn { version: @versions, layer, property, declared })
 }
 
 // It mostly picks a declaration that's there.
@@ -238,6 +248,7 @@ fn World.use_removed_node(edit self) {
   expect @tree.set_attribute(gone, "a", "a") fails :unknown_node(gone)
   expect @tree.own_declarations(gone) fails :unknown_node(gone)
   expect @tree.set_own(gone, "base", "gap", 1) fails :unknown_node(gone)
+  expect @tree.set_own_reference(gone, "base", "gap", Reference("font")) fails :unknown_node(gone)
   expect @tree.clear_own(gone, "base", "gap") fails :unknown_node(gone)
 }
 
@@ -301,36 +312,59 @@ fn World.compare_nodes(self) -> Snapshot {
   for id, placed in @model.nodes {
     expect @tree.parent(id) == placed.parent and @tree.children(id) == placed.children
     expect @tree.node(id) == placed.node and @tree.own_declarations(id) == listed(placed.own)
-    var values = Map<Text, Int>()
+    var values = Map<Text, Int>(), explained = 0
     explanations = @tree.explain(id)
     for property in properties {
-      entrants = @model.entrants(id, property)
-      expect @tree.value(id, property) == entrants.first()?.value
-      winner = entrants.first() else continue
-
-      explanation = explanations[values.size]
-      expect explanation.property == property and is_same(explanation.winner, winner)
-      expect explanation.losers.size == entrants.size - 1
-      for at, loser in explanation.losers {
-        expect is_same(loser.source, entrants[at + 1])
-        expect loser.reason == reason_for(winner, entrants[at + 1])
+      value = @model.found(id, property)?.value
+      expect @tree.value(id, property) == value
+      if value is some(number) {
+        values[property] = number
+        snapshot[(id, property)] = number
       }
 
-      values[property] = winner.value
-      snapshot[(id, property)] = winner.value
+      entrants = @model.entrants(id, property)
+      winner = entrants.first() else continue
+      explanation = explanations[explained]
+      explained += 1
+      expect explanation.property == property and is_same(explanation.winner, winner)
+      expect @has_value_of(explanation.winner, winner, property, has_won: true)
+      expect explanation.losers.size == entrants.size - 1
+      for at, loser in explanation.losers {
+        entrant = entrants[at + 1]
+        expect is_same(loser.source, entrant) and loser.reason == reason_for(winner, entrant)
+        expect @has_value_of(loser.source, entrant, property, has_won: entrant.node != id)
+      }
     }
 
-    expect @tree.values(id) == values and explanations.size == values.size
+    expect @tree.values(id) == values and explanations.size == explained
   }
 
   snapshot
+}
+
+// `has_won` says whether the declaration won on the node that it's on.
+fn World.has_value_of(
+  self,
+  source: Source<Int>,
+  entrant: Entrant,
+  property: Str,
+  has_won: Bool,
+) -> Bool {
+  match entrant.declared {
+    :value(value) => source.value == value and source.reference is none and source.outcome is none
+    :reference(reference) if has_won => source.reference == reference
+      and source.value == @model.found(entrant.node, property)?.value
+      and source.outcome == @model.outcome(entrant.node, property)
+    :reference(reference) =>
+      source.reference == reference and source.value is none and source.outcome is none
+  }
 }
 
 fn listed(own: [PlainOwn]) -> List<OwnDeclaration<Int>> {
   own.sorted_by(each => (each.layer, each.property[..])).map(each => OwnDeclaration {
     layer: layers[each.layer],
     property: each.property,
-    declared: :value(each.value),
+    declared: each.declared,
   })
 }
 
@@ -342,10 +376,7 @@ fn is_same(source: Source<Int>, entrant: Entrant) -> Bool {
       and (Int(counts.identifiers), Int(counts.tags), Int(counts.kinds)) == entrant.specificity
   }
 
-  has_origin
-    and source.node == entrant.node
-    and source.value == entrant.value
-    and source.layer == layers[entrant.layer]
+  has_origin and source.node == entrant.node and source.layer == layers[entrant.layer]
 }
 
 fn reason_for(winner: Entrant, loser: Entrant) -> Reason {
@@ -378,8 +409,10 @@ fn World.causes(self) -> Map<NodeId, Causes> {
       }
     }
 
-    for entrant in properties.filter_map(property => @model.inherited(id, property)) {
-      causes.inherited.add((entrant.version, entrant.order.1))
+    for property in properties {
+      if @model.inherited(id, property) is some(found) {
+        causes.inherited[property] = found.written_in
+      }
     }
 
     all[id] = causes
@@ -433,12 +466,34 @@ fn World.random_rule(edit self) -> PlainRule {
       1 + rng.below(2),
       _ => List.filled_by(1 + rng.below(4), _ => random_part(edit rng)),
     ),
-    declarations: List.filled_by(rng.below(4), _ => (random_property(edit rng), rng.below(3))),
+    declarations: random_declarations(edit rng),
   }
 }
 
 fn real_rule(rule: PlainRule) -> Rule<Int> {
-  Rule(layers[rule.layer], rule.selector_text(), rule.declarations)
+  var real = Rule<Int>.new(layers[rule.layer], rule.selector_text())
+  for (property, declared) in rule.declarations {
+    match declared {
+      :value(value) => real.declarations.push((property, value))
+      :reference(reference) => real.references.push((property, reference))
+    }
+  }
+
+  real
+}
+
+// A rule's references come last.
+fn random_declarations(edit rng: Rng) -> List<(Text, Declared<Int>)> {
+  all = List.filled_by(rng.below(5), _ => (random_property(edit rng), random_declared(edit rng)))
+  all.sorted_by(each => each.1 is :reference(_))
+}
+
+fn random_declared(edit rng: Rng) -> Declared<Int> {
+  match rng.below(5) {
+    0 => :reference(Reference(random_property(edit rng)))
+    1 => :reference(Reference(random_property(edit rng), fallback: rng.below(3)))
+    else => :value(rng.below(3))
+  }
 }
 
 fn random_node(edit rng: Rng) -> Node {

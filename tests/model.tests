@@ -1,7 +1,7 @@
 // A slow, plain cascade, written from the spec. It remembers nothing between questions, so each
 // answer is a fresh pass. It uses only the package's ids and records, and calls none of its code.
 
-import cascade { Node, NodeId, Place, RuleId }
+import cascade { Declared, Node, NodeId, Outcome, Place, RuleId }
 
 pub const layers: List<Text> = ["base", "theme", "user"]
 pub const inheritable: List<Text> = ["font", "color"]
@@ -25,11 +25,11 @@ pub data PlainRule {
   version: Int,
   layer: Int,
   selectors: List<List<Part>>,
-  declarations: List<(Text, Int)>,
+  declarations: List<(Text, Declared<Int>)>,
 }
 
 // So does each edit that sets a node's own declaration.
-pub data PlainOwn { version: Int, layer: Int, property: Text, value: Int }
+pub data PlainOwn { version: Int, layer: Int, property: Text, declared: Declared<Int> }
 
 pub data Placed {
   node: Node,
@@ -45,18 +45,59 @@ pub data Entrant {
   node: NodeId,
   rule: RuleId? = none,
   version: Int,
-  value: Int,
+  declared: Declared<Int>,
   layer: Int,
   selector: Text = "",
   specificity: (Int, Int, Int) = (0, 0, 0),
   order: (Int, Int) = (0, 0),
 }
 
+// A value, and the declaration that it's written in, as a version and a position.
+pub data Found { value: Int, written_in: (Int, Int) }
+
+pub fn Model.found(self, id: NodeId, property: Str) -> Found? {
+  winner = @declared_on(id, property).first() else return @inherited(id, property)
+  written_in = (winner.version, winner.order.1)
+  match winner.declared {
+    :value(value) => Found { value, written_in }
+    :reference(reference) => match try @outcome(id, property) {
+      :named_value => @found(id, reference.property)
+      :fallback => Found { value: try reference.fallback, written_in }
+      :nothing | :circle => none
+    }
+  }
+}
+
+// Returns none unless a reference on this node wins.
+pub fn Model.outcome(self, id: NodeId, property: Str) -> Outcome? {
+  winner = try @declared_on(id, property).first()
+  :reference(reference) = winner.declared else return none
+
+  // A circle can't be longer than the number of properties.
+  var named = copy reference.property
+  for _ in properties {
+    if named == property { return :circle }
+    if @declared_on(id, named).first()?.declared is some(:reference(next)) { named = next.property }
+  }
+
+  if @found(id, reference.property) is not none { return :named_value }
+  if reference.fallback is none { :nothing } else { :fallback }
+}
+
 // Returns the declarations that compete for a node's property. The first is the winner.
 pub fn Model.entrants(self, id: NodeId, property: Str) -> List<Entrant> {
+  var all = @declared_on(id, property)
+  if @inherited(id, property) is not none and @nodes[id].parent is some(parent) {
+    all.push(@entrants(parent, property)[0])
+  }
+
+  all
+}
+
+fn Model.declared_on(self, id: NodeId, property: Str) -> List<Entrant> {
   var found = List<Entrant>()
   for rule_order, (rule_id, rule) in @rules {
-    for position, (name, value) in rule.declarations {
+    for position, (name, declared) in rule.declarations {
       if name != property { continue }
       matching = rule.selectors.filter(parts => @selects(parts, id))
       specificity = matching.map(parts => specificity_of(parts)).max() else continue
@@ -64,7 +105,7 @@ pub fn Model.entrants(self, id: NodeId, property: Str) -> List<Entrant> {
         node: id,
         rule: rule_id,
         version: rule.version,
-        value,
+        declared,
         layer: rule.layer,
         selector: rule.selector_text(),
         specificity,
@@ -78,17 +119,16 @@ pub fn Model.entrants(self, id: NodeId, property: Str) -> List<Entrant> {
 
   // An own declaration goes ahead of everything but the later layers.
   for own in @nodes[id].own.filter(each => each.property == property) {
-    entrant = Entrant { node: id, version: own.version, value: own.value, layer: own.layer }
+    entrant = Entrant { node: id, version: own.version, declared: own.declared, layer: own.layer }
     found.insert(found.count(each => each.layer > own.layer), entrant)
   }
 
-  if @inherited(id, property) is some(entrant) { found.push(entrant) }
   found
 }
 
-pub fn Model.inherited(self, id: NodeId, property: Str) -> Entrant? {
+pub fn Model.inherited(self, id: NodeId, property: Str) -> Found? {
   if not inheritable.has(property) { return none }
-  @entrants(try @nodes[id].parent, property).first()
+  @found(try @nodes[id].parent, property)
 }
 
 pub fn Model.selects(self, parts: [Part], id: NodeId) -> Bool {
