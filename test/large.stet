@@ -1,15 +1,18 @@
-// Times edits to large trees: one like a document, one very wide and one very deep. It fails
-// if an edit changes other than the expected number of values.
+// Times edits to large trees: one like a document, one very wide and one very deep. It also
+// times a long chain of references. It fails if an edit changes other than the expected number of
+// values, or if styling by hand or through the chain takes as long as a second.
 
-import cascade { Node, NodeId, Rule, Tree, root }
+import cascade { Node, NodeId, Reference, Rule, Tree, Work, root }
 
 const size = 100_000
 const rule_count = 1000
+const chain_size = 20_000
 
 fn main() {
   time_document()
   time_wide()
   time_deep()
+  time_chain()
 }
 
 // Each section has ten nodes: itself, three rows, and a label and an icon in each row.
@@ -49,6 +52,17 @@ fn time_document() {
   timed(edit tree, "document: change what all inherit", tree.size(), (edit it) => {
     it.set_tag(root, "large", true)
   })
+
+  leaves = rows[..10_000].map(row => tree.children(row)[0])
+  work = tree.work()
+  quick(edit tree, "document: give leaves their own fills", leaves.size, (edit it) => {
+    for n, leaf in leaves { it.set_own(leaf, "theme", "fill", n) }
+  })
+
+  if tree.work()
+      != Work { matched: work.matched + leaves.size, settled: work.settled + leaves.size } {
+    panic("expected only the leaves to be looked at")
+  }
 }
 
 fn time_wide() {
@@ -84,8 +98,39 @@ fn time_deep() {
   timed(edit tree, "deep: remove all", 0, (edit it) => { it.remove(it.children(root)[0]) })
 }
 
+// Each property refers to the next, and the last is 7.
+fn time_chain() {
+  var tree = new_tree()
+  last = "p{chain_size}"
+  references = List.filled_by(chain_size - 1, n => ("p{n + 1}", Reference<Int>.new("p{n + 2}")))
+  quick(edit tree, "chain: add its rule", chain_size, (edit it) => {
+    it.add_rule(Rule("base", "page", [(last, 7)], references))
+  })
+
+  if tree.values(root).count((_, value) => value == 7) != chain_size {
+    panic("expected all to be 7")
+  }
+
+  quick(edit tree, "chain: make it a circle", chain_size, (edit it) => {
+    it.set_own_reference(root, "user", last, Reference("p1"))
+  })
+
+  if not tree.values(root).is_empty() { panic("expected no values") }
+  quick(edit tree, "chain: explain the circle", 0, (edit it) => {
+    if it.explain(root).count(each => each.winner.outcome == :circle) != chain_size {
+      panic("expected all to be in the circle")
+    }
+  })
+}
+
 fn new_tree() -> Tree<Int> {
-  Tree<Int>.new(Node { kind: "page" }, ["base", "theme"], inherited: ["color", "font"])
+  Tree<Int>.new(Node { kind: "page" }, ["base", "theme", "user"], inherited: ["color", "font"])
+}
+
+fn quick<E>(edit tree: Tree<Int>, name: Str, expected: Int, change: fn(edit Tree<Int>) fails E) {
+  start = Clock.monotonic()
+  timed(edit tree, name, expected, change)
+  if Clock.monotonic() - start >= 1s { panic("expected it to take well under a second") }
 }
 
 fn timed<E>(edit tree: Tree<Int>, name: Str, expected: Int, change: fn(edit Tree<Int>) fails E) {

@@ -12,7 +12,16 @@ const rule_count = 5000
 const edit_count = 1000
 const most_times_as_long = 20
 
-type Edit = describe | set_tag | set_attribute | add(Side) | move(Side) | remove | read
+type Edit =
+  | describe
+  | set_tag
+  | set_attribute
+  | set_own
+  | clear_own
+  | add(Side)
+  | move(Side)
+  | remove
+  | read
 
 // "Any" is another row each time, and "one" is always the same.
 type Side = first | last | before_any | after_any | inside_any | before_one | after_one
@@ -21,7 +30,7 @@ type Side = first | last | before_any | after_any | inside_any | before_one | af
 type Table { tree: Tree<Int>, rows: List<NodeId> }
 
 fn main() -> u8 {
-  var edits: List<Edit> = [:describe, :set_attribute, :remove, :read]
+  var edits: List<Edit> = [:describe, :set_attribute, :set_own, :clear_own, :remove, :read]
   for side in Side.all { edits.extend([:add(side), :move(side)]) }
 
   plain = Table.new()
@@ -84,6 +93,11 @@ fn Table.make(edit self, change: Edit, at: Int) {
     :describe => @tree.describe(row, Node { ..@tree.node(row), kind: "heading" })
     :set_tag => @tree.set_tag(row, "hot", true)
     :set_attribute => @tree.set_attribute(row, "due", "monday")
+    :set_own => @tree.set_own(row, "base", "fill", at)
+    :clear_own => {
+      @tree.set_own(row, "base", "fill", at)
+      @tree.clear_own(row, "base", "fill")
+    }
     :add(side) => _ = @tree.add(@place(side, at), @tree.node(row))
     :move(side) => @tree.move(row, @place(side, at))
     :remove => _ = @tree.remove(row)
