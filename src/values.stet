@@ -50,7 +50,9 @@ pub fn settle(candidates: [Candidate], inherited: Values) -> Values {
   claim result.is_settled_from(candidates, inherited)
 
   var values = inherited, references: References = Map()
-  ranked = candidates.sorted_by(each => each.rank)
+
+  // Going in order of property puts each new one at the end, however many there are.
+  ranked = candidates.sorted_by(each => (each.property, each.rank))
   for at, candidate in ranked {
     invariant every property: PropertyId {
       if ranked[..at].find_last_where(each => each.property == property) is some(last) {

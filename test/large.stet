@@ -13,6 +13,7 @@ fn main() {
   time_wide()
   time_deep()
   time_chain()
+  time_reversed_chain()
 }
 
 // Each section has ten nodes: itself, three rows, and a label and an icon in each row.
@@ -121,6 +122,22 @@ fn time_chain() {
       panic("expected all to be in the circle")
     }
   })
+}
+
+// Its properties are declared in the opposite order to the one that they were first seen in. If
+// that moves all the others along each time, it takes some twenty times as long as declaring them
+// did.
+fn time_reversed_chain() {
+  var tree = new_tree()
+  references = List.filled_by(size, n => ("p{n}", Reference<Int>.new("p{n + 1}", fallback: 7)))
+  start = Clock.monotonic()
+  id = tree.add_rule(Rule("base", "page", references: references))
+  added = Clock.monotonic()
+  tree.replace_rule(id, Rule("base", "page", references: references.reversed()))
+  (first, second) = (added - start, Clock.monotonic() - added)
+  Console.print("long chain: {first} to add its rule, and {second} to reverse that")
+  if second > first * 10 { panic("expected the two to take about as long") }
+  if tree.values(root).size != size { panic("expected all to have values") }
 }
 
 fn new_tree() -> Tree<Int> {
