@@ -3,7 +3,11 @@
 // This module knows properties and declarations only by their numbers. The sheet has their names
 // and values.
 
-import ./references { Pointer, References, outside_circles }
+part proofs/values
+
+import ./references {
+  Pointer, References, chain_gets_shorter, chain_size, is_in_circle, is_outside, outside_circles,
+}
 import ./selector { Specificity }
 
 pub type PropertyId = distinct Int
@@ -57,8 +61,9 @@ pub fn settle(candidates: [Candidate], inherited: Values) -> Values {
     invariant every property: PropertyId {
       if ranked[..at].find_last_where(each => each.property == property) is some(last) {
         values.get(property) == ranked[last].rank.declaration
+          and references.get(property) == ranked[last].pointer
       } else {
-        values.get(property) == inherited.get(property)
+        values.get(property) == inherited.get(property) and not references.has(property)
       }
     }
 
@@ -70,13 +75,30 @@ pub fn settle(candidates: [Candidate], inherited: Values) -> Values {
     }
   }
 
-  if references.is_empty() { values } else { values.looked_up(references) }
+  prove values.has_winners(references, candidates, inherited)
+  spec winners = values
+  if not references.is_empty() { values = values.looked_up(references) }
+  proof winners_settle(winners, values, references, candidates, inherited)
+  values
 }
 
 // Given each property's winner, returns them with each reference replaced by what it finds.
 fn Values.looked_up(self, references: References) -> Values {
+  proved require every property, _ in references { @get(property) is not none }
+  claim result.is_looked_up(self, references)
+
   var found = Map<PropertyId, DeclarationId>()
-  for property in outside_circles(references) {
+  order = outside_circles(references).into_list()
+  for at, property in order {
+    invariant every each, _ in found { order[..at].has(each) }
+    invariant every each in order[..at] {
+      references.get(each) is some(to)
+        and (not is_outside(references, to.target) or order[..at].has(to.target))
+        and found.get(each)
+          == (found_so_far(self, references, found, to.target) else fallback_of(to, @get(each)))
+    }
+
+    prove not order[..at].has(property)
     pointer = references[property]
     named = if references.has(pointer.target) {
       found.get(pointer.target)
@@ -88,16 +110,41 @@ fn Values.looked_up(self, references: References) -> Values {
     if (named else fallback) is some(declaration) { found[property] = declaration }
   }
 
-  var settings = List<Setting>()
-  for setting in @settings {
+  settled = @replacing(references, found)
+  prove every property: PropertyId {
+    settled.get(property) == found_so_far(self, references, found, property)
+  }
+
+  settled
+}
+
+// Returns these values, with each that's a reference replaced by what it found, or else left out.
+fn Values.replacing(self, references: References, found: Map<PropertyId, DeclarationId>) -> Values {
+  claim every property: PropertyId {
+    result.get(property)
+      == if @get(property) is none { none } else { found_so_far(self, references, found, property) }
+  }
+
+  var values = Values.new()
+  for at, setting in @settings {
+    invariant every property: PropertyId {
+      values.get(property)
+        == if @settings[..at].any(each => each.property == property) {
+          found_so_far(self, references, found, property)
+        } else {
+          none
+        }
+    }
+
+    prove @get(setting.property) == setting.declaration and values.get(setting.property) is none
     if not references.has(setting.property) {
-      settings.push(setting)
+      values.set(setting)
     } else if found.get(setting.property) is some(declaration) {
-      settings.push(Setting { ..setting, declaration })
+      values.set(Setting { ..setting, declaration })
     }
   }
 
-  Values { settings }
+  values
 }
 
 pub fn Values.get(self, property: PropertyId) -> DeclarationId? {
@@ -167,20 +214,58 @@ fn Values.position(self, property: PropertyId) -> Size {
   @settings.partition_point(setting => setting.property < property)
 }
 
-// Whether each property comes from a candidate that no other beats, or is inherited if it has none.
+// The claims are written in terms of these definitions, which are never compiled.
+
 pub spec fn Values.is_settled_from(self, candidates: [Candidate], inherited: Values) -> Bool {
   opaque
+  any references: References { @is_settled_with(references, candidates, inherited) }
+}
+
+// Whether each property has what's given by a candidate that no other beats, or is inherited if it
+// has none. `references` has those of the winners that are references.
+pub spec fn Values.is_settled_with(
+  self,
+  references: References,
+  candidates: [Candidate],
+  inherited: Values,
+) -> Bool {
+  opaque
   every property: PropertyId {
-    if candidates.any(each => each.property == property) {
+    if declares(candidates, property) {
       any winner in candidates {
-        winner.property == property
-          and @get(property) == winner.rank.declaration
-          and is_unbeaten(winner, candidates)
+        winner.property == property and @is_decided_by(winner, references, candidates)
       }
     } else {
-      @get(property) == inherited.get(property)
+      @get(property) == inherited.get(property) and not references.has(property)
     }
   }
+}
+
+pub spec fn Values.is_decided_by(
+  self,
+  winner: Candidate,
+  references: References,
+  candidates: [Candidate],
+) -> Bool {
+  is_unbeaten(winner, candidates)
+    and references.get(winner.property) == winner.pointer
+    and @get(winner.property) == @given(references, winner.property, winner.rank.declaration)
+}
+
+// Returns the declaration whose value a property has, given the one that won.
+pub spec fn Values.given(
+  self,
+  references: References,
+  property: PropertyId,
+  winner: DeclarationId?,
+) -> DeclarationId? {
+  pointer = references.get(property) else return winner
+  if is_in_circle(references, property) { return none }
+  @get(pointer.target) else fallback_of(pointer, winner)
+}
+
+pub spec fn fallback_of(pointer: Pointer, declaration: DeclarationId?) -> DeclarationId? {
+  if pointer.has_fallback { declaration } else { none }
 }
 
 pub spec fn is_unbeaten(winner: Candidate, candidates: [Candidate]) -> Bool {
@@ -200,49 +285,4 @@ pub spec fn beats(a: Rank, b: Rank) -> Bool {
 
 pub spec fn declares(candidates: [Candidate], property: PropertyId) -> Bool {
   candidates.any(each => each.property == property)
-}
-
-// If the candidates are put best first, each property's first is the one that gives its value.
-pub proof fn first_ones_win(
-  values: Values,
-  candidates: [Candidate],
-  inherited: Values,
-  ranked: [Candidate],
-) {
-  require values.is_settled_from(candidates, inherited)
-  require every each: Candidate { ranked.has(each) == candidates.has(each) }
-  require every j in 0..ranked.size {
-    every i in 0..j { ranked[i].rank >= ranked[j].rank }
-  }
-
-  claim every at, each in ranked {
-    declares(ranked[..at], each.property) or values.get(each.property) == each.rank.declaration
-  }
-
-  claim every property: PropertyId {
-    if declares(ranked, property) {
-      values.get(property) is not none
-    } else {
-      values.get(property) == inherited.get(property)
-    }
-  }
-
-  // Each property that's declared has a winner, which comes somewhere in the order.
-  prove every at, each in ranked {
-    declares(ranked[..at], each.property) or values.get(each.property) == each.rank.declaration
-  } by {
-    // The first for a property ranks as high as its winner and doesn't beat it, so it's the winner.
-    prove every winner in candidates {
-      if winner.property == each.property
-          and is_unbeaten(winner, candidates)
-          and not declares(ranked[..at], each.property) {
-        winner.rank.declaration == each.rank.declaration
-      }
-    } by {
-      prove not beats(each.rank, winner.rank)
-      prove ranked.find(winner) is some(later)
-        and later >= at
-        and ranked[at].rank >= ranked[later].rank
-    }
-  }
 }
