@@ -25,7 +25,8 @@ import ./src/styled as styling { Styled }
 import ./src/syntax
 import ./src/values as ranking
 
-// No call takes these three. They're only public because the claims about a Node name them.
+// No call takes these four. They're only public because the claims about a Node or a Rule name them.
+pub type Declaration<V: Owned> = sheet.Declaration<V>
 pub type Condition = nodes.Condition
 pub type Pattern = nodes.Pattern
 pub type Test = nodes.Test
@@ -96,25 +97,30 @@ pub fn quote(name: Str) -> Text { syntax.quote(name) }
 
 // A tree of nodes, and the rules that give their properties values of type V.
 pub type Tree<V: Owned + Copy + Equal> { sheet: Sheet<V>, styled: Styled }
-  claim every pub method {
+  claim every method {
     if fails { identical(self, old self) }
   }
   // Every node has the style that a fresh pass would give it.
   claim @styled.is_fresh(@sheet.book)
   claim @sheet.is_tidy()
-  claim every pub method except [add_rule, add_rules, replace_rule, remove_rule, remove_rules] {
+  // A node is styled with just its own declarations, and one that isn't there has none.
+  claim every id: NodeId { @styled.own_of(id) == @sheet.own_list(id) }
+  claim every method except [set_own, set_own_reference, declare_own, clear_own, remove] {
+    @sheet.has_own_of(old @sheet)
+  }
+  claim every method except [add_rule, add_rules, replace_rule, remove_rule, remove_rules] {
     every id: RuleId { identical(@sheet.rule(id), (old @sheet).rule(id)) }
   }
-  claim every pub method except [add, move, remove, describe, set_tag, set_attribute] {
+  claim every method except [add, move, remove, describe, set_tag, set_attribute] {
     @has_nodes_of(old self)
   }
   // The layers and the inheritable properties are fixed.
-  claim every pub method { @sheet.has_terms_of(old @sheet) }
+  claim every method { @sheet.has_terms_of(old @sheet) }
   // Only a report changes what the next report will be compared with.
   claim every id: NodeId {
     not @styled.shape.has(id) or @sheet.can_report(@styled.baseline(id))
   }
-  claim every pub method except [take_changes] {
+  claim every method except [take_changes] {
     every id: NodeId {
       every property: Text {
         not @has(id)
@@ -131,6 +137,19 @@ spec fn Tree.current(self, id: NodeId, property: Str) -> V? {
 // What `value` would have returned at the last report, or none if the node wasn't there.
 spec fn Tree.last_reported(self, id: NodeId, property: Str) -> V? {
   if @has(id) { @sheet.lookup(@styled.baseline(id), property) } else { none }
+}
+
+// Whether the own declarations are those of `before`, but for this one.
+spec fn Tree.has_set_own(
+  self,
+  id: NodeId,
+  layer: Str,
+  property: Str,
+  declared: Declared<V>?,
+  before: Tree<V>,
+) -> Bool {
+  slot = before.sheet.slot(layer, property) catch _ { return false }
+  @sheet.has_set_own(id, slot, declared, before.sheet)
 }
 
 spec fn Tree.has_nodes_of(self, before: Tree<V>) -> Bool {
@@ -361,9 +380,11 @@ pub fn Tree.remove(edit self, id: NodeId) -> ignorable List<NodeId> fails NodeEr
   claim fails == (id == root or not (old self).has(id))
   claim if succeeds { @styled.has_cut(id, result, old @styled) }
   claim if succeeds { @styled.shape.keeps_others(id, old @styled.shape) }
+  claim if succeeds { @sheet.has_forgotten(result, old @sheet) }
 
   removed = @styled.remove(@sheet.book, id)
   @sheet.forget(removed)
+  proof reports_are_kept(old @sheet, @sheet)
   removed
 }
 
@@ -418,6 +439,11 @@ pub fn Tree.set_attribute(edit self, id: NodeId, name: Str, value: Str?) fails N
 // It beats every rule of its layer, and loses to a later layer.
 pub fn Tree.set_own(edit self, id: NodeId, layer: Str, property: Str, take value: V)
     fails NodeError | RuleError {
+  claim succeeds == (@has(id) and @sheet.has_layer(layer))
+  claim if succeeds {
+    @has_set_own(id, layer, property, Declared<V>.value(value), old self)
+  }
+
   @declare_own(id, layer, property, :value(value))
 }
 
@@ -429,23 +455,35 @@ pub fn Tree.set_own_reference(
   property: Str,
   take reference: Reference<V>,
 ) fails NodeError | RuleError {
+  claim succeeds == (@has(id) and @sheet.has_layer(layer))
+  claim if succeeds {
+    @has_set_own(id, layer, property, Declared<V>.reference(reference), old self)
+  }
+
   @declare_own(id, layer, property, :reference(reference))
 }
 
 fn Tree.declare_own(edit self, id: NodeId, layer: Str, property: Str, take declared: Declared<V>)
     fails NodeError | RuleError {
+  claim succeeds == (@has(id) and @sheet.has_layer(layer))
+  claim if succeeds { @has_set_own(id, layer, property, declared, old self) }
+
   _ = @styled.entry(id)
   @sheet.set_own(id, @sheet.slot(layer, property), declared)
+  proof reports_are_kept(old @sheet, @sheet)
   @styled.set_own(@sheet.book, id, @sheet.own_candidates(id))
 }
 
 // Does nothing if the node has no declaration of its own for that layer and property.
 pub fn Tree.clear_own(edit self, id: NodeId, layer: Str, property: Str)
     fails NodeError | RuleError {
+  claim succeeds == (@has(id) and @sheet.has_layer(layer))
+  claim if succeeds { @has_set_own(id, layer, property, none, old self) }
+
   _ = @styled.entry(id)
-  if @sheet.clear_own(id, @sheet.slot(layer, property)) {
-    @styled.set_own(@sheet.book, id, @sheet.own_candidates(id))
-  }
+  was_there = @sheet.clear_own(id, @sheet.slot(layer, property))
+  proof reports_are_kept(old @sheet, @sheet)
+  if was_there { @styled.set_own(@sheet.book, id, @sheet.own_candidates(id)) }
 }
 
 // Adds a rule after all the others.

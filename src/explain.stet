@@ -2,12 +2,14 @@
 
 part proofs/explain
 
-import ./meaning { candidates_of, inherits_from_parent, values_are_current, values_are_settled }
+import ./meaning {
+  all_are_current, candidates_of, is_styled_by, inherits_from_parent, values_are_current,
+  values_are_settled,
+}
 import ./references { Pointer, References, outside_circles }
-import ./rulebook { Rulebook }
 import ./selector { Specificity }
 import ./shape { NodeError, NodeId }
-import ./sheet { Reference, Sheet, candidates_are_current }
+import ./sheet { Reference, Sheet }
 import ./styled { Styled }
 import ./values { Candidate, DeclarationId, PropertyId, RuleId, Values, declares, first_ones_win }
 
@@ -43,7 +45,7 @@ data Contender { node: NodeId, candidate: Candidate }
 // Returns an explanation for each property that's declared or inherited, in order of their names.
 pub fn explain<V: Owned + Copy>(sheet: Sheet<V>, styled: Styled, id: NodeId) -> List<Explanation<V>>
     fails NodeError {
-  proved require styled.is_fresh(sheet.book), sheet.is_tidy()
+  proved require is_styled_by(sheet, styled)
   claim fails == not styled.shape.has(id)
   claim if succeeds {
     every each in result {
@@ -74,7 +76,8 @@ pub fn explain<V: Owned + Copy>(sheet: Sheet<V>, styled: Styled, id: NodeId) -> 
       }
     }
 
-    prove leader(found, property) == ranked[0].candidate.rank.declaration
+    prove leader(styled, found, property) == given_by(styled, ranked[0])
+      and ranked[0].candidate.property == property
     explanations.push(Explanation {
       property: sheet.property_name(property),
       winner: winning_source(sheet, styled, ranked[0], is_in_circle: circled.has(property)),
@@ -106,24 +109,27 @@ fn contenders<V: Owned + Copy>(
   styled: Styled,
   id: NodeId,
 ) -> Map<PropertyId, List<Contender>> {
-  proved require styled.is_fresh(sheet.book), sheet.is_tidy(), styled.shape.has(id)
+  proved require is_styled_by(sheet, styled), styled.shape.has(id)
   spec style = styled.style_of(id)
-  claim are_citable(result, sheet)
-  claim every property: PropertyId { leader(result, property) == style.values.get(property) }
+  claim are_citable(result, sheet, styled)
+  claim every property: PropertyId {
+    leader(styled, result, property) == style.values.get(property)
+  }
 
   var found = declared_on(sheet, styled, id)
   spec declared = found
   var untraced = styled.at(id).style.inherited().properties()
   var ancestor = id
   while not untraced.is_empty() {
-    invariant styled.shape.has(ancestor) and are_citable(found, sheet)
+    invariant styled.shape.has(ancestor) and are_citable(found, sheet, styled)
     invariant every property: PropertyId {
       if untraced.has(property) {
         style.inherited().get(property) is not none
           and styled.style_of(ancestor).inherited().get(property) == style.inherited().get(property)
-          and leader(found, property) == leader(declared, property)
+          and found.has(property) == declared.has(property)
+          and leader(styled, found, property) == leader(styled, declared, property)
       } else {
-        leader(found, property) == style.values.get(property)
+        leader(styled, found, property) == style.values.get(property)
       }
     }
 
@@ -155,40 +161,49 @@ fn trace_to<V: Owned + Copy>(
 ) {
   spec style = styled.style_of(ancestor)
 
-  proved require styled.is_fresh(sheet.book), sheet.is_tidy(), styled.shape.has(ancestor)
-  proved require are_citable(found, sheet)
-  claim are_citable(found, sheet)
+  proved require is_styled_by(sheet, styled), styled.shape.has(ancestor)
+  proved require are_citable(found, sheet, styled)
+  claim are_citable(found, sheet, styled)
   claim every property in untraced {
     (old untraced).has(property) and style.inherited().get(property) == style.values.get(property)
   }
 
   claim every property: PropertyId {
-    was = leader(old found, property)
+    was = leader(styled, old found, property)
     is_traced = (old untraced).has(property) and not untraced.has(property)
-    leader(found, property)
-      == if is_traced and was is none { style.values.get(property) } else { was }
+    found.has(property) == (is_traced or (old found).has(property))
+      and leader(styled, found, property)
+        == if is_traced and not (old found).has(property) {
+          style.values.get(property)
+        } else {
+          was
+        }
   }
 
-  ranked = best_first(sheet.book, styled, ancestor)
-  proof all_are_usable(sheet, styled, ancestor, ranked)
+  ranked = best_first(sheet, styled, ancestor)
   for at, candidate in ranked {
-    invariant are_citable(found, sheet)
+    invariant are_citable(found, sheet, styled)
     invariant every property: PropertyId {
       untraced.has(property)
         == ((old untraced).has(property) and not declares(ranked[..at], property))
     }
 
     invariant every property: PropertyId {
-      was = leader(old found, property)
+      was = leader(styled, old found, property)
       is_traced = (old untraced).has(property) and not untraced.has(property)
-      leader(found, property)
-        == if is_traced and was is none { style.values.get(property) } else { was }
+      found.has(property) == (is_traced or (old found).has(property))
+        and leader(styled, found, property)
+          == if is_traced and not (old found).has(property) {
+            style.values.get(property)
+          } else {
+            was
+          }
     }
 
     spec before = found
     if untraced.swap_remove(candidate.property) {
       enter(edit found, candidate, ancestor)
-      proof stay_citable(before, found, sheet, candidate, ancestor)
+      proof stay_citable(before, found, sheet, styled, candidate, ancestor)
     }
   }
 }
@@ -199,32 +214,36 @@ fn declared_on<V: Owned + Copy>(
   styled: Styled,
   id: NodeId,
 ) -> Map<PropertyId, List<Contender>> {
-  proved require styled.is_fresh(sheet.book), sheet.is_tidy(), styled.shape.has(id)
+  proved require is_styled_by(sheet, styled), styled.shape.has(id)
   spec style = styled.style_of(id)
-  claim are_citable(result, sheet)
+  claim are_citable(result, sheet, styled)
   claim every property: PropertyId {
     style.values.get(property)
-      == if leader(result, property) is some(best) { best } else { style.inherited().get(property) }
+      == if result.has(property) {
+        leader(styled, result, property)
+      } else {
+        style.inherited().get(property)
+      }
   }
 
   var found = Map<PropertyId, List<Contender>>(), seen = Set<DeclarationId>()
-  ranked = best_first(sheet.book, styled, id)
-  proof all_are_usable(sheet, styled, id, ranked)
+  ranked = best_first(sheet, styled, id)
   for at, candidate in ranked {
     invariant every declaration in seen {
       ranked[..at].any(each => each.rank.declaration == declaration)
     }
 
     invariant every property: PropertyId {
-      leader(found, property)
-        == if declares(ranked[..at], property) { style.values.get(property) } else { none }
+      found.has(property) == declares(ranked[..at], property)
+        and leader(styled, found, property)
+          == if declares(ranked[..at], property) { style.values.get(property) } else { none }
     }
 
     // If several selectors of one rule match, only the most specific counts.
     spec before = found
     if seen.add(candidate.rank.declaration) {
       enter(edit found, candidate, id)
-      proof stay_citable(before, found, sheet, candidate, id)
+      proof stay_citable(before, found, sheet, styled, candidate, id)
     } else {
       prove declares(ranked[..at], candidate.property)
     }
@@ -235,12 +254,16 @@ fn declared_on<V: Owned + Copy>(
 
 fn enter(edit found: Map<PropertyId, List<Contender>>, candidate: Candidate, node: NodeId) {
   claim every property: PropertyId {
-    leader(found, property)
-      == if leader(old found, property) is none and property == candidate.property {
-        candidate.rank.declaration
+    first_of(found, property)
+      == if first_of(old found, property) is none and property == candidate.property {
+        Contender { node, candidate }
       } else {
-        leader(old found, property)
+        first_of(old found, property)
       }
+  }
+
+  claim every property: PropertyId {
+    found.has(property) == (property == candidate.property or (old found).has(property))
   }
 
   claim has_entered(old found, found, candidate, node)
@@ -248,30 +271,30 @@ fn enter(edit found: Map<PropertyId, List<Contender>>, candidate: Candidate, nod
   found.get_or_insert(candidate.property, []).push(Contender { node, candidate })
 }
 
-fn best_first(book: Rulebook, styled: Styled, id: NodeId) -> List<Candidate> {
+fn best_first<V: Owned + Copy>(sheet: Sheet<V>, styled: Styled, id: NodeId) -> List<Candidate> {
   spec style = styled.style_of(id)
 
-  proved require styled.is_fresh(book), styled.shape.has(id)
-  claim every each: Candidate {
-    result.has(each) == candidates_of(book, styled, id).has(each)
-  }
-
+  proved require is_styled_by(sheet, styled), styled.shape.has(id)
+  claim every each in result { is_usable(each, sheet) }
   claim every at, each in result {
     declares(result[..at], each.property)
+      or each.pointer is not none
       or style.values.get(each.property) == each.rank.declaration
   }
 
   claim every property: PropertyId {
-    if declares(result, property) {
-      style.values.get(property) is not none
-    } else {
-      style.values.get(property) == style.inherited().get(property)
-    }
+    declares(result, property) or style.values.get(property) == style.inherited().get(property)
   }
 
-  proof values_are_settled(book, styled, id)
-  ranked = by_rank(book.candidates(styled.at(id).style.subjects) + styled.at(id).style.own)
-  proof first_ones_win(style.values, candidates_of(book, styled, id), style.inherited(), ranked)
+  proof all_are_current(sheet, styled, id)
+  proof values_are_settled(sheet.book, styled, id)
+  ranked = by_rank(sheet.book.candidates(styled.at(id).style.subjects) + styled.at(id).style.own)
+  proof first_ones_win(
+    style.values,
+    candidates_of(sheet.book, styled, id),
+    style.inherited(),
+    ranked,
+  )
   ranked
 }
 
@@ -289,7 +312,8 @@ fn losers_of<V: Owned + Copy>(
   styled: Styled,
   ranked: [Contender],
 ) -> List<Loser<V>> {
-  proved require ranked.size > 0, every each in ranked { sheet.can_cite(each.candidate.rank) }
+  proved require is_styled_by(sheet, styled), ranked.size > 0
+  proved require every each in ranked { is_citable(each, sheet, styled) }
 
   var losers = List<Loser<V>>()
   for loser in ranked[1..] {
@@ -325,6 +349,13 @@ fn winning_source<V: Owned + Copy>(
   contender: Contender,
   is_in_circle: Bool,
 ) -> Source<V> {
+  proved require is_styled_by(sheet, styled), is_citable(contender, sheet, styled)
+  claim identical(
+    result.value,
+    if given_by(styled, contender) is some(id) { sheet.stored(id)?.held() } else { none },
+  )
+
+  proof values_are_current(sheet, styled, contender.node)
   var source = source_of(sheet, contender)
   if contender.candidate.pointer is some(pointer) {
     values = styled.at(contender.node).style.values
@@ -342,6 +373,9 @@ fn outcome_of(pointer: Pointer, values: Values) -> Outcome {
 
 fn source_of<V: Owned + Copy>(sheet: Sheet<V>, contender: Contender) -> Source<V> {
   proved require sheet.can_cite(contender.candidate.rank)
+  claim if sheet.stored(contender.candidate.rank.declaration)?.declared is some(:value(plain)) {
+    identical(result.value, some(plain))
+  }
 
   rank = contender.candidate.rank
   origin: Origin = if rank.is_own {

@@ -3,13 +3,19 @@
 
 part proofs/meaning
 
+import ./references {
+  References, Steps, chain_gets_shorter, chain_size, comes_back, is_in_circle, reached,
+}
 import ./rulebook { Rulebook, leads_to }
 import ./selector { Lead, Relation, Selector }
 import ./shape { NodeId, Shape }
-import ./sheet { Entrant, Sheet, entrant_is_filed, candidate_has_entrant, candidates_are_current }
+import ./sheet {
+  Declared, Entrant, Sheet, Slot, own_has_slot, own_is_filed, entrant_is_filed,
+  candidate_has_entrant, candidates_are_current,
+}
 import ./steps { Link, Match, StepId }
 import ./styled { Styled }
-import ./values { Candidate, PropertyId, beats, is_unbeaten }
+import ./values { Candidate, PropertyId, beats, declares, is_unbeaten, values_are_on_offer }
 
 // Whether the cascade gives a node this value for a property.
 pub spec fn is_cascaded<V: Owned + Copy>(
@@ -19,18 +25,106 @@ pub spec fn is_cascaded<V: Owned + Copy>(
   property: Str,
   value: V?,
 ) -> Bool {
-  decreases tree.shape.level(id)
+  opaque
+  any steps: Steps { gives(sheet, tree, id, property, value, steps.count) }
+}
 
-  if any entrant: Entrant { applies(sheet, tree, id, property, entrant) } {
-    any entrant: Entrant {
-      wins(sheet, tree, id, property, entrant)
-        and sheet.declared_by(entrant) is some(:value(given))
-        and identical(value, some(given))
+// Whether it does, by going to a parent or following a reference fewer than `count` times.
+spec fn gives<V: Owned + Copy>(
+  sheet: Sheet<V>,
+  tree: Styled,
+  id: NodeId,
+  property: Str,
+  value: V?,
+  count: Int,
+) -> Bool {
+  decreases count
+
+  if count <= 0 { return false }
+  if any each: Contestant { declared(sheet, tree, id, property, each) is not none } {
+    any winner: Contestant {
+      wins(sheet, tree, id, property, winner)
+        and match declared(sheet, tree, id, property, winner) {
+          none => false
+          some(:value(plain)) => identical(value, some(plain))
+          some(:reference(_)) if is_circular(sheet, tree, id, property) => value is none
+          some(:reference(reference)) => any named: V? {
+            gives(sheet, tree, id, reference.property, named, count - 1)
+              and identical(value, named else reference.fallback)
+          }
+        }
     }
   } else if sheet.is_inheritable(property) and tree.shape.above(id) is some(parent) {
-    is_cascaded(sheet, tree, parent, property, value)
+    gives(sheet, tree, parent, property, value, count - 1)
   } else {
     value is none
+  }
+}
+
+// Whether following the winning references on a node leads from a property back to itself.
+spec fn is_circular<V: Owned + Copy>(
+  sheet: Sheet<V>,
+  tree: Styled,
+  id: NodeId,
+  property: Text,
+) -> Bool {
+  opaque
+  any steps: Steps {
+    steps.count > 0 and refers(sheet, tree, id, property, property, steps.count)
+  }
+}
+
+spec fn refers<V: Owned + Copy>(
+  sheet: Sheet<V>,
+  tree: Styled,
+  id: NodeId,
+  start: Text,
+  end: Text,
+  count: Int,
+) -> Bool {
+  decreases count
+
+  if count <= 0 { return start == end }
+  any last: Text {
+    refers(sheet, tree, id, start, last, count - 1) and names(sheet, tree, id, last, end)
+  }
+}
+
+// Whether a property's winner is a reference to `target`.
+spec fn names<V: Owned + Copy>(
+  sheet: Sheet<V>,
+  tree: Styled,
+  id: NodeId,
+  property: Text,
+  target: Text,
+) -> Bool {
+  opaque
+  any winner: Contestant {
+    wins(sheet, tree, id, property, winner)
+      and declared(sheet, tree, id, property, winner) is some(:reference(reference))
+      and reference.property == target
+  }
+}
+
+// A rule's declaration, or one of the node's own.
+pub spec type Contestant = rule(Entrant) | own(Slot)
+
+// Returns what a contestant says, if it's a declaration of this property on this node.
+pub spec fn declared<V: Owned + Copy>(
+  sheet: Sheet<V>,
+  tree: Styled,
+  id: NodeId,
+  property: Str,
+  contestant: Contestant,
+) -> Declared<V>? {
+  opaque
+  match contestant {
+    :rule(entrant) => if applies(sheet, tree, id, property, entrant) {
+      sheet.declared_by(entrant)
+    } else {
+      none
+    }
+    :own(slot) => if slot.property == property { sheet.own_at(id, slot) } else { none }
   }
 }
 
@@ -49,15 +143,30 @@ pub spec fn applies<V: Owned + Copy>(
     and describes(selector, tree, id)
 }
 
+// Whether no other declaration on the node comes before this one.
 pub spec fn wins<V: Owned + Copy>(
   sheet: Sheet<V>,
   tree: Styled,
   id: NodeId,
   property: Str,
-  entrant: Entrant,
+  contestant: Contestant,
 ) -> Bool {
-  applies(sheet, tree, id, property, entrant) and every other: Entrant {
-    not (applies(sheet, tree, id, property, other) and outranks(sheet, other, entrant))
+  opaque
+  declared(sheet, tree, id, property, contestant) is not none and every other: Contestant {
+    declared(sheet, tree, id, property, other) is none or not comes_before(sheet, other, contestant)
+  }
+}
+
+// An own declaration beats every rule of its layer and earlier ones, and none of a later layer.
+spec fn comes_before<V: Owned + Copy>(sheet: Sheet<V>, a: Contestant, b: Contestant) -> Bool {
+  opaque
+  match (a, b) {
+    (:own(first), :own(second)) => first.layer > second.layer
+    (:own(slot), :rule(entrant)) =>
+      sheet.rule(entrant.rule) is some(rule) and slot.layer >= rule.layer
+    (:rule(entrant), :own(slot)) =>
+      sheet.rule(entrant.rule) is some(rule) and rule.layer > slot.layer
+    (:rule(first), :rule(second)) => outranks(sheet, first, second)
   }
 }
 

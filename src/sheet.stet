@@ -1,7 +1,7 @@
 // The user's layers, rules, property names and values. The rest of the package works with the
 // numbers that they get here.
 
-part own, proofs/sheet
+part own, proofs/own, proofs/sheet
 
 import scan { ParseError }
 import ./references { Pointer }
@@ -76,6 +76,7 @@ pub type Checked<V: Owned> {
   // The rule's plain values, and then its references.
   pub readonly declarations: List<Declaration<V>>,
 }
+  claim @rule.lists(@declarations)
 
 type Filed<V: Owned> {
   selector: Text,
@@ -94,7 +95,7 @@ pub type Sheet<V: Owned + Copy> {
   // A property's id is its position here, and the inheritable ones come first.
   properties: Set<Text>,
   rules: Map<RuleId, Filed<V>> = Map(),
-  own: Map<NodeId, Map<Slot, Own<V>>> = Map(),
+  own: OwnByNode<V> = Map(),
   declarations: Map<DeclarationId, Declaration<V>> = Map(),
   next_rule: Int = 0,
   next_declaration: Int = 0,
@@ -121,6 +122,13 @@ pub type Sheet<V: Owned + Copy> {
     every id in @retired { not filed.owns(id) }
   }
   claim every _, filed in @rules { filed.end() <= @next_declaration }
+  // The same goes for the nodes' own declarations.
+  claim are_own_stored(@own, @declarations, @properties.keys(), @layers.size)
+  claim are_own_apart(@own)
+  claim every id: DeclarationId {
+    not is_own(@own, id) or (Int(id) < @next_declaration and not @retired.has(id))
+  }
+  claim every _, filed in @rules { filed.has_no_own(@own) }
   claim every id in @retired { id < @first_unreported }
   claim Int(@book.inheritable_below) <= @properties.size
   claim Int(@first_unreported) <= @next_declaration
@@ -136,6 +144,10 @@ pub fn Sheet.new(layers: [Text], inheritable: [Text]) -> Sheet<V> fails RuleErro
   claim succeeds == are_distinct(layers)
   claim if succeeds { result.book.index.steps.is_empty() and result.is_tidy() }
   claim if succeeds { result.has_layers(layers) }
+  claim if succeeds {
+    every node: NodeId { result.own_list(node).is_empty() }
+  }
+
   claim if succeeds {
     every name: Text { result.is_inheritable(name) == inheritable.has(name) }
   }
@@ -202,9 +214,19 @@ pub fn Sheet.by_name(self, values: Values) -> Map<Text, V> {
   claim every name: Text { identical(result.get(name), @lookup(values, name)) }
 
   var pairs = List<(Text, V)>()
-  for setting in values.settings {
+  for at, setting in values.settings {
+    invariant every pair in pairs { identical(@lookup(values, pair.0), some(pair.1)) }
+    invariant every done in values.settings[..at] {
+      pairs.any(pair => @property_id(pair.0) == done.property)
+    }
+
+    prove values.get(setting.property) == setting.declaration
     value = @declarations[setting.declaration].held() else never
     pairs.push((@property_name(setting.property), value))
+  }
+
+  prove every name: Text {
+    @lookup(values, name) is none or pairs.any(pair => pair.0 == name)
   }
 
   pairs.sort_by(pair => pair.0[..])
@@ -223,6 +245,8 @@ pub fn Sheet.check_rule(self, take rule: Rule<V>) -> Checked<V> fails RuleError 
 }
 
 fn declarations_of<V: Owned + Copy>(rule: Rule<V>) -> List<Declaration<V>> {
+  claim rule.lists(result)
+
   rule.declarations.map(((property, value)) => Declaration { property, declared: :value(value) })
     + rule.references.map(((property, reference)) => Declaration {
       property,
@@ -277,6 +301,7 @@ pub fn Sheet.replace(edit self, id: RuleId, checked: Checked<V>, edit touched: T
   @rules[id] = @file(id, checked, edit touched)
   proof stays_tidy_but_for(unfiled, self, id, previous)
   prove every _, other in @rules { previous.is_apart_from(other) }
+  prove previous.has_no_own(@own)
   prove every step: StepId {
     @book.endings(step) >= endings_in(@rules, step) + previous.subjects.count_of(step)
   }
@@ -322,6 +347,14 @@ pub fn Sheet.mark_reported(edit self) {
 
     spec stored = @declarations
     @declarations.swap_remove(id)
+    proof own_stay_stored(
+      @own,
+      stored,
+      @declarations,
+      @properties.keys(),
+      @properties.keys(),
+      @layers.size,
+    )
     proof stay_declared(@rules, stored, @declarations, id)
   }
 
@@ -335,7 +368,7 @@ fn Sheet.file(edit self, rule: RuleId, checked: Checked<V>, edit touched: Touche
     @book.endings(step) == (old @book).endings(step) + result.subjects.count_of(step)
   }
 
-  claim identical(result.source, checked)
+  claim identical(result.source, checked) and result.has_no_own(@own)
   claim Int(result.first) == old @next_declaration and result.end() == @next_declaration
   claim result.is_ranked(rule, @properties.keys())
   claim result.is_booked(@book) and result.is_declared(@declarations)
@@ -413,6 +446,7 @@ fn Sheet.unfile(edit self, filed: Filed<V>, edit touched: Touched) {
 
   proved require every id: DeclarationId { filed.declarations.has(id) == filed.owns(id) }
   proved require every _, other in @rules { filed.is_apart_from(other) }
+  proved require filed.has_no_own(@own)
   claim identical(@rules, old @rules)
   claim @book.follows(old @book, old touched, touched)
   claim if (old self).is_tidy_but_for(filed) { @is_tidy() }
@@ -439,26 +473,27 @@ fn Sheet.unfile(edit self, filed: Filed<V>, edit touched: Touched) {
   }
 
   for id in filed.declarations {
-    invariant every _, other in @rules { other.is_declared(@declarations) }
-    invariant every each: DeclarationId {
-      (filed.owns(each) and each >= @first_unreported)
-        or identical(@declarations.get(each), (old @declarations).get(each))
-    }
+    invariant @keeps(old self)
 
-    invariant every each in @retired {
-      (old @retired).has(each) or (filed.owns(each) and each < @first_unreported)
-    }
-
-    spec stored = @declarations
     prove every _, other in @rules { not other.owns(id) }
     @retire(id)
-    proof stay_declared(@rules, stored, @declarations, id)
   }
 }
 
 // Drops a declaration, or keeps it for the next report if that may need its value.
 fn Sheet.retire(edit self, id: DeclarationId) {
+  proved require not is_own(@own, id), every _, filed in @rules { not filed.owns(id) }
+
   if id < @first_unreported { @retired.push(id) } else { @declarations.swap_remove(id) }
+  proof stay_declared(@rules, old @declarations, @declarations, id)
+  proof own_stay_stored(
+    @own,
+    old @declarations,
+    @declarations,
+    @properties.keys(),
+    @properties.keys(),
+    @layers.size,
+  )
 }
 
 // Gives each of a rule's declarations a number, and each of their properties that has none yet.
@@ -511,6 +546,14 @@ fn Sheet.declare(edit self, take declaration: Declaration<V>) -> Numbered {
   @next_declaration += 1
   @declarations[id] = declaration
   proof stay_ranked(@rules, (old @properties).keys(), @properties.keys())
+  proof own_stay_stored(
+    @own,
+    old @declarations,
+    @declarations,
+    (old @properties).keys(),
+    @properties.keys(),
+    @layers.size,
+  )
   Numbered { id, property, pointer }
 }
 
@@ -526,6 +569,21 @@ fn number_of(edit properties: Set<Text>, name: Str) -> PropertyId {
 // The claims are written in terms of these definitions, which are never compiled.
 
 pub spec fn Sheet.rule(self, id: RuleId) -> Checked<V>? { @rules.get(id)?.source }
+
+// Whether these are a rule's plain values, and then its references.
+pub spec fn Rule.lists(self, all: [Declaration<V>]) -> Bool {
+  opaque
+  all.size == @declarations.size + @references.size and every at, each in all {
+    match each.declared {
+      :value(value) => @declarations.get(at) is some(given)
+        and given.0 == each.property
+        and identical(given.1, value)
+      :reference(reference) => @references.get(at - @declarations.size) is some(given)
+        and given.0 == each.property
+        and identical(given.1, reference)
+    }
+  }
+}
 
 pub spec fn Sheet.accepts(self, rule: Rule<V>) -> Bool {
   opaque
@@ -602,17 +660,30 @@ pub spec fn Sheet.is_inheritable(self, name: Str) -> Bool {
 
 pub spec fn Sheet.stored(self, id: DeclarationId) -> Declaration<V>? { @declarations.get(id) }
 
-// Whether this is a declaration of that property, in a rule that the sheet has now.
-pub spec fn Sheet.is_current(self, property: PropertyId, id: DeclarationId) -> Bool {
-  @stored(id) is some(declaration)
-    and @property_id(declaration.property) == property
-    and Int(id) < @next_declaration
-    and not @retired.has(id)
+// Whether this is a declaration that a rule or a node has now, and is numbered rightly.
+pub spec fn Sheet.is_current(self, candidate: Candidate) -> Bool {
+  @stored(candidate.rank.declaration) is some(declaration)
+    and @property_id(declaration.property) == candidate.property
+    and @is_live(candidate.rank.declaration)
+    and match declaration.declared {
+      :value(_) => candidate.pointer is none
+      :reference(reference) => candidate.pointer is some(pointer)
+        and @property_id(reference.property) == pointer.target
+        and pointer.has_fallback == (reference.fallback is not none)
+    }
+}
+
+pub spec fn Sheet.is_live(self, id: DeclarationId) -> Bool {
+  Int(id) < @next_declaration and not @retired.has(id)
+}
+
+pub spec fn Sheet.holds_value(self, id: DeclarationId) -> Bool {
+  @stored(id)?.held() is not none and @is_live(id)
 }
 
 pub spec fn Sheet.are_current(self, values: Values) -> Bool {
   every property: PropertyId {
-    if values.get(property) is some(id) { @is_current(property, id) }
+    if values.get(property) is some(id) { @has_property(property) and @holds_value(id) }
   }
 }
 

@@ -56,6 +56,7 @@ pub fn Style.update(
     @is_fresh(book, node, input)
   }
 
+  claim @own == old @own
   claim (result.old_values else @values) == old @values
   claim result.affects_first_child == (@for_first_child != old @for_first_child)
   claim result.affects_next_sibling == (@for_next_sibling != old @for_next_sibling)

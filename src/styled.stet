@@ -6,7 +6,7 @@ import ./rulebook { Rulebook, Touched }
 import ./shape { NodeError, NodeId, Place, Shape, root, root_holds_all }
 import ./steps { Index, StepId }
 import ./style { Input, Style, survives_change }
-import ./values { Candidate, Values }
+import ./values { Candidate, Values, nothing_settles_to_nothing }
 
 pub data Entry { node: Node, style: Style }
 
@@ -27,6 +27,7 @@ pub type Styled {
   claim @shape.is_one_tree()
   claim every id, _ in @reported { @shape.has(id) }
   claim every method except [add, describe, remove] { @has_nodes_of(old self) }
+  claim every method except [set_own] { @keeps_own(old self) }
   claim every method except [take_reported] { @keeps_baselines(old self) }
 
 // Returns a tree of one node, for a rulebook that has no rules yet.
@@ -35,9 +36,13 @@ pub fn Styled.new(take node: Node) -> Styled {
     identical(result.node_of(id), if id == root { node } else { none })
   }
 
-  claim every id: NodeId { result.baseline(id).settings.is_empty() }
+  claim every id: NodeId {
+    result.baseline(id).settings.is_empty() and result.own_of(id).is_empty()
+  }
+
   claim every book: Rulebook { not book.index.steps.is_empty() or result.is_fresh(book) }
 
+  proof nothing_settles_to_nothing()
   Styled { shape: Shape.new(), entries: Map.of_pairs([(root, Entry { node, style: Style.new() })]) }
 }
 
@@ -85,6 +90,7 @@ pub fn Styled.add(edit self, book: Rulebook, place: Place, take node: Node) -> N
   @entries[id] = Entry { node, style: Style.new() }
   var pending = stack_of([@shape.at(id).next])
   proof others_stay_fresh(old self, self, book, pending + [id], id)
+  prove @keeps_own(old self)
   prove @has_put(old node, id, old self) and @keeps_baselines(old self)
   @restyle(book, id, true, edit pending)
   @spread(book, pending)
@@ -110,9 +116,15 @@ pub fn Styled.set_own(edit self, book: Rulebook, id: NodeId, take own: List<Cand
   proved require @shape.has(id)
   claim if (old self).is_fresh(book) { @is_fresh(book) }
   claim identical(@shape, old @shape)
+  claim every each: NodeId {
+    @own_of(each) == if each == id { own } else { (old self).own_of(each) }
+  }
 
   @entries[id].style.own = own
   var pending = List<NodeId>()
+  prove every other, _ in @entries { @input_of(other) == (old self).input_of(other) }
+  prove if (old self).is_fresh(book) { @is_fresh_except(book, pending + [id], id) }
+  prove @keeps_baselines(old self) and @has_nodes_of(old self)
   @restyle(book, id, true, edit pending)
   @spread(book, pending)
 }
@@ -172,6 +184,7 @@ pub fn Styled.remove(edit self, book: Rulebook, id: NodeId) -> List<NodeId> fail
   }
 
   proof others_stay_fresh(old self, self, book, stack_of([next]), none)
+  prove @keeps_own(old self)
   prove @has_cut(id, removed, old self) and @keeps_baselines(old self)
   @spread(book, stack_of([next]))
   removed
@@ -194,7 +207,7 @@ pub fn Styled.apply_rules(
   prove every id, _ in @entries { order.has(id) } by { root_holds_all(@shape, id) }
   for at, id in order {
     invariant identical(@shape, old @shape) and affected.is_empty() and @keeps_baselines(old self)
-    invariant @has_nodes_of(old self)
+    invariant @has_nodes_of(old self) and @keeps_own(old self)
     invariant every other, entry in @entries {
       if order[..at].has(other) {
         entry.style.is_fresh(book, entry.node, @input_of(other))
@@ -243,7 +256,7 @@ fn Styled.spread(edit self, book: Rulebook, take starts: List<NodeId>) {
     invariant if was_ready { @is_fresh_except(book, pending, none) }
     invariant every each in pending { @shape.has(each) }
     invariant identical(@shape, old @shape) and @keeps_baselines(old self)
-    invariant @has_nodes_of(old self)
+    invariant @has_nodes_of(old self) and @keeps_own(old self)
     decreases pending.sum(each => (old self).shape.reach(each))
 
     spec rest = pending
@@ -324,6 +337,14 @@ pub fn Styled.input_of(self, id: NodeId) -> Input {
 // The claims are written in terms of these definitions, which are never compiled.
 
 pub spec fn Styled.node_of(self, id: NodeId) -> Node? { @entries.get(id)?.node }
+
+pub spec fn Styled.own_of(self, id: NodeId) -> [Candidate] {
+  if @entries.get(id) is some(entry) { entry.style.own } else { [] }
+}
+
+pub spec fn Styled.keeps_own(self, before: Styled) -> Bool {
+  every id: NodeId { not @shape.has(id) or @own_of(id) == before.own_of(id) }
+}
 
 pub spec fn Styled.has_nodes_of(self, before: Styled) -> Bool {
   every id: NodeId { identical(@node_of(id), before.node_of(id)) }

@@ -2,50 +2,282 @@
 
 part of meaning
 
+// Whether the styles are fresh, and made from just the sheet's rules and own declarations.
+pub spec fn is_styled_by<V: Owned + Copy>(sheet: Sheet<V>, tree: Styled) -> Bool {
+  tree.is_fresh(sheet.book)
+    and sheet.is_tidy()
+    and every id: NodeId { tree.own_of(id) == sheet.own_list(id) }
+}
+
+spec fn is_settled_with<V: Owned + Copy>(
+  sheet: Sheet<V>,
+  tree: Styled,
+  id: NodeId,
+  references: References,
+) -> Bool {
+  tree.shape.has(id)
+    and tree.style_of(id).values.is_settled_with(
+      references,
+      candidates_of(sheet.book, tree, id),
+      tree.style_of(id).inherited(),
+    )
+}
+
+spec fn is_right<V: Owned + Copy>(sheet: Sheet<V>, tree: Styled, id: NodeId, name: Text) -> Bool {
+  tree.shape.has(id)
+    and is_cascaded(sheet, tree, id, name, sheet.lookup(tree.style_of(id).values, name))
+}
+
 // What a fresh style holds is what the cascade gives.
 pub proof fn values_are_cascaded<V: Owned + Copy>(
   sheet: Sheet<V>,
   tree: Styled,
   id: NodeId,
-  name: Str,
+  name: Text,
 ) {
-  require tree.is_fresh(sheet.book), sheet.is_tidy(), tree.shape.has(id)
+  require is_styled_by(sheet, tree), tree.shape.has(id)
   decreases tree.shape.level(id)
   claim is_cascaded(sheet, tree, id, name, sheet.lookup(tree.style_of(id).values, name))
 
-  style = tree.style_of(id)
-  if tree.shape.above(id) is some(parent) { values_are_cascaded(sheet, tree, parent, name) }
-  prove every entrant: Entrant {
-    if applies(sheet, tree, id, name, entrant) {
-      sheet.candidate(entrant) is some(each)
-        and candidates_of(sheet.book, tree, id).has(each)
-        and sheet.property_id(name) == each.property
-    }
+  prove every each: Text {
+    if tree.shape.above(id) is some(parent) { is_right(sheet, tree, parent, each) }
   } by {
-    entrant_is_candidate(sheet, tree, id, name, entrant)
+    if tree.shape.above(id) is some(parent) { values_are_cascaded(sheet, tree, parent, each) }
   }
 
-  if sheet.property_id(name) is some(property) {
-    candidates = candidates_of(sheet.book, tree, id)
-    values_are_settled(sheet.book, tree, id)
-    if candidates.any(each => each.property == property) {
-      prove every winner in candidates {
-        if winner.property == property
-            and style.values.get(property) == winner.rank.declaration
-            and is_unbeaten(winner, candidates) {
-          is_cascaded(sheet, tree, id, name, sheet.lookup(style.values, name))
+  values_are_settled(sheet.book, tree, id)
+  prove every references: References {
+    if is_settled_with(sheet, tree, id, references) { is_right(sheet, tree, id, name) }
+  } by {
+    chain_is_cascaded(sheet, tree, id, references, name)
+  }
+}
+
+proof fn chain_is_cascaded<V: Owned + Copy>(
+  sheet: Sheet<V>,
+  tree: Styled,
+  id: NodeId,
+  references: References,
+  name: Text,
+) {
+  require is_styled_by(sheet, tree), tree.shape.has(id)
+  require is_settled_with(sheet, tree, id, references)
+  require every each: Text {
+    if tree.shape.above(id) is some(parent) { is_right(sheet, tree, parent, each) }
+  }
+
+  decreases if sheet.property_id(name) is some(property) {
+    chain_size(references, property) + 1
+  } else {
+    0
+  }
+
+  claim is_right(sheet, tree, id, name)
+
+  values = tree.style_of(id).values
+  value = sheet.lookup(values, name)
+  candidates = candidates_of(sheet.book, tree, id)
+  if sheet.property_id(name) is some(property) and declares(candidates, property) {
+    values_are_current(sheet, tree, id)
+    all_are_current(sheet, tree, id)
+    circles_agree(sheet, tree, id, references, name, property)
+    prove every winner in candidates {
+      if winner.property == property and values.is_decided_by(winner, references, candidates) {
+        is_right(sheet, tree, id, name)
+      }
+    } by {
+      unbeaten_wins(sheet, tree, id, name, winner)
+      prove sheet.is_current(winner)
+      if sheet.stored(winner.rank.declaration) is some(stored) {
+        if stored.declared is :reference(reference)
+            and winner.pointer is some(pointer)
+            and not is_in_circle(references, property) {
+          chain_gets_shorter(references, property, pointer.target)
+          chain_is_cascaded(sheet, tree, id, references, reference.property)
+          named = sheet.lookup(values, reference.property)
+          prove identical(value, named else reference.fallback)
+          winner_gives(sheet, tree, id, name, stored.declared, named, value)
+        } else {
+          winner_gives(sheet, tree, id, name, stored.declared, none, value)
+        }
+      }
+    }
+  } else {
+    prove every each: Contestant { declared(sheet, tree, id, name, each) is none } by {
+      contestant_is_candidate(sheet, tree, id, name, each)
+    }
+
+    if sheet.property_id(name) is some(property) {
+      inherits_from_parent(sheet.book, tree, id, property)
+      prove values.get(property) == tree.style_of(id).inherited().get(property)
+    }
+
+    if sheet.is_inheritable(name) and tree.shape.above(id) is some(parent) {
+      prove is_right(sheet, tree, parent, name)
+        and identical(value, sheet.lookup(tree.style_of(parent).values, name))
+      prove every steps: Steps {
+        if gives(sheet, tree, parent, name, value, steps.count) {
+          is_cascaded(sheet, tree, id, name, value)
         }
       } by {
-        unbeaten_wins(sheet, tree, id, name, winner)
+        is_given(sheet, tree, id, name, value, Steps { count: steps.count + 1 })
       }
     } else {
-      inherits_from_parent(sheet.book, tree, id, property)
-      prove style.values.get(property) == style.inherited().get(property)
+      prove value is none
+      is_given(sheet, tree, id, name, value, Steps { count: 1 })
+    }
+  }
+}
+
+proof fn is_given<V: Owned + Copy>(
+  sheet: Sheet<V>,
+  tree: Styled,
+  id: NodeId,
+  name: Text,
+  value: V?,
+  steps: Steps,
+) {
+  require gives(sheet, tree, id, name, value, steps.count)
+  claim is_cascaded(sheet, tree, id, name, value)
+}
+
+proof fn winner_gives<V: Owned + Copy>(
+  sheet: Sheet<V>,
+  tree: Styled,
+  id: NodeId,
+  name: Text,
+  best: Declared<V>,
+  named: V?,
+  value: V?,
+) {
+  require any each: Contestant {
+    wins(sheet, tree, id, name, each)
+      and identical(declared(sheet, tree, id, name, each), some(best))
+  }
+
+  require match best {
+    :value(plain) => identical(value, some(plain))
+    :reference(_) if is_circular(sheet, tree, id, name) => value is none
+    :reference(reference) => is_cascaded(sheet, tree, id, reference.property, named)
+      and identical(value, named else reference.fallback)
+  }
+
+  claim is_cascaded(sheet, tree, id, name, value)
+
+  if best is :reference(reference) and not is_circular(sheet, tree, id, name) {
+    prove every steps: Steps {
+      if gives(sheet, tree, id, reference.property, named, steps.count) {
+        is_cascaded(sheet, tree, id, name, value)
+      }
+    } by {
+      is_given(sheet, tree, id, name, value, Steps { count: steps.count + 1 })
+    }
+  } else {
+    is_given(sheet, tree, id, name, value, Steps { count: 1 })
+  }
+}
+
+proof fn circles_agree<V: Owned + Copy>(
+  sheet: Sheet<V>,
+  tree: Styled,
+  id: NodeId,
+  references: References,
+  name: Text,
+  property: PropertyId,
+) {
+  require is_styled_by(sheet, tree), tree.shape.has(id)
+  require is_settled_with(sheet, tree, id, references)
+  require sheet.property_id(name) == property
+  claim is_circular(sheet, tree, id, name) == is_in_circle(references, property)
+
+  prove every steps: Steps {
+    (steps.count > 0 and refers(sheet, tree, id, name, name, steps.count))
+      == comes_back(references, property, steps)
+  } by {
+    chains_agree(sheet, tree, id, references, name, property, steps.count)
+  }
+}
+
+proof fn chains_agree<V: Owned + Copy>(
+  sheet: Sheet<V>,
+  tree: Styled,
+  id: NodeId,
+  references: References,
+  name: Text,
+  property: PropertyId,
+  count: Int,
+) {
+  require is_styled_by(sheet, tree), tree.shape.has(id)
+  require is_settled_with(sheet, tree, id, references)
+  require sheet.property_id(name) == property
+  decreases count
+  claim every end: Text {
+    refers(sheet, tree, id, name, end, count)
+      == (reached(references, property, count) is some(last) and sheet.property_id(end) == last)
+  }
+
+  if count > 0 {
+    chains_agree(sheet, tree, id, references, name, property, count - 1)
+    prove every last: Text {
+      every end: Text {
+        names(sheet, tree, id, last, end)
+          == (sheet.property_id(last) is some(from)
+            and references.get(from) is some(pointer)
+            and sheet.property_id(end) == pointer.target)
+      }
+    } by {
+      names_agree(sheet, tree, id, references, last, end)
+    }
+
+    if reached(references, property, count - 1) is some(last) and references.has(last) {
+      all_are_current(sheet, tree, id)
+      prove declares(candidates_of(sheet.book, tree, id), last) and sheet.has_property(last)
+      prove refers(sheet, tree, id, name, sheet.property_name(last), count - 1)
+    }
+  }
+}
+
+proof fn names_agree<V: Owned + Copy>(
+  sheet: Sheet<V>,
+  tree: Styled,
+  id: NodeId,
+  references: References,
+  name: Text,
+  end: Text,
+) {
+  require is_styled_by(sheet, tree), tree.shape.has(id)
+  require is_settled_with(sheet, tree, id, references)
+  claim names(sheet, tree, id, name, end)
+    == (sheet.property_id(name) is some(from)
+      and references.get(from) is some(pointer)
+      and sheet.property_id(end) == pointer.target)
+
+  candidates = candidates_of(sheet.book, tree, id)
+  if sheet.property_id(name) is some(property) and declares(candidates, property) {
+    all_are_current(sheet, tree, id)
+    prove every winner in candidates {
+      if winner.property == property and is_unbeaten(winner, candidates) {
+        names(sheet, tree, id, name, end)
+          == (winner.pointer is some(pointer) and sheet.property_id(end) == pointer.target)
+      }
+    } by {
+      unbeaten_wins(sheet, tree, id, name, winner)
+      prove sheet.is_current(winner)
+    }
+  } else {
+    prove every each: Contestant { declared(sheet, tree, id, name, each) is none } by {
+      contestant_is_candidate(sheet, tree, id, name, each)
     }
   }
 }
 
 pub spec fn candidates_of(book: Rulebook, tree: Styled, id: NodeId) -> [Candidate] {
+  require tree.shape.has(id)
+
+  matched_by(book, tree, id) + tree.style_of(id).own
+}
+
+spec fn matched_by(book: Rulebook, tree: Styled, id: NodeId) -> [Candidate] {
   require tree.shape.has(id)
 
   book.brought_by_all(tree.style_of(id).subjects)
@@ -63,48 +295,158 @@ pub proof fn values_are_settled(book: Rulebook, tree: Styled, id: NodeId) {
   }
 }
 
+spec fn candidate_for<V: Owned + Copy>(
+  sheet: Sheet<V>,
+  id: NodeId,
+  contestant: Contestant,
+) -> Candidate? {
+  match contestant {
+    :rule(entrant) => sheet.candidate(entrant)
+    :own(slot) => sheet.own_candidate(id, slot)
+  }
+}
+
 proof fn unbeaten_wins<V: Owned + Copy>(
   sheet: Sheet<V>,
   tree: Styled,
   id: NodeId,
-  name: Str,
+  name: Text,
   winner: Candidate,
 ) {
-  require tree.is_fresh(sheet.book), sheet.is_tidy(), tree.shape.has(id)
+  require is_styled_by(sheet, tree), tree.shape.has(id)
   require sheet.property_id(name) == winner.property
   require candidates_of(sheet.book, tree, id).has(winner),
     is_unbeaten(winner, candidates_of(sheet.book, tree, id))
-  claim any entrant: Entrant {
-    wins(sheet, tree, id, name, entrant)
-      and identical(sheet.declared_by(entrant), sheet.stored(winner.rank.declaration)?.declared)
+  claim any each: Contestant { wins(sheet, tree, id, name, each) }
+  claim every each: Contestant {
+    not wins(sheet, tree, id, name, each)
+      or identical(
+        declared(sheet, tree, id, name, each),
+        sheet.stored(winner.rank.declaration)?.declared,
+      )
   }
 
-  candidate_is_entrant(sheet, tree, id, name, winner)
-  prove every entrant: Entrant {
-    if applies(sheet, tree, id, name, entrant) and sheet.candidate(entrant) == winner {
-      wins(sheet, tree, id, name, entrant)
-        and identical(sheet.declared_by(entrant), sheet.stored(winner.rank.declaration)?.declared)
+  candidate_is_contestant(sheet, tree, id, name, winner)
+  prove every best: Contestant {
+    if declared(sheet, tree, id, name, best) is not none
+        and candidate_for(sheet, id, best) == winner {
+      wins(sheet, tree, id, name, best) and every each: Contestant {
+        not wins(sheet, tree, id, name, each)
+          or identical(
+            declared(sheet, tree, id, name, each),
+            sheet.stored(winner.rank.declaration)?.declared,
+          )
+      }
     }
   } by {
-    entrant_is_filed(sheet, entrant)
-    prove every other: Entrant {
-      not (applies(sheet, tree, id, name, other) and outranks(sheet, other, entrant))
+    prove every other: Contestant {
+      if declared(sheet, tree, id, name, other) is not none {
+        not comes_before(sheet, other, best)
+          and (comes_before(sheet, best, other)
+            or identical(
+              declared(sheet, tree, id, name, other),
+              sheet.stored(winner.rank.declaration)?.declared,
+            ))
+      }
     } by {
-      entrant_is_candidate(sheet, tree, id, name, other)
-      outranking_beats(sheet, other, entrant)
+      contestant_is_candidate(sheet, tree, id, name, other)
+      orders_agree(sheet, id, other, best)
+      orders_agree(sheet, id, best, other)
     }
   }
 }
 
-proof fn outranking_beats<V: Owned + Copy>(sheet: Sheet<V>, a: Entrant, b: Entrant) {
-  claim if sheet.candidate(a) is some(first)
-      and sheet.candidate(b) is some(second)
-      and outranks(sheet, a, b) {
-    beats(first.rank, second.rank)
+proof fn orders_agree<V: Owned + Copy>(sheet: Sheet<V>, id: NodeId, a: Contestant, b: Contestant) {
+  claim if candidate_for(sheet, id, a) is some(first)
+      and candidate_for(sheet, id, b) is some(second)
+      and first.property == second.property {
+    comes_before(sheet, a, b) == beats(first.rank, second.rank)
   }
 
-  entrant_is_filed(sheet, a)
-  entrant_is_filed(sheet, b)
+  if a is :rule(entrant) { entrant_is_filed(sheet, entrant) }
+  if b is :rule(entrant) { entrant_is_filed(sheet, entrant) }
+  if a is :own(slot) { own_is_filed(sheet, id, slot) }
+  if b is :own(slot) { own_is_filed(sheet, id, slot) }
+}
+
+proof fn contestant_is_candidate<V: Owned + Copy>(
+  sheet: Sheet<V>,
+  tree: Styled,
+  id: NodeId,
+  name: Text,
+  contestant: Contestant,
+) {
+  require is_styled_by(sheet, tree), tree.shape.has(id)
+  claim if declared(sheet, tree, id, name, contestant) is not none {
+    candidate_for(sheet, id, contestant) is some(each)
+      and candidates_of(sheet.book, tree, id).has(each)
+      and sheet.property_id(name) == each.property
+      and identical(
+        declared(sheet, tree, id, name, contestant),
+        sheet.stored(each.rank.declaration)?.declared,
+      )
+  }
+
+  if contestant is :own(slot) { own_is_filed(sheet, id, slot) }
+  if contestant is :rule(entrant) {
+    entrant_is_filed(sheet, entrant)
+    entrant_is_candidate(sheet, tree, id, name, entrant)
+  }
+}
+
+proof fn candidate_is_contestant<V: Owned + Copy>(
+  sheet: Sheet<V>,
+  tree: Styled,
+  id: NodeId,
+  name: Text,
+  candidate: Candidate,
+) {
+  require is_styled_by(sheet, tree), tree.shape.has(id)
+  require sheet.property_id(name) == candidate.property,
+    candidates_of(sheet.book, tree, id).has(candidate)
+  claim any each: Contestant {
+    declared(sheet, tree, id, name, each) is not none
+      and candidate_for(sheet, id, each) == candidate
+  }
+
+  if matched_by(sheet.book, tree, id).has(candidate) {
+    candidate_is_entrant(sheet, tree, id, name, candidate)
+    prove every entrant: Entrant {
+      if applies(sheet, tree, id, name, entrant) {
+        declared(sheet, tree, id, name, :rule(entrant)) is not none
+      }
+    }
+  } else {
+    own_has_slot(sheet, id, candidate)
+    prove every slot: Slot {
+      if sheet.own_candidate(id, slot) == candidate {
+        declared(sheet, tree, id, name, :own(slot)) is not none
+      }
+    } by {
+      own_is_filed(sheet, id, slot)
+    }
+  }
+}
+
+pub proof fn all_are_current<V: Owned + Copy>(sheet: Sheet<V>, tree: Styled, id: NodeId) {
+  require is_styled_by(sheet, tree), tree.shape.has(id)
+  claim every each in candidates_of(sheet.book, tree, id) {
+    sheet.is_current(each) and sheet.can_cite(each.rank)
+  }
+
+  candidates_are_current(sheet, tree.style_of(id).subjects)
+  prove every each in sheet.own_list(id) {
+    sheet.is_current(each) and sheet.can_cite(each.rank)
+  } by {
+    own_has_slot(sheet, id, each)
+    prove every slot: Slot {
+      if sheet.own_candidate(id, slot) == each {
+        sheet.is_current(each) and sheet.can_cite(each.rank)
+      }
+    } by {
+      own_is_filed(sheet, id, slot)
+    }
+  }
 }
 
 proof fn entrant_is_candidate<V: Owned + Copy>(
@@ -117,7 +459,7 @@ proof fn entrant_is_candidate<V: Owned + Copy>(
   require tree.is_fresh(sheet.book), tree.shape.has(id)
   claim if applies(sheet, tree, id, name, entrant) {
     sheet.candidate(entrant) is some(each)
-      and candidates_of(sheet.book, tree, id).has(each)
+      and matched_by(sheet.book, tree, id).has(each)
       and sheet.property_id(name) == each.property
   }
 
@@ -138,7 +480,7 @@ proof fn candidate_is_entrant<V: Owned + Copy>(
 ) {
   require tree.is_fresh(sheet.book), sheet.is_tidy(), tree.shape.has(id)
   require sheet.property_id(name) == candidate.property,
-    candidates_of(sheet.book, tree, id).has(candidate)
+    matched_by(sheet.book, tree, id).has(candidate)
   claim any entrant: Entrant {
     applies(sheet, tree, id, name, entrant) and sheet.candidate(entrant) == candidate
   }
@@ -159,20 +501,35 @@ proof fn candidate_is_entrant<V: Owned + Copy>(
   }
 }
 
-// No node has a value from a rule that's gone.
+// No node has a value from a declaration that's gone.
 pub proof fn values_are_current<V: Owned + Copy>(sheet: Sheet<V>, tree: Styled, id: NodeId) {
-  require tree.is_fresh(sheet.book), sheet.is_tidy(), tree.shape.has(id)
+  require is_styled_by(sheet, tree), tree.shape.has(id)
   decreases tree.shape.level(id)
   claim sheet.are_current(tree.style_of(id).values)
 
   style = tree.style_of(id)
   if tree.shape.above(id) is some(parent) { values_are_current(sheet, tree, parent) }
-  candidates_are_current(sheet, style.subjects)
+  all_are_current(sheet, tree, id)
   values_are_settled(sheet.book, tree, id)
   prove every property: PropertyId {
-    if style.values.get(property) is some(declaration) { sheet.is_current(property, declaration) }
+    if style.values.get(property) is some(declaration) {
+      sheet.has_property(property) and sheet.holds_value(declaration)
+    }
   } by {
-    inherits_from_parent(sheet.book, tree, id, property)
+    prove every each: PropertyId {
+      if style.inherited().get(each) is some(held) {
+        sheet.has_property(each) and sheet.holds_value(held)
+      }
+    } by {
+      inherits_from_parent(sheet.book, tree, id, each)
+    }
+
+    values_are_on_offer(
+      style.values,
+      candidates_of(sheet.book, tree, id),
+      style.inherited(),
+      property,
+    )
   }
 }
 

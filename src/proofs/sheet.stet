@@ -53,6 +53,7 @@ spec fn are_ranked<V: Owned>(
       and each.rank.layer == source.layer
       and (source.selectors.get(selector) is some(matched)
         and matched.weighs(each.rank.specificity))
+      and not each.rank.is_own
       and each.rank.rule == rule
       and Int(each.rank.declaration) == Int(first) + at
   }
@@ -191,15 +192,14 @@ pub proof fn entrant_is_filed<V: Owned + Copy>(sheet: Sheet<V>, entrant: Entrant
       and checked.declarations.get(entrant.position) is some(declaration)
       and sheet.property_id(declaration.property) == candidate.property
       and candidate.rank.layer == checked.layer
+      and not candidate.rank.is_own
       and candidate.rank.rule == entrant.rule
       and Int(candidate.rank.declaration) == sheet.first_of(entrant.rule) + entrant.position
       and sheet.stored(candidate.rank.declaration) is some(stored)
       and identical(stored, declaration)
   }
 
-  claim if sheet.candidate(entrant) is some(candidate) {
-    sheet.is_current(candidate.property, candidate.rank.declaration)
-  }
+  claim if sheet.candidate(entrant) is some(candidate) { sheet.is_current(candidate) }
 
   if sheet.rules.get(entrant.rule) is some(filed) and sheet.candidate(entrant) is some(candidate) {
     prove are_ranked(
@@ -247,18 +247,17 @@ pub proof fn candidate_has_entrant<V: Owned + Copy>(
 pub proof fn candidates_are_current<V: Owned + Copy>(sheet: Sheet<V>, subjects: [StepId]) {
   require sheet.is_tidy()
   claim every each in sheet.book.brought_by_all(subjects) {
-    sheet.is_current(each.property, each.rank.declaration) and sheet.can_cite(each.rank)
+    sheet.is_current(each) and sheet.can_cite(each.rank)
   }
 
   prove every subject: StepId {
     every each in sheet.book.brought_by(subject) {
-      sheet.is_current(each.property, each.rank.declaration) and sheet.can_cite(each.rank)
+      sheet.is_current(each) and sheet.can_cite(each.rank)
     }
   } by {
     candidate_has_entrant(sheet, subject, each)
     prove every entrant: Entrant {
-      sheet.candidate(entrant) != each
-        or (sheet.is_current(each.property, each.rank.declaration) and sheet.can_cite(each.rank))
+      sheet.candidate(entrant) != each or (sheet.is_current(each) and sheet.can_cite(each.rank))
     } by {
       entrant_is_filed(sheet, entrant)
     }

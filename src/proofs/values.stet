@@ -147,3 +147,17 @@ pub proof fn first_ones_win(
     prove candidates.has(each) and declares(candidates, each.property)
   }
 }
+
+pub proof fn nothing_settles_to_nothing() {
+  claim every values: Values {
+    every candidates: List<Candidate> {
+      if values.settings.is_empty() and candidates.is_empty() {
+        values.is_settled_from(candidates, values)
+      }
+    }
+  } by {
+    prove if values.settings.is_empty() and candidates.is_empty() {
+      values.is_settled_with(Map(), candidates, values)
+    }
+  }
+}
