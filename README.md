@@ -1,6 +1,6 @@
 # cascade
 
-A Stet package that styles any tree by rule: a diagram, a document or a tree of widgets. You describe the nodes and write selectors. It settles each property by layer, then specificity, then order, and passes inheritable ones down. After an edit it recomputes only the nodes that could be affected, and tells you which values changed.
+A Stet package that styles any tree by rule: a diagram, a document or a tree of widgets. You describe the nodes and write selectors. It settles each property by layer, then specificity, then order, and passes inheritable ones down. A node can also be styled by hand, and a property can take its value from another. After an edit it recomputes only the nodes that could be affected, and tells you which values changed.
 
 Add it to your program with `stet add PATH_TO_THIS_FOLDER local/cascade`.
 
@@ -29,7 +29,7 @@ fn main() {
   for each in tree.explain(button) {
     // red beat black (inherited)
     for loser in each.losers {
-      Console.print("{each.winner.value} beat {loser.source.value} ({loser.reason})")
+      Console.print("{each.winner.value else "none"} beat {loser.source.value else "none"} ({loser.reason})")
     }
   }
 }
@@ -37,12 +37,42 @@ fn main() {
 
 demo/main.stet is a longer example.
 
+## Styling a node by hand
+
+```stet
+tree.set_own(button, "theme", "color", "green")  // This beats every rule in base and theme.
+tree.clear_own(button, "theme", "color")  // It's red again.
+```
+
+A node's own declaration beats every rule of its layer, loses to a later layer, and is inherited like any other. It stays when the node is moved or described anew, and selectors can't see it. In an explanation its `origin` is `:own`, and a rule of its layer loses with `:beaten_by_own`.
+
+## Styling from a palette
+
+A declaration can name another property in place of a value. A palette is just some inheritable properties.
+
+```stet
+// Import Reference too.
+var tree = Tree<Text>.new(Node { kind: "window", tags: ["dark"] }, ["base"], inherited: ["accent"])
+tree.add_rules([
+  Rule("base", ".light", [("accent", "blue")]),
+  Rule("base", ".dark", [("accent", "gold")]),
+  Rule("base", "button", references: [("fill", Reference("accent"))]),
+])
+
+box = tree.add(:last_in(root), Node { kind: "box", tags: ["light"] })
+button = tree.add(:last_in(box), Node { kind: "button" })  // Its fill is blue.
+tree.set_own_reference(button, "base", "border", Reference("brand", fallback: "gray"))  // gray
+```
+
+A winning reference gives what the named property has on the same node, or else its fallback, or else no value. Descendants inherit what it found. References that form a circle have no values, whatever their fallbacks. In an explanation, a source's `reference` is what it names, and a winning one's `outcome` is `:named_value`, `:fallback`, `:nothing` or `:circle`.
+
 ## Calls
 
 | To | Call |
 |-|-|
 | Change the tree | `add(place, node)`, `move(id, place)`, `remove(id)`. A place is `:first_in(id)`, `:last_in(id)`, `:before(id)` or `:after(id)` |
 | Change a node | `set_tag(id, tag, is_on)`, `set_attribute(id, name, value)`, `describe(id, node)` |
+| Style a node by hand | `set_own(id, layer, property, value)`, `set_own_reference(id, layer, property, reference)`, `clear_own(id, layer, property)`, `own_declarations(id)` |
 | Change the rules | `add_rule`, `add_rules`, `replace_rule`, `remove_rule`, `remove_rules` |
 | Read values | `value(id, property)`, `values(id)` |
 | List the winning and losing declarations | `explain(id)` |
@@ -73,13 +103,14 @@ Specificities are compared from the left. Names are case-sensitive, and may have
 
 An edit to a node spreads to its descendants and later siblings, and stops wherever nothing that they depend on has changed. A change of rules takes a quick look at every node, so pass many rules in one call. Nothing recurses, so a tree can be as deep as you like.
 
-With 100,000 nodes and 1,000 rules (test/large.stet), tagging a row takes about 2 µs, adding a rule that matches nothing 15 ms, and changing a value that every node inherits 50 ms. Moving a row takes about 5 µs however many siblings it has, and a rule with a kind, id, tag, attribute or `[name=value]` of its own doesn't slow down the nodes that lack it.
+With 100,000 nodes and 1,000 rules (test/large.stet), tagging a row takes about 2 µs, adding a rule that matches nothing 15 ms, and changing a value that every node inherits 50 ms. Moving a row takes about 5 µs however many siblings it has, and a rule with a kind, id, tag, attribute or `[name=value]` of its own doesn't slow down the nodes that lack it. Setting an own declaration costs about what tagging does, and a chain of 20,000 references takes about 30 ms.
 
 These cost more than you might expect:
 
 | What | Why | For example |
 |-|-|-|
 | Adding rules one at a time | Each call looks at every node | 10,000 nodes, each added with its own rule: 5 s |
+| Many own declarations on one node | Each call settles all of that node's values | 3,000, one at a time: 1 s |
 | Many inherited properties | Each node has its own list of values | 300 on 100,000 nodes: 500 MB |
 | Rules that differ only in a `:not`, `^=`, `$=` or `*=` | A node tries them all | 10,000 on 10,000 nodes: 3 s |
 | `move` or `explain`, far from the root | It walks up the ancestors | At a depth of 10,000: 0.2 ms |
@@ -91,15 +122,17 @@ These cost more than you might expect:
 
 These hold for a new tree, and after any sequence of edits to its nodes and rules.
 
-- **Values.** `value` and `values` return what the cascade gives from the nodes and the parsed rules alone. src/meaning.stet says what that is, without the package's index or its stored styles:
+- **Values.** `value` and `values` return what the cascade gives from the nodes, their own declarations and the parsed rules alone. src/meaning.stet says what that is, without the package's index or its stored styles:
   - A rule applies to exactly the nodes that its selector describes, as in the table above.
-  - The later layer wins, then the more specific selector, then the later declaration.
+  - The later layer wins, then a node's own declaration, then the more specific selector, then the later declaration.
   - No number of tags outweighs one identifier, and no number of kinds outweighs one tag.
   - A node takes its parent's value exactly when the property is inheritable and no declaration of it applies.
+  - A winning reference gives nothing if it's in a circle. Otherwise it gives the named property's value on that node, or else its fallback.
 - **Reports.** `take_changes` lists every value that differs from the last report, and none that doesn't, with the right `before` and `after`. Values are compared with `==`, so a NaN may be listed as changing to a NaN.
-- **Explanations.** `explain` has a winner for each of a node's values, and the winner's value is that value.
+- **Explanations.** `explain` has a winner for each of a node's values, and each winner's value is what its property has, or none if it has none.
 - **The tree.** Every node is under the root, and the links have no cycle. `node`, `parent` and `children` show the tree that selectors are matched against.
 - **Edits to nodes.** `add` and `move` put a node at the place that you name, `remove` takes out just that subtree, `describe` stores the node that you give, and `set_tag` and `set_attribute` change just that tag or attribute. No other node gets another parent, description or order among its siblings, and no other call changes a node. They're refused only for an unknown id, for removing the root or giving it a sibling, and for moving a node into itself.
+- **Own declarations.** `set_own`, `set_own_reference` and `clear_own` change just the one that you name, and are refused only for an unknown node or layer. `remove` drops those of the removed nodes, and no other call changes any.
 - **Edits to rules.** Just the rules that you name are added, replaced or removed, and new ones go last. They're refused only for an unknown id, an unknown layer or a selector that the parser refuses. A list of layers is refused only if it has one twice. The layers and the inheritable properties never change.
 - **An edit that's refused changes nothing.**
 - **No panic, and no endless loop.** In the package's own code, no index or lookup fails and every loop ends.
@@ -118,9 +151,10 @@ These hold for a new tree, and after any sequence of edits to its nodes and rule
 - How a selector's text is read, and `quote`. Selectors of any shape are written out and read back.
 - Which error a refusal gives, and its message.
 - That `set_tag` and `set_attribute` leave a node's other tags and attributes in their order.
-- An explanation's losers and their reasons, and the rule, layer, selector and node that it names.
+- An explanation's losers and their reasons, the origin, layer, node, reference and outcome that it names, and that it lists a property whose winner gives no value.
+- What `own_declarations` lists.
 - The order of reports, values and explanations, and that none lists an item twice.
-- `size`, and that a removed rule's selectors and values are freed. Its properties' names never are.
-- How much an edit recomputes. It settles a node's values again only if the node is new, or matches or inherits something else, and a replaced rule's declarations all count as new. It matches a node again only if the node is at the edit, or the edit changed how it stands to some selector.
+- `size`, and that a removed rule's selectors and values, and a cleared own declaration's value, are freed. Properties' names never are.
+- How much an edit recomputes. It settles a node's values again only if the node is new, or matches, owns or inherits something else, and a declaration that's replaced or set again counts as new. So setting or clearing an own declaration stays within the node's subtree. It matches a node again only if the node is at the edit, or the edit changed how it stands to some selector.
 
 tests/fresh_pass.tests makes random edits of every kind, some of which are refused. It compares each value, explanation and report with those of a plain cascade that starts afresh each time, and checks both counts of work. test/small_edits.stet checks that a small edit stays quick among many siblings and many rules.
