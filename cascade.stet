@@ -25,7 +25,8 @@ import ./src/styled as styling { Styled }
 import ./src/syntax
 import ./src/values as ranking
 
-// No call takes these four. They're only public because the claims about a Node or a Rule name them.
+// No call takes these four. They're only public because the claims about a Node or a Rule name
+// them.
 pub type Declaration<V: Owned> = sheet.Declaration<V>
 pub type Condition = nodes.Condition
 pub type Pattern = nodes.Pattern

@@ -4,7 +4,8 @@
 part proofs/meaning
 
 import ./references {
-  References, Steps, chain_gets_shorter, chain_size, comes_back, is_in_circle, reached,
+  References, Steps, chain_gets_shorter, chain_size, comes_back, is_in_circle,
+  only_references_circle, reached,
 }
 import ./rulebook { Rulebook, leads_to }
 import ./selector { Lead, Relation, Selector }
@@ -42,17 +43,12 @@ spec fn gives<V: Owned + Copy>(
 
   if count <= 0 { return false }
   if any each: Contestant { declared(sheet, tree, id, property, each) is not none } {
-    any winner: Contestant {
-      wins(sheet, tree, id, property, winner)
-        and match declared(sheet, tree, id, property, winner) {
-          none => false
-          some(:value(plain)) => identical(value, some(plain))
-          some(:reference(_)) if is_circular(sheet, tree, id, property) => value is none
-          some(:reference(reference)) => any named: V? {
-            gives(sheet, tree, id, reference.property, named, count - 1)
-              and identical(value, named else reference.fallback)
-          }
-        }
+    if is_circular(sheet, tree, id, property) { return value is none }
+    is_plain(sheet, tree, id, property, value) or any target in sheet.property_names() {
+      is_named = value is not none and gives(sheet, tree, id, target, value, count - 1)
+      is_missing = gives(sheet, tree, id, target, none, count - 1)
+      names(sheet, tree, id, property, target)
+        and (is_named or (is_missing and is_fallback(sheet, tree, id, property, value)))
     }
   } else if sheet.is_inheritable(property) and tree.shape.above(id) is some(parent) {
     gives(sheet, tree, parent, property, value, count - 1)
@@ -85,8 +81,40 @@ spec fn refers<V: Owned + Copy>(
   decreases count
 
   if count <= 0 { return start == end }
-  any last: Text {
+  any last in sheet.property_names() {
     refers(sheet, tree, id, start, last, count - 1) and names(sheet, tree, id, last, end)
+  }
+}
+
+// Whether a property's winner is this plain value.
+spec fn is_plain<V: Owned + Copy>(
+  sheet: Sheet<V>,
+  tree: Styled,
+  id: NodeId,
+  property: Text,
+  value: V?,
+) -> Bool {
+  opaque
+  any winner: Contestant {
+    wins(sheet, tree, id, property, winner)
+      and declared(sheet, tree, id, property, winner) is some(:value(plain))
+      and identical(value, some(plain))
+  }
+}
+
+// Whether a property's winner is a reference with this fallback, or with none if that's none.
+spec fn is_fallback<V: Owned + Copy>(
+  sheet: Sheet<V>,
+  tree: Styled,
+  id: NodeId,
+  property: Text,
+  value: V?,
+) -> Bool {
+  opaque
+  any winner: Contestant {
+    wins(sheet, tree, id, property, winner)
+      and declared(sheet, tree, id, property, winner) is some(:reference(reference))
+      and identical(value, reference.fallback)
   }
 }
 

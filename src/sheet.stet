@@ -702,6 +702,9 @@ pub spec fn Sheet.can_report(self, values: Values) -> Bool {
   }
 }
 
+// Every property that a declaration has been for, or has named.
+pub spec fn Sheet.property_names(self) -> [Text] { @properties.keys() }
+
 pub spec fn Sheet.layer_at(self, layer: Int) -> Text? { @layers.keys().get(layer) }
 
 pub spec fn Sheet.has_layer_of(self, checked: Checked<V>) -> Bool {

@@ -88,6 +88,10 @@ proof fn chain_is_cascaded<V: Owned + Copy>(
     } by {
       unbeaten_wins(sheet, tree, id, name, winner)
       prove sheet.is_current(winner)
+      prove references.has(property) or not is_in_circle(references, property) by {
+        only_references_circle(references, property)
+      }
+
       if sheet.stored(winner.rank.declaration) is some(stored) {
         if stored.declared is :reference(reference)
             and winner.pointer is some(pointer)
@@ -156,15 +160,20 @@ proof fn winner_gives<V: Owned + Copy>(
   }
 
   require match best {
+    _ if is_circular(sheet, tree, id, name) => value is none
     :value(plain) => identical(value, some(plain))
-    :reference(_) if is_circular(sheet, tree, id, name) => value is none
-    :reference(reference) => is_cascaded(sheet, tree, id, reference.property, named)
+    :reference(reference) => sheet.property_names().has(reference.property)
+      and is_cascaded(sheet, tree, id, reference.property, named)
       and identical(value, named else reference.fallback)
   }
 
   claim is_cascaded(sheet, tree, id, name, value)
 
+  prove any each: Contestant { declared(sheet, tree, id, name, each) is not none }
+
   if best is :reference(reference) and not is_circular(sheet, tree, id, name) {
+    prove names(sheet, tree, id, name, reference.property)
+    prove is_fallback(sheet, tree, id, name, reference.fallback)
     prove every steps: Steps {
       if gives(sheet, tree, id, reference.property, named, steps.count) {
         is_cascaded(sheet, tree, id, name, value)
@@ -173,6 +182,7 @@ proof fn winner_gives<V: Owned + Copy>(
       is_given(sheet, tree, id, name, value, Steps { count: steps.count + 1 })
     }
   } else {
+    prove is_circular(sheet, tree, id, name) or is_plain(sheet, tree, id, name, value)
     is_given(sheet, tree, id, name, value, Steps { count: 1 })
   }
 }
@@ -232,6 +242,7 @@ proof fn chains_agree<V: Owned + Copy>(
     if reached(references, property, count - 1) is some(last) and references.has(last) {
       all_are_current(sheet, tree, id)
       prove declares(candidates_of(sheet.book, tree, id), last) and sheet.has_property(last)
+      prove sheet.property_names().has(sheet.property_name(last))
       prove refers(sheet, tree, id, name, sheet.property_name(last), count - 1)
     }
   }

@@ -208,3 +208,21 @@ pub proof fn chain_gets_shorter(references: References, property: PropertyId, ta
   reach(references, property, property, Steps { count: 0 })
   reaches_fewer(references, references.keys(), property, target)
 }
+
+pub proof fn only_references_circle(references: References, property: PropertyId) {
+  claim references.has(property) or not is_in_circle(references, property)
+
+  prove every steps: Steps {
+    if not references.has(property) { not comes_back(references, property, steps) }
+  } by {
+    goes_nowhere(references, property, steps.count)
+  }
+}
+
+proof fn goes_nowhere(references: References, property: PropertyId, count: Int) {
+  require not references.has(property)
+  decreases count
+  claim count <= 0 or reached(references, property, count) is none
+
+  if count > 0 { goes_nowhere(references, property, count - 1) }
+}
