@@ -12,6 +12,8 @@ None.
 6. I'm told of every value that changed, also through references, and of none that didn't.
 7. An edit recomputes only the nodes that it could affect. Setting or clearing a node's own declaration recomputes none outside its subtree.
 8. A winning reference outside a circle always gives what its named property has on that node now, or else its fallback, whatever edits came before.
+9. `:first-child` matches just the first child of each parent, and `:last-child` just the last, whatever edits came before. The root matches neither, and no tag makes one match.
+10. Rules that use neither `:first-child` nor `:last-child` pay nothing for them: no edit recomputes a node on their account.
 
 ## Other rules that a user would notice
 - A tree has one root, which can't be removed, moved or given siblings.
@@ -20,7 +22,9 @@ None.
 - Order is the order that rules were added in, and a replaced rule keeps its place. If a rule declares a property twice, the later one wins. A rule's references come after its plain values.
 - A node's identifier is its optional `id`, which `#name` tests. An attribute called "id" is an ordinary attribute.
 - Identifiers needn't be unique, and `#name` matches every node that has it.
-- In specificity, a test of an attribute counts as a tag.
+- In specificity, a test of an attribute counts as a tag, and so do `:first-child` and `:last-child`.
+- An unknown pseudo-class is refused at its colon, also inside `:not( )`, with a message that names the three that there are.
+- While any rule uses `:last-child`, an edit also matches again each node that becomes or stops being a last child.
 - `[a^=""]`, `[a$=""]` and `[a*=""]` match any node that has the attribute.
 - Setting or removing a tag or an attribute leaves the node's others in their order.
 - A change of rules may try the changed selectors on every node. Replacing a rule, or setting an own declaration again, settles every node that inherits from it, even if the value is as it was.
