@@ -25,10 +25,11 @@ import ./src/styled as styling { Styled }
 import ./src/syntax
 import ./src/values as ranking
 
-// No call takes these four. They're only public because the claims about a Node or a Rule name
+// No call takes these five. They're only public because the claims about a Node or a Rule name
 // them.
 pub type Declaration<V: Owned> = sheet.Declaration<V>
 pub type Condition = nodes.Condition
+pub type Ends = nodes.Ends
 pub type Pattern = nodes.Pattern
 pub type Test = nodes.Test
 

@@ -3,6 +3,7 @@
 
 part proofs/meaning
 
+import ./node { Ends }
 import ./references {
   References, Steps, chain_gets_shorter, chain_size, comes_back, is_in_circle,
   only_references_circle, reached,
@@ -225,8 +226,14 @@ spec fn outranks<V: Owned + Copy>(sheet: Sheet<V>, a: Entrant, b: Entrant) -> Bo
 pub spec fn describes(selector: Selector, tree: Styled, id: NodeId) -> Bool {
   opaque
   tree.node_of(id) is some(node)
-    and node.satisfies(selector.subject)
+    and node.satisfies(selector.subject, ends_in(tree.shape, id))
     and has_relatives(selector.leads, tree, id)
+}
+
+// A node is at an end if its parent has it there.
+spec fn ends_in(shape: Shape, id: NodeId) -> Ends {
+  parent = shape.above(id) else return Ends {}
+  Ends { is_first: shape.at(parent).first_child == id }
 }
 
 // Whether each lead, from the last to the first, describes a relative of the node after it.
@@ -237,7 +244,7 @@ spec fn has_relatives(leads: [Lead], tree: Styled, id: NodeId) -> Bool {
   any relative: NodeId {
     is_related(tree.shape, relative, lead.relation, id)
       and tree.node_of(relative) is some(node)
-      and node.satisfies(lead.conditions)
+      and node.satisfies(lead.conditions, ends_in(tree.shape, relative))
       and has_relatives(leads[..leads.size - 1], tree, relative)
   }
 }

@@ -7,25 +7,29 @@ pub data Node {
   attributes: Map<Text, Text> = Map(),
 }
 
+// Which ends of its parent's children a node is at. The root is at neither.
+pub data Ends { is_first: Bool = false }
+
 // What an attribute's value has to be.
 pub type Pattern = anything | equal(Text) | prefix(Text) | suffix(Text) | substring(Text)
 
-pub type Test = kind(Text) | id(Text) | tag(Text) | attribute(Text, Pattern)
+pub type Test = kind(Text) | id(Text) | tag(Text) | attribute(Text, Pattern) | first_child
 
 pub data Condition { test: Test, is_negated: Bool = false }
 
-internal fn Node.meets(self, conditions: [Condition]) -> Bool {
-  claim result == @satisfies(conditions)
+internal fn Node.meets(self, conditions: [Condition], ends: Ends) -> Bool {
+  claim result == @satisfies(conditions, ends)
 
-  conditions.all(condition => @passes(condition.test) != condition.is_negated)
+  conditions.all(condition => @passes(condition.test, ends) != condition.is_negated)
 }
 
-fn Node.passes(self, wanted: Test) -> Bool {
+fn Node.passes(self, wanted: Test, ends: Ends) -> Bool {
   match wanted {
     :kind(kind) => @kind == kind
     :id(id) => @id == id
     :tag(tag) => @tags.has(tag)
     :attribute(name, pattern) => @attributes.get(name) is some(value) and pattern.accepts(value)
+    :first_child => ends.is_first
   }
 }
 
@@ -40,12 +44,14 @@ fn Pattern.accepts(self, value: Str) -> Bool {
 }
 
 // What the conditions mean, as README.md's table of selectors has it. This is never compiled.
-pub spec fn Node.satisfies(self, conditions: [Condition]) -> Bool {
+pub spec fn Node.satisfies(self, conditions: [Condition], ends: Ends) -> Bool {
   opaque
-  every condition in conditions { @is_described_by(condition.test) != condition.is_negated }
+  every condition in conditions {
+    @is_described_by(condition.test, ends) != condition.is_negated
+  }
 }
 
-pub spec fn Node.is_described_by(self, wanted: Test) -> Bool {
+pub spec fn Node.is_described_by(self, wanted: Test, ends: Ends) -> Bool {
   match wanted {
     :kind(kind) => @kind == kind
     :id(id) => @id == id
@@ -58,6 +64,7 @@ pub spec fn Node.is_described_by(self, wanted: Test) -> Bool {
       @attributes.get(name) is some(value) and value.ends_with(text)
     :attribute(name, :substring(text)) =>
       @attributes.get(name) is some(value) and value.contains(text)
+    :first_child => ends.is_first
   }
 }
 

@@ -11,7 +11,8 @@ pub data Lead { conditions: List<Condition>, relation: Relation }
 // In `list > item.done label`, the leads are `list >` and `item.done`, and the subject is `label`.
 pub data Selector { leads: List<Lead> = [], subject: List<Condition> }
 
-// How many tests of each sort a selector has. A test of an attribute counts as a tag.
+// How many tests of each sort a selector has. A test of an attribute, or of a node's place among
+// its siblings, counts as a tag.
 pub data Specificity { identifiers: Size, tags: Size, kinds: Size }
 
 Specificity is Ordered
@@ -26,7 +27,9 @@ pub fn Selector.specificity(self) -> Specificity {
   conditions = @leads.flat_map(lead => lead.conditions) + @subject
   Specificity {
     identifiers: conditions.count(condition => condition.test is :id(_)),
-    tags: conditions.count(condition => condition.test is :tag(_) | :attribute(_, _)),
+    tags: conditions.count(
+      condition => condition.test is :tag(_) | :attribute(_, _) | :first_child
+    ),
     kinds: conditions.count(condition => condition.test is :kind(_)),
   }
 }
@@ -57,7 +60,7 @@ pub spec fn Selector.count_of(self, part: Part) -> Int {
 spec fn part_of(wanted: Test) -> Part {
   match wanted {
     :id(_) => :identifier
-    :tag(_) | :attribute(_, _) => :tag
+    :tag(_) | :attribute(_, _) | :first_child => :tag
     :kind(_) => :kind
   }
 }

@@ -3,11 +3,11 @@
 // A selector is cut into steps, one for each node that it has to find. A node matches a step if it
 // meets the step's conditions, and the right relative matched the step before. What the relatives
 // matched is handed to the node as its Context. So matching never walks the tree or backtracks, and
-// an edit can only affect a node by changing its Context.
+// an edit can only affect another node by changing its Context or its Ends.
 
 part proofs/steps
 
-import ./node { Condition, Node, Test }
+import ./node { Condition, Ends, Node, Test }
 import ./selector { Relation }
 
 pub type StepId = distinct Int
@@ -205,15 +205,15 @@ pub fn Index.remove(edit self, id: StepId, step: Step) {
 }
 
 // Returns the steps that a node matches, in order.
-pub fn Index.matches(self, node: Node, context: Context) -> List<Match> {
-  claim every each: Match { result.has(each) == @gives(each, node, context) }
+pub fn Index.matches(self, node: Node, ends: Ends, context: Context) -> List<Match> {
+  claim every each: Match { result.has(each) == @gives(each, node, ends, context) }
 
-  var found = @buckets.search(node, context)
+  var found = @buckets.search(node, ends, context)
   prove every each: Match {
-    @buckets.leads_to(each, node, context) == @gives(each, node, context)
+    @buckets.leads_to(each, node, ends, context) == @gives(each, node, ends, context)
   } by {
-    index_misses_nothing(self, each, node, context)
-    index_adds_nothing(self, each, node, context)
+    index_misses_nothing(self, each, node, ends, context)
+    index_adds_nothing(self, each, node, ends, context)
   }
 
   found.sort_by(each => each.step)
@@ -221,23 +221,23 @@ pub fn Index.matches(self, node: Node, context: Context) -> List<Match> {
   found
 }
 
-fn Buckets.search(self, node: Node, context: Context) -> List<Match> {
-  claim every each: Match { result.has(each) == @leads_to(each, node, context) }
+fn Buckets.search(self, node: Node, ends: Ends, context: Context) -> List<Match> {
+  claim every each: Match { result.has(each) == @leads_to(each, node, ends, context) }
 
   var found = List<Match>()
-  try_bucket(@unfiled, node, context, edit found)
-  try_bucket(@by_kind.get(node.kind), node, context, edit found)
-  if node.id is some(id) { try_bucket(@by_id.get(id), node, context, edit found) }
+  try_bucket(@unfiled, node, ends, context, edit found)
+  try_bucket(@by_kind.get(node.kind), node, ends, context, edit found)
+  if node.id is some(id) { try_bucket(@by_id.get(id), node, ends, context, edit found) }
 
   spec untagged = found
   for at, tag in node.tags {
     invariant every each: Match {
       found.has(each)
         == (untagged.has(each)
-          or any done in node.tags[..at] { offers(@by_tag.get(done), each, node, context) })
+          or any done in node.tags[..at] { offers(@by_tag.get(done), each, node, ends, context) })
     }
 
-    try_bucket(@by_tag.get(tag), node, context, edit found)
+    try_bucket(@by_tag.get(tag), node, ends, context, edit found)
   }
 
   spec tagged = found
@@ -245,20 +245,26 @@ fn Buckets.search(self, node: Node, context: Context) -> List<Match> {
     invariant every each: Match {
       found.has(each)
         == (tagged.has(each) or any done, text in node.attributes {
-          not _rest.has(done) and @attribute_offers(done, text, each, node, context)
+          not _rest.has(done) and @attribute_offers(done, text, each, node, ends, context)
         })
     }
 
-    try_bucket(@by_attribute.get(name), node, context, edit found)
-    try_bucket(@by_value.get(name)?.get(value), node, context, edit found)
+    try_bucket(@by_attribute.get(name), node, ends, context, edit found)
+    try_bucket(@by_value.get(name)?.get(value), node, ends, context, edit found)
   }
 
   found
 }
 
-fn try_bucket(bucket: read Bucket?, node: Node, context: Context, edit found: List<Match>) {
+fn try_bucket(
+  bucket: read Bucket?,
+  node: Node,
+  ends: Ends,
+  context: Context,
+  edit found: List<Match>,
+) {
   claim every each: Match {
-    found.has(each) == ((old found).has(each) or offers(bucket, each, node, context))
+    found.has(each) == ((old found).has(each) or offers(bucket, each, node, ends, context))
   }
 
   groups = bucket else return
@@ -266,15 +272,20 @@ fn try_bucket(bucket: read Bucket?, node: Node, context: Context, edit found: Li
   // A sheet may have thousands of selectors that end in `label`, and a context may be as large, so
   // this goes through whichever is smaller.
   if context.size() < groups.size {
-    try_group(groups.get(none), node, edit found)
-    for link in context.links() { try_group(groups.get(link), node, edit found) }
+    try_group(groups.get(none), node, ends, edit found)
+    for link in context.links() { try_group(groups.get(link), node, ends, edit found) }
   } else {
     for after, group in groups {
-      invariant every each in found { (old found).has(each) or offers(bucket, each, node, context) }
+      invariant every each in found {
+        (old found).has(each) or offers(bucket, each, node, ends, context)
+      }
+
       invariant every each in old found { found.has(each) }
       invariant every done: Link? {
         every each: Match {
-          if not _rest.has(done) and context.allows(done) and takes(groups.get(done), each, node) {
+          if not _rest.has(done)
+              and context.allows(done)
+              and takes(groups.get(done), each, node, ends) {
             found.has(each)
           }
         }
@@ -282,24 +293,24 @@ fn try_bucket(bucket: read Bucket?, node: Node, context: Context, edit found: Li
 
       prove identical(groups.get(after), some(group))
       if after is some(link) and not context.has(link) { continue }
-      try_group(group, node, edit found)
+      try_group(group, node, ends, edit found)
     }
   }
 }
 
-fn try_group(group: read Group?, node: Node, edit found: List<Match>) {
+fn try_group(group: read Group?, node: Node, ends: Ends, edit found: List<Match>) {
   claim every each: Match {
-    found.has(each) == ((old found).has(each) or takes(group, each, node))
+    found.has(each) == ((old found).has(each) or takes(group, each, node, ends))
   }
 
   steps = group else return
   for id, step in steps {
     invariant every each: Match {
       found.has(each)
-        == ((old found).has(each) or (takes(group, each, node) and not _rest.has(each.step)))
+        == ((old found).has(each) or (takes(group, each, node, ends) and not _rest.has(each.step)))
     }
 
-    if node.meets(step.conditions) { found.push(Match { step: id, then: step.then }) }
+    if node.meets(step.conditions, ends) { found.push(Match { step: id, then: step.then }) }
   }
 }
 
@@ -345,23 +356,23 @@ inline fn change_named(edit buckets: Map<Text, Bucket>, name: Str, change: fn(ed
 fn Buckets.heading_for(self, step: Step) -> Heading {
   claim step.needs(result)
 
-  best = step.conditions.min_by(
-    each => (
-      each.is_negated,
-      @at(heading_of(each.test))?.get(step.after)?.size else 0,
-      -rarity(each.test),
-    )
-  ) else return :unfiled
-  if best.is_negated { :unfiled } else { heading_of(best.test) }
+  best = step.conditions.min_by(each => {
+    heading = heading_of(each)
+    (heading is :unfiled, @at(heading)?.get(step.after)?.size else 0, -rarity(each.test))
+  }) else return :unfiled
+
+  heading_of(best)
 }
 
-fn heading_of(wanted: Test) -> Heading {
-  match wanted {
+fn heading_of(condition: Condition) -> Heading {
+  if condition.is_negated { return :unfiled }
+  match condition.test {
     :id(name) => :id(name)
     :tag(name) => :tag(name)
     :attribute(name, :equal(value)) => :value(name, value)
     :attribute(name, _) => :attribute(name)
     :kind(name) => :kind(name)
+    :first_child => :unfiled
   }
 }
 
@@ -370,7 +381,7 @@ table rarity(wanted: Test) -> Int {
   :id(_)           => 3
   :tag(_)          => 2
   :attribute(_, _) => 1
-  :kind(_)         => 0
+  else             => 0
 }
 
 fn Buckets.at(self, heading: Heading) -> read Bucket? {
@@ -415,8 +426,8 @@ pub spec fn Context.hands_on(self, link: Link, is_matched: Bool) -> Bool {
 }
 
 // Whether a node matches a step, given what its relatives matched.
-pub spec fn Step.accepts(self, node: Node, context: Context) -> Bool {
-  node.satisfies(@conditions) and context.allows(@after)
+pub spec fn Step.accepts(self, node: Node, ends: Ends, context: Context) -> Bool {
+  node.satisfies(@conditions, ends) and context.allows(@after)
 }
 
 pub spec fn Context.allows(self, after: Link?) -> Bool {
@@ -424,6 +435,8 @@ pub spec fn Context.allows(self, after: Link?) -> Bool {
 }
 
 // Whether trying every step on a node, with no index, would give this match.
-pub spec fn Index.gives(self, found: Match, node: Node, context: Context) -> Bool {
-  @steps.get(found.step) is some(step) and step.then == found.then and step.accepts(node, context)
+pub spec fn Index.gives(self, found: Match, node: Node, ends: Ends, context: Context) -> Bool {
+  @steps.get(found.step) is some(step)
+    and step.then == found.then
+    and step.accepts(node, ends, context)
 }

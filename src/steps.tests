@@ -11,7 +11,7 @@ fn index_of(steps: [Step]) -> Index {
 }
 
 fn Index.numbers(self, node: Node, context: Context) -> List<Int> {
-  @matches(node, context).map(found => Int(found.step))
+  @matches(node, Ends {}, context).map(found => Int(found.step))
 }
 
 test "a step is found once, whichever name it's filed under" {
@@ -30,7 +30,7 @@ test "a step goes on only from the relative that it names" {
   )
 
   index = index_of([step("a", then: relation), step("b", Link { step: StepId(0), relation })])
-  matches = index.matches(Node { kind: "a" }, Context.new())
+  matches = index.matches(Node { kind: "a" }, Ends {}, Context.new())
   child = Context.new().for_first_child(matches)
   sibling = Context.new().for_next_sibling(matches)
   contexts = [
@@ -69,4 +69,10 @@ test "steps that share a name are filed under their others, and are still found 
   expect index.numbers(node, Context.new()) == [0, 1, 2, 4]
   for at, each in steps { index.remove(StepId(at), each) }
   expect index.is_empty()
+}
+
+test "a step that tests a node's place is still filed under a name, if it has one" {
+  texts = ["row", "row:first-child", ".a", ":first-child.a", ":first-child"]
+  expect index_of(texts.map(text => step(text))).headings.values()
+    == [:kind("row"), :kind("row"), :tag("a"), :tag("a"), :unfiled]
 }

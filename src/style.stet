@@ -1,11 +1,11 @@
-// One node's style, worked out from the node and from what it's handed.
+// One node's style, worked out from the node, its Ends and what it's handed.
 //
 // A first child is handed its Input by its parent, and any other node by its previous sibling. So
 // an edit spreads along just those two links, and stops where a node hands on what it did before.
 
 part proofs/style
 
-import ./node { Node }
+import ./node { Ends, Node }
 import ./rulebook { Rulebook, Touched }
 import ./steps { Context, Index, Link, Match, StepId }
 import ./values { Candidate, PropertyId, Values, settle }
@@ -49,11 +49,12 @@ pub fn Style.update(
   edit self,
   book: Rulebook,
   node: Node,
+  ends: Ends,
   input: Input,
   must_settle: Bool,
 ) -> Outcome {
-  claim if must_settle or (old self).can_be_updated(book, node, input) {
-    @is_fresh(book, node, input)
+  claim if must_settle or (old self).can_be_updated(book, node, ends, input) {
+    @is_fresh(book, node, ends, input)
   }
 
   claim @own == old @own
@@ -61,7 +62,7 @@ pub fn Style.update(
   claim result.affects_first_child == (@for_first_child != old @for_first_child)
   claim result.affects_next_sibling == (@for_next_sibling != old @for_next_sibling)
 
-  matches = book.index.matches(node, input.context)
+  matches = book.index.matches(node, ends, input.context)
   subjects = subjects_of(matches)
 
   var old_values: Values? = none, passed_down = @for_first_child.inherited
@@ -81,7 +82,7 @@ pub fn Style.update(
 
   @for_first_child = below
   @for_next_sibling = beside
-  prove @is_matched(book.index, node, input.context)
+  prove @is_matched(book.index, node, ends, input.context)
   outcome
 }
 
@@ -96,26 +97,27 @@ fn shared_if_equal(take values: Values, other: Frozen<Values>) -> Frozen<Values>
   if values == other.value { other } else { Frozen.of(values) }
 }
 
-// Whether this is the style that working everything out from the node and its input gives.
-pub spec fn Style.is_fresh(self, book: Rulebook, node: Node, input: Input) -> Bool {
+// Whether this is the style that working everything out from the node, its ends and its input
+// gives.
+pub spec fn Style.is_fresh(self, book: Rulebook, node: Node, ends: Ends, input: Input) -> Bool {
   opaque
 
   claim if result { @is_settled(book) }
 
-  @is_matched(book.index, node, input.context)
+  @is_matched(book.index, node, ends, input.context)
     and @for_next_sibling.inherited == input.inherited
     and @is_settled(book)
 }
 
 // Whether the style records just the steps that the node matches, and hands on just the right ones.
-pub spec fn Style.is_matched(self, index: Index, node: Node, context: Context) -> Bool {
+pub spec fn Style.is_matched(self, index: Index, node: Node, ends: Ends, context: Context) -> Bool {
   opaque
   has_subjects = every step: StepId {
-    @subjects.has(step) == index.gives(Match { step, then: none }, node, context)
+    @subjects.has(step) == index.gives(Match { step, then: none }, node, ends, context)
   }
 
   has_links = every link: Link {
-    is_source = index.gives(link.source(), node, context)
+    is_source = index.gives(link.source(), node, ends, context)
     @for_first_child.context.holds(link) == context.hands_down(link, is_source)
       and @for_next_sibling.context.holds(link) == context.hands_on(link, is_source)
   }
@@ -135,8 +137,14 @@ pub spec fn Style.is_settled(self, book: Rulebook) -> Bool {
 }
 
 // Whether the values can be kept, or else `update` will see for itself that they can't.
-pub spec fn Style.can_be_updated(self, book: Rulebook, node: Node, input: Input) -> Bool {
+pub spec fn Style.can_be_updated(
+  self,
+  book: Rulebook,
+  node: Node,
+  ends: Ends,
+  input: Input,
+) -> Bool {
   @is_settled(book) or any step in @subjects {
-    not book.index.gives(Match { step, then: none }, node, input.context)
+    not book.index.gives(Match { step, then: none }, node, ends, input.context)
   }
 }

@@ -1,9 +1,9 @@
 // A tree whose nodes' styles are kept up to date as it's edited.
 
-import ./node { Node }
+import ./node { Ends, Node }
 import ./order { Order }
 import ./rulebook { Rulebook, Touched }
-import ./shape { NodeError, NodeId, Place, Shape, root, root_holds_all }
+import ./shape { Links, NodeError, NodeId, Place, Shape, root, root_holds_all }
 import ./steps { Index, StepId }
 import ./style { Input, Style, survives_change }
 import ./values { Candidate, Values, nothing_settles_to_nothing }
@@ -210,10 +210,11 @@ pub fn Styled.apply_rules(
     invariant @has_nodes_of(old self) and @keeps_own(old self)
     invariant every other, entry in @entries {
       if order[..at].has(other) {
-        entry.style.is_fresh(book, entry.node, @input_of(other))
+        entry.style.is_fresh(book, entry.node, @ends_of(other), @input_of(other))
       } else {
         entry.style.is_settled(earlier)
-          and (due.has(other) or entry.style.is_fresh(earlier, entry.node, @input_of(other)))
+          and (due.has(other)
+            or entry.style.is_fresh(earlier, entry.node, @ends_of(other), @input_of(other)))
       }
     }
 
@@ -224,10 +225,11 @@ pub fn Styled.apply_rules(
       prove if @shape.feeds(id, fed) { order[at + 1..].has(fed) }
     }
 
-    matches = index.matches(@entries[id].node, @input_of(id).context)
+    matches = index.matches(@entries[id].node, @ends_of(id), @input_of(id).context)
     proof survives_change(
       @entries[id].style,
       @entries[id].node,
+      @ends_of(id),
       @input_of(id),
       earlier,
       book,
@@ -291,8 +293,9 @@ fn Styled.restyle(
 
   claim identical(@at(id).node, (old self).at(id).node)
   claim if must_settle
-      or (old self).at(id).style.can_be_updated(book, @at(id).node, (old self).input_of(id)) {
-    @at(id).style.is_fresh(book, @at(id).node, @input_of(id))
+      or (old self).at(id).style
+        .can_be_updated(book, @at(id).node, @ends_of(id), (old self).input_of(id)) {
+    @at(id).style.is_fresh(book, @at(id).node, @ends_of(id), @input_of(id))
   }
 
   // Only the two nodes that this one feeds can be handed something else.
@@ -314,7 +317,7 @@ fn Styled.restyle(
   input = @input_of(id)
   links = @shape.at(id)
   edit entry = @entries[id]
-  outcome = entry.style.update(book, entry.node, input, must_settle)
+  outcome = entry.style.update(book, entry.node, ends_from(links), input, must_settle)
   @work.matched += 1
   if outcome.old_values is some(values) {
     @work.settled += 1
@@ -332,6 +335,17 @@ pub fn Styled.input_of(self, id: NodeId) -> Input {
   if links.previous is some(previous) { return @entries[previous].style.for_next_sibling }
   if links.parent is some(parent) { return @entries[parent].style.for_first_child }
   Input.new()
+}
+
+pub fn Styled.ends_of(self, id: NodeId) -> Ends {
+  proved require @shape.has(id)
+
+  ends_from(@shape.at(id))
+}
+
+fn ends_from(links: Links) -> Ends {
+  if links.parent is none { return Ends {} }
+  Ends { is_first: links.previous is none }
 }
 
 // The claims are written in terms of these definitions, which are never compiled.
@@ -395,7 +409,7 @@ spec fn Styled.is_fresh_except(
   opaque
   every id, entry in @entries {
     (unsettled == id or entry.style.is_settled(book))
-      and (pending.has(id) or entry.style.is_fresh(book, entry.node, @input_of(id)))
+      and (pending.has(id) or entry.style.is_fresh(book, entry.node, @ends_of(id), @input_of(id)))
   }
 }
 

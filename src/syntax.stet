@@ -58,9 +58,10 @@ fn parse_conditions(edit input: Scanner) -> List<Condition> fails ParseError {
 fn parse_condition(edit input: Scanner) -> Condition fails ParseError {
   claim if succeeds { input.remaining() < old input.remaining() }
 
-  if input.peek() != ':' { return Condition { test: parse_test(edit input) } }
-  if not input.eat(":not(") { fail input.error("expected :not(, the only pseudo-class") }
+  if not input.eat(":not(") { return Condition { test: parse_test(edit input) } }
   input.skip_while(spaces)
+  start = input.offset()
+  if input.eat(":not(") { fail input.error_at(start, "expected a selector") }
   negated = parse_test(edit input)
   if not input.eat_token(")") { fail input.error("expected ), since :not takes one test") }
   Condition { test: negated, is_negated: true }
@@ -69,6 +70,7 @@ fn parse_condition(edit input: Scanner) -> Condition fails ParseError {
 fn parse_test(edit input: Scanner) -> Test fails ParseError {
   claim if succeeds { input.remaining() < old input.remaining() }
 
+  if input.peek() == ':' { return parse_pseudo_class(edit input) }
   if input.eat("#") { return :id(parse_name(edit input, "an identifier")) }
   if input.eat(".") { return :tag(parse_name(edit input, "a tag")) }
   if not input.eat("[") { return :kind(parse_name(edit input, "a selector")) }
@@ -78,6 +80,18 @@ fn parse_test(edit input: Scanner) -> Test fails ParseError {
   pattern = parse_pattern(edit input)
   input.expect_token("]")
   :attribute(name, pattern)
+}
+
+fn parse_pseudo_class(edit input: Scanner) -> Test fails ParseError {
+  claim if succeeds { input.remaining() < old input.remaining() }
+
+  start = input.offset()
+  if input.eat(":") {
+    name = input.eat_chars_while(is_name_char)
+    if name == "first-child" { return :first_child }
+  }
+
+  fail input.error_at(start, "the only pseudo-classes are :first-child and :not( )")
 }
 
 fn parse_pattern(edit input: Scanner) -> Pattern fails ParseError {

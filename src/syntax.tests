@@ -1,3 +1,5 @@
+const unknown_pseudo_class = "the only pseudo-classes are :first-child and :not( )"
+
 fn just(wanted: Test) -> List<Condition> { [Condition { test: wanted }] }
 
 fn one_test(wanted: Test) -> List<Selector> { [Selector { subject: just(wanted) }] }
@@ -17,6 +19,7 @@ test "each sort of test is read" {
   expect parse("[to^=a]") == one_test(:attribute("to", :prefix("a")))
   expect parse(`[to$=".png"]`) == one_test(:attribute("to", :suffix(".png")))
   expect parse(`[to*=""]`) == one_test(:attribute("to", :substring("")))
+  expect parse(":first-child") == one_test(:first_child)
 }
 
 test "tests with no space between them are about one node" {
@@ -60,7 +63,10 @@ test "a mistake is refused, with where it is" {
     ("[a=]", 4, "expected a value"),
     ("[a]b", 4, "expected a space, >, +, ~ or a comma"),
     ("a*", 2, "expected a space, >, +, ~ or a comma"),
-    ("a:hover", 2, "expected :not(, the only pseudo-class"),
+    ("a:hover", 2, unknown_pseudo_class),
+    (":not(:hover)", 6, unknown_pseudo_class),
+    ("a:not", 2, unknown_pseudo_class),
+    (":not(:not(a))", 6, "expected a selector"),
     (":not(a.b)", 7, "expected ), since :not takes one test"),
     (`."a`, 4, "expected a closing quote"),
     (`."\31"`, 3, "expected a quote or a backslash after the backslash"),
@@ -81,6 +87,7 @@ test "any name can be quoted" (name: Text) {
 test "any text is either read or refused" (picks: List<u8>) {
   pieces = [
     "a", "é", " ", "*", ".", "#", "[", "]", "=", "^", ",", ">", "~", ":not(", ")", "\"", "\\",
+    ":", ":first-child",
   ]
   text = picks.map(pick => pieces[Int(pick) % pieces.size]).join("")
   selectors = parse(text) catch e {
@@ -142,5 +149,6 @@ fn test_text(wanted: Test) -> Text {
     :attribute(name, :prefix(text)) => "[{quote(name)}^={quote(text)}]"
     :attribute(name, :suffix(text)) => "[{quote(name)}$={quote(text)}]"
     :attribute(name, :substring(text)) => "[{quote(name)}*={quote(text)}]"
+    :first_child => ":first-child"
   }
 }

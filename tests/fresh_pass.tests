@@ -518,13 +518,14 @@ fn random_part(edit rng: Rng) -> Part {
 
 fn random_check(edit rng: Rng) -> Check {
   name = random_name(edit rng)
-  match rng.below(10) {
+  match rng.below(12) {
     0..=1 => :id(name)
     2 => :attribute(name)
     3 => :equals(name, random_value(edit rng))
     4 => :starts(name, random_value(edit rng))
     5 => :ends(name, random_value(edit rng))
     6 => :contains(name, random_value(edit rng))
+    7..=8 => :first_child
     else => :tag(name)
   }
 }

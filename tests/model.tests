@@ -16,6 +16,7 @@ pub type Check =
   | starts(Text, Text)
   | ends(Text, Text)
   | contains(Text, Text)
+  | first_child
 
 // The combinator joins this part to the one before, and is ignored in the first.
 pub data Part { combinator: Text, checks: List<Check>, negated: List<Check> }
@@ -133,9 +134,8 @@ pub fn Model.inherited(self, id: NodeId, property: Str) -> Found? {
 
 pub fn Model.selects(self, parts: [Part], id: NodeId) -> Bool {
   last = parts[parts.size - 1]
-  node = @nodes[id].node
-  if not last.checks.all(each => holds(each, node)) { return false }
-  if last.negated.any(each => holds(each, node)) { return false }
+  if not last.checks.all(each => @holds(each, id)) { return false }
+  if last.negated.any(each => @holds(each, id)) { return false }
   if parts.size == 1 { return true }
   @has_relative(last.combinator, parts[..parts.size - 1], id)
 }
@@ -210,16 +210,18 @@ fn Model.position(self, parent: NodeId, child: NodeId) -> Int {
   @nodes[parent].children.find(child) else panic("a node is one of its parent's children")
 }
 
-fn holds(wanted: Check, node: Node) -> Bool {
+fn Model.holds(self, wanted: Check, id: NodeId) -> Bool {
+  node = @nodes[id].node
   match wanted {
     :kind(kind) => node.kind == kind
-    :id(id) => node.id == id
+    :id(name) => node.id == name
     :tag(tag) => node.tags.has(tag)
     :attribute(name) => node.attributes.has(name)
     :equals(name, value) => node.attributes.get(name) == value
     :starts(name, part) => node.attributes.get(name) is some(value) and value.starts_with(part)
     :ends(name, part) => node.attributes.get(name) is some(value) and value.ends_with(part)
     :contains(name, part) => node.attributes.get(name) is some(value) and value.contains(part)
+    :first_child => @nodes[id].parent is some(parent) and @nodes[parent].children.first() == id
   }
 }
 
@@ -256,5 +258,6 @@ fn check_text(wanted: Check) -> Text {
     :starts(name, part) => "[{name}^=\"{part}\"]"
     :ends(name, part) => "[{name}$=\"{part}\"]"
     :contains(name, part) => "[{name}*=\"{part}\"]"
+    :first_child => ":first-child"
   }
 }

@@ -301,8 +301,9 @@ pub proof fn values_are_settled(book: Rulebook, tree: Styled, id: NodeId) {
     .is_settled_from(candidates_of(book, tree, id), tree.style_of(id).inherited())
 
   if tree.node_of(id) is some(node) {
-    prove tree.style_of(id).is_fresh(book, node, tree.input_of(id))
-    prove tree.style_of(id).is_matched(book.index, node, tree.input_of(id).context)
+    prove tree.style_of(id).is_fresh(book, node, tree.ends_of(id), tree.input_of(id))
+    prove tree.style_of(id)
+      .is_matched(book.index, node, tree.ends_of(id), tree.input_of(id).context)
   }
 }
 
@@ -578,7 +579,8 @@ pub proof fn subjects_are_described(
 }
 
 spec fn is_match(book: Rulebook, tree: Styled, id: NodeId, found: Match) -> Bool {
-  tree.node_of(id) is some(node) and book.index.gives(found, node, tree.input_of(id).context)
+  tree.node_of(id) is some(node)
+    and book.index.gives(found, node, tree.ends_of(id), tree.input_of(id).context)
 }
 
 proof fn context_has_leads(book: Rulebook, tree: Styled, id: NodeId, after: Link?, leads: [Lead]) {
@@ -593,7 +595,8 @@ proof fn context_has_leads(book: Rulebook, tree: Styled, id: NodeId, after: Link
     prove every relative: NodeId {
       if tree.node_of(relative) is some(node) {
         is_match(book, tree, relative, link.source())
-          == (node.satisfies(lead.conditions) and has_relatives(earlier, tree, relative))
+          == (node.satisfies(lead.conditions, ends_in(tree.shape, relative))
+            and has_relatives(earlier, tree, relative))
       }
     } by {
       if tree.shape.has(relative) { context_has_leads(book, tree, relative, step.after, earlier) }

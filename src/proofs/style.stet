@@ -6,6 +6,7 @@ part of style
 pub proof fn survives_change(
   style: Style,
   node: Node,
+  ends: Ends,
   input: Input,
   earlier: Rulebook,
   book: Rulebook,
@@ -15,10 +16,16 @@ pub proof fn survives_change(
 ) {
   require book.differs_by(earlier, touched), style.is_settled(earlier)
   require every id: StepId { index.steps.get(id) == touched.get(id) }
-  require every each: Match { matches.has(each) == index.gives(each, node, input.context) }
-  claim if not matches.any(found => found.then is none) { style.can_be_updated(book, node, input) }
-  claim if matches.is_empty() and style.is_fresh(earlier, node, input) {
-    style.is_fresh(book, node, input)
+  require every each: Match {
+    matches.has(each) == index.gives(each, node, ends, input.context)
+  }
+
+  claim if not matches.any(found => found.then is none) {
+    style.can_be_updated(book, node, ends, input)
+  }
+
+  claim if matches.is_empty() and style.is_fresh(earlier, node, ends, input) {
+    style.is_fresh(book, node, ends, input)
   }
 
   if every step in style.subjects { not touched.has(step) } {
@@ -32,7 +39,8 @@ pub proof fn survives_change(
 
   if matches.is_empty() {
     prove every each: Match {
-      book.index.gives(each, node, input.context) == earlier.index.gives(each, node, input.context)
+      book.index.gives(each, node, ends, input.context)
+        == earlier.index.gives(each, node, ends, input.context)
     }
   }
 }
