@@ -233,7 +233,7 @@ pub spec fn describes(selector: Selector, tree: Styled, id: NodeId) -> Bool {
 // A node is at an end if its parent has it there.
 spec fn ends_in(shape: Shape, id: NodeId) -> Ends {
   parent = shape.above(id) else return Ends {}
-  Ends { is_first: shape.at(parent).first_child == id }
+  Ends { is_first: shape.at(parent).first_child == id, is_last: shape.at(parent).last_child == id }
 }
 
 // Whether each lead, from the last to the first, describes a relative of the node after it.

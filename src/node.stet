@@ -8,12 +8,18 @@ pub data Node {
 }
 
 // Which ends of its parent's children a node is at. The root is at neither.
-pub data Ends { is_first: Bool = false }
+pub data Ends { is_first: Bool = false, is_last: Bool = false }
 
 // What an attribute's value has to be.
 pub type Pattern = anything | equal(Text) | prefix(Text) | suffix(Text) | substring(Text)
 
-pub type Test = kind(Text) | id(Text) | tag(Text) | attribute(Text, Pattern) | first_child
+pub type Test =
+  | kind(Text)
+  | id(Text)
+  | tag(Text)
+  | attribute(Text, Pattern)
+  | first_child
+  | last_child
 
 pub data Condition { test: Test, is_negated: Bool = false }
 
@@ -30,6 +36,7 @@ fn Node.passes(self, wanted: Test, ends: Ends) -> Bool {
     :tag(tag) => @tags.has(tag)
     :attribute(name, pattern) => @attributes.get(name) is some(value) and pattern.accepts(value)
     :first_child => ends.is_first
+    :last_child => ends.is_last
   }
 }
 
@@ -65,6 +72,7 @@ pub spec fn Node.is_described_by(self, wanted: Test, ends: Ends) -> Bool {
     :attribute(name, :substring(text)) =>
       @attributes.get(name) is some(value) and value.contains(text)
     :first_child => ends.is_first
+    :last_child => ends.is_last
   }
 }
 

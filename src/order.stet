@@ -64,7 +64,7 @@ pub fn Order.remove(edit self, id: NodeId) {
 }
 
 // Whether `first` is `second`, one of its ancestors, or an earlier sibling of one of those. No
-// other node can affect the style of `second`.
+// other node's style can affect that of `second`.
 pub fn Order.is_upstream(self, shape: Shape, first: NodeId, second: NodeId) -> Bool {
   proved require shape.has(first), shape.has(second), every id: NodeId { @has(id) == shape.has(id) }
 

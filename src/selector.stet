@@ -28,7 +28,7 @@ pub fn Selector.specificity(self) -> Specificity {
   Specificity {
     identifiers: conditions.count(condition => condition.test is :id(_)),
     tags: conditions.count(
-      condition => condition.test is :tag(_) | :attribute(_, _) | :first_child
+      condition => condition.test is :tag(_) | :attribute(_, _) | :first_child | :last_child
     ),
     kinds: conditions.count(condition => condition.test is :kind(_)),
   }
@@ -60,7 +60,7 @@ pub spec fn Selector.count_of(self, part: Part) -> Int {
 spec fn part_of(wanted: Test) -> Part {
   match wanted {
     :id(_) => :identifier
-    :tag(_) | :attribute(_, _) | :first_child => :tag
+    :tag(_) | :attribute(_, _) | :first_child | :last_child => :tag
     :kind(_) => :kind
   }
 }

@@ -146,6 +146,7 @@ type Buckets {
 pub type Index {
   buckets: Buckets,
   headings: Map<StepId, Heading> = Map(),
+  last_child_steps: Set<StepId> = Set(),
   pub readonly steps: ProofOnly<SpecMap<StepId, Step>>,
 }
   // Each step is filed where it will be looked for, and nothing else is filed.
@@ -163,6 +164,9 @@ pub type Index {
       }
     }
   }
+  claim every id: StepId {
+    @last_child_steps.has(id) == (@steps.get(id) is some(step) and step.tests_last_child())
+  }
 
 pub fn Index.new() -> Index {
   claim result.steps.is_empty()
@@ -179,7 +183,14 @@ pub fn Index.of(steps: Map<StepId, Step>) -> Index {
   index
 }
 
-pub fn Index.is_empty(self) -> Bool { @buckets == Buckets {} and @headings.is_empty() }
+pub fn Index.is_empty(self) -> Bool {
+  @buckets == Buckets {} and @headings.is_empty() and @last_child_steps.is_empty()
+}
+
+// Whether any step cares if its node is a last child.
+pub fn Index.tests_last_child(self) -> Bool { not @last_child_steps.is_empty() }
+
+fn Step.tests_last_child(self) -> Bool { @conditions.any(each => each.test is :last_child) }
 
 pub fn Index.add(edit self, id: StepId, step: Step) {
   proved require not @steps.has(id)
@@ -190,6 +201,7 @@ pub fn Index.add(edit self, id: StepId, step: Step) {
   heading = @buckets.heading_for(step)
   @buckets.add(heading, id, step)
   @headings[id] = heading
+  if step.tests_last_child() { @last_child_steps.add(id) }
   @steps = proof_only(@steps.with_entry(id, step))
 }
 
@@ -201,6 +213,7 @@ pub fn Index.remove(edit self, id: StepId, step: Step) {
 
   @buckets.remove(@headings[id], step.after, id)
   @headings.swap_remove(id)
+  @last_child_steps.swap_remove(id)
   @steps = proof_only(@steps.without(id))
 }
 
@@ -372,7 +385,7 @@ fn heading_of(condition: Condition) -> Heading {
     :attribute(name, :equal(value)) => :value(name, value)
     :attribute(name, _) => :attribute(name)
     :kind(name) => :kind(name)
-    :first_child => :unfiled
+    :first_child | :last_child => :unfiled
   }
 }
 

@@ -46,7 +46,7 @@ test "a step goes on only from the relative that it names" {
 }
 
 test "a step that's removed leaves nothing behind" {
-  removed = step(each("*", "a", "#a", ".a", "[a]", "[a=b]"))
+  removed = step(each("*", "a", "#a", ".a", "[a]", "[a=b]", ":last-child"))
   var index = index_of([removed])
   index.remove(StepId(0), removed)
   expect index.is_empty()
@@ -72,7 +72,7 @@ test "steps that share a name are filed under their others, and are still found 
 }
 
 test "a step that tests a node's place is still filed under a name, if it has one" {
-  texts = ["row", "row:first-child", ".a", ":first-child.a", ":first-child"]
+  texts = ["row", "row:first-child", ".a", ":last-child.a", ":first-child"]
   expect index_of(texts.map(text => step(text))).headings.values()
     == [:kind("row"), :kind("row"), :tag("a"), :tag("a"), :unfiled]
 }

@@ -88,10 +88,14 @@ pub fn Styled.add(edit self, book: Rulebook, place: Place, take node: Node) -> N
   id = @shape.add(place)
   @order.place(@shape, id)
   @entries[id] = Entry { node, style: Style.new() }
-  var pending = stack_of([@shape.at(id).next])
+  links = @shape.at(id)
+  var pending = stack_of([links.next])
   proof others_stay_fresh(old self, self, book, pending + [id], id)
   prove @keeps_own(old self)
   prove @has_put(old node, id, old self) and @keeps_baselines(old self)
+
+  // This one comes first, since it hands the new node its input.
+  if runner_up(book, links) is some(previous) { @restyle(book, previous, false, edit pending) }
   @restyle(book, id, true, edit pending)
   @spread(book, pending)
   id
@@ -135,20 +139,22 @@ pub fn Styled.move(edit self, book: Rulebook, id: NodeId, place: Place) fails No
   claim succeeds == (old @shape).can_move(id, place)
   claim if succeeds { @shape.has_placed(id, place, old @shape) }
 
-  old_next = @shape.links_of(id).next
+  old_links = @shape.links_of(id)
   @shape.move(id, place)
   @order.place(@shape, id)
-  new_next = @shape.at(id).next
+  links = @shape.at(id)
+  left_behind = old_links.next else runner_up(book, old_links)
 
   // Either order gives the same values. But a node that's restyled too early is handed what's about
   // to change, and could spread that over much of the tree, only for it to be undone.
-  if old_next is some(left) and @order.is_upstream(@shape, left, id) {
-    proof others_stay_fresh(old self, self, book, stack_of([old_next, id, new_next]), none)
-    @spread(book, stack_of([old_next, id, new_next]))
+  starts = if left_behind is some(left) and @order.is_upstream(@shape, left, id) {
+    stack_of([left_behind, runner_up(book, links), id, links.next])
   } else {
-    proof others_stay_fresh(old self, self, book, stack_of([id, new_next, old_next]), none)
-    @spread(book, stack_of([id, new_next, old_next]))
+    stack_of([runner_up(book, links), id, links.next, left_behind])
   }
+
+  proof others_stay_fresh(old self, self, book, starts, none)
+  @spread(book, starts)
 }
 
 pub fn Styled.remove(edit self, book: Rulebook, id: NodeId) -> List<NodeId> fails NodeError {
@@ -159,7 +165,8 @@ pub fn Styled.remove(edit self, book: Rulebook, id: NodeId) -> List<NodeId> fail
     @has_cut(id, result, old self) and @shape.keeps_others(id, old @shape)
   }
 
-  next = @shape.links_of(id).next
+  links = @shape.links_of(id)
+  left_behind = links.next else runner_up(book, links)
   removed = @shape.remove(id)
   for at, gone in removed {
     invariant every other: NodeId {
@@ -183,10 +190,10 @@ pub fn Styled.remove(edit self, book: Rulebook, id: NodeId) -> List<NodeId> fail
     @reported.swap_remove(gone)
   }
 
-  proof others_stay_fresh(old self, self, book, stack_of([next]), none)
+  proof others_stay_fresh(old self, self, book, stack_of([left_behind]), none)
   prove @keeps_own(old self)
   prove @has_cut(id, removed, old self) and @keeps_baselines(old self)
-  @spread(book, stack_of([next]))
+  @spread(book, stack_of([left_behind]))
   removed
 }
 
@@ -345,7 +352,13 @@ pub fn Styled.ends_of(self, id: NodeId) -> Ends {
 
 fn ends_from(links: Links) -> Ends {
   if links.parent is none { return Ends {} }
-  Ends { is_first: links.previous is none }
+  Ends { is_first: links.previous is none, is_last: links.next is none }
+}
+
+// Returns the sibling that would be the last child but for this node, if any rule cares. It's the
+// only node that an edit can affect from behind.
+fn runner_up(book: Rulebook, links: Links) -> NodeId? {
+  if links.next is none and book.index.tests_last_child() { links.previous } else { none }
 }
 
 // The claims are written in terms of these definitions, which are never compiled.

@@ -89,9 +89,10 @@ fn parse_pseudo_class(edit input: Scanner) -> Test fails ParseError {
   if input.eat(":") {
     name = input.eat_chars_while(is_name_char)
     if name == "first-child" { return :first_child }
+    if name == "last-child" { return :last_child }
   }
 
-  fail input.error_at(start, "the only pseudo-classes are :first-child and :not( )")
+  fail input.error_at(start, "the only pseudo-classes are :first-child, :last-child and :not( )")
 }
 
 fn parse_pattern(edit input: Scanner) -> Pattern fails ParseError {

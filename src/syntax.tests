@@ -1,4 +1,4 @@
-const unknown_pseudo_class = "the only pseudo-classes are :first-child and :not( )"
+const unknown_pseudo_class = "the only pseudo-classes are :first-child, :last-child and :not( )"
 
 fn just(wanted: Test) -> List<Condition> { [Condition { test: wanted }] }
 
@@ -20,6 +20,7 @@ test "each sort of test is read" {
   expect parse(`[to$=".png"]`) == one_test(:attribute("to", :suffix(".png")))
   expect parse(`[to*=""]`) == one_test(:attribute("to", :substring("")))
   expect parse(":first-child") == one_test(:first_child)
+  expect parse(":last-child") == one_test(:last_child)
 }
 
 test "tests with no space between them are about one node" {
@@ -87,7 +88,7 @@ test "any name can be quoted" (name: Text) {
 test "any text is either read or refused" (picks: List<u8>) {
   pieces = [
     "a", "é", " ", "*", ".", "#", "[", "]", "=", "^", ",", ">", "~", ":not(", ")", "\"", "\\",
-    ":", ":first-child",
+    ":", ":first-child", ":last-child",
   ]
   text = picks.map(pick => pieces[Int(pick) % pieces.size]).join("")
   selectors = parse(text) catch e {
@@ -150,5 +151,6 @@ fn test_text(wanted: Test) -> Text {
     :attribute(name, :suffix(text)) => "[{quote(name)}$={quote(text)}]"
     :attribute(name, :substring(text)) => "[{quote(name)}*={quote(text)}]"
     :first_child => ":first-child"
+    :last_child => ":last-child"
   }
 }

@@ -17,7 +17,8 @@ type World {
   versions: Int = 0,
   removed_nodes: List<NodeId> = [],
   removed_rules: List<RuleId> = [],
-  // The last edit's own node, and those that it gave another parent or previous sibling.
+  // The last edit's own node, and those that it gave another parent or previous sibling. If a rule
+  // has :last-child, also those that it put a last child after, or took one from after.
   disturbed: List<NodeId> = [],
 }
 
@@ -125,7 +126,7 @@ fn World.add_node(edit self) {
   expect not @model.nodes.has(id) and not @removed_nodes.has(id)
   @model.nodes[id] = Placed { node, parent: none }
   @model.put(id, place)
-  @disturb([id, @model.next_sibling(id)])
+  @disturb([id, @neighbor(id)])
 }
 
 fn World.move_node(edit self) {
@@ -140,9 +141,9 @@ fn World.move_node(edit self) {
     expect @tree.move(id, place) fails :inside_itself
   } else {
     @tree.move(id, place)
-    old_next = @model.next_sibling(id)
+    old_neighbor = @neighbor(id)
     @model.put(id, place)
-    @disturb([id, old_next, @model.next_sibling(id)])
+    @disturb([id, old_neighbor, @neighbor(id)])
   }
 }
 
@@ -151,7 +152,7 @@ fn World.remove_node(edit self) {
   if id == root {
     expect @tree.remove(id) fails :removing_root
   } else {
-    @disturb([@model.next_sibling(id)])
+    @disturb([@neighbor(id)])
     removed = @model.remove(id)
     expect @tree.remove(id) == removed
     @removed_nodes.append(removed)
@@ -305,6 +306,10 @@ fn World.remove_rules(edit self) {
 }
 
 fn World.disturb(edit self, ids: [NodeId?]) { @disturbed = ids.filter_map(id => id) }
+
+fn World.neighbor(self, id: NodeId) -> NodeId? {
+  @model.next_sibling(id) else @model.next_to_last(id)
+}
 
 fn World.compare_nodes(self) -> Snapshot {
   var snapshot: Snapshot = Map()
@@ -518,7 +523,7 @@ fn random_part(edit rng: Rng) -> Part {
 
 fn random_check(edit rng: Rng) -> Check {
   name = random_name(edit rng)
-  match rng.below(12) {
+  match rng.below(14) {
     0..=1 => :id(name)
     2 => :attribute(name)
     3 => :equals(name, random_value(edit rng))
@@ -526,6 +531,7 @@ fn random_check(edit rng: Rng) -> Check {
     5 => :ends(name, random_value(edit rng))
     6 => :contains(name, random_value(edit rng))
     7..=8 => :first_child
+    9..=10 => :last_child
     else => :tag(name)
   }
 }

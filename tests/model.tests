@@ -17,6 +17,7 @@ pub type Check =
   | ends(Text, Text)
   | contains(Text, Text)
   | first_child
+  | last_child
 
 // The combinator joins this part to the one before, and is ignored in the first.
 pub data Part { combinator: Text, checks: List<Check>, negated: List<Check> }
@@ -163,6 +164,12 @@ pub fn Model.next_sibling(self, id: NodeId) -> NodeId? {
   @nodes[parent].children.get(@position(parent, id) + 1)
 }
 
+// Returns the sibling just before a last child, if any rule has :last-child.
+pub fn Model.next_to_last(self, id: NodeId) -> NodeId? {
+  is_tested = @rules.any(entry => entry.1.selector_text().contains(":last-child"))
+  if is_tested and @holds(:last_child, id) { @earlier_siblings(id).last() } else { none }
+}
+
 fn Model.earlier_siblings(self, id: NodeId) -> List<NodeId> {
   parent = @nodes[id].parent else return []
   copy @nodes[parent].children[..@position(parent, id)]
@@ -222,6 +229,7 @@ fn Model.holds(self, wanted: Check, id: NodeId) -> Bool {
     :ends(name, part) => node.attributes.get(name) is some(value) and value.ends_with(part)
     :contains(name, part) => node.attributes.get(name) is some(value) and value.contains(part)
     :first_child => @nodes[id].parent is some(parent) and @nodes[parent].children.first() == id
+    :last_child => @nodes[id].parent is some(parent) and @nodes[parent].children.last() == id
   }
 }
 
@@ -259,5 +267,6 @@ fn check_text(wanted: Check) -> Text {
     :ends(name, part) => "[{name}$=\"{part}\"]"
     :contains(name, part) => "[{name}*=\"{part}\"]"
     :first_child => ":first-child"
+    :last_child => ":last-child"
   }
 }
