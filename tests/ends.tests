@@ -1,6 +1,6 @@
 // Tests :first-child and :last-child.
 
-import cascade { Change, Node, Work }
+import cascade { Change, Node, NodeId, Reference, Rule, RuleId, Source, Tree, Work, root }
 import ./sample { listing, named, rule, sample }
 
 test "the first child of each parent matches, as nodes come, move and go" {
@@ -55,4 +55,155 @@ test "an edit at the end leaves the sibling before it alone, unless a rule has :
   tree.move(id, :last_in(named(tree, "b")))
   tree.remove(id)
   expect tree.work() == Work { matched: before.matched + 2, settled: before.settled + 1 }
+}
+
+test "a new last child is settled once, after the sibling that it takes over from" {
+  var tree = sample()
+  tree.add_rule(rule("#d:last-child + *", "gap", "1"))
+  (menu, stray, before) = (named(tree, "menu"), named(tree, "stray"), tree.work().settled)
+  is_new = each(true, false)
+  if is_new {
+    tree.add(:last_in(menu), Node { kind: "box" })
+  } else {
+    tree.move(each(stray, named(tree, "a")), :last_in(menu))
+  }
+
+  expect listing(tree, "gap") == ""
+  expect tree.work().settled - before == if is_new { 1 } else { 0 }
+}
+
+fn new_tree(kind: Str) -> Tree<Text> { Tree<Text>.new(Node { kind }, ["base"], ["color"]) }
+
+fn list_rules() -> List<Rule<Text>> {
+  [
+    rule("row:first-child", "corner", "top"),
+    rule("row:last-child", "corner", "bottom"),
+    rule("row:not(:last-child)", "divider", "line"),
+  ]
+}
+
+fn values_of(tree: Tree<Text>, id: NodeId) -> Text {
+  tree.values(id).map((property, value) => "{property} {value}").join(", ")
+}
+
+// Lists the winner and the losers for a node's only property.
+fn ranking(tree: Tree<Text>, id: NodeId) -> List<Text> {
+  [only] = tree.explain(id) else panic("expected one property")
+  [source_text(only.winner)] + only.losers.map(each => "{source_text(each.source)} {each.reason}")
+}
+
+fn source_text(source: Source<Text>) -> Text {
+  :rule(_, _, specificity) = source.origin else panic("expected a rule")
+  "{source.value else "-"} {specificity}"
+}
+
+test "a list has corners on its first and last rows, and dividers between them" {
+  var tree = new_tree("list")
+  rows = List.filled_by(3, _ => tree.add(:last_in(root), Node { kind: "row" }))
+  tree.add_rules(list_rules())
+  expect rows.map(row => values_of(tree, row))
+    == ["corner top, divider line", "divider line", "corner bottom"]
+}
+
+test "an only child is both first and last, and each counts as a tag" {
+  var tree = new_tree("list")
+  row = tree.add(:last_in(root), Node { kind: "row" })
+  tree.add_rules(list_rules())
+  expect values_of(tree, row) == "corner bottom"
+  expect ranking(tree, row) == ["bottom (0, 1, 1)", "top (0, 1, 1) earlier_in_order"]
+
+  tree.add_rule(rule(":first-child:last-child", "corner", "all"))
+  expect values_of(tree, row) == "corner all" and ranking(tree, row)[0] == "all (0, 2, 0)"
+  expect values_of(tree, root) == ""
+}
+
+test "siblings of every kind count, and tags don't" {
+  nodes = [
+    Node { kind: "header" },
+    Node { kind: "row", tags: ["last-child", ":last-child"] },
+    Node { kind: "footer" },
+  ]
+
+  var tree = new_tree("list")
+  ids = nodes.map(node => tree.add(:last_in(root), node))
+  tree.add_rules(list_rules())
+  expect ids.map(id => values_of(tree, id)) == ["", "divider line", ""]
+  for at, id in ids { expect tree.node(id) == nodes[at] }
+}
+
+test "either may be in any part of a selector, and its values are inherited and referred to" {
+  var tree = new_tree("window"), ids: List<NodeId> = [root]
+  for _ in 0..2 {
+    section = tree.add(:last_in(root), Node { kind: "section" })
+    ids.push(section)
+    for _ in 0..2 {
+      ids.push(tree.add(:last_in(section), Node { kind: "label" }))
+    }
+  }
+
+  tree.add_rules([
+    rule("section:last-child", "color", "gray"),
+    Rule("base", "section:last-child > label:first-child", [], [("border", Reference("color"))]),
+    rule(":first-child + *", "gap", "4"),
+  ])
+
+  expect ids.map(id => values_of(tree, id))
+    == ["", "", "", "gap 4", "color gray, gap 4", "border gray, color gray", "color gray, gap 4"]
+}
+
+test "their rules are ranked, reported and explained like any others" {
+  var tree = new_tree("list")
+  a = tree.add(:last_in(root), Node { kind: "row" })
+  b = tree.add(:last_in(root), Node { kind: "row", id: "total", tags: ["sum"] })
+  rules = tree.add_rules([
+    rule("#total", "fill", "red"),
+    rule("row:last-child", "fill", "blue"),
+    rule(".sum", "fill", "green"),
+    rule(":last-child", "fill", "pink"),
+  ])
+
+  expect values_of(tree, a) == "" and values_of(tree, b) == "fill red"
+  expect ranking(tree, b) == [
+    "red (1, 0, 0)",
+    "blue (0, 1, 1) less_specific",
+    "pink (0, 1, 0) less_specific",
+    "green (0, 1, 0) less_specific",
+  ]
+
+  tree.take_changes()
+  tree.remove_rules(rules[..2])
+  expect tree.take_changes() == [Change { node: b, property: "fill", before: "red", after: "pink" }]
+  expect ranking(tree, b) == ["pink (0, 1, 0)", "green (0, 1, 0) earlier_in_order"]
+}
+
+test "the root is neither first nor last" {
+  var tree = new_tree("window")
+  tree.add_rule(rule(":first-child, :last-child", "fill", "red"))
+  tree.add_rule(rule(":not( :last-child )", "gap", "1"))
+  expect values_of(tree, root) == "gap 1" and ranking(tree, root) == ["1 (0, 1, 0)"]
+}
+
+test "any other spelling is refused with its column, and adds no rule" {
+  (selector, column) = each(
+    ("row:last", 4),
+    ("row:last-childish", 4),
+    ("row:Last-child", 4),
+    ("row: last-child", 4),
+    ("row:last-child()", 15),
+    ("row:nth-child(2)", 4),
+    (":not(:not(:last-child))", 6),
+    ("row:first-childé", 4),
+    ("row::first-child", 4),
+    (`row:"first-child"`, 4),
+  )
+
+  var tree = new_tree("list")
+  row = tree.add(:last_in(root), Node { kind: "row" })
+  _ = tree.add_rule(rule(selector, "gap", "1")) catch e {
+    expect e is :bad_selector(_, problem) and problem.column == column
+    expect values_of(tree, row) == "" and tree.add_rule(rule("row", "gap", "2")) == RuleId(0)
+    return
+  }
+
+  panic("the selector was accepted")
 }
