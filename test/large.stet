@@ -11,6 +11,7 @@ const chain_size = 20_000
 fn main() {
   time_document()
   time_wide()
+  time_ends()
   time_deep()
   time_chain()
   time_reversed_chain()
@@ -82,6 +83,27 @@ fn time_wide() {
 
   timed(edit tree, "wide: mark the first", size - 1, (edit it) => it.set_tag(rows[0], "mark", true))
   timed(edit tree, "wide: remove the first", size, (edit it) => { it.remove(rows[0]) })
+}
+
+// Every edit here gives the list another first or last row.
+fn time_ends() {
+  var tree = new_tree(), rows = List<NodeId>()
+  tree.add_rules([
+    Rule("base", "row:first-child", [("corner", 1)]),
+    Rule("base", "row:last-child", [("corner", 2)]),
+    Rule("base", "row:not(:last-child)", [("divider", 1)]),
+  ])
+  timed(edit tree, "ends: add each row at the back", size + 1, (edit it) => {
+    for _ in 0..size { rows.push(it.add(:last_in(root), Node { kind: "row" })) }
+  })
+
+  timed(edit tree, "ends: reverse the rows", 4, (edit it) => {
+    for row in reverse rows { it.move(row, :last_in(root)) }
+  })
+
+  timed(edit tree, "ends: remove all but one, from the back", 2, (edit it) => {
+    for row in rows[..size - 1] { it.remove(row) }
+  })
 }
 
 fn time_deep() {

@@ -37,6 +37,10 @@ fn main() -> u8 {
   limit = plain.time(:set_tag) * most_times_as_long
   var slow = edits.count(each => is_slow("{each}", plain.time(each), limit))
   slow += selectors().count(each => is_slow(each, Table.new(each).time(:set_tag), limit))
+
+  var ends = copy plain
+  ends.tree.add_rule(Rule("base", ":first-child, :last-child, :not(:last-child) ~ *", [("gap", 2)]))
+  slow += edits.count(each => is_slow("{each}, with ends", ends.time(each), limit))
   if slow == 0 { 0 } else { 1 }
 }
 
