@@ -3,14 +3,14 @@
 
 part proofs/meaning
 
-import ./node { Ends }
+import ./node { Condition, Ends, Test }
 import ./references {
   References, Steps, chain_gets_shorter, chain_size, comes_back, is_in_circle,
   only_references_circle, reached,
 }
 import ./rulebook { Rulebook, leads_to }
 import ./selector { Lead, Relation, Selector }
-import ./shape { NodeId, Shape }
+import ./shape { NodeId, Shape, root, row_has_ends }
 import ./sheet {
   Declared, Entrant, Sheet, Slot, own_has_slot, own_is_filed, entrant_is_filed,
   candidate_has_entrant, candidates_are_current,

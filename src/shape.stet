@@ -512,6 +512,18 @@ pub spec fn Shape.keeps_others(self, id: NodeId, earlier: Shape) -> Bool {
   }
 }
 
+// Whether no node but this one has gone from a parent that's still here.
+pub spec fn Shape.keeps_children(self, id: NodeId, earlier: Shape) -> Bool {
+  every other: NodeId {
+    if other != id and earlier.above(other) is some(parent) and @has(parent) { @has(other) }
+  }
+}
+
+// Returns the sibling just before a node, if that node comes last.
+pub spec fn Shape.before_last(self, id: NodeId) -> NodeId? {
+  if @links.get(id)?.next is none { @before(id) } else { none }
+}
+
 spec fn Shape.before_ignoring(self, id: NodeId, ignored: NodeId) -> NodeId? {
   if @before(id) == ignored { @before(ignored) } else { @before(id) }
 }

@@ -453,3 +453,8 @@ pub spec fn Index.gives(self, found: Match, node: Node, ends: Ends, context: Con
     and step.then == found.then
     and step.accepts(node, ends, context)
 }
+
+// Whether two Ends differ only in what no step tests.
+pub spec fn Index.sees_alike(self, a: Ends, b: Ends) -> Bool {
+  a.is_first == b.is_first and (a.is_last == b.is_last or not @tests_last_child())
+}

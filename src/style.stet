@@ -7,7 +7,7 @@ part proofs/style
 
 import ./node { Ends, Node }
 import ./rulebook { Rulebook, Touched }
-import ./steps { Context, Index, Link, Match, StepId }
+import ./steps { Context, Index, Link, Match, StepId, alike_ends_match_alike }
 import ./values { Candidate, PropertyId, Values, settle }
 
 pub data Input { context: Context, inherited: Frozen<Values> }

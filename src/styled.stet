@@ -3,9 +3,9 @@
 import ./node { Ends, Node }
 import ./order { Order }
 import ./rulebook { Rulebook, Touched }
-import ./shape { Links, NodeError, NodeId, Place, Shape, root, root_holds_all }
+import ./shape { Links, NodeError, NodeId, Place, Shape, last_stays_last, root, root_holds_all }
 import ./steps { Index, StepId }
-import ./style { Input, Style, survives_change }
+import ./style { Input, Style, survives_change, survives_ends }
 import ./values { Candidate, Values, nothing_settles_to_nothing }
 
 pub data Entry { node: Node, style: Style }
@@ -89,15 +89,17 @@ pub fn Styled.add(edit self, book: Rulebook, place: Place, take node: Node) -> N
   @order.place(@shape, id)
   @entries[id] = Entry { node, style: Style.new() }
   links = @shape.at(id)
+  was_last = runner_up(book, links)
   var pending = stack_of([links.next])
-  proof others_stay_fresh(old self, self, book, pending + [id], id)
+  spec disturbed = if was_last is some(previous) { pending + [previous] } else { pending }
+  proof others_keep_last(old self, self, book, id)
+  proof others_stay_fresh(old self, self, book, disturbed, id)
   prove @keeps_own(old self)
   prove @has_put(old node, id, old self) and @keeps_baselines(old self)
 
   // This one comes first, since it hands the new node its input.
-  if runner_up(book, links) is some(previous) { @restyle(book, previous, false, edit pending) }
-  @restyle(book, id, true, edit pending)
-  @spread(book, pending)
+  if was_last is some(previous) { @restyle(book, previous, false, edit pending) }
+  @settle_and_spread(book, id, pending)
   id
 }
 
@@ -125,12 +127,10 @@ pub fn Styled.set_own(edit self, book: Rulebook, id: NodeId, take own: List<Cand
   }
 
   @entries[id].style.own = own
-  var pending = List<NodeId>()
   prove every other, _ in @entries { @input_of(other) == (old self).input_of(other) }
-  prove if (old self).is_fresh(book) { @is_fresh_except(book, pending + [id], id) }
+  prove if (old self).is_fresh(book) { @is_fresh_except(book, [], id) }
   prove @keeps_baselines(old self) and @has_nodes_of(old self)
-  @restyle(book, id, true, edit pending)
-  @spread(book, pending)
+  @settle_and_spread(book, id, [])
 }
 
 pub fn Styled.move(edit self, book: Rulebook, id: NodeId, place: Place) fails NodeError {
@@ -153,6 +153,7 @@ pub fn Styled.move(edit self, book: Rulebook, id: NodeId, place: Place) fails No
     stack_of([runner_up(book, links), id, links.next, left_behind])
   }
 
+  proof others_keep_last(old self, self, book, id)
   proof others_stay_fresh(old self, self, book, starts, none)
   @spread(book, starts)
 }
@@ -190,6 +191,7 @@ pub fn Styled.remove(edit self, book: Rulebook, id: NodeId) -> List<NodeId> fail
     @reported.swap_remove(gone)
   }
 
+  proof others_keep_last(old self, self, book, id)
   proof others_stay_fresh(old self, self, book, stack_of([left_behind]), none)
   prove @keeps_own(old self)
   prove @has_cut(id, removed, old self) and @keeps_baselines(old self)
@@ -250,6 +252,18 @@ pub fn Styled.apply_rules(
       affected.clear()
     }
   }
+}
+
+// Restyles a node whose values have to be settled again, and then all that's pending.
+fn Styled.settle_and_spread(edit self, book: Rulebook, id: NodeId, take starts: List<NodeId>) {
+  proved require @shape.has(id), every each in starts { @shape.has(each) }
+  claim if (old self).is_fresh_except(book, old starts, id) { @is_fresh(book) }
+  claim identical(@shape, old @shape)
+
+  var pending = starts
+  proof more_may_wait(self, book, pending, pending + [id], id)
+  @restyle(book, id, true, edit pending)
+  @spread(book, pending)
 }
 
 // Restyles each node on a stack, along with all that it affects before going on to the next.
@@ -319,6 +333,13 @@ fn Styled.restyle(
     if must_settle { id } else { none },
   ) {
     @is_fresh_except(book, affected, none)
+  }
+
+  // A new node can wait while another is restyled.
+  claim every added: NodeId {
+    if (old self).is_fresh_except(book, old affected + [id], added) {
+      @is_fresh_except(book, affected, added)
+    }
   }
 
   input = @input_of(id)
@@ -421,12 +442,20 @@ spec fn Styled.is_fresh_except(
 ) -> Bool {
   opaque
   every id, entry in @entries {
-    (unsettled == id or entry.style.is_settled(book))
-      and (pending.has(id) or entry.style.is_fresh(book, entry.node, @ends_of(id), @input_of(id)))
+    if unsettled != id {
+      entry.style.is_settled(book)
+        and (pending.has(id) or entry.style.is_fresh(book, entry.node, @ends_of(id), @input_of(id)))
+    }
   }
 }
 
-// A style stays fresh as long as its node and the one that feeds it are the same.
+proof fn more_may_wait(tree: Styled, book: Rulebook, few: [NodeId], more: [NodeId], added: NodeId) {
+  require every id in few { more.has(id) }
+  claim if tree.is_fresh_except(book, few, added) { tree.is_fresh_except(book, more, added) }
+}
+
+// A style stays fresh as long as its node and the one that feeds it are the same, and no rule can
+// tell that its ends aren't.
 proof fn others_stay_fresh(
   before: Styled,
   tree: Styled,
@@ -439,12 +468,49 @@ proof fn others_stay_fresh(
   }
 
   require every id, entry in tree.entries {
-    pending.has(id)
-      or (identical(before.node_of(id), some(entry.node))
-        and before.shape.feeder(id) == tree.shape.feeder(id))
+    if added != id and not pending.has(id) {
+      identical(before.node_of(id), some(entry.node))
+        and before.shape.feeder(id) == tree.shape.feeder(id)
+        and tree.keeps_last(book, id, before)
+    }
   }
 
   claim if before.is_fresh(book) { tree.is_fresh_except(book, pending, added) }
 
-  prove every id, _ in tree.entries { pending.has(id) or before.input_of(id) == tree.input_of(id) }
+  prove every id, entry in tree.entries {
+    if before.is_fresh(book) and added != id and not pending.has(id) {
+      entry.style.is_fresh(book, entry.node, tree.ends_of(id), tree.input_of(id))
+    }
+  } by {
+    input = tree.input_of(id)
+    prove before.input_of(id) == input
+    survives_ends(entry.style, book, entry.node, before.ends_of(id), tree.ends_of(id), input)
+  }
+}
+
+// Whether a node is a last child just if it was before, or else no rule cares.
+spec fn Styled.keeps_last(self, book: Rulebook, id: NodeId, before: Styled) -> Bool {
+  opaque
+  not book.index.tests_last_child()
+    or (@shape.has(id)
+      and before.shape.has(id)
+      and @ends_of(id).is_last == before.ends_of(id).is_last)
+}
+
+// `runner_up` finds every other node that an edit to this one has to restyle for being last.
+proof fn others_keep_last(before: Styled, tree: Styled, book: Rulebook, id: NodeId) {
+  require tree.shape.keeps_others(id, before.shape), tree.shape.keeps_children(id, before.shape)
+  require every other, _ in tree.entries { other == id or before.shape.has(other) }
+  claim every other, _ in tree.entries {
+    other == id
+      or tree.keeps_last(book, other, before)
+      or (before.shape.has(id) and runner_up(book, before.shape.at(id)) == other)
+      or (tree.shape.has(id) and runner_up(book, tree.shape.at(id)) == other)
+  } by {
+    if other != id
+        and before.shape.before_last(id) != other
+        and tree.shape.before_last(id) != other {
+      last_stays_last(before.shape, tree.shape, id, other)
+    }
+  }
 }

@@ -629,3 +629,28 @@ proof fn context_has_relatives(book: Rulebook, tree: Styled, id: NodeId, link: L
     cases link.relation
   }
 }
+
+// Of the nodes that `children` lists, just the first and the last match, whatever tags they have.
+pub proof fn ends_are_as_listed(tree: Styled, parent: NodeId, children: [NodeId], at: Int) {
+  require tree.shape.has_children(parent, children), 0 <= at < children.size
+  claim passes(:first_child, tree, children[at]) == (children.first() == children[at])
+  claim passes(:last_child, tree, children[at]) == (children.last() == children[at])
+
+  prove tree.shape.above(children[at]) == parent
+
+  row_has_ends(tree.shape, parent, children)
+  passes_at_ends(tree, children[at])
+}
+
+pub proof fn root_is_at_no_end(tree: Styled) {
+  claim not passes(:first_child, tree, root) and not passes(:last_child, tree, root)
+}
+
+proof fn passes_at_ends(tree: Styled, id: NodeId) {
+  claim passes(:first_child, tree, id) == ends_in(tree.shape, id).is_first
+  claim passes(:last_child, tree, id) == ends_in(tree.shape, id).is_last
+}
+
+spec fn passes(wanted: Test, tree: Styled, id: NodeId) -> Bool {
+  describes(Selector { subject: [Condition { test: wanted }] }, tree, id)
+}

@@ -139,3 +139,29 @@ proof fn row_has_all(shape: Shape, parent: NodeId, row: [NodeId], id: NodeId) {
     }
   }
 }
+
+// When one node comes, moves or goes, only a sibling just before it can become or stop being last.
+pub proof fn last_stays_last(earlier: Shape, shape: Shape, id: NodeId, other: NodeId) {
+  require shape.keeps_others(id, earlier), other != id, earlier.has(other), shape.has(other)
+  require shape.keeps_children(id, earlier)
+  require earlier.before_last(id) != other, shape.before_last(id) != other
+  claim (shape.at(other).next is none) == (earlier.at(other).next is none)
+  claim shape.above(other) == earlier.above(other)
+
+  if earlier.at(other).next is some(next) {
+    follower = if next == id { earlier.at(id).next else id } else { next }
+    prove follower != id and earlier.before_ignoring(follower, id) == other
+    prove shape.before_ignoring(follower, id) == other
+  }
+}
+
+pub proof fn row_has_ends(shape: Shape, parent: NodeId, row: [NodeId]) {
+  require shape.has(parent), shape.has_children(parent, row)
+  claim shape.at(parent).first_child == row.first() and shape.at(parent).last_child == row.last()
+
+  prove every at in 1..row.size { shape.at(row[at - 1]).next == row[at] }
+
+  if shape.at(parent).last_child is some(last) and row.find(last) is some(at) {
+    prove if row.get(at + 1) is some(next) { shape.before(next) == last }
+  }
+}

@@ -133,3 +133,10 @@ proof fn index_adds_nothing(index: Index, found: Match, node: Node, ends: Ends, 
     }
   }
 }
+
+pub proof fn alike_ends_match_alike(index: Index, node: Node, a: Ends, b: Ends, context: Context) {
+  require index.sees_alike(a, b)
+  claim every found: Match {
+    index.gives(found, node, a, context) == index.gives(found, node, b, context)
+  }
+}

@@ -1,4 +1,4 @@
-// Why a change of rules leaves most styles fresh.
+// Why a change of rules, or of last child, leaves most styles fresh.
 
 part of style
 
@@ -43,4 +43,18 @@ pub proof fn survives_change(
         == earlier.index.gives(each, node, ends, input.context)
     }
   }
+}
+
+pub proof fn survives_ends(
+  style: Style,
+  book: Rulebook,
+  node: Node,
+  was: Ends,
+  now: Ends,
+  input: Input,
+) {
+  require book.index.sees_alike(was, now), style.is_fresh(book, node, was, input)
+  claim style.is_fresh(book, node, now, input)
+
+  alike_ends_match_alike(book.index, node, was, now, input.context)
 }
