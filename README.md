@@ -91,17 +91,21 @@ An edit restyles what it affects before it returns, so a value is never out of d
 | `[to]`, `[to=home]` | has that attribute, or has it with that value | (0, 1, 0) |
 | `[to^=a]`, `[to$=a]`, `[to*=a]` | has a value that starts with, ends with or contains `a` | (0, 1, 0) |
 | `#save` | has that `id` | (1, 0, 0) |
-| `:not(.danger)` | fails one test of a kind, tag, attribute or id | that test's |
+| `:first-child` | comes first among its parent's children, of whatever kinds | (0, 1, 0) |
+| `:last-child` | comes last among them | (0, 1, 0) |
+| `:not(.danger)`, `:not(:last-child)` | fails one test of a kind, tag, attribute or id, or of being first or last | that test's |
 | `button.danger[to]` | passes all of those | their sum |
 | `A B`, `A > B` | matches B, and has an ancestor, or a parent, that matches A | their sum |
 | `A ~ B`, `A + B` | matches B, and has an earlier sibling, or one just before it, that matches A | their sum |
 | `A, B` | matches either | the greatest of those that match |
 
-Specificities are compared from the left. Names are case-sensitive, and may have letters, digits, `-`, `_` and anything outside ASCII. Put any other name or value in double quotes, as in `."my tag"`. `cascade.quote(name)` does that, so use it for any name that comes from data. There's no `!important`, and no pseudo-class but `:not`.
+Specificities are compared from the left. Names are case-sensitive, and may have letters, digits, `-`, `_` and anything outside ASCII. Put any other name or value in double quotes, as in `."my tag"`. `cascade.quote(name)` does that, so use it for any name that comes from data. There's no `!important`, and no pseudo-class but `:first-child`, `:last-child` and `:not`.
+
+An only child is both first and last, and the root is neither. So `row:not(:last-child)` puts a divider under every row but the last, and stays right as rows are added, moved and removed.
 
 ## Speed
 
-An edit to a node spreads to its descendants and later siblings, and stops wherever nothing that they depend on has changed. A change of rules takes a quick look at every node, so pass many rules in one call. Nothing recurses, so a tree can be as deep as you like.
+An edit to a node spreads to its descendants and later siblings, and stops wherever nothing that they depend on has changed. If a rule has `:last-child`, it also starts from a sibling that becomes or stops being last. A change of rules takes a quick look at every node, so pass many rules in one call. Nothing recurses, so a tree can be as deep as you like.
 
 With 100,000 nodes and 1,000 rules (test/large.stet), tagging a row takes about 2 µs, adding a rule that matches nothing 15 ms, and changing a value that every node inherits 50 ms. Moving a row takes about 5 µs however many siblings it has, and a rule with a kind, id, tag, attribute or `[name=value]` of its own doesn't slow down the nodes that lack it. Setting an own declaration costs about what tagging does, and a chain of 20,000 references takes about 30 ms.
 
@@ -124,6 +128,7 @@ These hold for a new tree, and after any sequence of edits to its nodes and rule
 
 - **Values.** `value` and `values` return what the cascade gives from the nodes, their own declarations and the parsed rules alone. src/meaning.stet says what that is, without the package's index or its stored styles:
   - A rule applies to exactly the nodes that its selector describes, as in the table above.
+  - `:first-child` matches just the first of the nodes that `children` lists, and `:last-child` just the last. The root matches neither.
   - The later layer wins, then a node's own declaration, then the more specific selector, then the later declaration.
   - No number of tags outweighs one identifier, and no number of kinds outweighs one tag.
   - A node takes its parent's value exactly when the property is inheritable and no declaration of it applies.
@@ -155,6 +160,6 @@ These hold for a new tree, and after any sequence of edits to its nodes and rule
 - What `own_declarations` lists.
 - The order of reports, values and explanations, and that none lists an item twice.
 - `size`, and that a removed rule's selectors and values, and a cleared own declaration's value, are freed. Properties' names never are.
-- How much an edit recomputes. It settles a node's values again only if the node is new, or matches, owns or inherits something else, and a declaration that's replaced or set again counts as new. So setting or clearing an own declaration stays within the node's subtree. It matches a node again only if the node is at the edit, or the edit changed how it stands to some selector.
+- How much an edit recomputes. It settles a node's values again only if the node is new, or matches, owns or inherits something else, and a declaration that's replaced or set again counts as new. So setting or clearing an own declaration stays within the node's subtree. It matches a node again only if the node is at the edit, or the edit changed how it stands to some selector. The sibling before a last child counts as being at the edit only while a rule has `:last-child`.
 
 tests/fresh_pass.tests makes random edits of every kind, some of which are refused. It compares each value, explanation and report with those of a plain cascade that starts afresh each time, and checks both counts of work. test/small_edits.stet checks that a small edit stays quick among many siblings and many rules.
