@@ -70,7 +70,6 @@ pub fn Order.is_upstream(self, shape: Shape, first: NodeId, second: NodeId) -> B
 
   var sibling = second
   while shape.at(sibling).parent != shape.at(first).parent {
-    invariant shape.has(sibling)
     decreases shape.level(sibling)
 
     sibling = shape.at(sibling).parent else return false

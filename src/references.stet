@@ -73,9 +73,6 @@ fn walk(
     }
 
     invariant every property in path { (old unseen).has(property) }
-    invariant every j in 0..path.size {
-      every i in 0..j { path[i] != path[j] }
-    }
 
     invariant is_path(references, path, next) and (path.first() else next) == start
     decreases unseen.size

@@ -193,7 +193,6 @@ pub fn Styled.remove(edit self, book: Rulebook, id: NodeId) -> List<NodeId> fail
 
   proof others_keep_last(old self, self, book, id)
   proof others_stay_fresh(old self, self, book, stack_of([left_behind]), none)
-  prove @keeps_own(old self)
   prove @has_cut(id, removed, old self) and @keeps_baselines(old self)
   @spread(book, stack_of([left_behind]))
   removed

@@ -136,7 +136,6 @@ fn Values.replacing(self, references: References, found: Map<PropertyId, Declara
         }
     }
 
-    prove @get(setting.property) == setting.declaration and values.get(setting.property) is none
     if not references.has(setting.property) {
       values.set(setting)
     } else if found.get(setting.property) is some(declaration) {

@@ -127,7 +127,6 @@ proof fn chain_is_cascaded<V: Owned + Copy>(
         is_given(sheet, tree, id, name, value, Steps { count: steps.count + 1 })
       }
     } else {
-      prove value is none
       is_given(sheet, tree, id, name, value, Steps { count: 1 })
     }
   }
@@ -243,7 +242,6 @@ proof fn chains_agree<V: Owned + Copy>(
       all_are_current(sheet, tree, id)
       prove declares(candidates_of(sheet.book, tree, id), last) and sheet.has_property(last)
       prove sheet.property_names().has(sheet.property_name(last))
-      prove refers(sheet, tree, id, name, sheet.property_name(last), count - 1)
     }
   }
 }
@@ -273,7 +271,6 @@ proof fn names_agree<V: Owned + Copy>(
       }
     } by {
       unbeaten_wins(sheet, tree, id, name, winner)
-      prove sheet.is_current(winner)
     }
   } else {
     prove every each: Contestant { declared(sheet, tree, id, name, each) is none } by {
@@ -362,7 +359,6 @@ proof fn unbeaten_wins<V: Owned + Copy>(
       }
     } by {
       contestant_is_candidate(sheet, tree, id, name, other)
-      orders_agree(sheet, id, other, best)
       orders_agree(sheet, id, best, other)
     }
   }
@@ -635,8 +631,6 @@ pub proof fn ends_are_as_listed(tree: Styled, parent: NodeId, children: [NodeId]
   require tree.shape.has_children(parent, children), 0 <= at < children.size
   claim passes(:first_child, tree, children[at]) == (children.first() == children[at])
   claim passes(:last_child, tree, children[at]) == (children.last() == children[at])
-
-  prove tree.shape.above(children[at]) == parent
 
   row_has_ends(tree.shape, parent, children)
   passes_at_ends(tree, children[at])

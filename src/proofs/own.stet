@@ -68,12 +68,6 @@ proof fn own_stay_stored<V: Owned>(
   }
 
   claim are_own_stored(all, after, properties, layers)
-
-  prove every node: NodeId {
-    every slot: Slot {
-      if own_entry(all, node, slot) is some(own) { is_own(all, own.id()) }
-    }
-  }
 }
 
 proof fn own_is_changed<V: Owned>(
@@ -104,10 +98,6 @@ proof fn own_is_changed<V: Owned>(
     every each: Slot {
       if own_entry(before, other, each) is some(own) { is_own(before, own.id()) }
     }
-  }
-
-  prove every other: NodeId {
-    every each: Slot { are_two_apart(before, (node, slot), (other, each)) }
   }
 }
 

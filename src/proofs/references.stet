@@ -35,10 +35,13 @@ proof fn comes_round(references: References, path: [PropertyId], first: Int, at:
   require 0 <= first <= at < path.size, is_path(references, path, path[first])
   claim is_in_circle(references, path[at])
 
+  // Go on to the circle's start, and from there back to this property.
   path_is_followed(references, path, path[first], at, path.size - at)
   path_is_followed(references, path, path[first], first, at - first)
   steps_add(references, path[at], path[first], path.size - at, at - first)
   steps = Steps { count: path.size - at + (at - first) }
+
+  // Those two legs make one lap.
   prove comes_back(references, path[at], steps)
 }
 
@@ -108,6 +111,8 @@ proof fn path_is_split(
     waiting = path[..at + 1]
     prove every later in at + 1..path.size { not waiting.has(path[later]) }
     prove not waiting.has(end)
+
+    // Nothing later in the path leads back to the part that's waiting.
     prove is_closed(references, unseen, waiting) by {
       prove every property, pointer in references {
         if path.find(property) is some(later) and later > at {
@@ -206,6 +211,8 @@ pub proof fn chain_gets_shorter(references: References, property: PropertyId, ta
   }
 
   reach(references, property, property, Steps { count: 0 })
+
+  // The property reaches all that its target does, and itself as well.
   reaches_fewer(references, references.keys(), property, target)
 }
 

@@ -151,7 +151,6 @@ pub proof fn last_stays_last(earlier: Shape, shape: Shape, id: NodeId, other: No
   if earlier.at(other).next is some(next) {
     follower = if next == id { earlier.at(id).next else id } else { next }
     prove follower != id and earlier.before_ignoring(follower, id) == other
-    prove shape.before_ignoring(follower, id) == other
   }
 }
 
@@ -159,9 +158,6 @@ pub proof fn row_has_ends(shape: Shape, parent: NodeId, row: [NodeId]) {
   require shape.has(parent), shape.has_children(parent, row)
   claim shape.at(parent).first_child == row.first() and shape.at(parent).last_child == row.last()
 
+  // Every child but the last has a next sibling, so no other can be the parent's last.
   prove every at in 1..row.size { shape.at(row[at - 1]).next == row[at] }
-
-  if shape.at(parent).last_child is some(last) and row.find(last) is some(at) {
-    prove if row.get(at + 1) is some(next) { shape.before(next) == last }
-  }
 }

@@ -48,8 +48,6 @@ proof fn winners_settle(
   require winners.has_winners(references, candidates, inherited),
     values.is_looked_up(winners, references)
   claim values.is_settled_from(candidates, inherited)
-
-  prove values.is_settled_with(references, candidates, inherited)
 }
 
 // Whether a value is inherited, or is a candidate's plain value or its fallback.
