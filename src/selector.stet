@@ -24,7 +24,14 @@ pub Specificity is Shown {
 pub fn Selector.specificity(self) -> Specificity {
   claim @weighs(result)
 
-  conditions = @leads.flat_map(lead => lead.conditions) + @subject
+  specificity_of(@leads.flat_map(lead => lead.conditions) + @subject)
+}
+
+fn specificity_of(conditions: [Condition]) -> Specificity {
+  claim result.identifiers == count_in(conditions, :identifier)
+  claim result.tags == count_in(conditions, :tag)
+  claim result.kinds == count_in(conditions, :kind)
+
   Specificity {
     identifiers: conditions.count(condition => condition.test is :id(_)),
     tags: conditions.count(
@@ -53,8 +60,12 @@ pub spec type Part = identifier | tag | kind
 
 pub spec fn Selector.count_of(self, part: Part) -> Int {
   opaque
-  @leads.flat_map(lead => lead.conditions).count(each => part_of(each.test) == part)
-    + @subject.count(each => part_of(each.test) == part)
+  count_in(@leads.flat_map(lead => lead.conditions) + @subject, part)
+}
+
+spec fn count_in(conditions: [Condition], part: Part) -> Int {
+  opaque
+  conditions.count(each => part_of(each.test) == part)
 }
 
 spec fn part_of(wanted: Test) -> Part {
