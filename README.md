@@ -149,7 +149,7 @@ These hold for a new tree, and after any sequence of edits to its nodes and rule
 - Eight additions to 64-bit counters, such as the next id, are checked for overflow at run time.
 - They don't cover running out of memory, or a panic or endless loop in the standard library or in your type's `==`.
 
-`stet add` takes a few minutes, and counts those eight as unproved guards. It also counts 11 loops that may not end, since it doesn't use the claims that show that they do.
+`stet add` takes up to a few minutes, and counts those eight as unproved guards. It also counts 11 loops that may not end, since it doesn't use the claims that show that they do.
 
 ## What's only tested
 
