@@ -126,16 +126,16 @@ These cost more than you might expect:
 
 These hold for a new tree, and after any sequence of edits to its nodes and rules.
 
-- **Values.** `value` and `values` return what the cascade gives from the nodes, their own declarations and the parsed rules alone. src/meaning.stet says what that is, without the package's index or its stored styles:
+- **Values.** `value` and `values` return just what styling the whole tree afresh would give. That means the following, which src/meaning.stet states in full:
   - A rule applies to exactly the nodes that its selector describes, as in the table above.
   - `:first-child` matches just the first of the nodes that `children` lists, and `:last-child` just the last. The root matches neither.
   - The later layer wins, then a node's own declaration, then the more specific selector, then the later declaration.
   - No number of tags outweighs one identifier, and no number of kinds outweighs one tag.
   - A node takes its parent's value exactly when the property is inheritable and no declaration of it applies.
   - A winning reference gives nothing if it's in a circle. Otherwise it gives the named property's value on that node, or else its fallback.
-- **Reports.** `take_changes` lists every value that differs from the last report, and none that doesn't, with the right `before` and `after`. Values are compared with `==`, so a NaN may be listed as changing to a NaN.
-- **Explanations.** `explain` has a winner for each of a node's values, and each winner's value is what its property has, or none if it has none.
-- **The tree.** Every node is under the root, and the links have no cycle. `node`, `parent` and `children` show the tree that selectors are matched against.
+- **Reports.** For the nodes that are still in the tree, `take_changes` lists every value that has changed since the last report, and no other, with the right `before` and `after`. A new node counts as having had no values, and a removed node isn't listed. Values are compared with `==`, so a change from 0.0 to -0.0 isn't listed, and a NaN may be listed as changing to a NaN.
+- **Explanations.** `explain` lists every property that has a value on the node, and each winner shows the same value as `value` does. Which declaration it names as the winner, and which as losers, is only tested.
+- **The tree.** Every node is under the root, and none is its own ancestor. `node`, `parent` and `children` show the tree that selectors are matched against.
 - **Edits to nodes.** `add` and `move` put a node at the place that you name, `remove` takes out just that subtree, `describe` stores the node that you give, and `set_tag` and `set_attribute` change just that tag or attribute. No other node gets another parent, description or order among its siblings, and no other call changes a node. They're refused only for an unknown id, for removing the root or giving it a sibling, and for moving a node into itself.
 - **Own declarations.** `set_own`, `set_own_reference` and `clear_own` change just the one that you name, and are refused only for an unknown node or layer. `remove` drops those of the removed nodes, and no other call changes any.
 - **Edits to rules.** Just the rules that you name are added, replaced or removed, and new ones go last. They're refused only for an unknown id, an unknown layer or a selector that the parser refuses. A list of layers is refused only if it has one twice. The layers and the inheritable properties never change.
@@ -145,16 +145,18 @@ These hold for a new tree, and after any sequence of edits to its nodes and rule
 ### Where the proofs stop
 
 - They start from a selector once it's parsed. Parsing is proved to end without a panic, but that it reads the text rightly is only tested.
-- They're checked for values that are Ints, Texts, F64s, a variant and a record (proved.stet), and not for every type at once. `stet prove` in your program proves those that it needs for your own type, which takes up to a minute the first time.
+- They're checked for values that are Ints, Texts, F64s, a variant and a record (proved.stet), and not for every type at once. With a type of your own, `stet prove` in your program checks the package's inner workings, such as that no lookup fails, but doesn't prove again that values, reports and edits are right. It takes a minute or two the first time.
+- An id is only a number. One from another tree isn't noticed, and is taken for this tree's node or rule of that number, if there is one.
 - Eight additions to 64-bit counters, such as the next id, are checked for overflow at run time.
 - They don't cover running out of memory, or a panic or endless loop in the standard library or in your type's `==`.
 
-`stet add` takes up to a few minutes, and counts those eight as unproved guards. It also counts 11 loops that may not end, since it doesn't use the claims that show that they do.
+`stet add` can take several minutes. It warns of 8 unproved guards, which are those additions, and of 11 loops that may not end. Those loops are proved to end, by claims that `stet add` doesn't use.
 
 ## What's only tested
 
 - How a selector's text is read, and `quote`. Selectors of any shape are written out and read back.
 - Which error a refusal gives, and its message.
+- That the id of a removed node or rule is never given out again.
 - That `set_tag` and `set_attribute` leave a node's other tags and attributes in their order.
 - An explanation's losers and their reasons, the origin, layer, node, reference and outcome that it names, and that it lists a property whose winner gives no value.
 - What `own_declarations` lists.
