@@ -14,6 +14,7 @@ None.
 8. A winning reference outside a circle always gives what its named property has on that node now, or else its fallback, whatever edits came before.
 9. `:first-child` matches just the first child of each parent, and `:last-child` just the last, whatever edits came before. The root matches neither, and no tag makes one match.
 10. Rules that use neither `:first-child` nor `:last-child` pay nothing for them: no edit recomputes a node on their account.
+11. Any program that adds the package and uses it as README.md shows can be released, also with a type of value of its own.
 
 ## Other rules that a user would notice
 - A tree has one root, which can't be removed, moved or given siblings.

@@ -145,7 +145,7 @@ These hold for a new tree, and after any sequence of edits to its nodes and rule
 ### Where the proofs stop
 
 - They start from a selector once it's parsed. Parsing is proved to end without a panic, but that it reads the text rightly is only tested.
-- They're checked for values that are Ints, Texts, F64s, a variant and a record (proved.stet), and not for every type at once. With a type of your own, `stet prove` in your program checks the package's inner workings, such as that no lookup fails, but doesn't prove again that values, reports and edits are right. It takes a minute or two the first time.
+- They're checked for values that are Ints, Texts, F64s, a variant and a record (proved.stet), and not for every type at once. With a type of your own, `stet prove` or `stet release` in your program checks the package's inner workings, such as that no lookup fails, but doesn't prove again that values, reports and edits are right. It takes a minute or two the first time.
 - An id is only a number. One from another tree isn't noticed, and is taken for this tree's node or rule of that number, if there is one.
 - Eight additions to 64-bit counters, such as the next id, are checked for overflow at run time.
 - They don't cover running out of memory, or a panic or endless loop in the standard library or in your type's `==`.
@@ -154,6 +154,7 @@ These hold for a new tree, and after any sequence of edits to its nodes and rule
 
 ## What's only tested
 
+- That a program which adds the package can be released. slow/release.sh tries the first example above, and a program that makes every call with five types of value.
 - How a selector's text is read, and `quote`. Selectors of any shape are written out and read back.
 - Which error a refusal gives, and its message.
 - That the id of a removed node or rule is never given out again.

@@ -14,6 +14,7 @@ must only panic explicitly
 must terminate
 
 import ./src/explain as explaining
+import ./src/impossible { impossible }
 import ./src/meaning { is_cascaded, values_are_cascaded, values_are_current }
 import ./src/node as nodes
 import ./src/report { differs }
@@ -493,7 +494,7 @@ pub fn Tree.add_rule(edit self, take rule: Rule<V>) -> ignorable RuleId fails Ru
   claim succeeds == (old @sheet).accepts(rule)
   claim if succeeds { @sheet.has_added([rule], [result], old @sheet) }
 
-  @add_rules([rule])[0]
+  @add_rules([rule]).first() else impossible()
 }
 
 // Adds all of these rules or none. That takes one pass over the tree, and not one for each rule.

@@ -2,6 +2,7 @@
 
 part proofs/explain
 
+import ./impossible { impossible }
 import ./meaning {
   all_are_current, candidates_of, is_styled_by, inherits_from_parent, values_are_current,
   values_are_settled,
@@ -76,11 +77,12 @@ pub fn explain<V: Owned + Copy>(sheet: Sheet<V>, styled: Styled, id: NodeId) -> 
       }
     }
 
-    prove leader(styled, found, property) == given_by(styled, ranked[0])
-      and ranked[0].candidate.property == property
+    winner = ranked.first() else impossible()
+    prove leader(styled, found, property) == given_by(styled, winner)
+      and winner.candidate.property == property
     explanations.push(Explanation {
       property: sheet.property_name(property),
-      winner: winning_source(sheet, styled, ranked[0], is_in_circle: circled.has(property)),
+      winner: winning_source(sheet, styled, winner, is_in_circle: circled.has(property)),
       losers: losers_of(sheet, styled, ranked),
     })
   }
@@ -137,7 +139,7 @@ fn contenders<V: Owned + Copy>(
 
     proof inherits_from_parent(sheet.book, styled, ancestor, untraced.key_at(0))
     spec child = ancestor
-    ancestor = styled.shape.at(ancestor).parent else never
+    ancestor = styled.shape.at(ancestor).parent else impossible()
     prove every property: PropertyId {
       not untraced.has(property)
         or styled.style_of(ancestor).values.get(property) == style.inherited().get(property)
@@ -315,9 +317,10 @@ fn losers_of<V: Owned + Copy>(
   proved require is_styled_by(sheet, styled), ranked.size > 0
   proved require every each in ranked { is_citable(each, sheet, styled) }
 
+  winner = ranked.first() else impossible()
   var losers = List<Loser<V>>()
   for loser in ranked[1..] {
-    why = reason(ranked[0], loser)
+    why = reason(winner, loser)
 
     // What would be inherited won on its own node, and gave a value there.
     source = if why is :inherited {

@@ -39,11 +39,16 @@ pub fn Sheet.own_declarations(self, node: NodeId) -> List<OwnDeclaration<V>> {
       and @declarations.has(own.id())
   }
 
-  slots.keys().sorted().map(slot => OwnDeclaration {
-    layer: @layer_name(slot.layer),
-    property: slot.property,
-    declared: @declaration(slots[slot].id()).declared,
-  })
+  // Looking the slots up once they're sorted is slow to prove, and each release proves this again.
+  var listed = List<(Slot, OwnDeclaration<V>)>()
+  for slot, own in slots {
+    layer = @layer_name(slot.layer)
+    declared = @declaration(own.id()).declared
+    listed.push((slot, OwnDeclaration { layer, property: slot.property, declared }))
+  }
+
+  listed.sort_by(entry => entry.0)
+  listed.map(entry => entry.1)
 }
 
 pub fn Sheet.set_own(edit self, node: NodeId, slot: Slot, take declared: Declared<V>) {

@@ -4,6 +4,7 @@
 part own, proofs/own, proofs/sheet
 
 import scan { ParseError }
+import ./impossible { impossible }
 import ./references { Pointer }
 import ./rulebook { Rulebook, Touched }
 import ./selector { Selector }
@@ -179,33 +180,40 @@ pub fn Sheet.property_id(self, name: Str) -> PropertyId? {
 pub fn Sheet.declaration(self, id: DeclarationId) -> read Declaration<V> {
   proved require @stored(id) is not none
 
-  @declarations[id]
+  @declarations.get(id) else impossible()
 }
 
 pub fn Sheet.property_name(self, id: PropertyId) -> Str {
   proved require @has_property(id)
   claim @property_id(result) == id
 
-  @properties.key_at(Int(id))
+  name_at(@properties, Int(id))
 }
 
 pub fn Sheet.layer_name(self, layer: Size) -> Str {
   proved require @layer_at(layer) is not none
 
-  @layers.key_at(layer)
+  name_at(@layers, layer)
+}
+
+// This isn't generic, for the same reason as `impossible`.
+fn name_at(names: Set<Text>, at: Int) -> Str {
+  proved require 0 <= at < names.size
+
+  names.key_at(at)
 }
 
 pub fn Sheet.selector_of(self, rule: RuleId) -> Str {
   proved require @rule(rule) is not none
 
-  @rules[rule].selector
+  @rules.get(rule)?.selector else impossible()
 }
 
 pub fn Sheet.value_in(self, values: Values, property: PropertyId) -> read V? {
   from self
   proved require @can_read(values)
 
-  @declarations[try values.get(property)].held()
+  @declaration(try values.get(property)).held()
 }
 
 // Returns each property's value, in order of their names.
@@ -221,7 +229,7 @@ pub fn Sheet.by_name(self, values: Values) -> Map<Text, V> {
     }
 
     prove values.get(setting.property) == setting.declaration
-    value = @declarations[setting.declaration].held() else never
+    value = @declaration(setting.declaration).held() else impossible()
     pairs.push((@property_name(setting.property), value))
   }
 
