@@ -15,6 +15,7 @@ type World {
   model: Model,
   rng: Rng,
   versions: Int = 0,
+  reported: Snapshot = Map(),
   removed_nodes: List<NodeId> = [],
   removed_rules: List<RuleId> = [],
   // The last edit's own node, and those that it gave another parent or previous sibling. If a rule
@@ -39,14 +40,24 @@ data Causes {
 data Standing { causes: Causes, open: Set<Text> = Set(), begun: Set<Text> = Set() }
 
 test "after any edits, the values, explanations and reports are those of a fresh pass" (seed: u64) {
-  var world = World.new(seed), reported: Snapshot = Map()
+  var world = World.new(seed)
   for _ in 0..60 {
     world.random_edit()
-    values = world.compare_nodes()
-    if world.rng.below(3) == 0 {
-      expect world.tree.take_changes() == world.changes_between(reported, values)
-      reported = values
-    }
+    world.compare()
+  }
+}
+
+// Each tree has a model of its own, which never hears of the other's edits.
+test "an edit to a copy never changes the original, nor the other way round" (seed: u64) {
+  var rng = random.new(seed), worlds = List.filled(2, World.new(seed))
+  for _ in 0..30 {
+    at = rng.below(2)
+    if rng.below(6) == 0 { worlds[at] = worlds[1 - at] }
+
+    // Otherwise the copy would make the same edits as the original.
+    worlds[at].rng = random.new(u64(rng.below(1_000_000)))
+    worlds[at].random_edit()
+    for edit world in worlds { world.compare() }
   }
 }
 
@@ -309,6 +320,15 @@ fn World.disturb(edit self, ids: [NodeId?]) { @disturbed = ids.filter_map(id => 
 
 fn World.neighbor(self, id: NodeId) -> NodeId? {
   @model.next_sibling(id) else @model.next_to_last(id)
+}
+
+// Compares all the nodes, and now and then a report.
+fn World.compare(edit self) {
+  values = @compare_nodes()
+  if @rng.below(3) == 0 {
+    expect @tree.take_changes() == @changes_between(@reported, values)
+    @reported = values
+  }
 }
 
 fn World.compare_nodes(self) -> Snapshot {
