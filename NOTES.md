@@ -15,6 +15,7 @@ None.
 9. `:first-child` matches just the first child of each parent, and `:last-child` just the last, whatever edits came before. The root matches neither, and no tag makes one match.
 10. Rules that use neither `:first-child` nor `:last-child` pay nothing for them: no edit recomputes a node on their account.
 11. Any program that adds the package and uses it as README.md shows can be released, also with a type of value of its own.
+12. An edit to a copy of a tree never changes the original's values or reports, nor the other way round.
 
 ## Other rules that a user would notice
 - A tree has one root, which can't be removed, moved or given siblings.

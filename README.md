@@ -66,6 +66,50 @@ tree.set_own_reference(button, "base", "border", Reference("brand", fallback: "g
 
 A winning reference gives what the named property has on the same node, or else its fallback, or else no value. Descendants inherit what it found. References that form a circle have no values, whatever their fallbacks. In an explanation, a source's `reference` is what it names, and a winning one's `outcome` is `:named_value`, `:fallback`, `:nothing` or `:circle`.
 
+## Copies and undo
+
+A copy of a tree is a separate tree. It starts with the original's nodes, rules, ids and unreported changes, and from then on neither affects the other. Ids that either gives out later belong to that one alone, and may coincide.
+
+**So putting a copy back isn't reported.** A tree only reports its own edits, and can't know what your screen shows. After an undo, draw the screen afresh, and forget any id that you got since you made the copy.
+
+```stet
+import local/cascade { Node, NodeId, Rule, Tree, root }
+
+// What's drawn for each node.
+type Screen = Map<NodeId, Text>
+
+fn main() {
+  var tree = Tree<Text>.new(Node { kind: "window" }, ["base"], inherited: ["color"])
+  tree.add_rule(Rule("base", "window", [("color", "black")]))
+  var screen = draw_afresh(edit tree)
+  saved = copy tree
+
+  tree.add(:last_in(root), Node { kind: "button" })
+  tree.set_own(root, "base", "color", "red")
+  for change in tree.take_changes() { screen[change.node] = draw(tree, change.node) }
+  Console.print(screen.values().join(", "))  // window is red, button is red
+
+  tree = saved  // Undo.
+  screen = draw_afresh(edit tree)
+  Console.print(screen.values().join(", "))  // window is black
+}
+
+fn draw_afresh(edit tree: Tree<Text>) -> Screen {
+  tree.take_changes()  // The next report has to start from what's drawn now.
+  var screen: Screen = Map(), pending: List<NodeId> = [root]
+  while pending.pop() is some(id) {
+    screen[id] = draw(tree, id)
+    pending.append(tree.children(id))
+  }
+
+  screen
+}
+
+fn draw(tree: Tree<Text>, id: NodeId) -> Text {
+  "{tree.node(id).kind} is {tree.value(id, "color") else "unset"}"
+}
+```
+
 ## Calls
 
 | To | Call |
@@ -154,10 +198,11 @@ These hold for a new tree, and after any sequence of edits to its nodes and rule
 
 ## What's only tested
 
-- That a program which adds the package can be released. slow/release.sh tries the first example above, and a program that makes every call with five types of value.
+- That a program which adds the package can be released. slow/release.sh tries the two whole programs above, and a program that makes every call with five types of value.
 - How a selector's text is read, and `quote`. Selectors of any shape are written out and read back.
 - Which error a refusal gives, and its message.
-- That the id of a removed node or rule is never given out again.
+- That a tree never gives out the id of a removed node or rule again.
+- That a copy and its original don't affect each other. test/guide.sh runs the example of undo.
 - That `set_tag` and `set_attribute` leave a node's other tags and attributes in their order.
 - An explanation's losers and their reasons, the origin, layer, node, reference and outcome that it names, and that it lists a property whose winner gives no value.
 - What `own_declarations` lists.

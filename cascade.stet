@@ -37,7 +37,8 @@ pub type Test = nodes.Test
 // What selectors can see of a node: its `kind`, and optionally an `id`, `tags` and `attributes`.
 pub type Node = nodes.Node
 
-// A tree never gives out an id twice. Use one only with the tree that it came from.
+// A tree never gives out an id twice. Use one only with the tree that it came from, or with a copy
+// that was made since.
 pub type NodeId = shape.NodeId
 pub type RuleId = ranking.RuleId
 
@@ -98,7 +99,8 @@ pub const root: NodeId = shape.root
 // Returns a name or a value as a selector can hold it, whatever characters it has.
 pub fn quote(name: Str) -> Text { syntax.quote(name) }
 
-// A tree of nodes, and the rules that give their properties values of type V.
+// A tree of nodes, and the rules that give their properties values of type V. A copy is a separate
+// tree, so putting one back isn't reported. README.md shows how to undo.
 pub type Tree<V: Owned + Copy + Equal> { sheet: Sheet<V>, styled: Styled }
   claim every method {
     if fails { identical(self, old self) }

@@ -12,9 +12,15 @@ stet new "$scratch/program" tool empty > /dev/null
 cd "$scratch/program"
 stet add "$package" local/cascade
 
-echo "Releasing the guide's first example"
-awk '/^```/ { if (inside) exit; inside = 1; next } inside' "$package/README.md" > src/main.stet
-stet release
+# Releases the first example below a heading of the guide.
+release_example() {
+  echo "Releasing the example below $1"
+  sed -n "/^$1/,/^\`\`\`\$/p" "$package/README.md" | sed -e '1,/^```stet/d' -e '$d' > src/main.stet
+  stet release
+}
+
+release_example "## Copies and undo"
+release_example "# cascade"
 out/main > printed
 diff - printed <<END
 black
