@@ -1,5 +1,11 @@
 const unknown_pseudo_class = "the only pseudo-classes are :first-child, :last-child and :not( )"
 
+// README.md's list, written out.
+const look_alikes: List<Char> = (
+  "\u{85}\u{A0}\u{1680}\u{2000}\u{2001}\u{2002}\u{2003}\u{2004}\u{2005}\u{2006}\u{2007}\u{2008}"
+    + "\u{2009}\u{200A}\u{2028}\u{2029}\u{202F}\u{205F}\u{3000}\u{200B}\u{FEFF}‘’“”，"
+).char_list()
+
 fn just(wanted: Test) -> List<Condition> { [Condition { test: wanted }] }
 
 fn one_test(wanted: Test) -> List<Selector> { [Selector { subject: just(wanted) }] }
@@ -83,6 +89,62 @@ test "an attribute's test has to be closed" {
 test "any name can be quoted" (name: Text) {
   expect parse(quote(name)) == one_test(:kind(name))
   expect parse("[a={quote(name)}]") == one_test(:attribute("a", :equal(name)))
+}
+
+test "a character outside ASCII is part of a name, unless it's a look-alike with no quotes" {
+  for code in u32(0x80)..=0x10FFFF {
+    char = Char.of(code) else continue
+    name = "a{char}"
+    expect parse(quote(name)) == one_test(:kind(name))
+    if look_alikes.has(char) {
+      expect is_refused_for(char, "a", "")
+    } else {
+      expect parse(name) == one_test(:kind(name))
+    }
+  }
+}
+
+test "a look-alike is named wherever it is in a selector" {
+  text = "größe.a#b > *:not( [c ^= d] ) + :first-child ~ [e][f=g] h:last-child, i"
+  expect refusal(text) == "accepted"
+  chars = text.char_list().map(char => "{char}")
+  at = each(0..=chars.size)
+  for char in look_alikes {
+    expect is_refused_for(char, chars[..at].join(""), chars[at..].join(""))
+  }
+}
+
+// Each piece closes any quotes that it opens.
+test "the first look-alike outside quotes is named, whatever is around it" (
+  picks: List<u8>,
+  pick: u8,
+  after: Text,
+) {
+  pieces = [
+    "a",
+    "é",
+    " ",
+    ".",
+    "[",
+    "=",
+    "]",
+    ",",
+    ":",
+    "\\",
+    `""`,
+    `"\""`,
+    `"\\"`,
+    `"\\\"，"`,
+    `"“a”"`,
+  ]
+  before = picks.map(each => pieces[Int(each) % pieces.size]).join("")
+  expect is_refused_for(look_alikes[Int(pick) % look_alikes.size], before, after)
+}
+
+fn is_refused_for(char: Char, before: Str, after: Str) -> Bool {
+  message = refusal("{before}{char}{after}")
+  message.starts_with("{before.char_count() + 1}: ")
+    and message.contains("U+{Int(char).hex(4).upper_ascii()}")
 }
 
 test "any text is either read or refused" (picks: List<u8>) {

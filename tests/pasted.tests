@@ -1,6 +1,6 @@
 // Selectors with characters that come along when text is pasted.
 
-import cascade { Node, Rule, RuleError, Tree, root }
+import cascade { Node, Tree, quote, root }
 import ./sample { rule }
 
 fn just(node: Node) -> Tree<Text> { Tree<Text>.new(node, ["base", "theme", "user"], ["color"]) }
@@ -42,4 +42,21 @@ test "look-alikes are ordinary in quotes, and other characters outside ASCII are
 
   expect matches(each(".\"a\u{A0}b\"", ".größe.名前.🙂", `[title="“Home”"]`), row)
   expect not matches(`."a b"`, row)
+}
+
+test "a quoted name matches just that name" (first: List<u8>, second: List<u8>) {
+  (wanted, other) = (odd_name(first), odd_name(second))
+  quoted = quote(wanted)
+  selector = each(quoted, "#{quoted}", ".{quoted}", "[{quoted}]", "[to={quoted}]")
+  for name in [wanted, other] {
+    attributes = Map<Text, Text>.of_pairs([(name, name), ("to", name)])
+    expect matches(selector, Node { kind: name, id: name, tags: [name], attributes })
+      == (name == wanted)
+  }
+}
+
+// The names are short, so that two often differ only in characters that look alike.
+fn odd_name(picks: [u8]) -> Text {
+  pieces = [" ", "\u{A0}", "\u{200B}", "\u{FEFF}", ",", "，", "\"", "“", "”", "\\"]
+  picks.first_items(2).map(pick => pieces[Int(pick) % pieces.size]).join("")
 }
