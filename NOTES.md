@@ -16,6 +16,7 @@ None.
 10. Rules that use neither `:first-child` nor `:last-child` pay nothing for them: no edit recomputes a node on their account.
 11. Any program that adds the package and uses it as README.md shows can be released, also with a type of value of its own.
 12. An edit to a copy of a tree never changes the original's values or reports, nor the other way round.
+13. A quoted name matches just that name, whatever characters it has.
 
 ## Other rules that a user would notice
 - A tree has one root, which can't be removed, moved or given siblings.
@@ -26,6 +27,7 @@ None.
 - Identifiers needn't be unique, and `#name` matches every node that has it.
 - In specificity, a test of an attribute counts as a tag, and so do `:first-child` and `:last-child`.
 - An unknown pseudo-class is refused at its colon, also inside `:not( )`, with a message that names the three that there are.
+- A selector with look-alike characters outside quotes is refused for the first of them, even if it has another mistake before that.
 - While any rule uses `:last-child`, an edit also matches again each node that becomes or stops being a last child.
 - `[a^=""]`, `[a$=""]` and `[a*=""]` match any node that has the attribute.
 - Setting or removing a tag or an attribute leaves the node's others in their order.

@@ -143,7 +143,15 @@ An edit restyles what it affects before it returns, so a value is never out of d
 | `A ~ B`, `A + B` | matches B, and has an earlier sibling, or one just before it, that matches A | their sum |
 | `A, B` | matches either | the greatest of those that match |
 
-Specificities are compared from the left. Names are case-sensitive, and may have letters, digits, `-`, `_` and anything outside ASCII. Put any other name or value in double quotes, as in `."my tag"`. `cascade.quote(name)` does that, so use it for any name that comes from data. There's no `!important`, and no pseudo-class but `:first-child`, `:last-child` and `:not`.
+Specificities are compared from the left. Names are case-sensitive, and may have letters, digits, `-`, `_` and anything outside ASCII but the look-alikes below. Put any other name or value in double quotes, as in `."my tag"`. `cascade.quote(name)` does that, so use it for any name that comes from data. There's no `!important`, and no pseudo-class but `:first-child`, `:last-child` and `:not`.
+
+Pasted text often has characters that can't be seen, or that pass for a space, a quote or a comma. Outside double quotes these are refused, with the column and the code point, as in U+00A0:
+
+- All of Unicode's white space outside ASCII: U+0085, the no-break space U+00A0, U+1680, U+2000 to U+200A, U+2028, U+2029, U+202F, U+205F and U+3000.
+- The zero-width space U+200B and the byte order mark U+FEFF.
+- The curly quotes U+2018, U+2019, U+201C and U+201D, and the fullwidth comma U+FF0C.
+
+Inside double quotes they're ordinary characters. Other look-alikes, such as a fullwidth `＞`, count as part of a name.
 
 An only child is both first and last, and the root is neither. So `row:not(:last-child)` puts a divider under every row but the last, and stays right as rows are added, moved and removed.
 
@@ -199,7 +207,7 @@ These hold for a new tree, and after any sequence of edits to its nodes and rule
 ## What's only tested
 
 - That a program which adds the package can be released. slow/release.sh tries the two whole programs above, and a program that makes every call with five types of value.
-- How a selector's text is read, and `quote`. Selectors of any shape are written out and read back.
+- How a selector's text is read, and `quote`. Selectors of any shape are written out and read back, and every character outside ASCII is tried with and without quotes.
 - Which error a refusal gives, and its message.
 - That a tree never gives out the id of a removed node or rule again.
 - That a copy and its original don't affect each other. test/guide.sh runs the example of undo.

@@ -9,6 +9,7 @@ const quoted_stops = ascii_set("\"\\")
 
 // Parses one selector, or several with commas between them.
 pub fn parse(text: Str) -> List<Selector> fails ParseError {
+  refuse_look_alikes(text)
   var input = scan.new(text)
   var selectors: List<Selector> = [parse_selector(edit input)]
   while input.eat(",") { selectors.push(parse_selector(edit input)) }
@@ -18,6 +19,31 @@ pub fn parse(text: Str) -> List<Selector> fails ParseError {
 // Returns a name or a value as a selector can hold it, whatever characters it has.
 pub fn quote(name: Str) -> Text {
   "\"" + name.replace("\\", "\\\\").replace("\"", "\\\"") + "\""
+}
+
+// Outside quotes, a look-alike would be read as part of a name, and the selector would silently
+// match nothing. This has a pass of its own, so that one isn't refused as some other mistake, as it
+// would be in the middle of `:last-child` or `^=`.
+fn refuse_look_alikes(text: Str) fails ParseError {
+  var input = scan.new(text), is_quoted = false
+  while input.peek() is some(char) {
+    decreases input.remaining()
+
+    if not is_quoted and is_look_alike(char) {
+      fail input.error("U+{Int(char).hex(4).upper_ascii()} is only allowed in double quotes")
+    }
+
+    _ = input.next()
+    if char == '"' { is_quoted = not is_quoted }
+    if char == '\\' and is_quoted { _ = input.next() }
+  }
+}
+
+// Whether a character is easily taken for a space, a quote or a comma, or for nothing at all.
+fn is_look_alike(char: Char) -> Bool {
+  (Int(char) >= 128 and char.is_space())
+    or char is '\u{200B}' | '\u{FEFF}' | '\u{2018}' | '\u{2019}' | '\u{201C}' | '\u{201D}'
+      | '\u{FF0C}'
 }
 
 // Stops only at a comma or at the end of the text.
