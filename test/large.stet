@@ -11,6 +11,7 @@ const chain_size = 20_000
 fn main() {
   time_document()
   time_wide()
+  time_setting_again()
   time_ends()
   time_deep()
   time_chain()
@@ -83,6 +84,21 @@ fn time_wide() {
 
   timed(edit tree, "wide: mark the first", size - 1, (edit it) => it.set_tag(rows[0], "mark", true))
   timed(edit tree, "wide: remove the first", size, (edit it) => { it.remove(rows[0]) })
+}
+
+fn time_setting_again() {
+  var tree = new_tree()
+  for _ in 1..size { tree.add(:last_in(root), Node { kind: "row" }) }
+  tree.set_own(root, "user", "color", 1)
+  tree.take_changes()
+
+  work = tree.work()
+  quick(edit tree, "again: set the root's color 1,000 times", 0, (edit it) => {
+    for _ in 0..1000 { it.set_own(root, "user", "color", 1) }
+  })
+
+  if tree.work() != work { panic("expected no node to be looked at") }
+  timed(edit tree, "again: set another", size, (edit it) => it.set_own(root, "user", "color", 2))
 }
 
 // Every edit here gives the list another first or last row.

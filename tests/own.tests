@@ -99,3 +99,37 @@ test "setting or clearing one looks only at the node and those that inherit from
   tree.clear_own(b, "base", "color")
   expect listing(tree, "color") == "" and tree.work().matched == matched + 5
 }
+
+test "setting what's already set does no work, but a reference never equals a plain value" {
+  var tree = Tree<Text>.new(Node { kind: "window" }, ["base", "theme", "user"], ["color"])
+  row = tree.add(:last_in(root), Node { kind: "row" })
+  tree.set_own_reference(root, "user", "color", Reference("brand", fallback: "gray"))
+  work = tree.work()
+  tree.set_own_reference(root, "user", "color", Reference("brand", fallback: "gray"))
+  expect tree.work() == work and [root, row].all(id => tree.value(id, "color") == "gray")
+
+  tree.set_own_reference(root, "user", "color", Reference("brand", fallback: "pink"))
+  expect [root, row].all(id => tree.value(id, "color") == "pink")
+
+  tree.take_changes()
+  tree.set_own(root, "user", "color", "pink")
+  expect tree.take_changes().is_empty()
+  tree.set_own(root, "user", "brand", "red")
+  expect [root, row].all(id => tree.value(id, "color") == "pink")
+
+  tree.set_own(root, "base", "color", "pink")
+  expect own_of(tree, root) == "base color pink, user brand red, user color pink"
+}
+
+test "0.0 stays when -0.0 is set, and a NaN is new each time, as in a report" {
+  var tree = Tree<F64>.new(Node { kind: "box" }, ["base"])
+  tree.set_own(root, "base", "gap", 0.0)
+  work = tree.work()
+  tree.set_own(root, "base", "gap", -0.0)
+  expect tree.work() == work and tree.value(root, "gap")?.bits() == 0
+
+  for _ in 0..2 {
+    tree.set_own(root, "base", "gap", 0.0 / 0.0)
+    expect tree.take_changes().size == 1
+  }
+}
