@@ -144,7 +144,8 @@ spec fn Tree.last_reported(self, id: NodeId, property: Str) -> V? {
   if @has(id) { @sheet.lookup(@styled.baseline(id), property) } else { none }
 }
 
-// Whether the own declarations are those of `before`, but for this one.
+// Whether the own declarations are those of `before`, but for this one. If it was equal already,
+// nothing at all may differ, not even the counts of work.
 spec fn Tree.has_set_own(
   self,
   id: NodeId,
@@ -154,6 +155,7 @@ spec fn Tree.has_set_own(
   before: Tree<V>,
 ) -> Bool {
   slot = before.sheet.slot(layer, property) catch _ { return false }
+  if before.sheet.own_at(id, slot) == declared { return identical(self, before) }
   @sheet.has_set_own(id, slot, declared, before.sheet)
 }
 

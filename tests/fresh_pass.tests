@@ -107,7 +107,7 @@ fn World.new(seed: u64) -> World {
 
 fn World.random_edit(edit self) {
   @disturbed.clear()
-  match @rng.below(27) {
+  match @rng.below(30) {
     0..=2 => @add_node()
     3..=5 => @move_node()
     6 => @remove_node()
@@ -119,8 +119,9 @@ fn World.random_edit(edit self) {
     16..=17 => @set_attribute()
     18 => @use_removed_node()
     19 => @use_removed_rule()
-    20..=23 => @set_own()
-    24..=25 => @clear_own()
+    20..=23 => @set_any_own()
+    24..=26 => @set_own_again()
+    27..=28 => @clear_own()
     else => @offer_bad_rule()
   }
 }
@@ -203,11 +204,27 @@ fn World.set_attribute(edit self) {
   }
 }
 
-fn World.set_own(edit self) {
+fn World.set_any_own(edit self) {
   id = @random_id()
   layer = @rng.below(layers.size)
   property = random_property(edit @rng)
-  declared = random_declared(edit @rng)
+  @set_own(id, layer, property, random_declared(edit @rng))
+}
+
+// Sets a declaration that's there, as it is or with one thing changed.
+fn World.set_own_again(edit self) {
+  all = @model.nodes.into_list().flat_map(((id, placed)) => placed.own.map(own => (id, own)))
+  (id, own) = @rng.choice(all) else return
+  match @rng.below(6) {
+    0 => @set_own(@random_id(), own.layer, own.property, own.declared)
+    1 => @set_own(id, @rng.below(layers.size), own.property, own.declared)
+    2 => @set_own(id, own.layer, random_property(edit @rng), own.declared)
+    3 => @set_own(id, own.layer, own.property, random_declared(edit @rng))
+    else => @set_own(id, own.layer, own.property, own.declared)
+  }
+}
+
+fn World.set_own(edit self, id: NodeId, layer: Int, property: Str, declared: Declared<Int>) {
   match declared {
     :value(value) => {
       expect @tree.set_own(id, "other", property, value) fails :unknown_layer("other")
@@ -221,6 +238,12 @@ fn World.set_own(edit self) {
 
   @versions += 1
   edit own = @model.nodes[id].own
+  if own.any(
+    each => each.layer == layer and each.property == property and each.declared == declared
+  ) {
+    return
+  }
+
   own.retain(each => (each.layer, each.property) != (layer, property))
   own.push(PlainOwn { version: @versions, layer, property, declared })
 }

@@ -30,7 +30,7 @@ pub data PlainRule {
   declarations: List<(Text, Declared<Int>)>,
 }
 
-// So does each edit that sets a node's own declaration.
+// So does each edit that sets a node's own declaration, unless it's equal to the one that's there.
 pub data PlainOwn { version: Int, layer: Int, property: Text, declared: Declared<Int> }
 
 pub data Placed {
