@@ -10,7 +10,7 @@ None.
 4. An inherited value never beats a declaration on the node itself, whether that's the node's own or a matching rule's. Only inheritable properties are passed down.
 5. After any edit, every node has exactly the values that a fresh pass would give it. An edit that's refused changes nothing.
 6. I'm told of every value that changed, also through references, and of none that didn't.
-7. An edit recomputes only the nodes that it could affect. Setting or clearing a node's own declaration recomputes none outside its subtree.
+7. An edit recomputes only the nodes that it could affect. Setting or clearing a node's own declaration recomputes none outside its subtree, and setting one that's equal to what's there recomputes none at all.
 8. A winning reference outside a circle always gives what its named property has on that node now, or else its fallback, whatever edits came before.
 9. `:first-child` matches just the first child of each parent, and `:last-child` just the last, whatever edits came before. The root matches neither, and no tag makes one match.
 10. Rules that use neither `:first-child` nor `:last-child` pay nothing for them: no edit recomputes a node on their account.
@@ -31,14 +31,14 @@ None.
 - While any rule uses `:last-child`, an edit also matches again each node that becomes or stops being a last child.
 - `[a^=""]`, `[a$=""]` and `[a*=""]` match any node that has the attribute.
 - Setting or removing a tag or an attribute leaves the node's others in their order.
-- A change of rules may try the changed selectors on every node. Replacing a rule, or setting an own declaration again, settles every node that inherits from it, even if the value is as it was.
+- A change of rules may try the changed selectors on every node. Replacing a rule settles every node that matches it or inherits from it, even if the value is as it was.
 - A report has the net change since the last one. A new node counts as having had no values, and a removed node isn't listed, since `remove` returns its id.
 - Values are compared with `==`, so a new winner with an equal value isn't reported, and nor is a change from 0.0 to -0.0. A NaN that stays a NaN is reported whenever it comes from another declaration.
 - The id of a removed node or rule is refused from then on. An id from another tree is taken for this tree's node or rule of the same number.
 - Moving a node to where it already is, or to just before or after itself, does nothing.
 
 ### A node's own declarations
-- A node has at most one for each layer and property. Setting it again replaces it, and clearing one that isn't there does nothing.
+- A node has at most one for each layer and property. Setting it again replaces it, unless the two are equal, and clearing one that isn't there does nothing.
 - Setting or clearing one is refused for an unknown node, and otherwise for an unknown layer.
 - They stay when the node is moved or described anew, and go when it's removed. Selectors can't see them.
 - They're listed in order of layer, and then of property name.

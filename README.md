@@ -46,6 +46,8 @@ tree.clear_own(button, "theme", "color")  // It's red again.
 
 A node's own declaration beats every rule of its layer, loses to a later layer, and is inherited like any other. It stays when the node is moved or described anew, and selectors can't see it. In an explanation its `origin` is `:own`, and a rule of its layer loses with `:beaten_by_own`.
 
+Setting what's already set recomputes no node, so you can apply your styles again on every redraw. Values are compared with `==`, as in reports, and of two equal ones the earlier stays: setting -0.0 where there's 0.0 leaves 0.0. A NaN equals nothing, so it's always set anew. Two references are equal if their properties and fallbacks are, and a reference never equals a plain value.
+
 ## Styling from a palette
 
 A declaration can name another property in place of a value. A palette is just some inheritable properties.
@@ -189,7 +191,7 @@ These hold for a new tree, and after any sequence of edits to its nodes and rule
 - **Explanations.** `explain` lists every property that has a value on the node, and each winner shows the same value as `value` does. Which declaration it names as the winner, and which as losers, is only tested.
 - **The tree.** Every node is under the root, and none is its own ancestor. `node`, `parent` and `children` show the tree that selectors are matched against.
 - **Edits to nodes.** `add` and `move` put a node at the place that you name, `remove` takes out just that subtree, `describe` stores the node that you give, and `set_tag` and `set_attribute` change just that tag or attribute. No other node gets another parent, description or order among its siblings, and no other call changes a node. They're refused only for an unknown id, for removing the root or giving it a sibling, and for moving a node into itself.
-- **Own declarations.** `set_own`, `set_own_reference` and `clear_own` change just the one that you name, and are refused only for an unknown node or layer. `remove` drops those of the removed nodes, and no other call changes any.
+- **Own declarations.** `set_own`, `set_own_reference` and `clear_own` change just the one that you name, and are refused only for an unknown node or layer. If it's already equal to what you give, or there's none to clear, nothing changes at all, not even the counts of `work`. `remove` drops those of the removed nodes, and no other call changes any.
 - **Edits to rules.** Just the rules that you name are added, replaced or removed, and new ones go last. They're refused only for an unknown id, an unknown layer or a selector that the parser refuses. A list of layers is refused only if it has one twice. The layers and the inheritable properties never change.
 - **An edit that's refused changes nothing.**
 - **No panic, and no endless loop.** In the package's own code, no index or lookup fails and every loop ends.
@@ -216,6 +218,6 @@ These hold for a new tree, and after any sequence of edits to its nodes and rule
 - What `own_declarations` lists.
 - The order of reports, values and explanations, and that none lists an item twice.
 - `size`, and that a removed rule's selectors and values, and a cleared own declaration's value, are freed. Properties' names never are.
-- How much an edit recomputes. It settles a node's values again only if the node is new, or matches, owns or inherits something else, and a declaration that's replaced or set again counts as new. So setting or clearing an own declaration stays within the node's subtree. It matches a node again only if the node is at the edit, or the edit changed how it stands to some selector. The sibling before a last child counts as being at the edit only while a rule has `:last-child`.
+- How much an edit recomputes. It settles a node's values again only if the node is new, or matches, owns or inherits something else, and the declarations of a rule that's replaced count as new. So setting or clearing an own declaration stays within the node's subtree. It matches a node again only if the node is at the edit, or the edit changed how it stands to some selector. The sibling before a last child counts as being at the edit only while a rule has `:last-child`.
 
 tests/fresh_pass.tests makes random edits of every kind, some of which are refused. It compares each value, explanation and report with those of a plain cascade that starts afresh each time, and checks both counts of work. test/small_edits.stet checks that a small edit stays quick among many siblings and many rules.

@@ -443,7 +443,8 @@ pub fn Tree.set_attribute(edit self, id: NodeId, name: Str, value: Str?) fails N
 }
 
 // Gives a node a declaration of its own, in place of any that it has for that layer and property.
-// It beats every rule of its layer, and loses to a later layer.
+// It beats every rule of its layer, and loses to a later layer. If the one that's there is equal by
+// `==`, that one stays, and no node is recomputed.
 pub fn Tree.set_own(edit self, id: NodeId, layer: Str, property: Str, take value: V)
     fails NodeError | RuleError {
   claim succeeds == (@has(id) and @sheet.has_layer(layer))
@@ -476,7 +477,10 @@ fn Tree.declare_own(edit self, id: NodeId, layer: Str, property: Str, take decla
   claim if succeeds { @has_set_own(id, layer, property, declared, old self) }
 
   _ = @styled.entry(id)
-  @sheet.set_own(id, @sheet.slot(layer, property), declared)
+  slot = @sheet.slot(layer, property)
+  if @sheet.has_equal_own(id, slot, declared) { return }
+
+  @sheet.set_own(id, slot, declared)
   proof reports_are_kept(old @sheet, @sheet)
   @styled.set_own(@sheet.book, id, @sheet.own_candidates(id))
 }

@@ -51,6 +51,19 @@ pub fn Sheet.own_declarations(self, node: NodeId) -> List<OwnDeclaration<V>> {
   listed.map(entry => entry.1)
 }
 
+pub fn Sheet.has_equal_own<V: Owned + Copy + Equal>(
+  self,
+  node: NodeId,
+  slot: Slot,
+  declared: Declared<V>,
+) -> Bool {
+  claim result == (@own_at(node, slot) == declared)
+
+  own = @own.get(node)?.get(slot) else return false
+  proof own_is_filed(self, node, slot)
+  @declaration(own.id()).declared == declared
+}
+
 pub fn Sheet.set_own(edit self, node: NodeId, slot: Slot, take declared: Declared<V>) {
   proved require @layer_at(slot.layer) is not none
   claim @has_set_own(node, slot, declared, old self)
