@@ -109,17 +109,9 @@ proof fn path_is_split(
     comes_round(references, path, first, at)
   } else {
     waiting = path[..at + 1]
-    prove every later in at + 1..path.size { not waiting.has(path[later]) }
-    prove not waiting.has(end)
 
     // Nothing later in the path leads back to the part that's waiting.
-    prove is_closed(references, unseen, waiting) by {
-      prove every property, pointer in references {
-        if path.find(property) is some(later) and later > at {
-          not unseen.has(pointer.target) and not waiting.has(pointer.target)
-        }
-      }
-    }
+    prove is_closed(references, unseen, waiting)
 
     never_comes_round(references, unseen, waiting, path[at], path.get(at + 1) else end)
   }
@@ -146,11 +138,6 @@ spec fn reaches(references: References, start: PropertyId, end: PropertyId) -> B
   any steps: Steps {
     steps.count >= 0 and reached(references, start, steps.count) == end
   }
-}
-
-proof fn reach(references: References, start: PropertyId, end: PropertyId, steps: Steps) {
-  require steps.count >= 0, reached(references, start, steps.count) == end
-  claim reaches(references, start, end)
 }
 
 // How many references a chain has from here on.
@@ -203,14 +190,9 @@ pub proof fn chain_gets_shorter(references: References, property: PropertyId, ta
         reaches(references, property, end) and end != property
       }
     } by {
-      more = Steps { count: 1 + steps.count }
       steps_add(references, property, target, 1, steps.count)
-      reach(references, property, end, more)
-      prove not comes_back(references, property, more)
     }
   }
-
-  reach(references, property, property, Steps { count: 0 })
 
   // The property reaches all that its target does, and itself as well.
   reaches_fewer(references, references.keys(), property, target)
