@@ -12,23 +12,6 @@ stet new "$scratch/program" tool empty > /dev/null
 cd "$scratch/program"
 stet add "$package" local/cascade
 
-# Releases the first example below a heading of the guide.
-release_example() {
-  echo "Releasing the example below $1"
-  sed -n "/^$1/,/^\`\`\`\$/p" "$package/README.md" | sed -e '1,/^```stet/d' -e '$d' > src/main.stet
-  stet release
-}
-
-release_example "## Copies and undo"
-release_example "# cascade"
-out/main > printed
-diff - printed <<END
-black
-button: color is now red
-label: color is now red
-red beat black (inherited)
-END
-
 # A release only looks at the calls that a program makes, and at each type of value that it makes
 # them with. proved.stet has all the calls, and once it's copied, its types are the program's own.
 echo "Releasing a program that makes every call"
@@ -55,8 +38,27 @@ fn show<V: Owned + Copy + Equal, E>(value: V, make: fn(edit Tree<V>, Call<V>) fa
   Console.print("{tree.value(root, "look") == value}")
 }
 END
-stet release
+
+# A user's machine has none of this one's proofs in its cache.
+stet release --fresh
 out/main > printed
 printf 'true\n%.0s' 1 2 3 4 5 | diff - printed
+
+# Releases the first example below a heading of the guide.
+release_example() {
+  echo "Releasing the example below $1"
+  sed -n "/^$1/,/^\`\`\`\$/p" "$package/README.md" | sed -e '1,/^```stet/d' -e '$d' > src/main.stet
+  stet release
+}
+
+release_example "## Copies and undo"
+release_example "# cascade"
+out/main > printed
+diff - printed <<END
+black
+button: color is now red
+label: color is now red
+red beat black (inherited)
+END
 
 echo "release.sh: passed."
