@@ -125,7 +125,7 @@ fn draw(tree: Tree<Text>, id: NodeId) -> Text {
 | Get the values that differ since you last asked | `take_changes()` |
 | Look around | `node(id)`, `parent(id)`, `children(id)`, `has(id)`, `size()`, `work()` |
 
-An edit restyles what it affects before it returns, so a value is never out of date. An edit that's refused fails with a `NodeError` or a `RuleError`, and changes nothing. cascade.stet documents each call.
+An edit restyles what it affects before it returns, so a value is never out of date. An edit that's refused fails with a `NodeError` or a `RuleError`, and changes nothing. The id of a removed node or rule is refused from then on. cascade.stet documents each call.
 
 ## Selectors
 
@@ -146,6 +146,8 @@ An edit restyles what it affects before it returns, so a value is never out of d
 | `A, B` | matches either | the greatest of those that match |
 
 Specificities are compared from the left. Names are case-sensitive, and may have letters, digits, `-`, `_` and anything outside ASCII but the look-alikes below. Put any other name or value in double quotes, as in `."my tag"`. `cascade.quote(name)` does that, so use it for any name that comes from data. There's no `!important`, and no pseudo-class but `:first-child`, `:last-child` and `:not`.
+
+Unlike in CSS, `[to^=""]`, `[to$=""]` and `[to*=""]` match any node that has the attribute. So a rule that highlights what's typed in a search box highlights every such node while the box is empty.
 
 Pasted text often has characters that can't be seen, or that pass for a space, a quote or a comma. Outside double quotes these are refused, with the column and the code point, as in U+00A0:
 
@@ -172,7 +174,8 @@ These cost more than you might expect:
 | Many inherited properties | Each node has its own list of values | 300 on 100,000 nodes: 500 MB |
 | Rules that differ only in a `:not`, `^=`, `$=` or `*=` | A node tries them all | 10,000 on 10,000 nodes: 3 s |
 | `move` or `explain`, far from the root | It walks up the ancestors | At a depth of 10,000: 0.2 ms |
-| Many different `A` in `A B` or `A ~ B`, matched along one branch or row | Each node that matches one keeps a list of all so far | 10,000: 400 MB |
+| `explain`, under a rule with a very long selector | It copies the selector for each declaration that it lists | A rule with 100,000 ids and ten values: 55 s to explain each of those nodes once |
+| Many different `A` in `A B` or `A ~ B`, matched along one branch or row | Each node that matches one keeps a list of all so far, which takes both memory and time | `#n0 ~ row` to `#n9999 ~ row`: 400 MB, 9 s to add those rows, and 8 s to then add a rule for a color that they inherit |
 | Removing many rules that have the same selector | Each removal goes through the rest | 100,000: 25 s |
 | One rule with many selectors and many declarations | It's kept once for each pair | 2,000 of each: 200 MB |
 
