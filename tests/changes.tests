@@ -1,12 +1,6 @@
 import cascade { Change, Node, Rule, Tree, root }
-import ./sample { name_of, named, rule, sample }
-
-fn report(edit tree: Tree<Text>) -> Text {
-  lines = tree.take_changes().map(
-    change => "{name_of(tree, change.node)} {change.property} {change.before else "-"}>{change.after else "-"}"
-  )
-  lines.join(", ")
-}
+import ./helpers { named, report, rule }
+import ./sample { sample }
 
 test "each value that's gained, changed or lost is reported once" {
   var tree = sample()

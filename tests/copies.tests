@@ -1,16 +1,11 @@
 // A copy of a tree is a separate tree. fresh_pass.tests tries that with edits of every kind.
 
-import cascade { Change, Node, Tree, root }
-import ./sample { rule }
-
-fn black_window() -> Tree<Text> {
-  var tree = Tree<Text>.new(Node { kind: "window" }, ["base", "theme", "user"], ["color"])
-  tree.add_rule(rule("window", "color", "black"))
-  tree
-}
+import cascade { Change, Node, root }
+import ./helpers { new_tree, rule }
 
 test "a copy that's put back reports only what has happened to the copy" {
-  var tree = black_window()
+  var tree = new_tree()
+  tree.add_rule(rule("window", "color", "black"))
   tree.take_changes()
   var saved = copy tree
 
@@ -31,7 +26,8 @@ test "a copy that's put back reports only what has happened to the copy" {
 }
 
 test "a copy starts with the unreported changes, and each tree reports them once" {
-  var tree = black_window()
+  var tree = new_tree()
+  tree.add_rule(rule("window", "color", "black"))
   var other = copy tree
   change = Change<Text> { node: root, property: "color", before: none, after: "black" }
   expect tree.take_changes() == [change] and other.take_changes() == [change]

@@ -1,5 +1,6 @@
 import cascade { Node, NodeId, Tree, Work, root }
-import ./sample { listing, named, rule, sample }
+import ./helpers { listing, named, new_tree, rule, work_of }
+import ./sample { sample }
 
 test "a tag or an attribute restyles the descendants and later siblings that test it" {
   var tree = sample()
@@ -58,7 +59,7 @@ test "a removed node's id is refused everywhere" {
 
 // Returns a list of 1,000 rows that each have a label, and the rows' ids.
 fn long_list() -> (Tree<Text>, List<NodeId>) {
-  var tree = Tree<Text>.new(Node { kind: "list" }, ["base"], ["color"]), rows = List<NodeId>()
+  var tree = new_tree(Node { kind: "list" }), rows = List<NodeId>()
   tree.add_rules([
     rule(".hot", "color", "red"),
     rule(".boxed", "border", "1"),
@@ -74,15 +75,6 @@ fn long_list() -> (Tree<Text>, List<NodeId>) {
   }
 
   (tree, rows)
-}
-
-fn work_of(edit tree: Tree<Text>, change: fn(edit Tree<Text>) fails cascade.NodeError) -> Work {
-  before = tree.work()
-  change(edit tree)
-  Work {
-    matched: tree.work().matched - before.matched,
-    settled: tree.work().settled - before.settled,
-  }
 }
 
 test "an edit recomputes only the nodes that it could affect" {
@@ -145,10 +137,8 @@ test "a new value for a rule recomputes only the nodes that it matches" {
   var (tree, rows) = long_list()
   id = tree.add_rule(rule("list .boxed", "border", "2"))
   tree.set_tag(rows[500], "boxed", true)
-  before = tree.work()
-  tree.replace_rule(id, rule("list .boxed", "border", "3"))
-  expect tree.value(rows[500], "border") == "3"
-  expect tree.work() == Work { matched: before.matched + 1, settled: before.settled + 1 }
+  work = work_of(edit tree, (edit it) => it.replace_rule(id, rule("list .boxed", "border", "3")))
+  expect tree.value(rows[500], "border") == "3" and work == Work { matched: 1, settled: 1 }
 }
 
 test "removing an attribute leaves the others in their order" {

@@ -1,7 +1,8 @@
 // Tests :first-child and :last-child.
 
 import cascade { Change, Node, NodeId, Reference, Rule, RuleId, Source, Tree, Work, root }
-import ./sample { listing, named, rule, sample }
+import ./helpers { listing, named, new_tree, rule, values_of, work_of }
+import ./sample { sample }
 
 test "the first child of each parent matches, as nodes come, move and go" {
   var tree = sample()
@@ -50,29 +51,30 @@ test "an edit at the end leaves the sibling before it alone, unless a rule has :
     tree.remove_rule(tree.add_rule(rule(":not(:last-child) *", "gap", "2")))
   }
 
-  before = tree.work()
-  id = tree.add(:last_in(named(tree, "menu")), Node { kind: "box" })
-  tree.move(id, :last_in(named(tree, "b")))
-  tree.remove(id)
-  expect tree.work() == Work { matched: before.matched + 2, settled: before.settled + 1 }
+  work = work_of(edit tree, (edit it) => {
+    id = it.add(:last_in(named(it, "menu")), Node { kind: "box" })
+    it.move(id, :last_in(named(it, "b")))
+    it.remove(id)
+  })
+
+  expect work == Work { matched: 2, settled: 1 }
 }
 
 test "a new last child is settled once, after the sibling that it takes over from" {
   var tree = sample()
   tree.add_rule(rule("#d:last-child + *", "gap", "1"))
-  (menu, stray, before) = (named(tree, "menu"), named(tree, "stray"), tree.work().settled)
+  menu = named(tree, "menu")
   is_new = each(true, false)
-  if is_new {
-    tree.add(:last_in(menu), Node { kind: "box" })
+  work = if is_new {
+    work_of(edit tree, (edit it) => { it.add(:last_in(menu), Node { kind: "box" }) })
   } else {
-    tree.move(each(stray, named(tree, "a")), :last_in(menu))
+    moved = named(tree, each("stray", "a"))
+    work_of(edit tree, (edit it) => it.move(moved, :last_in(menu)))
   }
 
   expect listing(tree, "gap") == ""
-  expect tree.work().settled - before == if is_new { 1 } else { 0 }
+  expect work.settled == if is_new { 1 } else { 0 }
 }
-
-fn new_tree(kind: Str) -> Tree<Text> { Tree<Text>.new(Node { kind }, ["base"], ["color"]) }
 
 fn list_rules() -> List<Rule<Text>> {
   [
@@ -80,10 +82,6 @@ fn list_rules() -> List<Rule<Text>> {
     rule("row:last-child", "corner", "bottom"),
     rule("row:not(:last-child)", "divider", "line"),
   ]
-}
-
-fn values_of(tree: Tree<Text>, id: NodeId) -> Text {
-  tree.values(id).map((property, value) => "{property} {value}").join(", ")
 }
 
 // Lists the winner and the losers for a node's only property.
@@ -98,7 +96,7 @@ fn source_text(source: Source<Text>) -> Text {
 }
 
 test "a list has corners on its first and last rows, and dividers between them" {
-  var tree = new_tree("list")
+  var tree = new_tree(Node { kind: "list" })
   rows = List.filled_by(3, _ => tree.add(:last_in(root), Node { kind: "row" }))
   tree.add_rules(list_rules())
   expect rows.map(row => values_of(tree, row))
@@ -106,7 +104,7 @@ test "a list has corners on its first and last rows, and dividers between them" 
 }
 
 test "an only child is both first and last, and each counts as a tag" {
-  var tree = new_tree("list")
+  var tree = new_tree(Node { kind: "list" })
   row = tree.add(:last_in(root), Node { kind: "row" })
   tree.add_rules(list_rules())
   expect values_of(tree, row) == "corner bottom"
@@ -124,7 +122,7 @@ test "siblings of every kind count, and tags don't" {
     Node { kind: "footer" },
   ]
 
-  var tree = new_tree("list")
+  var tree = new_tree(Node { kind: "list" })
   ids = nodes.map(node => tree.add(:last_in(root), node))
   tree.add_rules(list_rules())
   expect ids.map(id => values_of(tree, id)) == ["", "divider line", ""]
@@ -132,7 +130,7 @@ test "siblings of every kind count, and tags don't" {
 }
 
 test "either may be in any part of a selector, and its values are inherited and referred to" {
-  var tree = new_tree("window"), ids: List<NodeId> = [root]
+  var tree = new_tree(), ids: List<NodeId> = [root]
   for _ in 0..2 {
     section = tree.add(:last_in(root), Node { kind: "section" })
     ids.push(section)
@@ -152,7 +150,7 @@ test "either may be in any part of a selector, and its values are inherited and 
 }
 
 test "their rules are ranked, reported and explained like any others" {
-  var tree = new_tree("list")
+  var tree = new_tree(Node { kind: "list" })
   a = tree.add(:last_in(root), Node { kind: "row" })
   b = tree.add(:last_in(root), Node { kind: "row", id: "total", tags: ["sum"] })
   rules = tree.add_rules([
@@ -177,7 +175,7 @@ test "their rules are ranked, reported and explained like any others" {
 }
 
 test "the root is neither first nor last" {
-  var tree = new_tree("window")
+  var tree = new_tree()
   tree.add_rule(rule(":first-child, :last-child", "fill", "red"))
   tree.add_rule(rule(":not( :last-child )", "gap", "1"))
   expect values_of(tree, root) == "gap 1" and ranking(tree, root) == ["1 (0, 1, 0)"]
@@ -197,7 +195,7 @@ test "any other spelling is refused with its column, and adds no rule" {
     (`row:"first-child"`, 4),
   )
 
-  var tree = new_tree("list")
+  var tree = new_tree(Node { kind: "list" })
   row = tree.add(:last_in(root), Node { kind: "row" })
   _ = tree.add_rule(rule(selector, "gap", "1")) catch e {
     expect e is :bad_selector(_, problem) and problem.column == column

@@ -1,5 +1,6 @@
 import cascade { Source, Specificity, Tree }
-import ./sample { name_of, named, rule, sample }
+import ./helpers { name_of, named, rule }
+import ./sample { sample }
 
 fn summary(tree: Tree<Text>, name: Str) -> Text {
   lines = tree.explain(named(tree, name)).map(each => {

@@ -1,14 +1,14 @@
-import cascade { Change, Node, NodeId, Reference, Tree, root }
-import ./sample { listing, named, rule, sample }
+import cascade { Change, Node, NodeId, Reference, Tree, Work, root }
+import ./helpers { listing, named, new_tree, rule, work_of }
+import ./sample { sample }
 
-// A window holds a button, which holds a label. A theme rule makes the button red.
-fn window() -> (Tree<Text>, NodeId, NodeId) {
-  var tree = Tree<Text>.new(Node { kind: "window" }, ["base", "theme", "user"], ["color", "accent"])
+// Adds a button that a theme rule makes red, with a label in it, and returns the two.
+fn add_red_button(edit tree: Tree<Text>) -> (NodeId, NodeId) {
   button = tree.add(:last_in(root), Node { kind: "button", id: "save", tags: ["big"] })
   label = tree.add(:last_in(button), Node { kind: "label" })
   tree.add_rule(rule("window > button#save.big", "color", "red", "theme"))
   tree.take_changes()
-  (tree, button, label)
+  (button, label)
 }
 
 fn own_of(tree: Tree<Text>, id: NodeId) -> Text {
@@ -21,8 +21,8 @@ fn own_of(tree: Tree<Text>, id: NodeId) -> Text {
 }
 
 test "an own declaration beats the rules of its layer, and loses to a later layer" {
-  (start, button, label) = window()
-  var tree = start
+  var tree = new_tree()
+  (button, label) = add_red_button(edit tree)
   tree.set_own(button, "base", "color", "blue")
   expect tree.take_changes().is_empty()
 
@@ -43,8 +43,8 @@ test "an own declaration beats the rules of its layer, and loses to a later laye
 }
 
 test "own declarations stay when the node is described anew and moved" {
-  (start, button, label) = window()
-  var tree = start
+  var tree = new_tree()
+  (button, label) = add_red_button(edit tree)
   tree.set_own(button, "base", "color", "blue")
   tree.set_own(button, "user", "gap", "4")
   tree.set_own(button, "user", "gap", "6")
@@ -56,11 +56,13 @@ test "own declarations stay when the node is described anew and moved" {
   expect own_of(tree, button) == "base color blue, user gap 6"
 
   tree.take_changes()
-  work = tree.work()
-  expect tree.set_own(button, "nope", "color", "pink") fails :unknown_layer("nope")
-  expect tree.clear_own(button, "nope", "color") fails :unknown_layer("nope")
-  tree.clear_own(button, "user", "fill")
-  expect tree.take_changes().is_empty() and tree.work() == work
+  work = work_of(edit tree, (edit it) => {
+    expect it.set_own(button, "nope", "color", "pink") fails :unknown_layer("nope")
+    expect it.clear_own(button, "nope", "color") fails :unknown_layer("nope")
+    it.clear_own(button, "user", "fill")
+  })
+
+  expect tree.take_changes().is_empty() and work == Work {}
   expect own_of(tree, button) == "base color blue, user gap 6"
 }
 
@@ -74,8 +76,8 @@ test "own declarations are listed by the order of the layers, and then by name" 
 }
 
 test "a node's old value is reported even though the ancestor that owned it is gone" {
-  (start, button, label) = window()
-  var tree = start
+  var tree = new_tree()
+  (button, label) = add_red_button(edit tree)
   tree.set_own(button, "user", "color", "blue")
   tree.take_changes()
   tree.move(label, :last_in(root))
@@ -90,23 +92,22 @@ test "setting or clearing one looks only at the node and those that inherit from
   var tree = sample()
   tree.add_rule(rule("item ~ *, item + *, [color]", "gap", "1"))
   b = named(tree, "b")
-  matched = tree.work().matched
-  tree.set_own(b, "base", "fill", "red")
-  expect tree.work().matched == matched + 1
-
-  tree.set_own(b, "base", "color", "red")
-  expect listing(tree, "color") == "b=red text=red" and tree.work().matched == matched + 3
-  tree.clear_own(b, "base", "color")
-  expect listing(tree, "color") == "" and tree.work().matched == matched + 5
+  expect work_of(edit tree, (edit it) => it.set_own(b, "base", "fill", "red")).matched == 1
+  expect work_of(edit tree, (edit it) => it.set_own(b, "base", "color", "red")).matched == 2
+  expect listing(tree, "color") == "b=red text=red"
+  expect work_of(edit tree, (edit it) => it.clear_own(b, "base", "color")).matched == 2
+  expect listing(tree, "color") == ""
 }
 
 test "setting what's already set does no work, but a reference never equals a plain value" {
-  var tree = Tree<Text>.new(Node { kind: "window" }, ["base", "theme", "user"], ["color"])
+  var tree = new_tree()
   row = tree.add(:last_in(root), Node { kind: "row" })
   tree.set_own_reference(root, "user", "color", Reference("brand", fallback: "gray"))
-  work = tree.work()
-  tree.set_own_reference(root, "user", "color", Reference("brand", fallback: "gray"))
-  expect tree.work() == work and [root, row].all(id => tree.value(id, "color") == "gray")
+  work = work_of(edit tree, (edit it) => {
+    it.set_own_reference(root, "user", "color", Reference("brand", fallback: "gray"))
+  })
+
+  expect work == Work {} and [root, row].all(id => tree.value(id, "color") == "gray")
 
   tree.set_own_reference(root, "user", "color", Reference("brand", fallback: "pink"))
   expect [root, row].all(id => tree.value(id, "color") == "pink")
@@ -124,9 +125,8 @@ test "setting what's already set does no work, but a reference never equals a pl
 test "0.0 stays when -0.0 is set, and a NaN is new each time, as in a report" {
   var tree = Tree<F64>.new(Node { kind: "box" }, ["base"])
   tree.set_own(root, "base", "gap", 0.0)
-  work = tree.work()
-  tree.set_own(root, "base", "gap", -0.0)
-  expect tree.work() == work and tree.value(root, "gap")?.bits() == 0
+  work = work_of(edit tree, (edit it) => it.set_own(root, "base", "gap", -0.0))
+  expect work == Work {} and tree.value(root, "gap")?.bits() == 0
 
   for _ in 0..2 {
     tree.set_own(root, "base", "gap", 0.0 / 0.0)

@@ -1,12 +1,10 @@
 // Selectors with characters that come along when text is pasted.
 
-import cascade { Node, Tree, quote, root }
-import ./sample { rule }
-
-fn just(node: Node) -> Tree<Text> { Tree<Text>.new(node, ["base", "theme", "user"], ["color"]) }
+import cascade { Node, quote, root }
+import ./helpers { new_tree, rule }
 
 fn matches(selector: Str, node: Node) -> Bool {
-  var tree = just(node)
+  var tree = new_tree(node)
   tree.add_rule(rule(selector, "color", "red"))
   tree.value(root, "color") == "red"
 }
@@ -22,7 +20,7 @@ test "a look-alike is refused, with its column and its code point" {
     ("row:last-child\u{A0}label", 15, "U+00A0"),
   )
 
-  var tree = just(Node { kind: "row" })
+  var tree = new_tree(Node { kind: "row" })
   _ = tree.add_rules([rule("*", "gap", "1"), rule(selector, "color", "red")]) catch e {
     :bad_selector(_, problem) = e else panic("expected a bad selector")
     expect problem.column == column and "{e}".contains(code_point)

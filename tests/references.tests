@@ -1,9 +1,5 @@
 import cascade { Change, Node, NodeId, Reference, Rule, Source, Tree, root }
-import ./sample { rule }
-
-fn new_tree(take node: Node = Node { kind: "window" }) -> Tree<Text> {
-  Tree<Text>.new(node, ["base", "theme", "user"], ["color", "accent"])
-}
+import ./helpers { new_tree, rule }
 
 fn summary(tree: Tree<Text>, id: NodeId) -> Text {
   lines = tree.explain(id).map(each => {

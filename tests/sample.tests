@@ -6,10 +6,11 @@
 //                    label#text
 //       item#stray
 
-import cascade { Node, NodeId, Rule, Tree, root }
+import cascade { Node, Tree, root }
+import ./helpers { new_tree }
 
 pub fn sample() -> Tree<Text> {
-  var tree = Tree<Text>.new(Node { kind: "window", id: "top" }, ["base", "theme"], ["color"])
+  var tree = new_tree(Node { kind: "window", id: "top" })
   menu = tree.add(:last_in(root), Node { kind: "list", id: "menu", tags: ["dark"] })
   tree.add(:last_in(menu), Node { kind: "item", id: "a" })
   attributes = Map<Text, Text>.of_pairs([("due", "monday")])
@@ -19,28 +20,4 @@ pub fn sample() -> Tree<Text> {
   tree.add(:last_in(menu), Node { kind: "item", id: "d" })
   tree.add(:last_in(root), Node { kind: "item", id: "stray" })
   tree
-}
-
-// Returns a rule with one declaration.
-pub fn rule(selector: Str, property: Str, value: Str, layer: Str = "base") -> Rule<Text> {
-  Rule(layer, selector, [(copy property, copy value)])
-}
-
-pub fn name_of(tree: Tree<Text>, id: NodeId) -> Text { tree.node(id).id else "?" }
-
-pub fn named(tree: Tree<Text>, name: Str) -> NodeId {
-  in_order(tree, root).first_where(id => name_of(tree, id) == name) else panic("no node {name}")
-}
-
-// Lists the nodes that have a value for a property, as in "a=red b=blue".
-pub fn listing(tree: Tree<Text>, property: Str) -> Text {
-  lines = in_order(tree, root)
-    .filter_map(id => some("{name_of(tree, id)}={try tree.value(id, property)}"))
-  lines.join(" ")
-}
-
-fn in_order(tree: Tree<Text>, id: NodeId) -> List<NodeId> {
-  var ids: List<NodeId> = [id]
-  for child in tree.children(id) { ids.append(in_order(tree, child)) }
-  ids
 }

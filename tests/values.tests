@@ -1,5 +1,6 @@
-import cascade { Node, Rule, Tree, quote, root }
-import ./sample { listing, named, rule, sample }
+import cascade { Node, Rule, quote, root }
+import ./helpers { listing, named, new_tree, rule }
+import ./sample { sample }
 
 test "a selector picks out the nodes that it describes" {
   (selector, names) = each(
@@ -23,7 +24,7 @@ test "a selector picks out the nodes that it describes" {
 }
 
 test "an ancestor that leads nowhere doesn't hide one further up" {
-  var tree = Tree<Text>.new(Node { kind: "a" }, ["base"]), last = root
+  var tree = new_tree(Node { kind: "a" }), last = root
   tree.add_rule(rule("a > b c", "mark", "x"))
   for kind in ["b", "x", "b", "c"] { last = tree.add(:last_in(last), Node { kind }) }
   expect tree.value(last, "mark") == "x"
@@ -82,15 +83,15 @@ test "if one rule is refused, none is added" {
   var tree = sample()
   expect tree.add_rules([
     rule("*", "gap", "1"),
-    rule("*", "gap", "2", "user"),
-  ]) fails :unknown_layer("user")
+    rule("*", "gap", "2", "other"),
+  ]) fails :unknown_layer("other")
   expect tree.add_rules([rule("*", "gap", "1"), rule("a >", "gap", "2")]) fails :bad_selector(_, _)
   tree.add(:last_in(root), Node { kind: "item" })
   expect listing(tree, "gap") == ""
 }
 
 test "a quoted name selects just the node that has it" (name: Text) {
-  var tree = Tree<Text>.new(Node { kind: "a", tags: ["{name}x"] }, ["base"])
+  var tree = new_tree(Node { kind: "a", tags: ["{name}x"] })
   id = tree.add(:last_in(root), Node { kind: "a", tags: [name] })
   tree.add_rule(rule(".{quote(name)}", "mark", "x"))
   expect tree.value(id, "mark") == "x" and tree.value(root, "mark") is none
