@@ -1,7 +1,7 @@
 // Tests :first-child and :last-child.
 
-import cascade { Change, Node, NodeId, Reference, Rule, RuleId, Source, Tree, Work, root }
-import ./helpers { listing, named, new_tree, rule, values_of, work_of }
+import cascade { Change, Node, NodeId, Reference, Rule, RuleId, Work, root }
+import ./helpers { explained, listing, named, new_tree, rule, values_of, work_of }
 import ./sample { sample }
 
 test "the first child of each parent matches, as nodes come, move and go" {
@@ -84,17 +84,6 @@ fn list_rules() -> List<Rule<Text>> {
   ]
 }
 
-// Lists the winner and the losers for a node's only property.
-fn ranking(tree: Tree<Text>, id: NodeId) -> List<Text> {
-  [only] = tree.explain(id) else panic("expected one property")
-  [source_text(only.winner)] + only.losers.map(each => "{source_text(each.source)} {each.reason}")
-}
-
-fn source_text(source: Source<Text>) -> Text {
-  :rule(_, _, specificity) = source.origin else panic("expected a rule")
-  "{source.value else "-"} {specificity}"
-}
-
 test "a list has corners on its first and last rows, and dividers between them" {
   var tree = new_tree(Node { kind: "list" })
   rows = List.filled_by(3, _ => tree.add(:last_in(root), Node { kind: "row" }))
@@ -108,10 +97,12 @@ test "an only child is both first and last, and each counts as a tag" {
   row = tree.add(:last_in(root), Node { kind: "row" })
   tree.add_rules(list_rules())
   expect values_of(tree, row) == "corner bottom"
-  expect ranking(tree, row) == ["bottom (0, 1, 1)", "top (0, 1, 1) earlier_in_order"]
+  expect explained(tree, row)
+    == ["corner bottom on row (0, 1, 1)", "corner top on row (0, 1, 1) earlier_in_order"]
 
   tree.add_rule(rule(":first-child:last-child", "corner", "all"))
-  expect values_of(tree, row) == "corner all" and ranking(tree, row)[0] == "all (0, 2, 0)"
+  expect values_of(tree, row) == "corner all"
+  expect explained(tree, row)[0] == "corner all on row (0, 2, 0)"
   expect values_of(tree, root) == ""
 }
 
@@ -161,24 +152,25 @@ test "their rules are ranked, reported and explained like any others" {
   ])
 
   expect values_of(tree, a) == "" and values_of(tree, b) == "fill red"
-  expect ranking(tree, b) == [
-    "red (1, 0, 0)",
-    "blue (0, 1, 1) less_specific",
-    "pink (0, 1, 0) less_specific",
-    "green (0, 1, 0) less_specific",
+  expect explained(tree, b) == [
+    "fill red on total (1, 0, 0)",
+    "fill blue on total (0, 1, 1) less_specific",
+    "fill pink on total (0, 1, 0) less_specific",
+    "fill green on total (0, 1, 0) less_specific",
   ]
 
   tree.take_changes()
   tree.remove_rules(rules[..2])
   expect tree.take_changes() == [Change { node: b, property: "fill", before: "red", after: "pink" }]
-  expect ranking(tree, b) == ["pink (0, 1, 0)", "green (0, 1, 0) earlier_in_order"]
+  expect explained(tree, b)
+    == ["fill pink on total (0, 1, 0)", "fill green on total (0, 1, 0) earlier_in_order"]
 }
 
 test "the root is neither first nor last" {
   var tree = new_tree()
   tree.add_rule(rule(":first-child, :last-child", "fill", "red"))
   tree.add_rule(rule(":not( :last-child )", "gap", "1"))
-  expect values_of(tree, root) == "gap 1" and ranking(tree, root) == ["1 (0, 1, 0)"]
+  expect values_of(tree, root) == "gap 1" and explained(tree, root) == ["gap 1 on window (0, 1, 0)"]
 }
 
 test "any other spelling is refused with its column, and adds no rule" {

@@ -1,15 +1,6 @@
-import cascade { Source, Specificity, Tree }
-import ./helpers { name_of, named, rule }
+import cascade { Source, Specificity }
+import ./helpers { explained, named, rule }
 import ./sample { sample }
-
-fn summary(tree: Tree<Text>, name: Str) -> Text {
-  lines = tree.explain(named(tree, name)).map(each => {
-    losers = each.losers.map(loser => ", {loser.source.value else "-"} {loser.reason}")
-    "{each.property} {each.winner.value else "-"} on {name_of(tree, each.winner.node)}{losers.join("")}"
-  })
-
-  lines.join("; ")
-}
 
 test "the losers are listed best first, each with why it lost" {
   var tree = sample()
@@ -23,11 +14,18 @@ test "the losers are listed best first, each with why it lost" {
     rule("#b, #menu", "border", "1"),
   ])
 
-  expect summary(tree, "b")
-    == "border 1 on b; color yellow on b, orange earlier_in_order, green less_specific, red earlier_layer, blue inherited"
+  expect explained(tree, named(tree, "b")) == [
+    "border 1 on b (1, 0, 0)",
+    "color yellow on b (0, 1, 0)",
+    "color orange on b (0, 1, 0) earlier_in_order",
+    "color green on b (0, 0, 1) less_specific",
+    "color red on b (1, 0, 0) earlier_layer",
+    "color blue on menu (1, 0, 0) inherited",
+  ]
 
-  expect summary(tree, "text") == "color yellow on b"
-  expect summary(tree, "stray") == "color green on stray, black inherited"
+  expect explained(tree, named(tree, "text")) == ["color yellow on b (0, 1, 0)"]
+  expect explained(tree, named(tree, "stray"))
+    == ["color green on stray (0, 0, 1)", "color black on top (0, 0, 1) inherited"]
 }
 
 test "a rule is listed once, with the most specific of its selectors that match" {
@@ -35,7 +33,7 @@ test "a rule is listed once, with the most specific of its selectors that match"
   selector = "item, list > .done, #a"
   id = tree.add_rule(rule(selector, "color", "red", "theme"))
   [only] = tree.explain(named(tree, "text")) else panic("expected one property")
-  expect summary(tree, "b") == "color red on b"
+  expect explained(tree, named(tree, "b")) == ["color red on b (0, 1, 1)"]
   expect only.winner == Source {
     value: "red",
     node: named(tree, "b"),

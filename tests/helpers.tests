@@ -1,6 +1,6 @@
 // What the tests in this folder share, to make a small tree and to say what it has.
 
-import cascade { Node, NodeId, Rule, Tree, Work, root }
+import cascade { Node, NodeId, Rule, Source, Tree, Work, root }
 
 // Returns a tree that has only its root.
 pub fn new_tree(take root_node: Node = Node { kind: "window" }) -> Tree<Text> {
@@ -48,6 +48,33 @@ pub fn report(edit tree: Tree<Text>) -> Text {
   })
 
   lines.join(", ")
+}
+
+// Returns a line for each declaration that a node's explanations list, in their order. A loser's
+// ends with its reason, as in "color red on b (0, 1, 0) earlier_layer".
+pub fn explained(tree: Tree<Text>, id: NodeId) -> List<Text> {
+  var lines = List<Text>()
+  for each in tree.explain(id) {
+    lines.push("{each.property} {source_text(tree, each.winner)}")
+    for loser in each.losers {
+      lines.push("{each.property} {source_text(tree, loser.source)} {loser.reason}")
+    }
+  }
+
+  lines
+}
+
+// Gives the value, the node, and the specificity or "own". A reference's value is written as
+// "value(named|fallback outcome)".
+fn source_text(tree: Tree<Text>, source: Source<Text>) -> Text {
+  var value = copy (source.value else "-")
+  if source.reference is some(reference) {
+    outcome = source.outcome?.name else "lost"
+    value.add("({reference.property}|{reference.fallback else "-"} {outcome})")
+  }
+
+  origin = if source.origin is :rule(_, _, specificity) { "{specificity}" } else { "own" }
+  "{value} on {name_of(tree, source.node)} {origin}"
 }
 
 // Returns the work that an edit takes.

@@ -1,5 +1,5 @@
 import cascade { Change, Node, NodeId, Reference, Tree, Work, root }
-import ./helpers { listing, named, new_tree, rule, work_of }
+import ./helpers { explained, listing, named, new_tree, rule, work_of }
 import ./sample { sample }
 
 // Adds a button that a theme rule makes red, with a label in it, and returns the two.
@@ -28,11 +28,11 @@ test "an own declaration beats the rules of its layer, and loses to a later laye
 
   tree.set_own(button, "theme", "color", "green")
   expect tree.value(button, "color") == "green" and tree.value(label, "color") == "green"
-  [color] = tree.explain(button) else panic("expected one property")
-  expect color.winner.value == "green" and color.winner.origin == :own
-  expect color.losers.map(
-    each => (each.source.value else "-", each.source.origin == :own, each.reason)
-  ) == [("red", false, :beaten_by_own), ("blue", true, :earlier_layer)]
+  expect explained(tree, button) == [
+    "color green on save own",
+    "color red on save (1, 1, 2) beaten_by_own",
+    "color blue on save own earlier_layer",
+  ]
 
   gray = tree.add_rule(rule("button", "color", "gray", "user"))
   expect tree.value(button, "color") == "gray" and tree.value(label, "color") == "gray"

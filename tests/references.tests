@@ -1,22 +1,5 @@
-import cascade { Change, Node, NodeId, Reference, Rule, Source, Tree, root }
-import ./helpers { new_tree, rule }
-
-fn summary(tree: Tree<Text>, id: NodeId) -> Text {
-  lines = tree.explain(id).map(each => {
-    losers = each.losers.map(loser => ", {source_text(loser.source)} {loser.reason}")
-    "{each.property} {source_text(each.winner)}{losers.join("")}"
-  })
-
-  lines.join("; ")
-}
-
-// A reference is written as "value(named|fallback outcome)".
-fn source_text(source: Source<Text>) -> Text {
-  value = source.value else "-"
-  reference = source.reference else return value
-  outcome = source.outcome?.name else "lost"
-  "{value}({reference.property}|{reference.fallback else "-"} {outcome})"
-}
+import cascade { Change, Node, Reference, Rule, root }
+import ./helpers { explained, new_tree, rule }
 
 test "a reference takes the nearest palette's value, and follows it" {
   var tree = new_tree(Node { kind: "window", tags: ["light"] })
@@ -42,7 +25,11 @@ test "a reference takes the nearest palette's value, and follows it" {
 
   tree.set_own(b, "base", "fill", "pink")
   expect tree.take_changes().is_empty()
-  expect summary(tree, b) == "accent pink; fill pink, -(accent|- lost) beaten_by_own"
+  expect explained(tree, b) == [
+    "accent pink on panel own",
+    "fill pink on button own",
+    "fill -(accent|- lost) on button (0, 0, 1) beaten_by_own",
+  ]
 }
 
 test "descendants inherit the value that was found, and don't look it up again" {
@@ -52,13 +39,18 @@ test "descendants inherit the value that was found, and don't look it up again" 
   tree.set_own_reference(root, "base", "color", Reference("accent"))
   tree.set_own(child, "base", "accent", "gold")
   expect tree.value(child, "color") == "blue"
-  expect summary(tree, child) == "accent gold, blue inherited; color blue(accent|- named_value)"
-  expect tree.explain(child)[1].winner.node == root and tree.explain(child)[1].winner.origin == :own
+  expect explained(tree, child) == [
+    "accent gold on box own",
+    "accent blue on window own inherited",
+    "color blue(accent|- named_value) on window own",
+  ]
 
   tree.set_own_reference(child, "base", "color", Reference("accent"))
   expect tree.value(child, "color") == "gold"
-  expect summary(tree, child)
-    .ends_with("color gold(accent|- named_value), blue(accent|- named_value) inherited")
+  expect explained(tree, child)[2..] == [
+    "color gold(accent|- named_value) on box own",
+    "color blue(accent|- named_value) on window own inherited",
+  ]
 }
 
 test "if a reference finds nothing, only its fallback steps in" {
@@ -68,13 +60,18 @@ test "if a reference finds nothing, only its fallback steps in" {
   tree.add_rules([rule("window", "color", "black"), rule("label", "color", "green")])
   theme = tree.add_rule(Rule("theme", "label", references: [("color", Reference("brand"))]))
   expect tree.value(label, "color") is none and tree.value(icon, "color") is none
-  expect summary(tree, label) == "color -(brand|- nothing), green earlier_layer, black inherited"
+  expect explained(tree, label) == [
+    "color -(brand|- nothing) on label (0, 0, 1)",
+    "color green on label (0, 0, 1) earlier_layer",
+    "color black on window (0, 0, 1) inherited",
+  ]
+
   expect tree.explain(icon).is_empty()
 
   with_fallback = Reference<Text>.new("brand", fallback: "gray")
   tree.replace_rule(theme, Rule("theme", "label", references: [("color", with_fallback)]))
   expect tree.value(label, "color") == "gray" and tree.value(icon, "color") == "gray"
-  expect summary(tree, icon) == "color gray(brand|gray fallback)"
+  expect explained(tree, icon) == ["color gray(brand|gray fallback) on label (0, 0, 1)"]
 
   tree.set_own(label, "base", "brand", "red")
   expect tree.values(label).into_list() == [("brand", "red"), ("color", "red")]
@@ -90,8 +87,12 @@ test "a circle has no values, and a reference into it uses its fallback" {
     ("d", Reference("d", fallback: "4")),
   ]))
   expect tree.values(root).into_list() == [("c", "3")]
-  expect summary(tree, root)
-    == "a -(b|1 circle); b -(a|2 circle); c 3(a|3 fallback); d -(d|4 circle)"
+  expect explained(tree, root) == [
+    "a -(b|1 circle) on window (0, 0, 1)",
+    "b -(a|2 circle) on window (0, 0, 1)",
+    "c 3(a|3 fallback) on window (0, 0, 1)",
+    "d -(d|4 circle) on window (0, 0, 1)",
+  ]
 
   tree.take_changes()
   tree.set_own(root, "user", "b", "5")
@@ -110,11 +111,18 @@ test "a property that names itself is a circle, even if it would inherit a value
   child = tree.add(:last_in(root), Node { kind: "box" })
   tree.set_own_reference(root, "base", "color", Reference("brand", fallback: "black"))
   tree.set_own_reference(child, "base", "color", Reference("color", fallback: "gray"))
-  expect summary(tree, child) == "color -(color|gray circle), black(brand|black fallback) inherited"
+  expect explained(tree, child) == [
+    "color -(color|gray circle) on box own",
+    "color black(brand|black fallback) on window own inherited",
+  ]
 }
 
 test "a rule's references come after its plain values" {
   var tree = new_tree()
   tree.add_rule(Rule("base", "window", [("gap", "1"), ("size", "2")], [("gap", Reference("size"))]))
-  expect summary(tree, root) == "gap 2(size|- named_value), 1 earlier_in_order; size 2"
+  expect explained(tree, root) == [
+    "gap 2(size|- named_value) on window (0, 0, 1)",
+    "gap 1 on window (0, 0, 1) earlier_in_order",
+    "size 2 on window (0, 0, 1)",
+  ]
 }
