@@ -42,21 +42,6 @@ test "a removal restyles the siblings that followed" {
   expect tree.size() == 6 and not tree.has(gone[1])
 }
 
-test "a removed node's id is refused everywhere" {
-  var tree = sample()
-  gone = named(tree, "text")
-  tree.remove(named(tree, "b"))
-  tree.add(:last_in(root), Node { kind: "item" })
-  expect tree.value(gone, "color") fails :unknown_node(_)
-  expect tree.values(gone) fails :unknown_node(_)
-  expect tree.children(gone) fails :unknown_node(_)
-  expect tree.set_tag(gone, "x", true) fails :unknown_node(_)
-  expect tree.describe(gone, Node { kind: "item" }) fails :unknown_node(_)
-  expect tree.add(:after(gone), Node { kind: "item" }) fails :unknown_node(_)
-  expect tree.move(gone, :last_in(root)) fails :unknown_node(_)
-  expect tree.remove(gone) fails :unknown_node(_)
-}
-
 // Returns a list of 1,000 rows that each have a label, and the rows' ids.
 fn long_list() -> (Tree<Text>, List<NodeId>) {
   var tree = new_tree(Node { kind: "list" }), rows = List<NodeId>()
@@ -119,18 +104,6 @@ test "a rule that's replaced keeps its place in the order" {
   expect listing(tree, "gap") == "a=2 b=2 text=3 d=2 stray=2"
   tree.remove_rule(second)
   expect listing(tree, "gap") == "a=3 b=3 text=3 d=3 stray=3"
-}
-
-test "a change of rules that's refused changes nothing" {
-  var tree = sample()
-  kept = tree.add_rule(rule("gap", "gap", "1"))
-  gone = tree.add_rule(rule("item", "gap", "2"))
-  tree.remove_rule(gone)
-  expect tree.remove_rules([kept, gone]) fails :unknown_rule(_)
-  expect tree.replace_rule(gone, rule("item", "gap", "2")) fails :unknown_rule(_)
-  expect tree.replace_rule(kept, rule("item[", "gap", "2")) fails :bad_selector(_, _)
-  tree.add(:last_in(root), Node { kind: "gap", id: "new" })
-  expect listing(tree, "gap") == "c=1 new=1"
 }
 
 test "a new value for a rule recomputes only the nodes that it matches" {

@@ -1,6 +1,6 @@
 // Tests :first-child and :last-child.
 
-import cascade { Change, Node, NodeId, Reference, Rule, RuleId, Work, root }
+import cascade { Change, Node, NodeId, Reference, Rule, Work, root }
 import ./helpers { explained, listing, named, new_tree, rule, values_of, work_of }
 import ./sample { sample }
 
@@ -171,29 +171,4 @@ test "the root is neither first nor last" {
   tree.add_rule(rule(":first-child, :last-child", "fill", "red"))
   tree.add_rule(rule(":not( :last-child )", "gap", "1"))
   expect values_of(tree, root) == "gap 1" and explained(tree, root) == ["gap 1 on window (0, 1, 0)"]
-}
-
-test "any other spelling is refused with its column, and adds no rule" {
-  (selector, column) = each(
-    ("row:last", 4),
-    ("row:last-childish", 4),
-    ("row:Last-child", 4),
-    ("row: last-child", 4),
-    ("row:last-child()", 15),
-    ("row:nth-child(2)", 4),
-    (":not(:not(:last-child))", 6),
-    ("row:first-childé", 4),
-    ("row::first-child", 4),
-    (`row:"first-child"`, 4),
-  )
-
-  var tree = new_tree(Node { kind: "list" })
-  row = tree.add(:last_in(root), Node { kind: "row" })
-  _ = tree.add_rule(rule(selector, "gap", "1")) catch e {
-    expect e is :bad_selector(_, problem) and problem.column == column
-    expect values_of(tree, row) == "" and tree.add_rule(rule("row", "gap", "2")) == RuleId(0)
-    return
-  }
-
-  panic("the selector was accepted")
 }

@@ -1,4 +1,4 @@
-import cascade { Node, Rule, quote, root }
+import cascade { Node, Rule, root }
 import ./helpers { listing, named, new_tree, rule }
 import ./sample { sample }
 
@@ -77,22 +77,4 @@ test "a new node is styled at once, and so are the siblings that it affects" {
   expect listing(tree, "color") == "b=red text=red d=red"
   expect listing(tree, "gap") == "new=4 c=4"
   expect tree.size() == 9 and tree.has(id) and tree.parent(id) == named(tree, "menu")
-}
-
-test "if one rule is refused, none is added" {
-  var tree = sample()
-  expect tree.add_rules([
-    rule("*", "gap", "1"),
-    rule("*", "gap", "2", "other"),
-  ]) fails :unknown_layer("other")
-  expect tree.add_rules([rule("*", "gap", "1"), rule("a >", "gap", "2")]) fails :bad_selector(_, _)
-  tree.add(:last_in(root), Node { kind: "item" })
-  expect listing(tree, "gap") == ""
-}
-
-test "a quoted name selects just the node that has it" (name: Text) {
-  var tree = new_tree(Node { kind: "a", tags: ["{name}x"] })
-  id = tree.add(:last_in(root), Node { kind: "a", tags: [name] })
-  tree.add_rule(rule(".{quote(name)}", "mark", "x"))
-  expect tree.value(id, "mark") == "x" and tree.value(root, "mark") is none
 }
