@@ -1,5 +1,5 @@
 import cascade { Change, Node, Rule, Tree, root }
-import ./helpers { named, report, rule }
+import ./helpers { explained, named, new_tree, report, rule }
 import ./sample { sample }
 
 test "each value that's gained, changed or lost is reported once" {
@@ -48,6 +48,25 @@ test "the old value is reported even though its rule is gone" {
   expect report(edit tree) == "c gap 1>3"
   tree.remove_rule(id)
   expect report(edit tree) == "c gap 3>-"
+}
+
+test "a replaced rule is reported only when it wins or stops winning" {
+  var tree = new_tree()
+  first = tree.add_rule(rule("window", "color", "black"))
+  tree.add_rule(rule("window", "color", "red", "theme"))
+  tree.take_changes()
+
+  tree.replace_rule(first, rule("window", "color", "blue", "theme"))
+  expect report(edit tree) == ""
+  expect explained(tree, root)
+    == ["color red on window (0, 0, 1)", "color blue on window (0, 0, 1) earlier_in_order"]
+
+  tree.replace_rule(first, rule("window", "color", "blue", "user"))
+  expect report(edit tree) == "window color red>blue"
+
+  tree.replace_rule(first, Rule("user", "window"))
+  expect report(edit tree) == "window color blue>red"
+  expect explained(tree, root) == ["color red on window (0, 0, 1)"]
 }
 
 test "a value that isn't equal to itself isn't reported unless its declaration changes" {

@@ -1,12 +1,37 @@
 // Names in selectors, with and without quotes.
 
 import cascade { Node, quote, root }
-import ./helpers { new_tree, rule }
+import ./helpers { new_tree, rule, values_of }
 
 fn matches(selector: Str, node: Node) -> Bool {
   var tree = new_tree(node)
   tree.add_rule(rule(selector, "color", "red"))
   tree.value(root, "color") == "red"
+}
+
+test "an identifier needn't be unique, and an attribute called id isn't one" {
+  var tree = new_tree()
+  nodes = [
+    Node { kind: "row", id: "x" },
+    Node { kind: "row", id: "x" },
+    Node { kind: "row", attributes: Map.of_pairs([("id", "x")]) },
+  ]
+
+  ids = nodes.map(node => tree.add(:last_in(root), node))
+  tree.add_rules([rule("#x", "fill", "red"), rule("[id=x]", "gap", "1")])
+  expect ids.map(id => values_of(tree, id)) == ["fill red", "fill red", "gap 1"]
+}
+
+test "a quoted star is a name, and a fullwidth > is part of one" {
+  var tree = new_tree()
+  ids = ["*", "window\u{FF1E}row", "row"].map(kind => tree.add(:last_in(root), Node { kind }))
+  tree.add_rules([
+    rule(`"*"`, "fill", "red"),
+    rule("*", "fill", "blue"),
+    rule("window\u{FF1E}row", "gap", "1"),
+  ])
+
+  expect ids.map(id => values_of(tree, id)) == ["fill red", "fill blue, gap 1", "fill blue"]
 }
 
 test "look-alikes are ordinary in quotes, and other characters outside ASCII are anywhere" {

@@ -1,5 +1,5 @@
 import cascade { Change, Node, NodeId, Reference, Tree, Work, root }
-import ./helpers { explained, listing, named, new_tree, rule, work_of }
+import ./helpers { explained, listing, named, new_tree, report, rule, work_of }
 import ./sample { sample }
 
 // Adds a button that a theme rule makes red, with a label in it, and returns the two.
@@ -120,6 +120,21 @@ test "setting what's already set does no work, but a reference never equals a pl
 
   tree.set_own(root, "base", "color", "pink")
   expect own_of(tree, root) == "base color pink, user brand red, user color pink"
+}
+
+test "one that's cleared and set again isn't reported, and one that's set twice is, once" {
+  var tree = new_tree()
+  tree.add(:last_in(root), Node { kind: "row" })
+  tree.set_own(root, "user", "color", "red")
+  tree.take_changes()
+
+  tree.clear_own(root, "user", "color")
+  tree.set_own(root, "user", "color", "red")
+  expect report(edit tree) == ""
+
+  tree.set_own(root, "user", "color", "blue")
+  expect work_of(edit tree, (edit it) => it.set_own(root, "user", "color", "blue")) == Work {}
+  expect report(edit tree) == "window color red>blue, row color red>blue"
 }
 
 test "0.0 stays when -0.0 is set, and a NaN is new each time, as in a report" {

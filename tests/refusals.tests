@@ -1,6 +1,6 @@
 // What's refused, what the refusal says, and that it changes nothing.
 
-import cascade { Node, NodeError, NodeId, RuleError, RuleId, root }
+import cascade { Node, NodeError, NodeId, RuleError, RuleId, Tree, root }
 import scan { ParseError }
 import ./helpers { listing, named, new_tree, rule }
 import ./sample { sample }
@@ -53,6 +53,13 @@ test "a change of rules that's refused changes nothing" {
   expect listing(tree, "gap") == "c=1 new=1"
 }
 
+test "a tree may have no layers, and then a rule is refused for its layer before its selector" {
+  var tree = Tree<Text>.new(Node { kind: "window" }, [], inherited: ["color", "color"])
+  tree.add(:last_in(root), Node { kind: "row" })
+  expect tree.add_rules([]).is_empty() and tree.take_changes().is_empty()
+  expect tree.add_rule(rule("row >", "gap", "1")) fails :unknown_layer("base")
+}
+
 // Offers a selector that has to be refused, alone and after a good one, and checks that no rule is
 // added. Returns the mistake, and the refusal's whole message.
 fn refusal_of(selector: Str) -> (ParseError, Text) {
@@ -103,4 +110,12 @@ test "a look-alike is refused, with its column and its code point" {
 
   (mistake, message) = refusal_of(selector)
   expect mistake.column == column and message.contains(code_point)
+}
+
+test "a mistake in a selector of several lines is refused with its line" {
+  (_, message) = refusal_of("list,\n  row > > label")
+  expect message.ends_with(": expected a selector, on line 2, column 9")
+
+  (mistake, _) = refusal_of("list,\nrow\u{A0}label")
+  expect mistake.line == 2 and mistake.column == 4 and mistake.message.contains("U+00A0")
 }
