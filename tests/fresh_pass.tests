@@ -1,20 +1,15 @@
 // Makes the same random edits to a Tree and to the model, and compares them after each.
 
-import cascade {
-  Change, Declared, Node, NodeId, OwnDeclaration, Place, Reason, Reference, Rule, RuleId, Source,
-  Tree, root,
-}
+import cascade { Declared, Node, NodeId, Place, Reference, Rule, RuleId, Tree, root }
 import random { Rng }
 import ./model {
-  Check, Entrant, Model, Part, Placed, PlainOwn, PlainRule, inheritable, layers, parts_text,
-  properties,
+  Check, Model, Part, PlainRule, Snapshot, inheritable, layers, parts_text, properties,
 }
 
 type World {
   tree: Tree<Int>,
   model: Model,
   rng: Rng,
-  versions: Int = 0,
   reported: Snapshot = Map(),
   removed_nodes: List<NodeId> = [],
   removed_rules: List<RuleId> = [],
@@ -22,9 +17,6 @@ type World {
   // has :last-child, also those that it put a last child after, or took one from after.
   disturbed: List<NodeId> = [],
 }
-
-// The model's values, by node and property.
-type Snapshot = Map<(NodeId, Text), Int>
 
 // All that a node's values are worked out from: the selectors that match it, as a rule's version
 // and a position in its list, the versions of its own declarations, and where each value that it
@@ -98,8 +90,7 @@ fn World.new(seed: u64) -> World {
   var rng = random.new(seed)
   node = random_node(edit rng)
   tree = Tree<Int>.new(node, layers, inheritable)
-  model = Model { nodes: Map.of_pairs([(root, Placed { node, parent: none })]) }
-  var world = World { tree, model, rng }
+  var world = World { tree, model: Model.new(node), rng }
   for _ in 0..3 { world.add_rules() }
   for _ in 0..12 { world.add_node() }
   world
@@ -129,32 +120,26 @@ fn World.random_edit(edit self) {
 fn World.add_node(edit self) {
   place = @random_place()
   node = random_node(edit @rng)
-  if @model.parent_at(place) is none {
-    expect @tree.add(place, node) fails :beside_root
+  if @model.refusal_to_add(place) is some(refusal) {
+    expect @tree.add(place, node) fails refusal
     return
   }
 
   id = @tree.add(place, node)
   expect not @model.nodes.has(id) and not @removed_nodes.has(id)
-  @model.nodes[id] = Placed { node, parent: none }
-  @model.put(id, place)
+  @model.add(id, place, node)
   @disturb([id, @neighbor(id)])
 }
 
 fn World.move_node(edit self) {
   id = @random_id()
   place = @random_place()
-  parent = @model.parent_at(place) else {
-    expect @tree.move(id, place) fails :beside_root
-    return
-  }
-
-  if parent == id or @model.ancestors(parent).has(id) {
-    expect @tree.move(id, place) fails :inside_itself
+  if @model.refusal_to_move(id, place) is some(refusal) {
+    expect @tree.move(id, place) fails refusal
   } else {
     @tree.move(id, place)
     old_neighbor = @neighbor(id)
-    @model.put(id, place)
+    @model.move(id, place)
     @disturb([id, old_neighbor, @neighbor(id)])
   }
 }
@@ -176,7 +161,7 @@ fn World.describe_node(edit self) {
   node = random_node(edit @rng)
   @tree.describe(id, node)
   @disturb([id])
-  @model.nodes[id].node = node
+  @model.describe(id, node)
 }
 
 fn World.set_tag(edit self) {
@@ -185,23 +170,16 @@ fn World.set_tag(edit self) {
   is_on = @rng.below(2) == 0
   @tree.set_tag(id, tag, is_on)
   @disturb([id])
-  edit tags = @model.nodes[id].node.tags
-  if not is_on { tags = tags.filter(each => each != tag) }
-  if is_on and not tags.has(tag) { tags.push(tag) }
+  @model.set_tag(id, tag, is_on)
 }
 
 fn World.set_attribute(edit self) {
   id = @random_id()
   name = random_name(edit @rng)
+  value: Text? = if @rng.below(3) == 0 { none } else { random_value(edit @rng) }
+  @tree.set_attribute(id, name, value)
   @disturb([id])
-  if @rng.below(3) == 0 {
-    @tree.set_attribute(id, name, none)
-    @model.nodes[id].node.attributes.retain((each, _) => each != name)
-  } else {
-    value = random_value(edit @rng)
-    @tree.set_attribute(id, name, value)
-    @model.nodes[id].node.attributes[name] = value
-  }
+  @model.set_attribute(id, name, value)
 }
 
 fn World.set_any_own(edit self) {
@@ -236,16 +214,7 @@ fn World.set_own(edit self, id: NodeId, layer: Int, property: Str, declared: Dec
     }
   }
 
-  @versions += 1
-  edit own = @model.nodes[id].own
-  if own.any(
-    each => each.layer == layer and each.property == property and each.declared == declared
-  ) {
-    return
-  }
-
-  own.retain(each => (each.layer, each.property) != (layer, property))
-  own.push(PlainOwn { version: @versions, layer, property, declared })
+  @model.set_own(id, layer, property, declared)
 }
 
 // It mostly picks a declaration that's there.
@@ -259,7 +228,7 @@ fn World.clear_own(edit self) {
   (id, layer, property) = slots[@rng.below(slots.size)]
   expect @tree.clear_own(id, "other", property) fails :unknown_layer("other")
   @tree.clear_own(id, layers[layer], property)
-  @model.nodes[id].own.retain(each => (each.layer, each.property) != (layer, property))
+  @model.clear_own(id, layer, property)
 }
 
 // The model is left alone by each refusal, so the next comparison shows that the tree was too.
@@ -320,22 +289,22 @@ fn World.add_rules(edit self) {
   rules = List.filled_by(1 + @rng.below(3), _ => @random_rule())
   ids = @tree.add_rules(rules.map(rule => real_rule(rule)))
   expect not ids.any(id => @removed_rules.has(id))
-  for at, id in ids { @model.rules.push((id, rules[at])) }
+  for at, id in ids { @model.add_rule(id, rules[at]) }
 }
 
 fn World.replace_rule(edit self) {
   if @model.rules.is_empty() { return }
-  at = @rng.below(@model.rules.size)
+  (id, previous) = copy @model.rules[@rng.below(@model.rules.size)]
   var rule = @random_rule()
-  if @rng.below(2) == 0 { rule.selectors = @model.rules[at].1.selectors }
-  @tree.replace_rule(@model.rules[at].0, real_rule(rule))
-  @model.rules[at].1 = rule
+  if @rng.below(2) == 0 { rule.selectors = previous.selectors }
+  @tree.replace_rule(id, real_rule(rule))
+  @model.replace_rule(id, rule)
 }
 
 fn World.remove_rules(edit self) {
   ids = @model.rules.map(entry => entry.0).filter(_ => @rng.below(4) == 0)
   @tree.remove_rules(ids)
-  @model.rules.retain(entry => not ids.has(entry.0))
+  @model.remove_rules(ids)
   @removed_rules.append(ids)
 }
 
@@ -347,104 +316,22 @@ fn World.neighbor(self, id: NodeId) -> NodeId? {
 
 // Compares all the nodes, and now and then a report.
 fn World.compare(edit self) {
-  values = @compare_nodes()
-  if @rng.below(3) == 0 {
-    expect @tree.take_changes() == @changes_between(@reported, values)
-    @reported = values
-  }
-}
-
-fn World.compare_nodes(self) -> Snapshot {
-  var snapshot: Snapshot = Map()
   expect @tree.size() == @model.nodes.size
   for id, placed in @model.nodes {
     expect @tree.parent(id) == placed.parent and @tree.children(id) == placed.children
-    expect @tree.node(id) == placed.node and @tree.own_declarations(id) == listed(placed.own)
-    var values = Map<Text, Int>(), explained = 0
-    explanations = @tree.explain(id)
-    for property in properties {
-      value = @model.found(id, property)?.value
-      expect @tree.value(id, property) == value
-      if value is some(number) {
-        values[property] = number
-        snapshot[(id, property)] = number
-      }
+    expect @tree.node(id) == placed.node
+    expect @tree.own_declarations(id) == @model.own_declarations(id)
+    expect @tree.explain(id) == @model.explain(id)
 
-      entrants = @model.entrants(id, property)
-      winner = entrants.first() else continue
-      explanation = explanations[explained]
-      explained += 1
-      expect explanation.property == property and is_same(explanation.winner, winner)
-      expect @has_value_of(explanation.winner, winner, property, has_won: true)
-      expect explanation.losers.size == entrants.size - 1
-      for at, loser in explanation.losers {
-        entrant = entrants[at + 1]
-        expect is_same(loser.source, entrant) and loser.reason == reason_for(winner, entrant)
-        expect @has_value_of(loser.source, entrant, property, has_won: entrant.node != id)
-      }
-    }
-
-    expect @tree.values(id) == values and explanations.size == explained
+    values = @model.values(id)
+    expect @tree.values(id) == values
+    for property in properties { expect @tree.value(id, property) == values.get(property) }
   }
 
-  snapshot
-}
-
-// `has_won` says whether the declaration won on the node that it's on.
-fn World.has_value_of(
-  self,
-  source: Source<Int>,
-  entrant: Entrant,
-  property: Str,
-  has_won: Bool,
-) -> Bool {
-  match entrant.declared {
-    :value(value) => source.value == value and source.reference is none and source.outcome is none
-    :reference(reference) if has_won => source.reference == reference
-      and source.value == @model.found(entrant.node, property)?.value
-      and source.outcome == @model.outcome(entrant.node, property)
-    :reference(reference) =>
-      source.reference == reference and source.value is none and source.outcome is none
+  if @rng.below(3) == 0 {
+    expect @tree.take_changes() == @model.changes_since(@reported)
+    @reported = @model.snapshot()
   }
-}
-
-fn listed(own: [PlainOwn]) -> List<OwnDeclaration<Int>> {
-  own.sorted_by(each => (each.layer, each.property[..])).map(each => OwnDeclaration {
-    layer: layers[each.layer],
-    property: each.property,
-    declared: each.declared,
-  })
-}
-
-fn is_same(source: Source<Int>, entrant: Entrant) -> Bool {
-  has_origin = match source.origin {
-    :own => entrant.rule is none
-    :rule(rule, selector, counts) => entrant.rule == rule
-      and selector == entrant.selector
-      and (Int(counts.identifiers), Int(counts.tags), Int(counts.kinds)) == entrant.specificity
-  }
-
-  has_origin and source.node == entrant.node and source.layer == layers[entrant.layer]
-}
-
-fn reason_for(winner: Entrant, loser: Entrant) -> Reason {
-  if loser.node != winner.node { return :inherited }
-  if loser.layer < winner.layer { return :earlier_layer }
-  if winner.rule is none { return :beaten_by_own }
-  if loser.specificity < winner.specificity { :less_specific } else { :earlier_in_order }
-}
-
-fn World.changes_between(self, earlier: Snapshot, later: Snapshot) -> List<Change<Int>> {
-  var changes = List<Change<Int>>()
-  for node in @model.nodes.keys().sorted() {
-    for property in properties {
-      before = earlier.get((node, property))
-      after = later.get((node, property))
-      if before != after { changes.push(Change { node, property, before, after }) }
-    }
-  }
-
-  changes
 }
 
 fn World.causes(self) -> Map<NodeId, Causes> {
@@ -505,10 +392,8 @@ fn World.place_at(edit self, id: NodeId) -> Place {
 }
 
 fn World.random_rule(edit self) -> PlainRule {
-  @versions += 1
   edit rng = @rng
   PlainRule {
-    version: @versions,
     layer: rng.below(layers.size),
     selectors: List.filled_by(
       1 + rng.below(2),
