@@ -17,6 +17,7 @@ import ./src/explain as explaining
 import ./src/impossible { impossible }
 import ./src/meaning { is_cascaded, values_are_cascaded, values_are_current }
 import ./src/node as nodes
+import ./src/records
 import ./src/report { differs }
 import ./src/rulebook { Touched }
 import ./src/selector as selectors
@@ -28,7 +29,7 @@ import ./src/values as ranking
 
 // No call takes these five. They're only public because the claims about a Node or a Rule name
 // them.
-pub type Declaration<V: Owned> = sheet.Declaration<V>
+pub type Declaration<V: Owned> = records.Declaration<V>
 pub type Condition = nodes.Condition
 pub type Ends = nodes.Ends
 pub type Pattern = nodes.Pattern
@@ -48,17 +49,17 @@ pub type Place = shape.Place
 // Make one with `Rule(layer, selector, [(property, value), …])`. To have properties refer to
 // others, add `references: [(property, reference), …]`, which count as coming after the plain
 // values.
-pub type Rule<V: Owned> = sheet.Rule<V>
+pub type Rule<V: Owned> = records.Rule<V>
 
 // Stands for the value that another `property` has on the same node, or else for the `fallback`.
 // Make one with `Reference(property)` or `Reference(property, fallback: value)`.
-pub type Reference<V: Owned> = sheet.Reference<V>
+pub type Reference<V: Owned> = records.Reference<V>
 
 // Either `:value(value)` or `:reference(reference)`.
-pub type Declared<V: Owned> = sheet.Declared<V>
+pub type Declared<V: Owned> = records.Declared<V>
 
 // A declaration that a node has of its own: its `layer`, its `property` and what's `declared`.
-pub type OwnDeclaration<V: Owned> = sheet.OwnDeclaration<V>
+pub type OwnDeclaration<V: Owned> = records.OwnDeclaration<V>
 
 // A `node`'s `property`, with its value `before` and `after`, either of which may be none.
 pub type Change<V: Owned> = report.Change<V>
@@ -91,7 +92,7 @@ pub type Work = styling.Work
 
 pub type Specificity = selectors.Specificity
 pub type NodeError = shape.NodeError
-pub type RuleError = sheet.RuleError
+pub type RuleError = records.RuleError
 
 // The node that a tree starts with.
 pub const root: NodeId = shape.root

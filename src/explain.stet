@@ -7,10 +7,11 @@ import ./meaning {
   all_are_current, candidates_of, is_styled_by, inherits_from_parent, values_are_current,
   values_are_settled,
 }
+import ./records { Reference }
 import ./references { Pointer, References, outside_circles }
 import ./selector { Specificity }
 import ./shape { NodeError, NodeId }
-import ./sheet { Reference, Sheet }
+import ./sheet { Sheet }
 import ./styled { Styled }
 import ./values { Candidate, DeclarationId, PropertyId, RuleId, Values, declares, first_ones_win }
 

@@ -4,6 +4,7 @@
 part proofs/meaning
 
 import ./node { Condition, Ends, Test }
+import ./records { Declared }
 import ./references {
   References, Steps, chain_gets_shorter, chain_size, comes_back, is_in_circle,
   only_references_circle, reached,
@@ -12,8 +13,8 @@ import ./rulebook { Rulebook, leads_to }
 import ./selector { Lead, Relation, Selector }
 import ./shape { NodeId, Shape, root, row_has_ends }
 import ./sheet {
-  Declared, Entrant, Sheet, Slot, own_has_slot, own_is_filed, entrant_is_filed,
-  candidate_has_entrant, candidates_are_current,
+  Entrant, Sheet, Slot, own_has_slot, own_is_filed, entrant_is_filed, candidate_has_entrant,
+  candidates_are_current,
 }
 import ./steps { Link, Match, StepId }
 import ./styled { Styled }

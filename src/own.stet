@@ -2,8 +2,6 @@
 
 part of sheet
 
-pub data OwnDeclaration<V: Owned> { layer: Text, property: Text, declared: Declared<V> }
-
 // A node has one declaration at most for each slot.
 pub data Slot { layer: Size, property: Text }
 

@@ -3,8 +3,8 @@
 
 part own, proofs/own, proofs/sheet
 
-import scan { ParseError }
 import ./impossible { impossible }
+import ./records { Declaration, Declared, OwnDeclaration, Rule, RuleError, declarations_of }
 import ./references { Pointer }
 import ./rulebook { Rulebook, Touched }
 import ./selector { Selector }
@@ -12,59 +12,6 @@ import ./shape { NodeId }
 import ./steps { StepId }
 import ./syntax
 import ./values { Candidate, DeclarationId, PropertyId, Rank, RuleId, Values }
-
-// Each declaration is a property and its value. The references count as coming after them.
-pub data Rule<V: Owned> {
-  layer: Text,
-  selector: Text,
-  declarations: List<(Text, V)>,
-  references: List<(Text, Reference<V>)> = [],
-}
-
-pub fn Rule.new(
-  layer: Str,
-  selector: Str,
-  take declarations: List<(Text, V)> = [],
-  take references: List<(Text, Reference<V>)> = [],
-) -> Rule<V> {
-  Rule { layer, selector, declarations, references }
-}
-
-// Stands for the value that `property` has on the same node.
-pub data Reference<V: Owned> { property: Text, fallback: V? = none }
-
-pub fn Reference.new(property: Str, take fallback: V? = none) -> Reference<V> {
-  Reference { property, fallback }
-}
-
-pub type Declared<V: Owned> = value(V) | reference(Reference<V>)
-
-pub type RuleError =
-  | repeated_layer(Text)
-  | unknown_layer(Text)
-  | bad_selector(Text, ParseError)
-  | unknown_rule(RuleId)
-
-pub RuleError is Shown {
-  fn text(self) -> Text {
-    match self {
-      :repeated_layer(name) => "the layer {syntax.quote(name)} is listed twice"
-      :unknown_layer(name) => "there's no layer {syntax.quote(name)}"
-      :bad_selector(text, problem) => "can't read the selector {syntax.quote(text)}: {problem}"
-      :unknown_rule(id) => "rule {id} isn't in the tree"
-    }
-  }
-}
-
-pub data Declaration<V: Owned> { property: Text, declared: Declared<V> }
-
-// Returns a plain declaration's value, or a reference's fallback.
-pub fn Declaration.held(self) -> read V? {
-  match @declared {
-    :value(value) => value
-    :reference(reference) => reference.fallback
-  }
-}
 
 // A declaration that has been stored, as the rest of the package knows it.
 data Numbered { id: DeclarationId, property: PropertyId, pointer: Pointer? }
@@ -248,18 +195,9 @@ pub fn Sheet.check_rule(self, take rule: Rule<V>) -> Checked<V> fails RuleError 
 
   layer = @layers.position(rule.layer) else fail :unknown_layer(rule.layer)
   selectors = syntax.parse(rule.selector) catch e { fail RuleError.bad_selector(rule.selector, e) }
+
   declarations = declarations_of(rule)
   Checked { rule, layer, selectors, declarations }
-}
-
-fn declarations_of<V: Owned + Copy>(rule: Rule<V>) -> List<Declaration<V>> {
-  claim rule.lists(result)
-
-  rule.declarations.map(((property, value)) => Declaration { property, declared: :value(value) })
-    + rule.references.map(((property, reference)) => Declaration {
-      property,
-      declared: :reference(reference),
-    })
 }
 
 pub fn Sheet.check_rules(self, rules: [Rule<V>]) -> List<Checked<V>> fails RuleError {
@@ -577,21 +515,6 @@ fn number_of(edit properties: Set<Text>, name: Str) -> PropertyId {
 // The claims are written in terms of these definitions, which are never compiled.
 
 pub spec fn Sheet.rule(self, id: RuleId) -> Checked<V>? { @rules.get(id)?.source }
-
-// Whether these are a rule's plain values, and then its references.
-pub spec fn Rule.lists(self, all: [Declaration<V>]) -> Bool {
-  opaque
-  all.size == @declarations.size + @references.size and every at, each in all {
-    match each.declared {
-      :value(value) => @declarations.get(at) is some(given)
-        and given.0 == each.property
-        and identical(given.1, value)
-      :reference(reference) => @references.get(at - @declarations.size) is some(given)
-        and given.0 == each.property
-        and identical(given.1, reference)
-    }
-  }
-}
 
 pub spec fn Sheet.accepts(self, rule: Rule<V>) -> Bool {
   opaque
