@@ -139,8 +139,6 @@ pub spec fn Sheet.own_candidate(self, node: NodeId, slot: Slot) -> Candidate? {
 
 pub spec fn Sheet.own_list(self, node: NodeId) -> [Candidate] { candidates_in(@own.get(node)) }
 
-pub spec fn Sheet.has_layer(self, name: Str) -> Bool { @layers.has(name) }
-
 pub spec fn Sheet.has_own_of(self, other: Sheet<V>) -> Bool { identical(@own, other.own) }
 
 // Whether the own declarations are those of `before`, but for this one.
