@@ -8,14 +8,14 @@ pub type Checked<V: Owned> {
   pub readonly layer: Size,
   pub readonly selectors: List<Selector>,
   // The rule's plain values, and then its references.
-  pub readonly declarations: List<Declaration<V>>,
+  pub readonly all_declarations: List<Declaration<V>>,
 }
-  claim @rule.lists(@declarations)
+  claim @rule.lists(@all_declarations)
 
 type Filed<V: Owned> {
   selector: Text,
   subjects: List<StepId>,
-  declarations: Set<DeclarationId>,
+  declaration_ids: Set<DeclarationId>,
   // What the rule was filed from, the number of its first declaration, and each selector's
   // candidates. Only proofs have these.
   source: ProofOnly<Checked<V>>,
@@ -37,8 +37,8 @@ pub fn Sheet.check_rule(self, take rule: Rule<V>) -> Checked<V> fails RuleError 
   layer = @layers.position(rule.layer) else fail :unknown_layer(rule.layer)
   selectors = syntax.parse(rule.selector) catch e { fail RuleError.bad_selector(rule.selector, e) }
 
-  declarations = declarations_of(rule)
-  Checked { rule, layer, selectors, declarations }
+  all_declarations = declarations_of(rule)
+  Checked { rule, layer, selectors, all_declarations }
 }
 
 pub fn Sheet.check_rules(self, rules: [Rule<V>]) -> List<Checked<V>> fails RuleError {
@@ -130,7 +130,7 @@ fn Sheet.file(edit self, rule: RuleId, checked: Checked<V>, edit touched: Touche
   claim identical(result.source, checked) and result.has_no_own(@own)
   claim Int(result.first) == old @next_declaration and result.end() == @next_declaration
   claim result.is_ranked(rule, @properties.keys())
-  claim result.is_booked(@book) and result.is_declared(@declarations)
+  claim result.is_booked(@book) and result.is_declared(@store)
   claim every step: StepId {
     every each in @book.brought_by(step) {
       (old @book).brought_by(step).has(each)
@@ -139,7 +139,7 @@ fn Sheet.file(edit self, rule: RuleId, checked: Checked<V>, edit touched: Touche
   }
 
   first: ProofOnly<DeclarationId> = proof_only(DeclarationId(@next_declaration))
-  numbered = @declare_all(checked.declarations)
+  numbered = @declare_all(checked.all_declarations)
 
   // Each selector of a list has a specificity of its own.
   var subjects = List<StepId>()
@@ -181,9 +181,9 @@ fn Sheet.file(edit self, rule: RuleId, checked: Checked<V>, edit touched: Touche
     spec brought = brought + [candidates]
   }
 
-  declarations = Set.of(numbered.map(each => each.id))
+  declaration_ids = Set.of(numbered.map(each => each.id))
   prove every id: DeclarationId {
-    declarations.has(id) == (first <= id and Int(id) < @next_declaration)
+    declaration_ids.has(id) == (first <= id and Int(id) < @next_declaration)
   } by {
     prove if first <= id and Int(id) < @next_declaration { numbered[Int(id) - Int(first)].id == id }
   }
@@ -191,7 +191,7 @@ fn Sheet.file(edit self, rule: RuleId, checked: Checked<V>, edit touched: Touche
   Filed {
     selector: checked.rule.selector,
     subjects,
-    declarations,
+    declaration_ids,
     source: proof_only(checked),
     first,
     candidates: proof_only(brought),
@@ -203,7 +203,7 @@ fn Sheet.unfile(edit self, filed: Filed<V>, edit touched: Touched) {
     @book.endings(step) >= endings_in(@rules, step) + filed.subjects.count_of(step)
   }
 
-  proved require every id: DeclarationId { filed.declarations.has(id) == filed.owns(id) }
+  proved require every id: DeclarationId { filed.declaration_ids.has(id) == filed.owns(id) }
   proved require every _, other in @rules { filed.is_apart_from(other) }
   proved require filed.has_no_own(@own)
   claim identical(@rules, old @rules)
@@ -226,12 +226,12 @@ fn Sheet.unfile(edit self, filed: Filed<V>, edit touched: Touched) {
     }
 
     spec before = @book
-    @book.remove(subject, filed.declarations, edit touched)
+    @book.remove(subject, filed.declaration_ids, edit touched)
     prove every step: StepId { @book.endings(step) >= endings_in(@rules, step) }
     proof stay_booked(@rules, @properties.keys(), before, @book, filed, subject)
   }
 
-  for id in filed.declarations {
+  for id in filed.declaration_ids {
     invariant @keeps(old self)
 
     prove every _, other in @rules { not other.owns(id) }
@@ -309,5 +309,5 @@ pub spec fn Sheet.selector(self, entrant: Entrant) -> Selector? {
 }
 
 pub spec fn Sheet.declared_by(self, entrant: Entrant) -> Declared<V>? {
-  @rule(entrant.rule)?.declarations.get(entrant.position)?.declared
+  @rule(entrant.rule)?.all_declarations.get(entrant.position)?.declared
 }

@@ -168,7 +168,7 @@ pub spec fn applies<V: Owned + Copy>(
 ) -> Bool {
   opaque
   sheet.rule(entrant.rule) is some(checked)
-    and checked.declarations.get(entrant.position)?.property == property
+    and checked.all_declarations.get(entrant.position)?.property == property
     and checked.selectors.get(entrant.selector) is some(selector)
     and describes(selector, tree, id)
 }

@@ -34,7 +34,7 @@ pub fn Sheet.own_declarations(self, node: NodeId) -> List<OwnDeclaration<V>> {
   prove every slot, own in slots {
     identical(own_entry(@own, node, slot), some(own))
       and slot.layer < @layers.size
-      and @declarations.has(own.id())
+      and @store.has(own.id())
   }
 
   // Looking the slots up once they're sorted is slow to prove, and each release proves this again.

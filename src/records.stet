@@ -4,7 +4,8 @@ import scan { ParseError }
 import ./syntax
 import ./values { RuleId }
 
-// Each declaration is a property and its value. The references count as coming after them.
+// `declarations` has just the plain ones, each a property and its value. The references count as
+// coming after them.
 pub data Rule<V: Owned> {
   layer: Text,
   selector: Text,

@@ -21,7 +21,8 @@ pub type Sheet<V: Owned + Copy> {
   properties: Set<Text>,
   rules: Map<RuleId, Filed<V>> = Map(),
   own: OwnByNode<V> = Map(),
-  declarations: Map<DeclarationId, Declaration<V>> = Map(),
+  // The declarations of all the rules and nodes, and the retired ones.
+  store: Map<DeclarationId, Declaration<V>> = Map(),
   next_rule: Int = 0,
   next_declaration: Int = 0,
   // The next report may need the old value of a declaration that has been removed, but only if the
@@ -38,7 +39,7 @@ pub type Sheet<V: Owned + Copy> {
     @layers.keys().get(filed.source.layer) == filed.source.rule.layer
   }
   claim every _, filed in @rules { filed.is_booked(@book) }
-  claim every _, filed in @rules { filed.is_declared(@declarations) }
+  claim every _, filed in @rules { filed.is_declared(@store) }
   // A declaration has one rule at most, and a retired one has none.
   claim every id, filed in @rules {
     every other_id, other in @rules { id == other_id or filed.is_apart_from(other) }
@@ -48,7 +49,7 @@ pub type Sheet<V: Owned + Copy> {
   }
   claim every _, filed in @rules { filed.end() <= @next_declaration }
   // The same goes for the nodes' own declarations.
-  claim are_own_stored(@own, @declarations, @properties.keys(), @layers.size)
+  claim are_own_stored(@own, @store, @properties.keys(), @layers.size)
   claim are_own_apart(@own)
   claim every id: DeclarationId {
     not is_own(@own, id) or (Int(id) < @next_declaration and not @retired.has(id))

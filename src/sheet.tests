@@ -37,9 +37,9 @@ test "a rule that keeps being replaced takes no more room, with or without repor
     rules.replace(id, rules.check_rule(Rule("base", "a", [("gap", gap)])), edit touched)
   }
 
-  expect rules.declarations.map((_, declared) => declared.held() else -1).sorted() == [0, 99]
+  expect rules.store.map((_, declared) => declared.held() else -1).sorted() == [0, 99]
   rules.mark_reported()
-  expect rules.declarations.size == 1
+  expect rules.store.size == 1
 }
 
 test "an own declaration's value is freed once it's replaced, cleared or its node is removed" {
@@ -48,7 +48,7 @@ test "an own declaration's value is freed once it's replaced, cleared or its nod
   rules.set_own(first, rules.slot("base", "gap"), :value(0))
   rules.mark_reported()
   for gap in 1..100 { rules.set_own(first, rules.slot("base", "gap"), :value(gap)) }
-  expect rules.declarations.map((_, declared) => declared.held() else -1).sorted() == [0, 99]
+  expect rules.store.map((_, declared) => declared.held() else -1).sorted() == [0, 99]
 
   rules.set_own(second, rules.slot("base", "gap"), :value(1))
   rules.set_own(second, rules.slot("theme", "gap"), :value(2))
@@ -56,5 +56,5 @@ test "an own declaration's value is freed once it's replaced, cleared or its nod
   expect rules.clear_own(first, rules.slot("base", "gap"))
   rules.forget([second])
   rules.mark_reported()
-  expect rules.declarations.is_empty() and rules.own.is_empty()
+  expect rules.store.is_empty() and rules.own.is_empty()
 }

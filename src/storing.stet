@@ -9,7 +9,7 @@ data Numbered { id: DeclarationId, property: PropertyId, pointer: Pointer? }
 pub fn Sheet.declaration(self, id: DeclarationId) -> read Declaration<V> {
   proved require @stored(id) is not none
 
-  @declarations.get(id) else impossible()
+  @store.get(id) else impossible()
 }
 
 // Gives each of a rule's declarations a number, and each of their properties that has none yet.
@@ -19,7 +19,7 @@ fn Sheet.declare_all(edit self, declarations: [Declaration<V>]) -> List<Numbered
   claim every at, each in result {
     Int(each.id) == old @next_declaration + at
       and is_numbered(declarations[at], each.property, each.pointer, @properties.keys())
-      and is_stored(@declarations, each.id, declarations[at])
+      and is_stored(@store, each.id, declarations[at])
   }
 
   var numbered = List<Numbered>()
@@ -30,7 +30,7 @@ fn Sheet.declare_all(edit self, declarations: [Declaration<V>]) -> List<Numbered
     invariant every at, each in numbered {
       Int(each.id) == old @next_declaration + at
         and is_numbered(declarations[at], each.property, each.pointer, @properties.keys())
-        and is_stored(@declarations, each.id, declarations[at])
+        and is_stored(@store, each.id, declarations[at])
     }
 
     numbered.push(@declare(declaration))
@@ -43,10 +43,7 @@ fn Sheet.declare(edit self, take declaration: Declaration<V>) -> Numbered {
   claim Int(result.id) == old @next_declaration and @next_declaration == old @next_declaration + 1
   claim is_numbered(declaration, result.property, result.pointer, @properties.keys())
   claim every id: DeclarationId {
-    identical(
-      @declarations.get(id),
-      if id == result.id { declaration } else { (old @declarations).get(id) },
-    )
+    identical(@store.get(id), if id == result.id { declaration } else { (old @store).get(id) })
   }
 
   property = number_of(edit @properties, declaration.property)
@@ -60,12 +57,12 @@ fn Sheet.declare(edit self, take declaration: Declaration<V>) -> Numbered {
 
   id = DeclarationId(@next_declaration)
   @next_declaration += 1
-  @declarations[id] = declaration
+  @store[id] = declaration
   proof stay_ranked(@rules, (old @properties).keys(), @properties.keys())
   proof own_stay_stored(
     @own,
-    old @declarations,
-    @declarations,
+    old @store,
+    @store,
     (old @properties).keys(),
     @properties.keys(),
     @layers.size,
@@ -77,12 +74,12 @@ fn Sheet.declare(edit self, take declaration: Declaration<V>) -> Numbered {
 fn Sheet.retire(edit self, id: DeclarationId) {
   proved require not is_own(@own, id), every _, filed in @rules { not filed.owns(id) }
 
-  if id < @first_unreported { @retired.push(id) } else { @declarations.swap_remove(id) }
-  proof stay_declared(@rules, old @declarations, @declarations, id)
+  if id < @first_unreported { @retired.push(id) } else { @store.swap_remove(id) }
+  proof stay_declared(@rules, old @store, @store, id)
   proof own_stay_stored(
     @own,
-    old @declarations,
-    @declarations,
+    old @store,
+    @store,
     @properties.keys(),
     @properties.keys(),
     @layers.size,
@@ -98,20 +95,20 @@ pub fn Sheet.mark_reported(edit self) {
   while @retired.pop() is some(id) {
     invariant every each in @retired { (old @retired).has(each) }
     invariant every each: DeclarationId {
-      (old @retired).has(each) or identical(@declarations.get(each), (old @declarations).get(each))
+      (old @retired).has(each) or identical(@store.get(each), (old @store).get(each))
     }
 
-    spec stored = @declarations
-    @declarations.swap_remove(id)
+    spec stored = @store
+    @store.swap_remove(id)
     proof own_stay_stored(
       @own,
       stored,
-      @declarations,
+      @store,
       @properties.keys(),
       @properties.keys(),
       @layers.size,
     )
-    proof stay_declared(@rules, stored, @declarations, id)
+    proof stay_declared(@rules, stored, @store, id)
   }
 
   @first_unreported = DeclarationId(@next_declaration)
@@ -119,7 +116,7 @@ pub fn Sheet.mark_reported(edit self) {
 
 // The claims are written in terms of these definitions, which are never compiled.
 
-pub spec fn Sheet.stored(self, id: DeclarationId) -> Declaration<V>? { @declarations.get(id) }
+pub spec fn Sheet.stored(self, id: DeclarationId) -> Declaration<V>? { @store.get(id) }
 
 // Whether this is a declaration that a rule or a node has now, and is numbered rightly.
 pub spec fn Sheet.is_current(self, candidate: Candidate) -> Bool {
@@ -153,7 +150,7 @@ pub spec fn Sheet.can_report(self, values: Values) -> Bool {
 // Whether an edit kept the layers, the properties' numbers and what the next report may need.
 pub spec fn Sheet.keeps(self, before: Sheet<V>) -> Bool {
   has_values = every id: DeclarationId {
-    id >= @first_unreported or identical(@declarations.get(id), before.declarations.get(id))
+    id >= @first_unreported or identical(@store.get(id), before.store.get(id))
   }
 
   has_values

@@ -16,7 +16,7 @@ spec fn Sheet.is_tidy_but_for(self, gone: Filed<V>) -> Bool {
   }
 }
 
-spec fn Filed.end(self) -> Int { Int(@first) + @source.declarations.size }
+spec fn Filed.end(self) -> Int { Int(@first) + @source.all_declarations.size }
 
 spec fn Filed.owns(self, id: DeclarationId) -> Bool { Int(@first) <= Int(id) < @end() }
 
@@ -35,7 +35,7 @@ spec fn Filed.is_ranked(self, rule: RuleId, properties: [Text]) -> Bool {
   opaque
   @selector == @source.rule.selector
     and @candidates.size == @source.selectors.size
-    and (every id: DeclarationId { @declarations.has(id) == @owns(id) })
+    and (every id: DeclarationId { @declaration_ids.has(id) == @owns(id) })
     and every at, all in @candidates { are_ranked(all, @source, at, rule, @first, properties) }
 }
 
@@ -48,8 +48,8 @@ spec fn are_ranked<V: Owned>(
   first: DeclarationId,
   properties: [Text],
 ) -> Bool {
-  candidates.size == source.declarations.size and every at, each in candidates {
-    is_numbered(source.declarations[at], each.property, each.pointer, properties)
+  candidates.size == source.all_declarations.size and every at, each in candidates {
+    is_numbered(source.all_declarations[at], each.property, each.pointer, properties)
       and each.rank.layer == source.layer
       and (source.selectors.get(selector) is some(matched)
         and matched.weighs(each.rank.specificity))
@@ -79,10 +79,10 @@ spec fn is_booked(
     and every each in candidates { book.brought_by(subject).has(each) }
 }
 
-spec fn Filed.is_declared(self, declarations: Map<DeclarationId, Declaration<V>>) -> Bool {
+spec fn Filed.is_declared(self, store: Map<DeclarationId, Declaration<V>>) -> Bool {
   opaque
   every id: DeclarationId {
-    not @owns(id) or is_stored(declarations, id, @source.declarations[Int(id) - Int(@first)])
+    not @owns(id) or is_stored(store, id, @source.all_declarations[Int(id) - Int(@first)])
   }
 }
 
@@ -99,15 +99,15 @@ proof fn stay_booked<V: Owned>(
     filed.is_booked(before) and filed.is_ranked(id, properties) and gone.is_apart_from(filed)
   }
 
-  require every id: DeclarationId { gone.declarations.has(id) == gone.owns(id) }
-  require book.keeps_spellings(before), book.has_lost(gone.declarations, subject, before)
+  require every id: DeclarationId { gone.declaration_ids.has(id) == gone.owns(id) }
+  require book.keeps_spellings(before), book.has_lost(gone.declaration_ids, subject, before)
   require every step: StepId { book.endings(step) >= endings_in(rules, step) }
   claim every _, filed in rules { filed.is_booked(book) }
 
   prove every _, filed in rules { filed.is_booked(book) } by {
     prove every step in filed.subjects { endings_in(rules, step) > 0 }
 
-    stays_booked(filed, before, book, gone.declarations, subject)
+    stays_booked(filed, before, book, gone.declaration_ids, subject)
   }
 }
 
@@ -166,7 +166,7 @@ pub proof fn entrant_is_filed<V: Owned + Copy>(sheet: Sheet<V>, entrant: Entrant
 
   claim if sheet.candidate(entrant) is some(candidate) {
     sheet.rule(entrant.rule) is some(checked)
-      and checked.declarations.get(entrant.position) is some(declaration)
+      and checked.all_declarations.get(entrant.position) is some(declaration)
       and sheet.property_id(declaration.property) == candidate.property
       and candidate.rank.layer == checked.layer
       and not candidate.rank.is_own
@@ -253,7 +253,7 @@ proof fn loses_one_rule<V: Owned + Copy>(
   }
 
   claim if before.is_tidy() { sheet.is_tidy_but_for(gone) }
-  claim every each: DeclarationId { gone.declarations.has(each) == gone.owns(each) }
+  claim every each: DeclarationId { gone.declaration_ids.has(each) == gone.owns(each) }
 
   brings_its_own(gone, id, before.properties.keys())
 }

@@ -27,7 +27,7 @@ spec fn Filed.has_no_own(self, all: OwnByNode<V>) -> Bool {
 
 spec fn are_own_stored<V: Owned>(
   all: OwnByNode<V>,
-  declarations: Map<DeclarationId, Declaration<V>>,
+  store: Map<DeclarationId, Declaration<V>>,
   properties: [Text],
   layers: Int,
 ) -> Bool {
@@ -35,7 +35,7 @@ spec fn are_own_stored<V: Owned>(
   every node: NodeId {
     every slot: Slot {
       if own_entry(all, node, slot) is some(own) {
-        declarations.get(own.id()) is some(stored)
+        store.get(own.id()) is some(stored)
           and stored.property == slot.property
           and identical(stored.declared, own.source)
           and is_numbered(stored, own.candidate.property, own.candidate.pointer, properties)

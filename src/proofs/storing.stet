@@ -4,11 +4,11 @@
 part of sheet
 
 spec fn is_stored<V: Owned>(
-  declarations: Map<DeclarationId, Declaration<V>>,
+  store: Map<DeclarationId, Declaration<V>>,
   id: DeclarationId,
   given: Declaration<V>,
 ) -> Bool {
-  declarations.get(id) is some(stored) and identical(stored, given)
+  store.get(id) is some(stored) and identical(stored, given)
 }
 
 // Whether these are the numbers of a declaration's property, and of any that it names.
