@@ -18,7 +18,7 @@ type Filed<V: Owned> {
   declaration_ids: Set<DeclarationId>,
   // What the rule was filed from, the number of its first declaration, and each selector's
   // candidates. Only proofs have these.
-  source: ProofOnly<Checked<V>>,
+  checked: ProofOnly<Checked<V>>,
   first: ProofOnly<DeclarationId>,
   candidates: ProofOnly<List<List<Candidate>>>,
 }
@@ -127,7 +127,7 @@ fn Sheet.file(edit self, rule: RuleId, checked: Checked<V>, edit touched: Touche
     @book.endings(step) == (old @book).endings(step) + result.subjects.count_of(step)
   }
 
-  claim identical(result.source, checked) and result.has_no_own(@own)
+  claim identical(result.checked, checked) and result.has_no_own(@own)
   claim Int(result.first) == old @next_declaration and result.end() == @next_declaration
   claim result.is_ranked(rule, @properties.keys())
   claim result.is_booked(@book) and result.is_declared(@store)
@@ -192,7 +192,7 @@ fn Sheet.file(edit self, rule: RuleId, checked: Checked<V>, edit touched: Touche
     selector: checked.rule.selector,
     subjects,
     declaration_ids,
-    source: proof_only(checked),
+    checked: proof_only(checked),
     first,
     candidates: proof_only(brought),
   }
@@ -241,7 +241,7 @@ fn Sheet.unfile(edit self, filed: Filed<V>, edit touched: Touched) {
 
 // The claims are written in terms of these definitions, which are never compiled.
 
-pub spec fn Sheet.rule(self, id: RuleId) -> Checked<V>? { @rules.get(id)?.source }
+pub spec fn Sheet.rule(self, id: RuleId) -> Checked<V>? { @rules.get(id)?.checked }
 
 pub spec fn Sheet.accepts(self, rule: Rule<V>) -> Bool {
   opaque

@@ -6,7 +6,7 @@ part proofs/meaning
 import ./node { Condition, Ends, Test }
 import ./records { Declared }
 import ./references {
-  References, Steps, chain_gets_shorter, chain_size, comes_back, is_in_circle,
+  References, Hops, chain_gets_shorter, chain_size, comes_back, is_in_circle,
   only_references_circle, reached,
 }
 import ./rulebook { Rulebook, leads_to }
@@ -29,7 +29,7 @@ pub spec fn is_cascaded<V: Owned + Copy>(
   value: V?,
 ) -> Bool {
   opaque
-  any steps: Steps { gives(sheet, tree, id, property, value, steps.count) }
+  any hops: Hops { gives(sheet, tree, id, property, value, hops.count) }
 }
 
 // Whether it does, by going to a parent or following a reference fewer than `count` times.
@@ -67,8 +67,8 @@ spec fn is_circular<V: Owned + Copy>(
   property: Text,
 ) -> Bool {
   opaque
-  any steps: Steps {
-    steps.count > 0 and refers(sheet, tree, id, property, property, steps.count)
+  any hops: Hops {
+    hops.count > 0 and refers(sheet, tree, id, property, property, hops.count)
   }
 }
 

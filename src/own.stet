@@ -7,8 +7,8 @@ pub data Slot { layer: Size, property: Text }
 
 Slot is Ordered
 
-// Only proofs have `source`, which is what the declaration was made from.
-type Own<V: Owned> { candidate: Candidate, source: ProofOnly<Declared<V>> }
+// Only proofs have `declared`, since the sheet stores the declaration itself.
+type Own<V: Owned> { candidate: Candidate, declared: ProofOnly<Declared<V>> }
 
 type OwnByNode<V: Owned> = Map<NodeId, Map<Slot, Own<V>>>
 
@@ -67,13 +67,13 @@ pub fn Sheet.set_own(edit self, node: NodeId, slot: Slot, take declared: Declare
   claim @has_set_own(node, slot, declared, old self)
 
   _ = @clear_own(node, slot)
-  source: ProofOnly<Declared<V>> = proof_only(declared)
+  remembered: ProofOnly<Declared<V>> = proof_only(declared)
   numbered = @declare(Declaration { property: slot.property, declared })
   rank = Rank.own(slot.layer, numbered.id)
   candidate = Candidate { property: numbered.property, rank, pointer: numbered.pointer }
   spec before = @own
   prove not is_own(before, numbered.id)
-  put_own(edit @own, node, slot, Own { candidate, source })
+  put_own(edit @own, node, slot, Own { candidate, declared: remembered })
   proof own_is_changed(before, @own, node, slot)
 }
 
@@ -130,7 +130,7 @@ fn take_own<V: Owned + Copy>(edit all: OwnByNode<V>, node: NodeId, slot: Slot) -
 // The claims are written in terms of these definitions, which are never compiled.
 
 pub spec fn Sheet.own_at(self, node: NodeId, slot: Slot) -> Declared<V>? {
-  own_entry(@own, node, slot)?.source
+  own_entry(@own, node, slot)?.declared
 }
 
 pub spec fn Sheet.own_candidate(self, node: NodeId, slot: Slot) -> Candidate? {

@@ -98,7 +98,8 @@ fn walk(
 
 // The claims are written in terms of these definitions, which are never compiled.
 
-pub spec data Steps { count: Int }
+// How many times to follow a reference, or to go to a parent.
+pub spec data Hops { count: Int }
 
 // Returns where following this many references leads, or none if they run out.
 pub spec fn reached(references: References, start: PropertyId, count: Int) -> PropertyId? {
@@ -108,13 +109,13 @@ pub spec fn reached(references: References, start: PropertyId, count: Int) -> Pr
   references.get(try reached(references, start, count - 1))?.target
 }
 
-pub spec fn comes_back(references: References, property: PropertyId, steps: Steps) -> Bool {
-  steps.count > 0 and reached(references, property, steps.count) == property
+pub spec fn comes_back(references: References, property: PropertyId, hops: Hops) -> Bool {
+  hops.count > 0 and reached(references, property, hops.count) == property
 }
 
 pub spec fn is_in_circle(references: References, property: PropertyId) -> Bool {
   opaque
-  any steps: Steps { comes_back(references, property, steps) }
+  any hops: Hops { comes_back(references, property, hops) }
 }
 
 pub spec fn is_outside(references: References, property: PropertyId) -> Bool {

@@ -145,7 +145,7 @@ pub fn Shape.subtree(self, top: NodeId) -> List<NodeId> {
     invariant has_no_repeats(found) and has_no_repeats(pending)
     invariant every fed: NodeId {
       if fed != top and (found.has(fed) or pending.has(fed)) {
-        @source(fed) is some(source) and found.has(source)
+        @feeder_id(fed) is some(feeder) and found.has(feeder)
       }
     }
 
@@ -276,10 +276,10 @@ pub fn Shape.remove(edit self, id: NodeId) -> List<NodeId> fails NodeError {
     }
 
     invariant not @has(id) or @above(id) is none
-    invariant every source: NodeId {
+    invariant every feeder: NodeId {
       every fed: NodeId {
-        if removed.has(source) and @feeds(source, fed) {
-          (old self).feeds(source, fed) and (source != id or (old self).above(fed) == id)
+        if removed.has(feeder) and @feeds(feeder, fed) {
+          (old self).feeds(feeder, fed) and (feeder != id or (old self).above(fed) == id)
         }
       }
     }
@@ -296,8 +296,8 @@ pub fn Shape.remove(edit self, id: NodeId) -> List<NodeId> fails NodeError {
 
 fn Shape.remove_last_leaf(edit self, id: NodeId) {
   proved require id != root, @has(id), every fed: NodeId { not @feeds(id, fed) }
-  claim every source: NodeId {
-    every fed: NodeId { not @feeds(source, fed) or (old self).feeds(source, fed) }
+  claim every feeder: NodeId {
+    every fed: NodeId { not @feeds(feeder, fed) or (old self).feeds(feeder, fed) }
   }
 
   claim every other: NodeId { other == id or @above(other) == (old self).above(other) }
@@ -382,11 +382,11 @@ fn Shape.detach(edit self, id: NodeId) {
     other == id or (old self).at(id).next == other or @feeder(other) == (old self).feeder(other)
   }
 
-  claim every source: NodeId {
+  claim every feeder: NodeId {
     every fed: NodeId {
-      if @feeds(source, fed) {
-        (old self).feeds(source, fed)
-          or ((old self).feeds(source, id) and (old self).feeds(id, fed))
+      if @feeds(feeder, fed) {
+        (old self).feeds(feeder, fed)
+          or ((old self).feeds(feeder, id) and (old self).feeds(id, fed))
       }
     }
   }
@@ -435,9 +435,9 @@ pub fn Shape.feeder(self, id: NodeId) -> Feeder? {
   }
 }
 
-pub spec fn Shape.source(self, id: NodeId) -> NodeId? {
+pub spec fn Shape.feeder_id(self, id: NodeId) -> NodeId? {
   match try @feeder(id) {
-    :previous_sibling(source) | :parent(source) => source
+    :previous_sibling(feeder) | :parent(feeder) => feeder
   }
 }
 

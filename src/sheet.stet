@@ -36,7 +36,7 @@ pub type Sheet<V: Owned + Copy> {
   // Each rule's selectors and declarations are where they'll be looked for.
   claim every id, filed in @rules { filed.is_ranked(id, @properties.keys()) }
   claim every _, filed in @rules {
-    @layers.keys().get(filed.source.layer) == filed.source.rule.layer
+    @layers.keys().get(filed.checked.layer) == filed.checked.rule.layer
   }
   claim every _, filed in @rules { filed.is_booked(@book) }
   claim every _, filed in @rules { filed.is_declared(@store) }

@@ -43,7 +43,7 @@ pub fn Context.new() -> Context {
 // Returns the context of the first child of a node that has this one.
 pub fn Context.for_first_child(self, matches: [Match]) -> Context {
   claim every link: Link {
-    result.holds(link) == @hands_down(link, matches.has(link.source()))
+    result.holds(link) == @hands_down(link, matches.has(link.needed_match()))
   }
 
   Context {
@@ -55,7 +55,7 @@ pub fn Context.for_first_child(self, matches: [Match]) -> Context {
 // Returns the context of the next sibling of a node that has this one.
 pub fn Context.for_next_sibling(self, matches: [Match]) -> Context {
   claim every link: Link {
-    result.holds(link) == @hands_on(link, matches.has(link.source()))
+    result.holds(link) == @hands_on(link, matches.has(link.needed_match()))
   }
 
   Context {
@@ -418,7 +418,7 @@ pub spec fn Context.holds(self, link: Link) -> Bool {
 }
 
 // The match that a relative needs, for a node to have this link.
-pub spec fn Link.source(self) -> Match { Match { step: @step, then: @relation } }
+pub spec fn Link.needed_match(self) -> Match { Match { step: @step, then: @relation } }
 
 // Whether a node's first child has a link, given whether the node itself matched its step.
 pub spec fn Context.hands_down(self, link: Link, is_matched: Bool) -> Bool {

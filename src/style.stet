@@ -35,7 +35,8 @@ pub fn Style.new() -> Style {
 
 pub fn Style.inherited(self) -> read Values { @for_next_sibling.inherited.value }
 
-pub data Outcome {
+// What came of updating a style.
+pub data Effects {
   // What the values were, if they had to be settled again.
   old_values: Values?,
   affects_first_child: Bool,
@@ -52,7 +53,7 @@ pub fn Style.update(
   ends: Ends,
   input: Input,
   must_settle: Bool,
-) -> Outcome {
+) -> Effects {
   claim if must_settle or (old self).can_be_updated(book, node, ends, input) {
     @is_fresh(book, node, ends, input)
   }
@@ -74,7 +75,7 @@ pub fn Style.update(
 
   below = Input { context: input.context.for_first_child(matches), inherited: passed_down }
   beside = Input { context: input.context.for_next_sibling(matches), inherited: input.inherited }
-  outcome = Outcome {
+  effects = Effects {
     old_values,
     affects_first_child: below != @for_first_child,
     affects_next_sibling: beside != @for_next_sibling,
@@ -83,7 +84,7 @@ pub fn Style.update(
   @for_first_child = below
   @for_next_sibling = beside
   prove @is_matched(book.index, node, ends, input.context)
-  outcome
+  effects
 }
 
 fn subjects_of(matches: [Match]) -> List<StepId> {
@@ -117,9 +118,9 @@ pub spec fn Style.is_matched(self, index: Index, node: Node, ends: Ends, context
   }
 
   has_links = every link: Link {
-    is_source = index.gives(link.source(), node, ends, context)
-    @for_first_child.context.holds(link) == context.hands_down(link, is_source)
-      and @for_next_sibling.context.holds(link) == context.hands_on(link, is_source)
+    is_matched = index.gives(link.needed_match(), node, ends, context)
+    @for_first_child.context.holds(link) == context.hands_down(link, is_matched)
+      and @for_next_sibling.context.holds(link) == context.hands_on(link, is_matched)
   }
 
   has_subjects and has_links

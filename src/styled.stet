@@ -344,15 +344,15 @@ fn Styled.restyle(
   input = @input_of(id)
   links = @shape.at(id)
   edit entry = @entries[id]
-  outcome = entry.style.update(book, entry.node, ends_from(links), input, must_settle)
+  effects = entry.style.update(book, entry.node, ends_from(links), input, must_settle)
   @work.matched += 1
-  if outcome.old_values is some(values) {
+  if effects.old_values is some(values) {
     @work.settled += 1
     if not @reported.has(id) { @reported[id] = values }
   }
 
-  if outcome.affects_next_sibling and links.next is some(next) { affected.push(next) }
-  if outcome.affects_first_child and links.first_child is some(child) { affected.push(child) }
+  if effects.affects_next_sibling and links.next is some(next) { affected.push(next) }
+  if effects.affects_first_child and links.first_child is some(child) { affected.push(child) }
 }
 
 pub fn Styled.input_of(self, id: NodeId) -> Input {

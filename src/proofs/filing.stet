@@ -16,7 +16,7 @@ spec fn Sheet.is_tidy_but_for(self, gone: Filed<V>) -> Bool {
   }
 }
 
-spec fn Filed.end(self) -> Int { Int(@first) + @source.all_declarations.size }
+spec fn Filed.end(self) -> Int { Int(@first) + @checked.all_declarations.size }
 
 spec fn Filed.owns(self, id: DeclarationId) -> Bool { Int(@first) <= Int(id) < @end() }
 
@@ -33,25 +33,25 @@ spec fn Filed.brings(self, step: StepId, candidate: Candidate) -> Bool {
 
 spec fn Filed.is_ranked(self, rule: RuleId, properties: [Text]) -> Bool {
   opaque
-  @selector == @source.rule.selector
-    and @candidates.size == @source.selectors.size
+  @selector == @checked.rule.selector
+    and @candidates.size == @checked.selectors.size
     and (every id: DeclarationId { @declaration_ids.has(id) == @owns(id) })
-    and every at, all in @candidates { are_ranked(all, @source, at, rule, @first, properties) }
+    and every at, all in @candidates { are_ranked(all, @checked, at, rule, @first, properties) }
 }
 
 // Whether these are a rule's declarations, in order, with the ranks that one selector gives them.
 spec fn are_ranked<V: Owned>(
   candidates: [Candidate],
-  source: Checked<V>,
+  checked: Checked<V>,
   selector: Int,
   rule: RuleId,
   first: DeclarationId,
   properties: [Text],
 ) -> Bool {
-  candidates.size == source.all_declarations.size and every at, each in candidates {
-    is_numbered(source.all_declarations[at], each.property, each.pointer, properties)
-      and each.rank.layer == source.layer
-      and (source.selectors.get(selector) is some(matched)
+  candidates.size == checked.all_declarations.size and every at, each in candidates {
+    is_numbered(checked.all_declarations[at], each.property, each.pointer, properties)
+      and each.rank.layer == checked.layer
+      and (checked.selectors.get(selector) is some(matched)
         and matched.weighs(each.rank.specificity))
       and not each.rank.is_own
       and each.rank.rule == rule
@@ -61,10 +61,10 @@ spec fn are_ranked<V: Owned>(
 
 spec fn Filed.is_booked(self, book: Rulebook) -> Bool {
   opaque
-  @subjects.size == @source.selectors.size
+  @subjects.size == @checked.selectors.size
     and @subjects.size == @candidates.size
     and every at, subject in @subjects {
-      is_booked(book, subject, @source.selectors[at], @candidates[at])
+      is_booked(book, subject, @checked.selectors[at], @candidates[at])
     }
 }
 
@@ -82,7 +82,7 @@ spec fn is_booked(
 spec fn Filed.is_declared(self, store: Map<DeclarationId, Declaration<V>>) -> Bool {
   opaque
   every id: DeclarationId {
-    not @owns(id) or is_stored(store, id, @source.all_declarations[Int(id) - Int(@first)])
+    not @owns(id) or is_stored(store, id, @checked.all_declarations[Int(id) - Int(@first)])
   }
 }
 
@@ -181,7 +181,7 @@ pub proof fn entrant_is_filed<V: Owned + Copy>(sheet: Sheet<V>, entrant: Entrant
   if sheet.rules.get(entrant.rule) is some(filed) and sheet.candidate(entrant) is some(candidate) {
     prove are_ranked(
       filed.candidates[entrant.selector],
-      filed.source,
+      filed.checked,
       entrant.selector,
       entrant.rule,
       filed.first,

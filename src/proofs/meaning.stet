@@ -119,15 +119,15 @@ proof fn chain_is_cascaded<V: Owned + Copy>(
     if sheet.is_inheritable(name) and tree.shape.above(id) is some(parent) {
       prove is_right(sheet, tree, parent, name)
         and identical(value, sheet.lookup(tree.style_of(parent).values, name))
-      prove every steps: Steps {
-        if gives(sheet, tree, parent, name, value, steps.count) {
+      prove every hops: Hops {
+        if gives(sheet, tree, parent, name, value, hops.count) {
           is_cascaded(sheet, tree, id, name, value)
         }
       } by {
-        is_given(sheet, tree, id, name, value, Steps { count: steps.count + 1 })
+        is_given(sheet, tree, id, name, value, Hops { count: hops.count + 1 })
       }
     } else {
-      is_given(sheet, tree, id, name, value, Steps { count: 1 })
+      is_given(sheet, tree, id, name, value, Hops { count: 1 })
     }
   }
 }
@@ -138,9 +138,9 @@ proof fn is_given<V: Owned + Copy>(
   id: NodeId,
   name: Text,
   value: V?,
-  steps: Steps,
+  hops: Hops,
 ) {
-  require gives(sheet, tree, id, name, value, steps.count)
+  require gives(sheet, tree, id, name, value, hops.count)
   claim is_cascaded(sheet, tree, id, name, value)
 }
 
@@ -173,16 +173,16 @@ proof fn winner_gives<V: Owned + Copy>(
   if best is :reference(reference) and not is_circular(sheet, tree, id, name) {
     prove names(sheet, tree, id, name, reference.property)
     prove is_fallback(sheet, tree, id, name, reference.fallback)
-    prove every steps: Steps {
-      if gives(sheet, tree, id, reference.property, named, steps.count) {
+    prove every hops: Hops {
+      if gives(sheet, tree, id, reference.property, named, hops.count) {
         is_cascaded(sheet, tree, id, name, value)
       }
     } by {
-      is_given(sheet, tree, id, name, value, Steps { count: steps.count + 1 })
+      is_given(sheet, tree, id, name, value, Hops { count: hops.count + 1 })
     }
   } else {
     prove is_circular(sheet, tree, id, name) or is_plain(sheet, tree, id, name, value)
-    is_given(sheet, tree, id, name, value, Steps { count: 1 })
+    is_given(sheet, tree, id, name, value, Hops { count: 1 })
   }
 }
 
@@ -199,11 +199,11 @@ proof fn circles_agree<V: Owned + Copy>(
   require sheet.property_id(name) == property
   claim is_circular(sheet, tree, id, name) == is_in_circle(references, property)
 
-  prove every steps: Steps {
-    (steps.count > 0 and refers(sheet, tree, id, name, name, steps.count))
-      == comes_back(references, property, steps)
+  prove every hops: Hops {
+    (hops.count > 0 and refers(sheet, tree, id, name, name, hops.count))
+      == comes_back(references, property, hops)
   } by {
-    chains_agree(sheet, tree, id, references, name, property, steps.count)
+    chains_agree(sheet, tree, id, references, name, property, hops.count)
   }
 }
 
@@ -590,7 +590,7 @@ proof fn context_has_leads(book: Rulebook, tree: Styled, id: NodeId, after: Link
     earlier = leads[..leads.size - 1]
     prove every relative: NodeId {
       if tree.node_of(relative) is some(node) {
-        is_match(book, tree, relative, link.source())
+        is_match(book, tree, relative, link.needed_match())
           == (node.satisfies(lead.conditions, ends_in(tree.shape, relative))
             and has_relatives(earlier, tree, relative))
       }
@@ -608,18 +608,18 @@ proof fn context_has_relatives(book: Rulebook, tree: Styled, id: NodeId, link: L
   decreases tree.shape.level(id)
   claim tree.input_of(id).context.holds(link) == any relative: NodeId {
     is_related(tree.shape, relative, link.relation, id)
-      and is_match(book, tree, relative, link.source())
+      and is_match(book, tree, relative, link.needed_match())
   }
 
-  if tree.shape.source(id) is some(source) {
-    context_has_relatives(book, tree, source, link)
-    is_source = is_match(book, tree, source, link.source())
-    context = tree.input_of(source).context
+  if tree.shape.feeder_id(id) is some(feeder) {
+    context_has_relatives(book, tree, feeder, link)
+    is_matched = is_match(book, tree, feeder, link.needed_match())
+    context = tree.input_of(feeder).context
     if tree.shape.before(id) is none {
-      prove tree.input_of(id).context.holds(link) == context.hands_down(link, is_source)
+      prove tree.input_of(id).context.holds(link) == context.hands_down(link, is_matched)
     } else {
-      prove tree.input_of(id).context.holds(link) == context.hands_on(link, is_source)
-      prove tree.shape.above(id) == tree.shape.above(source)
+      prove tree.input_of(id).context.holds(link) == context.hands_on(link, is_matched)
+      prove tree.shape.above(id) == tree.shape.above(feeder)
     }
 
     cases link.relation

@@ -37,7 +37,7 @@ spec fn are_own_stored<V: Owned>(
       if own_entry(all, node, slot) is some(own) {
         store.get(own.id()) is some(stored)
           and stored.property == slot.property
-          and identical(stored.declared, own.source)
+          and identical(stored.declared, own.declared)
           and is_numbered(stored, own.candidate.property, own.candidate.pointer, properties)
           and own.candidate.rank.is_own
           and own.candidate.rank.layer == slot.layer

@@ -9,12 +9,12 @@ spec fn is_path(references: References, path: [PropertyId], end: PropertyId) -> 
   }
 }
 
-proof fn steps_add(references: References, start: PropertyId, middle: PropertyId, a: Int, b: Int) {
+proof fn hops_add(references: References, start: PropertyId, middle: PropertyId, a: Int, b: Int) {
   require a >= 0, b >= 0, reached(references, start, a) == middle
   decreases b
   claim reached(references, start, a + b) == reached(references, middle, b)
 
-  if b > 0 { steps_add(references, start, middle, a, b - 1) }
+  if b > 0 { hops_add(references, start, middle, a, b - 1) }
 }
 
 proof fn path_is_followed(
@@ -38,11 +38,11 @@ proof fn comes_round(references: References, path: [PropertyId], first: Int, at:
   // Go on to the circle's start, and from there back to this property.
   path_is_followed(references, path, path[first], at, path.size - at)
   path_is_followed(references, path, path[first], first, at - first)
-  steps_add(references, path[at], path[first], path.size - at, at - first)
-  steps = Steps { count: path.size - at + (at - first) }
+  hops_add(references, path[at], path[first], path.size - at, at - first)
+  hops = Hops { count: path.size - at + (at - first) }
 
   // Those two legs make one lap.
-  prove comes_back(references, path[at], steps)
+  prove comes_back(references, path[at], hops)
 }
 
 // A walk that starts among the references that are done stays among them.
@@ -85,11 +85,11 @@ proof fn never_comes_round(
     not waiting.has(target)
   claim not is_in_circle(references, property)
 
-  prove every steps: Steps {
-    if steps.count > 0 { not comes_back(references, property, steps) }
+  prove every hops: Hops {
+    if hops.count > 0 { not comes_back(references, property, hops) }
   } by {
-    steps_add(references, property, target, 1, steps.count - 1)
-    stays_done(references, unseen, waiting, target, steps.count - 1)
+    hops_add(references, property, target, 1, hops.count - 1)
+    stays_done(references, unseen, waiting, target, hops.count - 1)
   }
 }
 
@@ -135,8 +135,8 @@ spec fn is_walk(
 
 spec fn reaches(references: References, start: PropertyId, end: PropertyId) -> Bool {
   opaque
-  any steps: Steps {
-    steps.count >= 0 and reached(references, start, steps.count) == end
+  any hops: Hops {
+    hops.count >= 0 and reached(references, start, hops.count) == end
   }
 }
 
@@ -185,12 +185,12 @@ pub proof fn chain_gets_shorter(references: References, property: PropertyId, ta
   prove every end: PropertyId {
     if reaches(references, target, end) { reaches(references, property, end) and end != property }
   } by {
-    prove every steps: Steps {
-      if steps.count >= 0 and reached(references, target, steps.count) == end {
+    prove every hops: Hops {
+      if hops.count >= 0 and reached(references, target, hops.count) == end {
         reaches(references, property, end) and end != property
       }
     } by {
-      steps_add(references, property, target, 1, steps.count)
+      hops_add(references, property, target, 1, hops.count)
     }
   }
 
@@ -201,10 +201,10 @@ pub proof fn chain_gets_shorter(references: References, property: PropertyId, ta
 pub proof fn only_references_circle(references: References, property: PropertyId) {
   claim references.has(property) or not is_in_circle(references, property)
 
-  prove every steps: Steps {
-    if not references.has(property) { not comes_back(references, property, steps) }
+  prove every hops: Hops {
+    if not references.has(property) { not comes_back(references, property, hops) }
   } by {
-    goes_nowhere(references, property, steps.count)
+    goes_nowhere(references, property, hops.count)
   }
 }
 

@@ -102,17 +102,17 @@ pub proof fn root_holds_all(shape: Shape, id: NodeId) {
 
 proof fn walk_finds_all(shape: Shape, found: [NodeId], top: NodeId, id: NodeId) {
   require found.has(top)
-  require every source in found {
+  require every feeder in found {
     every fed: NodeId {
-      if shape.feeds(source, fed) and (source != top or shape.above(fed) == top) { found.has(fed) }
+      if shape.feeds(feeder, fed) and (feeder != top or shape.above(fed) == top) { found.has(fed) }
     }
   }
 
   decreases shape.level(id)
   claim if shape.is_inside(id, top) { found.has(id) }
 
-  if id != top and shape.is_inside(id, top) and shape.source(id) is some(source) {
-    walk_finds_all(shape, found, top, source)
+  if id != top and shape.is_inside(id, top) and shape.feeder_id(id) is some(feeder) {
+    walk_finds_all(shape, found, top, feeder)
   }
 }
 
