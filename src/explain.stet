@@ -42,7 +42,8 @@ pub data Loser<V: Owned> { source: Source<V>, reason: Reason }
 // The losers are in the order that they'd take over in.
 pub data Explanation<V: Owned> { property: Text, winner: Source<V>, losers: List<Loser<V>> }
 
-data Contender { node: NodeId, candidate: Candidate }
+// A candidate and the node that it's on, which is an ancestor if its value is inherited.
+data PlacedCandidate { node: NodeId, candidate: Candidate }
 
 // Returns an explanation for each property that's declared or inherited, in order of their names.
 pub fn explain<V: Owned + Copy>(sheet: Sheet<V>, styled: Styled, id: NodeId) -> List<Explanation<V>>
@@ -65,7 +66,7 @@ pub fn explain<V: Owned + Copy>(sheet: Sheet<V>, styled: Styled, id: NodeId) -> 
   _ = styled.entry(id)
   proof values_are_current(sheet, styled, id)
   var explanations = List<Explanation<V>>()
-  found = contenders(sheet, styled, id)
+  found = placed_candidates(sheet, styled, id)
   circled = in_circles(found, id)
   for property, ranked in found {
     invariant every each in explanations {
@@ -93,7 +94,7 @@ pub fn explain<V: Owned + Copy>(sheet: Sheet<V>, styled: Styled, id: NodeId) -> 
 }
 
 // Returns the properties whose winners are references in a circle on this node.
-fn in_circles(found: Map<PropertyId, List<Contender>>, id: NodeId) -> Set<PropertyId> {
+fn in_circles(found: Map<PropertyId, List<PlacedCandidate>>, id: NodeId) -> Set<PropertyId> {
   var references: References = Map()
   for property, ranked in found {
     if ranked.first() is some(winner)
@@ -107,11 +108,11 @@ fn in_circles(found: Map<PropertyId, List<Contender>>, id: NodeId) -> Set<Proper
 }
 
 // Returns each property's declarations on a node, best first, and then the one that it inherits.
-fn contenders<V: Owned + Copy>(
+fn placed_candidates<V: Owned + Copy>(
   sheet: Sheet<V>,
   styled: Styled,
   id: NodeId,
-) -> Map<PropertyId, List<Contender>> {
+) -> Map<PropertyId, List<PlacedCandidate>> {
   proved require is_styled_by(sheet, styled), styled.shape.has(id)
   spec style = styled.style_of(id)
   claim are_citable(result, sheet, styled)
@@ -160,7 +161,7 @@ fn trace_to<V: Owned + Copy>(
   styled: Styled,
   ancestor: NodeId,
   edit untraced: Set<PropertyId>,
-  edit found: Map<PropertyId, List<Contender>>,
+  edit found: Map<PropertyId, List<PlacedCandidate>>,
 ) {
   spec style = styled.style_of(ancestor)
 
@@ -216,7 +217,7 @@ fn declared_on<V: Owned + Copy>(
   sheet: Sheet<V>,
   styled: Styled,
   id: NodeId,
-) -> Map<PropertyId, List<Contender>> {
+) -> Map<PropertyId, List<PlacedCandidate>> {
   proved require is_styled_by(sheet, styled), styled.shape.has(id)
   spec style = styled.style_of(id)
   claim are_citable(result, sheet, styled)
@@ -229,7 +230,7 @@ fn declared_on<V: Owned + Copy>(
       }
   }
 
-  var found = Map<PropertyId, List<Contender>>(), seen = Set<DeclarationId>()
+  var found = Map<PropertyId, List<PlacedCandidate>>(), seen = Set<DeclarationId>()
   ranked = best_first(sheet, styled, id)
   for at, candidate in ranked {
     invariant every declaration in seen {
@@ -255,11 +256,11 @@ fn declared_on<V: Owned + Copy>(
   found
 }
 
-fn enter(edit found: Map<PropertyId, List<Contender>>, candidate: Candidate, node: NodeId) {
+fn enter(edit found: Map<PropertyId, List<PlacedCandidate>>, candidate: Candidate, node: NodeId) {
   claim every property: PropertyId {
     first_of(found, property)
       == if first_of(old found, property) is none and property == candidate.property {
-        Contender { node, candidate }
+        PlacedCandidate { node, candidate }
       } else {
         first_of(old found, property)
       }
@@ -271,7 +272,7 @@ fn enter(edit found: Map<PropertyId, List<Contender>>, candidate: Candidate, nod
 
   claim has_entered(old found, found, candidate, node)
 
-  found.get_or_insert(candidate.property, []).push(Contender { node, candidate })
+  found.get_or_insert(candidate.property, []).push(PlacedCandidate { node, candidate })
 }
 
 fn best_first<V: Owned + Copy>(sheet: Sheet<V>, styled: Styled, id: NodeId) -> List<Candidate> {
@@ -313,7 +314,7 @@ fn by_rank(take candidates: List<Candidate>) -> List<Candidate> {
 fn losers_of<V: Owned + Copy>(
   sheet: Sheet<V>,
   styled: Styled,
-  ranked: [Contender],
+  ranked: [PlacedCandidate],
 ) -> List<Loser<V>> {
   proved require is_styled_by(sheet, styled), ranked.size > 0
   proved require every each in ranked { is_citable(each, sheet, styled) }
@@ -336,7 +337,7 @@ fn losers_of<V: Owned + Copy>(
   losers
 }
 
-fn reason(winner: Contender, loser: Contender) -> Reason {
+fn reason(winner: PlacedCandidate, loser: PlacedCandidate) -> Reason {
   (won, lost) = (winner.candidate.rank, loser.candidate.rank)
   if loser.node != winner.node { return :inherited }
   if lost.layer != won.layer { return :earlier_layer }
@@ -350,20 +351,20 @@ fn reason(winner: Contender, loser: Contender) -> Reason {
 fn winning_source<V: Owned + Copy>(
   sheet: Sheet<V>,
   styled: Styled,
-  contender: Contender,
+  placed: PlacedCandidate,
   is_in_circle: Bool,
 ) -> Source<V> {
-  proved require is_styled_by(sheet, styled), is_citable(contender, sheet, styled)
+  proved require is_styled_by(sheet, styled), is_citable(placed, sheet, styled)
   claim identical(
     result.value,
-    if given_by(styled, contender) is some(id) { sheet.stored(id)?.held() } else { none },
+    if given_by(styled, placed) is some(id) { sheet.stored(id)?.held() } else { none },
   )
 
-  proof values_are_current(sheet, styled, contender.node)
-  var source = source_of(sheet, contender)
-  if contender.candidate.pointer is some(pointer) {
-    values = styled.at(contender.node).style.values
-    source.value = sheet.value_in(values, contender.candidate.property)
+  proof values_are_current(sheet, styled, placed.node)
+  var source = source_of(sheet, placed)
+  if placed.candidate.pointer is some(pointer) {
+    values = styled.at(placed.node).style.values
+    source.value = sheet.value_in(values, placed.candidate.property)
     source.outcome = if is_in_circle { :circle } else { outcome_of(pointer, values) }
   }
 
@@ -375,13 +376,13 @@ fn outcome_of(pointer: Pointer, values: Values) -> Outcome {
   if pointer.has_fallback { :fallback } else { :nothing }
 }
 
-fn source_of<V: Owned + Copy>(sheet: Sheet<V>, contender: Contender) -> Source<V> {
-  proved require sheet.can_cite(contender.candidate.rank)
-  claim if sheet.stored(contender.candidate.rank.declaration)?.declared is some(:value(plain)) {
+fn source_of<V: Owned + Copy>(sheet: Sheet<V>, placed: PlacedCandidate) -> Source<V> {
+  proved require sheet.can_cite(placed.candidate.rank)
+  claim if sheet.stored(placed.candidate.rank.declaration)?.declared is some(:value(plain)) {
     identical(result.value, some(plain))
   }
 
-  rank = contender.candidate.rank
+  rank = placed.candidate.rank
   origin: Origin = if rank.is_own {
     :own
   } else {
@@ -390,7 +391,7 @@ fn source_of<V: Owned + Copy>(sheet: Sheet<V>, contender: Contender) -> Source<V
 
   var source = Source<V> {
     value: none,
-    node: contender.node,
+    node: placed.node,
     layer: sheet.layer_name(rank.layer),
     origin,
   }

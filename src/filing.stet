@@ -301,13 +301,14 @@ pub spec fn Sheet.is_tidy(self) -> Bool {
   }
 }
 
-// One of a rule's declarations, taken with one of its selectors. Both are positions in the rule.
-pub spec data Entrant { rule: RuleId, selector: Int, position: Int }
+// Where to find one of a rule's declarations, along with one of its selectors. Both are positions
+// in the rule.
+pub spec data RuleAddress { rule: RuleId, selector: Int, position: Int }
 
-pub spec fn Sheet.selector(self, entrant: Entrant) -> Selector? {
-  @rule(entrant.rule)?.selectors.get(entrant.selector)
+pub spec fn Sheet.selector(self, address: RuleAddress) -> Selector? {
+  @rule(address.rule)?.selectors.get(address.selector)
 }
 
-pub spec fn Sheet.declared_by(self, entrant: Entrant) -> Declared<V>? {
-  @rule(entrant.rule)?.all_declarations.get(entrant.position)?.declared
+pub spec fn Sheet.declared_by(self, address: RuleAddress) -> Declared<V>? {
+  @rule(address.rule)?.all_declarations.get(address.position)?.declared
 }

@@ -13,7 +13,7 @@ import ./rulebook { Rulebook, leads_to }
 import ./selector { Lead, Relation, Selector }
 import ./shape { NodeId, Shape, root, row_has_ends }
 import ./sheet {
-  Entrant, Sheet, Slot, own_has_slot, own_is_filed, entrant_is_filed, candidate_has_entrant,
+  RuleAddress, Sheet, Slot, own_has_slot, own_is_filed, rule_address_is_filed, booked_has_address,
   candidates_are_current,
 }
 import ./steps { Link, Match, StepId }
@@ -44,7 +44,7 @@ spec fn gives<V: Owned + Copy>(
   decreases count
 
   if count <= 0 { return false }
-  if any each: Contestant { declared(sheet, tree, id, property, each) is not none } {
+  if any each: Address { declared(sheet, tree, id, property, each) is not none } {
     if is_circular(sheet, tree, id, property) { return value is none }
     is_plain(sheet, tree, id, property, value) or any target in sheet.property_names() {
       is_named = value is not none and gives(sheet, tree, id, target, value, count - 1)
@@ -97,7 +97,7 @@ spec fn is_plain<V: Owned + Copy>(
   value: V?,
 ) -> Bool {
   opaque
-  any winner: Contestant {
+  any winner: Address {
     wins(sheet, tree, id, property, winner)
       and declared(sheet, tree, id, property, winner) is some(:value(plain))
       and identical(value, some(plain))
@@ -113,7 +113,7 @@ spec fn is_fallback<V: Owned + Copy>(
   value: V?,
 ) -> Bool {
   opaque
-  any winner: Contestant {
+  any winner: Address {
     wins(sheet, tree, id, property, winner)
       and declared(sheet, tree, id, property, winner) is some(:reference(reference))
       and identical(value, reference.fallback)
@@ -129,28 +129,29 @@ spec fn names<V: Owned + Copy>(
   target: Text,
 ) -> Bool {
   opaque
-  any winner: Contestant {
+  any winner: Address {
     wins(sheet, tree, id, property, winner)
       and declared(sheet, tree, id, property, winner) is some(:reference(reference))
       and reference.property == target
   }
 }
 
-// A rule's declaration, or one of the node's own.
-pub spec type Contestant = rule(Entrant) | own(Slot)
+// Where the user wrote a declaration: in a rule, or as one of the node's own. The code knows it as
+// a Candidate.
+pub spec type Address = rule(RuleAddress) | own(Slot)
 
-// Returns what a contestant says, if it's a declaration of this property on this node.
+// Returns what's declared at an address, if that's for this property on this node.
 pub spec fn declared<V: Owned + Copy>(
   sheet: Sheet<V>,
   tree: Styled,
   id: NodeId,
   property: Str,
-  contestant: Contestant,
+  address: Address,
 ) -> Declared<V>? {
   opaque
-  match contestant {
-    :rule(entrant) => if applies(sheet, tree, id, property, entrant) {
-      sheet.declared_by(entrant)
+  match address {
+    :rule(in_rule) => if applies(sheet, tree, id, property, in_rule) {
+      sheet.declared_by(in_rule)
     } else {
       none
     }
@@ -164,12 +165,12 @@ pub spec fn applies<V: Owned + Copy>(
   tree: Styled,
   id: NodeId,
   property: Str,
-  entrant: Entrant,
+  in_rule: RuleAddress,
 ) -> Bool {
   opaque
-  sheet.rule(entrant.rule) is some(checked)
-    and checked.all_declarations.get(entrant.position)?.property == property
-    and checked.selectors.get(entrant.selector) is some(selector)
+  sheet.rule(in_rule.rule) is some(checked)
+    and checked.all_declarations.get(in_rule.position)?.property == property
+    and checked.selectors.get(in_rule.selector) is some(selector)
     and describes(selector, tree, id)
 }
 
@@ -179,29 +180,29 @@ pub spec fn wins<V: Owned + Copy>(
   tree: Styled,
   id: NodeId,
   property: Str,
-  contestant: Contestant,
+  address: Address,
 ) -> Bool {
   opaque
-  declared(sheet, tree, id, property, contestant) is not none and every other: Contestant {
-    declared(sheet, tree, id, property, other) is none or not comes_before(sheet, other, contestant)
+  declared(sheet, tree, id, property, address) is not none and every other: Address {
+    declared(sheet, tree, id, property, other) is none or not comes_before(sheet, other, address)
   }
 }
 
 // An own declaration beats every rule of its layer and earlier ones, and none of a later layer.
-spec fn comes_before<V: Owned + Copy>(sheet: Sheet<V>, a: Contestant, b: Contestant) -> Bool {
+spec fn comes_before<V: Owned + Copy>(sheet: Sheet<V>, a: Address, b: Address) -> Bool {
   opaque
   match (a, b) {
     (:own(first), :own(second)) => first.layer > second.layer
-    (:own(slot), :rule(entrant)) =>
-      sheet.rule(entrant.rule) is some(rule) and slot.layer >= rule.layer
-    (:rule(entrant), :own(slot)) =>
-      sheet.rule(entrant.rule) is some(rule) and rule.layer > slot.layer
+    (:own(slot), :rule(in_rule)) =>
+      sheet.rule(in_rule.rule) is some(rule) and slot.layer >= rule.layer
+    (:rule(in_rule), :own(slot)) =>
+      sheet.rule(in_rule.rule) is some(rule) and rule.layer > slot.layer
     (:rule(first), :rule(second)) => outranks(sheet, first, second)
   }
 }
 
 // Layer comes first, then each part of the specificity in turn, then the order.
-spec fn outranks<V: Owned + Copy>(sheet: Sheet<V>, a: Entrant, b: Entrant) -> Bool {
+spec fn outranks<V: Owned + Copy>(sheet: Sheet<V>, a: RuleAddress, b: RuleAddress) -> Bool {
   opaque
   rule_a = sheet.rule(a.rule) else return false
   rule_b = sheet.rule(b.rule) else return false

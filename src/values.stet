@@ -33,8 +33,8 @@ pub fn Rank.own(layer: Size, declaration: DeclarationId) -> Rank {
   Rank { layer, is_own: true, specificity, rule: RuleId(0), declaration }
 }
 
-// A declaration on a node: its own, or that of a rule that matches it.
-// `pointer` is none unless it's a reference.
+// A declaration that competes on a node: its own, or that of a rule that matches it. `pointer` is
+// none unless it's a reference.
 pub data Candidate { property: PropertyId, rank: Rank, pointer: Pointer? = none }
 
 // The declaration is the one that holds the value. If that was found through references, it may be

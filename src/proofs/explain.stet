@@ -1,28 +1,31 @@
-// Why the first of a property's contenders gives its value, and why each has a source.
+// Why the first of a property's candidates gives its value, and why each has a source.
 
 part of explain
 
-spec fn first_of(found: Map<PropertyId, List<Contender>>, property: PropertyId) -> Contender? {
+spec fn first_of(
+  found: Map<PropertyId, List<PlacedCandidate>>,
+  property: PropertyId,
+) -> PlacedCandidate? {
   found.get(property)?.first()
 }
 
-// Returns the declaration whose value a property's first contender gives.
+// Returns the declaration whose value a property's first candidate gives.
 spec fn leader(
   styled: Styled,
-  found: Map<PropertyId, List<Contender>>,
+  found: Map<PropertyId, List<PlacedCandidate>>,
   property: PropertyId,
 ) -> DeclarationId? {
   given_by(styled, try first_of(found, property))
 }
 
-spec fn given_by(styled: Styled, contender: Contender) -> DeclarationId? {
-  if contender.candidate.pointer is none { return contender.candidate.rank.declaration }
-  if not styled.shape.has(contender.node) { return none }
-  styled.style_of(contender.node).values.get(contender.candidate.property)
+spec fn given_by(styled: Styled, placed: PlacedCandidate) -> DeclarationId? {
+  if placed.candidate.pointer is none { return placed.candidate.rank.declaration }
+  if not styled.shape.has(placed.node) { return none }
+  styled.style_of(placed.node).values.get(placed.candidate.property)
 }
 
 spec fn are_citable<V: Owned + Copy>(
-  found: Map<PropertyId, List<Contender>>,
+  found: Map<PropertyId, List<PlacedCandidate>>,
   sheet: Sheet<V>,
   styled: Styled,
 ) -> Bool {
@@ -39,8 +42,12 @@ spec fn are_citable<V: Owned + Copy>(
   }
 }
 
-spec fn is_citable<V: Owned + Copy>(contender: Contender, sheet: Sheet<V>, styled: Styled) -> Bool {
-  is_usable(contender.candidate, sheet) and styled.shape.has(contender.node)
+spec fn is_citable<V: Owned + Copy>(
+  placed: PlacedCandidate,
+  sheet: Sheet<V>,
+  styled: Styled,
+) -> Bool {
+  is_usable(placed.candidate, sheet) and styled.shape.has(placed.node)
 }
 
 spec fn is_usable<V: Owned + Copy>(candidate: Candidate, sheet: Sheet<V>) -> Bool {
@@ -48,15 +55,15 @@ spec fn is_usable<V: Owned + Copy>(candidate: Candidate, sheet: Sheet<V>) -> Boo
 }
 
 spec fn has_entered(
-  before: Map<PropertyId, List<Contender>>,
-  found: Map<PropertyId, List<Contender>>,
+  before: Map<PropertyId, List<PlacedCandidate>>,
+  found: Map<PropertyId, List<PlacedCandidate>>,
   candidate: Candidate,
   node: NodeId,
 ) -> Bool {
   opaque
   every property, ranked in found {
     if property == candidate.property {
-      ranked == (before.get(property) else []) + [Contender { node, candidate }]
+      ranked == (before.get(property) else []) + [PlacedCandidate { node, candidate }]
     } else {
       before.get(property) == ranked
     }
@@ -64,8 +71,8 @@ spec fn has_entered(
 }
 
 proof fn stay_citable<V: Owned + Copy>(
-  before: Map<PropertyId, List<Contender>>,
-  found: Map<PropertyId, List<Contender>>,
+  before: Map<PropertyId, List<PlacedCandidate>>,
+  found: Map<PropertyId, List<PlacedCandidate>>,
   sheet: Sheet<V>,
   styled: Styled,
   candidate: Candidate,

@@ -138,14 +138,14 @@ proof fn brings_its_own<V: Owned>(filed: Filed<V>, id: RuleId, properties: [Text
   }
 }
 
-pub spec fn Sheet.subject(self, entrant: Entrant) -> StepId? {
+pub spec fn Sheet.subject(self, address: RuleAddress) -> StepId? {
   opaque
-  @rules.get(entrant.rule)?.subjects.get(entrant.selector)
+  @rules.get(address.rule)?.subjects.get(address.selector)
 }
 
-pub spec fn Sheet.candidate(self, entrant: Entrant) -> Candidate? {
+pub spec fn Sheet.candidate(self, address: RuleAddress) -> Candidate? {
   opaque
-  @rules.get(entrant.rule)?.candidates.get(entrant.selector)?.get(entrant.position)
+  @rules.get(address.rule)?.candidates.get(address.selector)?.get(address.position)
 }
 
 pub spec fn Sheet.first_of(self, rule: RuleId) -> Int {
@@ -153,37 +153,37 @@ pub spec fn Sheet.first_of(self, rule: RuleId) -> Int {
 }
 
 // Each declaration of each rule is in the book, under each of the rule's selectors.
-pub proof fn entrant_is_filed<V: Owned + Copy>(sheet: Sheet<V>, entrant: Entrant) {
-  claim (sheet.candidate(entrant) is not none)
-    == (sheet.selector(entrant) is not none and sheet.declared_by(entrant) is not none)
-  claim if sheet.candidate(entrant) is some(candidate) {
-    sheet.subject(entrant) is some(subject)
-      and sheet.selector(entrant) is some(selector)
+pub proof fn rule_address_is_filed<V: Owned + Copy>(sheet: Sheet<V>, address: RuleAddress) {
+  claim (sheet.candidate(address) is not none)
+    == (sheet.selector(address) is not none and sheet.declared_by(address) is not none)
+  claim if sheet.candidate(address) is some(candidate) {
+    sheet.subject(address) is some(subject)
+      and sheet.selector(address) is some(selector)
       and sheet.book.spells(subject, selector)
       and sheet.book.brought_by(subject).has(candidate)
       and selector.weighs(candidate.rank.specificity)
   }
 
-  claim if sheet.candidate(entrant) is some(candidate) {
-    sheet.rule(entrant.rule) is some(checked)
-      and checked.all_declarations.get(entrant.position) is some(declaration)
+  claim if sheet.candidate(address) is some(candidate) {
+    sheet.rule(address.rule) is some(checked)
+      and checked.all_declarations.get(address.position) is some(declaration)
       and sheet.property_id(declaration.property) == candidate.property
       and candidate.rank.layer == checked.layer
       and not candidate.rank.is_own
-      and candidate.rank.rule == entrant.rule
-      and Int(candidate.rank.declaration) == sheet.first_of(entrant.rule) + entrant.position
+      and candidate.rank.rule == address.rule
+      and Int(candidate.rank.declaration) == sheet.first_of(address.rule) + address.position
       and sheet.stored(candidate.rank.declaration) is some(stored)
       and identical(stored, declaration)
   }
 
-  claim if sheet.candidate(entrant) is some(candidate) { sheet.is_current(candidate) }
+  claim if sheet.candidate(address) is some(candidate) { sheet.is_current(candidate) }
 
-  if sheet.rules.get(entrant.rule) is some(filed) and sheet.candidate(entrant) is some(candidate) {
+  if sheet.rules.get(address.rule) is some(filed) and sheet.candidate(address) is some(candidate) {
     prove are_ranked(
-      filed.candidates[entrant.selector],
+      filed.candidates[address.selector],
       filed.checked,
-      entrant.selector,
-      entrant.rule,
+      address.selector,
+      address.rule,
       filed.first,
       sheet.properties.keys(),
     )
@@ -192,32 +192,32 @@ pub proof fn entrant_is_filed<V: Owned + Copy>(sheet: Sheet<V>, entrant: Entrant
 }
 
 // Whatever the book has comes from one of the rules.
-pub proof fn candidate_has_entrant<V: Owned + Copy>(
+pub proof fn booked_has_address<V: Owned + Copy>(
   sheet: Sheet<V>,
   subject: StepId,
   candidate: Candidate,
 ) {
   require sheet.is_tidy(), sheet.book.brought_by(subject).has(candidate)
-  claim any entrant: Entrant {
-    sheet.candidate(entrant) == candidate and sheet.subject(entrant) == subject
+  claim any address: RuleAddress {
+    sheet.candidate(address) == candidate and sheet.subject(address) == subject
   }
 
   filed = sheet.rules[candidate.rank.rule]
   prove filed.brings(subject, candidate)
   prove every at, all in filed.candidates {
     if filed.subjects[at] == subject and all.has(candidate) {
-      any entrant: Entrant {
-        sheet.candidate(entrant) == candidate and sheet.subject(entrant) == subject
+      any address: RuleAddress {
+        sheet.candidate(address) == candidate and sheet.subject(address) == subject
       }
     }
   } by {
-    entrant = Entrant {
+    address = RuleAddress {
       rule: candidate.rank.rule,
       selector: at,
       position: all.find(candidate) else 0,
     }
 
-    prove sheet.candidate(entrant) == candidate and sheet.subject(entrant) == subject
+    prove sheet.candidate(address) == candidate and sheet.subject(address) == subject
   }
 }
 
@@ -232,11 +232,11 @@ pub proof fn candidates_are_current<V: Owned + Copy>(sheet: Sheet<V>, subjects: 
       sheet.is_current(each) and sheet.can_cite(each.rank)
     }
   } by {
-    candidate_has_entrant(sheet, subject, each)
-    prove every entrant: Entrant {
-      sheet.candidate(entrant) != each or (sheet.is_current(each) and sheet.can_cite(each.rank))
+    booked_has_address(sheet, subject, each)
+    prove every address: RuleAddress {
+      sheet.candidate(address) != each or (sheet.is_current(each) and sheet.can_cite(each.rank))
     } by {
-      entrant_is_filed(sheet, entrant)
+      rule_address_is_filed(sheet, address)
     }
   }
 }

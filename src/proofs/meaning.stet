@@ -107,8 +107,8 @@ proof fn chain_is_cascaded<V: Owned + Copy>(
       }
     }
   } else {
-    prove every each: Contestant { declared(sheet, tree, id, name, each) is none } by {
-      contestant_is_candidate(sheet, tree, id, name, each)
+    prove every each: Address { declared(sheet, tree, id, name, each) is none } by {
+      address_has_candidate(sheet, tree, id, name, each)
     }
 
     if sheet.property_id(name) is some(property) {
@@ -153,7 +153,7 @@ proof fn winner_gives<V: Owned + Copy>(
   named: V?,
   value: V?,
 ) {
-  require any each: Contestant {
+  require any each: Address {
     wins(sheet, tree, id, name, each)
       and identical(declared(sheet, tree, id, name, each), some(best))
   }
@@ -168,7 +168,7 @@ proof fn winner_gives<V: Owned + Copy>(
 
   claim is_cascaded(sheet, tree, id, name, value)
 
-  prove any each: Contestant { declared(sheet, tree, id, name, each) is not none }
+  prove any each: Address { declared(sheet, tree, id, name, each) is not none }
 
   if best is :reference(reference) and not is_circular(sheet, tree, id, name) {
     prove names(sheet, tree, id, name, reference.property)
@@ -273,8 +273,8 @@ proof fn names_agree<V: Owned + Copy>(
       unbeaten_wins(sheet, tree, id, name, winner)
     }
   } else {
-    prove every each: Contestant { declared(sheet, tree, id, name, each) is none } by {
-      contestant_is_candidate(sheet, tree, id, name, each)
+    prove every each: Address { declared(sheet, tree, id, name, each) is none } by {
+      address_has_candidate(sheet, tree, id, name, each)
     }
   }
 }
@@ -307,10 +307,10 @@ pub proof fn values_are_settled(book: Rulebook, tree: Styled, id: NodeId) {
 spec fn candidate_for<V: Owned + Copy>(
   sheet: Sheet<V>,
   id: NodeId,
-  contestant: Contestant,
+  address: Address,
 ) -> Candidate? {
-  match contestant {
-    :rule(entrant) => sheet.candidate(entrant)
+  match address {
+    :rule(in_rule) => sheet.candidate(in_rule)
     :own(slot) => sheet.own_candidate(id, slot)
   }
 }
@@ -326,8 +326,8 @@ proof fn unbeaten_wins<V: Owned + Copy>(
   require sheet.property_id(name) == winner.property
   require candidates_of(sheet.book, tree, id).has(winner),
     is_unbeaten(winner, candidates_of(sheet.book, tree, id))
-  claim any each: Contestant { wins(sheet, tree, id, name, each) }
-  claim every each: Contestant {
+  claim any each: Address { wins(sheet, tree, id, name, each) }
+  claim every each: Address {
     not wins(sheet, tree, id, name, each)
       or identical(
         declared(sheet, tree, id, name, each),
@@ -335,11 +335,11 @@ proof fn unbeaten_wins<V: Owned + Copy>(
       )
   }
 
-  candidate_is_contestant(sheet, tree, id, name, winner)
-  prove every best: Contestant {
+  candidate_has_address(sheet, tree, id, name, winner)
+  prove every best: Address {
     if declared(sheet, tree, id, name, best) is not none
         and candidate_for(sheet, id, best) == winner {
-      wins(sheet, tree, id, name, best) and every each: Contestant {
+      wins(sheet, tree, id, name, best) and every each: Address {
         not wins(sheet, tree, id, name, each)
           or identical(
             declared(sheet, tree, id, name, each),
@@ -348,7 +348,7 @@ proof fn unbeaten_wins<V: Owned + Copy>(
       }
     }
   } by {
-    prove every other: Contestant {
+    prove every other: Address {
       if declared(sheet, tree, id, name, other) is not none {
         not comes_before(sheet, other, best)
           and (comes_before(sheet, best, other)
@@ -358,51 +358,51 @@ proof fn unbeaten_wins<V: Owned + Copy>(
             ))
       }
     } by {
-      contestant_is_candidate(sheet, tree, id, name, other)
+      address_has_candidate(sheet, tree, id, name, other)
       orders_agree(sheet, id, best, other)
     }
   }
 }
 
-proof fn orders_agree<V: Owned + Copy>(sheet: Sheet<V>, id: NodeId, a: Contestant, b: Contestant) {
+proof fn orders_agree<V: Owned + Copy>(sheet: Sheet<V>, id: NodeId, a: Address, b: Address) {
   claim if candidate_for(sheet, id, a) is some(first)
       and candidate_for(sheet, id, b) is some(second)
       and first.property == second.property {
     comes_before(sheet, a, b) == beats(first.rank, second.rank)
   }
 
-  if a is :rule(entrant) { entrant_is_filed(sheet, entrant) }
-  if b is :rule(entrant) { entrant_is_filed(sheet, entrant) }
+  if a is :rule(in_rule) { rule_address_is_filed(sheet, in_rule) }
+  if b is :rule(in_rule) { rule_address_is_filed(sheet, in_rule) }
   if a is :own(slot) { own_is_filed(sheet, id, slot) }
   if b is :own(slot) { own_is_filed(sheet, id, slot) }
 }
 
-proof fn contestant_is_candidate<V: Owned + Copy>(
+proof fn address_has_candidate<V: Owned + Copy>(
   sheet: Sheet<V>,
   tree: Styled,
   id: NodeId,
   name: Text,
-  contestant: Contestant,
+  address: Address,
 ) {
   require is_styled_by(sheet, tree), tree.shape.has(id)
-  claim if declared(sheet, tree, id, name, contestant) is not none {
-    candidate_for(sheet, id, contestant) is some(each)
+  claim if declared(sheet, tree, id, name, address) is not none {
+    candidate_for(sheet, id, address) is some(each)
       and candidates_of(sheet.book, tree, id).has(each)
       and sheet.property_id(name) == each.property
       and identical(
-        declared(sheet, tree, id, name, contestant),
+        declared(sheet, tree, id, name, address),
         sheet.stored(each.rank.declaration)?.declared,
       )
   }
 
-  if contestant is :own(slot) { own_is_filed(sheet, id, slot) }
-  if contestant is :rule(entrant) {
-    entrant_is_filed(sheet, entrant)
-    entrant_is_candidate(sheet, tree, id, name, entrant)
+  if address is :own(slot) { own_is_filed(sheet, id, slot) }
+  if address is :rule(in_rule) {
+    rule_address_is_filed(sheet, in_rule)
+    rule_address_is_matched(sheet, tree, id, name, in_rule)
   }
 }
 
-proof fn candidate_is_contestant<V: Owned + Copy>(
+proof fn candidate_has_address<V: Owned + Copy>(
   sheet: Sheet<V>,
   tree: Styled,
   id: NodeId,
@@ -412,16 +412,16 @@ proof fn candidate_is_contestant<V: Owned + Copy>(
   require is_styled_by(sheet, tree), tree.shape.has(id)
   require sheet.property_id(name) == candidate.property,
     candidates_of(sheet.book, tree, id).has(candidate)
-  claim any each: Contestant {
+  claim any each: Address {
     declared(sheet, tree, id, name, each) is not none
       and candidate_for(sheet, id, each) == candidate
   }
 
   if matched_by(sheet.book, tree, id).has(candidate) {
-    candidate_is_entrant(sheet, tree, id, name, candidate)
-    prove every entrant: Entrant {
-      if applies(sheet, tree, id, name, entrant) {
-        declared(sheet, tree, id, name, :rule(entrant)) is not none
+    matched_has_address(sheet, tree, id, name, candidate)
+    prove every in_rule: RuleAddress {
+      if applies(sheet, tree, id, name, in_rule) {
+        declared(sheet, tree, id, name, :rule(in_rule)) is not none
       }
     }
   } else {
@@ -457,29 +457,29 @@ pub proof fn all_are_current<V: Owned + Copy>(sheet: Sheet<V>, tree: Styled, id:
   }
 }
 
-proof fn entrant_is_candidate<V: Owned + Copy>(
+proof fn rule_address_is_matched<V: Owned + Copy>(
   sheet: Sheet<V>,
   tree: Styled,
   id: NodeId,
   name: Str,
-  entrant: Entrant,
+  in_rule: RuleAddress,
 ) {
   require tree.is_fresh(sheet.book), tree.shape.has(id)
-  claim if applies(sheet, tree, id, name, entrant) {
-    sheet.candidate(entrant) is some(each)
+  claim if applies(sheet, tree, id, name, in_rule) {
+    sheet.candidate(in_rule) is some(each)
       and matched_by(sheet.book, tree, id).has(each)
       and sheet.property_id(name) == each.property
   }
 
-  entrant_is_filed(sheet, entrant)
-  if applies(sheet, tree, id, name, entrant)
-      and sheet.subject(entrant) is some(subject)
-      and sheet.selector(entrant) is some(selector) {
+  rule_address_is_filed(sheet, in_rule)
+  if applies(sheet, tree, id, name, in_rule)
+      and sheet.subject(in_rule) is some(subject)
+      and sheet.selector(in_rule) is some(selector) {
     subjects_are_described(sheet.book, tree, id, subject, selector)
   }
 }
 
-proof fn candidate_is_entrant<V: Owned + Copy>(
+proof fn matched_has_address<V: Owned + Copy>(
   sheet: Sheet<V>,
   tree: Styled,
   id: NodeId,
@@ -489,20 +489,20 @@ proof fn candidate_is_entrant<V: Owned + Copy>(
   require tree.is_fresh(sheet.book), sheet.is_tidy(), tree.shape.has(id)
   require sheet.property_id(name) == candidate.property,
     matched_by(sheet.book, tree, id).has(candidate)
-  claim any entrant: Entrant {
-    applies(sheet, tree, id, name, entrant) and sheet.candidate(entrant) == candidate
+  claim any in_rule: RuleAddress {
+    applies(sheet, tree, id, name, in_rule) and sheet.candidate(in_rule) == candidate
   }
 
   if tree.style_of(id).subjects.first_where(step => sheet.book.brought_by(step).has(candidate))
       is some(subject) {
-    candidate_has_entrant(sheet, subject, candidate)
-    prove every entrant: Entrant {
-      if sheet.candidate(entrant) == candidate and sheet.subject(entrant) == subject {
-        applies(sheet, tree, id, name, entrant)
+    booked_has_address(sheet, subject, candidate)
+    prove every in_rule: RuleAddress {
+      if sheet.candidate(in_rule) == candidate and sheet.subject(in_rule) == subject {
+        applies(sheet, tree, id, name, in_rule)
       }
     } by {
-      entrant_is_filed(sheet, entrant)
-      if sheet.selector(entrant) is some(selector) {
+      rule_address_is_filed(sheet, in_rule)
+      if sheet.selector(in_rule) is some(selector) {
         subjects_are_described(sheet.book, tree, id, subject, selector)
       }
     }
