@@ -341,7 +341,7 @@ pub fn Tree.node(self, id: NodeId) -> read Node fails NodeError {
 pub fn Tree.own_declarations(self, id: NodeId) -> List<OwnDeclaration<V>> fails NodeError {
   claim fails == not @has(id)
 
-  _ = @styled.entry(id)
+  @styled.refuse_unknown(id)
   @sheet.own_declarations(id)
 }
 
@@ -477,7 +477,7 @@ fn Tree.declare_own(edit self, id: NodeId, layer: Str, property: Str, take decla
   claim succeeds == (@has(id) and @sheet.has_layer(layer))
   claim if succeeds { @has_set_own(id, layer, property, declared, old self) }
 
-  _ = @styled.entry(id)
+  @styled.refuse_unknown(id)
   slot = @sheet.slot(layer, property)
   if @sheet.has_equal_own(id, slot, declared) { return }
 
@@ -492,7 +492,7 @@ pub fn Tree.clear_own(edit self, id: NodeId, layer: Str, property: Str)
   claim succeeds == (@has(id) and @sheet.has_layer(layer))
   claim if succeeds { @has_set_own(id, layer, property, none, old self) }
 
-  _ = @styled.entry(id)
+  @styled.refuse_unknown(id)
   was_there = @sheet.clear_own(id, @sheet.slot(layer, property))
   proof reports_are_kept(old @sheet, @sheet)
   if was_there { @styled.set_own(@sheet.book, id, @sheet.own_candidates(id)) }

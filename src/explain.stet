@@ -63,7 +63,7 @@ pub fn explain<V: Owned + Copy>(sheet: Sheet<V>, styled: Styled, id: NodeId) -> 
     }
   }
 
-  _ = styled.entry(id)
+  styled.refuse_unknown(id)
   proof values_are_current(sheet, styled, id)
   var explanations = List<Explanation<V>>()
   found = placed_candidates(sheet, styled, id)

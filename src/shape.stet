@@ -216,7 +216,7 @@ pub fn Shape.move(edit self, id: NodeId, place: Place) fails NodeError {
     }
   }
 
-  _ = @links_of(id)
+  if not @has(id) { fail :unknown_node(id) }
   gap = @gap_at(place)
   proof root_holds_all(self, gap.parent)
   if @is_within(gap.parent, id) { fail :inside_itself }

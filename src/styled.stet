@@ -52,6 +52,10 @@ pub fn Styled.entry(self, id: NodeId) -> read Entry fails NodeError {
   @entries.get(id) else fail :unknown_node(id)
 }
 
+pub fn Styled.refuse_unknown(self, id: NodeId) fails NodeError {
+  if not @entries.has(id) { fail :unknown_node(id) }
+}
+
 // Like entry, for an id that the tree itself gave, or that has been checked.
 pub fn Styled.at(self, id: NodeId) -> read Entry {
   proved require @shape.has(id)
