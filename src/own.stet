@@ -37,7 +37,6 @@ pub fn Sheet.own_declarations(self, node: NodeId) -> List<OwnDeclaration<V>> {
       and @store.has(own.id())
   }
 
-  // Looking the slots up once they're sorted is slow to prove, and each release proves this again.
   var listed = List<(Slot, OwnDeclaration<V>)>()
   for slot, own in slots {
     layer = @layer_name(slot.layer)

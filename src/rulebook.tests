@@ -39,5 +39,5 @@ test "removing a rule leaves another that has the same selector" {
 
   book.remove(subject, Set.of([DeclarationId(1)]), edit touched)
   expect touched.size == 2
-  expect book.entries.is_empty() and book.ids.is_empty() and book.index.is_empty()
+  expect book.entries.is_empty() and book.ids.is_empty() and steps.is_bare(book.index)
 }

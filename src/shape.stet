@@ -424,9 +424,9 @@ fn join(edit links: Map<NodeId, Links>, parent: NodeId, left: NodeId?, right: No
 // The claims are written in terms of these definitions, which are never compiled.
 
 // The node that hands a node its input, and how the two are related.
-pub type Feeder = previous_sibling(NodeId) | parent(NodeId)
+pub spec type Feeder = previous_sibling(NodeId) | parent(NodeId)
 
-pub fn Shape.feeder(self, id: NodeId) -> Feeder? {
+pub spec fn Shape.feeder(self, id: NodeId) -> Feeder? {
   links = try @links.get(id)
   if links.previous is some(previous) {
     :previous_sibling(previous)

@@ -183,10 +183,6 @@ pub fn Index.of(steps: Map<StepId, Step>) -> Index {
   index
 }
 
-pub fn Index.is_empty(self) -> Bool {
-  @buckets == Buckets {} and @headings.is_empty() and @last_child_steps.is_empty()
-}
-
 // Whether any step cares if its node is a last child.
 pub fn Index.tests_last_child(self) -> Bool { not @last_child_steps.is_empty() }
 

@@ -49,7 +49,7 @@ test "a step that's removed leaves nothing behind" {
   removed = step(each("*", "a", "#a", ".a", "[a]", "[a=b]", ":last-child"))
   var index = index_of([removed])
   index.remove(StepId(0), removed)
-  expect index.is_empty()
+  expect is_bare(index)
 }
 
 test "a step is found among many that differ only in the step before" {
@@ -68,7 +68,7 @@ test "steps that share a name are filed under their others, and are still found 
   node = Node { kind: "box", tags: ["a", "b"], attributes: Map.of_pairs([("w", "1")]) }
   expect index.numbers(node, Context.new()) == [0, 1, 2, 4]
   for at, each in steps { index.remove(StepId(at), each) }
-  expect index.is_empty()
+  expect is_bare(index)
 }
 
 test "a step that tests a node's place is still filed under a name, if it has one" {

@@ -26,7 +26,8 @@ spec fn is_numbered<V: Owned>(
   }
 }
 
-// A change of rules doesn't alter the layers, what's inheritable or what was last reported.
+// No edit to the rules or to own declarations alters the layers, what's inheritable or what was
+// last reported. Nor does forgetting the own declarations of nodes that are removed.
 pub proof fn reports_are_kept<V: Owned + Copy>(before: Sheet<V>, sheet: Sheet<V>) {
   require sheet.keeps(before)
   claim sheet.has_terms_of(before)
