@@ -58,15 +58,7 @@ fn Sheet.declare(edit self, take declaration: Declaration<V>) -> Numbered {
   id = DeclarationId(@next_declaration)
   @next_declaration += 1
   @store[id] = declaration
-  proof stay_ranked(@rules, (old @properties).keys(), @properties.keys())
-  proof own_stay_stored(
-    @own,
-    old @store,
-    @store,
-    (old @properties).keys(),
-    @properties.keys(),
-    @layers.size,
-  )
+  proof others_stay_stored(old self, @store, @properties.keys(), id)
   Numbered { id, property, pointer }
 }
 
@@ -75,15 +67,7 @@ fn Sheet.retire(edit self, id: DeclarationId) {
   proved require not is_own(@own, id), every _, filed in @rules { not filed.owns(id) }
 
   if id < @first_unreported { @retired.push(id) } else { @store.swap_remove(id) }
-  proof stay_declared(@rules, old @store, @store, id)
-  proof own_stay_stored(
-    @own,
-    old @store,
-    @store,
-    @properties.keys(),
-    @properties.keys(),
-    @layers.size,
-  )
+  proof others_stay_stored(old self, @store, @properties.keys(), id)
 }
 
 // Drops the declarations that were only kept for the report that has just been made.
@@ -98,17 +82,9 @@ pub fn Sheet.mark_reported(edit self) {
       (old @retired).has(each) or identical(@store.get(each), (old @store).get(each))
     }
 
-    spec stored = @store
+    spec before = self
     @store.swap_remove(id)
-    proof own_stay_stored(
-      @own,
-      stored,
-      @store,
-      @properties.keys(),
-      @properties.keys(),
-      @layers.size,
-    )
-    proof stay_declared(@rules, stored, @store, id)
+    proof others_stay_stored(before, @store, @properties.keys(), id)
   }
 
   @first_unreported = DeclarationId(@next_declaration)

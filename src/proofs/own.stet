@@ -54,22 +54,6 @@ spec fn are_own_apart<V: Owned>(all: OwnByNode<V>) -> Bool {
   }
 }
 
-proof fn own_stay_stored<V: Owned>(
-  all: OwnByNode<V>,
-  before: Map<DeclarationId, Declaration<V>>,
-  after: Map<DeclarationId, Declaration<V>>,
-  earlier: [Text],
-  properties: [Text],
-  layers: Int,
-) {
-  require are_own_stored(all, before, earlier, layers), earlier.is_prefix_of(properties)
-  require every id: DeclarationId {
-    not is_own(all, id) or identical(after.get(id), before.get(id))
-  }
-
-  claim are_own_stored(all, after, properties, layers)
-}
-
 proof fn own_is_changed<V: Owned>(
   before: OwnByNode<V>,
   all: OwnByNode<V>,

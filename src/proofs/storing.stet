@@ -38,18 +38,22 @@ pub proof fn reports_are_kept<V: Owned + Copy>(before: Sheet<V>, sheet: Sheet<V>
   }
 }
 
-proof fn stay_declared<V: Owned>(
-  rules: Map<RuleId, Filed<V>>,
-  before: Map<DeclarationId, Declaration<V>>,
-  after: Map<DeclarationId, Declaration<V>>,
+// Storing or dropping a declaration that no rule or node has leaves theirs as they were. `store`
+// and `properties` are what the sheet has afterward.
+proof fn others_stay_stored<V: Owned + Copy>(
+  before: Sheet<V>,
+  store: Map<DeclarationId, Declaration<V>>,
+  properties: [Text],
   changed: DeclarationId,
 ) {
-  require every _, filed in rules { filed.is_declared(before) and not filed.owns(changed) }
-  require every id: DeclarationId { id == changed or identical(after.get(id), before.get(id)) }
-  claim every _, filed in rules { filed.is_declared(after) }
-}
+  require not is_own(before.own, changed),
+    every _, filed in before.rules { not filed.owns(changed) }
+  require every id: DeclarationId {
+    id == changed or identical(store.get(id), before.store.get(id))
+  }
 
-proof fn stay_ranked<V: Owned>(rules: Map<RuleId, Filed<V>>, before: [Text], after: [Text]) {
-  require before.is_prefix_of(after), every id, filed in rules { filed.is_ranked(id, before) }
-  claim every id, filed in rules { filed.is_ranked(id, after) }
+  require before.properties.keys().is_prefix_of(properties)
+  claim are_own_stored(before.own, store, properties, before.layers.size)
+  claim every _, filed in before.rules { filed.is_declared(store) }
+  claim every id, filed in before.rules { filed.is_ranked(id, properties) }
 }
