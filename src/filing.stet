@@ -23,6 +23,9 @@ type Filed<V: Owned> {
   candidates: ProofOnly<List<List<Candidate>>>,
 }
 
+// For each of a rule's selectors, its last step and the candidates that it brings.
+data Booked { subjects: List<StepId>, candidates: ProofOnly<List<List<Candidate>>> }
+
 pub fn Sheet.selector_of(self, rule: RuleId) -> Str {
   proved require @rule(rule) is not none
 
@@ -140,46 +143,9 @@ fn Sheet.file(edit self, rule: RuleId, checked: Checked<V>, edit touched: Touche
 
   first: ProofOnly<DeclarationId> = proof_only(DeclarationId(@next_declaration))
   numbered = @declare_all(checked.all_declarations)
-
-  // Each selector of a list has a specificity of its own.
-  var subjects = List<StepId>()
-  spec var brought: List<List<Candidate>> = []
-  for at, selector in checked.selectors {
-    invariant subjects.size == at and brought.size == at
-    invariant @book.inheritable_below == old @book.inheritable_below
-    invariant @book.follows(old @book, old touched, touched)
-    invariant every step: StepId {
-      @book.endings(step) == (old @book).endings(step) + subjects.count_of(step)
-    }
-
-    invariant every _, filed in @rules { filed.is_booked(@book) }
-    invariant every done in 0..at {
-      is_booked(@book, subjects[done], checked.selectors[done], brought[done])
-    }
-
-    invariant every done in 0..at {
-      are_ranked(brought[done], checked, done, rule, first, @properties.keys())
-    }
-
-    invariant every step: StepId {
-      every each in @book.brought_by(step) {
-        (old @book).brought_by(step).has(each)
-          or (each.rank.rule == rule
-            and any done in 0..at { subjects[done] == step and brought[done].has(each) })
-      }
-    }
-
-    specificity = selector.specificity()
-    candidates = numbered.map(each => Candidate {
-      property: each.property,
-      rank: Rank { layer: checked.layer, specificity, rule, declaration: each.id },
-      pointer: each.pointer,
-    })
-
-    prove are_ranked(candidates, checked, at, rule, first, @properties.keys())
-    subjects.push(@book.add(selector, candidates, edit touched))
-    spec brought = brought + [candidates]
-  }
+  booked =
+    book_selectors(edit @book, checked.selectors, numbered, checked.layer, rule, edit touched)
+  proof stay_booked_with_more(@rules, old @book, @book)
 
   declaration_ids = Set.of(numbered.map(each => each.id))
   prove every id: DeclarationId {
@@ -190,12 +156,58 @@ fn Sheet.file(edit self, rule: RuleId, checked: Checked<V>, edit touched: Touche
 
   Filed {
     selector: checked.rule.selector,
-    subjects,
+    subjects: booked.subjects,
     declaration_ids,
     checked: proof_only(checked),
     first,
-    candidates: proof_only(brought),
+    candidates: booked.candidates,
   }
+}
+
+// Puts each of a rule's selectors in the book, with all of the rule's declarations.
+fn book_selectors(
+  edit book: Rulebook,
+  selectors: [Selector],
+  numbered: [Numbered],
+  layer: Size,
+  rule: RuleId,
+  edit touched: Touched,
+) -> Booked {
+  claim book.follows(old book, old touched, touched) and has_all_of(book, old book)
+  claim has_gained(book, result.subjects, result.candidates, old book)
+  claim result.subjects.size == selectors.size and result.candidates.size == selectors.size
+  claim every at, selector in selectors {
+    is_booked(book, result.subjects[at], selector, result.candidates[at])
+      and are_candidates(result.candidates[at], selector, numbered, layer, rule)
+  }
+
+  var subjects = List<StepId>()
+  spec var brought: List<List<Candidate>> = []
+  for at, selector in selectors {
+    invariant subjects.size == at and brought.size == at
+    invariant book.follows(old book, old touched, touched) and has_all_of(book, old book)
+    invariant has_gained(book, subjects, brought, old book)
+    invariant every done in 0..at {
+      is_booked(book, subjects[done], selectors[done], brought[done])
+    }
+
+    invariant every done in 0..at {
+      are_candidates(brought[done], selectors[done], numbered, layer, rule)
+    }
+
+    // Each selector of a list has a specificity of its own.
+    specificity = selector.specificity()
+    candidates = numbered.map(each => Candidate {
+      property: each.property,
+      rank: Rank { layer, specificity, rule, declaration: each.id },
+      pointer: each.pointer,
+    })
+
+    subjects.push(book.add(selector, candidates, edit touched))
+    spec brought = brought + [candidates]
+  }
+
+  Booked { subjects, candidates: proof_only(brought) }
 }
 
 fn Sheet.unfile(edit self, filed: Filed<V>, edit touched: Touched) {

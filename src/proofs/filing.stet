@@ -59,6 +59,61 @@ spec fn are_ranked<V: Owned>(
   }
 }
 
+// The same, for declarations that have been numbered.
+spec fn are_candidates(
+  candidates: [Candidate],
+  selector: Selector,
+  numbered: [Numbered],
+  layer: Size,
+  rule: RuleId,
+) -> Bool {
+  candidates.size == numbered.size and every at, each in candidates {
+    each.property == numbered[at].property
+      and each.pointer == numbered[at].pointer
+      and each.rank.declaration == numbered[at].id
+      and each.rank.layer == layer
+      and selector.weighs(each.rank.specificity)
+      and not each.rank.is_own
+      and each.rank.rule == rule
+  }
+}
+
+// Whether a book still has each selector that it had, and all that those brought.
+spec fn has_all_of(book: Rulebook, before: Rulebook) -> Bool {
+  opaque
+  every subject: StepId {
+    every selector: Selector {
+      if before.spells(subject, selector) and before.endings(subject) > 0 {
+        book.spells(subject, selector) and book.endings(subject) > 0
+      }
+    }
+  }
+    and every subject: StepId {
+      every each in before.brought_by(subject) { book.brought_by(subject).has(each) }
+    }
+}
+
+// Whether all that's new in a book is from selectors that end at these subjects and bring these
+// candidates.
+spec fn has_gained(
+  book: Rulebook,
+  subjects: [StepId],
+  candidates: [List<Candidate>],
+  before: Rulebook,
+) -> Bool {
+  has_endings = every step: StepId {
+    book.endings(step) == before.endings(step) + subjects.count_of(step)
+  }
+
+  has_endings and book.inheritable_below == before.inheritable_below and every step: StepId {
+    every each in book.brought_by(step) {
+      before.brought_by(step).has(each) or any at, subject in subjects {
+        subject == step and candidates.get(at) is some(all) and all.has(each)
+      }
+    }
+  }
+}
+
 spec fn Filed.is_booked(self, book: Rulebook) -> Bool {
   opaque
   @subjects.size == @checked.selectors.size
@@ -84,6 +139,16 @@ spec fn Filed.is_declared(self, store: Map<DeclarationId, Declaration<V>>) -> Bo
   every id: DeclarationId {
     not @owns(id) or is_stored(store, id, @checked.all_declarations[Int(id) - Int(@first)])
   }
+}
+
+// Putting more selectors in the book leaves the rules in it.
+proof fn stay_booked_with_more<V: Owned>(
+  rules: Map<RuleId, Filed<V>>,
+  before: Rulebook,
+  book: Rulebook,
+) {
+  require has_all_of(book, before), every _, filed in rules { filed.is_booked(before) }
+  claim every _, filed in rules { filed.is_booked(book) }
 }
 
 // Taking one rule's selector out of the book leaves the other rules in it.
