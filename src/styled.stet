@@ -92,18 +92,12 @@ pub fn Styled.add(edit self, book: Rulebook, place: Place, take node: Node) -> N
   id = @shape.add(place)
   @order.place(@shape, id)
   @entries[id] = Entry { node, style: Style.new() }
-  links = @shape.at(id)
-  was_last = runner_up(book, links)
-  var pending = stack_of([links.next])
-  spec disturbed = if was_last is some(previous) { pending + [previous] } else { pending }
+  starts = @disturbed(book, id, old_links: none, new_links: @shape.at(id))
   proof others_keep_last(old self, self, book, id)
-  proof others_stay_fresh(old self, self, book, disturbed, id)
+  proof others_stay_fresh(old self, self, book, starts, id)
   prove @keeps_own(old self)
   prove @has_put(old node, id, old self) and @keeps_baselines(old self)
-
-  // This one comes first, since it hands the new node its input.
-  if was_last is some(previous) { @restyle(book, previous, false, edit pending) }
-  @settle_and_spread(book, id, pending)
+  @spread(book, starts, unsettled: id)
   id
 }
 
@@ -132,9 +126,11 @@ pub fn Styled.set_own(edit self, book: Rulebook, id: NodeId, take own: List<Cand
 
   @entries[id].style.own = own
   prove every other, _ in @entries { @input_of(other) == (old self).input_of(other) }
-  prove if (old self).is_fresh(book) { @is_fresh_except(book, [], id) }
+  prove if (old self).is_fresh(book) { @is_fresh_except(book, [id], id) }
   prove @keeps_baselines(old self) and @has_nodes_of(old self)
-  @settle_and_spread(book, id, [])
+  var affected = List<NodeId>()
+  @restyle(book, id, must_settle: true, edit affected)
+  @spread(book, affected)
 }
 
 pub fn Styled.move(edit self, book: Rulebook, id: NodeId, place: Place) fails NodeError {
@@ -146,17 +142,7 @@ pub fn Styled.move(edit self, book: Rulebook, id: NodeId, place: Place) fails No
   old_links = @shape.links_of(id)
   @shape.move(id, place)
   @order.place(@shape, id)
-  links = @shape.at(id)
-  left_behind = old_links.next else runner_up(book, old_links)
-
-  // Either order gives the same values. But a node that's restyled too early is handed what's about
-  // to change, and could spread that over much of the tree, only for it to be undone.
-  starts = if left_behind is some(left) and @order.is_upstream(@shape, left, id) {
-    stack_of([left_behind, runner_up(book, links), id, links.next])
-  } else {
-    stack_of([runner_up(book, links), id, links.next, left_behind])
-  }
-
+  starts = @disturbed(book, id, old_links, new_links: @shape.at(id))
   proof others_keep_last(old self, self, book, id)
   proof others_stay_fresh(old self, self, book, starts, none)
   @spread(book, starts)
@@ -170,8 +156,7 @@ pub fn Styled.remove(edit self, book: Rulebook, id: NodeId) -> List<NodeId> fail
     @has_cut(id, result, old self) and @shape.keeps_others(id, old @shape)
   }
 
-  links = @shape.links_of(id)
-  left_behind = links.next else runner_up(book, links)
+  old_links = @shape.links_of(id)
   removed = @shape.remove(id)
   for at, gone in removed {
     invariant every other: NodeId {
@@ -195,10 +180,11 @@ pub fn Styled.remove(edit self, book: Rulebook, id: NodeId) -> List<NodeId> fail
     @reported.swap_remove(gone)
   }
 
+  starts = @disturbed(book, id, old_links, new_links: none)
   proof others_keep_last(old self, self, book, id)
-  proof others_stay_fresh(old self, self, book, stack_of([left_behind]), none)
+  proof others_stay_fresh(old self, self, book, starts, none)
   prove @has_cut(id, removed, old self) and @keeps_baselines(old self)
-  @spread(book, stack_of([left_behind]))
+  @spread(book, starts)
   removed
 }
 
@@ -250,43 +236,78 @@ pub fn Styled.apply_rules(
       matches,
     )
     if due.swap_remove(id) or not matches.is_empty() {
-      @restyle(book, id, matches.any(found => found.then is none), edit affected)
+      must_settle = matches.any(found => found.then is none)
+      @restyle(book, id, must_settle, edit affected)
       due.extend(affected)
       affected.clear()
     }
   }
 }
 
-// Restyles a node whose values have to be settled again, and then all that's pending.
-fn Styled.settle_and_spread(edit self, book: Rulebook, id: NodeId, take starts: List<NodeId>) {
-  proved require @shape.has(id), every each in starts { @shape.has(each) }
-  claim if (old self).is_fresh_except(book, old starts, id) { @is_fresh(book) }
-  claim identical(@shape, old @shape)
+// Returns a stack of the nodes to restyle once this one has been added, moved or removed. It has no
+// old links if it was added, and no new ones if it was removed.
+fn Styled.disturbed(
+  self,
+  book: Rulebook,
+  id: NodeId,
+  old_links: Links?,
+  new_links: Links?,
+) -> List<NodeId> {
+  proved require if new_links is not none { @shape.has(id) }
+  proved require if old_links is some(links) and neighbor(book, links) is some(left) {
+    @shape.has(left)
+  }
 
-  var pending = starts
-  proof more_may_wait(self, book, pending, pending + [id], id)
-  @restyle(book, id, true, edit pending)
-  @spread(book, pending)
+  claim every each: NodeId {
+    result.has(each)
+      == ((old_links is some(links) and neighbor(book, links) == each)
+        or (new_links is some(links) and (each == id or neighbor(book, links) == each)))
+  }
+
+  left_behind = if old_links is some(links) { neighbor(book, links) } else { none }
+  links = new_links else return stack_of([left_behind])
+  joined = neighbor(book, links)
+
+  // Any order gives the same values. But a node that's restyled too early is handed what's about to
+  // change, and could spread that over much of the tree, only for it to be undone.
+  (first, second) = if links.next is none { (joined, some(id)) } else { (some(id), joined) }
+  if left_behind is some(left) and @order.is_upstream(@shape, left, id) {
+    stack_of([left_behind, first, second])
+  } else {
+    stack_of([first, second, left_behind])
+  }
 }
 
-// Restyles each node on a stack, along with all that it affects before going on to the next.
-fn Styled.spread(edit self, book: Rulebook, take starts: List<NodeId>) {
-  spec was_ready = (old self).is_fresh_except(book, old starts, none)
+// Returns the one sibling that's affected when a node comes to these links or leaves them. That's
+// the next, which is handed another input. If there's none, it's the previous, which stops being
+// last or becomes so, but only if a rule can tell.
+fn neighbor(book: Rulebook, links: Links) -> NodeId? {
+  if links.next is none and book.index.tests_last_child() { links.previous } else { links.next }
+}
+
+// Restyles each node on a stack, along with all that it affects before going on to the next. An
+// `unsettled` one has its values settled again when it first comes up, whatever it matches.
+fn Styled.spread(edit self, book: Rulebook, take starts: List<NodeId>, unsettled: NodeId? = none) {
+  spec was_ready = (old self).is_fresh_except(book, old starts, unsettled)
 
   proved require every id in starts { @shape.has(id) }
+  proved require if unsettled is some(id) { starts.has(id) }
   claim if was_ready { @is_fresh(book) }
   claim identical(@shape, old @shape)
 
-  var pending = starts
+  var pending = starts, still_unsettled = unsettled
   while pending.pop() is some(id) {
-    invariant if was_ready { @is_fresh_except(book, pending, none) }
+    invariant if was_ready { @is_fresh_except(book, pending, still_unsettled) }
+    invariant if still_unsettled is some(due) { pending.has(due) }
     invariant every each in pending { @shape.has(each) }
     invariant identical(@shape, old @shape) and @keeps_baselines(old self)
     invariant @has_nodes_of(old self) and @keeps_own(old self)
     decreases pending.sum(each => (old self).shape.reach(each))
 
     spec rest = pending
-    @restyle(book, id, false, edit pending)
+    must_settle = still_unsettled == id
+    if must_settle { still_unsettled = none }
+    @restyle(book, id, must_settle, edit pending)
 
     // What it pushed can reach fewer nodes than it could, so the loop ends.
     prove pending.sum(each => (old self).shape.reach(each))
@@ -298,10 +319,19 @@ fn Styled.spread(edit self, book: Rulebook, take starts: List<NodeId>) {
 fn stack_of(nodes: [NodeId?]) -> List<NodeId> {
   claim every id: NodeId { result.has(id) == nodes.has(some(id)) }
 
-  nodes.reversed().filter_map(node => node)
+  var stack = List<NodeId>()
+  stack.reserve(nodes.size)
+  for at, node in reverse nodes {
+    invariant every id: NodeId { stack.has(id) == nodes[at..].has(some(id)) }
+
+    if node is some(id) { stack.push(id) }
+  }
+
+  stack
 }
 
 // Restyles one node, and adds to `affected` the nodes that it now hands something else.
+// `must_settle` is as for `Style.update`.
 fn Styled.restyle(
   edit self,
   book: Rulebook,
@@ -379,12 +409,6 @@ fn ends_from(links: Links) -> Ends {
   Ends { is_first: links.previous is none, is_last: links.next is none }
 }
 
-// Returns the sibling that would be the last child but for this node, if any rule cares. It's the
-// only node that an edit can affect from behind.
-fn runner_up(book: Rulebook, links: Links) -> NodeId? {
-  if links.next is none and book.index.tests_last_child() { links.previous } else { none }
-}
-
 // The claims are written in terms of these definitions, which are never compiled.
 
 pub spec fn Styled.node_of(self, id: NodeId) -> Node? { @entries.get(id)?.node }
@@ -431,12 +455,14 @@ pub spec fn Styled.keeps_baselines(self, before: Styled) -> Bool {
   every id: NodeId { not @shape.has(id) or @baseline(id) == before.baseline(id) }
 }
 
-// Whether every node has the style that its parent or its previous sibling leads to. A fresh pass
-// is just that calculation, from the root down.
+// Whether every node has the style that follows from its description, its ends, its own
+// declarations and what its parent or its previous sibling hands it. A fresh pass is just that
+// calculation, from the root down.
 pub spec fn Styled.is_fresh(self, book: Rulebook) -> Bool { @is_fresh_except(book, [], none) }
 
-// A pending node may have been handed something else since it was styled. An unsettled one has
-// never been styled, or was styled under other rules.
+// A pending node may have another description, other ends or another input than it was styled with.
+// An unsettled one has never been styled, was styled under other rules, or has had an own
+// declaration set or cleared since.
 spec fn Styled.is_fresh_except(
   self,
   book: Rulebook,
@@ -450,11 +476,6 @@ spec fn Styled.is_fresh_except(
         and (pending.has(id) or entry.style.is_fresh(book, entry.node, @ends_of(id), @input_of(id)))
     }
   }
-}
-
-proof fn more_may_wait(tree: Styled, book: Rulebook, few: [NodeId], more: [NodeId], added: NodeId) {
-  require every id in few { more.has(id) }
-  claim if tree.is_fresh_except(book, few, added) { tree.is_fresh_except(book, more, added) }
 }
 
 // A style stays fresh as long as its node and the one that feeds it are the same, and no rule can
@@ -500,15 +521,15 @@ spec fn Styled.keeps_last(self, book: Rulebook, id: NodeId, before: Styled) -> B
       and @ends_of(id).is_last == before.ends_of(id).is_last)
 }
 
-// `runner_up` finds every other node that an edit to this one has to restyle for being last.
+// `neighbor` finds every other node that an edit to this one has to restyle for being last.
 proof fn others_keep_last(before: Styled, tree: Styled, book: Rulebook, id: NodeId) {
   require tree.shape.keeps_others(id, before.shape), tree.shape.keeps_children(id, before.shape)
   require every other, _ in tree.entries { other == id or before.shape.has(other) }
   claim every other, _ in tree.entries {
     other == id
       or tree.keeps_last(book, other, before)
-      or (before.shape.has(id) and runner_up(book, before.shape.at(id)) == other)
-      or (tree.shape.has(id) and runner_up(book, tree.shape.at(id)) == other)
+      or (before.shape.has(id) and neighbor(book, before.shape.at(id)) == other)
+      or (tree.shape.has(id) and neighbor(book, tree.shape.at(id)) == other)
   } by {
     if other != id
         and before.shape.before_last(id) != other
