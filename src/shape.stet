@@ -222,6 +222,8 @@ pub fn Shape.move(edit self, id: NodeId, place: Place) fails NodeError {
   if @is_within(gap.parent, id) { fail :inside_itself }
   if gap.previous == id or gap.next == id { return }  // It's already there.
   @detach(id)
+
+  // The new parent is still outside the node, since no other node has changed parents.
   proof same_parents_same_inside(old self, self, gap.parent, id)
   @attach(id, gap)
   prove @keeps_others(id, old self)

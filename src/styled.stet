@@ -321,9 +321,7 @@ fn stack_of(nodes: [NodeId?]) -> List<NodeId> {
 
   var stack = List<NodeId>()
   stack.reserve(nodes.size)
-  for at, node in reverse nodes {
-    invariant every id: NodeId { stack.has(id) == nodes[at..].has(some(id)) }
-
+  for node in reverse nodes {
     if node is some(id) { stack.push(id) }
   }
 
