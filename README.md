@@ -1,8 +1,21 @@
 # cascade
 
-A Stet package that styles any tree by rule: a diagram, a document or a tree of widgets. You describe the nodes and write selectors. It settles each property by layer, then specificity, then order, and passes inheritable ones down. A node can also be styled by hand, and a property can take its value from another. After an edit it recomputes only the nodes that could be affected, and tells you which values changed.
+This is a Stet package that styles any tree by rule, such as a diagram, a document or a tree of widgets. You describe the nodes, and write rules whose selectors look much like those of CSS. The package works out each property of each node, and passes the inheritable ones down. Where rules disagree, the later layer wins, then the more specific selector, then the later rule.
 
-Add it to your program with `stet add PATH_TO_THIS_FOLDER local/cascade`.
+After an edit, it recomputes only the nodes that could be affected, and tells you which values changed, so you know what to draw again. It can also explain why a node has the values that it has.
+
+## Getting started
+
+1. Make a program, and add the package to it. **On four cores, adding it takes about four minutes, and your program's first release about two more,** or six if it makes every call with five types of value. That time goes on proofs, which later releases reuse. `stet add` warns of 8 unproved guards and 11 loops that may not end, which is expected (see [Where the proofs stop](#where-the-proofs-stop)).
+
+   ```sh
+   stet new hello tool empty
+   cd hello
+   stet add PATH_TO_THIS_FOLDER local/cascade
+   ```
+
+2. Put the example below in src/main.stet, and run it with `stet run src/main.stet`. Every other example here is a whole program too.
+3. When you're ready to ship, run `stet release`, which writes out/main.
 
 ```stet
 import local/cascade { Node, Rule, Tree, root }
@@ -17,17 +30,15 @@ fn main() {
 
   button = tree.add(:last_in(root), Node { kind: "button" })
   label = tree.add(:last_in(button), Node { kind: "label" })
-  Console.print(tree.value(label, "color") else "none")  // black
+  Console.print(tree.value(label, "color") else "none")
 
   tree.take_changes()  // Starts the next report from here.
   tree.set_tag(button, "danger", true)
   for change in tree.take_changes() {
-    // button: color is now red, and then the same for the label
     Console.print("{tree.node(change.node).kind}: {change.property} is now {change.after else "unset"}")
   }
 
   for each in tree.explain(button) {
-    // red beat black (inherited)
     for loser in each.losers {
       Console.print("{each.winner.value else "none"} beat {loser.source.value else "none"} ({loser.reason})")
     }
@@ -35,13 +46,42 @@ fn main() {
 }
 ```
 
-demo/main.stet is a longer example.
+It prints:
+
+```text
+black
+button: color is now red
+label: color is now red
+red beat black (inherited)
+```
+
+For a longer example, run `stet run demo/main.stet` in this folder.
 
 ## Styling a node by hand
 
+A node can have declarations of its own, which need no selector.
+
 ```stet
-tree.set_own(button, "theme", "color", "green")  // This beats every rule in base and theme.
-tree.clear_own(button, "theme", "color")  // It's red again.
+import local/cascade { Node, Rule, Tree, root }
+
+fn main() {
+  var tree = Tree<Text>.new(Node { kind: "window" }, ["base", "theme"])
+  tree.add_rule(Rule("theme", "button", [("color", "red")]))
+  button = tree.add(:last_in(root), Node { kind: "button" })
+
+  tree.set_own(button, "theme", "color", "green")  // This beats every rule in base and theme.
+  Console.print(tree.value(button, "color") else "none")
+
+  tree.clear_own(button, "theme", "color")
+  Console.print(tree.value(button, "color") else "none")
+}
+```
+
+It prints:
+
+```text
+green
+red
 ```
 
 A node's own declaration beats every rule of its layer, loses to a later layer, and is inherited like any other. It stays when the node is moved or described anew, and selectors can't see it. In an explanation its `origin` is `:own`, and a rule of its layer loses with `:beaten_by_own`.
@@ -53,17 +93,30 @@ Setting what's already set recomputes no node, so you can apply your styles agai
 A declaration can name another property in place of a value. A palette is just some inheritable properties.
 
 ```stet
-// Import Reference too.
-var tree = Tree<Text>.new(Node { kind: "window", tags: ["dark"] }, ["base"], inherited: ["accent"])
-tree.add_rules([
-  Rule("base", ".light", [("accent", "blue")]),
-  Rule("base", ".dark", [("accent", "gold")]),
-  Rule("base", "button", references: [("fill", Reference("accent"))]),
-])
+import local/cascade { Node, Reference, Rule, Tree, root }
 
-box = tree.add(:last_in(root), Node { kind: "box", tags: ["light"] })
-button = tree.add(:last_in(box), Node { kind: "button" })  // Its fill is blue.
-tree.set_own_reference(button, "base", "border", Reference("brand", fallback: "gray"))  // gray
+fn main() {
+  window = Node { kind: "window", tags: ["dark"] }
+  var tree = Tree<Text>.new(window, ["base"], inherited: ["accent"])
+  tree.add_rules([
+    Rule("base", ".light", [("accent", "blue")]),
+    Rule("base", ".dark", [("accent", "gold")]),
+    Rule("base", "button", references: [("fill", Reference("accent"))]),
+  ])
+
+  box = tree.add(:last_in(root), Node { kind: "box", tags: ["light"] })
+  button = tree.add(:last_in(box), Node { kind: "button" })
+  tree.set_own_reference(button, "base", "border", Reference("brand", fallback: "gray"))
+  for property, value in tree.values(button) { Console.print("{property} is {value}") }
+}
+```
+
+It prints:
+
+```text
+accent is blue
+border is gray
+fill is blue
 ```
 
 A winning reference gives what the named property has on the same node, or else its fallback, or else no value. Descendants inherit what it found. References that form a circle have no values, whatever their fallbacks. In an explanation, a source's `reference` is what it names, and a winning one's `outcome` is `:named_value`, `:fallback`, `:nothing` or `:circle`.
@@ -89,11 +142,11 @@ fn main() {
   tree.add(:last_in(root), Node { kind: "button" })
   tree.set_own(root, "base", "color", "red")
   for change in tree.take_changes() { screen[change.node] = draw(tree, change.node) }
-  Console.print(screen.values().join(", "))  // window is red, button is red
+  Console.print(screen.values().join(", "))
 
   tree = saved  // Undo.
   screen = draw_afresh(edit tree)
-  Console.print(screen.values().join(", "))  // window is black
+  Console.print(screen.values().join(", "))
 }
 
 fn draw_afresh(edit tree: Tree<Text>) -> Screen {
@@ -110,6 +163,13 @@ fn draw_afresh(edit tree: Tree<Text>) -> Screen {
 fn draw(tree: Tree<Text>, id: NodeId) -> Text {
   "{tree.node(id).kind} is {tree.value(id, "color") else "unset"}"
 }
+```
+
+It prints:
+
+```text
+window is red, button is red
+window is black
 ```
 
 ## Calls
@@ -181,7 +241,16 @@ These cost more than you might expect:
 
 ## What's proved
 
-These hold for a new tree, and after any sequence of edits to its nodes and rules.
+You can rely on these four things, for a new tree and after any sequence of edits:
+
+1. Every value is the one that styling the whole tree afresh would give.
+2. A report lists every value that changed on a node that's still there, and no other. Values are compared with `==`.
+3. An edit changes just the nodes, rules or declarations that you ask it to, and one that's refused changes nothing.
+4. The package's own code has no endless loop, and no index or lookup in it fails.
+
+The proofs begin once a selector has been parsed, and are checked for five types of value. Reading a selector's text, the losers in an explanation and how little an edit recomputes are only tested. The rest of this page gives the details.
+
+### The proofs in full
 
 - **Values.** `value` and `values` return just what styling the whole tree afresh would give. That means the following, which src/meaning.stet states in full:
   - A rule applies to exactly the nodes that its selector describes, as in the table above.
@@ -202,20 +271,23 @@ These hold for a new tree, and after any sequence of edits to its nodes and rule
 ### Where the proofs stop
 
 - They start from a selector once it's parsed. Parsing is proved to end without a panic, but that it reads the text rightly is only tested.
-- They're checked for values that are Ints, Texts, F64s, a variant and a record (proved.stet), and not for every type at once. With a type of your own, `stet prove` or `stet release` in your program checks the package's inner workings, such as that no lookup fails, but doesn't prove again that values, reports and edits are right. It takes a minute or two the first time.
+- They're checked for values that are Ints, Texts, F64s, a variant and a record (proved.stet), and not for every type at once. With a type of your own, `stet prove` or `stet release` in your program checks the package's inner workings, such as that no lookup fails, but doesn't prove again that values, reports and edits are right.
 - An id is only a number. One from another tree isn't noticed, and is taken for this tree's node or rule of that number, if there is one.
 - Eight additions to 64-bit counters, such as the next id, are checked for overflow at run time.
 - They don't cover running out of memory, or a panic or endless loop in the standard library or in your type's `==`.
 
-`stet add` can take several minutes. It warns of 8 unproved guards, which are those additions, and of 11 loops that may not end. Those loops are proved to end, by claims that `stet add` doesn't use.
+The 8 unproved guards that `stet add` warns of are those additions. The 11 loops that it warns of are proved to end, by claims that `stet add` doesn't use.
 
 ## What's only tested
 
-- That a program which adds the package can be released. slow/release.sh tries the two whole programs above, and a program that makes every call with five types of value.
+Tests check the following, and no proof does:
+
+- That a program which adds the package can be released. slow/release.sh tries each example above, and a program that makes every call with five types of value.
+- That the examples above print what's shown, which test/guide.sh checks.
 - How a selector's text is read, and `quote`. Selectors of any shape are written out and read back, and every character outside ASCII is tried with and without quotes.
 - Which error a refusal gives, and its message.
 - That a tree never gives out the id of a removed node or rule again.
-- That a copy and its original don't affect each other. test/guide.sh runs the example of undo.
+- That a copy and its original don't affect each other.
 - That `set_tag` and `set_attribute` leave a node's other tags and attributes in their order.
 - An explanation's losers and their reasons, the origin, layer, node, reference and outcome that it names, and that it lists a property whose winner gives no value.
 - What `own_declarations` lists.
@@ -224,3 +296,5 @@ These hold for a new tree, and after any sequence of edits to its nodes and rule
 - How much an edit recomputes. It settles a node's values again only if the node is new, or matches, owns or inherits something else, and the declarations of a rule that's replaced count as new. So setting or clearing an own declaration stays within the node's subtree. It matches a node again only if the node is at the edit, or the edit changed how it stands to some selector. The sibling before a last child counts as being at the edit only while a rule has `:last-child`.
 
 tests/fresh_pass.tests makes random edits of every kind, some of which are refused. It compares each value, explanation and report with those of a plain cascade that starts afresh each time, and checks both counts of work. test/small_edits.stet checks that a small edit stays quick among many siblings and many rules.
+
+To check all this yourself, run `stet prove --thorough` and then `stet test --thorough --scripts` in this folder.

@@ -44,21 +44,14 @@ stet release --fresh
 out/main > printed
 printf 'true\n%.0s' 1 2 3 4 5 | diff - printed
 
-# Releases the first example below a heading of the guide.
-release_example() {
-  echo "Releasing the example below $1"
-  sed -n "/^$1/,/^\`\`\`\$/p" "$package/README.md" | sed -e '1,/^```stet/d' -e '$d' > src/main.stet
+mkdir "$scratch/guide"
+awk -v folder="$scratch/guide" -f "$package/test/examples.awk" "$package/README.md"
+for example in "$scratch"/guide/*.stet; do
+  echo "Releasing README.md's example $(basename "$example" .stet)"
+  cp "$example" src/main.stet
   stet release
-}
-
-release_example "## Copies and undo"
-release_example "# cascade"
-out/main > printed
-diff - printed <<END
-black
-button: color is now red
-label: color is now red
-red beat black (inherited)
-END
+  out/main > printed
+  diff "${example%.stet}.txt" printed
+done
 
 echo "release.sh: passed."

@@ -1,16 +1,14 @@
 #!/bin/sh
-# Runs the guide's example of undo as it's shown, and checks what it says that the screen has.
+# Runs each of README.md's examples as it's shown, and checks that it prints what README.md says.
 
 set -eu
 
+rm -rf tmp/guide
 mkdir -p tmp/guide
-sed -n '/^## Copies and undo/,/^```$/p' README.md \
-  | sed -e '1,/^```stet/d' -e '/^```$/d' -e 's|^import local/cascade|import cascade|' \
-  > tmp/guide/undo.stet
-test -s tmp/guide/undo.stet || { echo "README.md has no example of undo"; exit 1; }
+sed 's|^import local/cascade|import cascade|' README.md | awk -v folder=tmp/guide -f test/examples.awk
+grep -q 'tree = saved' tmp/guide/*.stet || { echo "README.md has no example of undo"; exit 1; }
 
-stet run tmp/guide/undo.stet > tmp/guide/printed
-diff - tmp/guide/printed <<END
-window is red, button is red
-window is black
-END
+for example in tmp/guide/*.stet; do
+  stet run "$example" > tmp/guide/printed
+  diff "${example%.stet}.txt" tmp/guide/printed
+done
